@@ -1,0 +1,21 @@
+// The driver's fixed-point units. A tick lasts a millisecond, and the units are chosen so that
+// motion needs no scaling: an acceleration of 1 mm/s² adds 1 µm/s in a tick, and a speed of 1 µm/s
+// moves 1 nm in a tick. Inertia × acceleration / radius is a torque, also with no scaling.
+
+pub module
+
+pub const ticks_per_second = 1000
+
+pub const max_speed = 10_000_000
+
+// In µm/s.
+pub type Speed = Int where 0 <= it <= max_speed
+
+// In mm/s².
+pub type Acceleration = Int where 0 <= it <= 10_000
+
+// In µN·m. A positive torque winds tape on to its reel.
+pub type Torque = Int where -2_000_000 <= it <= 2_000_000
+
+// In g·mm². A motor is about 100_000, and a full 14-inch reel is 20_000_000.
+pub type Inertia = Int where 10_000 <= it <= 1_000_000_000
