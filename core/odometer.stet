@@ -1,0 +1,59 @@
+// Turns the wrapping counters into movement, and confirms that everything has stopped.
+
+import ../deck { Deck, Sensors }
+
+// A stop is confirmed when no counter has strayed for this many ticks.
+pub const ticks_to_confirm = 200
+
+// How far a counter may stray at rest. It has to be at least a count, since one may flicker.
+const roller_tolerance = 100_000  // nm
+const reel_tolerance = 2048       // The part of a turn, so about a sixth of a degree.
+
+pub type Counts = Int where -32_768 <= it <= 32_767
+
+// The tape that moved in a tick, in nm. It's wide enough for any reading of the roller and the arm.
+pub type Travel = Int where -4_000_000_000 <= it <= 4_000_000_000
+
+// What moved in one tick.
+pub data Movement { left: Counts, right: Counts, tape: Travel }
+
+pub type Odometer {
+  latest: Sensors,
+  // The reading that all the counters have stayed close to, for `quiet_ticks` ticks.
+  pub readonly anchor: Sensors,
+  pub readonly quiet_ticks: Int,
+} where 0 <= quiet_ticks <= ticks_to_confirm
+
+pub fn Odometer.new(sensors: Sensors) -> Odometer {
+  Odometer { latest: sensors, anchor: sensors, quiet_ticks: 0 }
+}
+
+pub fn Odometer.read(edit self, deck: Deck, sensors: Sensors) -> Movement {
+  if is_near(deck, @anchor, sensors) {
+    @quiet_ticks = min(@quiet_ticks + 1, ticks_to_confirm)
+  } else {
+    @anchor = sensors
+    @quiet_ticks = 0
+  }
+
+  before = replace(edit @latest, sensors)
+  Movement {
+    left: counted(before.left, sensors.left),
+    right: counted(before.right, sensors.right),
+    tape: counted(before.roller, sensors.roller) * deck.roller_step,
+  }
+}
+
+pub fn Odometer.is_stopped(self) -> Bool { @quiet_ticks == ticks_to_confirm }
+
+// Forgets how long things have been still, when the motors are about to disturb them.
+pub fn Odometer.restart_wait(edit self) { @quiet_ticks = 0 }
+
+fn is_near(deck: Deck, a: Sensors, b: Sensors) -> Bool {
+  reel_counts = max(counted(a.left, b.left).abs(), counted(a.right, b.right).abs())
+  reel_counts * reel_tolerance <= deck.counts_per_turn
+    and counted(a.roller, b.roller).abs() * deck.roller_step <= roller_tolerance
+}
+
+// The shorter way around from one reading of a counter to another.
+fn counted(from: u16, to: u16) -> Counts { i16.wrap(to -% from) }
