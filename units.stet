@@ -19,3 +19,9 @@ pub type Torque = Int where -2_000_000 <= it <= 2_000_000
 
 // In g·mm². A motor is about 100_000, and a full 14-inch reel is 20_000_000.
 pub type Inertia = Int where 10_000 <= it <= 1_000_000_000
+
+// In µm. The largest reels hold tape out to about 175 mm.
+pub type Radius = Int where min_radius <= it <= max_radius
+
+pub const min_radius = 8000
+pub const max_radius = 200_000

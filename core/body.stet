@@ -1,0 +1,31 @@
+// A reel as its motor feels it. This changes about once a turn, so the divisions are done here, and
+// a tick only multiplies.
+
+import ../deck { Deck }
+import ../units { Inertia, Radius }
+
+const heft_scale = 1024
+
+pub type Body {
+  pub readonly radius: Radius,
+  pub readonly inertia: Inertia,
+  // The torque that accelerates the tape by 1 mm/s², times `heft_scale`.
+  heft: Heft,
+  // The deceleration of an emergency stop, in mm/s². It leaves a quarter of the torque for
+  // steering.
+  pub readonly hardest_braking: Int,
+} where 0 <= hardest_braking <= 30_000_000
+
+type Heft = Int where 51 <= it <= 128_000_000
+
+pub fn Body.new(deck: Deck, radius: Radius, inertia: Inertia) -> Body {
+  heft = inertia * heft_scale / radius
+  Body { radius, inertia, heft, hardest_braking: deck.max_torque * heft_scale * 3 / 4 / heft }
+}
+
+// The torque, in µN·m, that gives the tape on this reel an acceleration in mm/s².
+pub fn Body.torque_for(self, acceleration: Int) -> Int {
+  require acceleration.abs() <= 10_000_000_000
+
+  acceleration * @heft / heft_scale
+}
