@@ -25,3 +25,6 @@ pub type Radius = Int where min_radius <= it <= max_radius
 
 pub const min_radius = 8000
 pub const max_radius = 200_000
+
+// The radius of a reel's bare hub, in µm.
+pub type Hub = Int where 10_000 <= it <= 100_000

@@ -22,16 +22,20 @@ pub type Odometer {
   // The reading that all the counters have stayed close to, for `quiet_ticks` ticks.
   pub readonly anchor: Sensors,
   pub readonly quiet_ticks: Int,
-} where 0 <= quiet_ticks <= ticks_to_confirm
+  pub readonly is_stopped: Bool,
+} where 0 <= quiet_ticks < ticks_to_confirm
 
 pub fn Odometer.new(sensors: Sensors) -> Odometer {
-  Odometer { latest: sensors, anchor: sensors, quiet_ticks: 0 }
+  Odometer { latest: sensors, anchor: sensors, quiet_ticks: 0, is_stopped: false }
 }
 
 pub fn Odometer.read(edit self, deck: Deck, sensors: Sensors) -> Movement {
-  if is_near(deck, @anchor, sensors) {
-    @quiet_ticks = min(@quiet_ticks + 1, ticks_to_confirm)
+  is_quiet = is_near(deck, @anchor, sensors)
+  if is_quiet and @quiet_ticks + 1 < ticks_to_confirm {
+    @quiet_ticks += 1
   } else {
+    // A confirmed stop takes a new anchor too, so that a count now and then can't add up to a move.
+    @is_stopped = is_quiet
     @anchor = sensors
     @quiet_ticks = 0
   }
@@ -44,10 +48,8 @@ pub fn Odometer.read(edit self, deck: Deck, sensors: Sensors) -> Movement {
   }
 }
 
-pub fn Odometer.is_stopped(self) -> Bool { @quiet_ticks == ticks_to_confirm }
-
 // Forgets how long things have been still, when the motors are about to disturb them.
-pub fn Odometer.restart_wait(edit self) { @quiet_ticks = 0 }
+pub fn Odometer.restart_wait(edit self) { self = Odometer.new(@latest) }
 
 fn is_near(deck: Deck, a: Sensors, b: Sensors) -> Bool {
   reel_counts = max(counted(a.left, b.left).abs(), counted(a.right, b.right).abs())

@@ -17,12 +17,12 @@ test "a stop is confirmed after a fifth of a second, even if the counters flicke
   deck = Deck { counts_per_turn: 4096, roller_step: 100_000 }
   var odometer = Odometer.new(at_rest)
   for tick in 0..200 {
-    expect not odometer.is_stopped()
+    expect not odometer.is_stopped
     flicker = u16(tick % 2)
     _ = odometer.read(deck, Sensors { ..at_rest, left: flicker, roller: 100 + flicker })
   }
 
-  expect odometer.is_stopped()
+  expect odometer.is_stopped
 }
 
 test "a slow creep on any one counter is never taken for a stop" {
@@ -38,6 +38,6 @@ test "a slow creep on any one counter is never taken for a stop" {
     }
 
     _ = odometer.read(Deck {}, sensors)
-    expect not odometer.is_stopped()
+    expect not odometer.is_stopped
   }
 }

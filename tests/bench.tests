@@ -20,3 +20,28 @@ pub fn Bench.tick(edit self) {
 pub fn Bench.run(edit self, time: Duration) {
   for _ in 0..time.ms() { @tick() }
 }
+
+// Lifts the arm and holds the reels still, as the operator does before loading.
+pub fn Bench.hold_arm_at(edit self, arm: F64) {
+  @rig.lift_arm(arm)
+  for _ in 0..250 { _ = @driver.tick(@rig.sensors()) }
+}
+
+// Loads the tape, and lets it settle.
+pub fn Bench.load(edit self, arm: F64 = 0.5) {
+  @hold_arm_at(arm)
+  @driver.load(@rig.left.size.hub_radius(), @rig.right.size.hub_radius())
+  @run(3s)
+}
+
+// A loaded tape that fills the smaller of two reels, with this share of it on the right.
+pub fn loaded(left: ReelSize, right: ReelSize, share: F64 = 0.5) -> Bench {
+  var bench = Bench.new(threaded(left, right, share))
+  bench.load()
+  bench
+}
+
+pub fn threaded(left: ReelSize, right: ReelSize, share: F64 = 0.5) -> Rig {
+  length = min(left.capacity(35e-6), right.capacity(35e-6))
+  Rig.new(Deck {}, left, length * (1.0 - share), right, length * share)
+}

@@ -1,0 +1,44 @@
+// The feedback for one reel. It only has to supply what the torque worked out in advance misses.
+
+import ./body { Body }
+
+// The gains give an acceleration, which the reel's body turns into a torque, so the loop answers
+// alike on every reel. They're low enough to stay stable when the inertia is wrong by four times.
+const stiffness = 256  // per s²
+const damping = 32     // per s
+const reset_rate = 1   // per s² in each tick
+
+// The tape that a reel has yet to wind on, in µm.
+pub type Shortfall = Int where -100_000 <= it <= 100_000
+
+pub type Servo {
+  shortfall: Shortfall,
+  // How fast the shortfall is growing, in µm/s, smoothed over about 8 ticks.
+  growth: Int = 0,
+  // The steady torque that the reel has been found to need, in thousandths of a µN·m.
+  bias: Int = 0,
+} where growth.abs() <= 200_000_000, bias.abs() <= 2_000_000_000
+
+pub fn Servo.new(shortfall: Shortfall) -> Servo { Servo { shortfall } }
+
+// Returns the torque to add, which is within `limit` either way. At rest the bias is left alone, or
+// it would build up against dry friction until the reel slipped, and the tape would never be still.
+pub fn Servo.correct(
+  edit self,
+  body: Body,
+  shortfall: Shortfall,
+  limit: Int,
+  at_rest: Bool,
+) -> Int {
+  require 0 <= limit <= 2_000_000
+  claim -limit <= result <= limit
+
+  @growth = (@growth * 7 + (shortfall - @shortfall) * 1000) / 8
+  @shortfall = shortfall
+  if not at_rest {
+    @bias = (@bias + body.torque_for(shortfall * reset_rate)).clamp(-limit * 1000, limit * 1000)
+  }
+
+  acceleration = (shortfall * stiffness + @growth * damping) / 1000
+  (body.torque_for(acceleration) + @bias / 1000).clamp(-limit, limit)
+}

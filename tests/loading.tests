@@ -1,0 +1,41 @@
+import reeltape { Torques }
+import ../simulator { ReelSize }
+import ./bench { Bench, loaded, threaded }
+
+test "every size of reel, empty or full, is caught gently and held at the set tension" {
+  size = each(ReelSize.all)
+  var bench = Bench.new(threaded(size, size, each(0.01, 0.99)))
+  bench.load(arm: each(0.26, 0.74))
+  expect bench.driver.is_loaded() and bench.driver.is_stopped()
+  expect (bench.rig.arm_tension() - 0.5).abs() < 0.01
+  expect bench.rig.peak_tension < 0.75 and bench.rig.position.abs() < 0.002
+}
+
+test "a tape at rest stays at rest" {
+  var bench = loaded(:three_inch, :fourteen_inch)
+  for _ in 0..10_000 {
+    bench.tick()
+    expect bench.driver.is_stopped()
+  }
+}
+
+test "loading needs a lifted arm, still reels, and no tape loaded already" {
+  var bench = Bench.new(threaded(:five_inch, :five_inch))
+  bench.hold_arm_at(each(0.0, 0.2, 0.8))
+  expect bench.driver.load(22_000, 22_000) fails :arm_not_lifted
+
+  bench.rig.lift_arm()
+  bench.run(40ms)
+  expect bench.driver.load(22_000, 22_000) fails :still_moving
+
+  bench.load()
+  expect bench.driver.load(22_000, 22_000) fails :already_loaded
+}
+
+test "unloading lets the tension go, and isn't a fault" {
+  var bench = loaded(:five_inch, :seven_inch)
+  bench.driver.unload()
+  bench.run(5s)
+  expect bench.driver.state == :unloaded and bench.rig.arm_tension() == 0.0
+  expect bench.torques == Torques { left: 0, right: 0 }
+}
