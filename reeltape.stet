@@ -7,14 +7,25 @@ pub module
 
 import ./core/arm
 import ./core/brake { brake }
+import ./core/motion { Course, Motion }
 import ./core/odometer { Movement, Odometer }
-import ./core/reel { Reel }
+import ./core/reel { Demand, Reel }
 import ./deck
-import ./units { Hub }
+import ./units { Direction, Hub, PlaySpeed, Position }
 
 pub type Deck = deck.Deck
 pub type Sensors = deck.Sensors
 pub type Torques = deck.Torques
+
+// The usual playing speeds, named in inches a second.
+pub const ips_1_7_8 = 47_625
+pub const ips_3_3_4 = 95_250
+pub const ips_7_1_2 = 190_500
+pub const ips_15 = 381_000
+pub const ips_30 = 762_000
+
+// An acceleration that any reel can follow, in mm/s².
+const gentle_acceleration = 150
 
 // Tape that's this far from where it should be isn't following the motors, in nm.
 const max_lag = 20_000_000
@@ -28,6 +39,7 @@ pub table Fault | message: Str {
 // Why a command wasn't taken. A refused command changes nothing.
 pub table Refusal | message: Str {
   already_loaded  | "a tape is already loaded"
+  not_loaded      | "no tape is loaded"
   arm_not_lifted  | "the tension arm isn't near its middle"
   still_moving    | "the reels haven't stopped"
 }
@@ -40,16 +52,24 @@ Refusal is Shown {
   fn text(self) -> Text { @message }
 }
 
-// While it's unloaded or halted, the motors only brake.
-pub type State = unloaded | loaded | halted(Fault)
+// While it's unloaded or halted, the motors only brake. A tape that's just been loaded settles
+// until its first confirmed stop, and any command waits for that.
+pub type State = unloaded | settling | ready | halted(Fault)
+
+// The command that's being carried out.
+pub type Goal = stop | play(Direction, PlaySpeed)
 
 pub type Driver {
   deck: Deck,
   pub readonly state: State = :unloaded,
+  pub readonly goal: Goal = :stop,
+  motion: Motion = Motion.at_rest(:forward),
   odometer: Odometer,
   arm: u16,
   left: Reel,
   right: Reel,
+  // Where the roller says that the tape is, in nm.
+  place: Int = 0,
   // How far the roller is behind the commanded position, in nm.
   lag: Int = 0,
 } where lag.abs() <= max_lag
@@ -66,24 +86,34 @@ pub fn Driver.new(deck: Deck, sensors: Sensors) -> Driver {
 }
 
 // Takes hold of a tape. The operator first turns a reel until the arm is near its middle, and holds
-// it still. This is also how to carry on after a fault.
-pub fn Driver.load(edit self, left_hub: Hub, right_hub: Hub) fails Refusal {
+// it still. This is also how to carry on after a fault. The tape counter is set to `position`.
+pub fn Driver.load(edit self, left_hub: Hub, right_hub: Hub, position: Position = 0) fails Refusal {
   if @is_loaded() { fail :already_loaded }
   if not arm.is_lifted(@arm) { fail :arm_not_lifted }
   if not @is_stopped() { fail :still_moving }
 
   @left = Reel.loaded(@deck, left_hub, arm.slack(@deck, @arm))
   @right = Reel.loaded(@deck, right_hub, 0)
+  @place = position * 1000
   @lag = 0
   @odometer.restart_wait()
-  @state = :loaded
+  @state = :settling
 }
 
 // Lets go of a tape that has stopped, so that the reels can be changed.
 pub fn Driver.unload(edit self) fails Refusal {
   if not @is_stopped() { fail :still_moving }
-  @state = :unloaded
+  @release(:unloaded)
 }
+
+// Moves the tape at a steady speed, in µm/s.
+pub fn Driver.play(edit self, direction: Direction, speed: PlaySpeed) fails Refusal {
+  if not @is_loaded() { fail :not_loaded }
+  @goal = :play(direction, speed)
+}
+
+// Slows the tape to a stop, and keeps it under tension.
+pub fn Driver.stop(edit self) { @goal = :stop }
 
 // Call this every millisecond with a fresh reading, and give the torques to the motors.
 pub fn Driver.tick(edit self, sensors: Sensors) -> Torques {
@@ -91,31 +121,61 @@ pub fn Driver.tick(edit self, sensors: Sensors) -> Torques {
   @left.track_spin(moved.left)
   @right.track_spin(moved.right)
   @arm = sensors.arm
+  @place +%= moved.tape
   if not @is_loaded() { return @brake() }
 
   @transport(moved) catch fault {
-    @state = :halted(fault)
+    @release(:halted(fault))
     @brake()
   }
 }
 
-pub fn Driver.is_loaded(self) -> Bool { @state is :loaded }
+pub fn Driver.is_loaded(self) -> Bool { @state is :settling | :ready }
 
-// Whether all three counters have been still for a fifth of a second.
+// Whether no movement has been commanded, and all three counters have been still, for a fifth of a
+// second.
 pub fn Driver.is_stopped(self) -> Bool { @odometer.is_stopped }
+
+// The commanded speed in µm/s, which is negative when it's backward.
+pub fn Driver.velocity(self) -> Int { @motion.velocity() }
+
+// The tape counter, in µm. It keeps counting after a fault.
+pub fn Driver.position(self) -> Int { @place / 1000 }
 
 fn Driver.transport(edit self, moved: Movement) -> Torques fails Fault {
   if arm.is_collapsed(@arm) { fail :arm_collapsed }
 
-  lag = @lag - moved.tape
+  lag = @lag + @velocity() - moved.tape
   if arm.is_tight(@arm) or lag.abs() > max_lag { fail :stuck }
   @lag = lag
 
-  at_rest = @is_stopped()
-  Torques {
-    left: @left.drive(@deck, arm.slack(@deck, @arm), at_rest),
-    right: @right.drive(@deck, @lag / 1000, at_rest),
+  if @state is :settling and @is_stopped() { @state = :ready }
+
+  before = @velocity()
+  @motion.advance(@course(), gentle_acceleration, @is_stopped())
+  if @motion.speed > 0 { @odometer.restart_wait() }
+  @drive(@velocity() - before)
+}
+
+fn Driver.course(self) -> Course {
+  match @goal {
+    :play(direction, speed) if @state is :ready => Course { direction, top_speed: speed }
+    else => Course { direction: @motion.direction, top_speed: 0 }
   }
+}
+
+fn Driver.drive(edit self, acceleration: Int) -> Torques {
+  at_rest = @is_stopped()
+  left = Demand { acceleration: -acceleration, shortfall: arm.slack(@deck, @arm), at_rest }
+  right = Demand { acceleration, shortfall: @lag / 1000, at_rest }
+  Torques { left: @left.drive(@deck, left), right: @right.drive(@deck, right) }
+}
+
+// Drops the command, and leaves the reels to the brakes.
+fn Driver.release(edit self, state: State) {
+  @state = state
+  @goal = :stop
+  @motion = Motion.at_rest(@motion.direction)
 }
 
 fn Driver.brake(edit self) -> Torques {

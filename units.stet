@@ -28,3 +28,17 @@ pub const max_radius = 200_000
 
 // The radius of a reel's bare hub, in µm.
 pub type Hub = Int where 10_000 <= it <= 100_000
+
+pub type Direction = forward | backward
+
+pub fn Direction.sign(self) -> Int {
+  if self is :forward { 1 } else { -1 }
+}
+
+// A playing speed, in µm/s. Anything faster than 30 inches a second is winding.
+pub type PlaySpeed = Speed where 0 < it <= max_play_speed
+
+pub const max_play_speed = 762_000
+
+// A reading of the tape counter, in µm. The range is twice what the largest reel could hold.
+pub type Position = Int where -50_000_000_000 <= it <= 50_000_000_000

@@ -41,9 +41,15 @@ pub fn Reel.rim_speed(self, deck: Deck) -> RimSpeed {
   @spin * @body.radius * 6283 / (deck.counts_per_turn * spin_scale)
 }
 
-// Returns the torque that holds the tension, corrected for the reel's shortfall.
-pub fn Reel.drive(edit self, deck: Deck, shortfall: Shortfall, at_rest: Bool) -> Torque {
-  in_advance = deck.tension * @body.radius / 1000
-  correction = @servo.correct(@body, shortfall, deck.max_torque, at_rest)
+// What a reel is asked for in one tick. The acceleration is in mm/s², and positive as tape winds
+// on.
+pub data Demand { acceleration: Int, shortfall: Shortfall, at_rest: Bool }
+  where acceleration.abs() <= 10_000
+
+// Returns the torque that holds the tension and gives the acceleration, corrected for the
+// shortfall.
+pub fn Reel.drive(edit self, deck: Deck, demand: Demand) -> Torque {
+  in_advance = deck.tension * @body.radius / 1000 + @body.torque_for(demand.acceleration)
+  correction = @servo.correct(@body, demand.shortfall, deck.max_torque, demand.at_rest)
   (in_advance + correction).clamp(-deck.max_torque, deck.max_torque)
 }

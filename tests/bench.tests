@@ -21,6 +21,16 @@ pub fn Bench.run(edit self, time: Duration) {
   for _ in 0..time.ms() { @tick() }
 }
 
+// Runs until the command has ended and the stop is confirmed, and returns the time that took.
+pub fn Bench.finish(edit self) -> Duration {
+  for ticks in 0..3_600_000 {
+    @tick()
+    if @driver.goal is :stop and @driver.is_stopped() { return Duration.from_ms(ticks) }
+  }
+
+  panic("the tape hasn't stopped in an hour")
+}
+
 // Lifts the arm and holds the reels still, as the operator does before loading.
 pub fn Bench.hold_arm_at(edit self, arm: F64) {
   @rig.lift_arm(arm)

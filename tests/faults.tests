@@ -20,5 +20,5 @@ test "a splice that parts at rest halts the driver, and the tape can be loaded a
   expect bench.driver.load(28_000, 57_000) fails :arm_not_lifted
 
   bench.load()
-  expect bench.driver.state == :loaded
+  expect bench.driver.state == :ready
 }
