@@ -8,14 +8,16 @@ pub module
 import ./core/arm
 import ./core/brake { brake }
 import ./core/motion { Course, Motion }
-import ./core/odometer { Movement, Odometer }
+import ./core/odometer { Movement, Odometer, Place }
 import ./core/reel { Demand, Reel }
 import ./deck
-import ./units { Direction, Hub, PlaySpeed, Position }
+import ./fault
+import ./units { Direction, Hub, PlaySpeed, Position, Radius }
 
 pub type Deck = deck.Deck
 pub type Sensors = deck.Sensors
 pub type Torques = deck.Torques
+pub type Fault = fault.Fault
 
 // The usual playing speeds, named in inches a second.
 pub const ips_1_7_8 = 47_625
@@ -30,12 +32,6 @@ const gentle_acceleration = 150
 // Tape that's this far from where it should be isn't following the motors, in nm.
 const max_lag = 20_000_000
 
-// Why the driver stopped the reels and let go of the tape.
-pub table Fault | message: Str {
-  arm_collapsed | "the tension arm has collapsed"
-  stuck         | "the tape is sticking"
-}
-
 // Why a command wasn't taken. A refused command changes nothing.
 pub table Refusal | message: Str {
   already_loaded  | "a tape is already loaded"
@@ -44,20 +40,19 @@ pub table Refusal | message: Str {
   still_moving    | "the reels haven't stopped"
 }
 
-Fault is Shown {
-  fn text(self) -> Text { @message }
-}
-
 Refusal is Shown {
   fn text(self) -> Text { @message }
 }
 
 // While it's unloaded or halted, the motors only brake. A tape that's just been loaded settles
-// until its first confirmed stop, and any command waits for that.
+// until it has stopped with the arm in its middle, and any command waits for that.
 pub type State = unloaded | settling | ready | halted(Fault)
 
 // The command that's being carried out.
 pub type Goal = stop | play(Direction, PlaySpeed)
+
+// What the driver believes about a reel. The radius is only a guess until it's measured.
+pub data Estimate { radius: Radius, is_measured: Bool }
 
 pub type Driver {
   deck: Deck,
@@ -124,8 +119,8 @@ pub fn Driver.tick(edit self, sensors: Sensors) -> Torques {
   @place +%= moved.tape
   if not @is_loaded() { return @brake() }
 
-  @transport(moved) catch fault {
-    @release(:halted(fault))
+  @transport(moved) catch cause {
+    @release(:halted(cause))
     @brake()
   }
 }
@@ -135,6 +130,14 @@ pub fn Driver.is_loaded(self) -> Bool { @state is :settling | :ready }
 // Whether no movement has been commanded, and all three counters have been still, for a fifth of a
 // second.
 pub fn Driver.is_stopped(self) -> Bool { @odometer.is_stopped }
+
+// Whether each reel has been measured over a whole turn since this tape was loaded.
+pub fn Driver.is_measured(self) -> Bool {
+  @is_loaded() and @left.is_measured and @right.is_measured
+}
+
+pub fn Driver.left_reel(self) -> Estimate { estimate(@left) }
+pub fn Driver.right_reel(self) -> Estimate { estimate(@right) }
 
 // The commanded speed in µm/s, which is negative when it's backward.
 pub fn Driver.velocity(self) -> Int { @motion.velocity() }
@@ -149,12 +152,27 @@ fn Driver.transport(edit self, moved: Movement) -> Torques fails Fault {
   if arm.is_tight(@arm) or lag.abs() > max_lag { fail :stuck }
   @lag = lag
 
-  if @state is :settling and @is_stopped() { @state = :ready }
+  @measure(moved)
 
   before = @velocity()
   @motion.advance(@course(), gentle_acceleration, @is_stopped())
   if @motion.speed > 0 { @odometer.restart_wait() }
   @drive(@velocity() - before)
+}
+
+fn Driver.measure(edit self, moved: Movement) fails Fault {
+  // The tape that each reel has wound on. What the arm holds never reached the roller.
+  right_wound = Place.of(@place) else fail :wrong_size
+  left_wound = Place.of(-right_wound - arm.slack(@deck, @arm) * 1000) else fail :wrong_size
+
+  if @state is :ready {
+    @left.measure(@deck, left_wound, moved.left)
+    @right.measure(@deck, right_wound, moved.right)
+  } else if @is_stopped() and arm.is_centered(@arm) {
+    @left.settle(@deck, left_wound)
+    @right.settle(@deck, right_wound)
+    @state = :ready
+  }
 }
 
 fn Driver.course(self) -> Course {
@@ -165,7 +183,7 @@ fn Driver.course(self) -> Course {
 }
 
 fn Driver.drive(edit self, acceleration: Int) -> Torques {
-  at_rest = @is_stopped()
+  at_rest = @state is :ready and @is_stopped()
   left = Demand { acceleration: -acceleration, shortfall: arm.slack(@deck, @arm), at_rest }
   right = Demand { acceleration, shortfall: @lag / 1000, at_rest }
   Torques { left: @left.drive(@deck, left), right: @right.drive(@deck, right) }
@@ -186,4 +204,8 @@ fn Driver.brake(edit self) -> Torques {
   }
 
   brake(@deck, @left.body, @left.rim_speed(@deck), @right.body, @right.rim_speed(@deck))
+}
+
+fn estimate(reel: Reel) -> Estimate {
+  Estimate { radius: reel.body.radius, is_measured: reel.is_measured }
 }

@@ -11,6 +11,9 @@ pub fn is_tight(arm: u16) -> Bool { arm >= 61_440 }
 // In the middle half there's room to catch the reels when the operator lets go of them.
 pub fn is_lifted(arm: u16) -> Bool { 16_384 <= arm < 49_152 }
 
+// Friction can hold a light reel a few millimeters out, so this is what settling waits for.
+pub fn is_centered(arm: u16) -> Bool { (Int(arm) - middle).abs() <= 1536 }
+
 // In µm.
 pub type Slack = Int where -100_000 <= it <= 100_000
 

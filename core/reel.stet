@@ -1,10 +1,13 @@
 // All that the driver knows about one reel.
 
 import ../deck { Deck }
-import ../units { Hub, Torque }
+import ../fault { Fault }
+import ../units { Hub, Inertia, Radius, Torque, max_radius }
 import ./body { Body }
 import ./brake { RimSpeed }
-import ./odometer { Counts }
+import ./gauge { Gauge }
+import ./odometer { Counts, Place }
+import ./pack
 import ./servo { Servo, Shortfall }
 
 const spin_scale = 1024
@@ -15,12 +18,24 @@ const unknown_radius = 20_000
 // Counts per tick, smoothed over about 8 ticks, times `spin_scale`.
 pub type Spin = Int where -32_768 * spin_scale <= it <= 32_768 * spin_scale
 
-pub type Reel { pub readonly body: Body, pub readonly spin: Spin = 0, servo: Servo = Servo.new(0) }
+type BareInertia = Inertia where it <= 800_000_000
+
+pub type Reel {
+  hub: Hub,
+  // The inertia of the motor and the empty reel.
+  bare: BareInertia,
+  pub readonly body: Body,
+  pub readonly spin: Spin = 0,
+  pub readonly is_measured: Bool = false,
+  gauge: Gauge = Gauge.new(0),
+  servo: Servo = Servo.new(0),
+}
 
 // The turntable may be bare, so this has the least inertia that it could. Braking for a heavier one
 // would make a bare motor oscillate.
 pub fn Reel.unknown(deck: Deck) -> Reel {
-  Reel { body: Body.new(deck, unknown_radius, deck.rotor_inertia) }
+  bare = deck.rotor_inertia
+  Reel { hub: unknown_radius, bare, body: Body.new(deck, unknown_radius, bare) }
 }
 
 pub fn Reel.forget(edit self, deck: Deck) { self = Reel { ..Reel.unknown(deck), spin: @spin } }
@@ -30,8 +45,34 @@ pub fn Reel.forget(edit self, deck: Deck) { self = Reel { ..Reel.unknown(deck), 
 pub fn Reel.loaded(deck: Deck, hub: Hub, shortfall: Shortfall) -> Reel {
   // Real reels come within four times of this, whatever their size.
   hub_mm = hub / 1000
-  flanges = hub_mm * hub_mm * hub_mm * hub_mm / 5
-  Reel { body: Body.new(deck, hub, deck.rotor_inertia + flanges), servo: Servo.new(shortfall) }
+  bare = deck.rotor_inertia + hub_mm * hub_mm * hub_mm * hub_mm / 5
+  Reel { hub, bare, body: Body.new(deck, hub, bare), servo: Servo.new(shortfall) }
+}
+
+// Begins measuring, once the tape has come to rest. The torque that it took to hold the tension
+// gives a first guess at the radius.
+pub fn Reel.settle(edit self, deck: Deck, wound: Place) {
+  guess = @body.radius + @servo.steady_torque() * 1000 / deck.tension
+  @resize(deck, guess.clamp(@hub, max_radius))
+  @gauge = Gauge.new(wound)
+}
+
+// Takes the tape that the reel has wound on by now, and its counts in this tick.
+pub fn Reel.measure(edit self, deck: Deck, wound: Place, counts: Counts) fails Fault {
+  reading = @gauge.read(deck, @hub, wound, counts) else return
+  match reading {
+    :rough(radius) => @resize(deck, radius)
+    :measured(radius) => {
+      @resize(deck, radius)
+      @is_measured = true
+    }
+  }
+}
+
+// The servo has been making up for the old radius, so it gives that up as the new one takes over.
+fn Reel.resize(edit self, deck: Deck, radius: Radius) {
+  @servo.hand_over(deck.tension * (radius - @body.radius) / 1000)
+  @body = Body.new(deck, radius, @bare + pack.inertia(deck, @hub, radius))
 }
 
 pub fn Reel.track_spin(edit self, counts: Counts) { @spin = (@spin * 7 + counts * spin_scale) / 8 }

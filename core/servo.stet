@@ -1,5 +1,6 @@
 // The feedback for one reel. It only has to supply what the torque worked out in advance misses.
 
+import ../units { Torque }
 import ./body { Body }
 
 // The gains give an acceleration, which the reel's body turns into a torque, so the loop answers
@@ -7,6 +8,9 @@ import ./body { Body }
 const stiffness = 256  // per s²
 const damping = 32     // per s
 const reset_rate = 1   // per s² in each tick
+
+// All that any motor could give.
+const max_bias = 2_000_000_000
 
 // The tape that a reel has yet to wind on, in µm.
 pub type Shortfall = Int where -100_000 <= it <= 100_000
@@ -17,9 +21,17 @@ pub type Servo {
   growth: Int = 0,
   // The steady torque that the reel has been found to need, in thousandths of a µN·m.
   bias: Int = 0,
-} where growth.abs() <= 200_000_000, bias.abs() <= 2_000_000_000
+} where growth.abs() <= 200_000_000, bias.abs() <= max_bias
 
 pub fn Servo.new(shortfall: Shortfall) -> Servo { Servo { shortfall } }
+
+// In µN·m.
+pub fn Servo.steady_torque(self) -> Int { @bias / 1000 }
+
+// Gives up some of the steady torque, since it's now being worked out in advance.
+pub fn Servo.hand_over(edit self, torque: Torque) {
+  @bias = (@bias - torque * 1000).clamp(-max_bias, max_bias)
+}
 
 // Returns the torque to add, which is within `limit` either way. At rest the bias is left alone, or
 // it would build up against dry friction until the reel slipped, and the tape would never be still.

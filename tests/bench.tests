@@ -1,6 +1,6 @@
 // A driver wired to a simulated deck, for the other tests.
 
-import reeltape { Deck, Driver, Torques }
+import reeltape { Deck, Driver, Torques, ips_7_1_2 }
 import ../simulator { ReelSize, Rig }
 
 pub data Bench { rig: Rig, driver: Driver, torques: Torques = Torques { left: 0, right: 0 } }
@@ -44,10 +44,25 @@ pub fn Bench.load(edit self, arm: F64 = 0.5) {
   @run(3s)
 }
 
+pub fn Bench.measure(edit self) {
+  @driver.play(:forward, ips_7_1_2)
+  while @driver.is_loaded() and not @driver.is_measured() { @tick() }
+  @driver.stop()
+  _ = @finish()
+  expect @driver.is_measured()
+}
+
 // A loaded tape that fills the smaller of two reels, with this share of it on the right.
 pub fn loaded(left: ReelSize, right: ReelSize, share: F64 = 0.5) -> Bench {
   var bench = Bench.new(threaded(left, right, share))
   bench.load()
+  bench
+}
+
+// The same, after it has been played forward for just long enough to measure the reels.
+pub fn measured(left: ReelSize, right: ReelSize, share: F64 = 0.5) -> Bench {
+  var bench = loaded(left, right, share)
+  bench.measure()
   bench
 }
 

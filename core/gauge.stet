@@ -1,0 +1,58 @@
+// Measures a reel's radius, by comparing the tape that it winds with how far it turns.
+//
+// A reel that's off center seems larger on one side, so only a whole turn counts as a measurement.
+// Until then there are rough readings, which are good enough to work out a torque.
+
+import ../deck { Deck }
+import ../fault { Fault }
+import ../units { Hub, Radius, max_radius }
+import ./odometer { Counts, Place }
+
+// The tape that gives the first rough reading, in nm. Each later one waits for twice as much.
+const first_rough_length = 8_000_000
+
+// More tape than goes once around the largest reel, in nm.
+const longest_lap = 1_300_000_000
+
+pub type Reading = rough(Radius) | measured(Radius)
+
+pub type Gauge {
+  // The tape that had been wound on when this lap began, and the counts since then.
+  start: Place,
+  counts: Int = 0,
+  // There are no more rough readings once this is `longest_lap`.
+  rough_length: Int = first_rough_length,
+} where counts.abs() < 65_536, 0 < rough_length <= longest_lap
+
+pub fn Gauge.new(wound: Place) -> Gauge { Gauge { start: wound } }
+
+// Takes the tape that the reel has wound on by now, and its counts in this tick.
+pub fn Gauge.read(edit self, deck: Deck, hub: Hub, wound: Place, counts: Counts) -> Reading?
+    fails Fault {
+  length = wound - @start
+  turned = @counts + counts
+  if length.abs() >= longest_lap { fail :wrong_size }
+
+  if turned.abs() >= deck.counts_per_turn {
+    radius = radius_from(deck, hub, length, turned) else fail :wrong_size
+    self = Gauge { start: wound, rough_length: longest_lap }
+    return :measured(radius)
+  }
+
+  @counts = turned
+  if length.abs() < @rough_length { return none }
+  @rough_length = min(@rough_length * 2, longest_lap)
+  :rough(try radius_from(deck, hub, length, turned))
+}
+
+// Returns none if no reel on this hub could be that size. A roller that slips makes a reel seem
+// smaller, so a little less than the hub is believed.
+fn radius_from(deck: Deck, hub: Hub, length: Int, counts: Int) -> Radius? {
+  require length.abs() < longest_lap, counts.abs() < 100_000
+
+  if counts == 0 { return none }
+
+  // 6_283_185 is 2π, times the nm in a µm, times the 1000 above the line.
+  radius = length * deck.counts_per_turn * 1000 / (counts * 6_283_185)
+  if hub * 7 / 8 <= radius <= max_radius { radius } else { none }
+}

@@ -1,0 +1,12 @@
+pub module
+
+// Why the driver stopped the reels and let go of the tape.
+pub table Fault | message: Str {
+  arm_collapsed | "the tension arm has collapsed"
+  stuck         | "the tape is sticking"
+  wrong_size    | "a reel's counter and the roller don't fit any reel on that hub"
+}
+
+Fault is Shown {
+  fn text(self) -> Text { @message }
+}
