@@ -12,7 +12,7 @@ import ./core/odometer { Movement, Odometer, Place }
 import ./core/reel { Demand, Reel }
 import ./deck
 import ./fault
-import ./units { Direction, Hub, PlaySpeed, Position, Radius }
+import ./units { Acceleration, Direction, Hub, Inertia, PlaySpeed, Position, Radius, Velocity }
 
 pub type Deck = deck.Deck
 pub type Sensors = deck.Sensors
@@ -26,8 +26,8 @@ pub const ips_7_1_2 = 190_500
 pub const ips_15 = 381_000
 pub const ips_30 = 762_000
 
-// An acceleration that any reel can follow, in mm/s².
-const gentle_acceleration = 150
+// Reels that can't follow even this are too heavy for the motors, in mm/s².
+const least_acceleration = 10
 
 // Tape that's this far from where it should be isn't following the motors, in nm.
 const max_lag = 20_000_000
@@ -51,8 +51,9 @@ pub type State = unloaded | settling | ready | halted(Fault)
 // The command that's being carried out.
 pub type Goal = stop | play(Direction, PlaySpeed)
 
-// What the driver believes about a reel. The radius is only a guess until it's measured.
-pub data Estimate { radius: Radius, is_measured: Bool }
+// What the driver believes about a reel. The radius is only a guess until it's measured, and the
+// inertia until it's weighed.
+pub data Estimate { radius: Radius, is_measured: Bool, inertia: Inertia, is_weighed: Bool }
 
 pub type Driver {
   deck: Deck,
@@ -139,8 +140,13 @@ pub fn Driver.is_measured(self) -> Bool {
 pub fn Driver.left_reel(self) -> Estimate { estimate(@left) }
 pub fn Driver.right_reel(self) -> Estimate { estimate(@right) }
 
-// The commanded speed in µm/s, which is negative when it's backward.
-pub fn Driver.velocity(self) -> Int { @motion.velocity() }
+// The most that the commanded speed may change by: what the heavier reel can follow.
+pub fn Driver.acceleration_limit(self) -> Acceleration {
+  min(@deck.max_acceleration, min(@left.acceleration_limit(), @right.acceleration_limit()))
+}
+
+// The commanded velocity.
+pub fn Driver.velocity(self) -> Velocity { @motion.velocity() }
 
 // The tape counter, in µm. It keeps counting after a fault.
 pub fn Driver.position(self) -> Int { @place / 1000 }
@@ -154,8 +160,11 @@ fn Driver.transport(edit self, moved: Movement) -> Torques fails Fault {
 
   @measure(moved)
 
+  limit = @acceleration_limit()
+  if limit < least_acceleration { fail :too_heavy }
+
   before = @velocity()
-  @motion.advance(@course(), gentle_acceleration, @is_stopped())
+  @motion.advance(@course(), limit, @is_stopped())
   if @motion.speed > 0 { @odometer.restart_wait() }
   @drive(@velocity() - before)
 }
@@ -168,6 +177,10 @@ fn Driver.measure(edit self, moved: Movement) fails Fault {
   if @state is :ready {
     @left.measure(@deck, left_wound, moved.left)
     @right.measure(@deck, right_wound, moved.right)
+
+    tension = arm.tension(@deck, @arm)
+    @left.weigh(@deck, tension, moved.left, -@velocity())
+    @right.weigh(@deck, tension, moved.right, @velocity())
   } else if @is_stopped() and arm.is_centered(@arm) {
     @left.settle(@deck, left_wound)
     @right.settle(@deck, right_wound)
@@ -184,8 +197,10 @@ fn Driver.course(self) -> Course {
 
 fn Driver.drive(edit self, acceleration: Int) -> Torques {
   at_rest = @state is :ready and @is_stopped()
-  left = Demand { acceleration: -acceleration, shortfall: arm.slack(@deck, @arm), at_rest }
-  right = Demand { acceleration, shortfall: @lag / 1000, at_rest }
+  velocity = @velocity()
+  slack = arm.slack(@deck, @arm)
+  left = Demand { velocity: -velocity, acceleration: -acceleration, shortfall: slack, at_rest }
+  right = Demand { velocity, acceleration, shortfall: @lag / 1000, at_rest }
   Torques { left: @left.drive(@deck, left), right: @right.drive(@deck, right) }
 }
 
@@ -207,5 +222,10 @@ fn Driver.brake(edit self) -> Torques {
 }
 
 fn estimate(reel: Reel) -> Estimate {
-  Estimate { radius: reel.body.radius, is_measured: reel.is_measured }
+  Estimate {
+    radius: reel.body.radius,
+    is_measured: reel.is_measured,
+    inertia: reel.body.inertia,
+    is_weighed: reel.is_weighed(),
+  }
 }

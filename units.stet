@@ -11,6 +11,9 @@ pub const max_speed = 10_000_000
 // In µm/s.
 pub type Speed = Int where 0 <= it <= max_speed
 
+// A speed that's negative when it's backward.
+pub type Velocity = Int where -max_speed <= it <= max_speed
+
 // In mm/s².
 pub type Acceleration = Int where 0 <= it <= 10_000
 

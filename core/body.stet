@@ -11,16 +11,26 @@ pub type Body {
   pub readonly inertia: Inertia,
   // The torque that accelerates the tape by 1 mm/s², times `heft_scale`.
   heft: Heft,
+  // The acceleration that the reel can follow, in mm/s². It takes half of the torque that's left
+  // after friction and tension, so the servo has the other half.
+  pub readonly acceleration_limit: Int,
   // The deceleration of an emergency stop, in mm/s². It leaves a quarter of the torque for
   // steering.
   pub readonly hardest_braking: Int,
-} where 0 <= hardest_braking <= 30_000_000
+} where 0 <= acceleration_limit <= 30_000_000, 0 <= hardest_braking <= 30_000_000
 
 type Heft = Int where 51 <= it <= 128_000_000
 
 pub fn Body.new(deck: Deck, radius: Radius, inertia: Inertia) -> Body {
   heft = inertia * heft_scale / radius
-  Body { radius, inertia, heft, hardest_braking: deck.max_torque * heft_scale * 3 / 4 / heft }
+  spare = max(deck.max_torque - deck.friction - deck.tension * radius / 1000, 0)
+  Body {
+    radius,
+    inertia,
+    heft,
+    acceleration_limit: spare * heft_scale / 2 / heft,
+    hardest_braking: deck.max_torque * heft_scale * 3 / 4 / heft,
+  }
 }
 
 // The torque, in µN·m, that gives the tape on this reel an acceleration in mm/s².

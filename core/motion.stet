@@ -1,6 +1,6 @@
 // The commanded motion: how fast the tape should be going in this tick, and which way.
 
-import ../units { Acceleration, Direction, Speed }
+import ../units { Acceleration, Direction, Speed, Velocity }
 
 // Where the tape is wanted to go.
 pub data Course { direction: Direction, top_speed: Speed }
@@ -9,8 +9,7 @@ pub type Motion { pub readonly direction: Direction = :forward, pub readonly spe
 
 pub fn Motion.at_rest(direction: Direction) -> Motion { Motion { direction } }
 
-// Positive when it's forward.
-pub fn Motion.velocity(self) -> Int { @direction.sign() * @speed }
+pub fn Motion.velocity(self) -> Velocity { @direction.sign() * @speed }
 
 // Moves on by one tick. `is_stopped` says whether the counters have confirmed a stop.
 pub fn Motion.advance(edit self, course: Course, limit: Acceleration, is_stopped: Bool) {

@@ -2,12 +2,14 @@
 
 import ../deck { Deck }
 import ../fault { Fault }
-import ../units { Hub, Inertia, Radius, Torque, max_radius }
+import ../units { Hub, Inertia, Radius, Torque, Velocity, max_radius }
+import ./arm { Tension }
 import ./body { Body }
 import ./brake { RimSpeed }
 import ./gauge { Gauge }
 import ./odometer { Counts, Place }
 import ./pack
+import ./scale { Sample, Scale }
 import ./servo { Servo, Shortfall }
 
 const spin_scale = 1024
@@ -15,10 +17,15 @@ const spin_scale = 1024
 // What's assumed of a reel that nobody has described, in µm.
 const unknown_radius = 20_000
 
+// An acceleration that any reel can follow before it has been weighed, in mm/s².
+const gentle_acceleration = 150
+
 // Counts per tick, smoothed over about 8 ticks, times `spin_scale`.
 pub type Spin = Int where -32_768 * spin_scale <= it <= 32_768 * spin_scale
 
-type BareInertia = Inertia where it <= 800_000_000
+type BareInertia = Inertia where it <= max_bare_inertia
+
+const max_bare_inertia = 800_000_000
 
 pub type Reel {
   hub: Hub,
@@ -27,8 +34,13 @@ pub type Reel {
   pub readonly body: Body,
   pub readonly spin: Spin = 0,
   pub readonly is_measured: Bool = false,
+  // The size of the changes that the weighing rests on. It's 0 until the reel has been weighed.
+  confidence: Int = 0,
   gauge: Gauge = Gauge.new(0),
+  scale: Scale = Scale.new(),
   servo: Servo = Servo.new(0),
+  // What the motor was last asked for.
+  torque: Torque = 0,
 }
 
 // The turntable may be bare, so this has the least inertia that it could. Braking for a heavier one
@@ -69,6 +81,34 @@ pub fn Reel.measure(edit self, deck: Deck, wound: Place, counts: Counts) fails F
   }
 }
 
+// Takes the arm's tension, and the reel's counts and commanded velocity in the tick that's ended.
+pub fn Reel.weigh(edit self, deck: Deck, tension: Tension, counts: Counts, velocity: Velocity)
+    fails Fault {
+  torque = @torque - (tension - deck.tension) * @body.radius / 1000
+  of_tape = @body.inertia - @bare
+  reading = @scale.read(deck, Sample { torque, counts, velocity }, known: of_tape) else return
+
+  // A change in the tape's drag can pass for inertia, so no one reading is trusted to do more than
+  // double or halve the total. The reel counts as weighed once a reading falls in that range.
+  believed = reading.inertia.clamp(@bare - @body.inertia / 2, @bare + @body.inertia)
+  weight = @confidence + reading.change
+  blended = (@bare * @confidence + believed * reading.change) / weight
+  @bare = BareInertia.of(max(blended, deck.rotor_inertia)) else fail :too_heavy
+  if believed == reading.inertia { @confidence = weight * 3 / 4 }
+  @resize(deck, @body.radius)
+}
+
+pub fn Reel.is_weighed(self) -> Bool { @confidence > 0 }
+
+// In mm/s².
+pub fn Reel.acceleration_limit(self) -> Int {
+  if @is_weighed() {
+    @body.acceleration_limit
+  } else {
+    min(@body.acceleration_limit, gentle_acceleration)
+  }
+}
+
 // The servo has been making up for the old radius, so it gives that up as the new one takes over.
 fn Reel.resize(edit self, deck: Deck, radius: Radius) {
   @servo.hand_over(deck.tension * (radius - @body.radius) / 1000)
@@ -82,15 +122,16 @@ pub fn Reel.rim_speed(self, deck: Deck) -> RimSpeed {
   @spin * @body.radius * 6283 / (deck.counts_per_turn * spin_scale)
 }
 
-// What a reel is asked for in one tick. The acceleration is in mm/s², and positive as tape winds
-// on.
-pub data Demand { acceleration: Int, shortfall: Shortfall, at_rest: Bool }
+// What a reel is asked for in one tick. Motion is positive as tape winds on.
+pub data Demand { velocity: Velocity, acceleration: Int, shortfall: Shortfall, at_rest: Bool }
   where acceleration.abs() <= 10_000
 
-// Returns the torque that holds the tension and gives the acceleration, corrected for the
-// shortfall.
+// Works out the torque for tension, friction and acceleration, and corrects it for the shortfall.
 pub fn Reel.drive(edit self, deck: Deck, demand: Demand) -> Torque {
-  in_advance = deck.tension * @body.radius / 1000 + @body.torque_for(demand.acceleration)
+  in_advance = deck.tension * @body.radius / 1000
+    + deck.friction * demand.velocity.sign()
+    + @body.torque_for(demand.acceleration)
   correction = @servo.correct(@body, demand.shortfall, deck.max_torque, demand.at_rest)
-  (in_advance + correction).clamp(-deck.max_torque, deck.max_torque)
+  @torque = (in_advance + correction).clamp(-deck.max_torque, deck.max_torque)
+  @torque
 }
