@@ -7,7 +7,7 @@ pub module
 
 import ./core/arm
 import ./core/brake { brake }
-import ./core/motion { Course, Motion }
+import ./core/motion { Course, Distance, Motion, can_stop, endless }
 import ./core/odometer { Movement, Odometer, Place }
 import ./core/reel { Demand, Reel }
 import ./deck
@@ -28,6 +28,9 @@ pub const ips_30 = 762_000
 
 // Reels that can't follow even this are too heavy for the motors, in mm/s².
 const least_acceleration = 10
+
+// A course that has less than this to go has ended, in nm.
+const arrival = 1000
 
 // Tape that's this far from where it should be isn't following the motors, in nm.
 const max_lag = 20_000_000
@@ -102,7 +105,7 @@ pub fn Driver.unload(edit self) fails Refusal {
   @release(:unloaded)
 }
 
-// Moves the tape at a steady speed, in µm/s.
+// Moves the tape at a steady speed, in µm/s, until it's parked a few turns from its end.
 pub fn Driver.play(edit self, direction: Direction, speed: PlaySpeed) fails Refusal {
   if not @is_loaded() { fail :not_loaded }
   @goal = :play(direction, speed)
@@ -134,7 +137,7 @@ pub fn Driver.is_stopped(self) -> Bool { @odometer.is_stopped }
 
 // Whether each reel has been measured over a whole turn since this tape was loaded.
 pub fn Driver.is_measured(self) -> Bool {
-  @is_loaded() and @left.is_measured and @right.is_measured
+  @is_loaded() and @left.is_measured() and @right.is_measured()
 }
 
 pub fn Driver.left_reel(self) -> Estimate { estimate(@left) }
@@ -159,13 +162,8 @@ fn Driver.transport(edit self, moved: Movement) -> Torques fails Fault {
   @lag = lag
 
   @measure(moved)
-
-  limit = @acceleration_limit()
-  if limit < least_acceleration { fail :too_heavy }
-
   before = @velocity()
-  @motion.advance(@course(), limit, @is_stopped())
-  if @motion.speed > 0 { @odometer.restart_wait() }
+  @steer()
   @drive(@velocity() - before)
 }
 
@@ -188,11 +186,41 @@ fn Driver.measure(edit self, moved: Movement) fails Fault {
   }
 }
 
+// Chooses the commanded speed for this tick.
+fn Driver.steer(edit self) fails Fault {
+  limit = @acceleration_limit()
+  if limit < least_acceleration { fail :too_heavy }
+
+  course = @course()
+  @motion.advance(course, limit, @is_stopped())
+  if @motion.speed > 0 {
+    @odometer.restart_wait()
+  } else if course.distance < arrival {
+    @goal = :stop
+  }
+
+  if not can_stop(@motion.speed, limit, @ahead(@motion.direction).end) { fail :out_of_room }
+}
+
 fn Driver.course(self) -> Course {
   match @goal {
-    :play(direction, speed) if @state is :ready => Course { direction, top_speed: speed }
+    :play(direction, speed) if @state is :ready => Course {
+      direction,
+      top_speed: speed,
+      distance: @ahead(direction).parking,
+    }
     else => Course { direction: @motion.direction, top_speed: 0 }
   }
+}
+
+// From the commanded position to where the tape is parked, and to its estimated end.
+data Ahead { parking: Distance, end: Distance }
+
+fn Driver.ahead(self, direction: Direction) -> Ahead {
+  paying = if direction is :forward { @left.pack.ends } else { @right.pack.ends }
+  ends = paying else return Ahead { parking: endless, end: endless }
+  wound = -direction.sign() * (@place + @lag)
+  Ahead { parking: wound - ends.parking, end: wound - ends.end }
 }
 
 fn Driver.drive(edit self, acceleration: Int) -> Torques {
@@ -224,7 +252,7 @@ fn Driver.brake(edit self) -> Torques {
 fn estimate(reel: Reel) -> Estimate {
   Estimate {
     radius: reel.body.radius,
-    is_measured: reel.is_measured,
+    is_measured: reel.is_measured(),
     inertia: reel.body.inertia,
     is_weighed: reel.is_weighed(),
   }

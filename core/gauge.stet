@@ -14,7 +14,12 @@ const first_rough_length = 8_000_000
 // More tape than goes once around the largest reel, in nm.
 const longest_lap = 1_300_000_000
 
-pub type Reading = rough(Radius) | measured(Radius)
+// A whole turn of a reel, and the little that it went on in the same tick. `length` and `counts`
+// are negative if it paid out, and `wound` is where it ended.
+pub data Lap { radius: Radius, length: Int, counts: Int, wound: Place }
+  where length.abs() < longest_lap, counts.abs() < 100_000
+
+pub type Reading = rough(Radius) | measured(Lap)
 
 pub type Gauge {
   // The tape that had been wound on when this lap began, and the counts since then.
@@ -36,7 +41,7 @@ pub fn Gauge.read(edit self, deck: Deck, hub: Hub, wound: Place, counts: Counts)
   if turned.abs() >= deck.counts_per_turn {
     radius = radius_from(deck, hub, length, turned) else fail :wrong_size
     self = Gauge { start: wound, rough_length: longest_lap }
-    return :measured(radius)
+    return :measured(Lap { radius, length, counts: turned, wound })
   }
 
   @counts = turned

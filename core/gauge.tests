@@ -14,7 +14,12 @@ fn readings(steps: [Counts], nm_per_count: Int = 19_175) -> List<Reading> {
 test "there are rough readings until a whole turn has been measured, either way" {
   step: Counts = each(64, -64)
   found = readings(List.filled(512, step))
-  expect found == List.filled(6, Reading.rough(50_000)) + List.filled(2, Reading.measured(50_000))
+  expect found.size == 8 and found[..6] == List.filled(6, Reading.rough(50_000))
+
+  counts = 256 * step
+  length = counts * 19_175
+  expect found[6] == :measured(Lap { radius: 50_000, length, counts, wound: length })
+  expect found[7] == :measured(Lap { radius: 50_000, length, counts, wound: 2 * length })
 }
 
 test "rocking a reel back and forth doesn't measure it" {

@@ -2,8 +2,14 @@
 
 import ../units { Acceleration, Direction, Speed, Velocity }
 
-// Where the tape is wanted to go.
-pub data Course { direction: Direction, top_speed: Speed }
+// A length of tape that's ahead, in nm. It's negative if the place has been passed.
+pub type Distance = Int where -endless <= it <= endless
+
+// Farther than any tape goes.
+pub const endless = 400_000_000_000_000
+
+// Which way the tape is wanted to go, how fast, and how far.
+pub data Course { direction: Direction, top_speed: Speed, distance: Distance = endless }
 
 pub type Motion { pub readonly direction: Direction = :forward, pub readonly speed: Speed = 0 }
 
@@ -15,6 +21,18 @@ pub fn Motion.velocity(self) -> Velocity { @direction.sign() * @speed }
 pub fn Motion.advance(edit self, course: Course, limit: Acceleration, is_stopped: Bool) {
   if @speed == 0 and is_stopped { @direction = course.direction }
 
-  wanted = if course.direction == @direction { course.top_speed } else { 0 }
+  wanted = if course.direction == @direction { course.speed_now(limit) } else { 0 }
   @speed = wanted.clamp(@speed - limit, @speed + limit)
+}
+
+// A stop is planned at half of the limit. The other half is kept for when the estimates change.
+fn Course.speed_now(self, limit: Acceleration) -> Speed {
+  braking = limit / 2
+  if can_stop(@top_speed, braking, @distance) { return @top_speed }
+  (braking * braking + 2 * braking * max(@distance, 0)).isqrt() - braking
+}
+
+// Whether the tape can go at this speed for one tick, and then brake within the distance.
+pub fn can_stop(speed: Speed, braking: Acceleration, distance: Distance) -> Bool {
+  speed * (speed + 2 * braking) <= 2 * braking * max(distance, 0)
 }

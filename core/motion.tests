@@ -20,3 +20,16 @@ test "the direction turns only at rest, and once the stop is confirmed" {
   motion.advance(back, 100, is_stopped: true)
   expect motion.velocity() == -100
 }
+
+test "a course ends within a nanometer of its distance, and never passes it" {
+  limit = each(10, 151, 10_000)
+  var distance: Distance = each(0, 1, 2, 999, 1_234_567, 3_000_000_000)
+  var motion = Motion {}
+  loop {
+    motion.advance(Course { direction: :forward, top_speed: 3_000_000, distance }, limit, false)
+    distance -= motion.speed
+    if motion.speed == 0 { break }
+  }
+
+  expect 0 <= distance <= 1
+}

@@ -1,13 +1,98 @@
-// The tape that's wound on a reel.
+// The tape that's wound on a reel, and where it ends.
+//
+// How fast the radius changes gives the tape's thickness, and the area between the hub and the
+// radius then gives its length. That's done again at every turn, so the estimate is at its best
+// near the end, where it matters.
 
 import ../deck { Deck }
+import ../fault { Fault }
 import ../units { Hub, Radius }
+import ./gauge { Lap }
+
+// The tape is taken to end this far above the hub, which allows for error in the radius. It's
+// parked a few layers earlier, so that a small change in the estimate is no emergency. In µm.
+const end_depth = 100
+const parking_depth = 300
+
+// The change of radius that gives a reading of the thickness, in µm.
+const thickness_span = 500
+
+// In nm. A reading outside this range came from a roller that slipped.
+type Thickness = Int where 5000 <= it <= 200_000
+
+// Few tapes are thicker, so until there's a reading the end is estimated to be nearer than it is.
+const assumed_thickness = 60_000
+
+// π, times the nm² in a µm².
+const pi_scaled = 3_141_593
+
+// More than a reel could turn while the tape stays within the range of a Place.
+type Turned = Int where -200_000_000_000 <= it <= 200_000_000_000
+
+// These are amounts wound on, as a Place is, so a reel is paying out toward both.
+pub data Ends { end: Int, parking: Int }
+  where -200_000_000_000_000 <= end <= parking <= 200_000_000_000_000
+
+// A radius, and the tape that was wound on when the reel had it.
+data Mark { radius: Radius, wound: Int } where wound.abs() <= 110_000_000_000_000
+
+pub type Pack {
+  pub readonly hub: Hub,
+  // The reel's counts from the loading to the end of the last lap.
+  turned: Turned = 0,
+  mark: Mark? = none,
+  pub readonly thickness: Thickness? = none,
+  // There's no estimate before the first lap.
+  pub readonly ends: Ends? = none,
+}
+
+pub fn Pack.new(hub: Hub) -> Pack { Pack { hub } }
+
+pub fn Pack.add_lap(edit self, deck: Deck, lap: Lap) fails Fault {
+  @turned = Turned.of(@turned + lap.counts) else fail :wrong_size
+  here = Mark { radius: lap.radius, wound: lap.wound - lap.length / 2 }
+  @read_thickness(here)
+
+  thickness = @thickness else assumed_thickness
+  end = here.wound - ring_area(@hub + end_depth, here.radius) / thickness
+  parking = here.wound - ring_area(@hub + parking_depth, here.radius) / thickness
+
+  // The radius can't tell a few turns from none, but a tape that was threaded had at least one. So
+  // it can always go back to where it was loaded, by the reel's own counter, which doesn't slip.
+  inner = min(@hub, lap.radius)
+  threaded_end = lap.wound - (@turned * 6283 / deck.counts_per_turn + 6283) * inner
+  threaded_parking = threaded_end + 6283 * 7 / 8 * inner
+
+  @ends = Ends { end: min(end, threaded_end), parking: min(parking, threaded_parking) }
+}
+
+fn Pack.read_thickness(edit self, here: Mark) {
+  mark = @mark else here
+  if (here.radius - mark.radius).abs() < thickness_span or here.wound == mark.wound {
+    @mark = mark
+    return
+  }
+
+  @mark = here
+  reading =
+    Thickness.of(ring_area(mark.radius, here.radius) / (here.wound - mark.wound)) else return
+
+  // Spliced tapes differ. Thicker tape means that the end is nearer, so that's believed at once.
+  @thickness = max(reading, ((@thickness else reading) * 3 + reading) / 4)
+}
+
+// In nm², and negative if `outer` is the smaller. Both radii are in µm.
+fn ring_area(inner: Int, outer: Radius) -> Int {
+  require 0 <= inner <= 200_000
+
+  (outer * outer - inner * inner) * pi_scaled
+}
 
 // In g·mm². Tape weighs about 1.4 g/cm³, whatever it's made of, and π/2 times that is 2.2.
-pub fn inertia(deck: Deck, hub: Hub, radius: Radius) -> Int {
+pub fn Pack.inertia(self, deck: Deck, radius: Radius) -> Int {
   claim 0 <= result <= 180_000_000
 
-  max(fourth_power(radius) - fourth_power(hub), 0) * deck.tape_width * 22 / 10_000_000
+  max(fourth_power(radius) - fourth_power(@hub), 0) * deck.tape_width * 22 / 10_000_000
 }
 
 // In mm⁴.

@@ -8,7 +8,7 @@ import ./body { Body }
 import ./brake { RimSpeed }
 import ./gauge { Gauge }
 import ./odometer { Counts, Place }
-import ./pack
+import ./pack { Pack }
 import ./scale { Sample, Scale }
 import ./servo { Servo, Shortfall }
 
@@ -28,12 +28,11 @@ type BareInertia = Inertia where it <= max_bare_inertia
 const max_bare_inertia = 800_000_000
 
 pub type Reel {
-  hub: Hub,
+  pub readonly pack: Pack,
   // The inertia of the motor and the empty reel.
   bare: BareInertia,
   pub readonly body: Body,
   pub readonly spin: Spin = 0,
-  pub readonly is_measured: Bool = false,
   // The size of the changes that the weighing rests on. It's 0 until the reel has been weighed.
   confidence: Int = 0,
   gauge: Gauge = Gauge.new(0),
@@ -47,7 +46,7 @@ pub type Reel {
 // would make a bare motor oscillate.
 pub fn Reel.unknown(deck: Deck) -> Reel {
   bare = deck.rotor_inertia
-  Reel { hub: unknown_radius, bare, body: Body.new(deck, unknown_radius, bare) }
+  Reel { pack: Pack.new(unknown_radius), bare, body: Body.new(deck, unknown_radius, bare) }
 }
 
 pub fn Reel.forget(edit self, deck: Deck) { self = Reel { ..Reel.unknown(deck), spin: @spin } }
@@ -58,25 +57,25 @@ pub fn Reel.loaded(deck: Deck, hub: Hub, shortfall: Shortfall) -> Reel {
   // Real reels come within four times of this, whatever their size.
   hub_mm = hub / 1000
   bare = deck.rotor_inertia + hub_mm * hub_mm * hub_mm * hub_mm / 5
-  Reel { hub, bare, body: Body.new(deck, hub, bare), servo: Servo.new(shortfall) }
+  Reel { pack: Pack.new(hub), bare, body: Body.new(deck, hub, bare), servo: Servo.new(shortfall) }
 }
 
 // Begins measuring, once the tape has come to rest. The torque that it took to hold the tension
 // gives a first guess at the radius.
 pub fn Reel.settle(edit self, deck: Deck, wound: Place) {
   guess = @body.radius + @servo.steady_torque() * 1000 / deck.tension
-  @resize(deck, guess.clamp(@hub, max_radius))
+  @resize(deck, guess.clamp(@pack.hub, max_radius))
   @gauge = Gauge.new(wound)
 }
 
 // Takes the tape that the reel has wound on by now, and its counts in this tick.
 pub fn Reel.measure(edit self, deck: Deck, wound: Place, counts: Counts) fails Fault {
-  reading = @gauge.read(deck, @hub, wound, counts) else return
+  reading = @gauge.read(deck, @pack.hub, wound, counts) else return
   match reading {
     :rough(radius) => @resize(deck, radius)
-    :measured(radius) => {
-      @resize(deck, radius)
-      @is_measured = true
+    :measured(lap) => {
+      @resize(deck, lap.radius)
+      @pack.add_lap(deck, lap)
     }
   }
 }
@@ -98,6 +97,7 @@ pub fn Reel.weigh(edit self, deck: Deck, tension: Tension, counts: Counts, veloc
   @resize(deck, @body.radius)
 }
 
+pub fn Reel.is_measured(self) -> Bool { @pack.ends is not none }
 pub fn Reel.is_weighed(self) -> Bool { @confidence > 0 }
 
 // In mm/s².
@@ -112,7 +112,7 @@ pub fn Reel.acceleration_limit(self) -> Int {
 // The servo has been making up for the old radius, so it gives that up as the new one takes over.
 fn Reel.resize(edit self, deck: Deck, radius: Radius) {
   @servo.hand_over(deck.tension * (radius - @body.radius) / 1000)
-  @body = Body.new(deck, radius, @bare + pack.inertia(deck, @hub, radius))
+  @body = Body.new(deck, radius, @bare + @pack.inertia(deck, radius))
 }
 
 pub fn Reel.track_spin(edit self, counts: Counts) { @spin = (@spin * 7 + counts * spin_scale) / 8 }
