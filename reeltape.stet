@@ -12,7 +12,9 @@ import ./core/odometer { Movement, Odometer, Place }
 import ./core/reel { Demand, Reel }
 import ./deck
 import ./fault
-import ./units { Acceleration, Direction, Hub, Inertia, PlaySpeed, Position, Radius, Velocity }
+import ./units {
+  Acceleration, Direction, Hub, Inertia, PlaySpeed, Position, Radius, Speed, Velocity,
+}
 
 pub type Deck = deck.Deck
 pub type Sensors = deck.Sensors
@@ -40,6 +42,7 @@ pub table Refusal | message: Str {
   already_loaded  | "a tape is already loaded"
   not_loaded      | "no tape is loaded"
   arm_not_lifted  | "the tension arm isn't near its middle"
+  not_measured    | "both reels have to be measured first, by playing for one turn"
   still_moving    | "the reels haven't stopped"
 }
 
@@ -52,7 +55,7 @@ Refusal is Shown {
 pub type State = unloaded | settling | ready | halted(Fault)
 
 // The command that's being carried out.
-pub type Goal = stop | play(Direction, PlaySpeed)
+pub type Goal = stop | play(Direction, PlaySpeed) | wind(Direction) | locate(Position)
 
 // What the driver believes about a reel. The radius is only a guess until it's measured, and the
 // inertia until it's weighed.
@@ -111,6 +114,18 @@ pub fn Driver.play(edit self, direction: Direction, speed: PlaySpeed) fails Refu
   @goal = :play(direction, speed)
 }
 
+// Moves the tape at the deck's winding speed, until it's parked a few turns from its end.
+pub fn Driver.wind(edit self, direction: Direction) fails Refusal {
+  @allow_winding()
+  @goal = :wind(direction)
+}
+
+// Winds to a reading of the tape counter. If the tape ends before that, it's parked at its end.
+pub fn Driver.locate(edit self, position: Position) fails Refusal {
+  @allow_winding()
+  @goal = :locate(position)
+}
+
 // Slows the tape to a stop, and keeps it under tension.
 pub fn Driver.stop(edit self) { @goal = :stop }
 
@@ -153,6 +168,11 @@ pub fn Driver.velocity(self) -> Velocity { @motion.velocity() }
 
 // The tape counter, in µm. It keeps counting after a fault.
 pub fn Driver.position(self) -> Int { @place / 1000 }
+
+fn Driver.allow_winding(self) fails Refusal {
+  if not @is_loaded() { fail :not_loaded }
+  if not @is_measured() { fail :not_measured }
+}
 
 fn Driver.transport(edit self, moved: Movement) -> Torques fails Fault {
   if arm.is_collapsed(@arm) { fail :arm_collapsed }
@@ -204,14 +224,22 @@ fn Driver.steer(edit self) fails Fault {
 
 fn Driver.course(self) -> Course {
   match @goal {
-    :play(direction, speed) if @state is :ready => Course {
-      direction,
-      top_speed: speed,
-      distance: @ahead(direction).parking,
+    :play(direction, speed) if @state is :ready => @course_to_end(direction, speed)
+    :wind(direction) => @course_to_end(direction, @deck.wind_speed)
+    :locate(position) => {
+      way = position * 1000 - @commanded_place()
+      course = @course_to_end(if way < 0 { :backward } else { :forward }, @deck.wind_speed)
+      Course { ..course, distance: min(way.abs(), course.distance) }
     }
     else => Course { direction: @motion.direction, top_speed: 0 }
   }
 }
+
+fn Driver.course_to_end(self, direction: Direction, top_speed: Speed) -> Course {
+  Course { direction, top_speed, distance: @ahead(direction).parking }
+}
+
+fn Driver.commanded_place(self) -> Int { @place + @lag }
 
 // From the commanded position to where the tape is parked, and to its estimated end.
 data Ahead { parking: Distance, end: Distance }
@@ -219,7 +247,7 @@ data Ahead { parking: Distance, end: Distance }
 fn Driver.ahead(self, direction: Direction) -> Ahead {
   paying = if direction is :forward { @left.pack.ends } else { @right.pack.ends }
   ends = paying else return Ahead { parking: endless, end: endless }
-  wound = -direction.sign() * (@place + @lag)
+  wound = -direction.sign() * @commanded_place()
   Ahead { parking: wound - ends.parking, end: wound - ends.end }
 }
 
