@@ -7,8 +7,10 @@ pub module
 
 import ./core/arm
 import ./core/brake { brake }
+import ./core/forecast { ticks_to_finish }
 import ./core/motion { Course, Distance, Motion, can_stop, endless }
 import ./core/odometer { Movement, Odometer, Place }
+import ./core/pack { Pack }
 import ./core/reel { Demand, Reel }
 import ./deck
 import ./fault
@@ -169,6 +171,25 @@ pub fn Driver.velocity(self) -> Velocity { @motion.velocity() }
 // The tape counter, in µm. It keeps counting after a fault.
 pub fn Driver.position(self) -> Int { @place / 1000 }
 
+// The tape that can still be moved this way, in µm. It isn't known until the radius of the reel
+// that pays out has changed by half a millimeter, which shows how thick the tape is.
+pub fn Driver.tape_left(self, direction: Direction) -> Int? {
+  if not @is_loaded() or @paying(direction).thickness is none { return none }
+  max(@ahead(direction).parking, 0) / 1000
+}
+
+// The time until the command brings the tape to rest. If that's at the tape's end, it isn't known
+// until `tape_left` is.
+pub fn Driver.time_remaining(self) -> Duration? {
+  limit = @acceleration_limit()
+  if @state is not :ready or limit < least_acceleration { return none }
+
+  course = @course()
+  is_to_end = @goal is not :stop and course.distance == @ahead(course.direction).parking
+  if is_to_end and @tape_left(course.direction) is none { return none }
+  Duration.from_ms(ticks_to_finish(@motion, course, limit, @odometer.ticks_to_wait()))
+}
+
 fn Driver.allow_winding(self) fails Refusal {
   if not @is_loaded() { fail :not_loaded }
   if not @is_measured() { fail :not_measured }
@@ -245,10 +266,13 @@ fn Driver.commanded_place(self) -> Int { @place + @lag }
 data Ahead { parking: Distance, end: Distance }
 
 fn Driver.ahead(self, direction: Direction) -> Ahead {
-  paying = if direction is :forward { @left.pack.ends } else { @right.pack.ends }
-  ends = paying else return Ahead { parking: endless, end: endless }
+  ends = @paying(direction).ends else return Ahead { parking: endless, end: endless }
   wound = -direction.sign() * @commanded_place()
   Ahead { parking: wound - ends.parking, end: wound - ends.end }
+}
+
+fn Driver.paying(self, direction: Direction) -> read Pack {
+  if direction is :forward { @left.pack } else { @right.pack }
 }
 
 fn Driver.drive(edit self, acceleration: Int) -> Torques {

@@ -51,6 +51,11 @@ pub fn Odometer.read(edit self, deck: Deck, sensors: Sensors) -> Movement {
   }
 }
 
+// The least that it can take for a stop to be confirmed.
+pub fn Odometer.ticks_to_wait(self) -> Int {
+  if @is_stopped { 0 } else { ticks_to_confirm - @quiet_ticks }
+}
+
 // Forgets how long things have been still, when the motors are about to disturb them.
 pub fn Odometer.restart_wait(edit self) { self = Odometer.new(@latest) }
 
