@@ -275,12 +275,12 @@ fn Driver.paying(self, direction: Direction) -> read Pack {
   if direction is :forward { @left.pack } else { @right.pack }
 }
 
-fn Driver.drive(edit self, acceleration: Int) -> Torques {
-  at_rest = @state is :ready and @is_stopped()
+fn Driver.drive(edit self, acceleration: Int) -> Torques fails Fault {
+  is_stopped = @is_stopped()
   velocity = @velocity()
   slack = arm.slack(@deck, @arm)
-  left = Demand { velocity: -velocity, acceleration: -acceleration, shortfall: slack, at_rest }
-  right = Demand { velocity, acceleration, shortfall: @lag / 1000, at_rest }
+  left = Demand { velocity: -velocity, acceleration: -acceleration, shortfall: slack, is_stopped }
+  right = Demand { velocity, acceleration, shortfall: @lag / 1000, is_stopped }
   Torques { left: @left.drive(@deck, left), right: @right.drive(@deck, right) }
 }
 

@@ -2,7 +2,7 @@
 
 import ../deck { Deck }
 import ../fault { Fault }
-import ../units { Hub, Inertia, Radius, Torque, Velocity, max_radius }
+import ../units { Acceleration, Hub, Inertia, Radius, Torque, Velocity, max_radius }
 import ./arm { Tension }
 import ./body { Body }
 import ./brake { RimSpeed }
@@ -11,11 +11,15 @@ import ./odometer { Counts, Place }
 import ./pack { Pack }
 import ./scale { Sample, Scale }
 import ./servo { Servo, Shortfall }
+import ./strain { Strain }
 
 const spin_scale = 1024
 
 // What's assumed of a reel that nobody has described, in µm.
 const unknown_radius = 20_000
+
+// No reel holds tape out to more than this many times the radius of its hub.
+const fullest = 4
 
 // An acceleration that any reel can follow before it has been weighed, in mm/s².
 const gentle_acceleration = 150
@@ -33,11 +37,13 @@ pub type Reel {
   bare: BareInertia,
   pub readonly body: Body,
   pub readonly spin: Spin = 0,
+  is_settled: Bool = false,
   // The size of the changes that the weighing rests on. It's 0 until the reel has been weighed.
   confidence: Int = 0,
   gauge: Gauge = Gauge.new(0),
   scale: Scale = Scale.new(),
   servo: Servo = Servo.new(0),
+  strain: Strain = Strain.new(),
   // What the motor was last asked for.
   torque: Torque = 0,
 }
@@ -62,10 +68,14 @@ pub fn Reel.loaded(deck: Deck, hub: Hub, shortfall: Shortfall) -> Reel {
 
 // Begins measuring, once the tape has come to rest. The torque that it took to hold the tension
 // gives a first guess at the radius.
-pub fn Reel.settle(edit self, deck: Deck, wound: Place) {
+pub fn Reel.settle(edit self, deck: Deck, wound: Place) fails Fault {
   guess = @body.radius + @servo.steady_torque() * 1000 / deck.tension
+  if guess > fullest * @pack.hub { fail :stuck }
+
   @resize(deck, guess.clamp(@pack.hub, max_radius))
   @gauge = Gauge.new(wound)
+  @strain = Strain.new()
+  @is_settled = true
 }
 
 // Takes the tape that the reel has wound on by now, and its counts in this tick.
@@ -123,15 +133,37 @@ pub fn Reel.rim_speed(self, deck: Deck) -> RimSpeed {
 }
 
 // What a reel is asked for in one tick. Motion is positive as tape winds on.
-pub data Demand { velocity: Velocity, acceleration: Int, shortfall: Shortfall, at_rest: Bool }
+pub data Demand { velocity: Velocity, acceleration: Int, shortfall: Shortfall, is_stopped: Bool }
   where acceleration.abs() <= 10_000
 
 // Works out the torque for tension, friction and acceleration, and corrects it for the shortfall.
-pub fn Reel.drive(edit self, deck: Deck, demand: Demand) -> Torque {
+pub fn Reel.drive(edit self, deck: Deck, demand: Demand) -> Torque fails Fault {
   in_advance = deck.tension * @body.radius / 1000
     + deck.friction * demand.velocity.sign()
     + @body.torque_for(demand.acceleration)
-  correction = @servo.correct(@body, demand.shortfall, deck.max_torque, demand.at_rest)
+
+  // The servo may pull just enough harder than is allowed for that to be noticed.
+  @strain.allow_for(@doubt(deck, demand.acceleration.abs()))
+  drag = deck.drag_limit * @body.radius / 1000
+  allowed = drag + deck.friction + @strain.doubt
+  hardest = min(allowed + drag, deck.max_torque)
+  correction =
+    @servo.correct(@body, demand.shortfall, hardest, at_rest: @is_settled and demand.is_stopped)
+
+  // It can take a hard pull to catch a heavy reel as it's loaded, so then that only counts if
+  // nothing moves.
+  is_strained = @strain.smooth(correction).abs() > allowed
+  if is_strained and (@is_settled or demand.is_stopped) { fail :stuck }
+
   @torque = (in_advance + correction).clamp(-deck.max_torque, deck.max_torque)
   @torque
+}
+
+// How far the torque that's worked out in advance could be out.
+fn Reel.doubt(self, deck: Deck, acceleration: Acceleration) -> Int {
+  if not @is_settled { return (fullest - 1) * deck.tension * @pack.hub / 1000 }
+
+  // An empty reel has up to four times the inertia that was assumed.
+  unweighed = if @is_weighed() { 0 } else { 3 * @bare * acceleration / @body.radius }
+  @body.torque_for(acceleration) / 4 + unweighed
 }
