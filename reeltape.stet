@@ -278,7 +278,9 @@ fn Driver.paying(self, direction: Direction) -> read Pack {
 fn Driver.drive(edit self, acceleration: Int) -> Torques fails Fault {
   is_stopped = @is_stopped()
   velocity = @velocity()
-  slack = arm.slack(@deck, @arm)
+
+  // The arm takes up any lag for the moment, so a heavy reel isn't made to chase a light one.
+  slack = arm.slack(@deck, @arm) - @lag / 1000
   left = Demand { velocity: -velocity, acceleration: -acceleration, shortfall: slack, is_stopped }
   right = Demand { velocity, acceleration, shortfall: @lag / 1000, is_stopped }
   Torques { left: @left.drive(@deck, left), right: @right.drive(@deck, right) }

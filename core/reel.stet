@@ -21,8 +21,12 @@ const unknown_radius = 20_000
 // No reel holds tape out to more than this many times the radius of its hub.
 const fullest = 4
 
+// A reel that's off center keeps the servo working, more so the faster it goes. This is what's left
+// of that after smoothing, at winding speeds, in mm/s².
+const most_wobble = 128
+
 // An acceleration that any reel can follow before it has been weighed, in mm/s².
-const gentle_acceleration = 150
+const gentle_acceleration = 100
 
 // Counts per tick, smoothed over about 8 ticks, times `spin_scale`.
 pub type Spin = Int where -32_768 * spin_scale <= it <= 32_768 * spin_scale
@@ -69,7 +73,7 @@ pub fn Reel.loaded(deck: Deck, hub: Hub, shortfall: Shortfall) -> Reel {
 // Begins measuring, once the tape has come to rest. The torque that it took to hold the tension
 // gives a first guess at the radius.
 pub fn Reel.settle(edit self, deck: Deck, wound: Place) fails Fault {
-  guess = @body.radius + @servo.steady_torque() * 1000 / deck.tension
+  guess = @body.radius + @strain.level * 1000 / deck.tension
   if guess > fullest * @pack.hub { fail :stuck }
 
   @resize(deck, guess.clamp(@pack.hub, max_radius))
@@ -143,7 +147,7 @@ pub fn Reel.drive(edit self, deck: Deck, demand: Demand) -> Torque fails Fault {
     + @body.torque_for(demand.acceleration)
 
   // The servo may pull just enough harder than is allowed for that to be noticed.
-  @strain.allow_for(@doubt(deck, demand.acceleration.abs()))
+  @strain.allow_for(@doubt(deck, demand))
   drag = deck.drag_limit * @body.radius / 1000
   allowed = drag + deck.friction + @strain.doubt
   hardest = min(allowed + drag, deck.max_torque)
@@ -160,10 +164,14 @@ pub fn Reel.drive(edit self, deck: Deck, demand: Demand) -> Torque fails Fault {
 }
 
 // How far the torque that's worked out in advance could be out.
-fn Reel.doubt(self, deck: Deck, acceleration: Acceleration) -> Int {
+fn Reel.doubt(self, deck: Deck, demand: Demand) -> Int {
   if not @is_settled { return (fullest - 1) * deck.tension * @pack.hub / 1000 }
 
-  // An empty reel has up to four times the inertia that was assumed.
-  unweighed = if @is_weighed() { 0 } else { 3 * @bare * acceleration / @body.radius }
-  @body.torque_for(acceleration) / 4 + unweighed
+  // The empty reel may have four times the inertia that was assumed, and the servo then overshoots.
+  acceleration = demand.acceleration.abs()
+  flanges = if @is_weighed() { 0 } else { max(@bare - deck.rotor_inertia, 0) }
+  unweighed = 6 * flanges * acceleration / @body.radius
+
+  wobble = min(demand.velocity.abs() / 8192, most_wobble)
+  @body.torque_for(acceleration / 4 + wobble) + unweighed
 }

@@ -17,7 +17,7 @@ const slowest = 10_000
 // Changes in the commanded acceleration, in mm/s². A smaller one isn't looked at, and it takes the
 // larger to make a reading.
 const least_change = 15
-const enough_change = 90
+const enough_change = 60
 
 // Rounding in the counter is about a twentieth of this.
 const enough_counts = 24

@@ -13,7 +13,7 @@ const reset_rate = 1   // per s² in each tick
 const max_bias = 2_000_000_000
 
 // The tape that a reel has yet to wind on, in µm.
-pub type Shortfall = Int where -100_000 <= it <= 100_000
+pub type Shortfall = Int where -120_000 <= it <= 120_000
 
 pub type Servo {
   shortfall: Shortfall,
@@ -21,12 +21,9 @@ pub type Servo {
   growth: Int = 0,
   // The steady torque that the reel has been found to need, in thousandths of a µN·m.
   bias: Int = 0,
-} where growth.abs() <= 200_000_000, bias.abs() <= max_bias
+} where growth.abs() <= 240_000_000, bias.abs() <= max_bias
 
 pub fn Servo.new(shortfall: Shortfall) -> Servo { Servo { shortfall } }
-
-// In µN·m.
-pub fn Servo.steady_torque(self) -> Int { @bias / 1000 }
 
 // Gives up some of the steady torque, since it's now being worked out in advance.
 pub fn Servo.hand_over(edit self, torque: Torque) {

@@ -16,7 +16,7 @@ pub type Doubt = Int where 0 <= it <= 4_000_000_000
 
 pub type Strain {
   // The correction, smoothed.
-  level: Torque = 0,
+  pub readonly level: Torque = 0,
   // How much correction could be due to error in the estimates.
   pub readonly doubt: Doubt = 0,
 }

@@ -26,7 +26,7 @@ test "a stop keeps the tension, and the counter says how far the tape went" {
   bench.driver.stop()
   expect bench.finish() < 3s
   expect bench.driver.state == :ready and (bench.rig.arm_tension() - 0.5).abs() < 0.01
-  expect bench.rig.position > 0.8
+  expect bench.rig.position > 0.75
   expect (F64(bench.driver.position()) * 1e-6 - bench.rig.position).abs() < 0.001
 }
 

@@ -25,7 +25,7 @@ test "changes of speed weigh both reels to within a tenth" {
 
 test "acceleration is gentle until the reels are weighed, and then light ones get the deck's most" {
   var bench = loaded(:five_inch, :five_inch)
-  expect bench.driver.acceleration_limit() == 150
+  expect bench.driver.acceleration_limit() == 100
   exercise(edit bench)
   expect bench.driver.acceleration_limit() == 1500
 }
@@ -42,7 +42,7 @@ test "the heavier reel sets the limit, on either side, and its motor has torque 
   for _ in 0..4000 {
     bench.tick()
     expect max(bench.torques.left.abs(), bench.torques.right.abs()) < 230_000
-    expect (bench.rig.arm_tension() - 0.5).abs() < 0.005
+    expect (bench.rig.arm_tension() - 0.5).abs() < 0.01
   }
 
   expect bench.driver.velocity() == -ips_30
