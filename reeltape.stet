@@ -1,9 +1,11 @@
 // A driver for the two reel motors of a tape deck that handles old, brittle tape.
 //
 // The right reel keeps the roller on the commanded position, and the left reel keeps the tension
-// arm in its middle.
+// arm in its middle. Most of each torque is worked out in advance, from what has been learned of
+// that reel, and a servo supplies the rest.
 
 pub module
+must only panic explicitly
 
 import ./core/arm
 import ./core/brake { brake }
@@ -11,7 +13,7 @@ import ./core/forecast { ticks_to_finish }
 import ./core/motion { Course, Distance, Motion, can_stop, endless }
 import ./core/odometer { Movement, Odometer, Place }
 import ./core/pack { Pack }
-import ./core/reel { Demand, Reel }
+import ./core/reel { Demand, Reel, SpeedChange }
 import ./deck
 import ./fault
 import ./units {
@@ -36,8 +38,9 @@ const least_acceleration = 10
 // A course that has less than this to go has ended, in nm.
 const arrival = 1000
 
-// Tape that's this far from where it should be isn't following the motors, in nm.
-const max_lag = 20_000_000
+// How far the roller is behind the commanded position, in nm. Any farther, and the tape isn't
+// following the motors.
+type Lag = Int where -20_000_000 <= it <= 20_000_000
 
 // Why a command wasn't taken. A refused command changes nothing.
 pub table Refusal | message: Str {
@@ -72,11 +75,10 @@ pub type Driver {
   arm: u16,
   left: Reel,
   right: Reel,
-  // Where the roller says that the tape is, in nm.
-  place: Int = 0,
-  // How far the roller is behind the commanded position, in nm.
-  lag: Int = 0,
-} where lag.abs() <= max_lag
+  // Where the roller says that the tape is, in nm. It would take nine million km to wrap.
+  counter: Int = 0,
+  commanded: Place = 0,
+}
 
 // `sensors` is a first reading, which the first tick is compared with.
 pub fn Driver.new(deck: Deck, sensors: Sensors) -> Driver {
@@ -98,8 +100,8 @@ pub fn Driver.load(edit self, left_hub: Hub, right_hub: Hub, position: Position 
 
   @left = Reel.loaded(@deck, left_hub, arm.slack(@deck, @arm))
   @right = Reel.loaded(@deck, right_hub, 0)
-  @place = position * 1000
-  @lag = 0
+  @counter = position * 1000
+  @commanded = position * 1000
   @odometer.restart_wait()
   @state = :settling
 }
@@ -133,11 +135,15 @@ pub fn Driver.stop(edit self) { @goal = :stop }
 
 // Call this every millisecond with a fresh reading, and give the torques to the motors.
 pub fn Driver.tick(edit self, sensors: Sensors) -> Torques {
+  claim never panics
+  claim never allocates
+  claim terminates
+
   moved = @odometer.read(@deck, sensors)
   @left.track_spin(moved.left)
   @right.track_spin(moved.right)
   @arm = sensors.arm
-  @place +%= moved.tape
+  @counter +%= moved.tape
   if not @is_loaded() { return @brake() }
 
   @transport(moved) catch cause {
@@ -169,7 +175,7 @@ pub fn Driver.acceleration_limit(self) -> Acceleration {
 pub fn Driver.velocity(self) -> Velocity { @motion.velocity() }
 
 // The tape counter, in µm. It keeps counting after a fault.
-pub fn Driver.position(self) -> Int { @place / 1000 }
+pub fn Driver.position(self) -> Int { @counter / 1000 }
 
 // The tape that can still be moved this way, in µm. It isn't known until the radius of the reel
 // that pays out has changed by half a millimeter, which shows how thick the tape is.
@@ -198,20 +204,23 @@ fn Driver.allow_winding(self) fails Refusal {
 fn Driver.transport(edit self, moved: Movement) -> Torques fails Fault {
   if arm.is_collapsed(@arm) { fail :arm_collapsed }
 
-  lag = @lag + @velocity() - moved.tape
-  if arm.is_tight(@arm) or lag.abs() > max_lag { fail :stuck }
-  @lag = lag
+  // No reel holds enough tape to go beyond these.
+  place = Place.of(@counter) else fail :wrong_size
+  @commanded = Place.of(@commanded + @velocity()) else fail :wrong_size
 
-  @measure(moved)
+  lag = Lag.of(@commanded - place) else fail :stuck
+  if arm.is_tight(@arm) { fail :stuck }
+
+  @measure(place, moved)
   before = @velocity()
   @steer()
-  @drive(@velocity() - before)
+  @drive(lag, @velocity() - before)
 }
 
-fn Driver.measure(edit self, moved: Movement) fails Fault {
+fn Driver.measure(edit self, place: Place, moved: Movement) fails Fault {
   // The tape that each reel has wound on. What the arm holds never reached the roller.
-  right_wound = Place.of(@place) else fail :wrong_size
-  left_wound = Place.of(-right_wound - arm.slack(@deck, @arm) * 1000) else fail :wrong_size
+  right_wound = place
+  left_wound = Place.of(-place - arm.slack(@deck, @arm) * 1000) else fail :wrong_size
 
   if @state is :ready {
     @left.measure(@deck, left_wound, moved.left)
@@ -248,7 +257,7 @@ fn Driver.course(self) -> Course {
     :play(direction, speed) if @state is :ready => @course_to_end(direction, speed)
     :wind(direction) => @course_to_end(direction, @deck.wind_speed)
     :locate(position) => {
-      way = position * 1000 - @commanded_place()
+      way = position * 1000 - @commanded
       course = @course_to_end(if way < 0 { :backward } else { :forward }, @deck.wind_speed)
       Course { ..course, distance: min(way.abs(), course.distance) }
     }
@@ -260,14 +269,12 @@ fn Driver.course_to_end(self, direction: Direction, top_speed: Speed) -> Course 
   Course { direction, top_speed, distance: @ahead(direction).parking }
 }
 
-fn Driver.commanded_place(self) -> Int { @place + @lag }
-
 // From the commanded position to where the tape is parked, and to its estimated end.
 data Ahead { parking: Distance, end: Distance }
 
 fn Driver.ahead(self, direction: Direction) -> Ahead {
   ends = @paying(direction).ends else return Ahead { parking: endless, end: endless }
-  wound = -direction.sign() * @commanded_place()
+  wound = -direction.sign() * @commanded
   Ahead { parking: wound - ends.parking, end: wound - ends.end }
 }
 
@@ -275,14 +282,14 @@ fn Driver.paying(self, direction: Direction) -> read Pack {
   if direction is :forward { @left.pack } else { @right.pack }
 }
 
-fn Driver.drive(edit self, acceleration: Int) -> Torques fails Fault {
+fn Driver.drive(edit self, lag: Lag, acceleration: SpeedChange) -> Torques fails Fault {
   is_stopped = @is_stopped()
   velocity = @velocity()
 
   // The arm takes up any lag for the moment, so a heavy reel isn't made to chase a light one.
-  slack = arm.slack(@deck, @arm) - @lag / 1000
+  slack = arm.slack(@deck, @arm) - lag / 1000
   left = Demand { velocity: -velocity, acceleration: -acceleration, shortfall: slack, is_stopped }
-  right = Demand { velocity, acceleration, shortfall: @lag / 1000, is_stopped }
+  right = Demand { velocity, acceleration, shortfall: lag / 1000, is_stopped }
   Torques { left: @left.drive(@deck, left), right: @right.drive(@deck, right) }
 }
 

@@ -17,7 +17,7 @@ pub type Body {
   // The deceleration of an emergency stop, in mm/s². It leaves a quarter of the torque for
   // steering.
   pub readonly hardest_braking: Int,
-} where 0 <= acceleration_limit <= 30_000_000, 0 <= hardest_braking <= 30_000_000
+} where 0 <= acceleration_limit <= 30_000_000, 0 <= hardest_braking <= 31_000_000
 
 type Heft = Int where 51 <= it <= 128_000_000
 

@@ -29,7 +29,7 @@ pub fn brake(
 }
 
 fn brake_one(deck: Deck, body: Body, speed: RimSpeed, other_speed: RimSpeed, pace: Int) -> Torque {
-  require 0 <= pace <= 30_000_000
+  require 0 <= pace <= 31_000_000
 
   if speed > 0 {
     tightening = max(speed + other_speed, 0)

@@ -14,10 +14,12 @@ const first_rough_length = 8_000_000
 // More tape than goes once around the largest reel, in nm.
 const longest_lap = 1_300_000_000
 
+type LapLength = Int where -longest_lap < it < longest_lap
+type LapCounts = Int where -100_000 < it < 100_000
+
 // A whole turn of a reel, and the little that it went on in the same tick. `length` and `counts`
 // are negative if it paid out, and `wound` is where it ended.
-pub data Lap { radius: Radius, length: Int, counts: Int, wound: Place }
-  where length.abs() < longest_lap, counts.abs() < 100_000
+pub data Lap { radius: Radius, length: LapLength, counts: LapCounts, wound: Place }
 
 pub type Reading = rough(Radius) | measured(Lap)
 
@@ -27,17 +29,15 @@ pub type Gauge {
   counts: Int = 0,
   // There are no more rough readings once this is `longest_lap`.
   rough_length: Int = first_rough_length,
-} where counts.abs() < 65_536, 0 < rough_length <= longest_lap
+} where -65_536 < counts < 65_536, 0 < rough_length <= longest_lap
 
 pub fn Gauge.new(wound: Place) -> Gauge { Gauge { start: wound } }
 
 // Takes the tape that the reel has wound on by now, and its counts in this tick.
 pub fn Gauge.read(edit self, deck: Deck, hub: Hub, wound: Place, counts: Counts) -> Reading?
     fails Fault {
-  length = wound - @start
+  length = LapLength.of(wound - @start) else fail :wrong_size
   turned = @counts + counts
-  if length.abs() >= longest_lap { fail :wrong_size }
-
   if turned.abs() >= deck.counts_per_turn {
     radius = radius_from(deck, hub, length, turned) else fail :wrong_size
     self = Gauge { start: wound, rough_length: longest_lap }
@@ -52,9 +52,7 @@ pub fn Gauge.read(edit self, deck: Deck, hub: Hub, wound: Place, counts: Counts)
 
 // Returns none if no reel on this hub could be that size. A roller that slips makes a reel seem
 // smaller, so a little less than the hub is believed.
-fn radius_from(deck: Deck, hub: Hub, length: Int, counts: Int) -> Radius? {
-  require length.abs() < longest_lap, counts.abs() < 100_000
-
+fn radius_from(deck: Deck, hub: Hub, length: LapLength, counts: LapCounts) -> Radius? {
   if counts == 0 { return none }
 
   // 6_283_185 is 2π, times the nm in a µm, times the 1000 above the line.

@@ -8,6 +8,7 @@ import ../deck { Deck }
 import ../fault { Fault }
 import ../units { Hub, Radius }
 import ./gauge { Lap }
+import ./odometer { Place }
 
 // The tape is taken to end this far above the hub, which allows for error in the radius. It's
 // parked a few layers earlier, so that a small change in the estimate is no emergency. In µm.
@@ -23,6 +24,9 @@ type Thickness = Int where 5000 <= it <= 200_000
 // Few tapes are thicker, so until there's a reading the end is estimated to be nearer than it is.
 const assumed_thickness = 60_000
 
+// In milliradians, which times a radius in µm is a length in nm.
+const one_turn = 6283
+
 // π, times the nm² in a µm².
 const pi_scaled = 3_141_593
 
@@ -30,11 +34,13 @@ const pi_scaled = 3_141_593
 type Turned = Int where -200_000_000_000 <= it <= 200_000_000_000
 
 // These are amounts wound on, as a Place is, so a reel is paying out toward both.
-pub data Ends { end: Int, parking: Int }
-  where -200_000_000_000_000 <= end <= parking <= 200_000_000_000_000
+pub data Ends { end: FarPlace, parking: FarPlace }
+
+// Wide enough for a Place, and any length of tape beyond it.
+pub type FarPlace = Int where -210_000_000_000_000 <= it <= 210_000_000_000_000
 
 // A radius, and the tape that was wound on when the reel had it.
-data Mark { radius: Radius, wound: Int } where wound.abs() <= 110_000_000_000_000
+data Mark { radius: Radius, wound: Int } where -110_000_000_000_000 <= wound <= 110_000_000_000_000
 
 pub type Pack {
   pub readonly hub: Hub,
@@ -54,14 +60,15 @@ pub fn Pack.add_lap(edit self, deck: Deck, lap: Lap) fails Fault {
   @read_thickness(here)
 
   thickness = @thickness else assumed_thickness
-  end = here.wound - ring_area(@hub + end_depth, here.radius) / thickness
-  parking = here.wound - ring_area(@hub + parking_depth, here.radius) / thickness
+  end = here.wound - tape_between(@hub + end_depth, here.radius, thickness)
+  parking = here.wound - tape_between(@hub + parking_depth, here.radius, thickness)
 
   // The radius can't tell a few turns from none, but a tape that was threaded had at least one. So
   // it can always go back to where it was loaded, by the reel's own counter, which doesn't slip.
   inner = min(@hub, lap.radius)
-  threaded_end = lap.wound - (@turned * 6283 / deck.counts_per_turn + 6283) * inner
-  threaded_parking = threaded_end + 6283 * 7 / 8 * inner
+  angle = @turned * one_turn / deck.counts_per_turn + one_turn
+  threaded_end = lap.wound - (Place.of(angle * inner) else fail :wrong_size)
+  threaded_parking = threaded_end + one_turn * 7 / 8 * inner
 
   @ends = Ends { end: min(end, threaded_end), parking: min(parking, threaded_parking) }
 }
@@ -81,12 +88,15 @@ fn Pack.read_thickness(edit self, here: Mark) {
   @thickness = max(reading, ((@thickness else reading) * 3 + reading) / 4)
 }
 
-// In nm², and negative if `outer` is the smaller. Both radii are in µm.
-fn ring_area(inner: Int, outer: Radius) -> Int {
-  require 0 <= inner <= 200_000
+// In nm. The largest reel of the thinnest tape comes to just over 25 km.
+fn tape_between(inner: Radius, outer: Radius, thickness: Thickness) -> Int {
+  claim result.abs() <= 26_000_000_000_000
 
-  (outer * outer - inner * inner) * pi_scaled
+  ring_area(inner, outer) / thickness
 }
+
+// In nm², and negative if `outer` is the smaller. Both radii are in µm.
+fn ring_area(inner: Radius, outer: Radius) -> Int { (outer * outer - inner * inner) * pi_scaled }
 
 // In g·mm². Tape weighs about 1.4 g/cm³, whatever it's made of, and π/2 times that is 2.2.
 pub fn Pack.inertia(self, deck: Deck, radius: Radius) -> Int {

@@ -2,7 +2,7 @@
 
 import ../deck { Deck }
 import ../fault { Fault }
-import ../units { Acceleration, Hub, Inertia, Radius, Torque, Velocity, max_radius }
+import ../units { Hub, Inertia, Radius, Torque, Velocity, max_radius }
 import ./arm { Tension }
 import ./body { Body }
 import ./brake { RimSpeed }
@@ -11,7 +11,7 @@ import ./odometer { Counts, Place }
 import ./pack { Pack }
 import ./scale { Sample, Scale }
 import ./servo { Servo, Shortfall }
-import ./strain { Strain }
+import ./strain { Doubt, Strain }
 
 const spin_scale = 1024
 
@@ -35,6 +35,8 @@ type BareInertia = Inertia where it <= max_bare_inertia
 
 const max_bare_inertia = 800_000_000
 
+type Confidence = Int where 0 <= it <= 30_000_000
+
 pub type Reel {
   pub readonly pack: Pack,
   // The inertia of the motor and the empty reel.
@@ -43,7 +45,7 @@ pub type Reel {
   pub readonly spin: Spin = 0,
   is_settled: Bool = false,
   // The size of the changes that the weighing rests on. It's 0 until the reel has been weighed.
-  confidence: Int = 0,
+  confidence: Confidence = 0,
   gauge: Gauge = Gauge.new(0),
   scale: Scale = Scale.new(),
   servo: Servo = Servo.new(0),
@@ -136,9 +138,16 @@ pub fn Reel.rim_speed(self, deck: Deck) -> RimSpeed {
   @spin * @body.radius * 6283 / (deck.counts_per_turn * spin_scale)
 }
 
+// In µm/s in a tick, which is mm/s².
+pub type SpeedChange = Int where -10_000 <= it <= 10_000
+
 // What a reel is asked for in one tick. Motion is positive as tape winds on.
-pub data Demand { velocity: Velocity, acceleration: Int, shortfall: Shortfall, is_stopped: Bool }
-  where acceleration.abs() <= 10_000
+pub data Demand {
+  velocity: Velocity,
+  acceleration: SpeedChange,
+  shortfall: Shortfall,
+  is_stopped: Bool,
+}
 
 // Works out the torque for tension, friction and acceleration, and corrects it for the shortfall.
 pub fn Reel.drive(edit self, deck: Deck, demand: Demand) -> Torque fails Fault {
@@ -164,7 +173,7 @@ pub fn Reel.drive(edit self, deck: Deck, demand: Demand) -> Torque fails Fault {
 }
 
 // How far the torque that's worked out in advance could be out.
-fn Reel.doubt(self, deck: Deck, demand: Demand) -> Int {
+fn Reel.doubt(self, deck: Deck, demand: Demand) -> Doubt {
   if not @is_settled { return (fullest - 1) * deck.tension * @pack.hub / 1000 }
 
   // The empty reel may have four times the inertia that was assumed, and the servo then overshoots.

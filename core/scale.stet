@@ -6,7 +6,7 @@
 // and sums the torque twice over to match it with a count.
 
 import ../deck { Deck }
-import ../units { Velocity }
+import ../units { Velocity, max_speed }
 import ./odometer { Counts }
 
 const block_ticks = 128
@@ -27,41 +27,54 @@ const most_windows = 32
 
 // What happened to a reel in one tick. The torque is the net of the motor's and the tape's, give or
 // take a constant, and the velocity is the commanded one.
-pub data Sample { torque: Int, counts: Counts, velocity: Velocity } where torque.abs() <= 4_000_000
+pub data Sample { torque: Int, counts: Counts, velocity: Velocity }
+  where -4_000_000 <= torque <= 4_000_000
 
 // The larger the change of acceleration behind a reading, the less else can have disturbed it.
-pub data Weighing { inertia: Int, change: Int }
+pub data Weighing { inertia: Int, change: Int } where enough_change <= change <= 10_000_000
 
 // The sums of a block's samples. `moment` is the sum of `impulse` as it grew.
-data Block { impulse: Int = 0, moment: Int = 0, counts: Int = 0, travel: Int = 0 }
+data Block { ticks: Int = 0, impulse: Int = 0, moment: Int = 0, counts: Int = 0, travel: Int = 0 }
+  where 0 <= ticks <= block_ticks,
+    -4_000_000 * ticks <= impulse <= 4_000_000 * ticks,
+    -512_000_000 * ticks <= moment <= 512_000_000 * ticks,
+    -32_768 * ticks <= counts <= 32_768 * ticks,
+    -max_speed * ticks <= travel <= max_speed * ticks
 
 // `effort` is the inertia times `counts`. Both are signed by the way that the command changed.
 data Evidence { windows: Int = 0, change: Int = 0, counts: Int = 0, effort: Int = 0 }
+  where 0 <= windows <= most_windows,
+    0 <= change <= 312_500 * windows,
+    -17_000_000 * windows <= counts <= 17_000_000 * windows,
+    -20_000_000_000_000_000 * windows <= effort <= 20_000_000_000_000_000 * windows
 
 pub type Scale {
-  // A window is three blocks, and the last is the one that's being filled.
-  blocks: [Block; 3] = [Block {}; 3],
-  ticks: Int = 0,
+  // A window is three blocks, and the third is the one that's being filled.
+  first: Block = Block {},
+  second: Block = Block {},
+  third: Block = Block {},
   // How many of the window's blocks the reel has kept turning through.
   clean_blocks: Int = 0,
   evidence: Evidence = Evidence {},
-} where 0 <= ticks < block_ticks, 0 <= clean_blocks <= 3
+} where third.ticks < block_ticks, 0 <= clean_blocks <= 3
 
 pub fn Scale.new() -> Scale { Scale {} }
 
 // Now and then returns a reading of the reel's inertia, less the part that's `known`.
 pub fn Scale.read(edit self, deck: Deck, sample: Sample, known: Int) -> Weighing? {
-  @blocks[2].add(sample)
+  require -1_000_000_000 <= known <= 1_000_000_000
+
+  third = @third.plus(sample)
   if sample.velocity.abs() < slowest { @clean_blocks = 0 }
-  if @ticks + 1 < block_ticks {
-    @ticks += 1
+  if third.ticks < block_ticks {
+    @third = third
     return none
   }
 
-  [first, second, third] = @blocks
+  second = replace(edit @second, third)
+  first = replace(edit @first, second)
   is_clean = @clean_blocks == 3
-  @blocks = [second, third, Block {}]
-  @ticks = 0
+  @third = Block {}
   @clean_blocks = min(@clean_blocks + 1, 3)
 
   change = (third.travel - 2 * second.travel + first.travel) / (block_ticks * block_ticks)
@@ -75,22 +88,27 @@ pub fn Scale.read(edit self, deck: Deck, sample: Sample, known: Int) -> Weighing
 
   // 6283 is 2π, times the 1000 that's left over from the units.
   effort = moment * deck.counts_per_turn / 6283 - known * counts
-  @evidence.add(change, counts, effort)
+  @evidence = Evidence {
+    windows: @evidence.windows + 1,
+    change: @evidence.change + change.abs(),
+    counts: @evidence.counts + if change > 0 { counts } else { -counts },
+    effort: @evidence.effort + if change > 0 { effort } else { -effort },
+  }
+
   none
 }
 
-fn Block.add(edit self, sample: Sample) {
-  @impulse += sample.torque
-  @moment += @impulse
-  @counts += sample.counts
-  @travel += sample.velocity
-}
+fn Block.plus(self, sample: Sample) -> Block {
+  require @ticks < block_ticks
 
-fn Evidence.add(edit self, change: Int, counts: Int, effort: Int) {
-  @windows += 1
-  @change += change.abs()
-  @counts += change.sign() * counts
-  @effort += change.sign() * effort
+  impulse = @impulse + sample.torque
+  Block {
+    ticks: @ticks + 1,
+    impulse,
+    moment: @moment + impulse,
+    counts: @counts + sample.counts,
+    travel: @travel + sample.velocity,
+  }
 }
 
 // Too little evidence is kept, for the next change to add to.

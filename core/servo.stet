@@ -21,7 +21,7 @@ pub type Servo {
   growth: Int = 0,
   // The steady torque that the reel has been found to need, in thousandths of a µN·m.
   bias: Int = 0,
-} where growth.abs() <= 240_000_000, bias.abs() <= max_bias
+} where -240_000_000 <= growth <= 240_000_000, -max_bias <= bias <= max_bias
 
 pub fn Servo.new(shortfall: Shortfall) -> Servo { Servo { shortfall } }
 

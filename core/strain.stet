@@ -12,7 +12,7 @@ const smoothing_ticks = 64
 const fading_ticks = 512
 
 // In µN·m.
-pub type Doubt = Int where 0 <= it <= 4_000_000_000
+pub type Doubt = Int where 0 <= it <= 7_000_000_000
 
 pub type Strain {
   // The correction, smoothed.
