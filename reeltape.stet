@@ -8,9 +8,9 @@ pub module
 must only panic explicitly
 
 import ./core/arm
-import ./core/brake { brake }
+import ./core/brake { brake, only_brakes }
 import ./core/forecast { ticks_to_finish }
-import ./core/motion { Course, Distance, Motion, can_stop, endless }
+import ./core/motion { Course, Distance, Motion, can_stop, endless, stopping_distance }
 import ./core/odometer { Movement, Odometer, Place }
 import ./core/pack { Pack }
 import ./core/reel { Demand, Reel, SpeedChange }
@@ -18,6 +18,7 @@ import ./deck
 import ./fault
 import ./units {
   Acceleration, Direction, Hub, Inertia, PlaySpeed, Position, Radius, Speed, Velocity,
+  max_play_speed,
 }
 
 pub type Deck = deck.Deck
@@ -79,6 +80,16 @@ pub type Driver {
   counter: Int = 0,
   commanded: Place = 0,
 }
+  // Nothing is commanded without a tape, and nothing faster than play until it's measured.
+  claim @state is :ready or @motion.speed == 0
+  claim @state is :settling | :ready or @goal is :stop
+  claim if @motion.speed > max_play_speed or @goal is :wind(_) | :locate(_) {
+    @state is :ready and @left.is_measured() and @right.is_measured()
+  }
+  claim if @state is :settling { not @left.is_measured() and not @right.is_measured() }
+  // Each reel's limit is one that this deck's motor has the torque for.
+  claim @left.body.can_follow(@deck, @left.body.acceleration_limit)
+  claim @right.body.can_follow(@deck, @right.body.acceleration_limit)
 
 // `sensors` is a first reading, which the first tick is compared with.
 pub fn Driver.new(deck: Deck, sensors: Sensors) -> Driver {
@@ -94,6 +105,8 @@ pub fn Driver.new(deck: Deck, sensors: Sensors) -> Driver {
 // Takes hold of a tape. The operator first turns a reel until the arm is near its middle, and holds
 // it still. This is also how to carry on after a fault. The tape counter is set to `position`.
 pub fn Driver.load(edit self, left_hub: Hub, right_hub: Hub, position: Position = 0) fails Refusal {
+  claim if succeeds { @state is :settling } else { identical(self, old self) }
+
   if @is_loaded() { fail :already_loaded }
   if not arm.is_lifted(@arm) { fail :arm_not_lifted }
   if not @is_stopped() { fail :still_moving }
@@ -120,12 +133,18 @@ pub fn Driver.play(edit self, direction: Direction, speed: PlaySpeed) fails Refu
 
 // Moves the tape at the deck's winding speed, until it's parked a few turns from its end.
 pub fn Driver.wind(edit self, direction: Direction) fails Refusal {
+  claim fails == not (old self).is_measured()
+  claim if fails { identical(self, old self) }
+
   @allow_winding()
   @goal = :wind(direction)
 }
 
 // Winds to a reading of the tape counter. If the tape ends before that, it's parked at its end.
 pub fn Driver.locate(edit self, position: Position) fails Refusal {
+  claim fails == not (old self).is_measured()
+  claim if fails { identical(self, old self) }
+
   @allow_winding()
   @goal = :locate(position)
 }
@@ -138,6 +157,34 @@ pub fn Driver.tick(edit self, sensors: Sensors) -> Torques {
   claim never panics
   claim never allocates
   claim terminates
+  claim max(result.left.abs(), result.right.abs()) <= @deck.max_torque
+
+  // There's room to brake before the estimated end of the tape.
+  claim if @motion.speed > 0 {
+    stopping_distance(@motion.speed, @acceleration_limit()) <= @ahead(@motion.direction).end
+  }
+
+  // A collapsed arm halts the driver at once. The motors then only brake, until the next load.
+  claim if (old self).is_loaded() and sensors.arm < 4096 { @state == :halted(:arm_collapsed) }
+  claim if not (old self).is_loaded() { @state == old @state }
+  claim if not @is_loaded() {
+    only_brakes(result.left, @left.spin) and only_brakes(result.right, @right.spin)
+  }
+
+  // The tape turns back only from a confirmed stop, and the wait for one starts when it's at rest.
+  claim if @motion.direction != old @motion.direction {
+    old @motion.speed == 0 and (old @odometer).confirms_stop(@deck, sensors)
+  }
+
+  claim if @motion.speed > 0 { @odometer.quiet_ticks == 0 and not @is_stopped() }
+
+  // Unless it has halted, the speed changes by no more than both reels can follow.
+  claim if @is_loaded() {
+    change = (@velocity() - (old self).velocity()).abs()
+    change <= @deck.max_acceleration
+      and change <= @left.body.acceleration_limit
+      and change <= @right.body.acceleration_limit
+  }
 
   moved = @odometer.read(@deck, sensors)
   @left.track_spin(moved.left)
@@ -295,12 +342,16 @@ fn Driver.drive(edit self, lag: Lag, acceleration: SpeedChange) -> Torques fails
 
 // Drops the command, and leaves the reels to the brakes.
 fn Driver.release(edit self, state: State) {
+  proved require state is :unloaded | :halted(_)
+
   @state = state
   @goal = :stop
   @motion = Motion.at_rest(@motion.direction)
 }
 
 fn Driver.brake(edit self) -> Torques {
+  proved require not @is_loaded()
+
   // Once the reels have stopped, the operator may change them.
   if @is_stopped() {
     @left.forget(@deck)

@@ -22,15 +22,30 @@ pub type Body {
 type Heft = Int where 51 <= it <= 128_000_000
 
 pub fn Body.new(deck: Deck, radius: Radius, inertia: Inertia) -> Body {
+  claim result.can_follow(deck, result.acceleration_limit)
+
   heft = inertia * heft_scale / radius
   spare = max(deck.max_torque - deck.friction - deck.tension * radius / 1000, 0)
+  limit = spare * heft_scale / 2 / heft
+  prove inertia * heft_scale <= 2 * heft * radius
+  prove 2 * heft * limit <= spare * heft_scale
+  prove inertia * heft_scale * limit <= 2 * heft * radius * limit
+  prove 2 * heft * limit * radius <= spare * heft_scale * radius
+  prove inertia * limit <= spare * radius
+  prove inertia * limit / radius <= spare
   Body {
     radius,
     inertia,
     heft,
-    acceleration_limit: spare * heft_scale / 2 / heft,
+    acceleration_limit: limit,
     hardest_braking: deck.max_torque * heft_scale * 3 / 4 / heft,
   }
+}
+
+// Whether the motor has the torque for this acceleration, on top of the tension and its friction.
+pub spec fn Body.can_follow(self, deck: Deck, acceleration: Int) -> Bool {
+  needed = @inertia * acceleration / @radius + deck.tension * @radius / 1000 + deck.friction
+  acceleration == 0 or needed <= deck.max_torque
 }
 
 // The torque, in µN·m, that gives the tape on this reel an acceleration in mm/s².

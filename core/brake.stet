@@ -14,6 +14,11 @@ const gain = 32
 // How fast a reel's rim moves, in µm/s. It's positive as tape winds on.
 pub type RimSpeed = Int where -20_000_000_000 <= it <= 20_000_000_000
 
+// Whether a motor does nothing, or else works against its own reel's movement.
+pub spec fn only_brakes(torque: Int, speed: Int) -> Bool {
+  torque == 0 or (torque > 0 and speed < 0) or (torque < 0 and speed > 0)
+}
+
 pub fn brake(
   deck: Deck,
   left: Body,
@@ -21,6 +26,9 @@ pub fn brake(
   right: Body,
   right_speed: RimSpeed,
 ) -> Torques {
+  claim only_brakes(result.left, left_speed) and only_brakes(result.right, right_speed)
+  claim max(result.left.abs(), result.right.abs()) <= deck.max_torque
+
   pace = min(left.hardest_braking, right.hardest_braking)
   Torques {
     left: brake_one(deck, left, left_speed, right_speed, pace),

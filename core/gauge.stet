@@ -36,6 +36,10 @@ pub fn Gauge.new(wound: Place) -> Gauge { Gauge { start: wound } }
 // Takes the tape that the reel has wound on by now, and its counts in this tick.
 pub fn Gauge.read(edit self, deck: Deck, hub: Hub, wound: Place, counts: Counts) -> Reading?
     fails Fault {
+  claim if succeeds {
+    (result is some(:measured(_))) == ((old @counts + counts).abs() >= deck.counts_per_turn)
+  }
+
   length = LapLength.of(wound - @start) else fail :wrong_size
   turned = @counts + counts
   if turned.abs() >= deck.counts_per_turn {

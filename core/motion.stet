@@ -19,6 +19,14 @@ pub fn Motion.velocity(self) -> Velocity { @direction.sign() * @speed }
 
 // Moves on by one tick. `is_stopped` says whether the counters have confirmed a stop.
 pub fn Motion.advance(edit self, course: Course, limit: Acceleration, is_stopped: Bool) {
+  claim (@speed - old @speed).abs() <= limit
+  claim @speed <= max(old @speed, course.top_speed)
+  claim if @direction != old @direction { old @speed == 0 and is_stopped }
+
+  // If there was room to brake a tick ago, and the limit and the place haven't changed, there still
+  // is.
+  claim if had_room(old @speed, limit, course.distance) { can_stop(@speed, limit, course.distance) }
+
   if @speed == 0 and is_stopped { @direction = course.direction }
 
   wanted = if course.direction == @direction { course.speed_now(limit) } else { 0 }
@@ -27,12 +35,50 @@ pub fn Motion.advance(edit self, course: Course, limit: Acceleration, is_stopped
 
 // A stop is planned at half of the limit. The other half is kept for when the estimates change.
 fn Course.speed_now(self, limit: Acceleration) -> Speed {
+  claim result <= @top_speed
+  claim can_stop(result, limit, @distance)
+
   braking = limit / 2
-  if can_stop(@top_speed, braking, @distance) { return @top_speed }
-  (braking * braking + 2 * braking * max(@distance, 0)).isqrt() - braking
+  speed = if can_stop(@top_speed, braking, @distance) {
+    @top_speed
+  } else {
+    (braking * braking + 2 * braking * max(@distance, 0)).isqrt() - braking
+  }
+
+  prove speed * (speed + 2 * braking) <= 2 * braking * max(@distance, 0)
+  prove speed <= max(@distance, 0)
+  prove braking * (max(@distance, 0) - speed) <= limit * (max(@distance, 0) - speed)
+  speed
 }
 
 // Whether the tape can go at this speed for one tick, and then brake within the distance.
 pub fn can_stop(speed: Speed, braking: Acceleration, distance: Distance) -> Bool {
+  claim if result and speed > 0 {
+    braking > 0 and stopping_distance(speed, braking) <= distance
+  } by {
+    if braking > 0 { formula_covers_stopping_distance(speed, braking) }
+  }
+
   speed * (speed + 2 * braking) <= 2 * braking * max(distance, 0)
+}
+
+// What `can_stop` said a tick ago, when the place was farther off by the speed.
+spec fn had_room(speed: Int, braking: Int, distance: Int) -> Bool {
+  speed * (speed + 2 * braking) <= 2 * braking * max(distance + speed, 0)
+}
+
+// How far the tape goes from this tick on, if it slows by `braking` in every tick after it.
+pub spec fn stopping_distance(speed: Int, braking: Int) -> Int {
+  decreases max(speed, 0)
+
+  if speed <= 0 or braking <= 0 { 0 } else { speed + stopping_distance(speed - braking, braking) }
+}
+
+// The formula in `can_stop` is never less than what the ticks really add up to.
+pub proof fn formula_covers_stopping_distance(speed: Int, braking: Int) {
+  require speed >= 0, braking > 0
+  claim 2 * braking * stopping_distance(speed, braking) <= speed * (speed + 2 * braking)
+  decreases speed
+
+  if speed > braking { formula_covers_stopping_distance(speed - braking, braking) }
 }

@@ -33,6 +33,15 @@ pub fn Odometer.new(sensors: Sensors) -> Odometer {
 }
 
 pub fn Odometer.read(edit self, deck: Deck, sensors: Sensors) -> Movement {
+  // The wait only grows while the counters stay by the anchor, and a stop needs all of it.
+  claim if @quiet_ticks > 0 {
+    @quiet_ticks == old @quiet_ticks + 1
+      and @anchor == old @anchor
+      and is_near(deck, @anchor, sensors)
+  }
+
+  claim @is_stopped == (old self).confirms_stop(deck, sensors)
+
   is_quiet = is_near(deck, @anchor, sensors)
   if is_quiet and @quiet_ticks + 1 < ticks_to_confirm {
     @quiet_ticks += 1
@@ -49,6 +58,11 @@ pub fn Odometer.read(edit self, deck: Deck, sensors: Sensors) -> Movement {
     right: counted(before.right, sensors.right),
     tape: counted(before.roller, sensors.roller) * deck.roller_step,
   }
+}
+
+// Whether the tape counts as stopped, once this reading has been taken.
+pub spec fn Odometer.confirms_stop(self, deck: Deck, sensors: Sensors) -> Bool {
+  is_near(deck, @anchor, sensors) and (@is_stopped or @quiet_ticks == ticks_to_confirm - 1)
 }
 
 // The least that it can take for a stop to be confirmed.
