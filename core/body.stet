@@ -27,12 +27,10 @@ pub fn Body.new(deck: Deck, radius: Radius, inertia: Inertia) -> Body {
   heft = inertia * heft_scale / radius
   spare = max(deck.max_torque - deck.friction - deck.tension * radius / 1000, 0)
   limit = spare * heft_scale / 2 / heft
+
+  // Rounding takes less than half off the heft, and the limit asks for only half of what's spare.
   prove inertia * heft_scale <= 2 * heft * radius
-  prove 2 * heft * limit <= spare * heft_scale
-  prove inertia * heft_scale * limit <= 2 * heft * radius * limit
   prove 2 * heft * limit * radius <= spare * heft_scale * radius
-  prove inertia * limit <= spare * radius
-  prove inertia * limit / radius <= spare
   Body {
     radius,
     inertia,

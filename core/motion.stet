@@ -39,16 +39,8 @@ fn Course.speed_now(self, limit: Acceleration) -> Speed {
   claim can_stop(result, limit, @distance)
 
   braking = limit / 2
-  speed = if can_stop(@top_speed, braking, @distance) {
-    @top_speed
-  } else {
-    (braking * braking + 2 * braking * max(@distance, 0)).isqrt() - braking
-  }
-
-  prove speed * (speed + 2 * braking) <= 2 * braking * max(@distance, 0)
-  prove speed <= max(@distance, 0)
-  prove braking * (max(@distance, 0) - speed) <= limit * (max(@distance, 0) - speed)
-  speed
+  if can_stop(@top_speed, braking, @distance) { return @top_speed }
+  (braking * braking + 2 * braking * max(@distance, 0)).isqrt() - braking
 }
 
 // Whether the tape can go at this speed for one tick, and then brake within the distance.
