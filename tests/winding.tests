@@ -101,3 +101,12 @@ test "a splice that parts at full speed stops both reels" {
   expect bench.rig.left.spin == 0.0 and bench.rig.right.spin == 0.0
   expect bench.driver.wind(:forward) fails :not_loaded
 }
+
+test "a whole 14-inch reel winds through, though each reel's inertia changes by more than twice" {
+  set_time_limit(120s)
+  var bench = measured(:fourteen_inch, :fourteen_inch, share: 0.001)
+  bench.driver.wind(:forward)
+  _ = bench.finish()
+  expect bench.driver.state == :ready and 2.0 < bench.rig.left.tape < 4.0
+  expect bench.rig.peak_tension < 0.65
+}
