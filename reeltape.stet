@@ -106,6 +106,7 @@ pub fn Driver.new(deck: Deck, sensors: Sensors) -> Driver {
 // it still. This is also how to carry on after a fault. The tape counter is set to `position`.
 pub fn Driver.load(edit self, left_hub: Hub, right_hub: Hub, position: Position = 0) fails Refusal {
   claim if succeeds { @state is :settling } else { identical(self, old self) }
+  claim @motion == old @motion
 
   if @is_loaded() { fail :already_loaded }
   if not arm.is_lifted(@arm) { fail :arm_not_lifted }
@@ -121,12 +122,17 @@ pub fn Driver.load(edit self, left_hub: Hub, right_hub: Hub, position: Position 
 
 // Lets go of a tape that has stopped, so that the reels can be changed.
 pub fn Driver.unload(edit self) fails Refusal {
+  claim if succeeds { @state is :unloaded } else { identical(self, old self) }
+  claim @motion.direction == old @motion.direction
+
   if not @is_stopped() { fail :still_moving }
   @release(:unloaded)
 }
 
 // Moves the tape at a steady speed, in µm/s, until it's parked a few turns from its end.
 pub fn Driver.play(edit self, direction: Direction, speed: PlaySpeed) fails Refusal {
+  claim only_sets_goal(old self, self)
+
   if not @is_loaded() { fail :not_loaded }
   @goal = :play(direction, speed)
 }
@@ -134,7 +140,8 @@ pub fn Driver.play(edit self, direction: Direction, speed: PlaySpeed) fails Refu
 // Moves the tape at the deck's winding speed, until it's parked a few turns from its end.
 pub fn Driver.wind(edit self, direction: Direction) fails Refusal {
   claim fails == not (old self).is_measured()
-  claim if fails { identical(self, old self) }
+  claim only_sets_goal(old self, self)
+  claim if fails { @goal == old @goal }
 
   @allow_winding()
   @goal = :wind(direction)
@@ -143,14 +150,19 @@ pub fn Driver.wind(edit self, direction: Direction) fails Refusal {
 // Winds to a reading of the tape counter. If the tape ends before that, it's parked at its end.
 pub fn Driver.locate(edit self, position: Position) fails Refusal {
   claim fails == not (old self).is_measured()
-  claim if fails { identical(self, old self) }
+  claim only_sets_goal(old self, self)
+  claim if fails { @goal == old @goal }
 
   @allow_winding()
   @goal = :locate(position)
 }
 
 // Slows the tape to a stop, and keeps it under tension.
-pub fn Driver.stop(edit self) { @goal = :stop }
+pub fn Driver.stop(edit self) {
+  claim only_sets_goal(old self, self)
+
+  @goal = :stop
+}
 
 // Call this every millisecond with a fresh reading, and give the torques to the motors.
 pub fn Driver.tick(edit self, sensors: Sensors) -> Torques {
@@ -359,6 +371,16 @@ fn Driver.brake(edit self) -> Torques {
   }
 
   brake(@deck, @left.body, @left.rim_speed(@deck), @right.body, @right.rim_speed(@deck))
+}
+
+// A command leaves the rest to the next tick, so it can't get around that tick's rules.
+spec fn only_sets_goal(before: Driver, after: Driver) -> Bool {
+  after.state == before.state
+    and after.motion == before.motion
+    and after.odometer == before.odometer
+    and after.commanded == before.commanded
+    and after.left == before.left
+    and after.right == before.right
 }
 
 fn estimate(reel: Reel) -> Estimate {
