@@ -2,7 +2,7 @@
 
 ## Open questions about the spec
 - **Where is the end of the tape?** No sensor that the spec names can see a hub under its tape. So `load` is told each reel's hub radius, and the driver measures the rest.
-- **What limits the speed before there's an estimate of the end?** A reel has to turn once to be measured. Until then the tape moves only at playing speeds, and no end is estimated on that side.
+- **What limits the speed before there's an estimate of the end?** A reel has to turn once to be measured. Until then the tape moves only at playing speeds, and no end is estimated on that side. So a reel with less than a turn on it can run out, and one with only a few turns ends in a hard stop.
 - **Who takes up slack?** "A collapsed tension arm stops both reels" is taken to have no exception. So the operator lifts the arm by turning a reel, before the first `load` and after every fault.
 - **Is locating fast winding?** It's taken to be, so it's refused until both reels are measured.
 - **What is "time remaining"?** It's taken to be the time until the present play, wind or locate comes to its end.
@@ -14,3 +14,15 @@
 4. The tape never changes direction until the counters have confirmed that it has stopped.
 5. The tape is never asked to change speed faster than the heavier reel can follow, except to stop for a fault.
 6. Tension stays gentle, and tape that sticks is stopped and not torn free.
+
+## Other rules
+- A stop is confirmed after 0.2 s in which no speed was commanded, the roller moved at most 0.1 mm, and neither reel turned more than a sixth of a degree.
+- The arm has collapsed in the lowest sixteenth of its travel. In the highest sixteenth, the tape counts as stuck.
+- Tape is also stuck if it falls 20 mm out of step, or drags by more than the deck's limit. More drag is allowed while the speed is changing or high, and before a reel has been weighed.
+- Every fault lets go of the tension, drops the command, and needs a new `load`. That forgets all that was measured, since the reels may have been changed.
+- `load` needs the arm in the middle half of its travel, and a confirmed stop. A command then waits until the tape has settled, which takes about a second.
+- Acceleration is at most 0.1 m/s² until both reels have been weighed, which takes a change or two of speed while moving.
+- A stop at a known place is planned at half of the acceleration limit. `stop` and a change of direction use all of it.
+- The tape is parked with 0.3 mm of it left on the hub, and is taken to end at 0.1 mm. It can always go back to where it was loaded, even if less was on the hub there.
+- Locating past the end parks the tape at the end, and isn't an error. A place that's too near to stop at is passed, and come back to.
+- A reel that measures less than 7/8 of its stated hub, or more than 200 mm, halts the driver. So does one that takes the torque of more than four times its hub's radius to hold.

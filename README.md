@@ -1,2 +1,71 @@
 # reeltape
-A driver for the two reel motors of a tape deck that handles old, brittle tape.
+A driver for the two reel motors of a tape deck that handles old, brittle tape. From the reels' counters, a measuring roller and a tension arm, it learns each reel's radius and inertia and how much tape is left. It plays, winds and locates at a gentle tension, and stops when the tape sticks or a splice parts. It comes with a simulated deck.
+
+The driver does no input or output, and uses only integers. You call `tick` every millisecond with the sensors' readings, and give the torques that it returns to the motors.
+
+## Start
+Add the package to your project, from wherever you keep this folder:
+```sh
+stet add ../reeltape atlas/reeltape
+```
+```stet
+import atlas/reeltape { Deck, Driver, ips_7_1_2 }
+import atlas/reeltape/simulator { Rig }
+
+fn main() {
+  // 360 m of tape on a 7-inch reel, and 2 m threaded on to another.
+  var rig = Rig.new(Deck {}, :seven_inch, 360.0, :seven_inch, 2.0)
+  var driver = Driver.new(Deck {}, rig.sensors())
+
+  // The operator takes up the slack and holds the reels still. The hubs' radii are in µm.
+  rig.lift_arm()
+  while not driver.is_stopped() { _ = driver.tick(rig.sensors()) }
+  driver.load(left_hub: 28_000, right_hub: 28_000)
+
+  // Playing for one turn measures the reels, and then the tape may be wound fast.
+  driver.play(:forward, ips_7_1_2)
+  while driver.is_loaded() and not driver.is_measured() { rig.step(driver.tick(rig.sensors())) }
+
+  driver.locate(100_000_000)
+  while driver.goal is not :stop { rig.step(driver.tick(rig.sensors())) }
+  Console.print("{driver.state} at {(F64(driver.position()) / 1e6).to_fixed(2)} m")
+}
+```
+That prints `ready at 100.00 m`. For a longer session, with both kinds of trouble, build the demo in this folder:
+```sh
+stet build demo/main.stet -o out/demo && out/demo
+```
+
+## Use
+Describe your hardware in a `Deck` (deck.stet). Lengths are in µm and speeds in µm/s, and units.stet has the rest. Forward is from the left reel, over the arm, the roller and the heads, to the right reel.
+
+| Call | What it does |
+|-|-|
+| `load(left_hub, right_hub, position)` | Takes hold of a tape, at first or after a fault. If you're unsure of a hub's radius, give one that's too large: the end of the tape is worked out from it. |
+| `play(direction, speed)` | Plays at up to 30 inches a second, and parks near the end. |
+| `wind(direction)`, `locate(position)` | Winds to the end, or to a reading of the tape counter. |
+| `stop()`, `unload()` | Stops under tension, and lets go of a stopped tape. |
+| `tick(sensors)` | Returns both motors' torques. |
+| `state`, `goal`, `position()`, `velocity()` | What it's doing. After a fault, `state` is `halted` with the cause (fault.stet). |
+| `time_remaining()`, `tape_left(direction)` | The time until the command ends, and the tape ahead. The end of the tape gives none until a reel's radius has changed by 0.5 mm, which shows the tape's thickness. |
+| `left_reel()`, `right_reel()` | The estimated radius and inertia. |
+
+A command that can't be taken fails with a `Refusal`, and changes nothing.
+
+## What's proved
+For any deck, any commands and any sensor readings:
+- Winding and locating are refused exactly when no tape is loaded or a reel hasn't been measured since the loading. Until both are, the commanded speed is at most 30 inches a second.
+- With a tape loaded, a collapsed arm halts the driver in the same tick. From then until the next load the commanded speed is zero, and each motor does nothing or opposes its reel's estimated spin.
+- The commanded direction changes only at a speed of zero, with a stop confirmed. Commanding any speed restarts the wait for that.
+- Unless the driver halts, the commanded speed changes no faster than the deck allows, or than either motor has the torque for, going by its reel's estimated radius and inertia.
+- No torque exceeds the deck's maximum, and a tick never panics, allocates or hangs.
+
+**Checked on every tick:** the commanded speed leaves room to brake before the estimated end of the tape. If a new estimate takes that room away, the driver halts and brakes hard. It's proved that no tick gets past this check, and that a planned stop keeps its room while the estimates stay the same. A reel has no estimated end until it has turned once.
+
+## What's only tested
+All that depends on physics is tested on the simulated deck, with reels from 3 to 14 inches, and never on hardware:
+- The estimates: radius to about a layer of tape, inertia to a tenth, and tape left and time remaining to 2%. Locating lands within 0.5 mm.
+- That the counters' tolerances amount to a real stop, and that braking really stops the reels.
+- That tension stays gentle. On the default deck, set to 0.5 N, sound tape stays under 1 N, and tape that sticks gradually or from rest is stopped under 1.5 N. If it sticks in the moment that it's loaded, that can be 2.75 N on the smallest hub. No driver can save tape that seizes all at once at speed, since the reel's own momentum pulls on it.
+
+A tick takes about 50 ns on a 64-bit processor. timing/main.stet measures that, by winding 9 km of tape to its end and back.
