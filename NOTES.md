@@ -18,7 +18,7 @@
 ## Other rules
 - A stop is confirmed after 0.2 s in which no speed was commanded, the roller moved at most 0.1 mm, and neither reel turned more than a sixth of a degree.
 - The arm has collapsed in the lowest sixteenth of its travel. In the highest sixteenth, the tape counts as stuck.
-- Tape is also stuck if it falls 20 mm out of step, or drags by more than the deck's limit. More drag is allowed while the speed is changing or high, and before a reel has been weighed.
+- Tape is also stuck if it falls 20 mm out of step, or drags by more than the deck's limit. More drag is allowed while the speed is changing or high, and before a reel has been weighed. The extra is at most the limit again, or 3/5 of the set tension if that's more.
 - Every fault lets go of the tension, drops the command, and needs a new `load`. That forgets all that was measured, since the reels may have been changed.
 - `load` needs the arm in the middle half of its travel, and a confirmed stop. A command then waits until the tape has settled, which takes about a second.
 - Acceleration is at most 0.1 m/s² until both reels have been weighed, which takes a change or two of speed while moving.

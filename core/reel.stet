@@ -158,7 +158,7 @@ pub fn Reel.drive(edit self, deck: Deck, demand: Demand) -> Torque fails Fault {
   // The servo may pull just enough harder than is allowed for that to be noticed.
   @strain.allow_for(@doubt(deck, demand))
   drag = deck.drag_limit * @body.radius / 1000
-  allowed = drag + deck.friction + @strain.doubt
+  allowed = drag + deck.friction + @excused(deck)
   hardest = min(allowed + drag, deck.max_torque)
   correction =
     @servo.correct(@body, demand.shortfall, hardest, at_rest: @is_settled and demand.is_stopped)
@@ -170,6 +170,13 @@ pub fn Reel.drive(edit self, deck: Deck, demand: Demand) -> Torque fails Fault {
 
   @torque = (in_advance + correction).clamp(-deck.max_torque, deck.max_torque)
   @torque
+}
+
+// The doubt that's added to the drag limit. Rising drag can pass for inertia, which raises the
+// doubt in turn, so without a ceiling a heavy reel could explain away any pull.
+fn Reel.excused(self, deck: Deck) -> Doubt {
+  ceiling = max(deck.drag_limit, deck.tension * 3 / 5) * @body.radius / 1000
+  if @is_settled { min(@strain.doubt, ceiling) } else { @strain.doubt }
 }
 
 // How far the torque that's worked out in advance could be out.

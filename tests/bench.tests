@@ -44,9 +44,14 @@ pub fn Bench.load(edit self, arm: F64 = 0.5) {
   @run(3s)
 }
 
-pub fn Bench.measure(edit self) {
+// Leaves the tape playing. There may have been too few changes of speed to weigh the reels.
+pub fn Bench.play_until_measured(edit self) {
   @driver.play(:forward, ips_7_1_2)
   while @driver.is_loaded() and not @driver.is_measured() { @tick() }
+}
+
+pub fn Bench.measure(edit self) {
+  @play_until_measured()
   @driver.stop()
   _ = @finish()
   expect @driver.is_measured()

@@ -34,6 +34,17 @@ test "tape that sticks while it's winding is stopped too" {
   expect bench.rig.peak_tension < 1.5
 }
 
+test "a heavy reel that's speeding up doesn't explain away the drag, weighed or not" {
+  left = each(ReelSize.three_inch, ReelSize.seven_inch_wide)
+  var bench = Bench.new(Rig.new(Deck {}, left, 90.0, :fourteen_inch, 5.0))
+  bench.load()
+  bench.play_until_measured()
+  bench.driver.wind(:forward)
+  bench.run(each(0s, 500ms, 1s, 2s))
+  gum_up_heads(edit bench)
+  expect bench.driver.state == :halted(:stuck) and bench.rig.peak_tension < 1.5
+}
+
 test "tape that's stuck fast from the start isn't torn free" {
   size = each(sizes)
   var bench = loaded(size, size, share: each(0.05, 0.95))
