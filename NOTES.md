@@ -22,6 +22,7 @@
 - Every fault lets go of the tension, drops the command, and needs a new `load`. That forgets all that was measured, since the reels may have been changed.
 - `load` needs the arm in the middle half of its travel, and a confirmed stop. A command then waits until the tape has settled, which takes about a second.
 - Acceleration is at most 0.1 m/s² until both reels have been weighed, which takes a change or two of speed while moving.
+- Going forward from rest, the tape is only nudged until the roller has followed it for more than 0.1 mm, in case it has stuck. That delays the start by about a tenth of a second.
 - A stop at a known place is planned at half of the acceleration limit. `stop` and a change of direction use all of it.
 - The tape is parked with 0.3 mm of it left on the hub, and is taken to end at 0.1 mm. It can always go back to where it was loaded, even if less was on the hub there.
 - Locating past the end parks the tape at the end, and isn't an error. A place that's too near to stop at is passed, and come back to.

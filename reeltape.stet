@@ -11,7 +11,7 @@ import ./core/arm
 import ./core/brake { brake, only_brakes }
 import ./core/forecast { ticks_to_finish }
 import ./core/motion { Course, Distance, Motion, can_stop, endless, stopping_distance }
-import ./core/odometer { Movement, Odometer, Place }
+import ./core/odometer { Movement, Odometer, Place, roller_tolerance }
 import ./core/pack { Pack }
 import ./core/reel { Demand, Reel, SpeedChange }
 import ./deck
@@ -79,6 +79,8 @@ pub type Driver {
   // Where the roller says that the tape is, in nm. It would take nine million km to wrap.
   counter: Int = 0,
   commanded: Place = 0,
+  // Where the roller was when the tape was last asked to start.
+  start: Place = 0,
 }
   // Nothing is commanded without a tape, and nothing faster than play until it's measured.
   claim @state is :ready or @motion.speed == 0
@@ -272,7 +274,7 @@ fn Driver.transport(edit self, moved: Movement) -> Torques fails Fault {
 
   @measure(place, moved)
   before = @velocity()
-  @steer()
+  @steer(place)
   @drive(lag, @velocity() - before)
 }
 
@@ -296,11 +298,18 @@ fn Driver.measure(edit self, place: Place, moved: Movement) fails Fault {
 }
 
 // Chooses the commanded speed for this tick.
-fn Driver.steer(edit self) fails Fault {
+fn Driver.steer(edit self, place: Place) fails Fault {
   limit = @acceleration_limit()
   if limit < least_acceleration { fail :too_heavy }
 
-  course = @course()
+  // Tape can stick to the heads while it rests, and the right reel has no arm to soften its pull.
+  // So that reel only nudges the tape until the roller follows.
+  if @motion.speed == 0 { @start = place }
+  var course = @course()
+  if course.direction is :forward and place - @start <= roller_tolerance {
+    course.top_speed = min(course.top_speed, @motion.speed + @right.nudge(@deck))
+  }
+
   @motion.advance(course, limit, @is_stopped())
   if @motion.speed > 0 {
     @odometer.restart_wait()

@@ -17,7 +17,7 @@ const motor_lag = 0.001        // s
 const tape_density = 1450.0    // kg/m³
 const span_stiffness = 1800.0  // N/m, of the tape between a reel and the heads
 const span_damping = 3.0       // N·s/m
-const roller_mass = 0.01       // kg, as the tape feels it
+pub const roller_mass = 0.01   // kg, as the tape feels it
 const arm_fall_speed = 1.5     // m/s of tape
 const arm_noise = 24           // counts, either way
 

@@ -28,6 +28,9 @@ const most_wobble = 128
 // An acceleration that any reel can follow before it has been weighed, in mm/s².
 const gentle_acceleration = 100
 
+// The force that sets a resting tape moving, in mN.
+const nudge_force = 60
+
 // Counts per tick, smoothed over about 8 ticks, times `spin_scale`.
 pub type Spin = Int where -32_768 * spin_scale <= it <= 32_768 * spin_scale
 
@@ -125,6 +128,17 @@ pub fn Reel.acceleration_limit(self) -> Int {
   }
 }
 
+// The acceleration that `nudge_force` gives the heaviest that this reel could be, in mm/s².
+pub fn Reel.nudge(self, deck: Deck) -> Int {
+  heaviest = @body.inertia + 3 * @unweighed_flanges(deck)
+  max(nudge_force * @body.radius * @body.radius / 1000 / heaviest, 1)
+}
+
+// The inertia that's only been assumed. The empty reel may have four times as much.
+fn Reel.unweighed_flanges(self, deck: Deck) -> Int {
+  if @is_weighed() { 0 } else { max(@bare - deck.rotor_inertia, 0) }
+}
+
 // The servo has been making up for the old radius, so it gives that up as the new one takes over.
 fn Reel.resize(edit self, deck: Deck, radius: Radius) {
   @servo.hand_over(deck.tension * (radius - @body.radius) / 1000)
@@ -183,10 +197,9 @@ fn Reel.excused(self, deck: Deck) -> Doubt {
 fn Reel.doubt(self, deck: Deck, demand: Demand) -> Doubt {
   if not @is_settled { return (fullest - 1) * deck.tension * @pack.hub / 1000 }
 
-  // The empty reel may have four times the inertia that was assumed, and the servo then overshoots.
+  // If the reel is heavier than was assumed, the servo overshoots too.
   acceleration = demand.acceleration.abs()
-  flanges = if @is_weighed() { 0 } else { max(@bare - deck.rotor_inertia, 0) }
-  unweighed = 6 * flanges * acceleration / @body.radius
+  unweighed = 6 * @unweighed_flanges(deck) * acceleration / @body.radius
 
   wobble = min(demand.velocity.abs() / 8192, most_wobble)
   @body.torque_for(acceleration / 4 + wobble) + unweighed

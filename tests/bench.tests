@@ -2,6 +2,7 @@
 
 import reeltape { Deck, Driver, Torques, ips_7_1_2 }
 import ../simulator { ReelSize, Rig }
+import ../units { Direction }
 
 pub data Bench { rig: Rig, driver: Driver, torques: Torques = Torques { left: 0, right: 0 } }
 
@@ -55,6 +56,23 @@ pub fn Bench.measure(edit self) {
   @driver.stop()
   _ = @finish()
   expect @driver.is_measured()
+}
+
+// Plays a little each way until both reels have been weighed, and stops.
+pub fn Bench.weigh(edit self) {
+  for direction in [Direction.backward, :forward, :backward, :forward] {
+    if @is_weighed() { break }
+    @driver.play(direction, ips_7_1_2)
+    @run(3s)
+    @driver.stop()
+    _ = @finish()
+  }
+
+  expect @is_weighed()
+}
+
+pub fn Bench.is_weighed(self) -> Bool {
+  @driver.left_reel().is_weighed and @driver.right_reel().is_weighed
 }
 
 // A loaded tape that fills the smaller of two reels, with this share of it on the right.

@@ -24,7 +24,7 @@ test "a turn of each reel measures its radius to a fiftieth of a millimeter" {
 test "the smaller reel's turn isn't enough" {
   var bench = loaded(:three_inch, :ten_inch)
   bench.driver.play(:forward, ips_7_1_2)
-  bench.run(2s)
+  bench.run(2200ms)
   expect bench.driver.left_reel().is_measured and not bench.driver.right_reel().is_measured
   expect not bench.driver.is_measured()
 }

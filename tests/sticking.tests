@@ -54,6 +54,24 @@ test "tape that's stuck fast from the start isn't torn free" {
   expect bench.driver.state == :halted(:stuck) and bench.rig.peak_tension < 1.5
 }
 
+test "tape that sticks during a pause isn't snatched by a reel that's been weighed" {
+  var bench = measured(each(sizes), each(sizes), share: each(0.05, 0.95))
+  bench.weigh()
+  bench.rig.head_drag = each(0.9, 50.0)
+  bench.driver.wind(each(Direction.all))
+  bench.run(5s)
+  expect bench.driver.state == :halted(:stuck) and bench.rig.peak_tension < 1.5
+}
+
+test "an empty 14-inch reel doesn't snatch stuck tape before it's been weighed either" {
+  var bench = Bench.new(Rig.new(Deck {}, :seven_inch, 90.0, :fourteen_inch, 2.0))
+  bench.load()
+  bench.rig.head_drag = 50.0
+  bench.driver.play(:forward, ips_7_1_2)
+  bench.run(3s)
+  expect bench.driver.state == :halted(:stuck) and bench.rig.peak_tension < 1.5
+}
+
 test "layers that won't peel off the reel halt the driver" {
   size = each(sizes)
   direction = each(Direction.all)

@@ -1,16 +1,16 @@
 import reeltape { Deck, ips_15, ips_30 }
-import ../simulator { ReelSize, Rig }
+import ../simulator { ReelSize, Rig, roller_mass }
 import ./bench { Bench, loaded }
 
-// Changes the speed a few times.
+// Changes the speed a few times, and leaves time for the gentlest change to end.
 fn exercise(edit bench: Bench) {
   for speed in [ips_15, ips_30, ips_15] {
     bench.driver.play(:forward, speed)
-    bench.run(4s)
+    bench.run(4200ms)
   }
 }
 
-test "changes of speed weigh both reels to within a tenth" {
+test "changes of speed weigh both reels to within a twentieth" {
   size = each(ReelSize.all)
   var bench = loaded(size, size, share: each(0.02, 0.6))
   expect not bench.driver.left_reel().is_weighed
@@ -19,8 +19,11 @@ test "changes of speed weigh both reels to within a tenth" {
   left = bench.driver.left_reel()
   right = bench.driver.right_reel()
   expect left.is_weighed and right.is_weighed
-  expect (F64(left.inertia) * 1e-9 / bench.rig.left.inertia(Deck {}) - 1.0).abs() < 0.1
-  expect (F64(right.inertia) * 1e-9 / bench.rig.right.inertia(Deck {}) - 1.0).abs() < 0.1
+  expect (F64(left.inertia) * 1e-9 / bench.rig.left.inertia(Deck {}) - 1.0).abs() < 0.05
+
+  // No arm lies between the right reel and the roller, so that motor has to move both.
+  felt = bench.rig.right.inertia(Deck {}) + roller_mass * bench.rig.right.radius.powi(2)
+  expect (F64(right.inertia) * 1e-9 / felt - 1.0).abs() < 0.05
 }
 
 test "acceleration is gentle until the reels are weighed, and then light ones get the deck's most" {
