@@ -28,6 +28,10 @@ const most_wobble = 128
 // An acceleration that any reel can follow before it has been weighed, in mm/s².
 const gentle_acceleration = 100
 
+// A weighing is thrown away if the drag changes by more than this in one of the scale's blocks, in
+// mN. Taking that for inertia would hide the drag in the torque that's worked out in advance.
+const most_drift = 40
+
 // The force that sets a resting tape moving, in mN.
 const nudge_force = 60
 
@@ -104,7 +108,10 @@ pub fn Reel.weigh(edit self, deck: Deck, tension: Tension, counts: Counts, veloc
     fails Fault {
   torque = @torque - (tension - deck.tension) * @body.radius / 1000
   of_tape = @body.inertia - @bare
-  reading = @scale.read(deck, Sample { torque, counts, velocity }, known: of_tape) else return
+  heaviest = @bare + @body.inertia + 3 * @unweighed_flanges(deck)
+  sample = Sample { torque, counts, velocity }
+  reading = @scale.read(deck, sample, of_tape, heaviest) else return
+  if reading.drift.abs() > most_drift * @body.radius / 1000 { return }
 
   // A change in the tape's drag can pass for inertia, so no one reading is trusted to do more than
   // double or halve the total. The reel counts as weighed once a reading falls in that range.

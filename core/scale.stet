@@ -31,7 +31,10 @@ pub data Sample { torque: Int, counts: Counts, velocity: Velocity }
   where -4_000_000 <= torque <= 4_000_000
 
 // The larger the change of acceleration behind a reading, the less else can have disturbed it.
-pub data Weighing { inertia: Int, change: Int } where enough_change <= change <= 10_000_000
+// `drift` is how much the drag changed in a block just afterward, in µN·m, or 0 if the reel
+// stopped.
+pub data Weighing { inertia: Int, change: Int, drift: Int = 0 }
+  where enough_change <= change <= 10_000_000
 
 // The sums of a block's samples. `moment` is the sum of `impulse` as it grew.
 data Block { ticks: Int = 0, impulse: Int = 0, moment: Int = 0, counts: Int = 0, travel: Int = 0 }
@@ -61,8 +64,8 @@ pub type Scale {
 pub fn Scale.new() -> Scale { Scale {} }
 
 // Now and then returns a reading of the reel's inertia, less the part that's `known`.
-pub fn Scale.read(edit self, deck: Deck, sample: Sample, known: Int) -> Weighing? {
-  require -1_000_000_000 <= known <= 1_000_000_000
+pub fn Scale.read(edit self, deck: Deck, sample: Sample, known: Int, heaviest: Int) -> Weighing? {
+  require -1_000_000_000 <= known <= 1_000_000_000, 0 <= heaviest <= 5_000_000_000
 
   third = @third.plus(sample)
   if sample.velocity.abs() < slowest { @clean_blocks = 0 }
@@ -76,18 +79,25 @@ pub fn Scale.read(edit self, deck: Deck, sample: Sample, known: Int) -> Weighing
   is_clean = @clean_blocks == 3
   @third = Block {}
   @clean_blocks = min(@clean_blocks + 1, 3)
+  if not is_clean { return @evidence.conclude() }
 
   change = (third.travel - 2 * second.travel + first.travel) / (block_ticks * block_ticks)
-  if not is_clean or change.abs() < least_change or @evidence.windows >= most_windows {
-    return @evidence.conclude()
-  }
-
   counts = third.counts - 2 * second.counts + first.counts
   moment =
     block_ticks * (second.impulse - first.impulse) + third.moment - 2 * second.moment + first.moment
 
   // 6283 is 2π, times the 1000 that's left over from the units.
   effort = moment * deck.counts_per_turn / 6283 - known * counts
+  if change.abs() < least_change or @evidence.windows >= most_windows {
+    reading = try @evidence.conclude()
+
+    // What the reading can't explain of the window that follows it is a change in the drag. A wild
+    // reading could explain anything by the counter's rounding, so it gets no more than `heaviest`.
+    unexplained = effort - reading.inertia.clamp(0, heaviest) * counts
+    drift = unexplained / (block_ticks * block_ticks) * 6283 / deck.counts_per_turn
+    return Weighing { ..reading, drift }
+  }
+
   @evidence = Evidence {
     windows: @evidence.windows + 1,
     change: @evidence.change + change.abs(),

@@ -1,6 +1,7 @@
 // A driver wired to a simulated deck, for the other tests.
 
-import reeltape { Deck, Driver, Torques, ips_7_1_2 }
+import random
+import reeltape { Deck, Driver, Torques, ips_1_7_8, ips_30, ips_7_1_2 }
 import ../simulator { ReelSize, Rig }
 import ../units { Direction }
 
@@ -92,4 +93,19 @@ pub fn measured(left: ReelSize, right: ReelSize, share: F64 = 0.5) -> Bench {
 pub fn threaded(left: ReelSize, right: ReelSize, share: F64 = 0.5) -> Rig {
   length = min(left.capacity(35e-6), right.capacity(35e-6))
   Rig.new(Deck {}, left, length * (1.0 - share), right, length * share)
+}
+
+pub fn press_a_button(edit driver: Driver, edit rng: random.Rng) {
+  direction: Direction = if rng.below(2) == 0 { :forward } else { :backward }
+  {
+    match rng.below(8) {
+      0 => driver.stop()
+      1 => driver.play(direction, ips_1_7_8)
+      2 => driver.play(direction, ips_7_1_2)
+      3 => driver.play(direction, ips_30)
+      4 | 5 => driver.wind(direction)
+      6 => driver.locate(direction.sign() * rng.below(50_000))
+      else => driver.locate(direction.sign() * rng.below(50_000_000))
+    }
+  } catch _ {}
 }

@@ -1,25 +1,10 @@
 // The rules in NOTES.md, checked at every tick while an operator presses buttons at random.
 
 import random
-import reeltape { Deck, Driver, Sensors, ips_1_7_8, ips_30, ips_7_1_2 }
+import reeltape { Deck, Driver, Sensors, ips_30 }
 import ../simulator { ReelSize, Rig }
-import ../units { Direction, Hub }
-import ./bench { Bench }
-
-fn press_a_button(edit driver: Driver, edit rng: random.Rng) {
-  direction: Direction = if rng.below(2) == 0 { :forward } else { :backward }
-  {
-    match rng.below(8) {
-      0 => driver.stop()
-      1 => driver.play(direction, ips_1_7_8)
-      2 => driver.play(direction, ips_7_1_2)
-      3 => driver.play(direction, ips_30)
-      4 | 5 => driver.wind(direction)
-      6 => driver.locate(direction.sign() * rng.below(50_000))
-      else => driver.locate(direction.sign() * rng.below(50_000_000))
-    }
-  } catch _ {}
-}
+import ../units { Hub }
+import ./bench { Bench, press_a_button }
 
 // Watches a driver from outside.
 data Watch { velocity: Int = 0, heading: Int = 0, ticks_at_rest: Int = 0 }

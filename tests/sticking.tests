@@ -1,7 +1,8 @@
+import random
 import reeltape { Deck, ips_1_7_8, ips_7_1_2 }
 import ../simulator { ReelSize, Rig }
 import ../units { Direction }
-import ./bench { Bench, loaded, measured }
+import ./bench { Bench, loaded, measured, press_a_button }
 
 const sizes = [ReelSize.three_inch, ReelSize.seven_inch, ReelSize.fourteen_inch]
 
@@ -105,4 +106,60 @@ test "tape that sticks while it's being loaded isn't pulled harder and harder" {
   // The radius is still unknown, so it gets the torque that the fullest reel on this hub would
   // need.
   expect bench.driver.state == :halted(:stuck) and bench.rig.peak_tension < 2.75
+}
+
+// Any two reels, after a few commands. The tape begins to stick soon after the last of them, which
+// is when drag is hardest to tell from inertia.
+fn stick_at_random(seed: Int) -> Bench {
+  var rng = random.new(seed)
+  left = ReelSize.all[rng.below(ReelSize.all.size)]
+  right = ReelSize.all[rng.below(ReelSize.all.size)]
+  on_left = 20.0 + (left.capacity(35e-6) - 20.0) * rng.float().powi(2)
+  on_right = 2.0 + (right.capacity(35e-6) - 20.0) * rng.float().powi(4)
+  var bench = Bench.new(Rig.new(Deck {}, left, on_left, right, on_right))
+  bench.load()
+  match rng.below(3) {
+    0 => {}
+    1 => bench.play_until_measured()
+    else => bench.measure()
+  }
+
+  for _ in 0..rng.below(3) {
+    press_a_button(edit bench.driver, edit rng)
+    bench.run(Duration.from_ms(rng.below(1 << (6 + rng.below(8)))))
+  }
+
+  if rng.below(3) == 0 or not bench.driver.is_measured() {
+    press_a_button(edit bench.driver, edit rng)
+  } else {
+    bench.driver.wind(if rng.below(4) == 0 { :backward } else { :forward })
+  }
+
+  bench.run(Duration.from_ms(rng.below(1 << (8 + rng.below(6)))))
+  rise = [0.001, 0.001, 0.0003][rng.below(3)]
+  while bench.driver.goal is not :stop and bench.rig.head_drag < 5.0 {
+    bench.rig.head_drag += rise
+    bench.tick()
+  }
+
+  bench.run(3s)
+  bench
+}
+
+// These once reached from 1.55 to 2.8 N: a heavy reel's doubt excused the drag, or the drag was
+// weighed as inertia, or it grew while the tape waited to start.
+const mended_seeds: List<Int> = [
+  7317, 9361, 10_098, 13_971, 14_587, 15_092, 24_191, 24_922, 33_435, 36_645, 124_014, 292_429,
+]
+
+test "tape that sticks gradually is stopped under 1.5 N, whenever that begins" {
+  set_time_limit(120s)
+  bench = stick_at_random(each(mended_seeds + List.filled_by(100, seed => seed)))
+  expect bench.driver.velocity() == 0 and bench.rig.peak_tension < 1.5
+}
+
+// Of the first 300,000 seeds, 22 pass 1.5 N. These are the worst of each kind.
+test "the worst cases that are known stay under 2 N" {
+  bench = stick_at_random(each(211_980, 287_788, 83_028))
+  expect bench.driver.state is :halted(_) and bench.rig.peak_tension < 2.0
 }
