@@ -47,7 +47,7 @@ Describe your hardware in a `Deck` (deck.stet). Lengths are in µm and speeds in
 | `stop()`, `unload()` | Stops under tension, and lets go of a stopped tape. |
 | `tick(sensors)` | Returns both motors' torques. |
 | `state`, `goal`, `position()`, `velocity()` | What it's doing. After a fault, `state` is `halted` with the cause (fault.stet). |
-| `time_remaining()`, `tape_left(direction)` | The time until the command ends, and the tape ahead. The end of the tape gives none until a reel's radius has changed by 0.5 mm, which shows the tape's thickness. |
+| `time_remaining()`, `tape_left(direction)` | The time until the command ends, and the tape ahead. The end of the tape gives none until a reel's radius has changed by 0.5 mm, which shows the tape's thickness. A time that's largely spent changing speed isn't given until both reels have been weighed. |
 | `left_reel()`, `right_reel()` | The estimated radius and inertia. |
 
 A command that can't be taken fails with a `Refusal`, and changes nothing.
@@ -64,7 +64,7 @@ For any deck, any commands and any sensor readings:
 
 ## What's only tested
 All that depends on physics is tested on the simulated deck, with reels from 3 to 14 inches, and never on hardware:
-- The estimates: radius to about a layer of tape, inertia to a tenth, and tape left and time remaining to 2%. Locating lands within 0.5 mm.
+- The estimates: radius to about a layer of tape, inertia to 5% after a few changes of speed, and tape left to 5%. The time to the tape's end is as good as that. The time to a place is right to 2% and a quarter of a second, or 2% and a second if the tape has to turn back. Locating lands within 0.5 mm.
 - That the counters' tolerances amount to a real stop, and that braking really stops the reels.
 - That tension stays gentle. On the default deck, set to 0.5 N, sound tape stays under 1 N, and tape that sticks gradually or from rest is stopped under 1.5 N. If it sticks in the moment that it's loaded, that can be 2.75 N on the smallest hub. No driver can save tape that seizes all at once at speed, since the reel's own momentum pulls on it.
 

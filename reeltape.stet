@@ -246,7 +246,8 @@ pub fn Driver.tape_left(self, direction: Direction) -> Int? {
 }
 
 // The time until the command brings the tape to rest. If that's at the tape's end, it isn't known
-// until `tape_left` is.
+// until `tape_left` is. If much of it is spent changing speed, it isn't known until both reels have
+// been weighed.
 pub fn Driver.time_remaining(self) -> Duration? {
   limit = @acceleration_limit()
   if @state is not :ready or limit < least_acceleration { return none }
@@ -254,7 +255,16 @@ pub fn Driver.time_remaining(self) -> Duration? {
   course = @course()
   is_to_end = @goal is not :stop and course.distance == @ahead(course.direction).parking
   if is_to_end and @tape_left(course.direction) is none { return none }
-  Duration.from_ms(ticks_to_finish(@motion, course, limit, @odometer.ticks_to_wait()))
+
+  wait = @odometer.ticks_to_wait()
+  ticks = ticks_to_finish(@motion, course, limit, wait)
+  if not @left.is_weighed() or not @right.is_weighed() {
+    // Weighing can raise the limit at any moment, as far as the deck's own.
+    soonest = ticks_to_finish(@motion, course, @deck.max_acceleration, wait)
+    if (ticks - soonest).abs() > ticks / 100 { return none }
+  }
+
+  Duration.from_ms(ticks)
 }
 
 fn Driver.allow_winding(self) fails Refusal {

@@ -1,4 +1,7 @@
-import reeltape { ips_30, ips_7_1_2 }
+import math { pi }
+import reeltape { Deck, ips_30, ips_7_1_2 }
+import ../simulator { ReelSize, Rig }
+import ../units { Direction }
 import ./bench { Bench, loaded, measured }
 
 fn seconds_remaining(bench: Bench) -> F64 {
@@ -41,6 +44,72 @@ test "the time remaining to a place is known at once, and counts the turn back" 
   bench.driver.locate(each(20_000_000, -20_000_000))
   seconds = seconds_remaining(bench)
   expect (seconds - seconds_to_finish(edit bench)).abs() < 0.3
+}
+
+// Nine tenths of a reel on the left, played until it's measured and not stopped.
+fn just_measured(size: ReelSize, on_right: F64) -> Bench {
+  var bench = Bench.new(Rig.new(Deck {}, size, 0.9 * size.capacity(35e-6), size, on_right))
+  bench.load()
+  bench.play_until_measured()
+  bench
+}
+
+// Runs the command to its end, and checks what was said at every tick on the way.
+fn expect_true_times(edit bench: Bench, slack: F64) {
+  var said = List<Duration?>()
+  while bench.driver.goal is not :stop {
+    said.push(bench.driver.time_remaining())
+    if bench.is_weighed() { expect said[said.size - 1] is not none }
+    bench.tick()
+  }
+
+  expect bench.driver.state == :ready
+  for tick, time in said {
+    taken = F64(said.size - tick) / 1000.0
+    if time is some(given) {
+      expect (given.float_seconds() - taken).abs() < 0.02 * taken + slack
+    }
+  }
+}
+
+test "a time that weighing the reels could change isn't given" {
+  size = each(ReelSize.three_inch, ReelSize.seven_inch_wide, ReelSize.fourteen_inch)
+  var bench = just_measured(size, 2.0)
+  bench.driver.locate(50_000_000)
+  expect not bench.is_weighed() and bench.driver.time_remaining() is none
+}
+
+test "every time that's given on the way to a place is right, before weighing or after" {
+  var bench = just_measured(each(ReelSize.all), 2.0)
+  bench.driver.locate(each(3_000_000, 10_000_000, 50_000_000))
+  expect_true_times(edit bench, slack: 0.25)
+}
+
+// The reels may take a little while to come to rest, which the forecast can't know.
+test "a time that includes turning back is right to a second more" {
+  var bench = just_measured(each(ReelSize.all), 30.0)
+  bench.driver.locate(each(0, -10_000_000))
+  expect_true_times(edit bench, slack: 1.0)
+}
+
+test "the tape left is right to 5% from its first reading on, for any reel and thickness" {
+  size = each(ReelSize.all)
+  thickness = each(12e-6, 52e-6)
+  direction = each(Direction.all)
+  half = size.capacity(thickness) / 2.0
+  var bench = Bench.new(Rig.new(Deck {}, size, half, size, half, thickness))
+  bench.load()
+  bench.play_until_measured()
+  bench.driver.wind(direction)
+  while bench.driver.tape_left(direction) is none and bench.driver.is_loaded() { bench.tick() }
+
+  for _ in 0..5000 {
+    reel = if direction is :forward { bench.rig.left } else { bench.rig.right }
+    to_parking = pi * (reel.radius.powi(2) - (size.hub + 0.0003).powi(2)) / thickness
+    expect bench.driver.tape_left(direction) is some(tape_left)
+      and (F64(tape_left) * 1e-6 / to_parking - 1.0).abs() < 0.05
+    bench.tick()
+  }
 }
 
 test "there's no time remaining after a fault" {
