@@ -107,8 +107,12 @@ pub fn Driver.new(deck: Deck, sensors: Sensors) -> Driver {
 // Takes hold of a tape. The operator first turns a reel until the arm is near its middle, and holds
 // it still. This is also how to carry on after a fault. The tape counter is set to `position`.
 pub fn Driver.load(edit self, left_hub: Hub, right_hub: Hub, position: Position = 0) fails Refusal {
-  claim if succeeds { @state is :settling } else { identical(self, old self) }
-  claim @motion == old @motion
+  claim succeeds
+    == (not (old self).is_loaded() and 16_384 <= old @arm < 49_152 and old @odometer.is_stopped)
+  claim if succeeds { @state is :settling and @goal is :stop } else { identical(self, old self) }
+  claim if succeeds { @position() == position and not @odometer.is_stopped }
+  claim if succeeds { @left.pack.hub == left_hub and @right.pack.hub == right_hub }
+  claim @motion == old @motion and @deck == old @deck
 
   if @is_loaded() { fail :already_loaded }
   if not arm.is_lifted(@arm) { fail :arm_not_lifted }
@@ -124,8 +128,9 @@ pub fn Driver.load(edit self, left_hub: Hub, right_hub: Hub, position: Position 
 
 // Lets go of a tape that has stopped, so that the reels can be changed.
 pub fn Driver.unload(edit self) fails Refusal {
+  claim succeeds == old @odometer.is_stopped
   claim if succeeds { @state is :unloaded } else { identical(self, old self) }
-  claim @motion.direction == old @motion.direction
+  claim @motion.direction == old @motion.direction and @deck == old @deck
 
   if not @is_stopped() { fail :still_moving }
   @release(:unloaded)
@@ -133,6 +138,8 @@ pub fn Driver.unload(edit self) fails Refusal {
 
 // Moves the tape at a steady speed, in µm/s, until it's parked a few turns from its end.
 pub fn Driver.play(edit self, direction: Direction, speed: PlaySpeed) fails Refusal {
+  claim succeeds == (old self).is_loaded()
+  claim @goal == if succeeds { :play(direction, speed) } else { old @goal }
   claim only_sets_goal(old self, self)
 
   if not @is_loaded() { fail :not_loaded }
@@ -142,8 +149,8 @@ pub fn Driver.play(edit self, direction: Direction, speed: PlaySpeed) fails Refu
 // Moves the tape at the deck's winding speed, until it's parked a few turns from its end.
 pub fn Driver.wind(edit self, direction: Direction) fails Refusal {
   claim fails == not (old self).is_measured()
+  claim @goal == if succeeds { :wind(direction) } else { old @goal }
   claim only_sets_goal(old self, self)
-  claim if fails { @goal == old @goal }
 
   @allow_winding()
   @goal = :wind(direction)
@@ -152,8 +159,8 @@ pub fn Driver.wind(edit self, direction: Direction) fails Refusal {
 // Winds to a reading of the tape counter. If the tape ends before that, it's parked at its end.
 pub fn Driver.locate(edit self, position: Position) fails Refusal {
   claim fails == not (old self).is_measured()
+  claim @goal == if succeeds { :locate(position) } else { old @goal }
   claim only_sets_goal(old self, self)
-  claim if fails { @goal == old @goal }
 
   @allow_winding()
   @goal = :locate(position)
@@ -161,7 +168,7 @@ pub fn Driver.locate(edit self, position: Position) fails Refusal {
 
 // Slows the tape to a stop, and keeps it under tension.
 pub fn Driver.stop(edit self) {
-  claim only_sets_goal(old self, self)
+  claim @goal is :stop and only_sets_goal(old self, self)
 
   @goal = :stop
 }
@@ -171,6 +178,7 @@ pub fn Driver.tick(edit self, sensors: Sensors) -> Torques {
   claim never panics
   claim never allocates
   claim terminates
+  claim @deck == old @deck
   claim max(result.left.abs(), result.right.abs()) <= @deck.max_torque
 
   // There's room to brake before the estimated end of the tape.
@@ -191,6 +199,12 @@ pub fn Driver.tick(edit self, sensors: Sensors) -> Torques {
   }
 
   claim if @motion.speed > 0 { @odometer.quiet_ticks == 0 and not @is_stopped() }
+
+  // A tick never makes up a command. After `stop`, the speed falls by the whole limit until it's 0.
+  claim @goal == old @goal or @goal is :stop
+  claim if old @goal is :stop and @is_loaded() {
+    @motion.speed == max(old @motion.speed - @acceleration_limit(), 0)
+  }
 
   // Unless it has halted, the speed changes by no more than both reels can follow.
   claim if @is_loaded() {
@@ -394,12 +408,7 @@ fn Driver.brake(edit self) -> Torques {
 
 // A command leaves the rest to the next tick, so it can't get around that tick's rules.
 spec fn only_sets_goal(before: Driver, after: Driver) -> Bool {
-  after.state == before.state
-    and after.motion == before.motion
-    and after.odometer == before.odometer
-    and after.commanded == before.commanded
-    and after.left == before.left
-    and after.right == before.right
+  identical(after, Driver { ..before, goal: after.goal })
 }
 
 fn estimate(reel: Reel) -> Estimate {

@@ -58,6 +58,39 @@ test "a command waits until a tape that's just been loaded has settled" {
   expect bench.driver.velocity() == ips_7_1_2 and bench.driver.position() > 5_100_000
 }
 
+test "a stop while the tape is settling drops the command that was waiting" {
+  var bench = Bench.new(threaded(:ten_inch, :ten_inch))
+  bench.hold_arm_at(0.3)
+  bench.driver.load(57_000, 57_000)
+  bench.driver.play(:forward, ips_7_1_2)
+  bench.run(200ms)
+  expect bench.driver.state == :settling
+
+  bench.driver.stop()
+  for _ in 0..5000 {
+    bench.tick()
+    expect bench.driver.velocity() == 0
+  }
+
+  expect bench.driver.state == :ready
+}
+
+test "unloading is refused until the stop is confirmed, though no speed is commanded" {
+  var bench = loaded(:five_inch, :ten_inch)
+  bench.driver.play(:forward, ips_7_1_2)
+  bench.run(3s)
+  bench.driver.stop()
+  while bench.driver.velocity() != 0 { bench.tick() }
+  for _ in 0..199 {
+    expect bench.driver.unload() fails :still_moving
+    bench.tick()
+  }
+
+  _ = bench.finish()
+  bench.driver.unload()
+  expect bench.driver.state == :unloaded
+}
+
 test "playing needs a loaded tape, and unloading needs a stopped one" {
   var bench = Bench.new(threaded(:five_inch, :five_inch))
   expect bench.driver.play(:forward, ips_7_1_2) fails :not_loaded
