@@ -89,6 +89,7 @@ pub type Driver {
     @state is :ready and @left.is_measured() and @right.is_measured()
   }
   claim if @state is :settling { not @left.is_measured() and not @right.is_measured() }
+  claim if @state is :ready { @left.is_settled and @right.is_settled }
   // Each reel's limit is one that this deck's motor has the torque for.
   claim @left.body.can_follow(@deck, @left.body.acceleration_limit)
   claim @right.body.can_follow(@deck, @right.body.acceleration_limit)
@@ -191,6 +192,21 @@ pub fn Driver.tick(edit self, sensors: Sensors) -> Torques {
   claim if not (old self).is_loaded() { @state == old @state }
   claim if not @is_loaded() {
     only_brakes(result.left, @left.spin) and only_brakes(result.right, @right.spin)
+  }
+
+  // So does a tight arm, or a roller that's over 20 mm from where the tape was told to be.
+  claim if sensors.arm >= 61_440 { not @is_loaded() }
+  claim if @is_loaded() {
+    @commanded == old @commanded + (old self).velocity()
+      and (@commanded - @counter).abs() <= 20_000_000
+  }
+
+  // So does a servo that keeps pulling hard, however doubtful the estimates are.
+  claim if @state is :ready { @left.pulls_gently(@deck) and @right.pulls_gently(@deck) }
+
+  // Settling never accepts a reel that takes the torque of over four times its hub's radius.
+  claim if old @state is :settling and @state is :ready {
+    @left.body.radius <= 4 * @left.pack.hub and @right.body.radius <= 4 * @right.pack.hub
   }
 
   // The tape turns back only from a confirmed stop, and the wait for one starts when it's at rest.

@@ -50,7 +50,7 @@ pub type Reel {
   bare: BareInertia,
   pub readonly body: Body,
   pub readonly spin: Spin = 0,
-  is_settled: Bool = false,
+  pub readonly is_settled: Bool = false,
   // The size of the changes that the weighing rests on. It's 0 until the reel has been weighed.
   confidence: Confidence = 0,
   gauge: Gauge = Gauge.new(0),
@@ -191,6 +191,13 @@ pub fn Reel.drive(edit self, deck: Deck, demand: Demand) -> Torque fails Fault {
 
   @torque = (in_advance + correction).clamp(-deck.max_torque, deck.max_torque)
   @torque
+}
+
+// Whether the servo's smoothed torque is within friction, the drag limit and the most that's
+// excused.
+pub spec fn Reel.pulls_gently(self, deck: Deck) -> Bool {
+  force = deck.drag_limit + max(deck.drag_limit, deck.tension * 3 / 5)
+  (@strain.level.abs() - deck.friction) * 1000 <= force * @body.radius
 }
 
 // The doubt that's added to the drag limit. Rising drag can pass for inertia, which raises the

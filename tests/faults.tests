@@ -1,6 +1,6 @@
-import reeltape { Deck }
+import reeltape { Deck, Sensors, State, ips_7_1_2 }
 import ../simulator { ReelSize, Rig }
-import ./bench { Bench, loaded }
+import ./bench { Bench, loaded, measured }
 
 test "reels that are spinning when the driver starts are braked to a stop" {
   var bench = Bench.new(Rig.new(Deck { friction: 100 }, :five_inch, 100.0, :seven_inch, 100.0))
@@ -21,4 +21,39 @@ test "a splice that parts at rest halts the driver, and the tape can be loaded a
 
   bench.load()
   expect bench.driver.state == :ready
+}
+
+test "an arm in the last sixteenth of its travel halts the driver in that tick, and no sooner" {
+  var bench = loaded(:seven_inch, :seven_inch)
+  bench.driver.play(:forward, ips_7_1_2)
+  bench.run(1s)
+  (arm, state) = each(
+    (u16(4095), State.halted(:arm_collapsed)),
+    (u16(4096), State.ready),
+    (u16(61_439), State.ready),
+    (u16(61_440), State.halted(:stuck)),
+  )
+  _ = bench.driver.tick(Sensors { ..bench.rig.sensors(), arm })
+  expect bench.driver.state == state
+}
+
+test "a roller that's over 20 mm out of step halts the driver in that tick, either way" {
+  var bench = loaded(:seven_inch, :seven_inch)
+  (millimeters, state) = each((19, State.ready), (21, State.halted(:stuck)))
+  var sensors = bench.rig.sensors()
+  sensors.roller +%= u16.wrap(each(1, -1) * millimeters * 40)
+  _ = bench.driver.tick(sensors)
+  expect bench.driver.state == state
+}
+
+test "a roller that stops counting at full speed halts the driver within 20 mm" {
+  var bench = measured(:seven_inch, :seven_inch)
+  bench.driver.wind(each(:forward, :backward))
+  bench.run(5s)
+  roller = bench.rig.sensors().roller
+  for _ in 0..8 {
+    bench.rig.step(bench.driver.tick(Sensors { ..bench.rig.sensors(), roller }))
+  }
+
+  expect bench.driver.state == :halted(:stuck)
 }

@@ -1,5 +1,5 @@
-import reeltape { Torques }
-import ../simulator { ReelSize }
+import reeltape { Deck, State, Torques }
+import ../simulator { ReelSize, Rig }
 import ./bench { Bench, loaded, threaded }
 
 test "every size of reel, empty or full, is caught gently and held at the set tension" {
@@ -30,6 +30,20 @@ test "loading needs a lifted arm, still reels, and no tape loaded already" {
 
   bench.load()
   expect bench.driver.load(22_000, 22_000) fails :already_loaded
+}
+
+// The full reel's radius is 85 mm, which is 3.3 times the first hub and 4.25 times the second. The
+// heads' drag and the motor's friction can add a sixth to the torque.
+test "a reel that takes the torque of over four times its hub's radius isn't taken on" {
+  (hub, state) = each((26_000, State.ready), (20_000, State.halted(:stuck)))
+  full = ReelSize.seven_inch.capacity(35e-6)
+  is_left = each(true, false)
+  (left, right) = if is_left { (full, 2.0) } else { (2.0, full) }
+  var bench = Bench.new(Rig.new(Deck {}, :seven_inch, left, :seven_inch, right))
+  bench.hold_arm_at(0.5)
+  if is_left { bench.driver.load(hub, 28_000) } else { bench.driver.load(28_000, hub) }
+  bench.run(10s)
+  expect bench.driver.state == state
 }
 
 test "unloading lets the tension go, and isn't a fault" {
