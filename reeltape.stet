@@ -11,7 +11,7 @@ import ./core/arm
 import ./core/brake { brake, only_brakes }
 import ./core/forecast { ticks_to_finish }
 import ./core/motion { Course, Distance, Motion, can_stop, endless, stopping_distance }
-import ./core/odometer { Movement, Odometer, Place, roller_tolerance }
+import ./core/odometer { Movement, Odometer, Place, roller_tolerance, shorter_way, stays_by }
 import ./core/pack { Pack }
 import ./core/reel { Demand, Reel, SpeedChange }
 import ./deck
@@ -216,6 +216,26 @@ pub fn Driver.tick(edit self, sensors: Sensors) -> Torques {
 
   claim if @motion.speed > 0 { @odometer.quiet_ticks == 0 and not @is_stopped() }
 
+  // That wait grows by one in a tick, and only while the counters stay by one reading.
+  claim if @is_stopped() { (old @odometer).confirms_stop(@deck, sensors) }
+  claim if @odometer.quiet_ticks > 0 {
+    @odometer.quiet_ticks == old @odometer.quiet_ticks + 1
+      and @odometer.anchor == old @odometer.anchor
+      and stays_by(@deck, @odometer.anchor, sensors)
+  }
+
+  // A reel is measured when its own counter has gone a whole turn from where the tape settled.
+  spec before = old @odometer.latest
+  claim @odometer.latest == sensors
+  claim if old @state is :settling and @state is :ready {
+    @left.lap_counts() == 0 and @right.lap_counts() == 0 and not @is_measured()
+  }
+
+  claim if old @state is :ready and @state is :ready {
+    @left.has_counted(@deck, old @left, shorter_way(before.left, sensors.left))
+      and @right.has_counted(@deck, old @right, shorter_way(before.right, sensors.right))
+  }
+
   // A tick never makes up a command. After `stop`, the speed falls by the whole limit until it's 0.
   claim @goal == old @goal or @goal is :stop
   claim if old @goal is :stop and @is_loaded() {
@@ -225,7 +245,8 @@ pub fn Driver.tick(edit self, sensors: Sensors) -> Torques {
   // Unless it has halted, the speed changes by no more than both reels can follow.
   claim if @is_loaded() {
     change = (@velocity() - (old self).velocity()).abs()
-    change <= @deck.max_acceleration
+    change <= @acceleration_limit()
+      and change <= @deck.max_acceleration
       and change <= @left.body.acceleration_limit
       and change <= @right.body.acceleration_limit
   }
@@ -251,6 +272,8 @@ pub fn Driver.is_stopped(self) -> Bool { @odometer.is_stopped }
 
 // Whether each reel has been measured over a whole turn since this tape was loaded.
 pub fn Driver.is_measured(self) -> Bool {
+  claim result == (@state is :ready and @left.is_measured() and @right.is_measured())
+
   @is_loaded() and @left.is_measured() and @right.is_measured()
 }
 
@@ -259,6 +282,10 @@ pub fn Driver.right_reel(self) -> Estimate { estimate(@right) }
 
 // The most that the commanded speed may change by: what the heavier reel can follow.
 pub fn Driver.acceleration_limit(self) -> Acceleration {
+  claim result <= @deck.max_acceleration
+  claim result <= @left.body.acceleration_limit and result <= @right.body.acceleration_limit
+  claim result <= 100 or (@left_reel().is_weighed and @right_reel().is_weighed)
+
   min(@deck.max_acceleration, min(@left.acceleration_limit(), @right.acceleration_limit()))
 }
 
@@ -381,6 +408,15 @@ fn Driver.course_to_end(self, direction: Direction, top_speed: Speed) -> Course 
 data Ahead { parking: Distance, end: Distance }
 
 fn Driver.ahead(self, direction: Direction) -> Ahead {
+  // The left reel runs out as the position rises, and the right one as it falls.
+  claim if direction is :forward and @left.pack.ends is some(ends) {
+    @commanded + result.end == -ends.end
+  }
+
+  claim if direction is :backward and @right.pack.ends is some(ends) {
+    @commanded - result.end == ends.end
+  }
+
   ends = @paying(direction).ends else return Ahead { parking: endless, end: endless }
   wound = -direction.sign() * @commanded
   Ahead { parking: wound - ends.parking, end: wound - ends.end }

@@ -26,7 +26,7 @@ pub type Reading = rough(Radius) | measured(Lap)
 pub type Gauge {
   // The tape that had been wound on when this lap began, and the counts since then.
   start: Place,
-  counts: Int = 0,
+  pub readonly counts: Int = 0,
   // There are no more rough readings once this is `longest_lap`.
   rough_length: Int = first_rough_length,
 } where -65_536 < counts < 65_536, 0 < rough_length <= longest_lap

@@ -21,7 +21,7 @@ pub type Place = Int where -100_000_000_000_000 <= it <= 100_000_000_000_000
 pub data Movement { left: Counts, right: Counts, tape: Travel }
 
 pub type Odometer {
-  latest: Sensors,
+  pub readonly latest: Sensors,
   // The reading that all the counters have stayed close to, for `quiet_ticks` ticks.
   pub readonly anchor: Sensors,
   pub readonly quiet_ticks: Int,
@@ -37,7 +37,7 @@ pub fn Odometer.read(edit self, deck: Deck, sensors: Sensors) -> Movement {
   claim if @quiet_ticks > 0 {
     @quiet_ticks == old @quiet_ticks + 1
       and @anchor == old @anchor
-      and is_near(deck, @anchor, sensors)
+      and stays_by(deck, @anchor, sensors)
   }
 
   claim @is_stopped == (old self).confirms_stop(deck, sensors)
@@ -62,7 +62,26 @@ pub fn Odometer.read(edit self, deck: Deck, sensors: Sensors) -> Movement {
 
 // Whether the tape counts as stopped, once this reading has been taken.
 pub spec fn Odometer.confirms_stop(self, deck: Deck, sensors: Sensors) -> Bool {
-  is_near(deck, @anchor, sensors) and (@is_stopped or @quiet_ticks == ticks_to_confirm - 1)
+  stays_by(deck, @anchor, sensors) and (@is_stopped or @quiet_ticks == 199)
+}
+
+// Whether the roller is within 0.1 mm of a reading, and each reel within 1/2048 of a turn.
+pub spec fn stays_by(deck: Deck, anchor: Sensors, sensors: Sensors) -> Bool {
+  shorter_way(anchor.roller, sensors.roller).abs() * deck.roller_step <= 100_000
+    and shorter_way(anchor.left, sensors.left).abs() * 2048 <= deck.counts_per_turn
+    and shorter_way(anchor.right, sensors.right).abs() * 2048 <= deck.counts_per_turn
+}
+
+// How far a counter has moved between two readings, if it went the shorter way around.
+pub spec fn shorter_way(from: Int, to: Int) -> Int {
+  change = to - from
+  if change >= 32_768 {
+    change - 65_536
+  } else if change < -32_768 {
+    change + 65_536
+  } else {
+    change
+  }
 }
 
 // The least that it can take for a stop to be confirmed.
@@ -80,4 +99,8 @@ fn is_near(deck: Deck, a: Sensors, b: Sensors) -> Bool {
 }
 
 // The shorter way around from one reading of a counter to another.
-fn counted(from: u16, to: u16) -> Counts { i16.wrap(to -% from) }
+fn counted(from: u16, to: u16) -> Counts {
+  claim result == shorter_way(from, to)
+
+  i16.wrap(to -% from)
+}

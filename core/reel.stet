@@ -126,6 +126,19 @@ pub fn Reel.weigh(edit self, deck: Deck, tension: Tension, counts: Counts, veloc
 pub fn Reel.is_measured(self) -> Bool { @pack.ends is not none }
 pub fn Reel.is_weighed(self) -> Bool { @confidence > 0 }
 
+pub spec fn Reel.lap_counts(self) -> Int { @gauge.counts }
+
+// Whether this is what became of `before` when its counter moved by `counts`. The counts add up
+// until they make a whole turn, and only that measures the reel.
+pub spec fn Reel.has_counted(self, deck: Deck, before: Reel, counts: Int) -> Bool {
+  turned = before.lap_counts() + counts
+  if turned.abs() >= deck.counts_per_turn {
+    @is_measured()
+  } else {
+    @lap_counts() == turned and @is_measured() == before.is_measured()
+  }
+}
+
 // In mm/s².
 pub fn Reel.acceleration_limit(self) -> Int {
   if @is_weighed() {
