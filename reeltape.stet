@@ -236,8 +236,11 @@ pub fn Driver.tick(edit self, sensors: Sensors) -> Torques {
       and @right.has_counted(@deck, old @right, shorter_way(before.right, sensors.right))
   }
 
-  // A tick never makes up a command. After `stop`, the speed falls by the whole limit until it's 0.
+  // A tick never makes up a command, or speeds up beyond what that asks for. After `stop`, the
+  // speed falls by the whole limit until it's 0.
   claim @goal == old @goal or @goal is :stop
+  claim @motion.speed <= max(old @motion.speed, speed_asked(@deck, old @goal))
+  claim if @is_loaded() { @acceleration_limit() >= 10 }
   claim if old @goal is :stop and @is_loaded() {
     @motion.speed == max(old @motion.speed - @acceleration_limit(), 0)
   }
@@ -298,6 +301,8 @@ pub fn Driver.position(self) -> Int { @counter / 1000 }
 // The tape that can still be moved this way, in µm. It isn't known until the radius of the reel
 // that pays out has changed by half a millimeter, which shows how thick the tape is.
 pub fn Driver.tape_left(self, direction: Direction) -> Int? {
+  claim if result is some(length) { length >= 0 }
+
   if not @is_loaded() or @paying(direction).thickness is none { return none }
   max(@ahead(direction).parking, 0) / 1000
 }
@@ -461,6 +466,14 @@ fn Driver.brake(edit self) -> Torques {
 // A command leaves the rest to the next tick, so it can't get around that tick's rules.
 spec fn only_sets_goal(before: Driver, after: Driver) -> Bool {
   identical(after, Driver { ..before, goal: after.goal })
+}
+
+spec fn speed_asked(deck: Deck, goal: Goal) -> Int {
+  match goal {
+    :stop => 0
+    :play(_, speed) => speed
+    :wind(_) | :locate(_) => deck.wind_speed
+  }
 }
 
 fn estimate(reel: Reel) -> Estimate {

@@ -48,3 +48,8 @@ fn brake_one(deck: Deck, body: Body, speed: RimSpeed, other_speed: RimSpeed, pac
     min(body.torque_for(spilling * gain / 1000), deck.max_torque)
   }
 }
+
+// It makes no difference which side the heavier reel is on.
+pub proof fn brakes_alike(deck: Deck, a: Body, a_speed: RimSpeed, b: Body, b_speed: RimSpeed) {
+  claim brake(deck, a, a_speed, b, b_speed).left == brake(deck, b, b_speed, a, a_speed).right
+}

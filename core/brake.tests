@@ -21,3 +21,8 @@ test "reels that both pay out, or both wind on, are both braked" {
   expect spilling.left > 0 and spilling.right > 0
   expect pulling.left < 0 and pulling.right < 0
 }
+
+test "the heavier reel sets the pace from the right too" {
+  torques = brake(Deck {}, light, 3_000_000, heavy, -3_000_000)
+  expect torques == Torques { left: -light.torque_for(heavy.hardest_braking), right: 0 }
+}

@@ -47,3 +47,23 @@ test "thicker tape is believed at once, and thinner tape by degrees" {
   pay_out(edit pack, edit wound, edit radius, 21, 25_000.0)
   expect pack.thickness is some(thinner) and 40_000 < thinner < 46_000
 }
+
+test "a reel that's filled from two turns is never thought to hold more than it does" {
+  thickness = each(12_000.0, 52_000.0)
+  var pack = Pack.new(28_000), wound = 0.0, radius = 28e6 + 2.0 * thickness
+  end = -pi * (radius * radius - 28e6 * 28e6) / thickness
+  for _ in 0..1000 {
+    mean = radius + thickness / 2.0
+    radius += thickness
+    length = 2.0 * pi * mean
+    wound += length
+    radius_read = whole(mean / 1000.0)
+    pack.add_lap(
+      Deck {},
+      Lap { radius: radius_read, length: whole(length), counts: 16_384, wound: whole(wound) },
+    )
+
+    // Far from the end, the rounding of the radius can add a little.
+    expect pack.ends is some(ends) and F64(ends.end) > end - 0.003 * wound
+  }
+}

@@ -1,5 +1,5 @@
 import reeltape { Deck, Sensors, State, ips_7_1_2 }
-import ../simulator { ReelSize, Rig }
+import ../simulator { Reel, ReelSize, Rig }
 import ./bench { Bench, loaded, measured }
 
 test "reels that are spinning when the driver starts are braked to a stop" {
@@ -56,4 +56,33 @@ test "a roller that stops counting at full speed halts the driver within 20 mm" 
   }
 
   expect bench.driver.state == :halted(:stuck)
+}
+
+test "the counter keeps counting while the reels brake after a fault" {
+  var bench = measured(:ten_inch, :ten_inch)
+  bench.driver.wind(:forward)
+  bench.run(5s)
+  _ = bench.driver.tick(Sensors { ..bench.rig.sensors(), arm: 0 })
+  at_fault = bench.rig.position
+  _ = bench.finish()
+  expect bench.rig.position > at_fault + 0.5
+  expect (F64(bench.driver.position()) * 1e-6 - bench.rig.position).abs() < 0.001
+}
+
+test "heavy reels that are swapped for light ones aren't braked as if they were still heavy" {
+  var bench = measured(:fourteen_inch, :fourteen_inch)
+  bench.driver.unload()
+  _ = bench.finish()
+
+  // The counters carry on from where they were.
+  light = Rig.new(Deck {}, :three_inch, 1.0, :three_inch, 1.0)
+  bench.rig.left = Reel { ..light.left, angle: bench.rig.left.angle, spin: 5.0 }
+  bench.rig.right = Reel { ..light.right, angle: bench.rig.right.angle, spin: 5.0 }
+  bench.rig.part_splice()
+  for _ in 0..1000 {
+    bench.tick()
+    expect min(bench.rig.left.spin, bench.rig.right.spin) > -0.5
+  }
+
+  expect bench.driver.is_stopped()
 }

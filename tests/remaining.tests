@@ -79,6 +79,41 @@ test "a time that weighing the reels could change isn't given" {
   expect not bench.is_weighed() and bench.driver.time_remaining() is none
 }
 
+test "a time isn't given while either reel is still unweighed" {
+  (left, right) = each(
+    (ReelSize.fourteen_inch, ReelSize.three_inch),
+    (ReelSize.three_inch, ReelSize.fourteen_inch),
+  )
+  var bench = Bench.new(Rig.new(Deck {}, left, 80.0, right, 5.0))
+  bench.load()
+  bench.play_until_measured()
+  bench.driver.locate(40_000_000)
+  var ticks_with_one = 0
+  while not bench.is_weighed() {
+    expect bench.driver.time_remaining() is none
+    if bench.driver.left_reel().is_weighed or bench.driver.right_reel().is_weighed {
+      ticks_with_one += 1
+    }
+
+    bench.tick()
+  }
+
+  expect ticks_with_one > 0
+}
+
+test "a time that weighing could shorten by only a few percent isn't given either" {
+  var bench =
+    Bench.new(Rig.new(Deck { wind_speed: 800_000 }, :fourteen_inch, 2000.0, :fourteen_inch, 2.0))
+  bench.load()
+  bench.play_until_measured()
+  bench.driver.locate(100_000_000)
+  expect not bench.is_weighed() and bench.driver.time_remaining() is none
+
+  // Over ten times the distance, it's less than 1%.
+  bench.driver.locate(1_100_000_000)
+  expect bench.driver.time_remaining() is not none
+}
+
 test "every time that's given on the way to a place is right, before weighing or after" {
   var bench = just_measured(each(ReelSize.all), 2.0)
   bench.driver.locate(each(3_000_000, 10_000_000, 50_000_000))

@@ -70,6 +70,20 @@ test "an empty 14-inch reel doesn't snatch stuck tape before it's been weighed e
   bench.rig.head_drag = 50.0
   bench.driver.play(:forward, ips_7_1_2)
   bench.run(3s)
+  expect bench.driver.state == :halted(:stuck) and bench.rig.peak_tension < 1.25
+}
+
+test "a roller that flickers by a count doesn't pass for tape that's free" {
+  var bench = measured(:fourteen_inch, :fourteen_inch, share: 0.05)
+  bench.weigh()
+  bench.rig.head_drag = 50.0
+  bench.driver.wind(:forward)
+  for tick in 0..3000 {
+    var sensors = bench.rig.sensors()
+    sensors.roller +%= u16(tick % 2)
+    bench.rig.step(bench.driver.tick(sensors))
+  }
+
   expect bench.driver.state == :halted(:stuck) and bench.rig.peak_tension < 1.5
 }
 

@@ -21,6 +21,15 @@ test "winding and locating are refused until both reels have been measured" {
   expect bench.driver.velocity() == 3_000_000
 }
 
+test "winding and locating keep to the deck's own speed" {
+  var bench = Bench.new(Rig.new(Deck { wind_speed: 1_000_000 }, :five_inch, 99.0, :five_inch, 9.0))
+  bench.load()
+  bench.measure()
+  if each(true, false) { bench.driver.wind(:forward) } else { bench.driver.locate(50_000_000) }
+  bench.run(15s)
+  expect bench.driver.velocity() == 1_000_000
+}
+
 test "every pair of reels winds to the end and back, with the tension held all the way" {
   var bench = Bench.new(Rig.new(Deck {}, each(ReelSize.all), 60.0, each(ReelSize.all), 0.8))
   bench.load()
