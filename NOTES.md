@@ -5,7 +5,7 @@
 - **What limits the speed before there's an estimate of the end?** A reel has to turn once to be measured. Until then the tape moves only at playing speeds, and no end is estimated on that side. So a reel with less than a turn on it can run out, and one with only a few turns ends in a hard stop.
 - **Who takes up slack?** "A collapsed tension arm stops both reels" is taken to have no exception. So the operator lifts the arm by turning a reel, before the first `load` and after every fault.
 - **Is locating fast winding?** It's taken to be, so it's refused until both reels are measured.
-- **What is "time remaining"?** It's taken to be the time until the present play, wind or locate comes to its end.
+- **What is "time remaining"?** It's taken to be the time until the present play, wind or locate comes to its end. None is given while weighing the reels could still change it by more than 1%, which is seldom for more than a second but can be for the whole of a first, gentle acceleration.
 
 ## Rules that must always hold
 1. The tape is never wound fast until both reels have been measured.
@@ -16,7 +16,7 @@
 6. Tension stays gentle, and tape that sticks is stopped and not torn free.
 
 ## Other rules
-- A stop is confirmed after 0.2 s in which no speed was commanded, the roller moved at most 0.1 mm, and neither reel turned more than a sixth of a degree.
+- A stop is confirmed after 0.2 s in which no speed was commanded, the roller stayed within 0.1 mm of one place, and each reel within 1/2048 of a turn.
 - The arm has collapsed in the lowest sixteenth of its travel. In the highest sixteenth, the tape counts as stuck.
 - Tape is also stuck if it falls 20 mm out of step, or drags by more than the deck's limit. More drag is allowed while the speed is changing or high, and before a reel has been weighed. The extra is at most the limit again, or 3/5 of the set tension if that's more.
 - Every fault lets go of the tension, drops the command, and needs a new `load`. That forgets all that was measured, since the reels may have been changed.
@@ -26,4 +26,4 @@
 - A stop at a known place is planned at half of the acceleration limit. `stop` and a change of direction use all of it.
 - The tape is parked with 0.3 mm of it left on the hub, and is taken to end at 0.1 mm. It can always go back to where it was loaded, even if less was on the hub there.
 - Locating past the end parks the tape at the end, and isn't an error. A place that's too near to stop at is passed, and come back to.
-- A reel that measures less than 7/8 of its stated hub, or more than 200 mm, halts the driver. So does one that takes the torque of more than four times its hub's radius to hold.
+- A reel that measures less than 7/8 of its stated hub, or more than 200 mm, halts the driver. So does one that takes the torque of more than four times its hub's radius to hold, counting friction and the heads' drag.

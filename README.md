@@ -54,18 +54,35 @@ A command that can't be taken fails with a `Refusal`, and changes nothing.
 
 ## What's proved
 For any deck, any commands and any sensor readings:
-- Winding and locating are refused exactly when no tape is loaded or a reel hasn't been measured since the loading. Until both are, the commanded speed is at most 30 inches a second.
-- With a tape loaded, a collapsed arm halts the driver in the same tick. From then until the next load the commanded speed is zero, and each motor does nothing or opposes its reel's estimated spin.
-- The commanded direction changes only at a speed of zero, with a stop confirmed. Commanding any speed restarts the wait for that.
-- Unless the driver halts, the commanded speed changes no faster than the deck allows, or than either motor has the torque for, going by its reel's estimated radius and inertia.
+- **Commands.** Each one is refused exactly when it should be, and then changes nothing. `load` needs no tape loaded, a lifted arm and a confirmed stop, `unload` a confirmed stop, and `play` a loaded tape. `stop` is never refused or ignored, and the commanded speed then falls by the whole acceleration limit in every tick. The speed never rises beyond what the command asks for.
+- **Winding.** Winding and locating are refused exactly when no tape is loaded or a reel hasn't been measured since the loading. A reel is measured when its own counter has gone a whole turn. Until both are, the commanded speed is at most 30 inches a second.
+- **A collapsed arm.** With a tape loaded, it halts the driver in the same tick. From then until the next load the commanded speed is zero, and each motor does nothing or opposes its reel's estimated spin.
+- **Reversing.** The commanded direction changes only at a speed of zero, with a stop confirmed. That takes 200 ticks in which the roller stays within 0.1 mm of one reading, and each reel within 1/2048 of a turn. Commanding any speed restarts the wait.
+- **Acceleration.** Unless the driver halts, the commanded speed changes no faster than the deck allows, or than either motor has the torque for, going by its reel's estimated radius and inertia. Until both reels are weighed, that's at most 0.1 m/s².
 - No torque exceeds the deck's maximum, and a tick never panics, allocates or hangs.
 
-**Checked on every tick:** the commanded speed leaves room to brake before the estimated end of the tape. If a new estimate takes that room away, the driver halts and brakes hard. It's proved that no tick gets past this check, and that a planned stop keeps its room while the estimates stay the same. A reel has no estimated end until it has turned once.
+These proofs stop at the commanded speed and the driver's estimates. They don't say that the reels follow, that the estimates are right, or that sound tape is never halted.
+
+## What's checked as it runs
+The driver halts in the tick in which one of these fails. It's proved that no tick gets past them.
+- The commanded speed leaves room to brake before the estimated end of the tape. If a new estimate takes that room away, the driver brakes hard. It's also proved that a planned stop keeps its room while the estimates stay the same. A reel has no estimated end until it has turned once.
+- The arm isn't tight, and the roller is within 20 mm of where the tape was told to be.
+- As the tape settles, neither reel's first estimate is over four times its hub's radius.
+- Once it has settled, neither servo keeps pulling by more than its motor's friction and twice the drag limit (or the limit and 3/5 of the set tension, if that's more), at the estimated radius. This leaves out the torque that's worked out in advance, so it's no proof about the tension.
 
 ## What's only tested
-All that depends on physics is tested on the simulated deck, with reels from 3 to 14 inches, and never on hardware:
-- The estimates: radius to about a layer of tape, inertia to 5% after a few changes of speed, and tape left to 5%. The time to the tape's end is as good as that. The time to a place is right to 2% and a quarter of a second, or 2% and a second if the tape has to turn back. Locating lands within 0.5 mm.
-- That the counters' tolerances amount to a real stop, and that braking really stops the reels.
-- That tension stays gentle. On the default deck, set to 0.5 N, sound tape stays under 1 N, and tape that sticks gradually or from rest is stopped under 1.5 N. If it sticks in the moment that it's loaded, that can be 2.75 N on the smallest hub. No driver can save tape that seizes all at once at speed, since the reel's own momentum pulls on it.
+All that depends on physics is tested on the simulated deck, with reels from 3 to 14 inches, and never on hardware. The figures are for the default deck, which is set to 0.5 N.
+- The estimates: radius to a layer or two of tape, inertia to 5% after a few changes of speed, and tape left to 5%. The right reel's inertia includes the roller's. Locating lands within 0.5 mm.
+- Time remaining. To the tape's end, it's about as good as the tape left. To a place, it's right to 2% and a quarter of a second, or 2% and a second if the tape has to turn back.
+- That the counters' tolerances amount to a real stop, that braking really stops the reels, and that the tape is parked before its real end.
+- That sound tape isn't halted, and stays under 1 N. Three other decks are tested too, against twice their set tension. Keep `wind_speed` near the default for small reels: at 6 m/s, the wobble of a nearly empty 3-inch reel can reach 1 N.
+- That tape which sticks is stopped gently:
+
+| How it sticks | The highest tension |
+|-|-|
+| While it's at rest | Under 1.5 N |
+| Gradually, by up to 1 N a second | Nearly always under 1.5 N. Of 300,000 random trials, 22 passed that and the worst reached 1.9 N. All had a nearly empty reel on the right, which in 21 was a 3-inch one. |
+| In the moment that it's loaded | Up to 2.75 N |
+| All at once, at speed | No driver can save it, since the reel's own momentum pulls on it. |
 
 A tick takes about 50 ns on a 64-bit processor. timing/main.stet measures that, by winding 9 km of tape to its end and back.
