@@ -18,7 +18,6 @@ import ./deck
 import ./fault
 import ./units {
   Acceleration, Direction, Hub, Inertia, PlaySpeed, Position, Radius, Speed, Velocity,
-  max_play_speed,
 }
 
 pub type Deck = deck.Deck
@@ -85,7 +84,7 @@ pub type Driver {
   // Nothing is commanded without a tape, and nothing faster than play until it's measured.
   claim @state is :ready or @motion.speed == 0
   claim @state is :settling | :ready or @goal is :stop
-  claim if @motion.speed > max_play_speed or @goal is :wind(_) | :locate(_) {
+  claim if @motion.speed > ips_30 or @goal is :wind(_) | :locate(_) {
     @state is :ready and @left.is_measured() and @right.is_measured()
   }
   claim if @state is :settling { not @left.is_measured() and not @right.is_measured() }
@@ -111,7 +110,8 @@ pub fn Driver.load(edit self, left_hub: Hub, right_hub: Hub, position: Position 
   claim succeeds
     == (not (old self).is_loaded() and 16_384 <= old @arm < 49_152 and old @odometer.is_stopped)
   claim if succeeds { @state is :settling and @goal is :stop } else { identical(self, old self) }
-  claim if succeeds { @position() == position and not @odometer.is_stopped }
+  claim if succeeds { @position() == position }
+  claim if succeeds { @odometer.quiet_ticks == 0 and not @odometer.is_stopped }
   claim if succeeds { @left.pack.hub == left_hub and @right.pack.hub == right_hub }
   claim @motion == old @motion and @deck == old @deck
 
@@ -132,6 +132,7 @@ pub fn Driver.unload(edit self) fails Refusal {
   claim succeeds == old @odometer.is_stopped
   claim if succeeds { @state is :unloaded } else { identical(self, old self) }
   claim @motion.direction == old @motion.direction and @deck == old @deck
+  claim @odometer == old @odometer
 
   if not @is_stopped() { fail :still_moving }
   @release(:unloaded)
@@ -182,6 +183,13 @@ pub fn Driver.tick(edit self, sensors: Sensors) -> Torques {
   claim @deck == old @deck
   claim max(result.left.abs(), result.right.abs()) <= @deck.max_torque
 
+  // The rules below, and the commands', go by what the sensors really said.
+  spec before = old @odometer.latest
+  claim @odometer.latest == sensors and @arm == sensors.arm
+  claim if @is_loaded() {
+    @counter == old @counter + shorter_way(before.roller, sensors.roller) * @deck.roller_step
+  }
+
   // There's room to brake before the estimated end of the tape.
   claim if @motion.speed > 0 {
     stopping_distance(@motion.speed, @acceleration_limit()) <= @ahead(@motion.direction).end
@@ -225,8 +233,6 @@ pub fn Driver.tick(edit self, sensors: Sensors) -> Torques {
   }
 
   // A reel is measured when its own counter has gone a whole turn from where the tape settled.
-  spec before = old @odometer.latest
-  claim @odometer.latest == sensors
   claim if old @state is :settling and @state is :ready {
     @left.lap_counts() == 0 and @right.lap_counts() == 0 and not @is_measured()
   }
