@@ -1,11 +1,7 @@
 # Notes
 
 ## Open questions about the spec
-- **Where is the end of the tape?** No sensor that the spec names can see a hub under its tape. So `load` is told each reel's hub radius, and the driver measures the rest.
-- **What limits the speed before there's an estimate of the end?** A reel has to turn once to be measured. Until then the tape moves only at playing speeds, and no end is estimated on that side. So a reel with less than a turn on it can run out, and one with only a few turns ends in a hard stop.
-- **Who takes up slack?** "A collapsed tension arm stops both reels" is taken to have no exception. So the operator lifts the arm by turning a reel, before the first `load` and after every fault.
-- **Is locating fast winding?** It's taken to be, so it's refused until both reels are measured.
-- **What is "time remaining"?** It's taken to be the time until the present play, wind or locate comes to its end. None is given while weighing the reels could still change it by more than 1%, which is seldom for more than a second but can be for the whole of a first, gentle acceleration.
+There are none.
 
 ## Rules that must always hold
 1. The tape is never wound fast until both reels have been measured.
@@ -16,6 +12,11 @@
 6. Tension stays gentle, and tape that sticks is stopped and not torn free.
 
 ## Other rules
+- `load` is told each reel's hub radius, since no sensor can see a hub under its tape. The driver measures the rest, and works out the end of the tape from that.
+- A reel has to turn once to be measured. Until then the tape moves only at playing speeds, and no end is estimated on that side. So a reel with less than a turn on it can run out, and one with only a few turns ends in a hard stop.
+- The driver never takes up slack. The operator lifts the arm by turning a reel, before the first `load` and after every fault.
+- Locating is fast winding, so it's refused until both reels are measured.
+- The time remaining is the time until the present play, wind or locate comes to its end. None is given while weighing the reels could still change it by more than 1%, which is seldom for more than a second but can be for the whole of a first, gentle acceleration.
 - A stop is confirmed after 0.2 s in which no speed was commanded, the roller stayed within 0.1 mm of one place, and each reel within 1/2048 of a turn.
 - The arm has collapsed in the lowest sixteenth of its travel. In the highest sixteenth, the tape counts as stuck.
 - Tape is also stuck if it falls 20 mm out of step, or drags by more than the deck's limit. More drag is allowed while the speed is changing or high, and before a reel has been weighed. The extra is at most the limit again, or 3/5 of the set tension if that's more.
