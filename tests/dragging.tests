@@ -1,9 +1,14 @@
 // Old tape that drags steadily, by less than the deck's limit, isn't stuck.
 
+import math { pi }
+import random
 import reeltape { Deck, ips_7_1_2 }
 import ../simulator { ReelSize, Rig }
 import ../units { Direction }
-import ./bench { Bench }
+import ./bench { Bench, press_a_button, threaded }
+
+// The most that README.md promises to carry, in newtons.
+const most_drag = 0.25
 
 // Loads a tape whose drag was there from the start, and returns before it has settled.
 fn loading(take rig: Rig, drag: F64, arm: F64 = 0.5) -> Bench {
@@ -77,4 +82,70 @@ test "tape that drags, and then drags beyond the limit, is still stopped gently"
 
   bench.run(2s)
   expect bench.driver.state == :halted(:stuck) and bench.rig.peak_tension < 1.5
+}
+
+test "every pair of reels loads and plays with the most drag, however the tape is shared" {
+  set_time_limit(120s)
+  rig = threaded(each(ReelSize.all), each(ReelSize.all), share: each(0.1, 0.5, 0.9))
+  var bench = loading(rig, most_drag, arm: each(0.26, 0.5, 0.74))
+  bench.run(3s)
+  expect bench.driver.state == :ready
+
+  bench.driver.play(:forward, ips_7_1_2)
+  bench.run(3s)
+  expect_carried(bench)
+}
+
+// From half a millimeter of tape to a full reel, and often near one of those.
+fn any_length(size: ReelSize, thickness: F64, edit rng: random.Rng) -> F64 {
+  least = 2.0 * pi * size.hub * 0.0005 / thickness
+  draw = rng.float()
+  share = [draw, draw.powi(4), 1.0 - draw.powi(4)][rng.below(3)]
+  least + (size.capacity(thickness) - least) * share
+}
+
+fn play_at_any_speed(edit bench: Bench, edit rng: random.Rng) {
+  speed = if rng.below(2) == 0 { 1 + rng.below(1 << rng.below(20)) } else { 1 + rng.below(400_000) }
+  bench.driver.play(Direction.all[rng.below(2)], speed) catch _ {}
+}
+
+// Any reels, tape and arm, and commands that follow each other closely. They begin while the tape
+// is settling, or when it has, or when the reels have been weighed just once.
+fn drag_at_random(seed: Int) -> Bench {
+  var rng = random.new(seed)
+  left = ReelSize.all[rng.below(ReelSize.all.size)]
+  right = ReelSize.all[rng.below(ReelSize.all.size)]
+  thickness = 12e-6 + 45e-6 * rng.float()
+  on_left = any_length(left, thickness, edit rng)
+  on_right = any_length(right, thickness, edit rng)
+  drag = if rng.below(4) == 0 { most_drag * rng.float() } else { most_drag }
+  rig = Rig.new(Deck {}, left, on_left, right, on_right, thickness)
+  var bench = loading(rig, drag, arm: 0.251 + 0.498 * rng.float())
+  bench.run(Duration.from_ms(rng.below(3000)))
+
+  if rng.below(2) == 0 {
+    play_at_any_speed(edit bench, edit rng)
+    for _ in 0..10_000 {
+      if bench.is_weighed() { break }
+      bench.tick()
+    }
+  }
+
+  for _ in 0..8 {
+    if rng.below(3) == 0 {
+      play_at_any_speed(edit bench, edit rng)
+    } else {
+      press_a_button(edit bench.driver, edit rng)
+    }
+
+    bench.run(Duration.from_ms(rng.below(1 << (7 + rng.below(6)))))
+  }
+
+  bench.run(3s)
+  bench
+}
+
+test "tape with any steady drag up to the most is carried, whatever is asked of it" {
+  set_time_limit(120s)
+  expect_carried(drag_at_random(each(0..200)))
 }
