@@ -19,12 +19,13 @@ There are none.
 - The time remaining is the time until the present play, wind or locate comes to its end. None is given while weighing the reels could still change it by more than 1%, which is seldom for more than a second but can be for the whole of a first, gentle acceleration.
 - A stop is confirmed after 0.2 s in which no speed was commanded, the roller stayed within 0.1 mm of one place, and each reel within 1/2048 of a turn.
 - The arm has collapsed in the lowest sixteenth of its travel. In the highest sixteenth, the tape counts as stuck.
-- Tape is also stuck if it falls 20 mm out of step, or drags by more than the deck's limit. More drag is allowed while the speed is changing or high, and before a reel has been weighed. The extra is at most the limit again, or 3/5 of the set tension if that's more.
+- Tape is also stuck if it falls 20 mm out of step, or drags by more than the deck's limit. More drag is allowed while the speed is changing or high, and before a reel has been measured and weighed. The extra is at most the limit again, or 3/5 of the set tension if that's more.
 - Every fault lets go of the tension, drops the command, and needs a new `load`. That forgets all that was measured, since the reels may have been changed.
-- `load` needs the arm in the middle half of its travel, and a confirmed stop. A command then waits until the tape has settled, which takes about a second.
+- `load` needs the arm in the middle half of its travel, and a confirmed stop. A command then waits until the tape has settled, which takes about a second, or up to three if it drags.
+- As the tape is loaded, the right reel lets it slide back a few millimeters, which gives that reel's rough radius. It's then drawn forward again, though drag can leave it up to 3 mm short. The counter follows it. Tape that slides more than 1 mm and stops before 2 mm is stuck. Tape that won't slide at all is loaded, and the reel is taken to be empty.
 - Acceleration is at most 0.1 m/s² until both reels have been weighed, which takes a change or two of speed while moving. A weighing is ignored if the drag is changing by more than about 0.3 N a second.
 - Going forward from rest, the tape is only nudged until the roller has followed it for more than 0.1 mm, in case it has stuck. That delays the start by about a tenth of a second.
 - A stop at a known place is planned at half of the acceleration limit. `stop` and a change of direction use all of it.
 - The tape is parked with 0.3 mm of it left on the hub, and is taken to end at 0.1 mm. It can always go back to where it was loaded, even if less was on the hub there.
 - Locating past the end parks the tape at the end, and isn't an error. A place that's too near to stop at is passed, and come back to.
-- A reel that measures less than 7/8 of its stated hub, or more than 200 mm, halts the driver. So does one that takes the torque of more than four times its hub's radius to hold, counting friction and the heads' drag.
+- A reel that measures less than 7/8 of its stated hub, or more than 200 mm, halts the driver. So does one whose first estimate is more than four times its hub's radius.

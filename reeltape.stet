@@ -17,7 +17,7 @@ import ./core/reel { Demand, Reel, SpeedChange }
 import ./deck
 import ./fault
 import ./units {
-  Acceleration, Direction, Hub, Inertia, PlaySpeed, Position, Radius, Speed, Velocity,
+  Acceleration, Direction, Hub, Inertia, PlaySpeed, Position, Radius, Speed, Torque, Velocity,
 }
 
 pub type Deck = deck.Deck
@@ -37,6 +37,9 @@ const least_acceleration = 10
 
 // A course that has less than this to go has ended, in nm.
 const arrival = 1000
+
+// Tape that has slid back this far as it's loaded was free to, in nm.
+const free_slide = 1_000_000
 
 // How far the roller is behind the commanded position, in nm. Any farther, and the tape isn't
 // following the motors.
@@ -119,8 +122,9 @@ pub fn Driver.load(edit self, left_hub: Hub, right_hub: Hub, position: Position 
   if not arm.is_lifted(@arm) { fail :arm_not_lifted }
   if not @is_stopped() { fail :still_moving }
 
-  @left = Reel.loaded(@deck, left_hub, arm.slack(@deck, @arm))
-  @right = Reel.loaded(@deck, right_hub, 0)
+  slack = arm.slack(@deck, @arm)
+  @left = Reel.loaded(@deck, left_hub, -(position + slack) * 1000, slack)
+  @right = Reel.loaded(@deck, right_hub, position * 1000, 0)
   @counter = position * 1000
   @commanded = position * 1000
   @odometer.restart_wait()
@@ -212,7 +216,7 @@ pub fn Driver.tick(edit self, sensors: Sensors) -> Torques {
   // So does a servo that keeps pulling hard, however doubtful the estimates are.
   claim if @state is :ready { @left.pulls_gently(@deck) and @right.pulls_gently(@deck) }
 
-  // Settling never accepts a reel that takes the torque of over four times its hub's radius.
+  // Settling never accepts a reel that seems to be over four times its hub's radius.
   claim if old @state is :settling and @state is :ready {
     @left.body.radius <= 4 * @left.pack.hub and @right.body.radius <= 4 * @right.pack.hub
   }
@@ -368,12 +372,21 @@ fn Driver.measure(edit self, place: Place, moved: Movement) fails Fault {
     tension = arm.tension(@deck, @arm)
     @left.weigh(@deck, tension, moved.left, -@velocity())
     @right.weigh(@deck, tension, moved.right, @velocity())
+  } else if @is_stopped() and @is_giving_way() and @commanded - place > free_slide {
+    fail :stuck
   } else if @is_stopped() and arm.is_centered(@arm) {
     @left.settle(@deck, left_wound)
     @right.settle(@deck, right_wound)
     @state = :ready
+  } else {
+    @left.size_up(@deck, left_wound, moved.left)
+    @right.size_up(@deck, right_wound, moved.right)
   }
 }
+
+// The heads can hold a resting tape against the right reel, so that reel's torque can't tell its
+// radius from their drag. Only moving the tape can, and it's safe to let the arm do the pulling.
+fn Driver.is_giving_way(self) -> Bool { @state is :settling and not @right.has_moved() }
 
 // Chooses the commanded speed for this tick.
 fn Driver.steer(edit self, place: Place) fails Fault {
@@ -445,7 +458,15 @@ fn Driver.drive(edit self, lag: Lag, acceleration: SpeedChange) -> Torques fails
   slack = arm.slack(@deck, @arm) - lag / 1000
   left = Demand { velocity: -velocity, acceleration: -acceleration, shortfall: slack, is_stopped }
   right = Demand { velocity, acceleration, shortfall: lag / 1000, is_stopped }
-  Torques { left: @left.drive(@deck, left), right: @right.drive(@deck, right) }
+  Torques { left: @left.drive(@deck, left), right: @drive_right(right) }
+}
+
+fn Driver.drive_right(edit self, demand: Demand) -> Torque fails Fault {
+  if @is_giving_way() { return @right.give_way(@deck, demand.shortfall) }
+  torque = @right.drive(@deck, demand)
+
+  // Settling puts up with strain while a reel turns, so pushing at stuck tape would unwind it all.
+  if @state is :settling { max(torque, 0) } else { torque }
 }
 
 // Drops the command, and leaves the reels to the brakes.

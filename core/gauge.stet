@@ -11,6 +11,10 @@ import ./odometer { Counts, Place }
 // The tape that gives the first rough reading, in nm. Each later one waits for twice as much.
 const first_rough_length = 8_000_000
 
+// The same while the tape is being loaded, when a poor reading is better than none. The tape's
+// stretch can put this one out by a tenth.
+const loading_length = 2_000_000
+
 // More tape than goes once around the largest reel, in nm.
 const longest_lap = 1_300_000_000
 
@@ -32,6 +36,11 @@ pub type Gauge {
 } where -65_536 < counts < 65_536, 0 < rough_length <= longest_lap
 
 pub fn Gauge.new(wound: Place) -> Gauge { Gauge { start: wound } }
+
+pub fn Gauge.loading(wound: Place) -> Gauge { Gauge { start: wound, rough_length: loading_length } }
+
+// Whether enough tape has moved since the loading for a reading, even one that wasn't believed.
+pub fn Gauge.has_moved(self) -> Bool { @rough_length > loading_length }
 
 // Takes the tape that the reel has wound on by now, and its counts in this tick.
 pub fn Gauge.read(edit self, deck: Deck, hub: Hub, wound: Place, counts: Counts) -> Reading?

@@ -35,6 +35,11 @@ const most_drift = 40
 // The force that sets a resting tape moving, in mN.
 const nudge_force = 60
 
+// A reel that's giving way is braked above this speed, in µm/s. Any faster, and it would spill tape
+// if that stuck, and then snatch it.
+const sliding_speed = 4000
+const sliding_gain = 32  // per s
+
 // Counts per tick, smoothed over about 8 ticks, times `spin_scale`.
 pub type Spin = Int where -32_768 * spin_scale <= it <= 32_768 * spin_scale
 
@@ -51,6 +56,8 @@ pub type Reel {
   pub readonly body: Body,
   pub readonly spin: Spin = 0,
   pub readonly is_settled: Bool = false,
+  // Whether the gauge gave a radius as the tape was loaded.
+  is_sized: Bool = false,
   // The size of the changes that the weighing rests on. It's 0 until the reel has been weighed.
   confidence: Confidence = 0,
   gauge: Gauge = Gauge.new(0),
@@ -72,23 +79,42 @@ pub fn Reel.forget(edit self, deck: Deck) { self = Reel { ..Reel.unknown(deck), 
 
 // A reel that's just been loaded. It's assumed to be empty, since that can only make the first
 // tension too low.
-pub fn Reel.loaded(deck: Deck, hub: Hub, shortfall: Shortfall) -> Reel {
+pub fn Reel.loaded(deck: Deck, hub: Hub, wound: Place, shortfall: Shortfall) -> Reel {
   // Real reels come within four times of this, whatever their size.
   hub_mm = hub / 1000
   bare = deck.rotor_inertia + hub_mm * hub_mm * hub_mm * hub_mm / 5
-  Reel { pack: Pack.new(hub), bare, body: Body.new(deck, hub, bare), servo: Servo.new(shortfall) }
+  Reel {
+    pack: Pack.new(hub),
+    bare,
+    body: Body.new(deck, hub, bare),
+    gauge: Gauge.loading(wound),
+    servo: Servo.new(shortfall),
+  }
 }
 
-// Begins measuring, once the tape has come to rest. The torque that it took to hold the tension
-// gives a first guess at the radius.
-pub fn Reel.settle(edit self, deck: Deck, wound: Place) fails Fault {
-  guess = @body.radius + @strain.level * 1000 / deck.tension
-  if guess > fullest * @pack.hub { fail :stuck }
+// Takes a first radius from the little that the reel turns as the tape settles.
+pub fn Reel.size_up(edit self, deck: Deck, wound: Place, counts: Counts) fails Fault {
+  some(:rough(radius)) = @gauge.read(deck, @pack.hub, wound, counts) else return
+  @take_on(deck, radius)
+  @servo.drop_bias()
+  @is_sized = true
+}
 
-  @resize(deck, guess.clamp(@pack.hub, max_radius))
+pub fn Reel.has_moved(self) -> Bool { @gauge.has_moved() }
+
+// Begins measuring, once the tape has come to rest. If the reel hasn't been sized, the torque that
+// it took to hold the tension gives a first guess at the radius.
+pub fn Reel.settle(edit self, deck: Deck, wound: Place) fails Fault {
+  unexplained = if @is_sized { 0 } else { @strain.level }
+  @take_on(deck, @body.radius + unexplained * 1000 / deck.tension)
   @gauge = Gauge.new(wound)
   @strain = Strain.new()
   @is_settled = true
+}
+
+fn Reel.take_on(edit self, deck: Deck, guess: Int) fails Fault {
+  if guess > fullest * @pack.hub { fail :stuck }
+  @resize(deck, guess.clamp(@pack.hub, max_radius))
 }
 
 // Takes the tape that the reel has wound on by now, and its counts in this tick.
@@ -190,7 +216,7 @@ pub fn Reel.drive(edit self, deck: Deck, demand: Demand) -> Torque fails Fault {
     + @body.torque_for(demand.acceleration)
 
   // The servo may pull just enough harder than is allowed for that to be noticed.
-  @strain.allow_for(@doubt(deck, demand))
+  @strain.allow_for(@doubt(deck, demand), demand.is_stopped)
   drag = deck.drag_limit * @body.radius / 1000
   allowed = drag + deck.friction + @excused(deck)
   hardest = min(allowed + drag, deck.max_torque)
@@ -204,6 +230,18 @@ pub fn Reel.drive(edit self, deck: Deck, demand: Demand) -> Torque fails Fault {
 
   @torque = (in_advance + correction).clamp(-deck.max_torque, deck.max_torque)
   @torque
+}
+
+// Holds the tape so lightly that the arm can draw it back over the heads, even from an empty reel,
+// unless it drags by more than the limit. Some tension is always kept.
+pub fn Reel.give_way(edit self, deck: Deck, shortfall: Shortfall) -> Torque {
+  @servo.follow(shortfall)
+  tension = max(deck.tension - deck.drag_limit, deck.tension * 2 / 5)
+  holding = max(tension * @pack.hub / 1000 - deck.friction, 0)
+
+  speed = @rim_speed(deck)
+  excess = speed - speed.clamp(-sliding_speed, sliding_speed)
+  (holding - @body.torque_for(excess * sliding_gain / 1000)).clamp(0, deck.max_torque)
 }
 
 // Whether the servo's smoothed torque is within friction, the drag limit and the most that's
@@ -222,12 +260,15 @@ fn Reel.excused(self, deck: Deck) -> Doubt {
 
 // How far the torque that's worked out in advance could be out.
 fn Reel.doubt(self, deck: Deck, demand: Demand) -> Doubt {
-  if not @is_settled { return (fullest - 1) * deck.tension * @pack.hub / 1000 }
+  if not @is_settled and not @is_sized { return (fullest - 1) * deck.tension * @pack.hub / 1000 }
+
+  // A rough radius can be a tenth out, and it takes both the tension and the drag with it.
+  unmeasured = if @is_measured() { 0 } else { deck.tension * @body.radius / 1000 / 6 }
 
   // If the reel is heavier than was assumed, the servo overshoots too.
   acceleration = demand.acceleration.abs()
   unweighed = 6 * @unweighed_flanges(deck) * acceleration / @body.radius
 
   wobble = min(demand.velocity.abs() / 8192, most_wobble)
-  @body.torque_for(acceleration / 4 + wobble) + unweighed
+  @body.torque_for(acceleration / 4 + wobble) + unweighed + unmeasured
 }

@@ -30,6 +30,14 @@ pub fn Servo.hand_over(edit self, torque: Torque) {
   @bias = (@bias - torque * 1000).clamp(-max_bias, max_bias)
 }
 
+pub fn Servo.drop_bias(edit self) { @bias = 0 }
+
+// Keeps up with the shortfall, so that there's no jolt when the servo takes over.
+pub fn Servo.follow(edit self, shortfall: Shortfall) {
+  @growth = (@growth * 7 + (shortfall - @shortfall) * 1000) / 8
+  @shortfall = shortfall
+}
+
 // Returns the torque to add, which is within `limit` either way. At rest the bias is left alone, or
 // it would build up against dry friction until the reel slipped, and the tape would never be still.
 pub fn Servo.correct(
@@ -42,8 +50,7 @@ pub fn Servo.correct(
   require 0 <= limit <= 2_000_000
   claim -limit <= result <= limit
 
-  @growth = (@growth * 7 + (shortfall - @shortfall) * 1000) / 8
-  @shortfall = shortfall
+  @follow(shortfall)
   if not at_rest {
     @bias = (@bias + body.torque_for(shortfall * reset_rate)).clamp(-limit * 1000, limit * 1000)
   }

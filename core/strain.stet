@@ -23,8 +23,9 @@ pub type Strain {
 
 pub fn Strain.new() -> Strain { Strain {} }
 
-pub fn Strain.allow_for(edit self, doubt: Doubt) {
-  @doubt = max(doubt, @doubt * (fading_ticks - 1) / fading_ticks)
+// Once the tape has stopped, the servo has nothing left to recover from.
+pub fn Strain.allow_for(edit self, doubt: Doubt, is_stopped: Bool) {
+  @doubt = if is_stopped { doubt } else { max(doubt, @doubt * (fading_ticks - 1) / fading_ticks) }
 }
 
 // Takes this tick's correction, and returns the smoothed one.

@@ -32,8 +32,7 @@ test "loading needs a lifted arm, still reels, and no tape loaded already" {
   expect bench.driver.load(22_000, 22_000) fails :already_loaded
 }
 
-// The full reel's radius is 85 mm, which is 3.3 times the first hub and 4.25 times the second. The
-// heads' drag and the motor's friction can add a sixth to the torque.
+// The full reel's radius is 85 mm, which is 3.3 times the first hub and 4.25 times the second.
 test "a reel that takes the torque of over four times its hub's radius isn't taken on" {
   (hub, state) = each((26_000, State.ready), (20_000, State.halted(:stuck)))
   full = ReelSize.seven_inch.capacity(35e-6)

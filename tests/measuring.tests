@@ -1,7 +1,7 @@
 import reeltape { ips_15, ips_7_1_2 }
 import ../simulator { ReelSize }
 import ../units { Direction }
-import ./bench { Bench, loaded, measured }
+import ./bench { Bench, loaded, measured, threaded }
 
 test "a turn of each reel measures its radius to a fiftieth of a millimeter" {
   left = each(ReelSize.all)
@@ -33,6 +33,15 @@ test "the torque that holds a tape gives a first guess at its reels" {
   bench = loaded(:fourteen_inch, :fourteen_inch, share: 0.1)
   expect not bench.driver.left_reel().is_measured
   expect (F64(bench.driver.left_reel().radius) * 1e-6 / bench.rig.left.radius - 1.0).abs() < 0.1
+}
+
+test "loading gives the right reel's radius to an eighth, however much the heads drag" {
+  var bench = Bench.new(threaded(:five_inch, each(ReelSize.all), share: each(0.01, 0.2, 0.99)))
+  bench.rig.head_drag = each(0.0, 0.12, 0.25)
+  bench.load(arm: each(0.26, 0.74))
+  expect bench.driver.state == :ready and not bench.driver.right_reel().is_measured
+  expect (F64(bench.driver.right_reel().radius) * 1e-6 / bench.rig.right.radius - 1.0).abs() < 0.125
+  expect bench.rig.position.abs() < 0.003
 }
 
 test "the reels may have been changed, so loading forgets what was measured" {

@@ -2,7 +2,7 @@ import random
 import reeltape { Deck, ips_1_7_8, ips_7_1_2 }
 import ../simulator { ReelSize, Rig }
 import ../units { Direction }
-import ./bench { Bench, loaded, measured, press_a_button }
+import ./bench { Bench, loaded, measured, press_a_button, threaded }
 
 const sizes = [ReelSize.three_inch, ReelSize.seven_inch, ReelSize.fourteen_inch]
 
@@ -116,10 +116,27 @@ test "tape that sticks while it's being loaded isn't pulled harder and harder" {
   bench.run(60ms)
   bench.rig.head_drag = 50.0
   bench.run(30s)
-
-  // The radius is still unknown, so it gets the torque that the fullest reel on this hub would
-  // need.
   expect bench.driver.state == :halted(:stuck) and bench.rig.peak_tension < 2.75
+}
+
+test "tape that sticks at any moment of its loading is neither snatched nor unwound" {
+  set_time_limit(120s)
+  size = each(sizes)
+  var bench = Bench.new(threaded(size, size, share: each(0.01, 0.3, 0.99)))
+  bench.rig.head_drag = each(0.0, 0.2)
+  bench.hold_arm_at(each(0.26, 0.74))
+  bench.driver.load(size.hub_radius(), size.hub_radius())
+  bench.driver.play(:forward, ips_7_1_2)
+  bench.run(Duration.from_ms(each(0, 40, 60, 80, 100, 120, 160, 200, 300, 400)))
+  bench.rig.head_drag = 50.0
+  for _ in 0..5000 {
+    if not bench.driver.is_loaded() { break }
+    bench.tick()
+    expect bench.rig.slack() < 0.01
+  }
+
+  bench.run(500ms)
+  expect bench.driver.state == :halted(:stuck) and bench.rig.peak_tension < 2.25
 }
 
 // Any two reels, after a few commands. The tape begins to stick soon after the last of them, which
