@@ -149,3 +149,18 @@ test "tape with any steady drag up to the most is carried, whatever is asked of 
   set_time_limit(120s)
   expect_carried(drag_at_random(each(0..200)))
 }
+
+// The driver assumes a quarter of its inertia.
+test "an empty 14-inch reel that hasn't been weighed isn't taken for more drag" {
+  var bench = dragging(:fourteen_inch, 500.0, 4.0, most_drag)
+  direction = each(Direction.all)
+  pause = each(300ms, 450ms)
+  for _ in 0..4 {
+    bench.driver.play(direction, ips_7_1_2)
+    bench.run(pause * 2)
+    bench.driver.stop()
+    bench.run(pause)
+  }
+
+  expect_carried(bench)
+}
