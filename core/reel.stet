@@ -10,7 +10,7 @@ import ./gauge { Gauge }
 import ./odometer { Counts, Place }
 import ./pack { Pack }
 import ./scale { Sample, Scale }
-import ./servo { Servo, Shortfall }
+import ./servo { Pace, Servo, Shortfall, full_pace }
 import ./strain { Doubt, Strain }
 
 const spin_scale = 1024
@@ -134,7 +134,7 @@ pub fn Reel.weigh(edit self, deck: Deck, tension: Tension, counts: Counts, veloc
     fails Fault {
   torque = @torque - (tension - deck.tension) * @body.radius / 1000
   of_tape = @body.inertia - @bare
-  heaviest = @bare + @body.inertia + 3 * @unweighed_flanges(deck)
+  heaviest = @bare + @heaviest(deck)
   sample = Sample { torque, counts, velocity }
   reading = @scale.read(deck, sample, of_tape, heaviest) else return
   if reading.drift.abs() > most_drift * @body.radius / 1000 { return }
@@ -176,9 +176,10 @@ pub fn Reel.acceleration_limit(self) -> Int {
 
 // The acceleration that `nudge_force` gives the heaviest that this reel could be, in mm/s².
 pub fn Reel.nudge(self, deck: Deck) -> Int {
-  heaviest = @body.inertia + 3 * @unweighed_flanges(deck)
-  max(nudge_force * @body.radius * @body.radius / 1000 / heaviest, 1)
+  max(nudge_force * @body.radius * @body.radius / 1000 / @heaviest(deck), 1)
 }
+
+fn Reel.heaviest(self, deck: Deck) -> Int { @body.inertia + 3 * @unweighed_flanges(deck) }
 
 // The inertia that's only been assumed. The empty reel may have four times as much.
 fn Reel.unweighed_flanges(self, deck: Deck) -> Int {
@@ -213,15 +214,14 @@ pub data Demand {
 pub fn Reel.drive(edit self, deck: Deck, demand: Demand) -> Torque fails Fault {
   in_advance = deck.tension * @body.radius / 1000
     + deck.friction * demand.velocity.sign()
-    + @body.torque_for(demand.acceleration)
+    + @torque_for(deck, demand.acceleration)
 
   // The servo may pull just enough harder than is allowed for that to be noticed.
   @strain.allow_for(@doubt(deck, demand), demand.is_stopped)
   drag = deck.drag_limit * @body.radius / 1000
   allowed = drag + deck.friction + @excused(deck)
   hardest = min(allowed + drag, deck.max_torque)
-  correction =
-    @servo.correct(@body, demand.shortfall, hardest, at_rest: @is_settled and demand.is_stopped)
+  correction = @servo.correct(@body, demand.shortfall, hardest, @pace(deck, demand))
 
   // It can take a hard pull to catch a heavy reel as it's loaded, so then that only counts if
   // nothing moves.
@@ -230,6 +230,23 @@ pub fn Reel.drive(edit self, deck: Deck, demand: Demand) -> Torque fails Fault {
 
   @torque = (in_advance + correction).clamp(-deck.max_torque, deck.max_torque)
   @torque
+}
+
+// A reel that hasn't been weighed could be far heavier than was assumed, but only a little lighter.
+// So it's given the torque for twice the flanges, which is nearer the middle.
+fn Reel.torque_for(self, deck: Deck, acceleration: SpeedChange) -> Int {
+  torque = @body.torque_for(acceleration)
+  if @is_weighed() { return torque }
+  torque + @unweighed_flanges(deck) * acceleration / @body.radius
+}
+
+// At rest the bias is left alone, or it would build up against dry friction until the reel slipped,
+// and the tape would never be still. On the move it's slowed by as much as the reel could be
+// heavier than was assumed, since such a reel would overshoot.
+fn Reel.pace(self, deck: Deck, demand: Demand) -> Pace {
+  if not @is_settled { return full_pace }
+  if demand.is_stopped { return 0 }
+  if @is_weighed() { full_pace } else { full_pace * @body.inertia / @heaviest(deck) }
 }
 
 // Holds the tape so lightly that the arm can draw it back over the heads, even from an empty reel,

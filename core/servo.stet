@@ -15,6 +15,11 @@ const max_bias = 2_000_000_000
 // The tape that a reel has yet to wind on, in µm.
 pub type Shortfall = Int where -120_000 <= it <= 120_000
 
+// How fast the bias is built up.
+pub type Pace = Int where 0 <= it <= full_pace
+
+pub const full_pace = 256
+
 pub type Servo {
   shortfall: Shortfall,
   // How fast the shortfall is growing, in µm/s, smoothed over about 8 ticks.
@@ -38,21 +43,15 @@ pub fn Servo.follow(edit self, shortfall: Shortfall) {
   @shortfall = shortfall
 }
 
-// Returns the torque to add, which is within `limit` either way. At rest the bias is left alone, or
-// it would build up against dry friction until the reel slipped, and the tape would never be still.
-pub fn Servo.correct(
-  edit self,
-  body: Body,
-  shortfall: Shortfall,
-  limit: Int,
-  at_rest: Bool,
-) -> Int {
+// Returns the torque to add, which is within `limit` either way.
+pub fn Servo.correct(edit self, body: Body, shortfall: Shortfall, limit: Int, pace: Pace) -> Int {
   require 0 <= limit <= 2_000_000
   claim -limit <= result <= limit
 
   @follow(shortfall)
-  if not at_rest {
-    @bias = (@bias + body.torque_for(shortfall * reset_rate)).clamp(-limit * 1000, limit * 1000)
+  if pace > 0 {
+    step = body.torque_for(shortfall * reset_rate) * pace / full_pace
+    @bias = (@bias + step).clamp(-limit * 1000, limit * 1000)
   }
 
   acceleration = (shortfall * stiffness + @growth * damping) / 1000
