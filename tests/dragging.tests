@@ -2,7 +2,7 @@
 
 import math { pi }
 import random
-import reeltape { Deck, ips_7_1_2 }
+import reeltape { Deck, ips_1_7_8, ips_7_1_2 }
 import ../simulator { ReelSize, Rig }
 import ../units { Direction }
 import ./bench { Bench, press_a_button, threaded }
@@ -160,6 +160,24 @@ test "an empty 14-inch reel that hasn't been weighed isn't taken for more drag" 
     bench.run(pause * 2)
     bench.driver.stop()
     bench.run(pause)
+  }
+
+  expect_carried(bench)
+}
+
+fn right_inertia_ratio(bench: Bench) -> F64 {
+  F64(bench.driver.right_reel().inertia) * 1e-9 / bench.rig.right.inertia(bench.rig.deck)
+}
+
+test "drag that holds the tape back as it starts isn't weighed as inertia" {
+  size = each(ReelSize.seven_inch, ReelSize.ten_inch, ReelSize.fourteen_inch)
+  var bench = dragging(size, 100.0, each(0.05, 0.5, 0.9) * size.capacity(35e-6), most_drag)
+  bench.driver.play(:backward, each(30_000, 40_000, ips_1_7_8, 60_000))
+  for _ in 0..2000 {
+    bench.tick()
+    if bench.driver.right_reel().is_weighed {
+      expect (right_inertia_ratio(bench) - 1.0).abs() < 0.25
+    }
   }
 
   expect_carried(bench)
