@@ -369,9 +369,11 @@ fn Driver.measure(edit self, place: Place, moved: Movement) fails Fault {
     @left.measure(@deck, left_wound, moved.left)
     @right.measure(@deck, right_wound, moved.right)
 
+    // The drag isn't steady until the tape has broken away from the heads.
+    velocity = if @has_followed(place) { @velocity() } else { 0 }
     tension = arm.tension(@deck, @arm)
-    @left.weigh(@deck, tension, moved.left, -@velocity())
-    @right.weigh(@deck, tension, moved.right, @velocity())
+    @left.weigh(@deck, tension, moved.left, -velocity)
+    @right.weigh(@deck, tension, moved.right, velocity)
   } else if @is_stopped() and @is_giving_way() and @commanded - place > free_slide {
     fail :stuck
   } else if @is_stopped() and arm.is_centered(@arm) {
@@ -397,7 +399,7 @@ fn Driver.steer(edit self, place: Place) fails Fault {
   // So that reel only nudges the tape until the roller follows.
   if @motion.speed == 0 { @start = place }
   var course = @course()
-  if course.direction is :forward and place - @start <= roller_tolerance {
+  if course.direction is :forward and not @has_followed(place) {
     course.top_speed = min(course.top_speed, @motion.speed + @right.nudge(@deck))
   }
 
@@ -409,6 +411,11 @@ fn Driver.steer(edit self, place: Place) fails Fault {
   }
 
   if not can_stop(@motion.speed, limit, @ahead(@motion.direction).end) { fail :out_of_room }
+}
+
+// Whether the roller has gone the commanded way since the tape was asked to start.
+fn Driver.has_followed(self, place: Place) -> Bool {
+  @motion.direction.sign() * (place - @start) > roller_tolerance
 }
 
 fn Driver.course(self) -> Course {
