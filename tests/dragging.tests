@@ -182,3 +182,15 @@ test "drag that holds the tape back as it starts isn't weighed as inertia" {
 
   expect_carried(bench)
 }
+
+test "a small reel that's still catching up isn't strained by a crawl the other way" {
+  size = each(ReelSize.three_inch, ReelSize.five_inch)
+  var bench = dragging(size, 40.0, 5.0, most_drag)
+  bench.weigh()
+  (first, second) = each((Direction.forward, Direction.backward), (:backward, :forward))
+  bench.driver.play(first, ips_7_1_2)
+  bench.run(each(60ms, 120ms, 180ms))
+  bench.driver.play(second, each(10, 1000))
+  bench.run(3s)
+  expect_carried(bench)
+}
