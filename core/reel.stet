@@ -210,10 +210,17 @@ pub data Demand {
   is_stopped: Bool,
 }
 
+// The way that friction is to be overcome. It's neither way if the servo, which makes up a
+// shortfall in about an eighth of a second, has the reel going against the command.
+fn Demand.heading(self) -> Int {
+  way = @velocity.sign()
+  if way * (@velocity + 8 * @shortfall) > 0 { way } else { 0 }
+}
+
 // Works out the torque for tension, friction and acceleration, and corrects it for the shortfall.
 pub fn Reel.drive(edit self, deck: Deck, demand: Demand) -> Torque fails Fault {
   in_advance = deck.tension * @body.radius / 1000
-    + deck.friction * demand.velocity.sign()
+    + deck.friction * demand.heading()
     + @torque_for(deck, demand.acceleration)
 
   // The servo may pull just enough harder than is allowed for that to be noticed.
