@@ -145,9 +145,13 @@ fn drag_at_random(seed: Int) -> Bench {
   bench
 }
 
+// These were once halted: by a reel that was heavier than was assumed, a weighing that began too
+// soon, friction that was allowed for the wrong way, and a weighing that was mostly wobble.
+const mended_seeds: List<Int> = [504, 572, 2892, 4516, 648, 2156, 9361]
+
 test "tape with any steady drag up to the most is carried, whatever is asked of it" {
   set_time_limit(120s)
-  expect_carried(drag_at_random(each(0..200)))
+  expect_carried(drag_at_random(each(mended_seeds + List.filled_by(200, seed => seed))))
 }
 
 // The driver assumes a quarter of its inertia.
@@ -193,4 +197,19 @@ test "a small reel that's still catching up isn't strained by a crawl the other 
   bench.driver.play(second, each(10, 1000))
   bench.run(3s)
   expect_carried(bench)
+}
+
+// An off-center reel's torque rises and falls once a turn. At a gentle acceleration, that's about
+// as much as it takes to move a light reel.
+test "a light reel's wobble doesn't put its first weighing far out" {
+  set_time_limit(120s)
+  size = each(ReelSize.three_inch, ReelSize.five_inch)
+  var bench = dragging(size, 60.0, each(3.0, 10.0, 20.0), most_drag)
+  bench.driver.play(:forward, 10_000 * each(15..40))
+  for _ in 0..5000 {
+    if bench.driver.right_reel().is_weighed { break }
+    bench.tick()
+  }
+
+  expect 0.65 < right_inertia_ratio(bench) < 1.55
 }
