@@ -9,7 +9,7 @@ import ./brake { RimSpeed }
 import ./gauge { Gauge }
 import ./odometer { Counts, Place }
 import ./pack { Pack }
-import ./scale { Sample, Scale }
+import ./scale { Sample, Scale, Weighing }
 import ./servo { Pace, Servo, Shortfall, full_pace }
 import ./strain { Doubt, Strain }
 
@@ -31,6 +31,9 @@ const gentle_acceleration = 100
 // A weighing is thrown away if the drag changes by more than this in one of the scale's blocks, in
 // mN. Taking that for inertia would hide the drag in the torque that's worked out in advance.
 const most_drift = 40
+
+// At its worst, a reel's wobble upsets a weighing as the tension would on this lever, in mm.
+const wobble_lever = 2
 
 // The force that sets a resting tape moving, in mN.
 const nudge_force = 60
@@ -80,9 +83,7 @@ pub fn Reel.forget(edit self, deck: Deck) { self = Reel { ..Reel.unknown(deck), 
 // A reel that's just been loaded. It's assumed to be empty, since that can only make the first
 // tension too low.
 pub fn Reel.loaded(deck: Deck, hub: Hub, wound: Place, shortfall: Shortfall) -> Reel {
-  // Real reels come within four times of this, whatever their size.
-  hub_mm = hub / 1000
-  bare = deck.rotor_inertia + hub_mm * hub_mm * hub_mm * hub_mm / 5
+  bare = deck.rotor_inertia + usual_flanges(hub)
   Reel {
     pack: Pack.new(hub),
     bare,
@@ -90,6 +91,14 @@ pub fn Reel.loaded(deck: Deck, hub: Hub, wound: Place, shortfall: Shortfall) -> 
     gauge: Gauge.loading(wound),
     servo: Servo.new(shortfall),
   }
+}
+
+// The inertia of an empty reel. Real ones come within four times of this, whatever their size.
+fn usual_flanges(hub: Hub) -> Int {
+  claim 0 <= result <= 20_000_000
+
+  hub_mm = hub / 1000
+  hub_mm * hub_mm * hub_mm * hub_mm / 5
 }
 
 // Takes a first radius from the little that the reel turns as the tape settles.
@@ -141,12 +150,29 @@ pub fn Reel.weigh(edit self, deck: Deck, tension: Tension, counts: Counts, veloc
 
   // A change in the tape's drag can pass for inertia, so no one reading is trusted to do more than
   // double or halve the total. The reel counts as weighed once a reading falls in that range.
-  believed = reading.inertia.clamp(@bare - @body.inertia / 2, @bare + @body.inertia)
+  inertia = @less_wobble(deck, reading)
+  believed = inertia.clamp(@bare - @body.inertia / 2, @bare + @body.inertia)
   weight = @confidence + reading.change
   blended = (@bare * @confidence + believed * reading.change) / weight
   @bare = BareInertia.of(max(blended, deck.rotor_inertia)) else fail :too_heavy
-  if believed == reading.inertia { @confidence = weight * 3 / 4 }
+  if believed == inertia { @confidence = weight * 3 / 4 }
   @resize(deck, @body.radius)
+}
+
+// A reel that's off center takes a torque that rises and falls once a turn. At a gentle
+// acceleration, that can pass for more inertia than a light reel has. So there a reading that's
+// unusual for the hub is brought back, by as much as the wobble could explain.
+fn Reel.less_wobble(self, deck: Deck, reading: Weighing) -> Int {
+  flanges = usual_flanges(@pack.hub)
+  wobble = deck.tension * wobble_lever * @body.radius / reading.change
+  if wobble < flanges { return reading.inertia }
+
+  usual = reading.inertia.clamp(deck.rotor_inertia + flanges / 4, deck.rotor_inertia + 3 * flanges)
+  if reading.inertia > usual {
+    max(reading.inertia - wobble, usual)
+  } else {
+    min(reading.inertia + wobble, usual)
+  }
 }
 
 pub fn Reel.is_measured(self) -> Bool { @pack.ends is not none }
@@ -293,6 +319,9 @@ fn Reel.doubt(self, deck: Deck, demand: Demand) -> Doubt {
   acceleration = demand.acceleration.abs()
   unweighed = 6 * @unweighed_flanges(deck) * acceleration / @body.radius
 
+  // A weighing that rests on a gentle acceleration still has some of the reel's wobble in it.
+  misweighed = if @is_weighed() { deck.tension * acceleration / (3 * @confidence) } else { 0 }
+
   wobble = min(demand.velocity.abs() / 8192, most_wobble)
-  @body.torque_for(acceleration / 4 + wobble) + unweighed + unmeasured
+  max(@body.torque_for(acceleration / 4 + wobble), misweighed) + unweighed + unmeasured
 }

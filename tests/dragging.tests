@@ -146,8 +146,8 @@ fn drag_at_random(seed: Int) -> Bench {
 }
 
 // These were once halted: by a reel that was heavier than was assumed, a weighing that began too
-// soon, friction that was allowed for the wrong way, and a weighing that was mostly wobble.
-const mended_seeds: List<Int> = [504, 572, 2892, 4516, 648, 2156, 9361]
+// soon, friction that was allowed for the wrong way, and weighings that were mostly wobble.
+const mended_seeds: List<Int> = [504, 572, 2892, 4516, 648, 2156, 9361, 137_119, 148_126]
 
 test "tape with any steady drag up to the most is carried, whatever is asked of it" {
   set_time_limit(120s)
