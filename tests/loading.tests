@@ -11,6 +11,15 @@ test "every size of reel, empty or full, is caught gently and held at the set te
   expect bench.rig.peak_tension < 0.75 and bench.rig.position.abs() < 0.002
 }
 
+test "a full reel of 2-inch tape is caught too, though it's forty times as heavy as was assumed" {
+  deck = Deck { tape_width: 50_800, max_torque: 2_000_000 }
+  full = ReelSize.fourteen_inch.capacity(35e-6)
+  (left, right) = each((full, 20.0), (20.0, full))
+  var bench = Bench.new(Rig.new(deck, :fourteen_inch, left, :fourteen_inch, right))
+  bench.load(arm: each(0.26, 0.5, 0.74))
+  expect bench.driver.state == :ready and bench.rig.peak_tension < 0.75
+}
+
 test "a tape at rest stays at rest" {
   var bench = loaded(:three_inch, :fourteen_inch)
   for _ in 0..10_000 {

@@ -43,7 +43,20 @@ const hard_seeds: List<Int> = [62, 67, 257, 666, 945, 1459, 1644, 1828, 2292, 22
 test "sound tape is never harmed, and never halts the driver" {
   set_time_limit(120s)
   var rng = random.new(each(hard_seeds + List.filled_by(60, seed => seed)))
-  deck = decks[rng.below(decks.size)]
+  expect_sound_session(decks[rng.below(decks.size)], edit rng)
+}
+
+test "strong motors don't halt sound tape, whether it's wide or held lightly" {
+  set_time_limit(120s)
+  deck = each(
+    Deck { tape_width: 50_800, max_torque: 2_000_000 },
+    Deck { max_torque: 1_000_000, tension: 250 },
+  )
+  var rng = random.new(each(0..20))
+  expect_sound_session(Deck { ..deck, max_acceleration: each(1500, 10_000) }, edit rng)
+}
+
+fn expect_sound_session(deck: Deck, edit rng: random.Rng) {
   left = ReelSize.all[rng.below(ReelSize.all.size)]
   right = ReelSize.all[rng.below(ReelSize.all.size)]
   thickness = 12e-6 + 45e-6 * rng.float()
