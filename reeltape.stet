@@ -95,6 +95,9 @@ pub type Driver {
   // Each reel's limit is one that this deck's motor has the torque for.
   claim @left.body.can_follow(@deck, @left.body.acceleration_limit)
   claim @right.body.can_follow(@deck, @right.body.acceleration_limit)
+  // However strong that motor is, the limit doesn't let the reel's inertia swamp the drag.
+  claim @left.body.leaves_drag_plain(@deck, @left.body.acceleration_limit)
+  claim @right.body.leaves_drag_plain(@deck, @right.body.acceleration_limit)
 
 // `sensors` is a first reading, which the first tick is compared with.
 pub fn Driver.new(deck: Deck, sensors: Sensors) -> Driver {

@@ -23,6 +23,7 @@ type Heft = Int where 51 <= it <= 128_000_000
 
 pub fn Body.new(deck: Deck, radius: Radius, inertia: Inertia) -> Body {
   claim result.can_follow(deck, result.acceleration_limit)
+  claim result.leaves_drag_plain(deck, result.acceleration_limit)
 
   heft = inertia * heft_scale / radius
   spare = max(deck.max_torque - deck.friction - deck.tension * radius / 1000, 0)
@@ -44,6 +45,12 @@ pub fn Body.new(deck: Deck, radius: Radius, inertia: Inertia) -> Body {
 pub spec fn Body.can_follow(self, deck: Deck, acceleration: Int) -> Bool {
   needed = @inertia * acceleration / @radius + deck.tension * @radius / 1000 + deck.friction
   acceleration == 0 or needed <= deck.max_torque
+}
+
+// Whether this acceleration takes at most eight times the force that doubt can excuse. Beyond that,
+// an ordinary error in the inertia would be taken for tape that sticks.
+pub spec fn Body.leaves_drag_plain(self, deck: Deck, acceleration: Int) -> Bool {
+  @inertia * acceleration / @radius <= 8 * max(deck.drag_limit, deck.tension * 3 / 5) * @radius / 1000
 }
 
 // The torque, in µN·m, that gives the tape on this reel an acceleration in mm/s².

@@ -56,6 +56,20 @@ test "strong motors don't halt sound tape, whether it's wide or held lightly" {
   expect_sound_session(Deck { ..deck, max_acceleration: each(1500, 10_000) }, edit rng)
 }
 
+test "sound tape isn't halted on any deck that README.md covers" {
+  set_time_limit(120s)
+  var rng = random.new(each(0..60))
+  deck = Deck {
+    tape_width: 3000 + rng.below(48_001),
+    max_torque: 250_000 + rng.below(1_750_001),
+    tension: 250 + rng.below(751),
+    rotor_inertia: 100_000 + rng.below(300_001),
+    max_acceleration: 100 + rng.below(9901),
+  }
+
+  expect_sound_session(deck, edit rng)
+}
+
 fn expect_sound_session(deck: Deck, edit rng: random.Rng) {
   left = ReelSize.all[rng.below(ReelSize.all.size)]
   right = ReelSize.all[rng.below(ReelSize.all.size)]
