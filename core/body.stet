@@ -3,8 +3,13 @@
 
 import ../deck { Deck }
 import ../units { Inertia, Radius }
+import ./strain { most_excused }
 
 const heft_scale = 1024
+
+// Acceleration takes at most this many times the force that doubt can excuse, so the inertia may be
+// out by a seventh. The heaviest reel takes a little less on the default deck.
+const most_push = 7
 
 pub type Body {
   pub readonly radius: Radius,
@@ -12,7 +17,7 @@ pub type Body {
   // The torque that accelerates the tape by 1 mm/s², times `heft_scale`.
   heft: Heft,
   // The acceleration that the reel can follow, in mm/s². It takes half of the torque that's left
-  // after friction and tension, so the servo has the other half.
+  // after friction and tension, so the servo has the other half, and no more than `most_push`.
   pub readonly acceleration_limit: Int,
   // The deceleration of an emergency stop, in mm/s². It leaves a quarter of the torque for
   // steering.
@@ -27,11 +32,20 @@ pub fn Body.new(deck: Deck, radius: Radius, inertia: Inertia) -> Body {
 
   heft = inertia * heft_scale / radius
   spare = max(deck.max_torque - deck.friction - deck.tension * radius / 1000, 0)
-  limit = spare * heft_scale / 2 / heft
+  push = most_push * most_excused(deck) * radius / 1000
+  limit = min(spare, 2 * push) * heft_scale / 2 / heft
 
   // Rounding takes less than half off the heft, and the limit asks for only half of what's spare.
   prove inertia * heft_scale <= 2 * heft * radius
   prove 2 * heft * limit * radius <= spare * heft_scale * radius
+
+  // It takes less than a fiftieth, in fact, so seven times the force doesn't round up to eight.
+  prove 7 * inertia * heft_scale <= 8 * heft * radius
+  prove heft * limit <= push * heft_scale
+  prove heft * limit * radius <= push * heft_scale * radius
+  prove 7 * inertia * heft_scale * limit <= 8 * heft * radius * limit
+  prove 7 * inertia * limit <= 8 * push * radius
+  prove 7 * (inertia * limit / radius) <= 8 * push
   Body {
     radius,
     inertia,
@@ -50,7 +64,8 @@ pub spec fn Body.can_follow(self, deck: Deck, acceleration: Int) -> Bool {
 // Whether this acceleration takes at most eight times the force that doubt can excuse. Beyond that,
 // an ordinary error in the inertia would be taken for tape that sticks.
 pub spec fn Body.leaves_drag_plain(self, deck: Deck, acceleration: Int) -> Bool {
-  @inertia * acceleration / @radius <= 8 * max(deck.drag_limit, deck.tension * 3 / 5) * @radius / 1000
+  @inertia * acceleration / @radius
+    <= 8 * max(deck.drag_limit, deck.tension * 3 / 5) * @radius / 1000
 }
 
 // The torque, in µN·m, that gives the tape on this reel an acceleration in mm/s².

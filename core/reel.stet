@@ -11,7 +11,7 @@ import ./odometer { Counts, Place }
 import ./pack { Pack }
 import ./scale { Sample, Scale, Weighing }
 import ./servo { Pace, Servo, Shortfall, full_pace }
-import ./strain { Doubt, Strain }
+import ./strain { Doubt, Strain, most_excused }
 
 const spin_scale = 1024
 
@@ -301,10 +301,9 @@ pub spec fn Reel.pulls_gently(self, deck: Deck) -> Bool {
   (@strain.level.abs() - deck.friction) * 1000 <= force * @body.radius
 }
 
-// The doubt that's added to the drag limit. Rising drag can pass for inertia, which raises the
-// doubt in turn, so without a ceiling a heavy reel could explain away any pull.
+// The doubt that's added to the drag limit.
 fn Reel.excused(self, deck: Deck) -> Doubt {
-  ceiling = max(deck.drag_limit, deck.tension * 3 / 5) * @body.radius / 1000
+  ceiling = most_excused(deck) * @body.radius / 1000
   if @is_settled { min(@strain.doubt, ceiling) } else { @strain.doubt }
 }
 

@@ -3,6 +3,7 @@
 // The torque for tension, friction and acceleration is worked out in advance, so a correction that
 // lasts is drag: at the heads, or between layers that won't peel apart.
 
+import ../deck { Deck }
 import ../units { Torque }
 
 // Long enough to smooth out the wobble of a reel that's off center.
@@ -13,6 +14,10 @@ const fading_ticks = 512
 
 // In µN·m.
 pub type Doubt = Int where 0 <= it <= 7_000_000_000
+
+// The most drag that doubt can excuse, in mN. Rising drag can pass for inertia, which raises the
+// doubt in turn, so without a ceiling a heavy reel could explain away any pull.
+pub fn most_excused(deck: Deck) -> Int { max(deck.drag_limit, deck.tension * 3 / 5) }
 
 pub type Strain {
   // The correction, smoothed.
