@@ -244,7 +244,7 @@ fn Demand.heading(self) -> Int {
 }
 
 // Works out the torque for tension, friction and acceleration, and corrects it for the shortfall.
-pub fn Reel.drive(edit self, deck: Deck, demand: Demand) -> Torque fails Fault {
+pub inline fn Reel.drive(edit self, deck: Deck, demand: Demand) -> Torque fails Fault {
   in_advance = deck.tension * @body.radius / 1000
     + deck.friction * demand.heading()
     + @torque_for(deck, demand.acceleration)
@@ -314,13 +314,18 @@ fn Reel.doubt(self, deck: Deck, demand: Demand) -> Doubt {
   // A rough radius can be a tenth out, and it takes both the tension and the drag with it.
   unmeasured = if @is_measured() { 0 } else { deck.tension * @body.radius / 1000 / 6 }
 
-  // If the reel is heavier than was assumed, the servo overshoots too.
   acceleration = demand.acceleration.abs()
-  unweighed = 6 * @unweighed_flanges(deck) * acceleration / @body.radius
-
-  // A weighing that rests on a gentle acceleration still has some of the reel's wobble in it.
-  misweighed = if @is_weighed() { deck.tension * acceleration / (3 * @confidence) } else { 0 }
-
   wobble = min(demand.velocity.abs() / 8192, most_wobble)
-  max(@body.torque_for(acceleration / 4 + wobble), misweighed) + unweighed + unmeasured
+  usual = @body.torque_for(acceleration / 4 + wobble)
+
+  // Most ticks end here, which saves a division.
+  if acceleration == 0 { return unmeasured + usual }
+
+  if @is_weighed() {
+    // A weighing that rests on a gentle acceleration still has some of the reel's wobble in it.
+    unmeasured + max(usual, deck.tension * acceleration / (3 * @confidence))
+  } else {
+    // If the reel is heavier than was assumed, the servo overshoots too.
+    unmeasured + usual + 6 * @unweighed_flanges(deck) * acceleration / @body.radius
+  }
 }
