@@ -224,6 +224,9 @@ pub fn Driver.tick(edit self, sensors: Sensors) -> Torques {
     @left.body.radius <= 4 * @left.pack.hub and @right.body.radius <= 4 * @right.pack.hub
   }
 
+  // Nor does it push tape off the right reel, which would go unnoticed if the tape had stuck.
+  claim if @state is :settling { result.right >= 0 }
+
   // The tape turns back only from a confirmed stop, and the wait for one starts when it's at rest.
   claim if @motion.direction != old @motion.direction {
     old @motion.speed == 0 and (old @odometer).confirms_stop(@deck, sensors)
