@@ -213,3 +213,14 @@ test "a light reel's wobble doesn't put its first weighing far out" {
 
   expect 0.65 < right_inertia_ratio(bench) < 1.55
 }
+
+test "tape that drags, and then sticks while it rests, is stopped under 1.5 N" {
+  set_time_limit(120s)
+  var bench = drag_at_random(each(0..100))
+  bench.driver.stop()
+  _ = bench.finish()
+  bench.rig.head_drag = 50.0
+  bench.driver.play(if bench.driver.position() > 0 { :backward } else { :forward }, ips_7_1_2)
+  bench.run(3s)
+  expect bench.driver.state == :halted(:stuck) and bench.rig.peak_tension < 1.5
+}
