@@ -363,7 +363,7 @@ fn Driver.transport(edit self, moved: Movement) -> Torques fails Fault {
   @measure(place, moved)
   before = @velocity()
   @steer(place)
-  @drive(lag, @velocity() - before)
+  @drive(place, lag, @velocity() - before)
 }
 
 fn Driver.measure(edit self, place: Place, moved: Movement) fails Fault {
@@ -463,14 +463,16 @@ fn Driver.paying(self, direction: Direction) -> read Pack {
   if direction is :forward { @left.pack } else { @right.pack }
 }
 
-fn Driver.drive(edit self, lag: Lag, acceleration: SpeedChange) -> Torques fails Fault {
+fn Driver.drive(edit self, place: Place, lag: Lag, acceleration: SpeedChange) -> Torques
+    fails Fault {
   is_stopped = @is_stopped()
+  is_held = @motion.direction is :forward and not @has_followed(place)
   velocity = @velocity()
 
   // The arm takes up any lag for the moment, so a heavy reel isn't made to chase a light one.
   slack = arm.slack(@deck, @arm) - lag / 1000
   left = Demand { velocity: -velocity, acceleration: -acceleration, shortfall: slack, is_stopped }
-  right = Demand { velocity, acceleration, shortfall: lag / 1000, is_stopped }
+  right = Demand { velocity, acceleration, shortfall: lag / 1000, is_stopped, is_held }
   Torques { left: @left.drive(@deck, left), right: @drive_right(right) }
 }
 

@@ -234,6 +234,8 @@ pub data Demand {
   acceleration: SpeedChange,
   shortfall: Shortfall,
   is_stopped: Bool,
+  // Whether the reel is pulling straight on tape that has yet to move.
+  is_held: Bool = false,
 }
 
 // The way that friction is to be overcome. It's neither way if the servo, which makes up a
@@ -249,11 +251,13 @@ pub inline fn Reel.drive(edit self, deck: Deck, demand: Demand) -> Torque fails 
     + deck.friction * demand.heading()
     + @torque_for(deck, demand.acceleration)
 
-  // The servo may pull just enough harder than is allowed for that to be noticed.
+  // The servo may pull just enough harder than is allowed for that to be noticed. Tape that's held
+  // takes all of that pull, with no wobble to leave room for.
   @strain.allow_for(@doubt(deck, demand), demand.is_stopped)
   drag = deck.drag_limit * @body.radius / 1000
   allowed = drag + deck.friction + @excused(deck)
-  hardest = min(allowed + drag, deck.max_torque)
+  beyond = if @is_settled and demand.is_held { drag / 2 } else { drag }
+  hardest = min(allowed + beyond, deck.max_torque)
   correction = @servo.correct(@body, demand.shortfall, hardest, @pace(deck, demand))
 
   // It can take a hard pull to catch a heavy reel as it's loaded, so then that only counts if

@@ -228,13 +228,18 @@ test "tape that drags, and then sticks while it rests, is stopped under 1.5 N" {
 // The servo has to swing from one side of the drag to the other, and a
 // small reel's friction counts for the most.
 test "tape that sticks after a play backward isn't pulled hard by a small reel" {
-  var bench = dragging(:three_inch, 60.0, each(0.5, 2.0, 6.0, 12.0), most_drag)
+  on_right = each(0.5, 2.0, 6.0, 12.0)
+  var bench = dragging(:three_inch, 60.0, on_right, most_drag)
   bench.driver.play(:forward, 40_000)
   bench.run(1s)
-  bench.driver.play(:backward, each(40_000, ips_7_1_2))
+
+  // Half a meter is five turns, which would end in a hard stop at the higher speed.
+  bench.driver.play(:backward, if on_right < 1.0 { 40_000 } else { each(40_000, ips_7_1_2) })
   bench.run(each(1500ms, 2500ms))
   bench.driver.stop()
   _ = bench.finish()
+  expect_carried(bench)
+
   bench.rig.head_drag = 50.0
   bench.driver.play(:forward, ips_7_1_2)
   bench.run(3s)

@@ -64,6 +64,19 @@ test "tape that sticks during a pause isn't snatched by a reel that's been weigh
   expect bench.driver.state == :halted(:stuck) and bench.rig.peak_tension < 1.5
 }
 
+test "doubt from a hard stop doesn't excuse a pull on tape that sticks just afterward" {
+  var bench = measured(:seven_inch, :fourteen_inch, share: 0.05)
+  bench.weigh()
+  bench.driver.play(:backward, ips_7_1_2)
+  bench.run(1s)
+  bench.driver.stop()
+  _ = bench.finish()
+  bench.rig.head_drag = 50.0
+  bench.driver.play(:forward, ips_7_1_2)
+  bench.run(3s)
+  expect bench.driver.state == :halted(:stuck) and bench.rig.peak_tension < 1.25
+}
+
 test "an empty 14-inch reel doesn't snatch stuck tape before it's been weighed either" {
   var bench = Bench.new(Rig.new(Deck {}, :seven_inch, 90.0, :fourteen_inch, 2.0))
   bench.load()
