@@ -41,10 +41,6 @@ pub fn Body.new(deck: Deck, radius: Radius, inertia: Inertia) -> Body {
 
   // It takes less than a fiftieth, in fact, so seven times the force doesn't round up to eight.
   prove 7 * inertia * heft_scale <= 8 * heft * radius
-  prove heft * limit <= push * heft_scale
-  prove heft * limit * radius <= push * heft_scale * radius
-  prove 7 * inertia * heft_scale * limit <= 8 * heft * radius * limit
-  prove 7 * inertia * limit <= 8 * push * radius
   prove 7 * (inertia * limit / radius) <= 8 * push
   Body {
     radius,
