@@ -10,6 +10,7 @@ There are none.
 4. The tape never changes direction until the counters have confirmed that it has stopped.
 5. The tape is never asked to change speed faster than the heavier reel can follow, except to stop for a fault.
 6. Tension stays gentle, and tape that sticks is stopped and not torn free.
+7. On the default deck, tape that drags steadily by up to 0.25 N is never halted as stuck, and stays under 1 N.
 
 ## Other rules
 - `load` is told each reel's hub radius, since no sensor can see a hub under its tape. The driver measures the rest, and works out the end of the tape from that.

@@ -41,7 +41,7 @@ Describe your hardware in a `Deck` (deck.stet). Lengths are in µm and speeds in
 
 | Call | What it does |
 |-|-|
-| `load(left_hub, right_hub, position)` | Takes hold of a tape, at first or after a fault. If you're unsure of a hub's radius, give one that's too large: the end of the tape is worked out from it. |
+| `load(left_hub, right_hub, position)` | Takes hold of a tape, at first or after a fault. The tape slides back a few millimeters and returns, which shows the right reel's size. If you're unsure of a hub's radius, give one that's too large: the end of the tape is worked out from it. |
 | `play(direction, speed)` | Plays at up to 30 inches a second, and parks near the end. |
 | `wind(direction)`, `locate(position)` | Winds to the end, or to a reading of the tape counter. |
 | `stop()`, `unload()` | Stops under tension, and lets go of a stopped tape. |
@@ -58,7 +58,8 @@ For any deck, any commands and any sensor readings:
 - **Winding.** Winding and locating are refused exactly when no tape is loaded or a reel hasn't been measured since the loading. A reel is measured when its own counter has gone a whole turn. Until both are, the commanded speed is at most 30 inches a second.
 - **A collapsed arm.** With a tape loaded, it halts the driver in the same tick. From then until the next load the commanded speed is zero, and each motor does nothing or opposes its reel's estimated spin.
 - **Reversing.** The commanded direction changes only at a speed of zero, with a stop confirmed. That takes 200 ticks in which the roller stays within 0.1 mm of one reading, and each reel within 1/2048 of a turn. Commanding any speed restarts the wait.
-- **Acceleration.** Unless the driver halts, the commanded speed changes no faster than the deck allows, or than either motor has the torque for, going by its reel's estimated radius and inertia. Until both reels are weighed, that's at most 0.1 m/s².
+- **Acceleration.** Unless the driver halts, the commanded speed changes no faster than the deck allows, or than either motor has the torque for, going by its reel's estimated radius and inertia. Until both reels are weighed, that's at most 0.1 m/s². However strong the motors are, the estimated force for it is at most eight times the drag limit, or eight times 3/5 of the set tension if that's more.
+- While a tape settles, the right motor never pushes tape off its reel.
 - No torque exceeds the deck's maximum, and a tick never panics, allocates or hangs.
 
 These proofs stop at the commanded speed and the driver's estimates. They don't say that the reels follow, that the estimates are right, or that sound tape is never halted.
@@ -72,17 +73,27 @@ The driver halts in the tick in which one of these fails. It's proved that no ti
 
 ## What's only tested
 All that depends on physics is tested on the simulated deck, with reels from 3 to 14 inches, and never on hardware. The figures are for the default deck, which is set to 0.5 N.
-- The estimates: radius to a layer or two of tape, inertia to 5% after a few changes of speed, and tape left to 5%. The right reel's inertia includes the roller's. Locating lands within 0.5 mm.
+- The estimates: radius to a layer or two of tape, inertia to 5% after a few changes of speed, and tape left to 5%. The right reel's inertia includes the roller's. Locating lands within 0.5 mm after a run of some centimeters. Drag can hold a shorter move back by up to 4 mm, or 8 mm at the most drag.
 - Time remaining. To the tape's end, it's about as good as the tape left. To a place, it's right to 2% and a quarter of a second, or 2% and a second if the tape has to turn back.
 - That the counters' tolerances amount to a real stop, that braking really stops the reels, and that the tape is parked before its real end.
-- That sound tape isn't halted, and stays under 1 N. Three other decks are tested too, against twice their set tension. Keep `wind_speed` near the default for small reels: at 6 m/s, the wobble of a nearly empty 3-inch reel can reach 1 N.
-- That tape which sticks is stopped gently:
+- That tape with a steady drag of up to **0.25 N** is never halted as stuck, and stays under 1 N. That's on the default deck, for any reels, any share of the tape on each, any arm position that `load` takes, and any commands. None of 300,000 random sessions was halted, and the highest tension was 0.86 N. Between that and the drag limit of 0.3 N, tape is sometimes halted.
+- That sound tape, which drags by 0.06 N, isn't halted on the decks below, and stays under twice their set tension. Nothing is promised for other decks, or for more drag on these.
+
+| How the deck differs from the default | Random sessions, with none halted |
+|-|-|
+| 2-inch tape and 2 N·m motors | 2,000 |
+| 1 N·m motors, set to 0.25 N | 2,000 |
+| Any mix of tape from 3 to 51 mm wide, motors from 0.25 to 2 N·m with up to four times the rotor inertia, a tension from 0.25 to 1 N, and `max_acceleration` up to 3 m/s² | 20,000. With up to 10 m/s², 4 of 20,000 were halted. |
+| Counters of 4,096 to a turn and 0.1 mm, winding at 2 m/s | 2,000 |
+| Counters of 65,536 to a turn and 5 µm, winding at 6 m/s with up to 3 m/s² | 2,000. The wobble of a nearly empty 3-inch reel can just pass 1 N at that speed, so keep `wind_speed` near the default for small reels. |
+
+- That tape which sticks is stopped gently, on the default deck:
 
 | How it sticks | The highest tension |
 |-|-|
 | While it's at rest | Under 1.5 N |
-| Gradually, by up to 1 N a second | Nearly always under 1.5 N. Of 300,000 random trials, 22 passed that and the worst reached 1.9 N. All had a nearly empty reel on the right, which in 21 was a 3-inch one. |
-| In the moment that it's loaded | Up to 2.75 N |
+| Gradually, by up to 1 N a second | Nearly always under 1.5 N. Of 300,000 random trials, 5 passed that and the worst reached 1.62 N. All had a nearly empty reel on the right. For tape that already dragged by 0.25 N, it was 5 of 100,000. |
+| In the moment that it's loaded | Under 2.5 N. The worst of 100,000 random trials reached 2.2 N. |
 | All at once, at speed | No driver can save it, since the reel's own momentum pulls on it. |
 
-A tick takes about 50 ns on a 64-bit processor. timing/main.stet measures that, by winding 9 km of tape to its end and back.
+A tick takes about 55 ns on a 64-bit processor. timing/main.stet measures that, by winding 9 km of tape to its end and back.

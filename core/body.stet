@@ -16,8 +16,8 @@ pub type Body {
   pub readonly inertia: Inertia,
   // The torque that accelerates the tape by 1 mm/s², times `heft_scale`.
   heft: Heft,
-  // The acceleration that the reel can follow, in mm/s². It takes half of the torque that's left
-  // after friction and tension, so the servo has the other half, and no more than `most_push`.
+  // The acceleration that the reel can follow, in mm/s². It takes at most half of the torque that's
+  // left after friction and tension, so the servo has the other half.
   pub readonly acceleration_limit: Int,
   // The deceleration of an emergency stop, in mm/s². It leaves a quarter of the torque for
   // steering.

@@ -42,7 +42,7 @@ test "loading needs a lifted arm, still reels, and no tape loaded already" {
 }
 
 // The full reel's radius is 85 mm, which is 3.3 times the first hub and 4.25 times the second.
-test "a reel that takes the torque of over four times its hub's radius isn't taken on" {
+test "a reel of over four times its hub's radius isn't taken on" {
   (hub, state) = each((26_000, State.ready), (20_000, State.halted(:stuck)))
   full = ReelSize.seven_inch.capacity(35e-6)
   is_left = each(true, false)

@@ -29,7 +29,7 @@ test "the smaller reel's turn isn't enough" {
   expect not bench.driver.is_measured()
 }
 
-test "the torque that holds a tape gives a first guess at its reels" {
+test "loading a tape gives a first guess at its reels" {
   bench = loaded(:fourteen_inch, :fourteen_inch, share: 0.1)
   expect not bench.driver.left_reel().is_measured
   expect (F64(bench.driver.left_reel().radius) * 1e-6 / bench.rig.left.radius - 1.0).abs() < 0.1

@@ -56,7 +56,7 @@ test "strong motors don't halt sound tape, whether it's wide or held lightly" {
   expect_sound_session(Deck { ..deck, max_acceleration: each(1500, 10_000) }, edit rng)
 }
 
-test "sound tape isn't halted on any deck that README.md covers" {
+test "sound tape isn't halted on decks that are drawn at random" {
   set_time_limit(120s)
   var rng = random.new(each(0..60))
   deck = Deck {

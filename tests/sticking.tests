@@ -193,7 +193,8 @@ fn stick_at_random(seed: Int) -> Bench {
 // These once reached from 1.55 to 2.8 N: a heavy reel's doubt excused the drag, or the drag was
 // weighed as inertia, or it grew while the tape waited to start.
 const mended_seeds: List<Int> = [
-  7317, 9361, 10_098, 13_971, 14_587, 15_092, 24_191, 24_922, 33_435, 36_645, 124_014, 292_429,
+  7317, 9361, 10_098, 13_971, 14_587, 15_092, 24_191, 24_922, 33_435, 36_645, 124_014, 211_980,
+  287_788, 292_429,
 ]
 
 test "tape that sticks gradually is stopped under 1.5 N, whenever that begins" {
@@ -202,8 +203,8 @@ test "tape that sticks gradually is stopped under 1.5 N, whenever that begins" {
   expect bench.driver.velocity() == 0 and bench.rig.peak_tension < 1.5
 }
 
-// Of the first 300,000 seeds, 22 pass 1.5 N. These are the worst of each kind.
-test "the worst cases that are known stay under 2 N" {
-  bench = stick_at_random(each(211_980, 287_788, 83_028))
-  expect bench.driver.state is :halted(_) and bench.rig.peak_tension < 2.0
+// Of the first 300,000 seeds, these are all that pass 1.5 N.
+test "the worst cases that are known stay under 1.65 N" {
+  bench = stick_at_random(each(21_067, 63_299, 83_028, 217_395, 292_637))
+  expect bench.driver.state is :halted(_) and bench.rig.peak_tension < 1.65
 }
