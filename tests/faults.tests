@@ -1,4 +1,4 @@
-import reeltape { Deck, Sensors, State, ips_7_1_2 }
+import reeltape { Deck, Sensors, State, Torques, ips_7_1_2 }
 import ../simulator { Reel, ReelSize, Rig }
 import ./bench { Bench, loaded, measured }
 
@@ -85,4 +85,21 @@ test "heavy reels that are swapped for light ones aren't braked as if they were 
   }
 
   expect bench.driver.is_stopped()
+}
+
+fn expect_at_rest(bench: Bench) {
+  expect bench.driver.is_stopped() and bench.torques == Torques { left: 0, right: 0 }
+  expect bench.rig.left.spin == 0.0 and bench.rig.right.spin == 0.0
+}
+
+// Until it has collapsed, the falling arm looks like tape that the left reel is paying out.
+test "a splice that parts at the start of the first play stops both reels" {
+  var bench = Bench.new(Rig.new(Deck {}, :three_inch, 90.0, :seven_inch, 160.0))
+  bench.load()
+  bench.driver.play(:forward, ips_7_1_2)
+  bench.run(each(200ms, 250ms, 300ms, 350ms))
+  bench.rig.part_splice()
+  bench.run(3s)
+  expect bench.driver.state == :halted(:arm_collapsed)
+  expect_at_rest(bench)
 }
