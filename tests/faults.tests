@@ -1,6 +1,7 @@
+import random
 import reeltape { Deck, Sensors, State, Torques, ips_7_1_2 }
 import ../simulator { Reel, ReelSize, Rig }
-import ./bench { Bench, loaded, measured }
+import ./bench { Bench, loaded, measured, press_a_button }
 
 test "reels that are spinning when the driver starts are braked to a stop" {
   var bench = Bench.new(Rig.new(Deck { friction: 100 }, :five_inch, 100.0, :seven_inch, 100.0))
@@ -101,5 +102,55 @@ test "a splice that parts at the start of the first play stops both reels" {
   bench.rig.part_splice()
   bench.run(3s)
   expect bench.driver.state == :halted(:arm_collapsed)
+  expect_at_rest(bench)
+}
+
+// Any reels, at any moment from the loading on. The estimates are at their worst early.
+fn interrupted_session(edit rng: random.Rng) -> Bench {
+  left = ReelSize.all[rng.below(ReelSize.all.size)]
+  right = ReelSize.all[rng.below(ReelSize.all.size)]
+  on_left = 20.0 + (left.capacity(35e-6) - 20.0) * rng.float()
+  on_right = 20.0 + (right.capacity(35e-6) - 20.0) * rng.float()
+  var bench = Bench.new(Rig.new(Deck {}, left, on_left, right, on_right))
+  bench.rig.head_drag = 0.06 + 0.19 * rng.float()
+  bench.hold_arm_at(0.26 + 0.48 * rng.float())
+  bench.driver.load(left.hub_radius(), right.hub_radius())
+  bench.run(Duration.from_ms(rng.below(1 << (7 + rng.below(6)))))
+
+  for _ in 0..rng.below(4) {
+    press_a_button(edit bench.driver, edit rng)
+    bench.run(Duration.from_ms(rng.below(1 << (7 + rng.below(7)))))
+  }
+
+  bench
+}
+
+test "both reels come to rest after a splice parts, whenever that is" {
+  set_time_limit(120s)
+  var rng = random.new(each(0..600))
+  var bench = interrupted_session(edit rng)
+  bench.rig.part_splice()
+  bench.run(3s)
+  expect_at_rest(bench)
+}
+
+// Lifting a reel off while it's still turning is one way for the estimate to be far too heavy.
+test "both reels come to rest, however much lighter they are than the driver believes" {
+  set_time_limit(120s)
+  deck = each(Deck {}, Deck { counts_per_turn: 4096 }, Deck { max_torque: 2_000_000 })
+  believed = each(ReelSize.all)
+  half = believed.capacity(35e-6) / 2.0
+  var bench = Bench.new(Rig.new(deck, believed, half, believed, half))
+  bench.load()
+  bench.driver.play(each(:forward, :backward), ips_7_1_2)
+  bench.run(2s)
+  bench.rig.part_splice()
+  bench.run(30ms)
+
+  real = each(ReelSize.all.filter(size => size.inertia <= believed.inertia))
+  empty = Rig.new(deck, real, 1.0, real, 1.0)
+  bench.rig.left = Reel { ..empty.left, angle: bench.rig.left.angle, spin: bench.rig.left.spin }
+  bench.rig.right = Reel { ..empty.right, angle: bench.rig.right.angle, spin: bench.rig.right.spin }
+  bench.run(2s)
   expect_at_rest(bench)
 }
