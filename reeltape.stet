@@ -502,6 +502,8 @@ fn Driver.brake(edit self) -> Torques {
     @right.forget(@deck)
   }
 
+  @left.ease_brake(@deck)
+  @right.ease_brake(@deck)
   brake(@deck, @left.body, @left.rim_speed(@deck), @right.body, @right.rim_speed(@deck))
 }
 

@@ -43,6 +43,9 @@ const nudge_force = 60
 const sliding_speed = 4000
 const sliding_gain = 32  // per s
 
+// A counter that flickers gives half of this spin.
+const least_swing = spin_scale / 4
+
 // Counts per tick, smoothed over about 8 ticks, times `spin_scale`.
 pub type Spin = Int where -32_768 * spin_scale <= it <= 32_768 * spin_scale
 
@@ -51,6 +54,8 @@ type BareInertia = Inertia where it <= max_bare_inertia
 const max_bare_inertia = 800_000_000
 
 type Confidence = Int where 0 <= it <= 30_000_000
+
+type Sign = Int where -1 <= it <= 1
 
 pub type Reel {
   pub readonly pack: Pack,
@@ -69,6 +74,8 @@ pub type Reel {
   strain: Strain = Strain.new(),
   // What the motor was last asked for.
   torque: Torque = 0,
+  // The way that the reel last turned under the brake, or 0 if it hasn't yet.
+  swing: Sign = 0,
 }
 
 // The turntable may be bare, so this has the least inertia that it could. Braking for a heavier one
@@ -219,6 +226,17 @@ fn Reel.resize(edit self, deck: Deck, radius: Radius) {
 }
 
 pub fn Reel.track_spin(edit self, counts: Counts) { @spin = (@spin * 7 + counts * spin_scale) / 8 }
+
+// A fault can leave the estimate far too heavy, and braking for that would throw the reel back and
+// forth for ever. So the inertia is halved whenever the reel turns back under the brake.
+pub fn Reel.ease_brake(edit self, deck: Deck) {
+  if @spin.abs() < least_swing { return }
+  if @spin.sign() == -@swing {
+    @body = Body.new(deck, @body.radius, max(@body.inertia / 2, deck.rotor_inertia))
+  }
+
+  @swing = @spin.sign()
+}
 
 pub fn Reel.rim_speed(self, deck: Deck) -> RimSpeed {
   // 6283 is 2π times the ticks in a second.
