@@ -61,3 +61,10 @@ test "unloading lets the tension go, and isn't a fault" {
   expect bench.driver.state == :unloaded and bench.rig.arm_tension() == 0.0
   expect bench.torques == Torques { left: 0, right: 0 }
 }
+
+test "unloading two 14-inch reels doesn't spill their tape" {
+  var bench = loaded(:fourteen_inch, :fourteen_inch)
+  bench.driver.unload()
+  bench.run(10s)
+  expect bench.rig.slack() < 0.05
+}
