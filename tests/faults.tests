@@ -154,3 +154,21 @@ test "both reels come to rest, however much lighter they are than the driver bel
   bench.run(2s)
   expect_at_rest(bench)
 }
+
+// The arm's spring pulls on both reels once the motors stop holding them.
+test "letting go of a resting tape spills little of it, for any reason and on any reels" {
+  set_time_limit(120s)
+  var rng = random.new(each(0..100))
+  var bench = interrupted_session(edit rng)
+  bench.driver.stop()
+  _ = bench.finish()
+  if each(true, false) {
+    bench.driver.unload()
+  } else {
+    bench.rig.step(bench.driver.tick(Sensors { ..bench.rig.sensors(), arm: 65_535 }))
+  }
+
+  bench.run(3s)
+  expect bench.rig.slack() < 0.05
+  expect_at_rest(bench)
+}
