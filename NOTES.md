@@ -22,6 +22,7 @@ There are none.
 - The arm has collapsed in the lowest sixteenth of its travel. In the highest sixteenth, the tape counts as stuck.
 - Tape is also stuck if it falls 20 mm out of step, or drags by more than the deck's limit. More drag is allowed while the speed is changing or high, and before a reel has been measured and weighed. The extra is at most the limit again, or 3/5 of the set tension if that's more.
 - Every fault lets go of the tension, drops the command, and needs a new `load`. That forgets all that was measured, since the reels may have been changed.
+- Letting go of a tape, by `unload` or a fault, restarts the wait for a stop, since the arm's spring then turns both reels. They may be changed, or the tape loaded again, once that stop is confirmed.
 - `load` needs the arm in the middle half of its travel, and a confirmed stop. A command then waits until the tape has settled, which takes about a second, or up to three if it drags.
 - As the tape is loaded, the right reel lets it slide back a few millimeters, which gives that reel's rough radius. It's then drawn forward again, though drag can leave it up to 3 mm short. The counter follows it. Tape that slides more than 1 mm and stops before 2 mm is stuck. Tape that won't slide at all is loaded, and the reel is taken to be empty.
 - Acceleration is at most 0.1 m/s² until both reels have been weighed, which takes a change or two of speed while moving. Nothing is weighed until the roller has followed the tape's start, and a weighing is ignored if the drag is changing by more than about 0.3 N a second.

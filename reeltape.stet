@@ -134,12 +134,17 @@ pub fn Driver.load(edit self, left_hub: Hub, right_hub: Hub, position: Position 
   @state = :settling
 }
 
-// Lets go of a tape that has stopped, so that the reels can be changed.
+// Lets go of a tape that has stopped. The reels can be changed once they've stopped again.
 pub fn Driver.unload(edit self) fails Refusal {
   claim succeeds == old @odometer.is_stopped
   claim if succeeds { @state is :unloaded } else { identical(self, old self) }
   claim @motion.direction == old @motion.direction and @deck == old @deck
-  claim @odometer == old @odometer
+  claim @odometer
+    == if succeeds and (old self).is_loaded() {
+      Odometer.new(old @odometer.latest)
+    } else {
+      old @odometer
+    }
 
   if not @is_stopped() { fail :still_moving }
   @release(:unloaded)
@@ -240,6 +245,11 @@ pub fn Driver.tick(edit self, sensors: Sensors) -> Torques {
     @odometer.quiet_ticks == old @odometer.quiet_ticks + 1
       and @odometer.anchor == old @odometer.anchor
       and stays_by(@deck, @odometer.anchor, sensors)
+  }
+
+  // Letting go can set the reels turning, so after any halt a stop has to be confirmed afresh.
+  claim if (old self).is_loaded() and not @is_loaded() {
+    @odometer.quiet_ticks == 0 and not @is_stopped()
   }
 
   // A reel is measured when its own counter has gone a whole turn from where the tape settled.
@@ -488,6 +498,8 @@ fn Driver.drive_right(edit self, demand: Demand) -> Torque fails Fault {
 fn Driver.release(edit self, state: State) {
   proved require state is :unloaded | :halted(_)
 
+  // The arm's spring is about to turn both reels, so a stop from before this no longer counts.
+  if @is_loaded() { @odometer.restart_wait() }
   @state = state
   @goal = :stop
   @motion = Motion.at_rest(@motion.direction)
