@@ -172,3 +172,13 @@ test "letting go of a resting tape spills little of it, for any reason and on an
   expect bench.rig.slack() < 0.05
   expect_at_rest(bench)
 }
+
+test "a splice that parts as the tape is loaded isn't reported as sticking" {
+  var bench = Bench.new(Rig.new(Deck {}, :three_inch, 90.0, :seven_inch, 160.0))
+  bench.hold_arm_at(0.5)
+  bench.driver.load(15_000, 28_000)
+  bench.run(each(20ms, 40ms, 60ms, 80ms, 100ms))
+  bench.rig.part_splice()
+  bench.run(3s)
+  expect bench.driver.state == :halted(:arm_collapsed)
+}
