@@ -125,12 +125,13 @@ fn interrupted_session(edit rng: random.Rng) -> Bench {
   bench
 }
 
-test "both reels come to rest after a splice parts, whenever that is" {
+test "a splice that parts is reported as such, and both reels come to rest, whenever that is" {
   set_time_limit(120s)
   var rng = random.new(each(0..600))
   var bench = interrupted_session(edit rng)
   bench.rig.part_splice()
   bench.run(3s)
+  expect bench.driver.state == :halted(:arm_collapsed)
   expect_at_rest(bench)
 }
 
