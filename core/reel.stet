@@ -108,10 +108,11 @@ fn usual_flanges(hub: Hub) -> Int {
   hub_mm * hub_mm * hub_mm * hub_mm / 5
 }
 
-// Takes a first radius from the little that the reel turns as the tape settles.
+// Takes a first radius from the little that the reel turns as the tape settles. One that's too
+// large is left for `settle` to refuse, since it may come from an arm that's collapsing.
 pub fn Reel.size_up(edit self, deck: Deck, wound: Place, counts: Counts) fails Fault {
   some(:rough(radius)) = @gauge.read(deck, @pack.hub, wound, counts) else return
-  @take_on(deck, radius)
+  @resize(deck, max(radius, @pack.hub))
   @servo.drop_bias()
   @is_sized = true
 }
@@ -122,15 +123,13 @@ pub fn Reel.has_moved(self) -> Bool { @gauge.has_moved() }
 // it took to hold the tension gives a first guess at the radius.
 pub fn Reel.settle(edit self, deck: Deck, wound: Place) fails Fault {
   unexplained = if @is_sized { 0 } else { @strain.level }
-  @take_on(deck, @body.radius + unexplained * 1000 / deck.tension)
+  guess = @body.radius + unexplained * 1000 / deck.tension
+  if guess > fullest * @pack.hub { fail :stuck }
+
+  @resize(deck, guess.clamp(@pack.hub, max_radius))
   @gauge = Gauge.new(wound)
   @strain = Strain.new()
   @is_settled = true
-}
-
-fn Reel.take_on(edit self, deck: Deck, guess: Int) fails Fault {
-  if guess > fullest * @pack.hub { fail :stuck }
-  @resize(deck, guess.clamp(@pack.hub, max_radius))
 }
 
 // Takes the tape that the reel has wound on by now, and its counts in this tick.
