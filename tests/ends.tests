@@ -1,6 +1,7 @@
-import math { tau }
+import math { pi, tau }
 import reeltape { Deck, ips_30, ips_7_1_2 }
 import ../simulator { Reel, ReelSize, Rig }
+import ../units { Direction }
 import ./bench { Bench }
 
 fn turns_on(reel: Reel) -> F64 { reel.tape / (tau * reel.size.hub) }
@@ -51,4 +52,46 @@ test "an end that turns out to be too near is braked for at once, and the tape s
   _ = bench.finish()
   expect bench.driver.state == :halted(:out_of_room)
   expect not bench.rig.is_parted and bench.rig.peak_tension < 1.0
+}
+
+// Some meters of one tape, on a reel.
+data Layer { length: F64, thickness: F64 }
+
+// Winds a spliced tape to its end. The layers go outward from the hub of the reel that pays out.
+fn wind_through(layers: [Layer], paying: ReelSize, other: Reel, direction: Direction) -> Bench {
+  area = layers.sum(layer => layer.length * layer.thickness)
+  tape = layers.sum(layer => layer.length)
+  spliced = Reel { size: paying, tape, radius: (paying.hub * paying.hub + area / pi).sqrt() }
+  var rig = Rig.new(Deck {}, paying, tape, paying, tape)
+  rig.left = if direction is :forward { spliced } else { other }
+  rig.right = if direction is :forward { other } else { spliced }
+
+  var bench = Bench.new(rig)
+  bench.load()
+  bench.play_until_measured()
+  bench.driver.wind(direction)
+  var beneath = tape
+  for layer in reverse layers {
+    beneath -= layer.length
+    bench.rig.thickness = layer.thickness
+    while bench.driver.goal is not :stop and paid_from(bench.rig, direction).tape > beneath {
+      bench.tick()
+    }
+  }
+
+  _ = bench.finish()
+  bench
+}
+
+fn paid_from(rig: Rig, direction: Direction) -> Reel {
+  if direction is :forward { rig.left } else { rig.right }
+}
+
+fn reel_with(size: ReelSize, tape: F64) -> Reel { Rig.new(Deck {}, size, tape, size, tape).left }
+
+test "thin tape over a thick leader isn't wound off its reel" {
+  leader = Layer { length: 4.0, thickness: 52e-6 }
+  thin = Layer { length: 80.0, thickness: 12e-6 }
+  bench = wind_through([leader, thin], :seven_inch, reel_with(:fourteen_inch, 2.0), :forward)
+  expect not bench.rig.is_parted and bench.driver.state == :ready
 }
