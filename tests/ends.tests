@@ -1,4 +1,5 @@
 import math { pi, tau }
+import random
 import reeltape { Deck, ips_30, ips_7_1_2 }
 import ../simulator { Reel, ReelSize, Rig }
 import ../units { Direction }
@@ -94,4 +95,28 @@ test "thin tape over a thick leader isn't wound off its reel" {
   thin = Layer { length: 80.0, thickness: 12e-6 }
   bench = wind_through([leader, thin], :seven_inch, reel_with(:fourteen_inch, 2.0), :forward)
   expect not bench.rig.is_parted and bench.driver.state == :ready
+}
+
+// Thin and thick tapes are the commonest, since a change between those is the hardest to follow.
+fn any_thickness(edit rng: random.Rng) -> F64 {
+  [12e-6, 57e-6, 12e-6 + 45e-6 * rng.float()][rng.below(3)]
+}
+
+test "a tape that's spliced from any others is parked before its end, without a fault" {
+  set_time_limit(120s)
+  var rng = random.new(each(0..150))
+  var layers = List<Layer>()
+  for _ in 0..=rng.below(3) {
+    layers.push(Layer {
+      length: 0.5 + 12.0 * rng.float().powi(2),
+      thickness: any_thickness(edit rng),
+    })
+  }
+
+  layers.push(Layer { length: 40.0, thickness: any_thickness(edit rng) })
+  paying = ReelSize.all[rng.below(ReelSize.all.size)]
+  size = ReelSize.all[rng.below(ReelSize.all.size)]
+  other = reel_with(size, 5.0 + size.capacity(35e-6) * rng.float().powi(3) / 2.0)
+  bench = wind_through(layers, paying, other, Direction.all[rng.below(2)])
+  expect bench.driver.state == :ready and not bench.rig.is_parted and bench.rig.peak_tension < 1.0
 }
