@@ -29,6 +29,7 @@ There are none.
 - However strong the motors are, acceleration takes at most about seven times the extra drag that can be allowed. That's 2.1 N at the default drag limit and tension, which no reel takes on the default deck.
 - Going forward from rest, the tape is only nudged until the roller has followed it for more than 0.1 mm, in case it has stuck. That delays the start by about a tenth of a second.
 - A stop at a known place is planned at half of the acceleration limit. `stop` and a change of direction use all of it.
+- Tape that's thinner than 30 µm approaches its end more gently, in case it's spliced to tape of up to 60 µm underneath. That adds up to 7 s on the default deck, and also slows a locate that ends near there.
 - The tape is parked with 0.3 mm of it left on the hub, and is taken to end at 0.1 mm. It can always go back to where it was loaded, even if less was on the hub there.
 - Locating past the end parks the tape at the end, and isn't an error. A place that's too near to stop at is passed, and come back to.
 - A reel that measures less than 7/8 of its stated hub, or more than 200 mm, halts the driver. So does one whose first estimate is more than four times its hub's radius.

@@ -74,8 +74,8 @@ The driver halts in the tick in which one of these fails. It's proved that no ti
 ## What's only tested
 All that depends on physics is tested on the simulated deck, with reels from 3 to 14 inches, and never on hardware. The figures are for the default deck, which is set to 0.5 N.
 - The estimates: radius to a layer or two of tape, inertia to 5% after a few changes of speed, and tape left to 5%. The right reel's inertia includes the roller's. Locating lands within 0.5 mm after a run of some centimeters. Drag can hold a shorter move back by up to 4 mm, or 8 mm at the most drag.
-- Time remaining. To the tape's end, it's about as good as the tape left. To a place, it's right to 2% and a quarter of a second, or 2% and a second if the tape has to turn back.
-- That the counters' tolerances amount to a real stop, that braking really stops the reels, and that the tape is parked before its real end.
+- Time remaining. To the tape's end, or a place within 3 m of where it's parked, it's right to 5% and two seconds. To any other place, it's right to 2% and a quarter of a second, or 2% and a second if the tape has to turn back.
+- That the counters' tolerances amount to a real stop, that braking really stops the reels, and that the tape is parked before its real end, even if it's spliced from tapes of 12 to 57 µm.
 - That tape with a steady drag of up to **0.25 N** is never halted as stuck, and stays under 1 N. That's on the default deck, for any reels, any share of the tape on each, any arm position that `load` takes, and any commands. None of 300,000 random sessions was halted, and the highest tension was 0.86 N. Between that and the drag limit of 0.3 N, tape is sometimes halted.
 - That sound tape, which drags by 0.06 N, isn't halted on the decks below, and stays under twice their set tension. Nothing is promised for other decks, or for more drag on these.
 

@@ -10,7 +10,7 @@ must only panic explicitly
 import ./core/arm
 import ./core/brake { brake, only_brakes }
 import ./core/forecast { ticks_to_finish }
-import ./core/motion { Course, Distance, Motion, can_stop, endless, stopping_distance }
+import ./core/motion { Approach, Course, Distance, Motion, can_stop, endless, stopping_distance }
 import ./core/odometer { Movement, Odometer, Place, roller_tolerance, shorter_way, stays_by }
 import ./core/pack { Pack }
 import ./core/reel { Demand, Reel, SpeedChange }
@@ -330,7 +330,7 @@ pub fn Driver.tape_left(self, direction: Direction) -> Int? {
   claim if result is some(length) { length >= 0 }
 
   if not @is_loaded() or @paying(direction).thickness is none { return none }
-  max(@ahead(direction).parking, 0) / 1000
+  max(@ahead(direction).parking.distance, 0) / 1000
 }
 
 // The time until the command brings the tape to rest. If that's at the tape's end, it isn't known
@@ -341,7 +341,7 @@ pub fn Driver.time_remaining(self) -> Duration? {
   if @state is not :ready or limit < least_acceleration { return none }
 
   course = @course()
-  is_to_end = @goal is not :stop and course.distance == @ahead(course.direction).parking
+  is_to_end = @goal is not :stop and course.distance == course.approach.distance
   if is_to_end and @tape_left(course.direction) is none { return none }
 
   wait = @odometer.ticks_to_wait()
@@ -448,11 +448,12 @@ fn Driver.course(self) -> Course {
 }
 
 fn Driver.course_to_end(self, direction: Direction, top_speed: Speed) -> Course {
-  Course { direction, top_speed, distance: @ahead(direction).parking }
+  approach = @ahead(direction).parking
+  Course { direction, top_speed, distance: approach.distance, approach }
 }
 
 // From the commanded position to where the tape is parked, and to its estimated end.
-data Ahead { parking: Distance, end: Distance }
+data Ahead { parking: Approach, end: Distance }
 
 fn Driver.ahead(self, direction: Direction) -> Ahead {
   // The left reel runs out as the position rises, and the right one as it falls.
@@ -464,9 +465,10 @@ fn Driver.ahead(self, direction: Direction) -> Ahead {
     @commanded - result.end == ends.end
   }
 
-  ends = @paying(direction).ends else return Ahead { parking: endless, end: endless }
+  ends = @paying(direction).ends else return Ahead { parking: Approach {}, end: endless }
   wound = -direction.sign() * @commanded
-  Ahead { parking: wound - ends.parking, end: wound - ends.end }
+  parking = Approach { distance: wound - ends.parking, sure_share: ends.sure_share }
+  Ahead { parking, end: wound - ends.end }
 }
 
 fn Driver.paying(self, direction: Direction) -> read Pack {

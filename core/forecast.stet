@@ -1,7 +1,7 @@
 // How long the commanded motion will take to finish a course.
 
 import ../units { Acceleration, Speed }
-import ./motion { Course, Motion }
+import ./motion { Course, Motion, planned_braking }
 import ./odometer { ticks_to_confirm }
 
 // `wait` is the ticks until a stop is confirmed, if the tape is at rest now.
@@ -14,25 +14,50 @@ pub fn ticks_to_finish(motion: Motion, course: Course, limit: Acceleration, wait
   braking_distance = speed * speed / (2 * limit)
   is_heading_there = course.direction == motion.direction
   if is_heading_there and braking_distance <= max(course.distance, 0) {
-    return ticks_along(course.distance, speed, course.top_speed, limit)
+    return ticks_along(course, 0, speed, limit)
   }
 
   // It has to stop, have that confirmed, and come back.
-  way_back = braking_distance + if is_heading_there { -course.distance } else { course.distance }
   turning = if speed == 0 { wait } else { speed / limit + ticks_to_confirm }
-  turning + ticks_along(way_back, 0, course.top_speed, limit)
+  if not is_heading_there {
+    return turning + ticks_along(course, braking_distance, 0, limit)
+  }
+
+  way_back = braking_distance - course.distance
+  turning + plan(way_back, 0, course.top_speed, limit, planned_braking(limit)).ticks
 }
 
-// The tape goes to its peak speed at the limit, holds it, and then brakes at half of the limit.
-fn ticks_along(distance: Int, speed: Speed, top_speed: Speed, limit: Acceleration) -> Int {
-  require distance.abs() <= 450_000_000_000_000, limit >= 2
+// The tape starts at this speed, from `behind` the place that the course's distances are from.
+fn ticks_along(course: Course, behind: Int, speed: Speed, limit: Acceleration) -> Int {
+  require 0 <= behind <= 50_000_000_000_000, limit >= 2
+
+  usual = planned_braking(limit)
+  gentle = course.approach.braking(limit)
+  to_end = plan(course.approach.distance + behind, speed, course.top_speed, limit, gentle)
+
+  // A course that stops near the end begins to slow as if for the end, and then brakes as usual.
+  // That saves this much on going all the way, if the tape gets fast enough to need both.
+  short_by = max(course.approach.distance - course.distance, 0)
+  saved = (2 * short_by * (usual - gentle) / (usual * gentle)).isqrt()
+  if to_end.peak / gentle - to_end.peak / usual > saved { return to_end.ticks - saved }
+
+  plan(course.distance + behind, speed, course.top_speed, limit, usual).ticks
+}
+
+data Plan { peak: Speed, ticks: Int }
+
+// The tape goes to its peak speed at the limit, holds it, and then brakes.
+fn plan(distance: Int, speed: Speed, top_speed: Speed, limit: Acceleration, braking: Int) -> Plan {
+  require distance.abs() <= 450_000_000_000_000, 0 < braking < limit
 
   // It meets the planned braking from below, or from above if it's too fast for that already.
   reach = 2 * limit * max(distance, 0)
-  meeting = min((reach + speed * speed) / 3, max(reach - speed * speed, 0))
-  peak = min(top_speed, meeting.isqrt())
-  if peak == 0 { return speed / limit }
+  from_below = (reach + speed * speed) / (limit + braking)
+  from_above = max(reach - speed * speed, 0) / (limit - braking)
+  peak = min(top_speed, (min(from_below, from_above) * braking).isqrt())
+  if peak == 0 { return Plan { peak, ticks: speed / limit } }
 
-  ramps = ((peak * peak - speed * speed).abs() + 2 * peak * peak) / (2 * limit)
-  ((peak - speed).abs() + 2 * peak) / limit + max(distance - ramps, 0) / peak
+  ramps = (peak * peak - speed * speed).abs() / (2 * limit) + peak * peak / (2 * braking)
+  cruising = max(distance - ramps, 0) / peak
+  Plan { peak, ticks: (peak - speed).abs() / limit + cruising + peak / braking }
 }

@@ -8,8 +8,22 @@ pub type Distance = Int where -endless <= it <= endless
 // Farther than any tape goes.
 pub const endless = 400_000_000_000_000
 
-// Which way the tape is wanted to go, how fast, and how far.
-pub data Course { direction: Direction, top_speed: Speed, distance: Distance = endless }
+// In thousandths.
+pub type Share = Int where 0 <= it <= whole_share
+
+pub const whole_share = 1000
+
+// The estimated way to where the tape is parked, and how much of that is sure to be there.
+pub data Approach { distance: Distance = endless, sure_share: Share = whole_share }
+
+// Which way the tape is wanted to go, how fast, and how far. `approach` is for the end of the tape
+// that lies that way, and is at least as far.
+pub data Course {
+  direction: Direction,
+  top_speed: Speed,
+  distance: Distance = endless,
+  approach: Approach = Approach {},
+}
 
 pub type Motion { pub readonly direction: Direction = :forward, pub readonly speed: Speed = 0 }
 
@@ -34,13 +48,27 @@ pub fn Motion.advance(edit self, course: Course, limit: Acceleration, is_stopped
 }
 
 // A stop is planned at half of the limit. The other half is kept for when the estimates change.
+pub fn planned_braking(limit: Acceleration) -> Acceleration { limit / 2 }
+
+// The end is approached so gently that the whole limit would stop the tape within the sure share.
+pub fn Approach.braking(self, limit: Acceleration) -> Acceleration {
+  min(max(limit * @sure_share / whole_share, 1), planned_braking(limit))
+}
+
 fn Course.speed_now(self, limit: Acceleration) -> Speed {
   claim result <= @top_speed
   claim can_stop(result, limit, @distance)
 
-  braking = limit / 2
-  if can_stop(@top_speed, braking, @distance) { return @top_speed }
-  (braking * braking + 2 * braking * max(@distance, 0)).isqrt() - braking
+  approaching = speed_within(@top_speed, @approach.braking(limit), @approach.distance)
+  speed_within(approaching, planned_braking(limit), @distance)
+}
+
+// The highest speed, up to `top_speed`, that can be braked within the distance.
+fn speed_within(top_speed: Speed, braking: Acceleration, distance: Distance) -> Speed {
+  claim result <= top_speed and can_stop(result, braking, distance)
+
+  if can_stop(top_speed, braking, distance) { return top_speed }
+  (braking * braking + 2 * braking * max(distance, 0)).isqrt() - braking
 }
 
 // Whether the tape can go at this speed for one tick, and then brake within the distance.

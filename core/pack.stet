@@ -8,6 +8,7 @@ import ../deck { Deck }
 import ../fault { Fault }
 import ../units { Hub, Radius }
 import ./gauge { Lap }
+import ./motion { Share, whole_share }
 import ./odometer { Place }
 
 // The tape is taken to end this far above the hub, which allows for error in the radius. It's
@@ -33,8 +34,9 @@ const pi_scaled = 3_141_593
 // More than a reel could turn while the tape stays within the range of a Place.
 type Turned = Int where -200_000_000_000 <= it <= 200_000_000_000
 
-// These are amounts wound on, as a Place is, so a reel is paying out toward both.
-pub data Ends { end: FarPlace, parking: FarPlace }
+// The places are amounts wound on, as a Place is, so a reel is paying out toward both. Thin tape
+// may be spliced to thick tape underneath, and then only `sure_share` of the way to them is there.
+pub data Ends { end: FarPlace, parking: FarPlace, sure_share: Share }
 
 // Wide enough for a Place, and any length of tape beyond it.
 pub type FarPlace = Int where -210_000_000_000_000 <= it <= 210_000_000_000_000
@@ -70,7 +72,11 @@ pub fn Pack.add_lap(edit self, deck: Deck, lap: Lap) fails Fault {
   threaded_end = lap.wound - (Place.of(angle * inner) else fail :wrong_size)
   threaded_parking = threaded_end + one_turn * 7 / 8 * inner
 
-  @ends = Ends { end: min(end, threaded_end), parking: min(parking, threaded_parking) }
+  @ends = Ends {
+    end: min(end, threaded_end),
+    parking: min(parking, threaded_parking),
+    sure_share: min(thickness * whole_share / assumed_thickness, whole_share),
+  }
 }
 
 fn Pack.read_thickness(edit self, here: Mark) {

@@ -153,3 +153,15 @@ test "there's no time remaining after a fault" {
   bench.run(1s)
   expect bench.driver.time_remaining() is none and bench.driver.tape_left(:forward) is none
 }
+
+// The radius is read to a few µm, and near the end that's a good part of what's left of thin tape.
+test "the time to the end of thin tape, or to a place near it, allows for the gentle approach" {
+  size = each(ReelSize.three_inch, ReelSize.seven_inch, ReelSize.fourteen_inch)
+  var bench = Bench.new(Rig.new(Deck {}, size, 90.0, size, 5.0, thickness: 12e-6))
+  bench.load()
+  bench.play_until_measured()
+  (target, slack) = each((75_000_000, 0.25), (90_000_000, 2.0))
+  bench.driver.locate(target)
+  while bench.driver.tape_left(:forward) is none { bench.tick() }
+  expect_true_times(edit bench, slack)
+}
