@@ -149,9 +149,15 @@ fn drag_at_random(seed: Int) -> Bench {
 // soon, friction that was allowed for the wrong way, and weighings that were mostly wobble.
 const mended_seeds: List<Int> = [504, 572, 2892, 4516, 648, 2156, 9361, 137_119, 148_126]
 
+// These are halted if the servo loses track while the right reel gives way, or if a heavy reel's
+// weighing is corrected for wobble. Hardly any other seed shows either.
+const telling_seeds: List<Int> = [22_887, 20_064]
+
 test "tape with any steady drag up to the most is carried, whatever is asked of it" {
   set_time_limit(120s)
-  expect_carried(drag_at_random(each(mended_seeds + List.filled_by(200, seed => seed))))
+  expect_carried(
+    drag_at_random(each(mended_seeds + telling_seeds + List.filled_by(200, seed => seed)))
+  )
 }
 
 // The driver assumes a quarter of its inertia.
