@@ -1,13 +1,17 @@
 # Notes
 
 ## Open questions about the spec
-There are none.
+1. **May the tape turn back as it's loaded?** The spec says that direction never reverses before a confirmed stop. Loading lets it slide back 2 to 5 mm, at up to 12 cm/s, and draws it forward with no stop between. Waiting for one would add at least 0.2 s to each load.
+2. **Should `load` wait for the operator to let go?** Reels that are still held 0.3 s later look like stuck tape, and the driver often halts, at about the set tension. Waiting would also delay the halt for tape that really is stuck.
+3. **Should the driver remember the end of the tape across a `load`?** It forgets, so playing toward the end uses up to two more turns each time. Tape of 52 µm that was parked on a 7-inch reel ran off at the fifth reload. To prevent it, `load` would have to be told that the reels are the same.
+4. **Should the driver stop when the reel that winds on is full?** It isn't told the size of the flanges, so it wound 1,000 m on to a 5-inch reel that holds 280 m, without a fault. `load` could take each reel's full radius.
+5. **Should a short locate be corrected?** Drag can leave a move of under a few centimeters up to 8 mm short, and the command still ends. Creeping up to the place would mean more pulls on resting tape.
 
 ## Rules that must always hold
 1. The tape is never wound fast until both reels have been measured.
 2. The commanded speed always leaves room to brake before the estimated end of the tape.
 3. When the tension arm collapses, both reels are stopped, and no motor drives until the tape is loaded again.
-4. The tape never changes direction until the counters have confirmed that it has stopped.
+4. The tape never changes direction until the counters have confirmed that it has stopped. Loading is an exception today (question 1).
 5. The tape is never asked to change speed faster than the heavier reel can follow, except to stop for a fault.
 6. Tension stays gentle, and tape that sticks is stopped and not torn free.
 7. On the default deck, tape that drags steadily by up to 0.25 N is never halted as stuck, and stays under 1 N.
@@ -32,4 +36,4 @@ There are none.
 - Tape that's thinner than 30 µm approaches its end more gently, in case it's spliced to tape of up to 60 µm underneath. That adds up to 7 s on the default deck, and also slows a locate that ends near there.
 - The tape is parked with 0.3 mm of it left on the hub, and is taken to end at 0.1 mm. It can always go back to where it was loaded, even if less was on the hub there.
 - Locating past the end parks the tape at the end, and isn't an error. A place that's too near to stop at is passed, and come back to.
-- A reel that measures less than 7/8 of its stated hub, or more than 200 mm, halts the driver. So does one whose first estimate is more than four times its hub's radius.
+- A reel that measures less than 7/8 of its stated hub, or more than 200 mm, halts the driver. So does one that seems more than four times its hub's radius when the tape has settled.

@@ -20,7 +20,7 @@ fn main() {
   // The operator takes up the slack and holds the reels still. The hubs' radii are in µm.
   rig.lift_arm()
   while not driver.is_stopped() { _ = driver.tick(rig.sensors()) }
-  driver.load(left_hub: 28_000, right_hub: 28_000)
+  driver.load(left_hub: 28_000, right_hub: 28_000)  // The operator lets go now.
 
   // Playing for one turn measures the reels, and then the tape may be wound fast.
   driver.play(:forward, ips_7_1_2)
@@ -41,7 +41,7 @@ Describe your hardware in a `Deck` (deck.stet). Lengths are in µm and speeds in
 
 | Call | What it does |
 |-|-|
-| `load(left_hub, right_hub, position)` | Takes hold of a tape, at first or after a fault. The tape slides back a few millimeters and returns, which shows the right reel's size. If you're unsure of a hub's radius, give one that's too large: the end of the tape is worked out from it. |
+| `load(left_hub, right_hub, position)` | Takes hold of a tape, at first or after a fault. The operator has to let go within a tenth of a second, or it may be halted as stuck. The tape slides back a few millimeters and returns, which shows the right reel's size. |
 | `play(direction, speed)` | Plays at up to 30 inches a second, and parks near the end. |
 | `wind(direction)`, `locate(position)` | Winds to the end, or to a reading of the tape counter. |
 | `stop()`, `unload()` | Stops under tension, and lets go of a stopped tape. |
@@ -52,30 +52,33 @@ Describe your hardware in a `Deck` (deck.stet). Lengths are in µm and speeds in
 
 A command that can't be taken fails with a `Refusal`, and changes nothing.
 
+The end of the tape is worked out from the hub's radius and the roller, so both have to be right. A hub that's given 0.3 mm too small, or a roller that reads 0.6% too long, can run the tape off its reel. So round a hub up, but only a little: one that's too large leaves tape unplayed, and can halt the driver when a reel is nearly empty.
+
 ## What's proved
 For any deck, any commands and any sensor readings:
 - **Commands.** Each one is refused exactly when it should be, and then changes nothing. `load` needs no tape loaded, a lifted arm and a confirmed stop, `unload` a confirmed stop, and `play` a loaded tape. `stop` is never refused or ignored, and the commanded speed then falls by the whole acceleration limit in every tick. The speed never rises beyond what the command asks for.
 - **Winding.** Winding and locating are refused exactly when no tape is loaded or a reel hasn't been measured since the loading. A reel is measured when its own counter has gone a whole turn. Until both are, the commanded speed is at most 30 inches a second.
 - **A collapsed arm.** With a tape loaded, it halts the driver in the same tick. From then until the next load the commanded speed is zero, and each motor does nothing or opposes its reel's estimated spin.
-- **Reversing.** The commanded direction changes only at a speed of zero, with a stop confirmed. That takes 200 ticks in which the roller stays within 0.1 mm of one reading, and each reel within 1/2048 of a turn. Commanding any speed restarts the wait.
+- **Reversing.** The commanded direction changes only at a speed of zero, with a stop confirmed. That takes 200 ticks in which the roller stays within 0.1 mm of one reading, and each reel within 1/2048 of a turn. Commanding any speed restarts the wait, and so does letting go of a tape. The slide as a tape is loaded isn't commanded, and turns back with no wait.
 - **Acceleration.** Unless the driver halts, the commanded speed changes no faster than the deck allows, or than either motor has the torque for, going by its reel's estimated radius and inertia. Until both reels are weighed, that's at most 0.1 m/s². However strong the motors are, the estimated force for it is at most eight times the drag limit, or eight times 3/5 of the set tension if that's more.
 - While a tape settles, the right motor never pushes tape off its reel.
 - No torque exceeds the deck's maximum, and a tick never panics, allocates or hangs.
 
-These proofs stop at the commanded speed and the driver's estimates. They don't say that the reels follow, that the estimates are right, or that sound tape is never halted.
+These proofs stop at the commanded speed and the driver's estimates. They don't say that the reels follow, that the estimates are right, or that sound tape is never halted. They only set limits, so it's left to the tests that the tape moves at all, that it goes the way that was asked, and that a halted driver brakes.
 
 ## What's checked as it runs
 The driver halts in the tick in which one of these fails. It's proved that no tick gets past them.
 - The commanded speed leaves room to brake before the estimated end of the tape. If a new estimate takes that room away, the driver brakes hard. It's also proved that a planned stop keeps its room while the estimates stay the same. A reel has no estimated end until it has turned once.
 - The arm isn't tight, and the roller is within 20 mm of where the tape was told to be.
-- As the tape settles, neither reel's first estimate is over four times its hub's radius.
+- When the tape has just settled, neither reel's estimate is over four times its hub's radius.
 - Once it has settled, neither servo keeps pulling by more than its motor's friction and twice the drag limit (or the limit and 3/5 of the set tension, if that's more), at the estimated radius. This leaves out the torque that's worked out in advance, so it's no proof about the tension.
 
 ## What's only tested
 All that depends on physics is tested on the simulated deck, with reels from 3 to 14 inches, and never on hardware. The figures are for the default deck, which is set to 0.5 N.
-- The estimates: radius to a layer or two of tape, inertia to 5% after a few changes of speed, and tape left to 5%. The right reel's inertia includes the roller's. Locating lands within 0.5 mm after a run of some centimeters. Drag can hold a shorter move back by up to 4 mm, or 8 mm at the most drag.
+- The estimates: radius to a layer or two of tape, inertia to 5% after a few changes of speed, and tape left to 5% and two turns. The right reel's inertia includes the roller's. Locating lands within 0.5 mm after a run of some centimeters, or 0.7 mm at the most drag. Drag can hold a shorter move back by up to 4 mm, or 8 mm at the most drag.
 - Time remaining. To the tape's end, or a place within 3 m of where it's parked, it's right to 5% and two seconds. To any other place, it's right to 2% and a quarter of a second, or 2% and a second if the tape has to turn back.
 - That the counters' tolerances amount to a real stop, that braking really stops the reels, and that the tape is parked before its real end, even if it's spliced from tapes of 12 to 57 µm.
+- That both reels come to rest within 3 s of a splice parting, and that it's reported as a collapsed arm. Of 30,000 random trials, one was called stuck instead. Letting go of a resting tape spills less than 5 cm of it, but a fault at winding speed can spill about a meter.
 - That tape with a steady drag of up to **0.25 N** is never halted as stuck, and stays under 1 N. That's on the default deck, for any reels, any share of the tape on each, any arm position that `load` takes, and any commands. None of 300,000 random sessions was halted, and the highest tension was 0.86 N. Between that and the drag limit of 0.3 N, tape is sometimes halted.
 - That sound tape, which drags by 0.06 N, isn't halted on the decks below, and stays under twice their set tension. Nothing is promised for other decks, or for more drag on these.
 
@@ -94,6 +97,6 @@ All that depends on physics is tested on the simulated deck, with reels from 3 t
 | While it's at rest | Under 1.5 N |
 | Gradually, by up to 1 N a second | Nearly always under 1.5 N. Of 300,000 random trials, 5 passed that and the worst reached 1.62 N. All had a nearly empty reel on the right. For tape that already dragged by 0.25 N, it was 5 of 100,000. |
 | In the moment that it's loaded | Under 2.5 N. The worst of 100,000 random trials reached 2.2 N. |
-| All at once, at speed | No driver can save it, since the reel's own momentum pulls on it. |
+| All at once, while it's moving | There's no limit, since the reel's own momentum pulls on it. Going forward, that's up to about 4 N even at 1⅞ inches a second. It's 4.5 N from a crawl, if a wind begins just then. |
 
-A tick takes about 55 ns on a 64-bit processor. timing/main.stet measures that, by winding 9 km of tape to its end and back.
+A tick takes about 60 ns on a 64-bit processor. timing/main.stet measures that, by winding 9 km of tape to its end and back.

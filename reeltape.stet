@@ -111,7 +111,8 @@ pub fn Driver.new(deck: Deck, sensors: Sensors) -> Driver {
 }
 
 // Takes hold of a tape. The operator first turns a reel until the arm is near its middle, and holds
-// it still. This is also how to carry on after a fault. The tape counter is set to `position`.
+// it still, and then lets go as this is called. This is also how to carry on after a fault. The
+// tape counter is set to `position`.
 pub fn Driver.load(edit self, left_hub: Hub, right_hub: Hub, position: Position = 0) fails Refusal {
   claim succeeds
     == (not (old self).is_loaded() and 16_384 <= old @arm < 49_152 and old @odometer.is_stopped)
