@@ -3,9 +3,8 @@
 ## Open questions about the spec
 1. **May the tape turn back as it's loaded?** The spec says that direction never reverses before a confirmed stop. Loading lets it slide back 2 to 5 mm, at up to 12 cm/s, and draws it forward with no stop between. Waiting for one would add at least 0.2 s to each load.
 2. **Should `load` wait for the operator to let go?** Reels that are still held 0.3 s later look like stuck tape, and the driver often halts, at about the set tension. Waiting would also delay the halt for tape that really is stuck.
-3. **Should the driver remember the end of the tape across a `load`?** It forgets, so playing toward the end uses up to two more turns each time. Tape of 52 µm that was parked on a 7-inch reel ran off at the fifth reload. To prevent it, `load` would have to be told that the reels are the same.
-4. **Should the driver stop when the reel that winds on is full?** It isn't told the size of the flanges, so it wound 1,000 m on to a 5-inch reel that holds 280 m, without a fault. `load` could take each reel's full radius.
-5. **Should a short locate be corrected?** Drag can leave a move of under a few centimeters up to 8 mm short, and the command still ends. Creeping up to the place would mean more pulls on resting tape.
+3. **Should the driver stop when the reel that winds on is full?** It isn't told the size of the flanges, so it wound 1,000 m on to a 5-inch reel that holds 280 m, without a fault. `load` could take each reel's full radius.
+4. **Should a short locate be corrected?** Drag can leave a move of under a few centimeters up to 8 mm short, and the command still ends. Creeping up to the place would mean more pulls on resting tape.
 
 ## Rules that must always hold
 1. The tape is never wound fast until both reels have been measured.
@@ -26,6 +25,7 @@
 - The arm has collapsed in the lowest sixteenth of its travel. In the highest sixteenth, the tape counts as stuck.
 - Tape is also stuck if it falls 20 mm out of step, or drags by more than the deck's limit. More drag is allowed while the speed is changing or high, and before a reel has been measured and weighed. The extra is at most the limit again, or 3/5 of the set tension if that's more.
 - Every fault lets go of the tension, drops the command, and needs a new `load`. That forgets all that was measured, since the reels may have been changed.
+- The driver can't know that a tape is the same one, so `load` forgets its end too. Each reload and play toward a parked end uses up more of its last turns.
 - Letting go of a tape, by `unload` or a fault, restarts the wait for a stop, since the arm's spring then turns both reels. They may be changed, or the tape loaded again, once that stop is confirmed.
 - `load` needs the arm in the middle half of its travel, and a confirmed stop. A command then waits until the tape has settled, which takes about a second, or up to three if it drags.
 - As the tape is loaded, the right reel lets it slide back a few millimeters, which gives that reel's rough radius. It's then drawn forward again, though drag can leave it up to 3 mm short. The counter follows it. Tape that slides more than 1 mm and stops before 2 mm is stuck. Tape that won't slide at all is loaded, and the reel is taken to be empty.

@@ -54,6 +54,8 @@ A command that can't be taken fails with a `Refusal`, and changes nothing.
 
 The end of the tape is worked out from the hub's radius and the roller, so both have to be right. A hub that's given 0.3 mm too small, or a roller that reads 0.6% too long, can run the tape off its reel. So round a hub up, but only a little: one that's too large leaves tape unplayed, and can halt the driver when a reel is nearly empty.
 
+**Don't reload a parked tape and play toward its end.** `load` forgets where the tape ends, and a reel has to turn once before that's found again. So each reload and play uses up to two more turns, and a few of them run the tape off its reel. After a reload, play away from the end first.
+
 ## What's proved
 For any deck, any commands and any sensor readings:
 - **Commands.** Each one is refused exactly when it should be, and then changes nothing. `load` needs no tape loaded, a lifted arm and a confirmed stop, `unload` a confirmed stop, and `play` a loaded tape. `stop` is never refused or ignored, and the commanded speed then falls by the whole acceleration limit in every tick. The speed never rises beyond what the command asks for.
