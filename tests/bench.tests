@@ -36,13 +36,23 @@ pub fn Bench.finish(edit self) -> Duration {
 // Lifts the arm and holds the reels still, as the operator does before loading.
 pub fn Bench.hold_arm_at(edit self, arm: F64) {
   @rig.lift_arm(arm)
-  for _ in 0..250 { _ = @driver.tick(@rig.sensors()) }
+  @hold(250ms)
+}
+
+// The driver runs, but the operator keeps both reels from turning.
+pub fn Bench.hold(edit self, time: Duration) {
+  for _ in 0..time.ms() { _ = @driver.tick(@rig.sensors()) }
+}
+
+// Loads the tape, and returns before the operator has let go.
+pub fn Bench.begin_loading(edit self, arm: F64 = 0.5) {
+  @hold_arm_at(arm)
+  @driver.load(@rig.left.size.hub_radius(), @rig.right.size.hub_radius())
 }
 
 // Loads the tape, and lets it settle.
 pub fn Bench.load(edit self, arm: F64 = 0.5) {
-  @hold_arm_at(arm)
-  @driver.load(@rig.left.size.hub_radius(), @rig.right.size.hub_radius())
+  @begin_loading(arm)
   @run(3s)
 }
 
