@@ -1,9 +1,13 @@
 // A driver wired to a simulated deck, for the other tests.
 
+import math { pi }
 import random
 import reeltape { Deck, Driver, Torques, ips_1_7_8, ips_30, ips_7_1_2 }
 import ../simulator { ReelSize, Rig }
 import ../units { Direction }
+
+// The most that README.md promises to carry, in newtons.
+pub const most_drag = 0.25
 
 pub data Bench { rig: Rig, driver: Driver, torques: Torques = Torques { left: 0, right: 0 } }
 
@@ -103,6 +107,27 @@ pub fn measured(left: ReelSize, right: ReelSize, share: F64 = 0.5) -> Bench {
 pub fn threaded(left: ReelSize, right: ReelSize, share: F64 = 0.5) -> Rig {
   length = min(left.capacity(35e-6), right.capacity(35e-6))
   Rig.new(Deck {}, left, length * (1.0 - share), right, length * share)
+}
+
+// From half a millimeter of tape to a full reel, and often near one of those.
+fn any_length(size: ReelSize, thickness: F64, edit rng: random.Rng) -> F64 {
+  least = 2.0 * pi * size.hub * 0.0005 / thickness
+  draw = rng.float()
+  share = [draw, draw.powi(4), 1.0 - draw.powi(4)][rng.below(3)]
+  least + (size.capacity(thickness) - least) * share
+}
+
+// Any reels, tape and arm, with any drag up to the most, in the moment that the tape is loaded.
+pub fn any_loading(edit rng: random.Rng) -> Bench {
+  left = ReelSize.all[rng.below(ReelSize.all.size)]
+  right = ReelSize.all[rng.below(ReelSize.all.size)]
+  thickness = 12e-6 + 45e-6 * rng.float()
+  on_left = any_length(left, thickness, edit rng)
+  on_right = any_length(right, thickness, edit rng)
+  var bench = Bench.new(Rig.new(Deck {}, left, on_left, right, on_right, thickness))
+  bench.rig.head_drag = if rng.below(4) == 0 { most_drag * rng.float() } else { most_drag }
+  bench.begin_loading(arm: 0.251 + 0.498 * rng.float())
+  bench
 }
 
 pub fn press_a_button(edit driver: Driver, edit rng: random.Rng) {

@@ -1,21 +1,16 @@
 // Old tape that drags steadily, by less than the deck's limit, isn't stuck.
 
-import math { pi }
 import random
 import reeltape { Deck, ips_1_7_8, ips_7_1_2 }
 import ../simulator { ReelSize, Rig }
 import ../units { Direction }
-import ./bench { Bench, press_a_button, threaded }
-
-// The most that README.md promises to carry, in newtons.
-const most_drag = 0.25
+import ./bench { Bench, any_loading, most_drag, press_a_button, threaded }
 
 // Loads a tape whose drag was there from the start, and returns before it has settled.
 fn loading(take rig: Rig, drag: F64, arm: F64 = 0.5) -> Bench {
   var bench = Bench.new(rig)
   bench.rig.head_drag = drag
-  bench.hold_arm_at(arm)
-  bench.driver.load(bench.rig.left.size.hub_radius(), bench.rig.right.size.hub_radius())
+  bench.begin_loading(arm)
   bench
 }
 
@@ -96,14 +91,6 @@ test "every pair of reels loads and plays with the most drag, however the tape i
   expect_carried(bench)
 }
 
-// From half a millimeter of tape to a full reel, and often near one of those.
-fn any_length(size: ReelSize, thickness: F64, edit rng: random.Rng) -> F64 {
-  least = 2.0 * pi * size.hub * 0.0005 / thickness
-  draw = rng.float()
-  share = [draw, draw.powi(4), 1.0 - draw.powi(4)][rng.below(3)]
-  least + (size.capacity(thickness) - least) * share
-}
-
 fn play_at_any_speed(edit bench: Bench, edit rng: random.Rng) {
   speed = if rng.below(2) == 0 { 1 + rng.below(1 << rng.below(20)) } else { 1 + rng.below(400_000) }
   bench.driver.play(Direction.all[rng.below(2)], speed) catch _ {}
@@ -113,14 +100,7 @@ fn play_at_any_speed(edit bench: Bench, edit rng: random.Rng) {
 // is settling, or when it has, or when the reels have been weighed just once.
 fn drag_at_random(seed: Int) -> Bench {
   var rng = random.new(seed)
-  left = ReelSize.all[rng.below(ReelSize.all.size)]
-  right = ReelSize.all[rng.below(ReelSize.all.size)]
-  thickness = 12e-6 + 45e-6 * rng.float()
-  on_left = any_length(left, thickness, edit rng)
-  on_right = any_length(right, thickness, edit rng)
-  drag = if rng.below(4) == 0 { most_drag * rng.float() } else { most_drag }
-  rig = Rig.new(Deck {}, left, on_left, right, on_right, thickness)
-  var bench = loading(rig, drag, arm: 0.251 + 0.498 * rng.float())
+  var bench = any_loading(edit rng)
   bench.run(Duration.from_ms(rng.below(3000)))
 
   if rng.below(2) == 0 {
