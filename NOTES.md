@@ -2,9 +2,8 @@
 
 ## Open questions about the spec
 1. **May the tape turn back as it's loaded?** The spec says that direction never reverses before a confirmed stop. Loading lets it slide back 2 to 5 mm, at up to 12 cm/s, and draws it forward with no stop between. Waiting for one would add at least 0.2 s to each load.
-2. **Should `load` wait for the operator to let go?** Reels that are still held 0.3 s later look like stuck tape, and the driver often halts, at about the set tension. Waiting would also delay the halt for tape that really is stuck.
-3. **Should the driver stop when the reel that winds on is full?** It isn't told the size of the flanges, so it wound 1,000 m on to a 5-inch reel that holds 280 m, without a fault. `load` could take each reel's full radius.
-4. **Should a short locate be corrected?** Drag can leave a move of under a few centimeters up to 8 mm short, and the command still ends. Creeping up to the place would mean more pulls on resting tape.
+2. **Should the driver stop when the reel that winds on is full?** It isn't told the size of the flanges, so it wound 1,000 m on to a 5-inch reel that holds 280 m, without a fault. `load` could take each reel's full radius.
+3. **Should a short locate be corrected?** Drag can leave a move of under a few centimeters up to 8 mm short, and the command still ends. Creeping up to the place would mean more pulls on resting tape.
 
 ## Rules that must always hold
 1. The tape is never wound fast until both reels have been measured.
@@ -28,7 +27,8 @@
 - The driver can't know that a tape is the same one, so `load` forgets its end too. Each reload and play toward a parked end uses up more of its last turns.
 - Letting go of a tape, by `unload` or a fault, restarts the wait for a stop, since the arm's spring then turns both reels. They may be changed, or the tape loaded again, once that stop is confirmed.
 - `load` needs the arm in the middle half of its travel, and a confirmed stop. A command then waits until the tape has settled, which takes about a second, or up to three if it drags.
-- As the tape is loaded, the right reel lets it slide back a few millimeters, which gives that reel's rough radius. It's then drawn forward again, though drag can leave it up to 3 mm short. The counter follows it. Tape that slides more than 1 mm and stops before 2 mm is stuck. Tape that won't slide at all is loaded, and the reel is taken to be empty.
+- The operator has 2 s after `load` to let go, of both reels together or one at a time. Until both have moved or that time is up, the tape doesn't settle, and only a tight arm or 20 mm out of step counts as stuck.
+- As the tape is loaded, the right reel lets it slide back a few millimeters, which gives that reel's rough radius. It's then drawn forward again, though drag can leave it up to 3 mm short. The counter follows it. Tape that slides more than 1 mm and stops before 2 mm is stuck. Tape that won't slide at all is loaded after the 2 s, and the reel is taken to be empty.
 - Acceleration is at most 0.1 m/s² until both reels have been weighed, which takes a change or two of speed while moving. Nothing is weighed until the roller has followed the tape's start, and a weighing is ignored if the drag is changing by more than about 0.3 N a second.
 - However strong the motors are, acceleration takes at most about seven times the extra drag that can be allowed. That's 2.1 N at the default drag limit and tension, which no reel takes on the default deck.
 - Going forward from rest, the tape is only nudged until the roller has followed it for more than 0.1 mm, in case it has stuck. That delays the start by about a tenth of a second.

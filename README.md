@@ -20,7 +20,7 @@ fn main() {
   // The operator takes up the slack and holds the reels still. The hubs' radii are in µm.
   rig.lift_arm()
   while not driver.is_stopped() { _ = driver.tick(rig.sensors()) }
-  driver.load(left_hub: 28_000, right_hub: 28_000)  // The operator lets go now.
+  driver.load(left_hub: 28_000, right_hub: 28_000)  // The operator has 2 s to let go.
 
   // Playing for one turn measures the reels, and then the tape may be wound fast.
   driver.play(:forward, ips_7_1_2)
@@ -41,7 +41,7 @@ Describe your hardware in a `Deck` (deck.stet). Lengths are in µm and speeds in
 
 | Call | What it does |
 |-|-|
-| `load(left_hub, right_hub, position)` | Takes hold of a tape, at first or after a fault. The operator has to let go within a tenth of a second, or it may be halted as stuck. The tape slides back a few millimeters and returns, which shows the right reel's size. |
+| `load(left_hub, right_hub, position)` | Takes hold of a tape, at first or after a fault. The operator has **2 s** to let go of both reels, and any command waits for that. Reels that are held for longer can't be told from stuck tape, which is reported up to 2 s late for the same reason. The tape slides back a few millimeters and returns, which shows the right reel's size. |
 | `play(direction, speed)` | Plays at up to 30 inches a second, and parks near the end. |
 | `wind(direction)`, `locate(position)` | Winds to the end, or to a reading of the tape counter. |
 | `stop()`, `unload()` | Stops under tension, and lets go of a stopped tape. |

@@ -41,6 +41,11 @@ const arrival = 1000
 // Tape that has slid back this far as it's loaded was free to, in nm.
 const free_slide = 1_000_000
 
+// The operator has this long after `load` to let go of the reels, in ticks.
+const longest_hold = 2000
+
+type HoldTicks = Int where 0 <= it <= longest_hold
+
 // How far the roller is behind the commanded position, in nm. Any farther, and the tape isn't
 // following the motors.
 type Lag = Int where -20_000_000 <= it <= 20_000_000
@@ -83,6 +88,8 @@ pub type Driver {
   commanded: Place = 0,
   // Where the roller was when the tape was last asked to start.
   start: Place = 0,
+  // The time that the operator has left to let go in. It's 0 once both reels are seen to be free.
+  hold_ticks: HoldTicks = 0,
 }
   // Nothing is commanded without a tape, and nothing faster than play until it's measured.
   claim @state is :ready or @motion.speed == 0
@@ -92,6 +99,8 @@ pub type Driver {
   }
   claim if @state is :settling { not @left.is_measured() and not @right.is_measured() }
   claim if @state is :ready { @left.is_settled and @right.is_settled }
+  // Nor while the operator may still be holding a reel.
+  claim if @state is :ready { @hold_ticks == 0 }
   // Each reel's limit is one that this deck's motor has the torque for.
   claim @left.body.can_follow(@deck, @left.body.acceleration_limit)
   claim @right.body.can_follow(@deck, @right.body.acceleration_limit)
@@ -111,8 +120,8 @@ pub fn Driver.new(deck: Deck, sensors: Sensors) -> Driver {
 }
 
 // Takes hold of a tape. The operator first turns a reel until the arm is near its middle, and holds
-// it still, and then lets go as this is called. This is also how to carry on after a fault. The
-// tape counter is set to `position`.
+// it still, and then lets go within two seconds of this call. This is also how to carry on after a
+// fault. The tape counter is set to `position`.
 pub fn Driver.load(edit self, left_hub: Hub, right_hub: Hub, position: Position = 0) fails Refusal {
   claim succeeds
     == (not (old self).is_loaded() and 16_384 <= old @arm < 49_152 and old @odometer.is_stopped)
@@ -132,6 +141,7 @@ pub fn Driver.load(edit self, left_hub: Hub, right_hub: Hub, position: Position 
   @counter = position * 1000
   @commanded = position * 1000
   @odometer.restart_wait()
+  @hold_ticks = longest_hold
   @state = :settling
 }
 
@@ -391,17 +401,27 @@ fn Driver.measure(edit self, place: Place, moved: Movement) fails Fault {
     tension = arm.tension(@deck, @arm)
     @left.weigh(@deck, tension, moved.left, -velocity)
     @right.weigh(@deck, tension, moved.right, velocity)
-  } else if @is_stopped() and @is_giving_way() and @commanded - place > free_slide {
+  } else if @is_at_rest() and @is_giving_way() and @commanded - place > free_slide {
     fail :stuck
-  } else if @is_stopped() and arm.is_centered(@arm) {
+  } else if @is_at_rest() and arm.is_centered(@arm) {
     @left.settle(@deck, left_wound)
     @right.settle(@deck, right_wound)
     @state = :ready
   } else {
     @left.size_up(@deck, left_wound, moved.left)
     @right.size_up(@deck, right_wound, moved.right)
+    if @hold_ticks > 0 { @wait_for_operator() }
   }
 }
+
+// Reels that are held can't be told from tape that's stuck, until they move or the time is up.
+fn Driver.wait_for_operator(edit self) {
+  @hold_ticks = if @left.is_free and @right.has_moved() { 0 } else { @hold_ticks - 1 }
+  if @hold_ticks == 0 { @odometer.restart_wait() }
+}
+
+// Whether the tape has stopped of itself, and not because a reel may be held.
+fn Driver.is_at_rest(self) -> Bool { @is_stopped() and @hold_ticks == 0 }
 
 // The heads can hold a resting tape against the right reel, so that reel's torque can't tell its
 // radius from their drag. Only moving the tape can, and it's safe to let the arm do the pulling.
@@ -478,7 +498,7 @@ fn Driver.paying(self, direction: Direction) -> read Pack {
 
 fn Driver.drive(edit self, place: Place, lag: Lag, acceleration: SpeedChange) -> Torques
     fails Fault {
-  is_stopped = @is_stopped()
+  is_stopped = @is_at_rest()
   is_held = @motion.direction is :forward and not @has_followed(place)
   velocity = @velocity()
 
@@ -486,7 +506,13 @@ fn Driver.drive(edit self, place: Place, lag: Lag, acceleration: SpeedChange) ->
   slack = arm.slack(@deck, @arm) - lag / 1000
   left = Demand { velocity: -velocity, acceleration: -acceleration, shortfall: slack, is_stopped }
   right = Demand { velocity, acceleration, shortfall: lag / 1000, is_stopped, is_held }
-  Torques { left: @left.drive(@deck, left), right: @drive_right(right) }
+  Torques { left: @drive_left(left), right: @drive_right(right) }
+}
+
+// Giving way makes a free reel turn, and keeps the servo from straining at one that's held.
+fn Driver.drive_left(edit self, demand: Demand) -> Torque fails Fault {
+  if @hold_ticks > 0 and not @left.is_free { return @left.give_way(@deck, demand.shortfall) }
+  @left.drive(@deck, demand)
 }
 
 fn Driver.drive_right(edit self, demand: Demand) -> Torque fails Fault {

@@ -7,7 +7,7 @@ pub const ticks_to_confirm = 200
 
 // How far a counter may stray at rest. It has to be at least a count, since one may flicker.
 pub const roller_tolerance = 100_000  // nm
-const reel_tolerance = 2048           // The part of a turn, so about a sixth of a degree.
+pub const reel_tolerance = 2048       // The part of a turn, so about a sixth of a degree.
 
 pub type Counts = Int where -32_768 <= it <= 32_767
 

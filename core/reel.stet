@@ -7,7 +7,7 @@ import ./arm { Tension }
 import ./body { Body }
 import ./brake { RimSpeed }
 import ./gauge { Gauge }
-import ./odometer { Counts, Place }
+import ./odometer { Counts, Place, reel_tolerance }
 import ./pack { Pack }
 import ./scale { Sample, Scale, Weighing }
 import ./servo { Pace, Servo, Shortfall, full_pace }
@@ -66,6 +66,8 @@ pub type Reel {
   pub readonly is_settled: Bool = false,
   // Whether the gauge gave a radius as the tape was loaded.
   is_sized: Bool = false,
+  // Whether it has turned since the loading, which shows that nobody is holding it.
+  pub readonly is_free: Bool = false,
   // The size of the changes that the weighing rests on. It's 0 until the reel has been weighed.
   confidence: Confidence = 0,
   gauge: Gauge = Gauge.new(0),
@@ -111,7 +113,10 @@ fn usual_flanges(hub: Hub) -> Int {
 // Takes a first radius from the little that the reel turns as the tape settles. One that's too
 // large is left for `settle` to refuse, since it may come from an arm that's collapsing.
 pub fn Reel.size_up(edit self, deck: Deck, wound: Place, counts: Counts) fails Fault {
-  some(:rough(radius)) = @gauge.read(deck, @pack.hub, wound, counts) else return
+  reading = @gauge.read(deck, @pack.hub, wound, counts)
+  if @gauge.counts.abs() * reel_tolerance > deck.counts_per_turn { @is_free = true }
+
+  some(:rough(radius)) = reading else return
   @resize(deck, max(radius, @pack.hub))
   @servo.drop_bias()
   @is_sized = true
@@ -303,8 +308,8 @@ fn Reel.pace(self, deck: Deck, demand: Demand) -> Pace {
   if @is_weighed() { full_pace } else { full_pace * @body.inertia / @heaviest(deck) }
 }
 
-// Holds the tape so lightly that the arm can draw it back over the heads, even from an empty reel,
-// unless it drags by more than the limit. Some tension is always kept.
+// Holds the tape so lightly that the arm can draw it off the reel, even an empty one, and back over
+// the heads unless it drags by more than the limit. Some tension is always kept.
 pub fn Reel.give_way(edit self, deck: Deck, shortfall: Shortfall) -> Torque {
   @servo.follow(shortfall)
   tension = max(deck.tension - deck.drag_limit, deck.tension * 2 / 5)

@@ -56,9 +56,14 @@ test "any tape waits for both reels to be let go, together or apart, and then pl
   left_after = min(rng.below(2400), 2000)
   right_after = if rng.below(2) == 0 { left_after } else { min(rng.below(2400), 2000) }
   let_go(edit bench, left_after, right_after)
-  bench.run(6s)
-  expect bench.driver.state == :ready and bench.driver.velocity() == ips_7_1_2
-  expect bench.rig.peak_tension < 1.0
+  for _ in 0..6000 {
+    if bench.driver.velocity() == ips_7_1_2 { break }
+    bench.tick()
+  }
+
+  expect bench.driver.velocity() == ips_7_1_2
+  bench.run(2s)
+  expect bench.driver.state == :ready and bench.rig.peak_tension < 1.0
 }
 
 test "a collapsed or tight arm halts the driver at once, while the reels are still held" {

@@ -105,7 +105,9 @@ test "the rules hold on any deck, whatever its sensors say" (deck: Deck, hub: Hu
     // The sensors are still, or they jump about by anything from a count to their whole range.
     jump = if rng.below(2) == 0 { 0 } else { 1 << rng.below(16) }
     sensors.arm = 32_768
-    for _ in 0..250 {
+
+    // Still reels are taken to be held for 2 s, so it takes longer for their tape to settle.
+    for _ in 0..if jump == 0 and driver.state is :settling { 2250 } else { 250 } {
       sensors.left +%= u16.wrap(rng.below(2 * jump + 1) - jump)
       sensors.right +%= u16.wrap(rng.below(2 * jump + 1) - jump)
       sensors.roller +%= u16.wrap(rng.below(2 * jump + 1) - jump)
