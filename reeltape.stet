@@ -18,6 +18,7 @@ import ./deck
 import ./fault
 import ./units {
   Acceleration, Direction, Hub, Inertia, PlaySpeed, Position, Radius, Speed, Torque, Velocity,
+  toward,
 }
 
 pub type Deck = deck.Deck
@@ -282,6 +283,12 @@ pub fn Driver.tick(edit self, sensors: Sensors) -> Torques {
     @motion.speed == max(old @motion.speed - @acceleration_limit(), 0)
   }
 
+  // A locate only ends with the roller within 0.5 mm of its place, or parked on the way there.
+  claim if old @goal is :locate(position) and @goal is :stop and @is_loaded() {
+    (@counter - position * 1000).abs() < 500_000
+      or @ahead(toward(position * 1000 - @commanded)).parking.distance < arrival
+  }
+
   // Unless it has halted, the speed changes by no more than both reels can follow.
   claim if @is_loaded() {
     change = (@velocity() - (old self).velocity()).abs()
@@ -461,7 +468,7 @@ fn Driver.course(self) -> Course {
     :wind(direction) => @course_to_end(direction, @deck.wind_speed)
     :locate(position) => {
       way = position * 1000 - @commanded
-      course = @course_to_end(if way < 0 { :backward } else { :forward }, @deck.wind_speed)
+      course = @course_to_end(toward(way), @deck.wind_speed)
       Course { ..course, distance: min(way.abs(), course.distance) }
     }
     else => Course { direction: @motion.direction, top_speed: 0 }

@@ -38,6 +38,10 @@ pub fn Direction.sign(self) -> Int {
   if self is :forward { 1 } else { -1 }
 }
 
+pub fn toward(way: Int) -> Direction {
+  if way < 0 { :backward } else { :forward }
+}
+
 // A playing speed, in µm/s. Anything faster than 30 inches a second is winding.
 pub type PlaySpeed = Speed where 0 < it <= max_play_speed
 
