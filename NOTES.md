@@ -3,7 +3,6 @@
 ## Open questions about the spec
 1. **May the tape turn back as it's loaded?** The spec says that direction never reverses before a confirmed stop. Loading lets it slide back 2 to 5 mm, at up to 12 cm/s, and draws it forward with no stop between. Waiting for one would add at least 0.2 s to each load.
 2. **Should the driver stop when the reel that winds on is full?** It isn't told the size of the flanges, so it wound 1,000 m on to a 5-inch reel that holds 280 m, without a fault. `load` could take each reel's full radius.
-3. **Should a short locate be corrected?** Drag can leave a move of under a few centimeters up to 8 mm short, and the command still ends. Creeping up to the place would mean more pulls on resting tape.
 
 ## Rules that must always hold
 1. The tape is never wound fast until both reels have been measured.
@@ -22,7 +21,7 @@
 - The time remaining is the time until the present play, wind or locate comes to its end. None is given while weighing the reels could still change it by more than 1%, which is seldom for more than a second but can be for the whole of a first, gentle acceleration.
 - A stop is confirmed after 0.2 s in which no speed was commanded, the roller stayed within 0.1 mm of one place, and each reel within 1/2048 of a turn.
 - The arm has collapsed in the lowest sixteenth of its travel. In the highest sixteenth, the tape counts as stuck.
-- Tape is also stuck if it falls 20 mm out of step, or drags by more than the deck's limit. More drag is allowed while the speed is changing or high, and before a reel has been measured and weighed. The extra is at most the limit again, or 3/5 of the set tension if that's more.
+- Tape is also stuck if it falls 20 mm out of step, or drags by more than the deck's limit. More drag is allowed while the speed is changing or high, while the tape creeps, and before a reel has been measured and weighed. The extra is at most the limit again, or 3/5 of the set tension if that's more.
 - Every fault lets go of the tension, drops the command, and needs a new `load`. That forgets all that was measured, since the reels may have been changed.
 - The driver can't know that a tape is the same one, so `load` forgets its end too. Each reload and play toward a parked end uses up more of its last turns.
 - Letting go of a tape, by `unload` or a fault, restarts the wait for a stop, since the arm's spring then turns both reels. They may be changed, or the tape loaded again, once that stop is confirmed.
@@ -35,5 +34,7 @@
 - A stop at a known place is planned at half of the acceleration limit. `stop` and a change of direction use all of it.
 - Tape that's thinner than 30 µm approaches its end more gently, in case it's spliced to tape of up to 60 µm underneath. That adds up to 7 s on the default deck, and also slows a locate that ends near there.
 - The tape is parked with 0.3 mm of it left on the hub, and is taken to end at 0.1 mm. It can always go back to where it was loaded, even if less was on the hub there.
+- A locate ends once the tape itself is within 0.3 mm of its place. It creeps the last way, and tape that has gone too far comes back only after a confirmed stop. Tape that isn't there within 3 s of creeping is stuck.
+- A locate of under 4 mm goes at 5 mm/s, so that the tape isn't jerked.
 - Locating past the end parks the tape at the end, and isn't an error. A place that's too near to stop at is passed, and come back to.
 - A reel that measures less than 7/8 of its stated hub, or more than 200 mm, halts the driver. So does one that seems more than four times its hub's radius when the tape has settled.

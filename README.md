@@ -63,6 +63,7 @@ For any deck, any commands and any sensor readings:
 - **A collapsed arm.** With a tape loaded, it halts the driver in the same tick. From then until the next load the commanded speed is zero, and each motor does nothing or opposes its reel's estimated spin.
 - **Reversing.** The commanded direction changes only at a speed of zero, with a stop confirmed. That takes 200 ticks in which the roller stays within 0.1 mm of one reading, and each reel within 1/2048 of a turn. Commanding any speed restarts the wait, and so does letting go of a tape. The slide as a tape is loaded isn't commanded, and turns back with no wait.
 - **Acceleration.** Unless the driver halts, the commanded speed changes no faster than the deck allows, or than either motor has the torque for, going by its reel's estimated radius and inertia. Until both reels are weighed, that's at most 0.1 m/s². However strong the motors are, the estimated force for it is at most eight times the drag limit, or eight times 3/5 of the set tension if that's more.
+- **Locating.** Unless the driver halts or gets another command, a locate only ends with the roller within 0.5 mm of its place, or with the tape parked on the way there.
 - While a tape settles, the right motor never pushes tape off its reel.
 - No torque exceeds the deck's maximum, and a tick never panics, allocates or hangs.
 
@@ -77,8 +78,9 @@ The driver halts in the tick in which one of these fails. It's proved that no ti
 
 ## What's only tested
 All that depends on physics is tested on the simulated deck, with reels from 3 to 14 inches, and never on hardware. The figures are for the default deck, which is set to 0.5 N.
-- The estimates: radius to a layer or two of tape, inertia to 5% after a few changes of speed, and tape left to 5% and two turns. The right reel's inertia includes the roller's. Locating lands within 0.5 mm after a run of some centimeters, or 0.7 mm at the most drag. Drag can hold a shorter move back by up to 4 mm, or 8 mm at the most drag.
-- Time remaining. To the tape's end, or a place within 3 m of where it's parked, it's right to 5% and two seconds. To any other place, it's right to 2% and a quarter of a second, or 2% and a second if the tape has to turn back.
+- The estimates: radius to a layer or two of tape, inertia to 5% after a few changes of speed, and tape left to 5% and two turns. The right reel's inertia includes the roller's.
+- That a locate of any length, either way, gets to its place and stays within 0.5 mm of it, with any drag up to 0.25 N. The worst of 300,000 random ones was 0.3 mm out. One that can't get there is halted as stuck.
+- Time remaining. To the tape's end, or a place within 3 m of where it's parked, it's right to 5% and two seconds. To any other place, it's right to 2% and a quarter of a second, or 2% and a second if the tape has to turn back. It leaves out a locate's last creep to its place, and stays at zero while that goes on. So a locate can end **up to 2 s later** than it says. That's usually under 0.2 s, and is longest for a short move on tape that drags.
 - That the counters' tolerances amount to a real stop, that braking really stops the reels, and that the tape is parked before its real end, even if it's spliced from tapes of 12 to 57 µm.
 - That both reels come to rest within 3 s of a splice parting, and that it's reported as a collapsed arm. Of 30,000 random trials, one was called stuck instead. Letting go of a resting tape spills less than 5 cm of it, but a fault at winding speed can spill about a meter.
 - That tape with a steady drag of up to **0.25 N** is never halted as stuck, and stays under 1 N. That's on the default deck, for any reels, any share of the tape on each, any arm position that `load` takes, and any commands. None of 300,000 random sessions was halted, and the highest tension was 0.86 N. Between that and the drag limit of 0.3 N, tape is sometimes halted.

@@ -39,6 +39,20 @@ const least_acceleration = 10
 // A course that has less than this to go has ended, in nm.
 const arrival = 1000
 
+// A locate that's shorter than this, in nm, goes no faster than this, in µm/s. At full acceleration
+// it would be over before the tape had broken away, and the braking would jerk the tape back.
+const longest_step = 4_000_000
+const step_speed = 5000
+
+// A locate creeps to within the first of these of its place, and ends within the second, in µm.
+const locate_aim = 150
+const locate_tolerance = 300
+
+// Tape that hasn't been landed in this many ticks is stuck, however lightly it seems to drag.
+const longest_landing = 3000
+
+type LandingTicks = Int where 0 <= it <= longest_landing
+
 // Tape that has slid back this far as it's loaded was free to, in nm.
 const free_slide = 1_000_000
 
@@ -91,6 +105,8 @@ pub type Driver {
   start: Place = 0,
   // The time that the operator has left to let go in. It's 0 once both reels are seen to be free.
   hold_ticks: HoldTicks = 0,
+  // How long a locate has been waiting for the tape to get to its place.
+  landing_ticks: LandingTicks = 0,
 }
   // Nothing is commanded without a tape, and nothing faster than play until it's measured.
   claim @state is :ready or @motion.speed == 0
@@ -391,6 +407,7 @@ fn Driver.transport(edit self, moved: Movement) -> Torques fails Fault {
   @measure(place, moved)
   before = @velocity()
   @steer(place)
+  @land(lag)
   @drive(place, lag, @velocity() - before)
 }
 
@@ -450,11 +467,37 @@ fn Driver.steer(edit self, place: Place) fails Fault {
   @motion.advance(course, limit, @is_stopped())
   if @motion.speed > 0 {
     @odometer.restart_wait()
-  } else if course.distance < arrival {
+  } else if course.distance < arrival and not @is_landing() {
     @goal = :stop
   }
 
   if not can_stop(@motion.speed, limit, @ahead(@motion.direction).end) { fail :out_of_room }
+}
+
+// Whether a locate has been commanded all the way to its place, where the tape may not be yet.
+fn Driver.is_landing(self) -> Bool {
+  @motion.speed == 0
+    and @goal is :locate(position)
+    and (position * 1000 - @commanded).abs() < arrival
+}
+
+// Creeps the last way to a place. That's only ever in the commanded direction, so tape that has
+// gone too far waits for a confirmed stop.
+fn Driver.land(edit self, lag: Lag) fails Fault {
+  if not @is_landing() {
+    if @motion.speed > 0 { @right.end_landing() } else { @right.end_creep() }
+    @landing_ticks = 0
+    return
+  }
+
+  @landing_ticks = LandingTicks.of(@landing_ticks + 1) else fail :stuck
+  way = @motion.direction.sign()
+  match @right.stage() {
+    :following => @right.creep(way, locate_aim)
+    :resting if lag.abs() <= locate_tolerance * 1000 => @goal = :stop
+    :resting if way * lag > 0 => @right.creep(way, locate_aim)
+    else => {}
+  }
 }
 
 // Whether the roller has gone the commanded way since the tape was asked to start.
@@ -466,9 +509,15 @@ fn Driver.course(self) -> Course {
   match @goal {
     :play(direction, speed) if @state is :ready => @course_to_end(direction, speed)
     :wind(direction) => @course_to_end(direction, @deck.wind_speed)
+    :locate(_) if @is_landing() => {
+      direction: Direction = if @counter > @commanded { :backward } else { :forward }
+      Course { direction, top_speed: 0, distance: 0 }
+    }
     :locate(position) => {
       way = position * 1000 - @commanded
-      course = @course_to_end(toward(way), @deck.wind_speed)
+      is_step = way.abs() < longest_step and @motion.speed <= step_speed
+      top_speed = if is_step { min(step_speed, @deck.wind_speed) } else { @deck.wind_speed }
+      course = @course_to_end(toward(way), top_speed)
       Course { ..course, distance: min(way.abs(), course.distance) }
     }
     else => Course { direction: @motion.direction, top_speed: 0 }
@@ -527,7 +576,10 @@ fn Driver.drive_right(edit self, demand: Demand) -> Torque fails Fault {
   torque = @right.drive(@deck, demand)
 
   // Settling puts up with strain while a reel turns, so pushing at stuck tape would unwind it all.
-  if @state is :settling { max(torque, 0) } else { torque }
+  if @state is :settling { return max(torque, 0) }
+
+  // Nor may a creep push tape off the reel. It only cancels the motor's friction.
+  if @right.stage() is :creeping(_) { max(torque, -@deck.friction) } else { torque }
 }
 
 // Drops the command, and leaves the reels to the brakes.

@@ -10,7 +10,7 @@ import ./gauge { Gauge }
 import ./odometer { Counts, Place, reel_tolerance }
 import ./pack { Pack }
 import ./scale { Sample, Scale, Weighing }
-import ./servo { Pace, Servo, Shortfall, full_pace }
+import ./servo { Creep, Pace, Servo, Shortfall, Sign, Stage, full_pace }
 import ./strain { Doubt, Strain, most_excused }
 
 const spin_scale = 1024
@@ -54,8 +54,6 @@ type BareInertia = Inertia where it <= max_bare_inertia
 const max_bare_inertia = 800_000_000
 
 type Confidence = Int where 0 <= it <= 30_000_000
-
-type Sign = Int where -1 <= it <= 1
 
 pub type Reel {
   pub readonly pack: Pack,
@@ -267,18 +265,44 @@ fn Demand.heading(self) -> Int {
   if way * (@velocity + 8 * @shortfall) > 0 { way } else { 0 }
 }
 
+pub fn Reel.stage(self) -> Stage { @servo.stage }
+
+// Starts to land the reel. It creeps this way until it has no more than `aim` to go.
+pub fn Reel.creep(edit self, way: Sign, aim: Shortfall) {
+  @servo.begin(:creeping(Creep { way, aim }))
+}
+
+// The pull that overcame the drag is let go, so that the drag stops the reel and then holds it.
+pub fn Reel.end_creep(edit self) {
+  :creeping(creep) = @servo.stage else return
+  @servo.begin(:slowing(creep.way))
+  @servo.drop_bias()
+}
+
+pub fn Reel.end_landing(edit self) { @servo.begin(:following) }
+
 // Works out the torque for tension, friction and acceleration, and corrects it for the shortfall.
 pub inline fn Reel.drive(edit self, deck: Deck, demand: Demand) -> Torque fails Fault {
+  if @stage() is :creeping(creep) and creep.way * demand.shortfall <= creep.aim { @end_creep() }
+
+  heading = if @stage() is :creeping(creep) { creep.way } else { demand.heading() }
   in_advance = deck.tension * @body.radius / 1000
-    + deck.friction * demand.heading()
+    + deck.friction * heading
     + @torque_for(deck, demand.acceleration)
 
   // The servo may pull just enough harder than is allowed for that to be noticed. Tape that's held
-  // takes all of that pull, with no wobble to leave room for.
+  // takes all of that pull, with no wobble to leave room for, and a creep pulls more suddenly.
   @strain.allow_for(@doubt(deck, demand), demand.is_stopped)
   drag = deck.drag_limit * @body.radius / 1000
   allowed = drag + deck.friction + @excused(deck)
-  beyond = if @is_settled and demand.is_held { drag / 2 } else { drag }
+  beyond = if demand.is_held and @stage() is :creeping(_) {
+    drag / 8
+  } else if demand.is_held and @is_settled {
+    drag / 2
+  } else {
+    drag
+  }
+
   hardest = min(allowed + beyond, deck.max_torque)
   correction = @servo.correct(@body, demand.shortfall, hardest, @pace(deck, demand))
 
@@ -339,6 +363,11 @@ fn Reel.doubt(self, deck: Deck, demand: Demand) -> Doubt {
 
   // A rough radius can be a tenth out, and it takes both the tension and the drag with it.
   unmeasured = if @is_measured() { 0 } else { deck.tension * @body.radius / 1000 / 6 }
+
+  // A creep isn't commanded, so nothing is worked out in advance to set the reel moving.
+  if @stage() is :creeping(_) {
+    return unmeasured + most_excused(deck) * @body.radius / 1000 / 2
+  }
 
   acceleration = demand.acceleration.abs()
   wobble = min(demand.velocity.abs() / 8192, most_wobble)

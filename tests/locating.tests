@@ -75,3 +75,41 @@ test "any locate that can't get there is halted as stuck, and gently" {
   bench.run(10s)
   expect bench.driver.state == :halted(:stuck) and bench.rig.peak_tension < 1.5
 }
+
+// This deck's motors can't pull hard enough to reach its drag limit.
+test "a locate that can't get there gives up, even if it never strains" {
+  deck = Deck { drag_limit: 2000, max_torque: 60_000 }
+  var bench = Bench.new(Rig.new(deck, :seven_inch, 180.0, :seven_inch, 180.0))
+  bench.load()
+  bench.measure()
+  bench.rig.head_drag = 50.0
+  bench.driver.locate(bench.driver.position() + each(2000, -2000))
+  bench.run(4s)
+  expect bench.driver.state == :halted(:stuck) and bench.rig.slack() < 0.05
+}
+
+test "a stop ends the creep to a place, and its pull" {
+  var bench = measured_with(:three_inch, 48.0, most_drag)
+  bench.driver.locate(bench.driver.position() - 10_000)
+  bench.run(20ms)
+  while bench.driver.velocity() != 0 { bench.tick() }
+  bench.run(50ms)
+  expect bench.driver.goal is :locate(_) and bench.driver.time_remaining() == 0s
+
+  bench.rig.head_drag = 50.0
+  bench.driver.stop()
+  bench.run(10s)
+  expect bench.driver.state == :ready and bench.driver.is_stopped()
+}
+
+test "a locate ends less than two seconds after the time that was given for it" {
+  set_time_limit(120s)
+  var rng = random.new(each(0..100))
+  var bench = any_measured(edit rng)
+  for _ in 0..4 {
+    bench.driver.locate(bench.driver.position() + any_step(edit rng))
+    given = bench.driver.time_remaining()
+    taken = bench.finish()
+    if given is some(time) { expect taken < time + 2s }
+  }
+}
