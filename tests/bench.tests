@@ -27,6 +27,17 @@ pub fn Bench.run(edit self, time: Duration) {
   for _ in 0..time.ms() { @tick() }
 }
 
+// The same, and returns where the tape really was at each tick, in meters.
+pub fn Bench.record(edit self, time: Duration) -> List<F64> {
+  var positions = List<F64>()
+  for _ in 0..time.ms() {
+    @tick()
+    positions.push(@rig.position)
+  }
+
+  positions
+}
+
 // Runs until the command has ended and the stop is confirmed, and returns the time that took.
 pub fn Bench.finish(edit self) -> Duration {
   for ticks in 0..3_600_000 {

@@ -68,3 +68,12 @@ test "unloading two 14-inch reels doesn't spill their tape" {
   bench.run(10s)
   expect bench.rig.slack() < 0.05
 }
+
+test "tape that has slid back stands still for a fifth of a second before it's drawn forward" {
+  var bench = Bench.new(Rig.new(Deck {}, :seven_inch, 360.0, :seven_inch, 2.0))
+  bench.begin_loading()
+  positions = bench.record(5s)
+  farthest = positions.min() else panic("there are no positions")
+  expect farthest < -0.002 and positions.count(position => position - farthest <= 0.00025) >= 200
+  expect bench.driver.state == :ready
+}
