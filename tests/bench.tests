@@ -141,6 +141,20 @@ pub fn any_loading(edit rng: random.Rng) -> Bench {
   bench
 }
 
+// From 1 µm to 13 cm, either way.
+pub fn any_step(edit rng: random.Rng) -> Int {
+  Direction.all[rng.below(2)].sign() * (1 + rng.below(1 << (8 + rng.below(10))))
+}
+
+// Any measured tape, with enough on the left that no step can reach its end.
+pub fn any_measured(edit rng: random.Rng) -> Bench {
+  var bench = any_loading(edit rng)
+  while bench.rig.left.tape < 6.0 { bench = any_loading(edit rng) }
+  if rng.below(2) == 0 { bench.rig.head_drag = 0.06 }
+  bench.measure()
+  bench
+}
+
 pub fn press_a_button(edit driver: Driver, edit rng: random.Rng) {
   direction: Direction = if rng.below(2) == 0 { :forward } else { :backward }
   {

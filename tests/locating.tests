@@ -3,8 +3,7 @@
 import random
 import reeltape { Deck }
 import ../simulator { ReelSize, Rig }
-import ../units { Direction }
-import ./bench { Bench, any_loading, most_drag }
+import ./bench { Bench, any_measured, any_step, most_drag }
 
 fn measured_with(size: ReelSize, on_each: F64, drag: F64) -> Bench {
   var bench = Bench.new(Rig.new(Deck {}, size, on_each, size, on_each))
@@ -40,20 +39,6 @@ test "a short locate on tape that has stuck is halted gently" {
   bench.driver.locate(bench.driver.position() - 5000)
   bench.run(10s)
   expect bench.driver.state == :halted(:stuck) and bench.rig.peak_tension < 1.5
-}
-
-// From 1 µm to 13 cm, either way.
-fn any_step(edit rng: random.Rng) -> Int {
-  Direction.all[rng.below(2)].sign() * (1 + rng.below(1 << (8 + rng.below(10))))
-}
-
-// Any measured tape, with enough on the left that no step can reach its end.
-fn any_measured(edit rng: random.Rng) -> Bench {
-  var bench = any_loading(edit rng)
-  while bench.rig.left.tape < 6.0 { bench = any_loading(edit rng) }
-  if rng.below(2) == 0 { bench.rig.head_drag = 0.06 }
-  bench.measure()
-  bench
 }
 
 test "any locate ends within half a millimeter, with any drag up to the most" {
