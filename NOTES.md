@@ -1,14 +1,13 @@
 # Notes
 
 ## Open questions about the spec
-1. **May the tape turn back as it's loaded?** The spec says that direction never reverses before a confirmed stop. Loading lets it slide back 2 to 5 mm, at up to 12 cm/s, and draws it forward with no stop between. Waiting for one would add at least 0.2 s to each load.
-2. **Should the driver stop when the reel that winds on is full?** It isn't told the size of the flanges, so it wound 1,000 m on to a 5-inch reel that holds 280 m, without a fault. `load` could take each reel's full radius.
+1. **Should the driver stop when the reel that winds on is full?** It isn't told the size of the flanges, so it wound 1,000 m on to a 5-inch reel that holds 280 m, without a fault. `load` could take each reel's full radius.
 
 ## Rules that must always hold
 1. The tape is never wound fast until both reels have been measured.
 2. The commanded speed always leaves room to brake before the estimated end of the tape.
 3. When the tension arm collapses, both reels are stopped, and no motor drives until the tape is loaded again.
-4. The tape never changes direction until the counters have confirmed that it has stopped. Loading is an exception today (question 1).
+4. The tape never changes direction until the counters have confirmed that it has stopped, even as it's loaded.
 5. The tape is never asked to change speed faster than the heavier reel can follow, except to stop for a fault.
 6. Tension stays gentle, and tape that sticks is stopped and not torn free.
 7. On the default deck, tape that drags steadily by up to 0.25 N is never halted as stuck, and stays under 1 N.
@@ -25,9 +24,9 @@
 - Every fault lets go of the tension, drops the command, and needs a new `load`. That forgets all that was measured, since the reels may have been changed.
 - The driver can't know that a tape is the same one, so `load` forgets its end too. Each reload and play toward a parked end uses up more of its last turns.
 - Letting go of a tape, by `unload` or a fault, restarts the wait for a stop, since the arm's spring then turns both reels. They may be changed, or the tape loaded again, once that stop is confirmed.
-- `load` needs the arm in the middle half of its travel, and a confirmed stop. A command then waits until the tape has settled, which takes about a second, or up to three if it drags.
+- `load` needs the arm in the middle half of its travel, and a confirmed stop. A command then waits until the tape has settled, which takes about a second from when the operator lets go.
 - The operator has 2 s after `load` to let go, of both reels together or one at a time. Until both have moved or that time is up, the tape doesn't settle, and only a tight arm or 20 mm out of step counts as stuck.
-- As the tape is loaded, the right reel lets it slide back a few millimeters, which gives that reel's rough radius. It's then drawn forward again, though drag can leave it up to 3 mm short. The counter follows it. Tape that slides more than 1 mm and stops before 2 mm is stuck. Tape that won't slide at all is loaded after the 2 s, and the reel is taken to be empty.
+- As the tape is loaded, the right reel lets it slide back a few millimeters, which gives that reel's rough radius. It's held there until a stop is confirmed, and then drawn forward to about 0.6 mm short of where it was. The counter follows it. Tape that slides more than 1 mm and stops before 2 mm is stuck. Tape that won't slide at all is loaded after the 2 s, and the reel is taken to be empty.
 - Acceleration is at most 0.1 m/s² until both reels have been weighed, which takes a change or two of speed while moving. Nothing is weighed until the roller has followed the tape's start, and a weighing is ignored if the drag is changing by more than about 0.3 N a second.
 - However strong the motors are, acceleration takes at most about seven times the extra drag that can be allowed. That's 2.1 N at the default drag limit and tension, which no reel takes on the default deck.
 - Going forward from rest, the tape is only nudged until the roller has followed it for more than 0.1 mm, in case it has stuck. That delays the start by about a tenth of a second.

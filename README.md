@@ -41,7 +41,7 @@ Describe your hardware in a `Deck` (deck.stet). Lengths are in µm and speeds in
 
 | Call | What it does |
 |-|-|
-| `load(left_hub, right_hub, position)` | Takes hold of a tape, at first or after a fault. The operator has **2 s** to let go of both reels, and any command waits for that. Reels that are held for longer can't be told from stuck tape, which is reported up to 2 s late for the same reason. The tape slides back a few millimeters and returns, which shows the right reel's size. |
+| `load(left_hub, right_hub, position)` | Takes hold of a tape, at first or after a fault. The operator has **2 s** to let go of both reels, and any command waits for that. Reels that are held for longer can't be told from stuck tape, which is reported up to 2 s late for the same reason. The tape slides back a few millimeters, stops and returns, which shows the right reel's size. |
 | `play(direction, speed)` | Plays at up to 30 inches a second, and parks near the end. |
 | `wind(direction)`, `locate(position)` | Winds to the end, or to a reading of the tape counter. |
 | `stop()`, `unload()` | Stops under tension, and lets go of a stopped tape. |
@@ -61,7 +61,7 @@ For any deck, any commands and any sensor readings:
 - **Commands.** Each one is refused exactly when it should be, and then changes nothing. `load` needs no tape loaded, a lifted arm and a confirmed stop, `unload` a confirmed stop, and `play` a loaded tape. `stop` is never refused or ignored, and the commanded speed then falls by the whole acceleration limit in every tick. The speed never rises beyond what the command asks for.
 - **Winding.** Winding and locating are refused exactly when no tape is loaded or a reel hasn't been measured since the loading. A reel is measured when its own counter has gone a whole turn. Until both are, the commanded speed is at most 30 inches a second.
 - **A collapsed arm.** With a tape loaded, it halts the driver in the same tick. From then until the next load the commanded speed is zero, and each motor does nothing or opposes its reel's estimated spin.
-- **Reversing.** The commanded direction changes only at a speed of zero, with a stop confirmed. That takes 200 ticks in which the roller stays within 0.1 mm of one reading, and each reel within 1/2048 of a turn. Commanding any speed restarts the wait, and so does letting go of a tape. The slide as a tape is loaded isn't commanded, and turns back with no wait.
+- **Reversing.** The commanded direction changes only at a speed of zero, with a stop confirmed. That takes 200 ticks in which the roller stays within 0.1 mm of one reading, and each reel within 1/2048 of a turn. Commanding any speed restarts the wait, and so does letting go of a tape. The slide as a tape is loaded counts as backward. The creep that draws it forward, or finishes a locate, only goes in the commanded direction, so it waits for a stop too.
 - **Acceleration.** Unless the driver halts, the commanded speed changes no faster than the deck allows, or than either motor has the torque for, going by its reel's estimated radius and inertia. Until both reels are weighed, that's at most 0.1 m/s². However strong the motors are, the estimated force for it is at most eight times the drag limit, or eight times 3/5 of the set tension if that's more.
 - **Locating.** Unless the driver halts or gets another command, a locate only ends with the roller within 0.5 mm of its place, or with the tape parked on the way there.
 - While a tape settles, the right motor never pushes tape off its reel.
@@ -82,6 +82,8 @@ All that depends on physics is tested on the simulated deck, with reels from 3 t
 - That a locate of any length, either way, gets to its place and stays within 0.5 mm of it, with any drag up to 0.25 N. The worst of 300,000 random ones was 0.3 mm out. One that can't get there is halted as stuck.
 - Time remaining. To the tape's end, or a place within 3 m of where it's parked, it's right to 5% and two seconds. To any other place, it's right to 2% and a quarter of a second, or 2% and a second if the tape has to turn back. It leaves out a locate's last creep to its place, and stays at zero while that goes on. So a locate can end **up to 2 s later** than it says. That's usually under 0.2 s, and is longest for a short move on tape that drags.
 - That the counters' tolerances amount to a real stop, that braking really stops the reels, and that the tape is parked before its real end, even if it's spliced from tapes of 12 to 57 µm.
+- That the tape itself stands still for 0.2 s, to within 0.25 mm, before it turns back in a load or a locate.
+- That a tape settles about a second after the operator lets go, of both reels at once or one at a time.
 - That both reels come to rest within 3 s of a splice parting, and that it's reported as a collapsed arm. Of 30,000 random trials, one was called stuck instead. Letting go of a resting tape spills less than 5 cm of it, but a fault at winding speed can spill about a meter.
 - That tape with a steady drag of up to **0.25 N** is never halted as stuck, and stays under 1 N. That's on the default deck, for any reels, any share of the tape on each, any arm position that `load` takes, and any commands. None of 300,000 random sessions was halted, and the highest tension was 0.86 N. Between that and the drag limit of 0.3 N, tape is sometimes halted.
 - That sound tape, which drags by 0.06 N, isn't halted on the decks below, and stays under twice their set tension. Nothing is promised for other decks, or for more drag on these.

@@ -14,6 +14,7 @@ import ./core/motion { Approach, Course, Distance, Motion, can_stop, endless, st
 import ./core/odometer { Movement, Odometer, Place, roller_tolerance, shorter_way, stays_by }
 import ./core/pack { Pack }
 import ./core/reel { Demand, Reel, SpeedChange }
+import ./core/servo { Shortfall }
 import ./deck
 import ./fault
 import ./units {
@@ -52,6 +53,11 @@ const locate_tolerance = 300
 const longest_landing = 3000
 
 type LandingTicks = Int where 0 <= it <= longest_landing
+
+// As a tape is loaded, each reel creeps to within the first of these of its place, in µm. The left
+// one creeps a second time if the arm would end up farther from its middle than the other.
+const loading_aim = 600
+const loading_tolerance = 1000
 
 // Tape that has slid back this far as it's loaded was free to, in nm.
 const free_slide = 1_000_000
@@ -118,6 +124,10 @@ pub type Driver {
   claim if @state is :ready { @left.is_settled and @right.is_settled }
   // Nor while the operator may still be holding a reel.
   claim if @state is :ready { @hold_ticks == 0 }
+  // A creep only goes the commanded way, so it can't turn the tape back before a confirmed stop.
+  claim if @state is :settling | :ready and @right.stage() is :creeping(creep) {
+    creep.way == @motion.direction.sign()
+  }
   // Each reel's limit is one that this deck's motor has the torque for.
   claim @left.body.can_follow(@deck, @left.body.acceleration_limit)
   claim @right.body.can_follow(@deck, @right.body.acceleration_limit)
@@ -146,7 +156,8 @@ pub fn Driver.load(edit self, left_hub: Hub, right_hub: Hub, position: Position 
   claim if succeeds { @position() == position }
   claim if succeeds { @odometer.quiet_ticks == 0 and not @odometer.is_stopped }
   claim if succeeds { @left.pack.hub == left_hub and @right.pack.hub == right_hub }
-  claim @motion == old @motion and @deck == old @deck
+  claim if succeeds { @motion == Motion.at_rest(:backward) }
+  claim @deck == old @deck
 
   if @is_loaded() { fail :already_loaded }
   if not arm.is_lifted(@arm) { fail :arm_not_lifted }
@@ -158,6 +169,7 @@ pub fn Driver.load(edit self, left_hub: Hub, right_hub: Hub, position: Position 
   @counter = position * 1000
   @commanded = position * 1000
   @odometer.restart_wait()
+  @motion = Motion.at_rest(:backward)  // The tape is about to slide that way.
   @hold_ticks = longest_hold
   @state = :settling
 }
@@ -407,7 +419,7 @@ fn Driver.transport(edit self, moved: Movement) -> Torques fails Fault {
   @measure(place, moved)
   before = @velocity()
   @steer(place)
-  @land(lag)
+  if @state is :settling { @land_as_loaded(lag) } else { @land(lag) }
   @drive(place, lag, @velocity() - before)
 }
 
@@ -427,21 +439,24 @@ fn Driver.measure(edit self, place: Place, moved: Movement) fails Fault {
     @right.weigh(@deck, tension, moved.right, velocity)
   } else if @is_at_rest() and @is_giving_way() and @commanded - place > free_slide {
     fail :stuck
-  } else if @is_at_rest() and arm.is_centered(@arm) {
+  } else if @is_at_rest() and arm.is_centered(@arm) and not @has_slid_back() {
     @left.settle(@deck, left_wound)
     @right.settle(@deck, right_wound)
     @state = :ready
   } else {
     @left.size_up(@deck, left_wound, moved.left)
     @right.size_up(@deck, right_wound, moved.right)
-    if @hold_ticks > 0 { @wait_for_operator() }
   }
 }
 
 // Reels that are held can't be told from tape that's stuck, until they move or the time is up.
-fn Driver.wait_for_operator(edit self) {
+fn Driver.wait_for_operator(edit self, lag: Lag) {
   @hold_ticks = if @left.is_free and @right.has_moved() { 0 } else { @hold_ticks - 1 }
   if @hold_ticks == 0 { @odometer.restart_wait() }
+
+  if @left.stage() is :following and (@left.is_free or @hold_ticks == 0) {
+    @left.creep(@left_shortfall(lag).sign(), loading_aim)
+  }
 }
 
 // Whether the tape has stopped of itself, and not because a reel may be held.
@@ -450,6 +465,34 @@ fn Driver.is_at_rest(self) -> Bool { @is_stopped() and @hold_ticks == 0 }
 // The heads can hold a resting tape against the right reel, so that reel's torque can't tell its
 // radius from their drag. Only moving the tape can, and it's safe to let the arm do the pulling.
 fn Driver.is_giving_way(self) -> Bool { @state is :settling and not @right.has_moved() }
+
+// Whether the tape has slid far enough to size the right reel, and has yet to be drawn forward.
+fn Driver.has_slid_back(self) -> Bool { @right.has_moved() and @motion.direction is :backward }
+
+// The right reel holds the tape wherever its slide ends, and draws it forward after a stop.
+fn Driver.land_as_loaded(edit self, lag: Lag) {
+  if @hold_ticks > 0 { @wait_for_operator(lag) }
+  if @has_slid_back() and @right.stage() is :following { @right.creep(-1, loading_aim) }
+  if not @is_at_rest() { return }
+
+  if @has_slid_back() {
+    @motion = Motion.at_rest(:forward)
+    @right.creep(1, loading_aim)
+
+    // The tape will stop a little short, which leaves some slack on the arm.
+    slack = @left_shortfall(lag) + loading_aim / 2
+    if slack.abs() > loading_tolerance { @left.creep(slack.sign(), loading_aim) }
+    @odometer.restart_wait()
+  } else {
+    // It has stopped without settling, so the arm isn't centered. The servos are slower, but sure.
+    @end_landing()
+  }
+}
+
+fn Driver.end_landing(edit self) {
+  @left.end_landing()
+  @right.end_landing()
+}
 
 // Chooses the commanded speed for this tick.
 fn Driver.steer(edit self, place: Place) fails Fault {
@@ -485,7 +528,7 @@ fn Driver.is_landing(self) -> Bool {
 // gone too far waits for a confirmed stop.
 fn Driver.land(edit self, lag: Lag) fails Fault {
   if not @is_landing() {
-    if @motion.speed > 0 { @right.end_landing() } else { @right.end_creep() }
+    if @motion.speed > 0 { @end_landing() } else { @right.end_creep() }
     @landing_ticks = 0
     return
   }
@@ -558,12 +601,14 @@ fn Driver.drive(edit self, place: Place, lag: Lag, acceleration: SpeedChange) ->
   is_held = @motion.direction is :forward and not @has_followed(place)
   velocity = @velocity()
 
-  // The arm takes up any lag for the moment, so a heavy reel isn't made to chase a light one.
-  slack = arm.slack(@deck, @arm) - lag / 1000
+  slack = @left_shortfall(lag)
   left = Demand { velocity: -velocity, acceleration: -acceleration, shortfall: slack, is_stopped }
   right = Demand { velocity, acceleration, shortfall: lag / 1000, is_stopped, is_held }
   Torques { left: @drive_left(left), right: @drive_right(right) }
 }
+
+// The arm takes up any lag for the moment, so a heavy reel isn't made to chase a light one.
+fn Driver.left_shortfall(self, lag: Lag) -> Shortfall { arm.slack(@deck, @arm) - lag / 1000 }
 
 // Giving way makes a free reel turn, and keeps the servo from straining at one that's held.
 fn Driver.drive_left(edit self, demand: Demand) -> Torque fails Fault {
@@ -575,8 +620,13 @@ fn Driver.drive_right(edit self, demand: Demand) -> Torque fails Fault {
   if @is_giving_way() { return @right.give_way(@deck, demand.shortfall) }
   torque = @right.drive(@deck, demand)
 
-  // Settling puts up with strain while a reel turns, so pushing at stuck tape would unwind it all.
-  if @state is :settling { return max(torque, 0) }
+  if @state is :settling {
+    // This matches the arm's pull, which may still be far from the set tension.
+    off_center = (arm.tension(@deck, @arm) - @deck.tension) * @right.body.radius / 1000
+
+    // Settling puts up with strain while a reel turns, so pushing at stuck tape would unwind it.
+    return (torque + off_center).clamp(0, @deck.max_torque)
+  }
 
   // Nor may a creep push tape off the reel. It only cancels the motor's friction.
   if @right.stage() is :creeping(_) { max(torque, -@deck.friction) } else { torque }

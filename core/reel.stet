@@ -10,7 +10,7 @@ import ./gauge { Gauge }
 import ./odometer { Counts, Place, reel_tolerance }
 import ./pack { Pack }
 import ./scale { Sample, Scale, Weighing }
-import ./servo { Creep, Pace, Servo, Shortfall, Sign, Stage, full_pace }
+import ./servo { Aim, Creep, Pace, Servo, Shortfall, Sign, Stage, full_pace }
 import ./strain { Doubt, Strain, most_excused }
 
 const spin_scale = 1024
@@ -132,6 +132,7 @@ pub fn Reel.settle(edit self, deck: Deck, wound: Place) fails Fault {
   @resize(deck, guess.clamp(@pack.hub, max_radius))
   @gauge = Gauge.new(wound)
   @strain = Strain.new()
+  @end_creep()
   @is_settled = true
 }
 
@@ -268,15 +269,14 @@ fn Demand.heading(self) -> Int {
 pub fn Reel.stage(self) -> Stage { @servo.stage }
 
 // Starts to land the reel. It creeps this way until it has no more than `aim` to go.
-pub fn Reel.creep(edit self, way: Sign, aim: Shortfall) {
-  @servo.begin(:creeping(Creep { way, aim }))
-}
+pub fn Reel.creep(edit self, way: Sign, aim: Aim) { @servo.begin(:creeping(Creep { way, aim })) }
 
-// The pull that overcame the drag is let go, so that the drag stops the reel and then holds it.
+// The pull that overcame the drag is let go, so that the drag stops the reel and then holds it. But
+// until the reel has moved enough to be sized, that pull also makes up for its unknown radius.
 pub fn Reel.end_creep(edit self) {
   :creeping(creep) = @servo.stage else return
   @servo.begin(:slowing(creep.way))
-  @servo.drop_bias()
+  if @has_moved() { @servo.drop_bias() }
 }
 
 pub fn Reel.end_landing(edit self) { @servo.begin(:following) }
@@ -365,8 +365,8 @@ fn Reel.doubt(self, deck: Deck, demand: Demand) -> Doubt {
   unmeasured = if @is_measured() { 0 } else { deck.tension * @body.radius / 1000 / 6 }
 
   // A creep isn't commanded, so nothing is worked out in advance to set the reel moving.
-  if @stage() is :creeping(_) {
-    return unmeasured + most_excused(deck) * @body.radius / 1000 / 2
+  if @is_settled and @stage() is :creeping(_) {
+    return most_excused(deck) * @body.radius / 1000 / 2
   }
 
   acceleration = demand.acceleration.abs()

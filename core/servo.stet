@@ -34,7 +34,16 @@ pub type Sign = Int where -1 <= it <= 1
 // shortfall is down to the aim, and is then held wherever it comes to rest, and not drawn back.
 pub type Stage = following | creeping(Creep) | slowing(Sign) | resting
 
-pub data Creep { way: Sign, aim: Shortfall }
+// A reel is held more stiffly as it lands, or it would come to rest in a long crawl.
+table firmness(stage: Stage) -> Int {
+  :slowing(_) => 2
+  :resting    => 3
+  else        => 1
+}
+
+pub data Creep { way: Sign, aim: Aim }
+
+pub type Aim = Shortfall where it >= 0
 
 pub type Servo {
   shortfall: Shortfall,
@@ -85,8 +94,7 @@ pub fn Servo.correct(edit self, body: Body, shortfall: Shortfall, limit: Int, pa
     else => {}
   }
 
-  // A reel is held more stiffly, or it would come to rest in a long crawl.
-  spring = if @stage is :slowing(_) | :resting { 2 * stiffness } else { stiffness }
+  spring = stiffness * firmness(@stage)
   acceleration = ((shortfall - @target) * spring + @growth * damping) / 1000
   (body.torque_for(acceleration) + @bias / 1000).clamp(-limit, limit)
 }

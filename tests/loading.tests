@@ -77,3 +77,14 @@ test "tape that has slid back stands still for a fifth of a second before it's d
   expect farthest < -0.002 and positions.count(position => position - farthest <= 0.00025) >= 200
   expect bench.driver.state == :ready
 }
+
+// With no stop in the middle, the quickest of these would take 0.6 s.
+test "the stop adds less than half a second to a load, counted from when the operator lets go" {
+  size = each(ReelSize.all)
+  var bench = Bench.new(threaded(size, size, share: each(0.1, 0.9)))
+  bench.rig.head_drag = each(0.06, 0.25)
+  bench.begin_loading(arm: each(0.3, 0.5, 0.7))
+  bench.hold(each(0s, 1s, 2s))
+  bench.run(1100ms)
+  expect bench.driver.state == :ready and bench.rig.position.abs() < 0.001
+}
