@@ -127,7 +127,7 @@ fn drag_at_random(seed: Int) -> Bench {
 
 // These were once halted: by a reel that was heavier than was assumed, a weighing that began too
 // soon, friction that was allowed for the wrong way, and weighings that were mostly wobble.
-const mended_seeds: List<Int> = [504, 572, 2892, 4516, 648, 2156, 9361, 137_119, 148_126]
+const mended_seeds: List<Int> = [504, 572, 2892, 4516, 648, 2156, 9361, 137_119, 148_126, 72_433]
 
 // These are halted if the servo loses track while the right reel gives way, or if a heavy reel's
 // weighing is corrected for wobble. Hardly any other seed shows either.
@@ -198,6 +198,20 @@ test "a light reel's wobble doesn't put its first weighing far out" {
   }
 
   expect 0.65 < right_inertia_ratio(bench) < 1.55
+}
+
+// The wobble adds up over the two changes if a turn takes about as long as the scale's window.
+test "nor does it when the weighing rests on two gentle changes of speed" {
+  set_time_limit(120s)
+  var bench = dragging(:three_inch, 60.0, each(3.0, 13.0), most_drag)
+  bench.run(Duration.from_ms(16 * each(0..8)))
+  bench.driver.play(:forward, 10_000 * each(24..34))
+  bench.run(Duration.from_ms(5000 + 100 * each(0..4)))
+  bench.driver.stop()
+  while bench.driver.velocity() > 0 {
+    bench.tick()
+    expect right_inertia_ratio(bench) < 1.55
+  }
 }
 
 test "tape that drags, and then sticks while it rests, is stopped under 1.5 N" {
