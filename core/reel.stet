@@ -174,9 +174,11 @@ pub fn Reel.weigh(edit self, deck: Deck, tension: Tension, counts: Counts, veloc
 // unusual for the hub is brought back, by as much as the wobble could explain.
 fn Reel.less_wobble(self, deck: Deck, reading: Weighing) -> Int {
   flanges = usual_flanges(@pack.hub)
-  wobble = deck.tension * wobble_lever * @body.radius / reading.change
-  if wobble < flanges { return reading.inertia }
+  upset = deck.tension * wobble_lever * @body.radius
+  if upset / reading.change < flanges { return reading.inertia }
 
+  // The wobble also speeds and slows the reel, and may have cancelled most of what was commanded.
+  wobble = upset / min(reading.change, reading.real_change(deck, @body.radius))
   usual = reading.inertia.clamp(deck.rotor_inertia + flanges / 4, deck.rotor_inertia + 3 * flanges)
   if reading.inertia > usual {
     max(reading.inertia - wobble, usual)

@@ -6,7 +6,7 @@
 // and sums the torque twice over to match it with a count.
 
 import ../deck { Deck }
-import ../units { Velocity, max_speed }
+import ../units { Radius, Velocity, max_speed }
 import ./odometer { Counts }
 
 const block_ticks = 128
@@ -32,9 +32,15 @@ pub data Sample { torque: Int, counts: Counts, velocity: Velocity }
 
 // The larger the change of acceleration behind a reading, the less else can have disturbed it.
 // `drift` is how much the drag changed in a block just afterward, in µN·m, or 0 if the reel
-// stopped.
-pub data Weighing { inertia: Int, change: Int, drift: Int = 0 }
-  where enough_change <= change <= 10_000_000
+// stopped. `change` was commanded, and `counts` is what the reel's counter showed of it.
+pub data Weighing { inertia: Int, change: Int, counts: Int, drift: Int = 0 }
+  where enough_change <= change <= 10_000_000, enough_counts <= counts <= 600_000_000
+
+// The change of acceleration that the reel really had, in mm/s².
+pub fn Weighing.real_change(self, deck: Deck, radius: Radius) -> Int {
+  // 6283 is 2π, times the 1000 that's left over from the units.
+  max(@counts * radius * 6283 / (deck.counts_per_turn * block_ticks * block_ticks), 1)
+}
 
 // The sums of a block's samples. `moment` is the sum of `impulse` as it grew.
 data Block { ticks: Int = 0, impulse: Int = 0, moment: Int = 0, counts: Int = 0, travel: Int = 0 }
@@ -127,5 +133,5 @@ fn Evidence.conclude(edit self) -> Weighing? {
   is_enough = found.change >= enough_change and found.counts >= enough_counts
   if is_enough or found.windows >= most_windows { self = Evidence {} }
   if not is_enough { return none }
-  Weighing { inertia: found.effort / found.counts, change: found.change }
+  Weighing { inertia: found.effort / found.counts, change: found.change, counts: found.counts }
 }
