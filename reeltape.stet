@@ -12,14 +12,14 @@ import ./core/brake { brake, only_brakes }
 import ./core/forecast { ticks_to_finish }
 import ./core/motion { Approach, Course, Distance, Motion, can_stop, endless, stopping_distance }
 import ./core/odometer { Movement, Odometer, Place, roller_tolerance, shorter_way, stays_by }
-import ./core/pack { Pack }
+import ./core/pack { Full, Pack }
 import ./core/reel { Demand, Reel, SpeedChange }
 import ./core/servo { Shortfall }
 import ./deck
 import ./fault
 import ./units {
   Acceleration, Direction, Hub, Inertia, PlaySpeed, Position, Radius, Speed, Torque, Velocity,
-  toward,
+  max_radius, toward,
 }
 
 pub type Deck = deck.Deck
@@ -78,6 +78,7 @@ pub table Refusal | message: Str {
   arm_not_lifted  | "the tension arm isn't near its middle"
   not_measured    | "both reels have to be measured first, by playing for one turn"
   still_moving    | "the reels haven't stopped"
+  bad_full_radius | "a full radius has to be more than its hub's, and at most 200 mm"
 }
 
 Refusal is Shown {
@@ -148,24 +149,36 @@ pub fn Driver.new(deck: Deck, sensors: Sensors) -> Driver {
 
 // Takes hold of a tape. The operator first turns a reel until the arm is near its middle, and holds
 // it still, and then lets go within two seconds of this call. This is also how to carry on after a
-// fault. The tape counter is set to `position`.
-pub fn Driver.load(edit self, left_hub: Hub, right_hub: Hub, position: Position = 0) fails Refusal {
-  claim succeeds
-    == (not (old self).is_loaded() and 16_384 <= old @arm < 49_152 and old @odometer.is_stopped)
+// fault. The tape counter is set to `position`. A reel that's given the radius at which it's full,
+// in µm, isn't wound beyond that.
+pub fn Driver.load(
+  edit self,
+  left_hub: Hub,
+  right_hub: Hub,
+  position: Position = 0,
+  left_full: Int? = none,
+  right_full: Int? = none,
+) fails Refusal {
+  spec is_threaded =
+    not (old self).is_loaded() and 16_384 <= old @arm < 49_152 and old @odometer.is_stopped
+  claim succeeds == (is_threaded and fits(left_hub, left_full) and fits(right_hub, right_full))
   claim if succeeds { @state is :settling and @goal is :stop } else { identical(self, old self) }
   claim if succeeds { @position() == position }
   claim if succeeds { @odometer.quiet_ticks == 0 and not @odometer.is_stopped }
   claim if succeeds { @left.pack.hub == left_hub and @right.pack.hub == right_hub }
+  claim if succeeds { @left.pack.full == left_full and @right.pack.full == right_full }
   claim if succeeds { @motion == Motion.at_rest(:backward) }
   claim @deck == old @deck
 
   if @is_loaded() { fail :already_loaded }
   if not arm.is_lifted(@arm) { fail :arm_not_lifted }
   if not @is_stopped() { fail :still_moving }
+  left = Pack.new(left_hub, full_radius(left_hub, left_full))
+  right = Pack.new(right_hub, full_radius(right_hub, right_full))
 
   slack = arm.slack(@deck, @arm)
-  @left = Reel.loaded(@deck, left_hub, -(position + slack) * 1000, slack)
-  @right = Reel.loaded(@deck, right_hub, position * 1000, 0)
+  @left = Reel.loaded(@deck, left, -(position + slack) * 1000, slack)
+  @right = Reel.loaded(@deck, right, position * 1000, 0)
   @counter = position * 1000
   @commanded = position * 1000
   @odometer.restart_wait()
@@ -399,6 +412,12 @@ pub fn Driver.time_remaining(self) -> Duration? {
   }
 
   Duration.from_ms(ticks)
+}
+
+fn full_radius(hub: Hub, given: Int?) -> Full? fails Refusal {
+  radius = try given
+  if not hub < radius <= max_radius { fail :bad_full_radius }
+  radius
 }
 
 fn Driver.allow_winding(self) fails Refusal {
@@ -660,6 +679,10 @@ fn Driver.brake(edit self) -> Torques {
 // A command leaves the rest to the next tick, so it can't get around that tick's rules.
 spec fn only_sets_goal(before: Driver, after: Driver) -> Bool {
   identical(after, Driver { ..before, goal: after.goal })
+}
+
+spec fn fits(hub: Int, full: Int?) -> Bool {
+  if full is some(radius) { hub < radius and radius <= 200_000 } else { true }
 }
 
 spec fn speed_asked(deck: Deck, goal: Goal) -> Int {

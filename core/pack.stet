@@ -44,8 +44,12 @@ pub type FarPlace = Int where -210_000_000_000_000 <= it <= 210_000_000_000_000
 // A radius, and the tape that was wound on when the reel had it.
 data Mark { radius: Radius, wound: Int } where -110_000_000_000_000 <= wound <= 110_000_000_000_000
 
+// The radius at which a reel is full. It's more than any hub's least.
+pub type Full = Radius where it > 10_000
+
 pub type Pack {
   pub readonly hub: Hub,
+  pub readonly full: Full?,
   // The reel's counts from the loading to the end of the last lap.
   turned: Turned = 0,
   mark: Mark? = none,
@@ -54,7 +58,7 @@ pub type Pack {
   pub readonly ends: Ends? = none,
 }
 
-pub fn Pack.new(hub: Hub) -> Pack { Pack { hub } }
+pub fn Pack.new(hub: Hub, full: Full? = none) -> Pack { Pack { hub, full } }
 
 pub fn Pack.add_lap(edit self, deck: Deck, lap: Lap) fails Fault {
   @turned = Turned.of(@turned + lap.counts) else fail :wrong_size

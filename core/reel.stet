@@ -89,12 +89,12 @@ pub fn Reel.forget(edit self, deck: Deck) { self = Reel { ..Reel.unknown(deck), 
 
 // A reel that's just been loaded. It's assumed to be empty, since that can only make the first
 // tension too low.
-pub fn Reel.loaded(deck: Deck, hub: Hub, wound: Place, shortfall: Shortfall) -> Reel {
-  bare = deck.rotor_inertia + usual_flanges(hub)
+pub fn Reel.loaded(deck: Deck, take pack: Pack, wound: Place, shortfall: Shortfall) -> Reel {
+  bare = deck.rotor_inertia + usual_flanges(pack.hub)
   Reel {
-    pack: Pack.new(hub),
+    pack,
     bare,
-    body: Body.new(deck, hub, bare),
+    body: Body.new(deck, pack.hub, bare),
     gauge: Gauge.loading(wound),
     servo: Servo.new(shortfall),
   }
