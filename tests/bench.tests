@@ -120,6 +120,11 @@ pub fn threaded(left: ReelSize, right: ReelSize, share: F64 = 0.5) -> Rig {
   Rig.new(Deck {}, left, length * (1.0 - share), right, length * share)
 }
 
+// Thin and thick tapes are the commonest, since a change between those is the hardest to follow.
+pub fn any_thickness(edit rng: random.Rng) -> F64 {
+  [12e-6, 57e-6, 12e-6 + 45e-6 * rng.float()][rng.below(3)]
+}
+
 // From half a millimeter of tape to a full reel, and often near one of those.
 fn any_length(size: ReelSize, thickness: F64, edit rng: random.Rng) -> F64 {
   least = 2.0 * pi * size.hub * 0.0005 / thickness

@@ -3,7 +3,7 @@ import random
 import reeltape { Deck, ips_30, ips_7_1_2 }
 import ../simulator { Reel, ReelSize, Rig }
 import ../units { Direction }
-import ./bench { Bench }
+import ./bench { Bench, any_thickness }
 
 fn turns_on(reel: Reel) -> F64 { reel.tape / (tau * reel.size.hub) }
 
@@ -95,11 +95,6 @@ test "thin tape over a thick leader isn't wound off its reel" {
   thin = Layer { length: 80.0, thickness: 12e-6 }
   bench = wind_through([leader, thin], :seven_inch, reel_with(:fourteen_inch, 2.0), :forward)
   expect not bench.rig.is_parted and bench.driver.state == :ready
-}
-
-// Thin and thick tapes are the commonest, since a change between those is the hardest to follow.
-fn any_thickness(edit rng: random.Rng) -> F64 {
-  [12e-6, 57e-6, 12e-6 + 45e-6 * rng.float()][rng.below(3)]
 }
 
 test "a tape that's spliced from any others is parked before its end, without a fault" {

@@ -1,9 +1,10 @@
 // A reel that's been given its full radius isn't wound beyond that.
 
-import reeltape { Deck, ips_7_1_2 }
-import ../simulator { Reel, Rig }
+import random
+import reeltape { Deck, ips_30, ips_7_1_2 }
+import ../simulator { Reel, ReelSize, Rig }
 import ../units { Direction }
-import ./bench { Bench }
+import ./bench { Bench, any_thickness, most_drag, press_a_button }
 
 test "a full radius is only taken if it's more than its hub's, and at most 200 mm" {
   var bench = Bench.new(Rig.new(Deck {}, :five_inch, 100.0, :five_inch, 2.0))
@@ -85,4 +86,61 @@ test "a reel that's overfull already is stopped, may pay out, and takes back wha
     _ = bench.finish()
     expect bench.driver.state == :ready and (bench.driver.position() - target).abs() < 500
   }
+}
+
+// A reel with any amount on it is filled from one that has plenty.
+fn any_reels(direction: Direction, edit rng: random.Rng) -> Bench {
+  from = ReelSize.all[2 + rng.below(ReelSize.all.size - 2)]
+  to = ReelSize.all[rng.below(ReelSize.all.size)]
+  on_from = from.capacity(12e-6) * (0.6 + 0.4 * rng.float())
+  on_to = to.capacity(12e-6) * (0.2 + 0.8 * rng.float())
+  var rig = if direction is :forward {
+    Rig.new(Deck {}, from, on_from, to, on_to, 12e-6)
+  } else {
+    Rig.new(Deck {}, to, on_to, from, on_from, 12e-6)
+  }
+
+  rig.thickness = any_thickness(edit rng)
+  rig.head_drag = [0.06, most_drag][rng.below(2)]
+  Bench.new(rig)
+}
+
+// The reel is from 0.5 mm overfull to 2.5 mm short of full. After a few commands it's filled, with
+// tape that may change its thickness at any moment. Returns its full radius, or the radius that it
+// was loaded with if that's more.
+fn fill_at_random(edit bench: Bench, direction: Direction, edit rng: random.Rng) -> F64 {
+  loaded = filling(bench, direction).radius
+  full = loaded - 0.0005 + 0.003 * rng.float().powi(2)
+  if direction is :forward {
+    load_with(edit bench, 0.2, full)
+  } else {
+    load_with(edit bench, full, 0.2)
+  }
+
+  for _ in 0..rng.below(4) {
+    press_a_button(edit bench.driver, edit rng)
+    bench.run(Duration.from_ms(rng.below(4000)))
+  }
+
+  is_spliced = rng.below(2) == 0
+  will_wind = rng.below(3) > 0
+  bench.driver.play(direction, ips_30)
+  while bench.driver.goal is not :stop {
+    if will_wind and bench.driver.is_measured() { bench.driver.wind(direction) }
+    if is_spliced and rng.below(3000) == 0 { bench.rig.thickness = any_thickness(edit rng) }
+    bench.tick()
+  }
+
+  _ = bench.finish()
+  max(full, loaded)
+}
+
+test "any reel is parked within half a millimeter of full, whatever its tape, without a fault" {
+  set_time_limit(120s)
+  var rng = random.new(each(0..300))
+  direction = Direction.all[rng.below(2)]
+  var bench = any_reels(direction, edit rng)
+  full = fill_at_random(edit bench, direction, edit rng)
+  expect (filling(bench, direction).radius - full).abs() < 0.0005
+  expect bench.driver.state == :ready and bench.rig.peak_tension < 1.0
 }
