@@ -1,11 +1,11 @@
 # Notes
 
 ## Open questions about the spec
-1. **Should the driver stop when the reel that winds on is full?** It isn't told the size of the flanges, so it wound 1,000 m on to a 5-inch reel that holds 280 m, without a fault. `load` could take each reel's full radius.
+None.
 
 ## Rules that must always hold
 1. The tape is never wound fast until both reels have been measured.
-2. The commanded speed always leaves room to brake before the estimated end of the tape.
+2. The commanded speed always leaves room to brake before the estimated end of the tape, and before a measured reel is estimated to be too full.
 3. When the tension arm collapses, both reels are stopped, and no motor drives until the tape is loaded again.
 4. The tape never changes direction until the counters have confirmed that it has stopped, even as it's loaded.
 5. The tape is never asked to change speed faster than the heavier reel can follow, except to stop for a fault.
@@ -14,7 +14,8 @@
 
 ## Other rules
 - `load` is told each reel's hub radius, since no sensor can see a hub under its tape. The driver measures the rest, and works out the end of the tape from that.
-- A reel has to turn once to be measured. Until then the tape moves only at playing speeds, and no end is estimated on that side. So a reel with less than a turn on it can run out, and one with only a few turns ends in a hard stop.
+- `load` may be told either reel's full radius, and a reel that's given none has no limit. One that isn't more than its hub's, or is over 200 mm, is refused as `bad_full_radius`.
+- A reel has to turn once to be measured. Until then the tape moves only at playing speeds, and neither its end nor its filling is estimated. So a reel with less than a turn on it can run out, and one with only a few turns ends in a hard stop.
 - The driver never takes up slack. The operator lifts the arm by turning a reel, before the first `load` and after every fault.
 - Locating is fast winding, so it's refused until both reels are measured.
 - The time remaining is the time until the present play, wind or locate comes to its end. None is given while weighing the reels could still change it by more than 1%, which is seldom for more than a second but can be for the whole of a first, gentle acceleration.
@@ -31,9 +32,11 @@
 - However strong the motors are, acceleration takes at most about seven times the extra drag that can be allowed. That's 2.1 N at the default drag limit and tension, which no reel takes on the default deck.
 - Going forward from rest, the tape is only nudged until the roller has followed it for more than 0.1 mm, in case it has stuck. That delays the start by about a tenth of a second.
 - A stop at a known place is planned at half of the acceleration limit. `stop` and a change of direction use all of it.
-- Tape that's thinner than 30 µm approaches its end more gently, in case it's spliced to tape of up to 60 µm underneath. That adds up to 7 s on the default deck, and also slows a locate that ends near there.
+- Tape that's thinner than 30 µm approaches its end or a full reel more gently, in case it's spliced to tape of up to 60 µm. That adds up to 7 s on the default deck, and also slows a locate that ends near there.
 - The tape is parked with 0.3 mm of it left on the hub, and is taken to end at 0.1 mm. It can always go back to where it was loaded, even if less was on the hub there.
 - A locate ends once the tape itself is within 0.3 mm of its place. It creeps the last way, and tape that has gone too far comes back only after a confirmed stop. Tape that isn't there within 3 s of creeping is stuck.
 - A locate of under 4 mm goes at 5 mm/s, so that the tape isn't jerked.
-- Locating past the end parks the tape at the end, and isn't an error. A place that's too near to stop at is passed, and come back to.
+- The tape is parked when the reel that winds on is 0.2 mm short of its full radius, and that's no fault. The reel is too full beyond that radius, but never within six turns of where it was loaded. So one that's loaded overfull is stopped gently, may pay out, and takes tape back as far as where it was loaded.
+- The tape left and the time remaining count to the full reel or the end, whichever comes first.
+- Locating past the end or a full reel parks the tape there, and isn't an error. A place that's too near to stop at is passed, and come back to.
 - A reel that measures less than 7/8 of its stated hub, or more than 200 mm, halts the driver. So does one that seems more than four times its hub's radius when the tape has settled.

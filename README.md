@@ -17,10 +17,11 @@ fn main() {
   var rig = Rig.new(Deck {}, :seven_inch, 360.0, :seven_inch, 2.0)
   var driver = Driver.new(Deck {}, rig.sensors())
 
-  // The operator takes up the slack and holds the reels still. The hubs' radii are in µm.
+  // The operator takes up the slack, holds the reels still, and lets go within 2 s of `load`.
+  // The radii of the hubs, and of the reels when they're full, are in µm.
   rig.lift_arm()
   while not driver.is_stopped() { _ = driver.tick(rig.sensors()) }
-  driver.load(left_hub: 28_000, right_hub: 28_000)  // The operator has 2 s to let go.
+  driver.load(left_hub: 28_000, right_hub: 28_000, left_full: 85_000, right_full: 85_000)
 
   // Playing for one turn measures the reels, and then the tape may be wound fast.
   driver.play(:forward, ips_7_1_2)
@@ -41,24 +42,26 @@ Describe your hardware in a `Deck` (deck.stet). Lengths are in µm and speeds in
 
 | Call | What it does |
 |-|-|
-| `load(left_hub, right_hub, position)` | Takes hold of a tape, at first or after a fault. The operator has **2 s** to let go of both reels, and any command waits for that. Reels that are held for longer can't be told from stuck tape, which is reported up to 2 s late for the same reason. The tape slides back a few millimeters, stops and returns, which shows the right reel's size. |
-| `play(direction, speed)` | Plays at up to 30 inches a second, and parks near the end. |
-| `wind(direction)`, `locate(position)` | Winds to the end, or to a reading of the tape counter. |
+| `load(left_hub, right_hub, position, left_full, right_full)` | Takes hold of a tape, at first or after a fault. The operator has **2 s** to let go of both reels, and any command waits for that. Reels that are held for longer can't be told from stuck tape, which is reported up to 2 s late for the same reason. The tape slides back a few millimeters, stops and returns, which shows the right reel's size. |
+| `play(direction, speed)` | Plays at up to 30 inches a second, and parks near the end, or when a reel is full. |
+| `wind(direction)`, `locate(position)` | Winds to the end, or to a reading of the tape counter, unless a reel is full first. |
 | `stop()`, `unload()` | Stops under tension, and lets go of a stopped tape. |
 | `tick(sensors)` | Returns both motors' torques. |
 | `state`, `goal`, `position()`, `velocity()` | What it's doing. After a fault, `state` is `halted` with the cause (fault.stet). |
-| `time_remaining()`, `tape_left(direction)` | The time until the command ends, and the tape ahead. The end of the tape gives none until a reel's radius has changed by 0.5 mm, which shows the tape's thickness. A time that's largely spent changing speed isn't given until both reels have been weighed. |
+| `time_remaining()`, `tape_left(direction)` | The time until the command ends, and the tape ahead. Both count to a full reel or the end, whichever comes first. They give none for that until the reel's radius has changed by 0.5 mm, which shows the tape's thickness. A time that's largely spent changing speed isn't given until both reels have been weighed. |
 | `left_reel()`, `right_reel()` | The estimated radius and inertia. |
 
 A command that can't be taken fails with a `Refusal`, and changes nothing.
 
-The end of the tape is worked out from the hub's radius and the roller, so both have to be right. A hub that's given 0.3 mm too small, or a roller that reads 0.6% too long, can run the tape off its reel. So round a hub up, but only a little: one that's too large leaves tape unplayed, and can halt the driver when a reel is nearly empty.
+Give `load` the full radius of each reel, since a reel that's given none is filled without limit. It has to be more than the hub's, and at most 200 mm. Once the reel that winds on has been measured, the tape is parked when it's full, with no fault. One that turns out to be overfull already is stopped gently, within a few turns. It may still pay out, and the tape can always go back to where it was loaded.
 
-**Don't reload a parked tape and play toward its end.** `load` forgets where the tape ends, and a reel has to turn once before that's found again. So each reload and play uses up to two more turns, and a few of them run the tape off its reel. After a reload, play away from the end first.
+The end of the tape is worked out from the hub's radius and the roller, so both have to be right. A hub that's given 0.3 mm too small, or a roller that reads 0.6% too long, can run the tape off its reel, and a roller that reads short overfills a reel by the same share of its radius. So round a hub up, but only a little: one that's too large leaves tape unplayed, and can halt the driver when a reel is nearly empty.
+
+**Don't reload a parked tape and play toward its end.** `load` forgets where the tape ends, and a reel has to turn once before that's found again. So each reload and play uses up to two more turns, and a few of them run the tape off its reel. A full reel takes a few more turns each time too. After a reload, play the other way first.
 
 ## What's proved
 For any deck, any commands and any sensor readings:
-- **Commands.** Each one is refused exactly when it should be, and then changes nothing. `load` needs no tape loaded, a lifted arm and a confirmed stop, `unload` a confirmed stop, and `play` a loaded tape. `stop` is never refused or ignored, and the commanded speed then falls by the whole acceleration limit in every tick. The speed never rises beyond what the command asks for.
+- **Commands.** Each one is refused exactly when it should be, and then changes nothing. `load` needs no tape loaded, a lifted arm, a confirmed stop and full radii that are in range, `unload` a confirmed stop, and `play` a loaded tape. `stop` is never refused or ignored, and the commanded speed then falls by the whole acceleration limit in every tick. The speed never rises beyond what the command asks for.
 - **Winding.** Winding and locating are refused exactly when no tape is loaded or a reel hasn't been measured since the loading. A reel is measured when its own counter has gone a whole turn. Until both are, the commanded speed is at most 30 inches a second.
 - **A collapsed arm.** With a tape loaded, it halts the driver in the same tick. From then until the next load the commanded speed is zero, and each motor does nothing or opposes its reel's estimated spin.
 - **Reversing.** The commanded direction changes only at a speed of zero, with a stop confirmed. That takes 200 ticks in which the roller stays within 0.1 mm of one reading, and each reel within 1/2048 of a turn. Commanding any speed restarts the wait, and so does letting go of a tape. The slide as a tape is loaded counts as backward. The creep that draws it forward, or finishes a locate, only goes in the commanded direction, so it waits for a stop too.
@@ -71,7 +74,7 @@ These proofs stop at the commanded speed and the driver's estimates. They don't 
 
 ## What's checked as it runs
 The driver halts in the tick in which one of these fails. It's proved that no tick gets past them.
-- The commanded speed leaves room to brake before the estimated end of the tape. If a new estimate takes that room away, the driver brakes hard. It's also proved that a planned stop keeps its room while the estimates stay the same. A reel has no estimated end until it has turned once.
+- The commanded speed leaves room to brake before the estimated end of the tape, and before a reel that was given a full radius is estimated to be too full. If a new estimate takes that room away, the driver brakes hard. It's also proved that a planned stop keeps its room while the estimates stay the same. A reel has neither estimate until it has turned once.
 - The arm isn't tight, and the roller is within 20 mm of where the tape was told to be.
 - When the tape has just settled, neither reel's estimate is over four times its hub's radius.
 - Once it has settled, neither servo keeps pulling by more than its motor's friction and twice the drag limit (or the limit and 3/5 of the set tension, if that's more), at the estimated radius. This leaves out the torque that's worked out in advance, so it's no proof about the tension.

@@ -12,9 +12,9 @@ import ./core/brake { brake, only_brakes }
 import ./core/forecast { ticks_to_finish }
 import ./core/motion { Approach, Course, Distance, Motion, can_stop, endless, stopping_distance }
 import ./core/odometer { Movement, Odometer, Place, roller_tolerance, shorter_way, stays_by }
-import ./core/pack { Full, Pack }
+import ./core/pack { Ends, Full, Pack }
 import ./core/reel { Demand, Reel, SpeedChange }
-import ./core/servo { Shortfall }
+import ./core/servo { Shortfall, Sign }
 import ./deck
 import ./fault
 import ./units {
@@ -166,15 +166,22 @@ pub fn Driver.load(
   claim if succeeds { @position() == position }
   claim if succeeds { @odometer.quiet_ticks == 0 and not @odometer.is_stopped }
   claim if succeeds { @left.pack.hub == left_hub and @right.pack.hub == right_hub }
-  claim if succeeds { @left.pack.full == left_full and @right.pack.full == right_full }
+  claim if succeeds {
+    @left.pack.full == left_full and @right.pack.full == right_full
+  }
+
+  claim if succeeds {
+    @right.pack.loaded_at == @commanded and @left.pack.loaded_at == -@commanded
+  }
+
   claim if succeeds { @motion == Motion.at_rest(:backward) }
   claim @deck == old @deck
 
   if @is_loaded() { fail :already_loaded }
   if not arm.is_lifted(@arm) { fail :arm_not_lifted }
   if not @is_stopped() { fail :still_moving }
-  left = Pack.new(left_hub, full_radius(left_hub, left_full))
-  right = Pack.new(right_hub, full_radius(right_hub, right_full))
+  left = Pack.new(left_hub, full_radius(left_hub, left_full), -position * 1000)
+  right = Pack.new(right_hub, full_radius(right_hub, right_full), position * 1000)
 
   slack = arm.slack(@deck, @arm)
   @left = Reel.loaded(@deck, left, -(position + slack) * 1000, slack)
@@ -203,7 +210,7 @@ pub fn Driver.unload(edit self) fails Refusal {
   @release(:unloaded)
 }
 
-// Moves the tape at a steady speed, in µm/s, until it's parked a few turns from its end.
+// Moves the tape at a steady speed, in µm/s, until it's parked near its end or a reel is full.
 pub fn Driver.play(edit self, direction: Direction, speed: PlaySpeed) fails Refusal {
   claim succeeds == (old self).is_loaded()
   claim @goal == if succeeds { :play(direction, speed) } else { old @goal }
@@ -213,7 +220,7 @@ pub fn Driver.play(edit self, direction: Direction, speed: PlaySpeed) fails Refu
   @goal = :play(direction, speed)
 }
 
-// Moves the tape at the deck's winding speed, until it's parked a few turns from its end.
+// Moves the tape at the deck's winding speed, until it's parked near its end or a reel is full.
 pub fn Driver.wind(edit self, direction: Direction) fails Refusal {
   claim fails == not (old self).is_measured()
   claim @goal == if succeeds { :wind(direction) } else { old @goal }
@@ -223,7 +230,8 @@ pub fn Driver.wind(edit self, direction: Direction) fails Refusal {
   @goal = :wind(direction)
 }
 
-// Winds to a reading of the tape counter. If the tape ends before that, it's parked at its end.
+// Winds to a reading of the tape counter. If the tape ends or a reel fills first, it's parked
+// there.
 pub fn Driver.locate(edit self, position: Position) fails Refusal {
   claim fails == not (old self).is_measured()
   claim @goal == if succeeds { :locate(position) } else { old @goal }
@@ -255,7 +263,7 @@ pub fn Driver.tick(edit self, sensors: Sensors) -> Torques {
     @counter == old @counter + shorter_way(before.roller, sensors.roller) * @deck.roller_step
   }
 
-  // There's room to brake before the estimated end of the tape.
+  // There's room to brake before the estimated end of the tape, or a reel that's too full.
   claim if @motion.speed > 0 {
     stopping_distance(@motion.speed, @acceleration_limit()) <= @ahead(@motion.direction).end
   }
@@ -383,16 +391,17 @@ pub fn Driver.velocity(self) -> Velocity { @motion.velocity() }
 // The tape counter, in µm. It keeps counting after a fault.
 pub fn Driver.position(self) -> Int { @counter / 1000 }
 
-// The tape that can still be moved this way, in µm. It isn't known until the radius of the reel
-// that pays out has changed by half a millimeter, which shows how thick the tape is.
+// The tape that can still be moved this way before it ends or a reel is full, in µm. It isn't known
+// until that reel's radius has changed by half a millimeter, which shows how thick the tape is.
 pub fn Driver.tape_left(self, direction: Direction) -> Int? {
   claim if result is some(length) { length >= 0 }
 
-  if not @is_loaded() or @paying(direction).thickness is none { return none }
-  max(@ahead(direction).parking.distance, 0) / 1000
+  ahead = @ahead(direction)
+  if not @is_loaded() or not ahead.is_known { return none }
+  max(ahead.parking.distance, 0) / 1000
 }
 
-// The time until the command brings the tape to rest. If that's at the tape's end, it isn't known
+// The time until the command brings the tape to rest. If that's where it's parked, it isn't known
 // until `tape_left` is. If much of it is spent changing speed, it isn't known until both reels have
 // been weighed.
 pub fn Driver.time_remaining(self) -> Duration? {
@@ -591,27 +600,53 @@ fn Driver.course_to_end(self, direction: Direction, top_speed: Speed) -> Course 
   Course { direction, top_speed, distance: approach.distance, approach }
 }
 
-// From the commanded position to where the tape is parked, and to its estimated end.
-data Ahead { parking: Approach, end: Distance }
+// From the commanded position to where the tape is parked, and to the farthest that it could go.
+data Ahead { parking: Approach = Approach {}, end: Distance = endless, is_known: Bool = false }
 
+// That's the estimated end of the tape, or the brim of the reel that winds on if that's nearer.
 fn Driver.ahead(self, direction: Direction) -> Ahead {
-  // The left reel runs out as the position rises, and the right one as it falls.
-  claim if direction is :forward and @left.pack.ends is some(ends) {
-    @commanded + result.end == -ends.end
+  // The left reel runs out and the right one fills as the position rises.
+  claim if direction is :forward {
+    result.end == min(
+      if @left.pack.ends is some(ends) { -ends.end - @commanded } else { endless },
+      if @right.pack.brim is some(brim) { brim.end - @commanded } else { endless },
+    )
+  } else {
+    result.end == min(
+      if @right.pack.ends is some(ends) { @commanded - ends.end } else { endless },
+      if @left.pack.brim is some(brim) { @commanded + brim.end } else { endless },
+    )
   }
 
-  claim if direction is :backward and @right.pack.ends is some(ends) {
-    @commanded - result.end == ends.end
-  }
+  onward = direction.sign() * @commanded
+  to_end = if @paying(direction).ends is some(ends) { way_to(ends, -onward, -1) } else { Ahead {} }
+  brim = @filling(direction).brim else return to_end
+  to_end.nearer(way_to(brim, onward, 1))
+}
 
-  ends = @paying(direction).ends else return Ahead { parking: Approach {}, end: endless }
-  wound = -direction.sign() * @commanded
-  parking = Approach { distance: wound - ends.parking, sure_share: ends.sure_share }
-  Ahead { parking, end: wound - ends.end }
+// For a reel that has this much wound on, and that winds on or pays out as `way` is 1 or -1.
+fn way_to(ends: Ends, wound: Place, way: Sign) -> Ahead {
+  parking = Approach { distance: way * (ends.parking - wound), sure_share: ends.sure_share }
+  Ahead { parking, end: way * (ends.end - wound), is_known: ends.is_known }
+}
+
+// Either could turn out nearer than it seems, so the approach is as gentle as both need.
+fn Ahead.nearer(self, other: Ahead) -> Ahead {
+  first = if @parking.distance <= other.parking.distance { self } else { other }
+  sure_share = min(@parking.sure_share, other.parking.sure_share)
+  Ahead {
+    parking: Approach { distance: first.parking.distance, sure_share },
+    end: min(@end, other.end),
+    is_known: first.is_known,
+  }
 }
 
 fn Driver.paying(self, direction: Direction) -> read Pack {
   if direction is :forward { @left.pack } else { @right.pack }
+}
+
+fn Driver.filling(self, direction: Direction) -> read Pack {
+  if direction is :forward { @right.pack } else { @left.pack }
 }
 
 fn Driver.drive(edit self, place: Place, lag: Lag, acceleration: SpeedChange) -> Torques

@@ -17,6 +17,9 @@ pub fn ticks_to_finish(motion: Motion, course: Course, limit: Acceleration, wait
     return ticks_along(course, 0, speed, limit)
   }
 
+  // Tape that has to pass its parking place is left where it stops.
+  if is_heading_there and course.distance == course.approach.distance { return speed / limit }
+
   // It has to stop, have that confirmed, and come back.
   turning = if speed == 0 { wait } else { speed / limit + ticks_to_confirm }
   if not is_heading_there {

@@ -1,4 +1,4 @@
-// The tape that's wound on a reel, and where it ends.
+// The tape that's wound on a reel, where it ends, and where the reel is full.
 //
 // How fast the radius changes gives the tape's thickness, and the area between the hub and the
 // radius then gives its length. That's done again at every turn, so the estimate is at its best
@@ -15,6 +15,13 @@ import ./odometer { Place }
 // parked a few layers earlier, so that a small change in the estimate is no emergency. In µm.
 const end_depth = 100
 const parking_depth = 300
+
+// In the same way, the tape is parked this far below a reel's full radius, in µm.
+const parking_headroom = 200
+
+// A reel that's loaded overfull turns once before that's known, and then needs up to four turns to
+// stop gently. So it's never too full within this many turns of where it was loaded.
+const stopping_turns = 6
 
 // The change of radius that gives a reading of the thickness, in µm.
 const thickness_span = 500
@@ -34,9 +41,10 @@ const pi_scaled = 3_141_593
 // More than a reel could turn while the tape stays within the range of a Place.
 type Turned = Int where -200_000_000_000 <= it <= 200_000_000_000
 
-// The places are amounts wound on, as a Place is, so a reel is paying out toward both. Thin tape
-// may be spliced to thick tape underneath, and then only `sure_share` of the way to them is there.
-pub data Ends { end: FarPlace, parking: FarPlace, sure_share: Share }
+// As far as a reel can go one way, and where the tape is parked before that. The places are amounts
+// wound on, as a Place is. Thin tape may be spliced to thick tape, and then only `sure_share` of
+// the way to them is there. Until `is_known`, they're estimated to be nearer than they are.
+pub data Ends { end: FarPlace, parking: FarPlace, sure_share: Share, is_known: Bool }
 
 // Wide enough for a Place, and any length of tape beyond it.
 pub type FarPlace = Int where -210_000_000_000_000 <= it <= 210_000_000_000_000
@@ -50,15 +58,23 @@ pub type Full = Radius where it > 10_000
 pub type Pack {
   pub readonly hub: Hub,
   pub readonly full: Full?,
+  // The amount that was wound on at the loading.
+  pub readonly loaded_at: Place,
   // The reel's counts from the loading to the end of the last lap.
   turned: Turned = 0,
   mark: Mark? = none,
   pub readonly thickness: Thickness? = none,
-  // There's no estimate before the first lap.
+  // Where the reel runs out, and where it's too full. There's no estimate before the first lap.
   pub readonly ends: Ends? = none,
+  pub readonly brim: Ends? = none,
 }
+  // A measured reel is limited exactly if it has a full radius, and can take back all that it had.
+  claim (@brim is not none) == (@full is not none and @ends is not none)
+  claim if @brim is some(brim) { @loaded_at <= brim.parking and brim.parking < brim.end }
 
-pub fn Pack.new(hub: Hub, full: Full? = none) -> Pack { Pack { hub, full } }
+pub fn Pack.new(hub: Hub, full: Full? = none, loaded_at: Place = 0) -> Pack {
+  Pack { hub, full, loaded_at }
+}
 
 pub fn Pack.add_lap(edit self, deck: Deck, lap: Lap) fails Fault {
   @turned = Turned.of(@turned + lap.counts) else fail :wrong_size
@@ -76,10 +92,26 @@ pub fn Pack.add_lap(edit self, deck: Deck, lap: Lap) fails Fault {
   threaded_end = lap.wound - (Place.of(angle * inner) else fail :wrong_size)
   threaded_parking = threaded_end + one_turn * 7 / 8 * inner
 
+  sure_share = min(thickness * whole_share / assumed_thickness, whole_share)
+  is_known = @thickness is not none
   @ends = Ends {
     end: min(end, threaded_end),
     parking: min(parking, threaded_parking),
-    sure_share: min(thickness * whole_share / assumed_thickness, whole_share),
+    sure_share,
+    is_known,
+  }
+
+  full = @full else return
+  parked = full - parking_headroom
+  @brim = Ends {
+    end: max(
+      here.wound + tape_between(here.radius, full, thickness),
+      @loaded_at + stopping_turns * one_turn * here.radius,
+    ),
+    parking: max(here.wound + tape_between(here.radius, parked, thickness), @loaded_at),
+    sure_share,
+    // A reel that's full already has no room, however thick its tape is.
+    is_known: is_known or here.radius >= parked,
   }
 }
 

@@ -127,7 +127,13 @@ fn fill_at_random(edit bench: Bench, direction: Direction, edit rng: random.Rng)
   bench.driver.play(direction, ips_30)
   while bench.driver.goal is not :stop {
     if will_wind and bench.driver.is_measured() { bench.driver.wind(direction) }
-    if is_spliced and rng.below(3000) == 0 { bench.rig.thickness = any_thickness(edit rng) }
+
+    // Tape that the reel has paid out since the loading can't come back any thicker.
+    is_new = F64(direction.sign()) * bench.rig.position > 0.0
+    if is_spliced and rng.below(3000) == 0 and is_new {
+      bench.rig.thickness = any_thickness(edit rng)
+    }
+
     bench.tick()
   }
 
@@ -143,4 +149,55 @@ test "any reel is parked within half a millimeter of full, whatever its tape, wi
   full = fill_at_random(edit bench, direction, edit rng)
   expect (filling(bench, direction).radius - full).abs() < 0.0005
   expect bench.driver.state == :ready and bench.rig.peak_tension < 1.0
+}
+
+test "the tape left and the time remaining count to the full reel or the end, whichever is first" {
+  direction = each(Direction.all)
+  (on_large, to_go) = each((550.0, 75.0), (50.0, 48.0))
+  var bench = on_to_small_reel(direction, on_large, 200.0)
+  bench.measure()
+  bench.driver.play(direction, ips_30)
+  bench.run(15s)
+  if each(true, false) { bench.driver.wind(direction) }
+  time = bench.driver.time_remaining() else panic("there's no estimate")
+  tape_left = bench.driver.tape_left(direction) else panic("there's no estimate")
+  start = bench.driver.position()
+
+  taken = bench.finish().float_seconds() - 0.2
+  expect (time.float_seconds() / taken - 1.0).abs() < 0.05
+  expect (F64(tape_left) / F64((bench.driver.position() - start).abs()) - 1.0).abs() < 0.05
+  expect (bench.rig.position.abs() - to_go).abs() < 3.0
+}
+
+test "an overfull reel has no tape left to take, and only the stop's time remains" {
+  var bench = on_to_small_reel(:forward, 100.0, 300.0)
+  bench.play_until_measured()
+  expect bench.driver.tape_left(:forward) == 0
+
+  while bench.driver.goal is not :stop {
+    if bench.driver.time_remaining() is some(time) {
+      expect time.ms() == bench.driver.velocity() / bench.driver.acceleration_limit()
+    }
+
+    bench.tick()
+  }
+}
+
+test "either reel goes back to where it was loaded, whatever the counter was set to" {
+  direction = each(Direction.all)
+  var bench = Bench.new(Rig.new(Deck {}, :five_inch, 100.0, :five_inch, 100.0))
+  bench.hold_arm_at(each(0.3, 0.7))
+  start = each(7_000_000, -7_000_000)
+  if direction is :forward {
+    bench.driver.load(22_000, 22_000, start, right_full: 30_000)
+  } else {
+    bench.driver.load(22_000, 22_000, start, left_full: 30_000)
+  }
+
+  bench.measure()
+  bench.driver.locate(start - direction.sign() * 20_000_000)
+  _ = bench.finish()
+  bench.driver.wind(direction)
+  _ = bench.finish()
+  expect bench.driver.state == :ready and (bench.driver.position() - start).abs() < 1000
 }
