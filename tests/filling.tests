@@ -141,9 +141,13 @@ fn fill_at_random(edit bench: Bench, direction: Direction, edit rng: random.Rng)
   max(full, loaded)
 }
 
+// These were once halted by a weighing that was all wobble. The speed had been rising and falling
+// once a turn, with each new estimate of the brim.
+const mended_seeds: List<Int> = [24_269, 27_222]
+
 test "any reel is parked within half a millimeter of full, whatever its tape, without a fault" {
   set_time_limit(120s)
-  var rng = random.new(each(0..300))
+  var rng = random.new(each(mended_seeds + List.filled_by(300, seed => seed)))
   direction = Direction.all[rng.below(2)]
   var bench = any_reels(direction, edit rng)
   full = fill_at_random(edit bench, direction, edit rng)
