@@ -28,7 +28,7 @@ None.
 - `load` needs the arm in the middle half of its travel, and a confirmed stop. A command then waits until the tape has settled, which takes about a second from when the operator lets go.
 - The operator has 2 s after `load` to let go, of both reels together or one at a time. Until both have moved or that time is up, the tape doesn't settle, and only a tight arm or 20 mm out of step counts as stuck.
 - As the tape is loaded, the right reel lets it slide back a few millimeters, which gives that reel's rough radius. It's held there until a stop is confirmed, and then drawn forward to about 0.6 mm short of where it was. The counter follows it. Tape that slides more than 1 mm and stops before 2 mm is stuck. Tape that won't slide at all is loaded after the 2 s, and the reel is taken to be empty.
-- Acceleration is at most 0.1 m/s² until both reels have been weighed, which takes a change or two of speed while moving. Nothing is weighed until the roller has followed the tape's start, and a weighing is ignored if the drag is changing by more than about 0.3 N a second.
+- Acceleration is at most 0.1 m/s² until both reels have been weighed, which takes a change or two of speed while moving. Nothing is weighed until the roller has followed the tape's start, and a weighing is ignored if the drag is changing by more than about 0.3 N a second, or if the reel showed under a quarter of the commanded change.
 - However strong the motors are, acceleration takes at most about seven times the extra drag that can be allowed. That's 2.1 N at the default drag limit and tension, which no reel takes on the default deck.
 - Going forward from rest, the tape is only nudged until the roller has followed it for more than 0.1 mm, in case it has stuck. That delays the start by about a tenth of a second.
 - A stop at a known place is planned at half of the acceleration limit. `stop` and a change of direction use all of it.

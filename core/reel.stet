@@ -158,6 +158,9 @@ pub fn Reel.weigh(edit self, deck: Deck, tension: Tension, counts: Counts, veloc
   reading = @scale.read(deck, sample, of_tape, heaviest) else return
   if reading.drift.abs() > most_drift * @body.radius / 1000 { return }
 
+  // A reel's wobble can cancel the commanded change, and then it's all that the reading shows.
+  if reading.real_change(deck, @body.radius) < reading.change / 4 { return }
+
   // A change in the tape's drag can pass for inertia, so no one reading is trusted to do more than
   // double or halve the total. The reel counts as weighed once a reading falls in that range.
   inertia = @less_wobble(deck, reading)
@@ -177,7 +180,7 @@ fn Reel.less_wobble(self, deck: Deck, reading: Weighing) -> Int {
   upset = deck.tension * wobble_lever * @body.radius
   if upset / reading.change < flanges { return reading.inertia }
 
-  // The wobble also speeds and slows the reel, and may have cancelled most of what was commanded.
+  // The wobble also speeds and slows the reel, so it counts against the real change.
   wobble = upset / min(reading.change, reading.real_change(deck, @body.radius))
   usual = reading.inertia.clamp(deck.rotor_inertia + flanges / 4, deck.rotor_inertia + 3 * flanges)
   if reading.inertia > usual {
