@@ -125,19 +125,21 @@ pub type Driver {
   claim if @state is :ready { @left.is_settled and @right.is_settled }
   // Nor while the operator may still be holding a reel.
   claim if @state is :ready { @hold_ticks == 0 }
-  // A creep only goes the commanded way, so it can't turn the tape back before a confirmed stop.
-  claim if @state is :settling | :ready and @right.stage() is :creeping(creep) {
-    creep.way == @motion.direction.sign()
-  }
   // Each reel's limit is one that this deck's motor has the torque for.
   claim @left.body.can_follow(@deck, @left.body.acceleration_limit)
   claim @right.body.can_follow(@deck, @right.body.acceleration_limit)
   // However strong that motor is, the limit doesn't let the reel's inertia swamp the drag.
   claim @left.body.leaves_drag_plain(@deck, @left.body.acceleration_limit)
   claim @right.body.leaves_drag_plain(@deck, @right.body.acceleration_limit)
+  // A creep only goes the commanded way, so it can't turn the tape back before a confirmed stop.
+  claim every pub method {
+    if (old self).creeps_as_commanded() { @creeps_as_commanded() }
+  }
 
 // `sensors` is a first reading, which the first tick is compared with.
 pub fn Driver.new(deck: Deck, sensors: Sensors) -> Driver {
+  claim result.creeps_as_commanded()
+
   Driver {
     deck,
     odometer: Odometer.new(sensors),
@@ -714,6 +716,14 @@ fn Driver.brake(edit self) -> Torques {
 // A command leaves the rest to the next tick, so it can't get around that tick's rules.
 spec fn only_sets_goal(before: Driver, after: Driver) -> Bool {
   identical(after, Driver { ..before, goal: after.goal })
+}
+
+spec fn Driver.creeps_as_commanded(self) -> Bool {
+  if @is_loaded() and @right.stage() is :creeping(creep) {
+    creep.way == @motion.direction.sign()
+  } else {
+    true
+  }
 }
 
 spec fn fits(hub: Int, full: Int?) -> Bool {
