@@ -667,12 +667,12 @@ fn Driver.drive(edit self, place: Place, lag: Lag, acceleration: SpeedChange) ->
 fn Driver.left_shortfall(self, lag: Lag) -> Shortfall { arm.slack(@deck, @arm) - lag / 1000 }
 
 // Giving way makes a free reel turn, and keeps the servo from straining at one that's held.
-fn Driver.drive_left(edit self, demand: Demand) -> Torque fails Fault {
+inline fn Driver.drive_left(edit self, demand: Demand) -> Torque fails Fault {
   if @hold_ticks > 0 and not @left.is_free { return @left.give_way(@deck, demand.shortfall) }
   @left.drive(@deck, demand)
 }
 
-fn Driver.drive_right(edit self, demand: Demand) -> Torque fails Fault {
+inline fn Driver.drive_right(edit self, demand: Demand) -> Torque fails Fault {
   if @is_giving_way() { return @right.give_way(@deck, demand.shortfall) }
   torque = @right.drive(@deck, demand)
 
