@@ -1,7 +1,8 @@
 # Notes
 
 ## Open questions about the spec
-None.
+1. **Does a spring back of half a millimeter count as changing direction?** Rule 4 is kept for all that's commanded, and loading and locating were tested to 0.25 mm on the tape itself. But as a play or a wind comes to rest, the tape can spring back by up to about 0.5 mm. On a deck that's set to 2 N with next to no friction, it can also spring back as it's loaded.
+2. **Is 1.62 N a limit for tape that sticks gradually?** README.md gave it as the worst of 300,000 trials, and the worst of 600,000 is now 1.67 N. The driver from before the new loading reaches 1.8 N in that same session, if it's begun a moment later. Halting sooner would take from the margin that carries 0.25 N of drag.
 
 ## Rules that must always hold
 1. The tape is never wound fast until both reels have been measured.

@@ -64,9 +64,9 @@ For any deck, any commands and any sensor readings:
 - **Commands.** Each one is refused exactly when it should be, and then changes nothing. `load` needs no tape loaded, a lifted arm, a confirmed stop and full radii that are in range, `unload` a confirmed stop, and `play` a loaded tape. `stop` is never refused or ignored, and the commanded speed then falls by the whole acceleration limit in every tick. The speed never rises beyond what the command asks for.
 - **Winding.** Winding and locating are refused exactly when no tape is loaded or a reel hasn't been measured since the loading. A reel is measured when its own counter has gone a whole turn. Until both are, the commanded speed is at most 30 inches a second.
 - **A collapsed arm.** With a tape loaded, it halts the driver in the same tick. From then until the next load the commanded speed is zero, and each motor does nothing or opposes its reel's estimated spin.
-- **Reversing.** The commanded direction changes only at a speed of zero, with a stop confirmed. That takes 200 ticks in which the roller stays within 0.1 mm of one reading, and each reel within 1/2048 of a turn. Commanding any speed restarts the wait, and so does letting go of a tape. The slide as a tape is loaded counts as backward. The creep that draws it forward, or finishes a locate, only goes in the commanded direction, so it waits for a stop too.
+- **Reversing.** The commanded direction changes only at a speed of zero, with a stop confirmed. That takes 200 ticks in which the roller stays within 0.1 mm of one reading, and each reel within 1/2048 of a turn. Commanding any speed restarts the wait, and so does letting go of a tape. The slide as a tape is loaded counts as backward. The creep that draws it forward, or finishes a locate, is only ever aimed in the commanded direction, so it waits for a stop too. That the tape itself doesn't turn back is only tested.
 - **Acceleration.** Unless the driver halts, the commanded speed changes no faster than the deck allows, or than either motor has the torque for, going by its reel's estimated radius and inertia. Until both reels are weighed, that's at most 0.1 m/s². However strong the motors are, the estimated force for it is at most eight times the drag limit, or eight times 3/5 of the set tension if that's more.
-- **Locating.** Unless the driver halts or gets another command, a locate only ends with the roller within 0.5 mm of its place, or with the tape parked on the way there.
+- **Locating.** Unless the driver halts or gets another command, a locate only ends with the roller within 0.5 mm of its place, or where the driver's estimates say to park on the way there. That it does end is only tested.
 - While a tape settles, the right motor never pushes tape off its reel.
 - No torque exceeds the deck's maximum, and a tick never panics, allocates or hangs.
 
@@ -83,11 +83,12 @@ The driver halts in the tick in which one of these fails. It's proved that no ti
 All that depends on physics is tested on the simulated deck, with reels from 3 to 14 inches, and never on hardware. The figures are for the default deck, which is set to 0.5 N.
 - The estimates: radius to a layer or two of tape, inertia to 5% after a few changes of speed, and tape left to 5% and two turns. The right reel's inertia includes the roller's.
 - That a locate of any length, either way, gets to its place and stays within 0.5 mm of it, with any drag up to 0.25 N. The worst of 300,000 random ones was 0.3 mm out. One that can't get there is halted as stuck.
-- Time remaining. To the tape's end, or a place within 3 m of where it's parked, it's right to 5% and two seconds. To any other place, it's right to 2% and a quarter of a second, or 2% and a second if the tape has to turn back. It leaves out a locate's last creep to its place, and stays at zero while that goes on. So a locate can end **up to 2 s later** than it says. That's usually under 0.2 s, and is longest for a short move on tape that drags.
+- Time remaining. To the tape's end or a full reel, or a place within 3 m of where it's parked, it's right to 5% and two seconds. To any other place, it's right to 2% and a quarter of a second, or 2% and a second if the tape has to turn back. It leaves out a locate's last creep to its place, and stays at zero while that goes on. So a locate can end **up to 2 s later** than it says. That's usually under 0.2 s, and is longest for a short move on tape that drags.
 - That the counters' tolerances amount to a real stop, that braking really stops the reels, and that the tape is parked before its real end, even if it's spliced from tapes of 12 to 57 µm.
-- That the tape itself stands still for 0.2 s, to within 0.25 mm, before it turns back in a load or a locate.
+- That the tape itself stands still for 0.2 s, to within 0.25 mm, before it turns back in a load or a locate. At the end of a play or a wind it can spring back by up to about 0.5 mm, which passed 0.25 mm in 1 of 600 random sessions.
 - That a tape settles about a second after the operator lets go, of both reels at once or one at a time.
-- That both reels come to rest within 3 s of a splice parting, and that it's reported as a collapsed arm. Of 30,000 random trials, one was called stuck instead. Letting go of a resting tape spills less than 5 cm of it, but a fault at winding speed can spill about a meter.
+- That a reel is parked within **0.5 mm** of its full radius, with no fault. The figure is the same for tape that changes its thickness on the way, between 12 and 57 µm. In 30,000 random trials, a reel with room to spare was parked from 0.1 to 0.3 mm short of full, and one that was loaded overfull grew by under 0.2 mm.
+- That both reels come to rest within 3 s of a splice parting, and that it's reported as a collapsed arm. That held in all of 30,000 random trials. Letting go of a resting tape spills less than 5 cm of it, but a fault at winding speed can spill about a meter.
 - That tape with a steady drag of up to **0.25 N** is never halted as stuck, and stays under 1 N. That's on the default deck, for any reels, any share of the tape on each, any arm position that `load` takes, and any commands. None of 300,000 random sessions was halted, and the highest tension was 0.86 N. Between that and the drag limit of 0.3 N, tape is sometimes halted.
 - That sound tape, which drags by 0.06 N, isn't halted on the decks below, and stays under twice their set tension. Nothing is promised for other decks, or for more drag on these.
 
@@ -95,7 +96,7 @@ All that depends on physics is tested on the simulated deck, with reels from 3 t
 |-|-|
 | 2-inch tape and 2 N·m motors | 2,000 |
 | 1 N·m motors, set to 0.25 N | 2,000 |
-| Any mix of tape from 3 to 51 mm wide, motors from 0.25 to 2 N·m with up to four times the rotor inertia, a tension from 0.25 to 1 N, and `max_acceleration` up to 3 m/s² | 20,000. With up to 10 m/s², 4 of 20,000 were halted. |
+| Any mix of tape from 3 to 51 mm wide, motors from 0.25 to 2 N·m with up to four times the rotor inertia, a tension from 0.25 to 1 N, and `max_acceleration` up to 3 m/s² | 20,000. With up to 10 m/s², 2 of 20,000 were halted. |
 | Counters of 4,096 to a turn and 0.1 mm, winding at 2 m/s | 2,000 |
 | Counters of 65,536 to a turn and 5 µm, winding at 6 m/s with up to 3 m/s² | 2,000. The wobble of a nearly empty 3-inch reel can just pass 1 N at that speed, so keep `wind_speed` near the default for small reels. |
 
@@ -103,8 +104,8 @@ All that depends on physics is tested on the simulated deck, with reels from 3 t
 
 | How it sticks | The highest tension |
 |-|-|
-| While it's at rest | Under 1.5 N |
-| Gradually, by up to 1 N a second | Nearly always under 1.5 N. Of 300,000 random trials, 5 passed that and the worst reached 1.62 N. All had a nearly empty reel on the right. For tape that already dragged by 0.25 N, it was 5 of 100,000. |
+| While it's at rest | Under 1.5 N, also if it's then asked for a short locate |
+| Gradually, by up to 1 N a second | Nearly always under 1.5 N. Of 600,000 random trials, 16 passed that and the worst reached 1.67 N, or 1.75 N if it's begun a moment later. All had a nearly empty reel on the right. For tape that already dragged by 0.25 N, it was 2 of 100,000. |
 | In the moment that it's loaded | Under 2.5 N. The worst of 100,000 random trials reached 2.2 N. |
 | All at once, while it's moving | There's no limit, since the reel's own momentum pulls on it. Going forward, that's up to about 4 N even at 1⅞ inches a second. It's 4.5 N from a crawl, if a wind begins just then. |
 

@@ -203,8 +203,13 @@ test "tape that sticks gradually is stopped under 1.5 N, whenever that begins" {
   expect bench.driver.velocity() == 0 and bench.rig.peak_tension < 1.5
 }
 
-// Of the first 300,000 seeds, these are all that pass 1.5 N.
+// Which sessions pass 1.5 N changes with the very tick in which the tape settles.
 test "the worst cases that are known stay under 1.65 N" {
-  bench = stick_at_random(each(21_067, 63_299, 83_028, 217_395, 292_637))
+  bench = stick_at_random(each(21_067, 63_299, 83_028, 91_786, 211_534, 217_395, 292_637))
   expect bench.driver.state is :halted(_) and bench.rig.peak_tension < 1.65
+}
+
+test "the one that doesn't, of the first 600,000 seeds, stays under 1.7 N" {
+  bench = stick_at_random(153_442)
+  expect bench.driver.state is :halted(_) and bench.rig.peak_tension < 1.7
 }
