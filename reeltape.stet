@@ -479,7 +479,8 @@ fn Driver.measure(edit self, place: Place, moved: Movement) fails Fault {
   }
 }
 
-// Reels that are held can't be told from tape that's stuck, until they move or the time is up.
+// Reels that are held can't be told from tape that's stuck, until they move or the time is up. The
+// left one then starts to center the arm.
 fn Driver.wait_for_operator(edit self, lag: Lag) {
   @hold_ticks = if @left.is_free and @right.has_moved() { 0 } else { @hold_ticks - 1 }
   if @hold_ticks == 0 { @odometer.restart_wait() }
@@ -502,6 +503,8 @@ fn Driver.has_slid_back(self) -> Bool { @right.has_moved() and @motion.direction
 // The right reel holds the tape wherever its slide ends, and draws it forward after a stop.
 fn Driver.land_as_loaded(edit self, lag: Lag) {
   if @hold_ticks > 0 { @wait_for_operator(lag) }
+
+  // The tape is past its place already, so this creep ends at once, and the reel slows it.
   if @has_slid_back() and @right.stage() is :following { @right.creep(-1, loading_aim) }
   if not @is_at_rest() { return }
 

@@ -63,7 +63,7 @@ pub type Pack {
   // The reel's counts from the loading to the end of the last lap.
   turned: Turned = 0,
   mark: Mark? = none,
-  pub readonly thickness: Thickness? = none,
+  thickness: Thickness? = none,
   // Where the reel runs out, and where it's too full. There's no estimate before the first lap.
   pub readonly ends: Ends? = none,
   pub readonly brim: Ends? = none,
