@@ -109,4 +109,4 @@ All that depends on physics is tested on the simulated deck, with reels from 3 t
 | In the moment that it's loaded | Under 2.5 N. The worst of 100,000 random trials reached 2.2 N. |
 | All at once, while it's moving | There's no limit, since the reel's own momentum pulls on it. Going forward, that's up to about 4 N even at 1⅞ inches a second. It's 4.5 N from a crawl, if a wind begins just then. |
 
-A tick takes about 60 ns on a 64-bit processor. timing/main.stet measures that, by winding 9 km of tape to its end and back.
+A tick takes about 60 ns on a 64-bit processor, and a little more if full radii are given. timing/main.stet measures that, by winding 9 km of tape to its end and back.
