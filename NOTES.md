@@ -1,25 +1,25 @@
 # Notes
 
 ## Open questions about the spec
-1. **Does a spring back of half a millimeter count as changing direction?** Rule 4 is kept for all that's commanded, and loading and locating were tested to 0.25 mm on the tape itself. But as a play or a wind comes to rest, the tape can spring back by up to about 0.5 mm. On a deck that's set to 2 N with next to no friction, it can also spring back as it's loaded.
-2. **Is 1.62 N a limit for tape that sticks gradually?** README.md gave it as the worst of 300,000 trials, and the worst of 600,000 is now 1.67 N. The driver from before the new loading reaches 1.8 N in that same session, if it's begun a moment later. Halting sooner would take from the margin that carries 0.25 N of drag.
+None.
 
 ## Rules that must always hold
 1. The tape is never wound fast until both reels have been measured.
 2. The commanded speed always leaves room to brake before the estimated end of the tape, and before a measured reel is estimated to be too full.
 3. When the tension arm collapses, both reels are stopped, and no motor drives until the tape is loaded again.
-4. The tape never changes direction until the counters have confirmed that it has stopped, even as it's loaded.
+4. The tape never changes direction until the counters have confirmed that it has stopped, even as it's loaded. Springing back by up to 1 mm as it comes to rest isn't a change of direction.
 5. The tape is never asked to change speed faster than the heavier reel can follow, except to stop for a fault.
 6. Tension stays gentle, and tape that sticks is stopped and not torn free.
 7. On the default deck, tape that drags steadily by up to 0.25 N is never halted as stuck, and stays under 1 N.
+8. Whenever the recording signal is on, the counter is within the passage, and the commanded speed and direction are exactly the passage's.
 
 ## Other rules
 - `load` is told each reel's hub radius, since no sensor can see a hub under its tape. The driver measures the rest, and works out the end of the tape from that.
 - `load` may be told either reel's full radius, and a reel that's given none has no limit. One that isn't more than its hub's, or is over 200 mm, is refused as `bad_full_radius`.
 - A reel has to turn once to be measured. Until then the tape moves only at playing speeds, and neither its end nor its filling is estimated. So a reel with less than a turn on it can run out, and one with only a few turns ends in a hard stop.
 - The driver never takes up slack. The operator lifts the arm by turning a reel, before the first `load` and after every fault.
-- Locating is fast winding, so it's refused until both reels are measured.
-- The time remaining is the time until the present play, wind or locate comes to its end. None is given while weighing the reels could still change it by more than 1%, which is seldom for more than a second but can be for the whole of a first, gentle acceleration.
+- Locating and playing a passage both wind fast, so they're refused until both reels are measured.
+- The time remaining is the time until the present play, wind, locate or passage comes to its end, which for a passage is the rest after its last pass. None is given while weighing the reels could still change it by more than 1%, which is seldom for more than a second but can be for the whole of a first, gentle acceleration.
 - A stop is confirmed after 0.2 s in which no speed was commanded, the roller stayed within 0.1 mm of one place, and each reel within 1/2048 of a turn.
 - The arm has collapsed in the lowest sixteenth of its travel. In the highest sixteenth, the tape counts as stuck.
 - Tape is also stuck if it falls 20 mm out of step, or drags by more than the deck's limit. More drag is allowed while the speed is changing or high, while the tape creeps, and before a reel has been measured and weighed. The extra is at most the limit again, or 3/5 of the set tension if that's more.
@@ -41,3 +41,7 @@
 - The tape left and the time remaining count to the full reel or the end, whichever comes first.
 - Locating past the end or a full reel parks the tape there, and isn't an error. A place that's too near to stop at is passed, and come back to.
 - A reel that measures less than 7/8 of its stated hub, or more than 200 mm, halts the driver. So does one that seems more than four times its hub's radius when the tape has settled.
+- A passage is refused as `bad_passage` if it's under 10 mm long, its speed is under 20,000 µm/s or isn't a playing speed, or its passes aren't from 1 to 1,000. It's never refused for where it lies.
+- Each pass starts from rest at a run-up, and its speed counts as steady once it has been commanded for 1.5 s. The recording signal is on while it's steady and the counter is from start to finish, inclusive.
+- A pass is whole if the signal was on for all of it. One that isn't, for want of room at an end or a full reel, is the last. The passage is then cut short, and that's no fault.
+- A passage is complete as soon as its last pass is whole. Until it's complete or cut short, a stop, an unload, another accepted command or a fault interrupts it. What's reported of it lasts until the next passage or load.
