@@ -13,6 +13,7 @@ import ./core/forecast { ticks_to_finish }
 import ./core/motion { Approach, Course, Distance, Motion, can_stop, endless, stopping_distance }
 import ./core/odometer { Movement, Odometer, Place, roller_tolerance, shorter_way, stays_by }
 import ./core/pack { Ends, Full, Pack }
+import ./core/passage { Passage, Pickup, Playback, Tick }
 import ./core/reel { Demand, Reel, SpeedChange }
 import ./core/servo { Shortfall, Sign }
 import ./deck
@@ -79,6 +80,7 @@ pub table Refusal | message: Str {
   not_measured    | "both reels have to be measured first, by playing for one turn"
   still_moving    | "the reels haven't stopped"
   bad_full_radius | "a full radius has to be more than its hub's, and at most 200 mm"
+  bad_passage     | "a passage needs 10 mm of tape, and a playing speed of at least 20 mm/s"
 }
 
 Refusal is Shown {
@@ -90,7 +92,7 @@ Refusal is Shown {
 pub type State = unloaded | settling | ready | halted(Fault)
 
 // The command that's being carried out.
-pub type Goal = stop | play(Direction, PlaySpeed) | wind(Direction) | locate(Position)
+pub type Goal = stop | play(Direction, PlaySpeed) | wind(Direction) | locate(Position) | passage
 
 // What the driver believes about a reel. The radius is only a guess until it's measured, and the
 // inertia until it's weighed.
@@ -114,11 +116,13 @@ pub type Driver {
   hold_ticks: HoldTicks = 0,
   // How long a locate has been waiting for the tape to get to its place.
   landing_ticks: LandingTicks = 0,
+  // The latest passage since the loading.
+  playback: Playback? = none,
 }
   // Nothing is commanded without a tape, and nothing faster than play until it's measured.
   claim @state is :ready or @motion.speed == 0
   claim @state is :settling | :ready or @goal is :stop
-  claim if @motion.speed > ips_30 or @goal is :wind(_) | :locate(_) {
+  claim if @motion.speed > ips_30 or @goal is :wind(_) | :locate(_) | :passage {
     @state is :ready and @left.is_measured() and @right.is_measured()
   }
   claim if @state is :settling { not @left.is_measured() and not @right.is_measured() }
@@ -193,6 +197,7 @@ pub fn Driver.load(
   @odometer.restart_wait()
   @motion = Motion.at_rest(:backward)  // The tape is about to slide that way.
   @hold_ticks = longest_hold
+  @playback = none
   @state = :settling
 }
 
@@ -241,6 +246,16 @@ pub fn Driver.locate(edit self, position: Position) fails Refusal {
 
   @allow_winding()
   @goal = :locate(position)
+}
+
+// Plays from one reading of the tape counter to another, which is backward if `finish` is lower.
+// The tape first winds to a run-up, so that its speed, in µm/s, is steady all the way.
+pub fn Driver.play_passage(edit self, start: Position, finish: Position, speed: Int) fails Refusal {
+  @allow_winding()
+  passage = Passage.checked(start, finish, speed) else fail :bad_passage
+  limit = Pickup.of(@acceleration_limit()) else panic("a reel that's too heavy halts the driver")
+  @playback = Playback.new(passage, limit)
+  @goal = :passage
 }
 
 // Slows the tape to a stop, and keeps it under tension.
@@ -328,7 +343,7 @@ pub fn Driver.tick(edit self, sensors: Sensors) -> Torques {
   // A tick never makes up a command, or speeds up beyond what that asks for. After `stop`, the
   // speed falls by the whole limit until it's 0.
   claim @goal == old @goal or @goal is :stop
-  claim @motion.speed <= max(old @motion.speed, speed_asked(@deck, old @goal))
+  claim @motion.speed <= max(old @motion.speed, (old self).speed_asked())
   claim if @is_loaded() { @acceleration_limit() >= 10 }
   claim if old @goal is :stop and @is_loaded() {
     @motion.speed == max(old @motion.speed - @acceleration_limit(), 0)
@@ -450,7 +465,20 @@ fn Driver.transport(edit self, moved: Movement) -> Torques fails Fault {
   before = @velocity()
   @steer(place)
   if @state is :settling { @land_as_loaded(lag) } else { @land(lag) }
-  @drive(place, lag, @velocity() - before)
+  torques = @drive(place, lag, @velocity() - before)
+
+  // This comes last, so that nothing is reported of a tick that ends in a fault.
+  if @goal is :passage { @follow_passage() }
+  torques
+}
+
+fn Driver.follow_passage(edit self) fails Fault {
+  limit = Pickup.of(@acceleration_limit()) else fail :too_heavy
+  has_arrived = @motion.speed == 0 and @course().distance < arrival
+  now = Tick { position: @position(), limit, has_arrived }
+  edit playback = @playback else return
+  playback.follow(now)
+  if playback.phase is :stopping and @motion.speed == 0 { @goal = :stop }
 }
 
 fn Driver.measure(edit self, place: Place, moved: Movement) fails Fault {
@@ -543,7 +571,7 @@ fn Driver.steer(edit self, place: Place) fails Fault {
   @motion.advance(course, limit, @is_stopped())
   if @motion.speed > 0 {
     @odometer.restart_wait()
-  } else if course.distance < arrival and not @is_landing() {
+  } else if course.distance < arrival and not @is_landing() and @goal is not :passage {
     @goal = :stop
   }
 
@@ -589,15 +617,29 @@ fn Driver.course(self) -> Course {
       direction: Direction = if @counter > @commanded { :backward } else { :forward }
       Course { direction, top_speed: 0, distance: 0 }
     }
-    :locate(position) => {
-      way = position * 1000 - @commanded
-      is_step = way.abs() < longest_step and @motion.speed <= step_speed
-      top_speed = if is_step { min(step_speed, @deck.wind_speed) } else { @deck.wind_speed }
-      course = @course_to_end(toward(way), top_speed)
-      Course { ..course, distance: min(way.abs(), course.distance) }
-    }
-    else => Course { direction: @motion.direction, top_speed: 0 }
+    :locate(position) => @course_to(position * 1000)
+    :passage if @playback is some(playback) => @course_through(playback)
+    else => @course_to_rest()
   }
+}
+
+fn Driver.course_through(self, playback: Playback) -> Course {
+  passage = playback.passage
+  match playback.phase {
+    :winding(pickup) => @course_to(passage.run_up(pickup))
+    :running => @course_to_end(passage.direction(), passage.speed)
+    :stopping => @course_to_rest()
+  }
+}
+
+fn Driver.course_to_rest(self) -> Course { Course { direction: @motion.direction, top_speed: 0 } }
+
+fn Driver.course_to(self, place: Place) -> Course {
+  way = place - @commanded
+  is_step = way.abs() < longest_step and @motion.speed <= step_speed
+  top_speed = if is_step { min(step_speed, @deck.wind_speed) } else { @deck.wind_speed }
+  course = @course_to_end(toward(way), top_speed)
+  Course { ..course, distance: min(way.abs(), course.distance) }
 }
 
 fn Driver.course_to_end(self, direction: Direction, top_speed: Speed) -> Course {
@@ -733,11 +775,16 @@ spec fn fits(hub: Int, full: Int?) -> Bool {
   if full is some(radius) { hub < radius and radius <= 200_000 } else { true }
 }
 
-spec fn speed_asked(deck: Deck, goal: Goal) -> Int {
-  match goal {
+spec fn Driver.speed_asked(self) -> Int {
+  match @goal {
     :stop => 0
     :play(_, speed) => speed
-    :wind(_) | :locate(_) => deck.wind_speed
+    :wind(_) | :locate(_) => @deck.wind_speed
+    :passage => match @playback {
+      some(playback) if playback.phase is :winding(_) => @deck.wind_speed
+      some(playback) if playback.phase is :running => playback.passage.speed
+      else => 0
+    }
   }
 }
 
