@@ -408,6 +408,14 @@ pub fn Driver.velocity(self) -> Velocity { @motion.velocity() }
 // The tape counter, in µm. It keeps counting after a fault.
 pub fn Driver.position(self) -> Int { @counter / 1000 }
 
+// The signal for a recorder. It's on while a passage is at its steady speed, and the counter is
+// from its start to its finish.
+pub fn Driver.is_recording(self) -> Bool {
+  @goal is :passage
+    and @playback is some(playback)
+    and playback.is_recording(@position(), @velocity())
+}
+
 // The tape that can still be moved this way before it ends or a reel is full, in µm. It isn't known
 // until that reel's radius has changed by half a millimeter, which shows how thick the tape is.
 pub fn Driver.tape_left(self, direction: Direction) -> Int? {
@@ -475,7 +483,7 @@ fn Driver.transport(edit self, moved: Movement) -> Torques fails Fault {
 fn Driver.follow_passage(edit self) fails Fault {
   limit = Pickup.of(@acceleration_limit()) else fail :too_heavy
   has_arrived = @motion.speed == 0 and @course().distance < arrival
-  now = Tick { position: @position(), limit, has_arrived }
+  now = Tick { position: @position(), velocity: @velocity(), limit, has_arrived }
   edit playback = @playback else return
   playback.follow(now)
   if playback.phase is :stopping and @motion.speed == 0 { @goal = :stop }
@@ -627,7 +635,7 @@ fn Driver.course_through(self, playback: Playback) -> Course {
   passage = playback.passage
   match playback.phase {
     :winding(pickup) => @course_to(passage.run_up(pickup))
-    :running => @course_to_end(passage.direction(), passage.speed)
+    :running(_) => @course_to_end(passage.direction(), passage.speed)
     :stopping => @course_to_rest()
   }
 }
@@ -782,7 +790,7 @@ spec fn Driver.speed_asked(self) -> Int {
     :wind(_) | :locate(_) => @deck.wind_speed
     :passage => match @playback {
       some(playback) if playback.phase is :winding(_) => @deck.wind_speed
-      some(playback) if playback.phase is :running => playback.passage.speed
+      some(playback) if playback.phase is :running(_) => playback.passage.speed
       else => 0
     }
   }

@@ -1,6 +1,6 @@
 // A stretch of tape that's to be played at a steady speed, and how far that has got.
 
-import ../units { Acceleration, Direction, Position, max_play_speed, toward }
+import ../units { Acceleration, Direction, Position, Velocity, max_play_speed, toward }
 import ./odometer { Place }
 
 const shortest_passage = 10_000  // µm
@@ -35,12 +35,21 @@ pub fn Passage.run_up(self, pickup: Pickup) -> Place {
   @start * 1000 - @direction().sign() * length
 }
 
+fn Passage.velocity(self) -> Velocity { @direction().sign() * @speed }
+
+fn Passage.holds(self, position: Int) -> Bool {
+  min(@start, @finish) <= position <= max(@start, @finish)
+}
+
 fn Passage.is_behind(self, position: Int) -> Bool {
   if @direction() is :forward { position > @finish } else { position < @finish }
 }
 
 // The tape winds to the run-up, runs from there through the finish, and stops.
-pub type Phase = winding(Pickup) | running | stopping
+pub type Phase = winding(Pickup) | running(Run) | stopping
+
+// `held_ticks` is how long the passage's velocity has been commanded for, without a break.
+pub data Run { held_ticks: Int = 0 } where 0 <= held_ticks <= ticks_to_steady
 
 pub type Playback { pub readonly passage: Passage, pub readonly phase: Phase }
 
@@ -48,9 +57,17 @@ pub fn Playback.new(passage: Passage, limit: Pickup) -> Playback {
   Playback { passage, phase: :winding(limit) }
 }
 
+pub fn Playback.is_recording(self, position: Int, velocity: Velocity) -> Bool {
+  @phase is :running(run)
+    and run.held_ticks == ticks_to_steady
+    and velocity == @passage.velocity()
+    and @passage.holds(position)
+}
+
 // What became of the tape in a tick.
 pub data Tick {
   position: Int,
+  velocity: Velocity,
   limit: Pickup,
   // Whether it's commanded to rest, at the end of its course.
   has_arrived: Bool,
@@ -58,8 +75,19 @@ pub data Tick {
 
 pub fn Playback.follow(edit self, now: Tick) {
   match @phase {
-    :winding(_) => if now.has_arrived { @phase = :running }
-    :running => if now.has_arrived or @passage.is_behind(now.position) { @phase = :stopping }
+    :winding(_) => if now.has_arrived { @phase = :running(Run {}) }
+    :running(run) => @follow_run(run, now)
     :stopping => {}
   }
+}
+
+fn Playback.follow_run(edit self, run: Run, now: Tick) {
+  if now.has_arrived or @passage.is_behind(now.position) {
+    @phase = :stopping
+    return
+  }
+
+  is_at_speed = now.velocity == @passage.velocity()
+  held_ticks = if is_at_speed { min(run.held_ticks + 1, ticks_to_steady) } else { 0 }
+  @phase = :running(Run { held_ticks })
 }

@@ -84,6 +84,15 @@ pub fn Bench.measure(edit self) {
   expect @driver.is_measured()
 }
 
+// Nothing is weighed at a crawl.
+pub fn Bench.measure_without_weighing(edit self) {
+  @driver.play(:forward, 9000)
+  while @driver.is_loaded() and not @driver.is_measured() { @tick() }
+  @driver.stop()
+  _ = @finish()
+  expect not @driver.left_reel().is_weighed and not @driver.right_reel().is_weighed
+}
+
 // Plays a little each way until both reels have been weighed, and stops.
 pub fn Bench.weigh(edit self) {
   for direction in [Direction.backward, :forward, :backward, :forward] {

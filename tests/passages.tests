@@ -1,28 +1,82 @@
 // A passage is played from a run-up, through its finish.
 
-import reeltape { Deck, ips_7_1_2 }
-import ../simulator { Rig }
-import ./bench { Bench }
+import random
+import reeltape { Deck, ips_15, ips_1_7_8, ips_30, ips_3_3_4, ips_7_1_2 }
+import ../simulator { ReelSize, Rig }
+import ../units { Direction }
+import ./bench { Bench, any_loading, most_drag }
+import ./recorder { interview, listen, seven_inch }
 
-fn seven_inch() -> Bench {
-  Bench.new(Rig.new(Deck {}, :seven_inch, 360.0, :seven_inch, 5.0))
-}
+const usual_speeds = [ips_1_7_8, ips_3_3_4, ips_7_1_2, ips_15, ips_30]
 
-// 360 m on the left and 5 m on the right, played until both reels are measured, and stopped.
-pub fn interview() -> Bench {
-  var bench = seven_inch()
-  bench.load()
-  bench.measure()
-  bench
-}
-
-test "a passage comes to rest just past its finish, either way" {
+test "a passage is recorded from its start to its finish, and the tape rests just past it" {
   (start, finish, lowest) =
     each((20_000_000, 22_000_000, 22_000_000), (22_000_000, 20_000_000, 19_900_000))
   var bench = interview()
   bench.driver.play_passage(start, finish, ips_7_1_2)
-  _ = bench.finish()
+  heard = listen(edit bench, start, finish, ips_7_1_2)
+  expect heard.takes.size == 1 and heard.worst_pitch < 0.015
+
+  only = heard.takes[0]
+  expect (only.first - start).abs() < 300 and (only.last - finish).abs() < 300
+  expect (only.ticks - 10_500).abs() < 20
   expect bench.driver.state == :ready and lowest < bench.driver.position() < lowest + 100_000
+}
+
+test "small reels with the most drag are steady at the slowest usual speed" {
+  var bench = Bench.new(Rig.new(Deck {}, :three_inch, 48.0, :three_inch, 48.0))
+  bench.rig.head_drag = most_drag
+  bench.load()
+  bench.measure()
+  expect_steady(edit bench, 2_000_000, 2_200_000, ips_1_7_8)
+}
+
+test "large reels turn back from a wind, and are steady at the fastest speed" {
+  var bench = Bench.new(Rig.new(Deck {}, :fourteen_inch, 1000.0, :fourteen_inch, 1000.0))
+  bench.load()
+  bench.measure()
+  bench.driver.wind(:forward)
+  while bench.driver.position() < 20_000_000 { bench.tick() }
+  expect_steady(edit bench, 10_000_000, 15_000_000, ips_30)
+}
+
+test "reels that haven't been weighed are steady too" {
+  size = each(ReelSize.all)
+  var bench = Bench.new(Rig.new(Deck {}, size, 50.0, size, 40.0))
+  bench.rig.head_drag = each(0.06, most_drag)
+  bench.load()
+  bench.measure_without_weighing()
+  expect_steady(edit bench, 3_000_000, each(2_700_000, 3_300_000), each(usual_speeds))
+}
+
+test "any reels are steady at any usual speed, with any drag up to the most" {
+  set_time_limit(120s)
+  var rng = random.new(each(0..300))
+  var bench = any_loading(edit rng)
+  while min(bench.rig.left.tape, bench.rig.right.tape) < 25.0 { bench = any_loading(edit rng) }
+  bench.play_until_measured()
+  for _ in 0..2 {
+    start = rng.below(2_000_000)
+    finish = start + Direction.all[rng.below(2)].sign() * (10_000 + rng.below(300_000))
+    expect_steady(edit bench, start, finish, usual_speeds[rng.below(5)])
+  }
+}
+
+test "the shortest and slowest passage is played" {
+  var bench = interview()
+  expect_steady(edit bench, 20_000_000, 20_010_000, 20_000)
+}
+
+// All of the passage is recorded at its pitch, and gently.
+fn expect_steady(edit bench: Bench, start: Int, finish: Int, speed: Int) {
+  bench.driver.play_passage(start, finish, speed)
+  heard = listen(edit bench, start, finish, speed)
+  expect heard.takes.size == 1 and heard.worst_pitch < 0.015
+
+  only = heard.takes[0]
+  one_tick = speed / 1000 + 50
+  expect (only.first - start).abs() < one_tick and (only.last - finish).abs() < one_tick
+  expect bench.driver.state == :ready and bench.rig.peak_tension < 1.0
 }
 
 test "a passage needs a tape that's loaded and measured" {
