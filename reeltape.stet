@@ -27,6 +27,8 @@ pub type Deck = deck.Deck
 pub type Sensors = deck.Sensors
 pub type Torques = deck.Torques
 pub type Fault = fault.Fault
+pub type PassageReport = passage.Report
+pub type PassageStatus = passage.Status
 
 // The usual playing speeds, named in inches a second.
 pub const ips_1_7_8 = 47_625
@@ -80,7 +82,7 @@ pub table Refusal | message: Str {
   not_measured    | "both reels have to be measured first, by playing for one turn"
   still_moving    | "the reels haven't stopped"
   bad_full_radius | "a full radius has to be more than its hub's, and at most 200 mm"
-  bad_passage     | "a passage needs 10 mm of tape, and a playing speed of at least 20 mm/s"
+  bad_passage     | "a passage needs 10 mm of tape, a playing speed from 20 mm/s, and 1 to 1,000 passes"
 }
 
 Refusal is Shown {
@@ -224,7 +226,7 @@ pub fn Driver.play(edit self, direction: Direction, speed: PlaySpeed) fails Refu
   claim only_sets_goal(old self, self)
 
   if not @is_loaded() { fail :not_loaded }
-  @goal = :play(direction, speed)
+  @change_goal(:play(direction, speed))
 }
 
 // Moves the tape at the deck's winding speed, until it's parked near its end or a reel is full.
@@ -234,7 +236,7 @@ pub fn Driver.wind(edit self, direction: Direction) fails Refusal {
   claim only_sets_goal(old self, self)
 
   @allow_winding()
-  @goal = :wind(direction)
+  @change_goal(:wind(direction))
 }
 
 // Winds to a reading of the tape counter. If the tape ends or a reel fills first, it's parked
@@ -245,16 +247,22 @@ pub fn Driver.locate(edit self, position: Position) fails Refusal {
   claim only_sets_goal(old self, self)
 
   @allow_winding()
-  @goal = :locate(position)
+  @change_goal(:locate(position))
 }
 
 // Plays from one reading of the tape counter to another, which is backward if `finish` is lower.
-// The tape first winds to a run-up, so that its speed, in µm/s, is steady all the way.
-pub fn Driver.play_passage(edit self, start: Position, finish: Position, speed: Int) fails Refusal {
+// For each pass the tape winds to a run-up, so that its speed, in µm/s, is steady all the way.
+pub fn Driver.play_passage(
+  edit self,
+  start: Position,
+  finish: Position,
+  speed: Int,
+  passes: Int = 1,
+) fails Refusal {
   @allow_winding()
-  passage = Passage.checked(start, finish, speed) else fail :bad_passage
+  asked = Passage.checked(start, finish, speed, passes) else fail :bad_passage
   limit = Pickup.of(@acceleration_limit()) else panic("a reel that's too heavy halts the driver")
-  @playback = Playback.new(passage, limit)
+  @playback = Playback.new(asked, limit)
   @goal = :passage
 }
 
@@ -262,7 +270,7 @@ pub fn Driver.play_passage(edit self, start: Position, finish: Position, speed: 
 pub fn Driver.stop(edit self) {
   claim @goal is :stop and only_sets_goal(old self, self)
 
-  @goal = :stop
+  @change_goal(:stop)
 }
 
 // Call this every millisecond with a fresh reading, and give the torques to the motors.
@@ -411,10 +419,11 @@ pub fn Driver.position(self) -> Int { @counter / 1000 }
 // The signal for a recorder. It's on while a passage is at its steady speed, and the counter is
 // from its start to its finish.
 pub fn Driver.is_recording(self) -> Bool {
-  @goal is :passage
-    and @playback is some(playback)
-    and playback.is_recording(@position(), @velocity())
+  @playback is some(playback) and playback.is_recording(@position(), @velocity())
 }
+
+// What has become of the latest passage, if there's been one since the tape was loaded.
+pub fn Driver.passage_report(self) -> PassageReport? { @playback?.report }
 
 // The tape that can still be moved this way before it ends or a reel is full, in µm. It isn't known
 // until that reel's radius has changed by half a millimeter, which shows how thick the tape is.
@@ -457,6 +466,11 @@ fn full_radius(hub: Hub, given: Int?) -> Full? fails Refusal {
 fn Driver.allow_winding(self) fails Refusal {
   if not @is_loaded() { fail :not_loaded }
   if not @is_measured() { fail :not_measured }
+}
+
+fn Driver.change_goal(edit self, goal: Goal) {
+  if edit @playback is some(playback) { playback.interrupt() }
+  @goal = goal
 }
 
 fn Driver.transport(edit self, moved: Movement) -> Torques fails Fault {
@@ -632,10 +646,9 @@ fn Driver.course(self) -> Course {
 }
 
 fn Driver.course_through(self, playback: Playback) -> Course {
-  passage = playback.passage
   match playback.phase {
-    :winding(pickup) => @course_to(passage.run_up(pickup))
-    :running(_) => @course_to_end(passage.direction(), passage.speed)
+    :winding(pickup) => @course_to(playback.passage.run_up(pickup))
+    :running(_) => @course_to_end(playback.passage.direction(), playback.passage.speed)
     :stopping => @course_to_rest()
   }
 }
@@ -747,8 +760,8 @@ fn Driver.release(edit self, state: State) {
 
   // The arm's spring is about to turn both reels, so a stop from before this no longer counts.
   if @is_loaded() { @odometer.restart_wait() }
+  @change_goal(:stop)
   @state = state
-  @goal = :stop
   @motion = Motion.at_rest(@motion.direction)
 }
 
@@ -768,7 +781,7 @@ fn Driver.brake(edit self) -> Torques {
 
 // A command leaves the rest to the next tick, so it can't get around that tick's rules.
 spec fn only_sets_goal(before: Driver, after: Driver) -> Bool {
-  identical(after, Driver { ..before, goal: after.goal })
+  identical(after, Driver { ..before, goal: after.goal, playback: after.playback })
 }
 
 spec fn Driver.creeps_as_commanded(self) -> Bool {

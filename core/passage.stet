@@ -5,6 +5,7 @@ import ./odometer { Place }
 
 const shortest_passage = 10_000  // µm
 const slowest_passage = 20_000   // µm/s
+const most_passes = 1000
 
 // The tape's real speed is steady once the same speed has been commanded for this many ticks. A
 // light reel on tape that drags takes the longest, and can be 3% out after a second.
@@ -14,16 +15,17 @@ const ticks_to_steady = 1500
 const spare_run_up = 20_000_000
 
 pub type PassageSpeed = Int where slowest_passage <= it <= max_play_speed
+pub type Passes = Int where 1 <= it <= most_passes
 
 // The acceleration that a run-up is planned for.
 pub type Pickup = Acceleration where it >= 10
 
-pub data Passage { start: Position, finish: Position, speed: PassageSpeed }
+pub data Passage { start: Position, finish: Position, speed: PassageSpeed, passes: Passes }
 
 // Returns none for a bad passage.
-pub fn Passage.checked(start: Position, finish: Position, speed: Int) -> Passage? {
+pub fn Passage.checked(start: Position, finish: Position, speed: Int, passes: Int) -> Passage? {
   if (finish - start).abs() < shortest_passage { return none }
-  Passage { start, finish, speed: try PassageSpeed.of(speed) }
+  Passage { start, finish, speed: try PassageSpeed.of(speed), passes: try Passes.of(passes) }
 }
 
 pub fn Passage.direction(self) -> Direction { toward(@finish - @start) }
@@ -45,16 +47,39 @@ fn Passage.is_behind(self, position: Int) -> Bool {
   if @direction() is :forward { position > @finish } else { position < @finish }
 }
 
-// The tape winds to the run-up, runs from there through the finish, and stops.
+pub type Status = under_way | complete | cut_short | interrupted
+
+// A pass is whole if the signal was on for all of it. `last_recorded` is the last counter reading
+// with the signal on, which is where to resume from.
+pub data Report { status: Status, whole_passes: Int, last_recorded: Position? }
+
+// For each pass the tape winds to the run-up, and runs from there through the finish.
 pub type Phase = winding(Pickup) | running(Run) | stopping
 
 // `held_ticks` is how long the passage's velocity has been commanded for, without a break.
-pub data Run { held_ticks: Int = 0 } where 0 <= held_ticks <= ticks_to_steady
+pub data Run { held_ticks: Int = 0, coverage: Coverage = :not_begun }
+  where 0 <= held_ticks <= ticks_to_steady
 
-pub type Playback { pub readonly passage: Passage, pub readonly phase: Phase }
+// Whether the signal has been on in every tick that a pass has spent in the passage.
+pub type Coverage = not_begun | unbroken | broken
+
+pub type Playback {
+  pub readonly passage: Passage,
+  pub readonly phase: Phase,
+  pub readonly report: Report = Report { status: :under_way, whole_passes: 0, last_recorded: none },
+}
 
 pub fn Playback.new(passage: Passage, limit: Pickup) -> Playback {
   Playback { passage, phase: :winding(limit) }
+}
+
+pub fn Playback.interrupt(edit self) {
+  if @report.status is :under_way { @end(:interrupted) }
+}
+
+fn Playback.end(edit self, status: Status) {
+  @report.status = status
+  @phase = :stopping
 }
 
 pub fn Playback.is_recording(self, position: Int, velocity: Velocity) -> Bool {
@@ -82,12 +107,24 @@ pub fn Playback.follow(edit self, now: Tick) {
 }
 
 fn Playback.follow_run(edit self, run: Run, now: Tick) {
-  if now.has_arrived or @passage.is_behind(now.position) {
-    @phase = :stopping
-    return
-  }
+  if now.has_arrived { return @end(:cut_short) }
+  if @passage.is_behind(now.position) { return @end_pass(run, now.limit) }
 
   is_at_speed = now.velocity == @passage.velocity()
   held_ticks = if is_at_speed { min(run.held_ticks + 1, ticks_to_steady) } else { 0 }
-  @phase = :running(Run { held_ticks })
+  var coverage = run.coverage
+  if @passage.holds(now.position) {
+    is_steady = held_ticks == ticks_to_steady
+    if is_steady { @report.last_recorded = now.position }
+    coverage = if is_steady and coverage is not :broken { :unbroken } else { :broken }
+  }
+
+  @phase = :running(Run { held_ticks, coverage })
+}
+
+fn Playback.end_pass(edit self, run: Run, limit: Pickup) {
+  if run.coverage is not :unbroken { return @end(:cut_short) }
+  @report.whole_passes += 1
+  if @report.whole_passes == @passage.passes { return @end(:complete) }
+  @phase = :winding(limit)
 }

@@ -5,7 +5,7 @@ import reeltape { Deck, ips_15, ips_1_7_8, ips_30, ips_3_3_4, ips_7_1_2 }
 import ../simulator { ReelSize, Rig }
 import ../units { Direction }
 import ./bench { Bench, any_loading, most_drag }
-import ./recorder { interview, listen, seven_inch }
+import ./recorder { interview, listen, report, seven_inch }
 
 const usual_speeds = [ips_1_7_8, ips_3_3_4, ips_7_1_2, ips_15, ips_30]
 
@@ -21,6 +21,22 @@ test "a passage is recorded from its start to its finish, and the tape rests jus
   expect (only.first - start).abs() < 300 and (only.last - finish).abs() < 300
   expect (only.ticks - 10_500).abs() < 20
   expect bench.driver.state == :ready and lowest < bench.driver.position() < lowest + 100_000
+  expect report(bench).status == :complete and report(bench).whole_passes == 1
+  expect report(bench).last_recorded == only.last
+}
+
+test "a word is played three times, with little time between" {
+  var bench = interview()
+  bench.driver.play_passage(20_000_000, 20_400_000, ips_7_1_2, passes: 3)
+  heard = listen(edit bench, 20_000_000, 20_400_000, ips_7_1_2)
+  expect heard.takes.size == 3 and heard.worst_pitch < 0.015
+  expect heard.takes.all(each_take => (each_take.ticks - 2100).abs() < 20)
+  for i in 1..3 {
+    before = heard.takes[i - 1]
+    expect heard.takes[i].began - (before.began + before.ticks) < 5000
+  }
+
+  expect report(bench).status == :complete and report(bench).whole_passes == 3
 }
 
 test "small reels with the most drag are steady at the slowest usual speed" {
@@ -77,15 +93,16 @@ fn expect_steady(edit bench: Bench, start: Int, finish: Int, speed: Int) {
   one_tick = speed / 1000 + 50
   expect (only.first - start).abs() < one_tick and (only.last - finish).abs() < one_tick
   expect bench.driver.state == :ready and bench.rig.peak_tension < 1.0
+  expect report(bench).status == :complete
 }
 
 test "a passage needs a tape that's loaded and measured" {
   var bench = seven_inch()
-  speed = each(ips_7_1_2, 0)
-  expect bench.driver.play_passage(20_000_000, 22_000_000, speed) fails :not_loaded
+  (speed, passes) = each((ips_7_1_2, 1), (0, 1), (ips_7_1_2, 0))
+  expect bench.driver.play_passage(20_000_000, 22_000_000, speed, passes) fails :not_loaded
 
   bench.load()
-  expect bench.driver.play_passage(20_000_000, 22_000_000, speed) fails :not_measured
+  expect bench.driver.play_passage(20_000_000, 22_000_000, speed, passes) fails :not_measured
 }
 
 test "a passage that's too short, too slow or too fast is refused" {
@@ -101,4 +118,14 @@ test "a passage that's too short, too slow or too fast is refused" {
   )
   expect bench.driver.play_passage(20_000_000, finish, speed) fails :bad_passage
   expect bench.driver.goal == :stop
+}
+
+test "a passage has from 1 to 1,000 passes" {
+  var bench = interview()
+  passes = each(-1, 0, 1001)
+  expect bench.driver.play_passage(20_000_000, 22_000_000, ips_7_1_2, passes) fails :bad_passage
+  expect bench.driver.passage_report() is none
+
+  bench.driver.play_passage(20_000_000, 22_000_000, ips_7_1_2, passes: 1000)
+  expect report(bench).status == :under_way
 }

@@ -1,6 +1,6 @@
 // A recorder that follows the driver's signal, for the tests of passages.
 
-import reeltape { Deck }
+import reeltape { Deck, PassageReport }
 import ../simulator { Rig }
 import ./bench { Bench }
 
@@ -39,6 +39,10 @@ pub fn listen(edit bench: Bench, start: Int, finish: Int, speed: Int) -> Heard {
   }
 
   heard
+}
+
+pub fn report(bench: Bench) -> PassageReport {
+  bench.driver.passage_report() else panic("there's no passage to report")
 }
 
 // 360 m on the left and 5 m on the right.
