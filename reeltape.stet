@@ -490,14 +490,15 @@ fn Driver.transport(edit self, moved: Movement) -> Torques fails Fault {
   torques = @drive(place, lag, @velocity() - before)
 
   // This comes last, so that nothing is reported of a tick that ends in a fault.
-  if @goal is :passage { @follow_passage() }
+  if @goal is :passage { @follow_passage(before) }
   torques
 }
 
-fn Driver.follow_passage(edit self) fails Fault {
+fn Driver.follow_passage(edit self, before: Velocity) fails Fault {
   limit = Pickup.of(@acceleration_limit()) else fail :too_heavy
   has_arrived = @motion.speed == 0 and @course().distance < arrival
-  now = Tick { position: @position(), velocity: @velocity(), limit, has_arrived }
+  is_slowing = @motion.speed < before.abs()
+  now = Tick { position: @position(), velocity: @velocity(), limit, is_slowing, has_arrived }
   edit playback = @playback else return
   playback.follow(now)
   if playback.phase is :stopping and @motion.speed == 0 { @goal = :stop }

@@ -94,21 +94,30 @@ pub data Tick {
   position: Int,
   velocity: Velocity,
   limit: Pickup,
+  is_slowing: Bool,
   // Whether it's commanded to rest, at the end of its course.
   has_arrived: Bool,
 }
 
 pub fn Playback.follow(edit self, now: Tick) {
   match @phase {
-    :winding(_) => if now.has_arrived { @phase = :running(Run {}) }
+    :winding(pickup) => if now.has_arrived { @leave_run_up(pickup, now.limit) }
     :running(run) => @follow_run(run, now)
     :stopping => {}
   }
 }
 
+// A long wind can leave the reels much slower than the run-up was planned for.
+fn Playback.leave_run_up(edit self, pickup: Pickup, limit: Pickup) {
+  @phase = if limit < pickup * 2 / 3 { :winding(limit) } else { :running(Run {}) }
+}
+
 fn Playback.follow_run(edit self, run: Run, now: Tick) {
   if now.has_arrived { return @end(:cut_short) }
-  if @passage.is_behind(now.position) { return @end_pass(run, now.limit) }
+
+  // Tape that began to slow before the finish goes on to where it's parked, as in any play.
+  is_parking = now.is_slowing and run.held_ticks == 0
+  if @passage.is_behind(now.position) and not is_parking { return @end_pass(run, now.limit) }
 
   is_at_speed = now.velocity == @passage.velocity()
   held_ticks = if is_at_speed { min(run.held_ticks + 1, ticks_to_steady) } else { 0 }

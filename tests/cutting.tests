@@ -1,0 +1,100 @@
+// A passage near an end or a full reel is played as far as there's room.
+
+import reeltape { Deck, PassageReport, ips_15, ips_30, ips_7_1_2 }
+import ../simulator { Rig }
+import ./bench { Bench }
+import ./recorder { interview, listen, report }
+
+fn expect_cut_short(bench: Bench) {
+  expect bench.driver.state == :ready and not bench.rig.is_parted
+  expect report(bench).status == :cut_short and report(bench).whole_passes == 0
+}
+
+fn is_near(bench: Bench, position: Int) -> Bool {
+  (bench.driver.position() - position).abs() < 200_000
+}
+
+test "a passage that fits is played whole, though the end was first estimated to be before it" {
+  var bench = interview()
+  expect bench.driver.tape_left(:forward) is none
+  bench.driver.play_passage(340_000_000, 350_000_000, ips_15)
+  _ = bench.finish()
+  expect report(bench).status == :complete
+}
+
+test "a passage that runs past the end is recorded until the tape slows to park" {
+  var bench = interview()
+  bench.driver.play_passage(355_000_000, 365_000_000, ips_15, passes: 2)
+  heard = listen(edit bench, 355_000_000, 365_000_000, ips_15)
+  expect_cut_short(bench)
+  expect heard.takes.size == 1 and is_near(bench, 358_500_000)
+  expect report(bench).last_recorded is some(last) and 358_000_000 < last < bench.driver.position()
+}
+
+test "a passage that's beyond the end parks the tape there, whichever way it goes" {
+  var bench = interview()
+  (start, finish) = each((400_000_000, 410_000_000), (50_000_000_000, 400_000_000))
+  bench.driver.play_passage(start, finish, ips_15)
+  _ = bench.finish()
+  expect bench.driver.state == :ready and is_near(bench, 358_500_000)
+  expect report(bench) == PassageReport { status: :cut_short, whole_passes: 0, last_recorded: none }
+}
+
+test "a finish that's crossed on the way to parking doesn't stop the tape short of there" {
+  var bench = interview()
+  bench.driver.wind(:forward)
+  _ = bench.finish()
+  parked = bench.driver.position()
+  bench.driver.play_passage(parked - 2_000_000, parked - 300_000, ips_30)
+  _ = bench.finish()
+  expect_cut_short(bench)
+  expect (bench.driver.position() - parked).abs() < 30_000
+}
+
+test "a passage with too little run-up is recorded late, and only once" {
+  var bench = interview()
+  bench.driver.play_passage(-10_000_000, 1_000_000, ips_7_1_2, passes: 2)
+  heard = listen(edit bench, -10_000_000, 1_000_000, ips_7_1_2)
+  expect_cut_short(bench)
+  expect (heard.lowest_position + 3_500_000).abs() < 200_000
+  expect heard.takes.size == 1 and heard.worst_pitch < 0.015
+  expect heard.takes[0].first < -3_000_000 and heard.takes[0].last > 999_700
+  expect 1_000_000 < bench.driver.position() < 1_100_000
+}
+
+test "a passage with just enough room to get steady is played whole, each time" {
+  var bench = interview()
+  bench.driver.wind(:backward)
+  _ = bench.finish()
+  start = bench.driver.position() + 1_500_000
+  bench.driver.play_passage(start, start + 100_000, ips_30, passes: 3)
+  _ = bench.finish()
+  expect report(bench).status == :complete
+}
+
+test "a passage is cut short by a full reel" {
+  var bench = Bench.new(Rig.new(Deck {}, :seven_inch, 550.0, :five_inch, 2.0))
+  bench.hold_arm_at(0.5)
+  bench.driver.load(28_000, 22_000, right_full: 60_000)
+  bench.measure()
+  bench.driver.play_passage(270_000_000, 280_000_000, ips_15)
+  _ = bench.finish()
+  expect_cut_short(bench)
+  expect is_near(bench, 275_500_000)
+}
+
+// These motors have little torque to spare for a reel that's nearly full. Even a plain play would
+// be too much for them there with the usual drag.
+test "a run-up is lengthened if the reels have become slower on the way to it" {
+  var bench =
+    Bench.new(Rig.new(Deck { max_torque: 52_000 }, :seven_inch, 280.0, :seven_inch, 280.0))
+  bench.rig.head_drag = 0.02
+  bench.load()
+  bench.measure()
+  bench.weigh()
+  limit = bench.driver.acceleration_limit()
+  bench.driver.play_passage(250_000_000, 251_000_000, ips_30)
+  _ = bench.finish()
+  expect bench.driver.acceleration_limit() < limit / 2
+  expect report(bench).status == :complete
+}
