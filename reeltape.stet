@@ -43,11 +43,6 @@ const least_acceleration = 10
 // A course that has less than this to go has ended, in nm.
 const arrival = 1000
 
-// A locate that's shorter than this, in nm, goes no faster than this, in µm/s. At full acceleration
-// it would be over before the tape had broken away, and the braking would jerk the tape back.
-const longest_step = 4_000_000
-const step_speed = 5000
-
 // A locate creeps to within the first of these of its place, and ends within the second, in µm.
 const locate_aim = 150
 const locate_tolerance = 300
@@ -658,10 +653,7 @@ fn Driver.course_to_rest(self) -> Course { Course { direction: @motion.direction
 
 fn Driver.course_to(self, place: Place) -> Course {
   way = place - @commanded
-  is_step = way.abs() < longest_step and @motion.speed <= step_speed
-  top_speed = if is_step { min(step_speed, @deck.wind_speed) } else { @deck.wind_speed }
-  course = @course_to_end(toward(way), top_speed)
-  Course { ..course, distance: min(way.abs(), course.distance) }
+  @motion.course_to(way, @deck.wind_speed, @ahead(toward(way)).parking)
 }
 
 fn Driver.course_to_end(self, direction: Direction, top_speed: Speed) -> Course {

@@ -1,12 +1,17 @@
 // The commanded motion: how fast the tape should be going in this tick, and which way.
 
-import ../units { Acceleration, Direction, Speed, Velocity }
+import ../units { Acceleration, Direction, Speed, Velocity, toward }
 
 // A length of tape that's ahead, in nm. It's negative if the place has been passed.
 pub type Distance = Int where -endless <= it <= endless
 
 // Farther than any tape goes.
 pub const endless = 400_000_000_000_000
+
+// A wind that's shorter than this, in nm, goes no faster than this, in µm/s. At full acceleration
+// it would be over before the tape had broken away, and the braking would jerk the tape back.
+const longest_step = 4_000_000
+const step_speed = 5000
 
 // In thousandths.
 pub type Share = Int where 0 <= it <= whole_share
@@ -30,6 +35,18 @@ pub type Motion { pub readonly direction: Direction = :forward, pub readonly spe
 pub fn Motion.at_rest(direction: Direction) -> Motion { Motion { direction } }
 
 pub fn Motion.velocity(self) -> Velocity { @direction.sign() * @speed }
+
+// Winds to a place that's `way` forward of here, unless the tape is parked on the way.
+pub fn Motion.course_to(self, way: Distance, wind_speed: Speed, approach: Approach) -> Course {
+  is_step = way.abs() < longest_step and @speed <= step_speed
+  top_speed = if is_step { min(step_speed, wind_speed) } else { wind_speed }
+  Course {
+    direction: toward(way),
+    top_speed,
+    distance: min(way.abs(), approach.distance),
+    approach,
+  }
+}
 
 // Moves on by one tick. `is_stopped` says whether the counters have confirmed a stop.
 pub fn Motion.advance(edit self, course: Course, limit: Acceleration, is_stopped: Bool) {
