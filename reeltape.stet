@@ -12,10 +12,11 @@ import ./core/brake { brake, only_brakes }
 import ./core/forecast { ticks_to_finish }
 import ./core/motion { Approach, Course, Distance, Motion, can_stop, endless, stopping_distance }
 import ./core/odometer { Movement, Odometer, Place, roller_tolerance, shorter_way, stays_by }
-import ./core/pack { Ends, Full, Pack }
+import ./core/pack { Ends, FarPlace, Full, Pack }
 import ./core/passage { Passage, Pickup, Playback, Tick }
 import ./core/reel { Demand, Reel, SpeedChange }
 import ./core/servo { Shortfall, Sign }
+import ./core/timetable { Outlook, Parking, ticks_to_play }
 import ./deck
 import ./fault
 import ./units {
@@ -430,26 +431,49 @@ pub fn Driver.tape_left(self, direction: Direction) -> Int? {
   max(ahead.parking.distance, 0) / 1000
 }
 
-// The time until the command brings the tape to rest. If that's where it's parked, it isn't known
-// until `tape_left` is. If much of it is spent changing speed, it isn't known until both reels have
-// been weighed.
+// The time until the command brings the tape to rest, which for a passage is after its last pass.
+// If the tape is to be parked, it isn't known until `tape_left` is. If much of it is spent changing
+// speed, it isn't known until both reels have been weighed.
 pub fn Driver.time_remaining(self) -> Duration? {
-  limit = @acceleration_limit()
-  if @state is not :ready or limit < least_acceleration { return none }
+  if @state is not :ready { return none }
 
-  course = @course()
-  is_to_end = @goal is not :stop and course.distance == course.approach.distance
-  if is_to_end and @tape_left(course.direction) is none { return none }
-
-  wait = @odometer.ticks_to_wait()
-  ticks = ticks_to_finish(@motion, course, limit, wait)
+  ticks = try @ticks_remaining(try Pickup.of(@acceleration_limit()))
   if not @left.is_weighed() or not @right.is_weighed() {
     // Weighing can raise the limit at any moment, as far as the deck's own.
-    soonest = ticks_to_finish(@motion, course, @deck.max_acceleration, wait)
+    soonest = try @ticks_remaining(@deck.max_acceleration)
     if (ticks - soonest).abs() > ticks / 100 { return none }
   }
 
   Duration.from_ms(ticks)
+}
+
+fn Driver.ticks_remaining(self, limit: Pickup) -> Int? {
+  if @goal is :passage and @playback is some(playback) {
+    return ticks_to_play(playback, @outlook(), limit)
+  }
+
+  course = @course()
+  is_to_end = @goal is not :stop and course.distance == course.approach.distance
+  if is_to_end and @tape_left(course.direction) is none { return none }
+  ticks_to_finish(@motion, course, limit, @odometer.ticks_to_wait())
+}
+
+fn Driver.outlook(self) -> Outlook {
+  Outlook {
+    place: @commanded,
+    motion: @motion,
+    wait: @odometer.ticks_to_wait(),
+    wind_speed: @deck.wind_speed,
+    forward: @parking(:forward),
+    backward: @parking(:backward),
+  }
+}
+
+fn Driver.parking(self, direction: Direction) -> Parking {
+  ahead = @ahead(direction)
+  place = FarPlace.of(@commanded + direction.sign() * ahead.parking.distance)
+    else panic("a measured reel has an end")
+  Parking { place, sure_share: ahead.parking.sure_share, is_known: ahead.is_known }
 }
 
 fn full_radius(hub: Hub, given: Int?) -> Full? fails Refusal {

@@ -1,6 +1,6 @@
 // A stretch of tape that's to be played at a steady speed, and how far that has got.
 
-import ../units { Acceleration, Direction, Position, Velocity, max_play_speed, toward }
+import ../units { Acceleration, Direction, Position, Speed, Velocity, max_play_speed, toward }
 import ./odometer { Place }
 
 const shortest_passage = 10_000  // µm
@@ -62,6 +62,20 @@ pub data Run { held_ticks: Int = 0, coverage: Coverage = :not_begun }
 
 // Whether the signal has been on in every tick that a pass has spent in the passage.
 pub type Coverage = not_begun | unbroken | broken
+
+// Whether a run that's at this place and speed is steady in time, if nothing slows it.
+pub fn Run.will_be_whole(
+  self,
+  passage: Passage,
+  place: Place,
+  speed: Speed,
+  limit: Pickup,
+) -> Bool {
+  if @held_ticks == ticks_to_steady or @coverage is :broken { return @coverage is not :broken }
+  speeding_up = (passage.speed * passage.speed - speed * speed) / (2 * limit)
+  steadying = passage.speed * (ticks_to_steady - @held_ticks)
+  speeding_up + steadying <= passage.direction().sign() * (passage.start * 1000 - place)
+}
 
 pub type Playback {
   pub readonly passage: Passage,

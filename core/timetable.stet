@@ -1,0 +1,123 @@
+// How long a passage will take, worked out one leg at a time.
+
+import ../units { Direction, Speed, toward }
+import ./forecast { ticks_to_finish }
+import ./motion { Approach, Course, Motion, Share }
+import ./odometer { Place, ticks_to_confirm }
+import ./passage { Passage, Pickup, Playback, Run }
+
+// The tape that's left may be out by one part in this many.
+const parking_doubt = 20
+
+// Where the tape is parked. Until `is_known`, that's estimated to be nearer than it is.
+pub data Parking { place: Int, sure_share: Share, is_known: Bool }
+  where -300_000_000_000_000 <= place <= 300_000_000_000_000
+
+// The commanded motion, now or between two legs. `wait` is the ticks until a stop is confirmed.
+pub data Outlook {
+  place: Place,
+  motion: Motion,
+  wait: Int,
+  wind_speed: Speed,
+  forward: Parking,
+  backward: Parking,
+} where 0 <= wait <= ticks_to_confirm
+
+// `is_whole` says whether the passes in that time have the room that they need.
+data Time { ticks: Int, is_whole: Bool }
+
+// The ticks until the tape rests after the last pass. It's none if that depends on a parking place
+// that isn't known.
+pub fn ticks_to_play(playback: Playback, outlook: Outlook, limit: Pickup) -> Int? {
+  time = try outlook.time_for(playback, limit)
+  if time.is_whole { return time.ticks }
+
+  // From afar, a passage that fits near an end can seem not to, and its later passes would be
+  // missed.
+  roomy = Outlook {
+    ..outlook,
+    forward: outlook.forward.at_farthest(outlook.place),
+    backward: outlook.backward.at_farthest(outlook.place),
+  }
+
+  if roomy.time_for(playback, limit) is some(hoped) and hoped.is_whole {
+    hoped.ticks
+  } else {
+    time.ticks
+  }
+}
+
+fn Parking.at_farthest(self, from: Place) -> Parking {
+  Parking { ..self, place: @place + (@place - from) / parking_doubt }
+}
+
+fn Outlook.time_for(self, playback: Playback, limit: Pickup) -> Time? {
+  passage = playback.passage
+  var later = copy self
+  first = try match playback.phase {
+    :winding(pickup) => later.pass(passage, pickup, limit)
+    :running(run) => later.run(passage, run, limit)
+    :stopping => return Time { ticks: @motion.speed / limit, is_whole: true }
+  }
+
+  passes_after = passage.passes - playback.report.whole_passes - 1
+  if not first.is_whole or passes_after == 0 { return first }
+
+  next = try later.pass(passage, limit, limit)
+  Time {
+    ticks: first.ticks + next.ticks * if next.is_whole { passes_after } else { 1 },
+    is_whole: next.is_whole,
+  }
+}
+
+fn Outlook.pass(edit self, passage: Passage, pickup: Pickup, limit: Pickup) -> Time? {
+  winding = try @wind_to(passage.run_up(pickup), limit)
+  running = try @run(passage, Run {}, limit)
+  Time { ..running, ticks: winding + running.ticks }
+}
+
+fn Outlook.wind_to(edit self, place: Place, limit: Pickup) -> Int? {
+  way = place - @place
+  course = @motion.course_to(way, @wind_speed, @approach(toward(way)))
+  is_parked = course.distance == course.approach.distance
+  if is_parked and not @parking(course.direction).is_known { return none }
+
+  ticks = ticks_to_finish(@motion, course, limit, @wait)
+  @rest_after(course.direction, max(course.distance, 0))
+  ticks
+}
+
+// From the run-up or later, through the finish to a stop.
+fn Outlook.run(edit self, passage: Passage, run: Run, limit: Pickup) -> Time? {
+  direction = passage.direction()
+  approach = @approach(direction)
+  to_finish = max(direction.sign() * (passage.finish * 1000 - @place), 0)
+  if approach.distance < to_finish + passage.speed * passage.speed / (2 * approach.braking(limit)) {
+    if not @parking(direction).is_known { return none }
+    course = Course { direction, top_speed: passage.speed, distance: approach.distance, approach }
+    return Time { ticks: ticks_to_finish(@motion, course, limit, @wait), is_whole: false }
+  }
+
+  speed = @motion.speed
+  turning = if @motion.direction == direction { 0 } else { @wait }
+  peak = min(passage.speed, (speed * speed + 2 * limit * to_finish).isqrt())
+  cruising = (to_finish - (peak * peak - speed * speed) / (2 * limit)) / passage.speed
+  is_whole = run.will_be_whole(passage, @place, speed, limit)
+  @rest_after(direction, to_finish + peak * peak / (2 * limit))
+  Time { ticks: turning + (peak - speed) / limit + cruising + peak / limit, is_whole }
+}
+
+fn Outlook.rest_after(edit self, direction: Direction, distance: Int) {
+  @place += direction.sign() * distance
+  @motion = Motion.at_rest(direction)
+  @wait = ticks_to_confirm
+}
+
+fn Outlook.parking(self, direction: Direction) -> Parking {
+  if direction is :forward { @forward } else { @backward }
+}
+
+fn Outlook.approach(self, direction: Direction) -> Approach {
+  parking = @parking(direction)
+  Approach { distance: direction.sign() * (parking.place - @place), sure_share: parking.sure_share }
+}

@@ -1,0 +1,88 @@
+// The time remaining in a passage counts all of its passes and winding.
+
+import reeltape { Deck, ips_15, ips_7_1_2 }
+import ../simulator { Rig }
+import ../units { Direction }
+import ./bench { Bench }
+import ./recorder { interview, report, seven_inch }
+
+// What was said at one tick.
+data Said { tick: Int, time: Duration, passes_left: Int }
+
+// Runs a passage to its rest, and checks every tenth tick's time to 2% and a second for each pass
+// left. Returns how many of those were withheld.
+fn expect_true_times(edit bench: Bench, passes: Int) -> Int {
+  var all_said = List<Said>(), tick = 0, withheld = 0
+  while bench.driver.goal is not :stop {
+    if bench.driver.time_remaining() is some(time) {
+      all_said.push(Said { tick, time, passes_left: max(passes - report(bench).whole_passes, 1) })
+    } else {
+      withheld += 1
+    }
+
+    bench.run(10ms)
+    tick += 10
+  }
+
+  for said in all_said {
+    taken = tick - said.tick
+    expect (said.time.ms() - taken).abs() < taken / 50 + 1000 * said.passes_left
+  }
+
+  withheld
+}
+
+test "the time is right from the command to the last rest, and is never withheld" {
+  var bench = interview()
+  if each(false, true) {
+    bench.driver.wind(:forward)
+    bench.run(8s)
+  }
+
+  (start, finish) = each((20_000_000, 20_400_000), (22_000_000, 20_000_000))
+  passes = each(1, 3)
+  bench.driver.play_passage(start, finish, ips_7_1_2, passes)
+  expect expect_true_times(edit bench, passes) == 0
+  expect report(bench).status == :complete and bench.driver.time_remaining() == 0s
+}
+
+test "a time that weighing could change is withheld until then" {
+  var bench = seven_inch()
+  bench.load()
+  bench.measure_without_weighing()
+  bench.driver.play_passage(5_000_000, 6_000_000, ips_15, passes: 2)
+  expect bench.driver.time_remaining() is none
+  while not bench.is_weighed() { bench.tick() }
+  expect expect_true_times(edit bench, passes: 2) == 0
+}
+
+test "a time to where the tape is parked is withheld until the tape left is known" {
+  var bench = interview()
+  bench.driver.play_passage(each(355_000_000, 400_000_000), 410_000_000, ips_15, passes: 2)
+  while bench.driver.tape_left(:forward) is none {
+    expect bench.driver.time_remaining() is none
+    bench.tick()
+  }
+
+  while bench.driver.position() < 350_000_000 { bench.tick() }
+  expect expect_true_times(edit bench, passes: 1) == 0
+}
+
+test "no time is counted for the passes after one that will be late" {
+  var bench = interview()
+  bench.driver.play_passage(-10_000_000, 1_000_000, ips_7_1_2, passes: 1000)
+  while bench.driver.position() > -3_000_000 { bench.tick() }
+  expect expect_true_times(edit bench, passes: 1) == 0
+}
+
+test "every pass is counted for a passage that just fits, far away" {
+  var bench = Bench.new(Rig.new(Deck {}, :seven_inch, 180.0, :seven_inch, 180.0))
+  bench.load()
+  bench.measure()
+  (there, back) = each((178_000_000, Direction.backward), (-177_500_000, Direction.forward))
+  bench.driver.wind(back)
+  bench.run(20s)
+  bench.driver.play_passage(there - 200_000, there, ips_7_1_2, passes: 10)
+  expect expect_true_times(edit bench, passes: 10) == 0
+  expect report(bench).status == :complete
+}
