@@ -13,7 +13,7 @@ import ./core/forecast { ticks_to_finish }
 import ./core/motion { Approach, Course, Distance, Motion, can_stop, endless, stopping_distance }
 import ./core/odometer { Movement, Odometer, Place, roller_tolerance, shorter_way, stays_by }
 import ./core/pack { Ends, FarPlace, Full, Pack }
-import ./core/passage { Passage, Pickup, Playback, Tick }
+import ./core/passage { Passage, Pickup, Plan, Playback, Tick }
 import ./core/reel { Demand, Reel, SpeedChange }
 import ./core/servo { Shortfall, Sign }
 import ./core/timetable { Outlook, Parking, ticks_to_play }
@@ -257,8 +257,8 @@ pub fn Driver.play_passage(
 ) fails Refusal {
   @allow_winding()
   asked = Passage.checked(start, finish, speed, passes) else fail :bad_passage
-  limit = Pickup.of(@acceleration_limit()) else panic("a reel that's too heavy halts the driver")
-  @playback = Playback.new(asked, limit)
+  plan = @plan() else panic("a reel that's too heavy halts the driver")
+  @playback = Playback.new(asked, plan)
   @goal = :passage
 }
 
@@ -437,25 +437,32 @@ pub fn Driver.tape_left(self, direction: Direction) -> Int? {
 pub fn Driver.time_remaining(self) -> Duration? {
   if @state is not :ready { return none }
 
-  ticks = try @ticks_remaining(try Pickup.of(@acceleration_limit()))
-  if not @left.is_weighed() or not @right.is_weighed() {
+  ticks = try @ticks_remaining(try @plan())
+  if not @is_weighed() {
     // Weighing can raise the limit at any moment, as far as the deck's own.
-    soonest = try @ticks_remaining(@deck.max_acceleration)
+    soonest = try @ticks_remaining(Plan.new(@deck.max_acceleration, is_weighed: true))
     if (ticks - soonest).abs() > ticks / 100 { return none }
   }
 
   Duration.from_ms(ticks)
 }
 
-fn Driver.ticks_remaining(self, limit: Pickup) -> Int? {
+fn Driver.is_weighed(self) -> Bool { @left.is_weighed() and @right.is_weighed() }
+
+// There's none if a reel is too heavy for its motor.
+fn Driver.plan(self) -> Plan? {
+  Plan.new(try Pickup.of(@acceleration_limit()), @is_weighed())
+}
+
+fn Driver.ticks_remaining(self, plan: Plan) -> Int? {
   if @goal is :passage and @playback is some(playback) {
-    return ticks_to_play(playback, @outlook(), limit)
+    return ticks_to_play(playback, @outlook(), plan)
   }
 
   course = @course()
   is_to_end = @goal is not :stop and course.distance == course.approach.distance
   if is_to_end and @tape_left(course.direction) is none { return none }
-  ticks_to_finish(@motion, course, limit, @odometer.ticks_to_wait())
+  ticks_to_finish(@motion, course, plan.pickup, @odometer.ticks_to_wait())
 }
 
 fn Driver.outlook(self) -> Outlook {
@@ -514,10 +521,10 @@ fn Driver.transport(edit self, moved: Movement) -> Torques fails Fault {
 }
 
 fn Driver.follow_passage(edit self, before: Velocity) fails Fault {
-  limit = Pickup.of(@acceleration_limit()) else fail :too_heavy
+  plan = @plan() else fail :too_heavy
   has_arrived = @motion.speed == 0 and @course().distance < arrival
   is_slowing = @motion.speed < before.abs()
-  now = Tick { position: @position(), velocity: @velocity(), limit, is_slowing, has_arrived }
+  now = Tick { position: @position(), velocity: @velocity(), plan, is_slowing, has_arrived }
   edit playback = @playback else return
   playback.follow(now)
   if playback.phase is :stopping and @motion.speed == 0 { @goal = :stop }
@@ -667,7 +674,7 @@ fn Driver.course(self) -> Course {
 
 fn Driver.course_through(self, playback: Playback) -> Course {
   match playback.phase {
-    :winding(pickup) => @course_to(playback.passage.run_up(pickup))
+    :winding(plan) => @course_to(playback.passage.run_up(plan))
     :running(_) => @course_to_end(playback.passage.direction(), playback.passage.speed)
     :stopping => @course_to_rest()
   }

@@ -11,6 +11,9 @@ const most_passes = 1000
 // light reel on tape that drags takes the longest, and can be 3% out after a second.
 const ticks_to_steady = 1500
 
+// The same until both reels have been weighed, since their servos are slower until then.
+const unweighed_ticks_to_steady = 3000
+
 // Added to each run-up, in nm. It's as far as the roller can be from where it was told to be.
 const spare_run_up = 20_000_000
 
@@ -19,6 +22,18 @@ pub type Passes = Int where 1 <= it <= most_passes
 
 // The acceleration that a run-up is planned for.
 pub type Pickup = Acceleration where it >= 10
+
+// What a pass allows for: the acceleration, and then the time for the real speed to get steady.
+pub data Plan { pickup: Pickup, steadying_ticks: Steadying }
+
+type Steadying = Int where ticks_to_steady <= it <= unweighed_ticks_to_steady
+
+pub fn Plan.new(pickup: Pickup, is_weighed: Bool) -> Plan {
+  Plan {
+    pickup,
+    steadying_ticks: if is_weighed { ticks_to_steady } else { unweighed_ticks_to_steady },
+  }
+}
 
 pub data Passage { start: Position, finish: Position, speed: PassageSpeed, passes: Passes }
 
@@ -32,8 +47,8 @@ pub fn Passage.direction(self) -> Direction { toward(@finish - @start) }
 
 // Where a pass starts from. There's room to reach the speed at half of the acceleration, since a
 // reel may turn out to be heavier on the way.
-pub fn Passage.run_up(self, pickup: Pickup) -> Place {
-  length = @speed * @speed / pickup + @speed * ticks_to_steady + spare_run_up
+pub fn Passage.run_up(self, plan: Plan) -> Place {
+  length = @speed * @speed / plan.pickup + @speed * plan.steadying_ticks + spare_run_up
   @start * 1000 - @direction().sign() * length
 }
 
@@ -54,11 +69,15 @@ pub type Status = under_way | complete | cut_short | interrupted
 pub data Report { status: Status, whole_passes: Int, last_recorded: Position? }
 
 // For each pass the tape winds to the run-up, and runs from there through the finish.
-pub type Phase = winding(Pickup) | running(Run) | stopping
+pub type Phase = winding(Plan) | running(Run) | stopping
 
 // `held_ticks` is how long the passage's velocity has been commanded for, without a break.
-pub data Run { held_ticks: Int = 0, coverage: Coverage = :not_begun }
-  where 0 <= held_ticks <= ticks_to_steady
+pub data Run { steadying_ticks: Steadying, held_ticks: Int = 0, coverage: Coverage = :not_begun }
+  where 0 <= held_ticks <= steadying_ticks
+
+pub fn Run.new(plan: Plan) -> Run { Run { steadying_ticks: plan.steadying_ticks } }
+
+fn Run.is_steady(self) -> Bool { @held_ticks == @steadying_ticks }
 
 // Whether the signal has been on in every tick that a pass has spent in the passage.
 pub type Coverage = not_begun | unbroken | broken
@@ -71,9 +90,9 @@ pub fn Run.will_be_whole(
   speed: Speed,
   limit: Pickup,
 ) -> Bool {
-  if @held_ticks == ticks_to_steady or @coverage is :broken { return @coverage is not :broken }
+  if @is_steady() or @coverage is :broken { return @coverage is not :broken }
   speeding_up = (passage.speed * passage.speed - speed * speed) / (2 * limit)
-  steadying = passage.speed * (ticks_to_steady - @held_ticks)
+  steadying = passage.speed * (@steadying_ticks - @held_ticks)
   speeding_up + steadying <= passage.direction().sign() * (passage.start * 1000 - place)
 }
 
@@ -83,8 +102,8 @@ pub type Playback {
   pub readonly report: Report = Report { status: :under_way, whole_passes: 0, last_recorded: none },
 }
 
-pub fn Playback.new(passage: Passage, limit: Pickup) -> Playback {
-  Playback { passage, phase: :winding(limit) }
+pub fn Playback.new(passage: Passage, plan: Plan) -> Playback {
+  Playback { passage, phase: :winding(plan) }
 }
 
 pub fn Playback.interrupt(edit self) {
@@ -98,7 +117,7 @@ fn Playback.end(edit self, status: Status) {
 
 pub fn Playback.is_recording(self, position: Int, velocity: Velocity) -> Bool {
   @phase is :running(run)
-    and run.held_ticks == ticks_to_steady
+    and run.is_steady()
     and velocity == @passage.velocity()
     and @passage.holds(position)
 }
@@ -107,7 +126,8 @@ pub fn Playback.is_recording(self, position: Int, velocity: Velocity) -> Bool {
 pub data Tick {
   position: Int,
   velocity: Velocity,
-  limit: Pickup,
+  // What a pass would allow for if it were planned now.
+  plan: Plan,
   is_slowing: Bool,
   // Whether it's commanded to rest, at the end of its course.
   has_arrived: Bool,
@@ -115,15 +135,19 @@ pub data Tick {
 
 pub fn Playback.follow(edit self, now: Tick) {
   match @phase {
-    :winding(pickup) => if now.has_arrived { @leave_run_up(pickup, now.limit) }
+    :winding(plan) => if now.has_arrived { @leave_run_up(plan, now.plan) }
     :running(run) => @follow_run(run, now)
     :stopping => {}
   }
 }
 
 // A long wind can leave the reels much slower than the run-up was planned for.
-fn Playback.leave_run_up(edit self, pickup: Pickup, limit: Pickup) {
-  @phase = if limit < pickup * 2 / 3 { :winding(limit) } else { :running(Run {}) }
+fn Playback.leave_run_up(edit self, plan: Plan, fresh: Plan) {
+  @phase = if fresh.pickup < plan.pickup * 2 / 3 {
+    :winding(fresh)
+  } else {
+    :running(Run.new(plan))
+  }
 }
 
 fn Playback.follow_run(edit self, run: Run, now: Tick) {
@@ -131,23 +155,26 @@ fn Playback.follow_run(edit self, run: Run, now: Tick) {
 
   // Tape that began to slow before the finish goes on to where it's parked, as in any play.
   is_parking = now.is_slowing and run.held_ticks == 0
-  if @passage.is_behind(now.position) and not is_parking { return @end_pass(run, now.limit) }
+  if @passage.is_behind(now.position) and not is_parking { return @end_pass(run, now.plan) }
 
   is_at_speed = now.velocity == @passage.velocity()
-  held_ticks = if is_at_speed { min(run.held_ticks + 1, ticks_to_steady) } else { 0 }
-  var coverage = run.coverage
+  var next = run
+  next.held_ticks = if is_at_speed { min(run.held_ticks + 1, run.steadying_ticks) } else { 0 }
   if @passage.holds(now.position) {
-    is_steady = held_ticks == ticks_to_steady
-    if is_steady { @report.last_recorded = now.position }
-    coverage = if is_steady and coverage is not :broken { :unbroken } else { :broken }
+    if next.is_steady() { @report.last_recorded = now.position }
+    next.coverage = if next.is_steady() and run.coverage is not :broken {
+      :unbroken
+    } else {
+      :broken
+    }
   }
 
-  @phase = :running(Run { held_ticks, coverage })
+  @phase = :running(next)
 }
 
-fn Playback.end_pass(edit self, run: Run, limit: Pickup) {
+fn Playback.end_pass(edit self, run: Run, plan: Plan) {
   if run.coverage is not :unbroken { return @end(:cut_short) }
   @report.whole_passes += 1
   if @report.whole_passes == @passage.passes { return @end(:complete) }
-  @phase = :winding(limit)
+  @phase = :winding(plan)
 }

@@ -4,7 +4,7 @@ import ../units { Direction, Speed, toward }
 import ./forecast { ticks_to_finish }
 import ./motion { Approach, Course, Motion, Share }
 import ./odometer { Place, ticks_to_confirm }
-import ./passage { Passage, Pickup, Playback, Run }
+import ./passage { Passage, Pickup, Plan, Playback, Run }
 
 // The tape that's left may be out by one part in this many.
 const parking_doubt = 20
@@ -27,9 +27,9 @@ pub data Outlook {
 data Time { ticks: Int, is_whole: Bool }
 
 // The ticks until the tape rests after the last pass. It's none if that depends on a parking place
-// that isn't known.
-pub fn ticks_to_play(playback: Playback, outlook: Outlook, limit: Pickup) -> Int? {
-  time = try outlook.time_for(playback, limit)
+// that isn't known. `fresh` is what a pass would allow for if it were planned now.
+pub fn ticks_to_play(playback: Playback, outlook: Outlook, fresh: Plan) -> Int? {
+  time = try outlook.time_for(playback, fresh)
   if time.is_whole { return time.ticks }
 
   // From afar, a passage that fits near an end can seem not to, and its later passes would be
@@ -40,7 +40,7 @@ pub fn ticks_to_play(playback: Playback, outlook: Outlook, limit: Pickup) -> Int
     backward: outlook.backward.at_farthest(outlook.place),
   }
 
-  if roomy.time_for(playback, limit) is some(hoped) and hoped.is_whole {
+  if roomy.time_for(playback, fresh) is some(hoped) and hoped.is_whole {
     hoped.ticks
   } else {
     time.ticks
@@ -51,11 +51,12 @@ fn Parking.at_farthest(self, from: Place) -> Parking {
   Parking { ..self, place: @place + (@place - from) / parking_doubt }
 }
 
-fn Outlook.time_for(self, playback: Playback, limit: Pickup) -> Time? {
+fn Outlook.time_for(self, playback: Playback, fresh: Plan) -> Time? {
+  limit = fresh.pickup
   passage = playback.passage
   var later = copy self
   first = try match playback.phase {
-    :winding(pickup) => later.pass(passage, pickup, limit)
+    :winding(plan) => later.pass(passage, plan, limit)
     :running(run) => later.run(passage, run, limit)
     :stopping => return Time { ticks: @motion.speed / limit, is_whole: true }
   }
@@ -63,16 +64,16 @@ fn Outlook.time_for(self, playback: Playback, limit: Pickup) -> Time? {
   passes_after = passage.passes - playback.report.whole_passes - 1
   if not first.is_whole or passes_after == 0 { return first }
 
-  next = try later.pass(passage, limit, limit)
+  next = try later.pass(passage, fresh, limit)
   Time {
     ticks: first.ticks + next.ticks * if next.is_whole { passes_after } else { 1 },
     is_whole: next.is_whole,
   }
 }
 
-fn Outlook.pass(edit self, passage: Passage, pickup: Pickup, limit: Pickup) -> Time? {
-  winding = try @wind_to(passage.run_up(pickup), limit)
-  running = try @run(passage, Run {}, limit)
+fn Outlook.pass(edit self, passage: Passage, plan: Plan, limit: Pickup) -> Time? {
+  winding = try @wind_to(passage.run_up(plan), limit)
+  running = try @run(passage, Run.new(plan), limit)
   Time { ..running, ticks: winding + running.ticks }
 }
 

@@ -65,6 +65,16 @@ test "reels that haven't been weighed are steady too" {
   expect_steady(edit bench, 3_000_000, each(2_700_000, 3_300_000), each(usual_speeds))
 }
 
+// It's far lighter than its hub suggests, and its servo is slow until it has been weighed.
+test "an unweighed reel with a wide hub is given longer to get steady" {
+  var bench = Bench.new(Rig.new(Deck {}, :fourteen_inch, 1500.0, :seven_inch_wide, 100.0))
+  bench.rig.head_drag = most_drag
+  bench.load()
+  bench.measure_without_weighing()
+  start = bench.driver.position() + each(-200_000, -80_000, 0, 80_000, 200_000)
+  expect_steady(edit bench, start, start + each(-50_000, 50_000), ips_1_7_8)
+}
+
 test "any reels are steady at any usual speed, with any drag up to the most" {
   set_time_limit(120s)
   var rng = random.new(each(0..300))
