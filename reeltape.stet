@@ -747,9 +747,19 @@ fn Driver.drive(edit self, place: Place, lag: Lag, acceleration: SpeedChange) ->
   is_held = @motion.direction is :forward and not @has_followed(place)
   velocity = @velocity()
 
+  // Drawing the tape the last way to its place would put off each of a passage's turns by a second.
+  is_pausing = @goal is :passage and velocity == 0
+
   slack = @left_shortfall(lag)
-  left = Demand { velocity: -velocity, acceleration: -acceleration, shortfall: slack, is_stopped }
-  right = Demand { velocity, acceleration, shortfall: lag / 1000, is_stopped, is_held }
+  left = Demand {
+    velocity: -velocity,
+    acceleration: -acceleration,
+    shortfall: slack,
+    is_stopped,
+    is_pausing,
+  }
+
+  right = Demand { velocity, acceleration, shortfall: lag / 1000, is_stopped, is_held, is_pausing }
   Torques { left: @drive_left(left), right: @drive_right(right) }
 }
 

@@ -262,6 +262,8 @@ pub data Demand {
   is_stopped: Bool,
   // Whether the reel is pulling straight on tape that has yet to move.
   is_held: Bool = false,
+  // Whether it's only to rest until the next move, and needn't get to its place.
+  is_pausing: Bool = false,
 }
 
 // The way that friction is to be overcome. It's neither way if the servo, which makes up a
@@ -333,7 +335,7 @@ fn Reel.torque_for(self, deck: Deck, acceleration: SpeedChange) -> Int {
 // heavier than was assumed, since such a reel would overshoot.
 fn Reel.pace(self, deck: Deck, demand: Demand) -> Pace {
   if not @is_settled { return full_pace }
-  if demand.is_stopped { return 0 }
+  if demand.is_stopped or demand.is_pausing { return 0 }
   if @is_weighed() { full_pace } else { full_pace * @body.inertia / @heaviest(deck) }
 }
 

@@ -1,9 +1,10 @@
 // The time remaining in a passage counts all of its passes and winding.
 
-import reeltape { Deck, ips_15, ips_7_1_2 }
+import random
+import reeltape { Deck, ips_15, ips_1_7_8, ips_30, ips_7_1_2 }
 import ../simulator { Rig }
 import ../units { Direction }
-import ./bench { Bench }
+import ./bench { Bench, any_loading, any_step, most_drag }
 import ./recorder { interview, report, seven_inch }
 
 // What was said at one tick.
@@ -85,4 +86,34 @@ test "every pass is counted for a passage that just fits, far away" {
   bench.driver.play_passage(there - 200_000, there, ips_7_1_2, passes: 10)
   expect expect_true_times(edit bench, passes: 10) == 0
   expect report(bench).status == :complete
+}
+
+// Each turn waits for a confirmed stop, and a light reel is slow to give one on tape that drags.
+test "the time is right when the tape has to turn twice to a run-up that's close by" {
+  var bench = Bench.new(Rig.new(Deck {}, :five_inch, 100.0, :three_inch, 40.0))
+  bench.rig.head_drag = most_drag
+  bench.load()
+  bench.measure()
+  bench.weigh()
+  bench.driver.play(:backward, ips_7_1_2)
+  bench.run(300ms)
+  start = bench.driver.position() - each(70_000, 80_000, 90_000, 100_000)
+  bench.driver.play_passage(start, start - 20_000, ips_1_7_8)
+  expect expect_true_times(edit bench, passes: 1) == 0
+}
+
+test "the time is right for any reels, with any drag up to the most" {
+  set_time_limit(120s)
+  var rng = random.new(each(0..200))
+  var bench = any_loading(edit rng)
+  while min(bench.rig.left.tape, bench.rig.right.tape) < 25.0 { bench = any_loading(edit rng) }
+  bench.play_until_measured()
+  for _ in 0..2 {
+    start = bench.driver.position() + any_step(edit rng) * (1 + rng.below(10))
+    finish = start + Direction.all[rng.below(2)].sign() * (10_000 + rng.below(100_000))
+    passes = 1 + rng.below(3)
+    bench.driver.play_passage(start, finish, [ips_1_7_8, ips_7_1_2, ips_30][rng.below(3)], passes)
+    _ = expect_true_times(edit bench, passes)
+    expect report(bench).status == :complete
+  }
 }
