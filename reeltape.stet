@@ -12,7 +12,7 @@ import ./core/brake { brake, only_brakes }
 import ./core/forecast { ticks_to_finish }
 import ./core/motion { Approach, Course, Distance, Motion, can_stop, endless, stopping_distance }
 import ./core/odometer { Movement, Odometer, Place, roller_tolerance, shorter_way, stays_by }
-import ./core/pack { Ends, FarPlace, Full, Pack }
+import ./core/pack { Ends, FarPlace, Full, Pack, usual_thickness }
 import ./core/passage { Passage, Pickup, Plan, Playback, Tick }
 import ./core/reel { Demand, Reel, SpeedChange }
 import ./core/servo { Shortfall, Sign }
@@ -437,10 +437,12 @@ pub fn Driver.tape_left(self, direction: Direction) -> Int? {
 pub fn Driver.time_remaining(self) -> Duration? {
   if @state is not :ready { return none }
 
-  ticks = try @ticks_remaining(try @plan())
+  plan = try @plan()
+  ticks = try @ticks_remaining(plan.pickup, @plan_at_passage() else plan)
   if not @is_weighed() {
     // Weighing can raise the limit at any moment, as far as the deck's own.
-    soonest = try @ticks_remaining(Plan.new(@deck.max_acceleration, is_weighed: true))
+    best = Plan.new(@deck.max_acceleration, is_weighed: true)
+    soonest = try @ticks_remaining(best.pickup, best)
     if (ticks - soonest).abs() > ticks / 100 { return none }
   }
 
@@ -454,15 +456,26 @@ fn Driver.plan(self) -> Plan? {
   Plan.new(try Pickup.of(@acceleration_limit()), @is_weighed())
 }
 
-fn Driver.ticks_remaining(self, plan: Plan) -> Int? {
+// Large reels can be much heavier or lighter there, and that would add up over many passes. There's
+// none without a passage, or for one that these reels could never get to.
+fn Driver.plan_at_passage(self) -> Plan? {
+  if @goal is not :passage { return none }
+  way = (try @playback).passage.start * 1000 - @commanded
+  thickness = @left.pack.thickness else @right.pack.thickness else usual_thickness
+  left = try @left.limit_after(@deck, -way, thickness)
+  right = try @right.limit_after(@deck, way, thickness)
+  Plan.new(try Pickup.of(min(@deck.max_acceleration, min(left, right))), @is_weighed())
+}
+
+fn Driver.ticks_remaining(self, limit: Pickup, there: Plan) -> Int? {
   if @goal is :passage and @playback is some(playback) {
-    return ticks_to_play(playback, @outlook(), plan)
+    return ticks_to_play(playback, @outlook(), limit, there)
   }
 
   course = @course()
   is_to_end = @goal is not :stop and course.distance == course.approach.distance
   if is_to_end and @tape_left(course.direction) is none { return none }
-  ticks_to_finish(@motion, course, plan.pickup, @odometer.ticks_to_wait())
+  ticks_to_finish(@motion, course, limit, @odometer.ticks_to_wait())
 }
 
 fn Driver.outlook(self) -> Outlook {

@@ -6,9 +6,9 @@
 
 import ../deck { Deck }
 import ../fault { Fault }
-import ../units { Hub, Radius }
+import ../units { Hub, Radius, max_radius }
 import ./gauge { Lap }
-import ./motion { Share, whole_share }
+import ./motion { Distance, Share, whole_share }
 import ./odometer { Place }
 
 // The tape is taken to end this far above the hub, which allows for error in the radius. It's
@@ -27,10 +27,13 @@ const stopping_turns = 6
 const thickness_span = 500
 
 // In nm. A reading outside this range came from a roller that slipped.
-type Thickness = Int where 5000 <= it <= 200_000
+pub type Thickness = Int where 5000 <= it <= 200_000
 
 // Few tapes are thicker, so until there's a reading the end is estimated to be nearer than it is.
 const assumed_thickness = 60_000
+
+// The middle of the usual range, for a forecast that has no safe side to err on.
+pub const usual_thickness = 35_000
 
 // In milliradians, which times a radius in µm is a length in nm.
 const one_turn = 6283
@@ -63,7 +66,7 @@ pub type Pack {
   // The reel's counts from the loading to the end of the last lap.
   turned: Turned = 0,
   mark: Mark? = none,
-  thickness: Thickness? = none,
+  pub readonly thickness: Thickness? = none,
   // Where the reel runs out, and where it's too full. There's no estimate before the first lap.
   pub readonly ends: Ends? = none,
   pub readonly brim: Ends? = none,
@@ -128,6 +131,12 @@ fn Pack.read_thickness(edit self, here: Mark) {
 
   // Spliced tapes differ. Thicker tape means that the end is nearer, so that's believed at once.
   @thickness = max(reading, ((@thickness else reading) * 3 + reading) / 4)
+}
+
+// What a radius becomes as this much more tape is wound on, or none if no reel could have it.
+pub fn Pack.radius_after(self, radius: Radius, length: Distance, thickness: Thickness) -> Radius? {
+  square = radius * radius + length / pi_scaled * thickness
+  if @hub * @hub <= square <= max_radius * max_radius { Radius.of(square.isqrt()) } else { none }
 }
 
 // In nm. The largest reel of the thinnest tape comes to just over 25 km.

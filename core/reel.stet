@@ -7,8 +7,9 @@ import ./arm { Tension }
 import ./body { Body }
 import ./brake { RimSpeed }
 import ./gauge { Gauge }
+import ./motion { Distance }
 import ./odometer { Counts, Place, reel_tolerance }
-import ./pack { Pack }
+import ./pack { Pack, Thickness }
 import ./scale { Sample, Scale, Weighing }
 import ./servo { Aim, Creep, Pace, Servo, Shortfall, Sign, Stage, full_pace }
 import ./strain { Doubt, Strain, most_excused }
@@ -207,11 +208,19 @@ pub spec fn Reel.has_counted(self, deck: Deck, before: Reel, counts: Int) -> Boo
 }
 
 // In mm/s².
-pub fn Reel.acceleration_limit(self) -> Int {
+pub fn Reel.acceleration_limit(self) -> Int { @limit_as(@body) }
+
+// What that will be once it has wound on this much more tape, if it can.
+pub fn Reel.limit_after(self, deck: Deck, length: Distance, thickness: Thickness) -> Int? {
+  radius = try @pack.radius_after(@body.radius, length, thickness)
+  @limit_as(Body.new(deck, radius, @bare + @pack.inertia(deck, radius)))
+}
+
+fn Reel.limit_as(self, body: Body) -> Int {
   if @is_weighed() {
-    @body.acceleration_limit
+    body.acceleration_limit
   } else {
-    min(@body.acceleration_limit, gentle_acceleration)
+    min(body.acceleration_limit, gentle_acceleration)
   }
 }
 

@@ -27,9 +27,10 @@ pub data Outlook {
 data Time { ticks: Int, is_whole: Bool }
 
 // The ticks until the tape rests after the last pass. It's none if that depends on a parking place
-// that isn't known. `fresh` is what a pass would allow for if it were planned now.
-pub fn ticks_to_play(playback: Playback, outlook: Outlook, fresh: Plan) -> Int? {
-  time = try outlook.time_for(playback, fresh)
+// that isn't known. `limit` is the acceleration limit here, and `there` is what a pass will allow
+// for at the passage.
+pub fn ticks_to_play(playback: Playback, outlook: Outlook, limit: Pickup, there: Plan) -> Int? {
+  time = try outlook.time_for(playback, limit, there)
   if time.is_whole { return time.ticks }
 
   // From afar, a passage that fits near an end can seem not to, and its later passes would be
@@ -40,7 +41,7 @@ pub fn ticks_to_play(playback: Playback, outlook: Outlook, fresh: Plan) -> Int? 
     backward: outlook.backward.at_farthest(outlook.place),
   }
 
-  if roomy.time_for(playback, fresh) is some(hoped) and hoped.is_whole {
+  if roomy.time_for(playback, limit, there) is some(hoped) and hoped.is_whole {
     hoped.ticks
   } else {
     time.ticks
@@ -51,12 +52,11 @@ fn Parking.at_farthest(self, from: Place) -> Parking {
   Parking { ..self, place: @place + (@place - from) / parking_doubt }
 }
 
-fn Outlook.time_for(self, playback: Playback, fresh: Plan) -> Time? {
-  limit = fresh.pickup
+fn Outlook.time_for(self, playback: Playback, limit: Pickup, there: Plan) -> Time? {
   passage = playback.passage
   var later = copy self
   first = try match playback.phase {
-    :winding(plan) => later.pass(passage, plan, limit)
+    :winding(plan) => later.pass(passage, plan, limit, there)
     :running(run) => later.run(passage, run, limit)
     :stopping => return Time { ticks: @motion.speed / limit, is_whole: true }
   }
@@ -64,20 +64,21 @@ fn Outlook.time_for(self, playback: Playback, fresh: Plan) -> Time? {
   passes_after = passage.passes - playback.report.whole_passes - 1
   if not first.is_whole or passes_after == 0 { return first }
 
-  next = try later.pass(passage, fresh, limit)
+  next = try later.pass(passage, there, there.pickup, there)
   Time {
     ticks: first.ticks + next.ticks * if next.is_whole { passes_after } else { 1 },
     is_whole: next.is_whole,
   }
 }
 
-fn Outlook.pass(edit self, passage: Passage, plan: Plan, limit: Pickup) -> Time? {
+fn Outlook.pass(edit self, passage: Passage, plan: Plan, limit: Pickup, there: Plan) -> Time? {
   winding = try @wind_to(passage.run_up(plan), limit)
-  running = try @run(passage, Run.new(plan), limit)
+  running = try @run(passage, Run.new(plan), there.pickup)
   Time { ..running, ticks: winding + running.ticks }
 }
 
 fn Outlook.wind_to(edit self, place: Place, limit: Pickup) -> Int? {
+  halting = @halt_to_turn(place, limit)
   way = place - @place
   course = @motion.course_to(way, @wind_speed, @approach(toward(way)))
   is_parked = course.distance == course.approach.distance
@@ -85,7 +86,19 @@ fn Outlook.wind_to(edit self, place: Place, limit: Pickup) -> Int? {
 
   ticks = ticks_to_finish(@motion, course, limit, @wait)
   @rest_after(course.direction, max(course.distance, 0))
-  ticks
+  halting + ticks
+}
+
+// Stops tape that's going away from a place, or is too fast to stop there.
+fn Outlook.halt_to_turn(edit self, place: Place, limit: Pickup) -> Int {
+  speed = @motion.speed
+
+  // This counts the tick that's under way, since a hair decides whether the way back is a slow
+  // step.
+  braking_distance = speed * (speed + limit) / (2 * limit)
+  if speed == 0 or braking_distance <= @motion.direction.sign() * (place - @place) { return 0 }
+  @rest_after(@motion.direction, braking_distance)
+  speed / limit
 }
 
 // From the run-up or later, through the finish to a stop.

@@ -102,6 +102,41 @@ test "the time is right when the tape has to turn twice to a run-up that's close
   expect expect_true_times(edit bench, passes: 1) == 0
 }
 
+test "the time is right when the tape stops just past its run-up, and steps back to it" {
+  var bench = Bench.new(Rig.new(Deck {}, :five_inch, 100.0, :five_inch, 100.0))
+  bench.rig.head_drag = most_drag
+  bench.load()
+  bench.measure()
+  bench.weigh()
+  bench.driver.play(:forward, ips_7_1_2)
+  bench.run(3s)
+
+  // It takes 12 mm to stop, and the run-up is 93 mm long.
+  start = bench.driver.position() + 93_000 + 8000 + 100 * each(0..10)
+  bench.driver.play_passage(start, start + 10_000, ips_1_7_8)
+  given = bench.driver.time_remaining() else panic("there's no estimate")
+  var ticks = 0
+  while bench.driver.goal is not :stop {
+    bench.tick()
+    ticks += 1
+  }
+
+  // The step alone takes 0.8 s.
+  expect (given.ms() - ticks).abs() < 500
+}
+
+// Half-full reels can follow half as much again as a full one, which shortens every wind back.
+test "the time allows for how heavy the reels will be at a passage that's far away" {
+  set_time_limit(120s)
+  (on_left, on_right, start) = each((2290.0, 10.0, 1_000_000_000), (1150.0, 1150.0, 1_100_000_000))
+  var bench = Bench.new(Rig.new(Deck {}, :fourteen_inch, on_left, :fourteen_inch, on_right))
+  bench.load()
+  bench.measure()
+  bench.driver.play_passage(start, start + 4_000_000, ips_30, passes: 60)
+  _ = expect_true_times(edit bench, passes: 60)
+  expect report(bench).status == :complete
+}
+
 test "the time is right for any reels, with any drag up to the most" {
   set_time_limit(120s)
   var rng = random.new(each(0..200))
