@@ -13,7 +13,7 @@ import ./core/forecast { ticks_to_finish }
 import ./core/motion { Approach, Course, Distance, Motion, can_stop, endless, stopping_distance }
 import ./core/odometer { Movement, Odometer, Place, roller_tolerance, shorter_way, stays_by }
 import ./core/pack { Ends, FarPlace, Full, Pack, usual_thickness }
-import ./core/passage { Passage, Pickup, Plan, Playback, Tick }
+import ./core/passage { Passage, Pickup, Plan, Playback, Tick, interrupt, is_dropped }
 import ./core/reel { Demand, Reel, SpeedChange }
 import ./core/servo { Shortfall, Sign }
 import ./core/timetable { Outlook, Parking, ticks_to_play }
@@ -127,6 +127,10 @@ pub type Driver {
   claim if @state is :ready { @left.is_settled and @right.is_settled }
   // Nor while the operator may still be holding a reel.
   claim if @state is :ready { @hold_ticks == 0 }
+  // A passage is only under way while it's the command.
+  claim if @playback is some(playback) and playback.report.status is :under_way {
+    @goal is :passage
+  }
   // Each reel's limit is one that this deck's motor has the torque for.
   claim @left.body.can_follow(@deck, @left.body.acceleration_limit)
   claim @right.body.can_follow(@deck, @right.body.acceleration_limit)
@@ -167,7 +171,7 @@ pub fn Driver.load(
     not (old self).is_loaded() and 16_384 <= old @arm < 49_152 and old @odometer.is_stopped
   claim succeeds == (is_threaded and fits(left_hub, left_full) and fits(right_hub, right_full))
   claim if succeeds { @state is :settling and @goal is :stop } else { identical(self, old self) }
-  claim if succeeds { @position() == position }
+  claim if succeeds { @position() == position and @passage_report() is none }
   claim if succeeds { @odometer.quiet_ticks == 0 and not @odometer.is_stopped }
   claim if succeeds { @left.pack.hub == left_hub and @right.pack.hub == right_hub }
   claim if succeeds {
@@ -203,6 +207,7 @@ pub fn Driver.load(
 pub fn Driver.unload(edit self) fails Refusal {
   claim succeeds == old @odometer.is_stopped
   claim if succeeds { @state is :unloaded } else { identical(self, old self) }
+  claim if succeeds { is_dropped(old @playback, @playback) }
   claim @motion.direction == old @motion.direction and @deck == old @deck
   claim @odometer
     == if succeeds and (old self).is_loaded() {
@@ -219,20 +224,22 @@ pub fn Driver.unload(edit self) fails Refusal {
 pub fn Driver.play(edit self, direction: Direction, speed: PlaySpeed) fails Refusal {
   claim succeeds == (old self).is_loaded()
   claim @goal == if succeeds { :play(direction, speed) } else { old @goal }
-  claim only_sets_goal(old self, self)
+  claim if succeeds { only_sets_goal(old self, self) } else { identical(self, old self) }
 
   if not @is_loaded() { fail :not_loaded }
-  @change_goal(:play(direction, speed))
+  interrupt(edit @playback)
+  @goal = :play(direction, speed)
 }
 
 // Moves the tape at the deck's winding speed, until it's parked near its end or a reel is full.
 pub fn Driver.wind(edit self, direction: Direction) fails Refusal {
   claim fails == not (old self).is_measured()
   claim @goal == if succeeds { :wind(direction) } else { old @goal }
-  claim only_sets_goal(old self, self)
+  claim if succeeds { only_sets_goal(old self, self) } else { identical(self, old self) }
 
   @allow_winding()
-  @change_goal(:wind(direction))
+  interrupt(edit @playback)
+  @goal = :wind(direction)
 }
 
 // Winds to a reading of the tape counter. If the tape ends or a reel fills first, it's parked
@@ -240,10 +247,11 @@ pub fn Driver.wind(edit self, direction: Direction) fails Refusal {
 pub fn Driver.locate(edit self, position: Position) fails Refusal {
   claim fails == not (old self).is_measured()
   claim @goal == if succeeds { :locate(position) } else { old @goal }
-  claim only_sets_goal(old self, self)
+  claim if succeeds { only_sets_goal(old self, self) } else { identical(self, old self) }
 
   @allow_winding()
-  @change_goal(:locate(position))
+  interrupt(edit @playback)
+  @goal = :locate(position)
 }
 
 // Plays from one reading of the tape counter to another, which is backward if `finish` is lower.
@@ -255,6 +263,29 @@ pub fn Driver.play_passage(
   speed: Int,
   passes: Int = 1,
 ) fails Refusal {
+  spec is_good =
+    (finish - start).abs() >= 10_000 and 20_000 <= speed <= 762_000 and 1 <= passes <= 1000
+  claim if not (old self).is_loaded() {
+    fails :not_loaded
+  } else if not (old self).is_measured() {
+    fails :not_measured
+  } else if not is_good {
+    fails :bad_passage
+  } else {
+    succeeds
+  }
+
+  claim if succeeds {
+    identical(self, Driver { ..old self, goal: :passage, playback: @playback })
+      and @playback is some(playback)
+      and playback.passage == Passage { start, finish, speed, passes }
+      and playback.phase is :winding(_)
+      and playback.report
+        == PassageReport { status: :under_way, whole_passes: 0, last_recorded: none }
+  } else {
+    identical(self, old self)
+  }
+
   @allow_winding()
   asked = Passage.checked(start, finish, speed, passes) else fail :bad_passage
   plan = @plan() else panic("a reel that's too heavy halts the driver")
@@ -266,7 +297,8 @@ pub fn Driver.play_passage(
 pub fn Driver.stop(edit self) {
   claim @goal is :stop and only_sets_goal(old self, self)
 
-  @change_goal(:stop)
+  interrupt(edit @playback)
+  @goal = :stop
 }
 
 // Call this every millisecond with a fresh reading, and give the torques to the motors.
@@ -359,6 +391,13 @@ pub fn Driver.tick(edit self, sensors: Sensors) -> Torques {
       or @ahead(toward(position * 1000 - @commanded)).parking.distance < arrival
   }
 
+  // A fault interrupts a passage. Otherwise its report goes by the signal and the counter.
+  claim if @is_loaded() and old @playback is some(was) {
+    @playback is some(playback) and playback.follows(was, @position(), @is_recording())
+  } else {
+    is_dropped(old @playback, @playback)
+  }
+
   // Unless it has halted, the speed changes by no more than both reels can follow.
   claim if @is_loaded() {
     change = (@velocity() - (old self).velocity()).abs()
@@ -415,6 +454,16 @@ pub fn Driver.position(self) -> Int { @counter / 1000 }
 // The signal for a recorder. It's on while a passage is at its steady speed, and the counter is
 // from its start to its finish.
 pub fn Driver.is_recording(self) -> Bool {
+  claim if result {
+    @state is :ready
+      and @goal is :passage
+      and @playback is some(playback)
+      and playback.report.status is :under_way
+      and playback.passage.spans(@position())
+      and @velocity()
+        == (playback.passage.finish - playback.passage.start).sign() * playback.passage.speed
+  }
+
   @playback is some(playback) and playback.is_recording(@position(), @velocity())
 }
 
@@ -505,11 +554,6 @@ fn full_radius(hub: Hub, given: Int?) -> Full? fails Refusal {
 fn Driver.allow_winding(self) fails Refusal {
   if not @is_loaded() { fail :not_loaded }
   if not @is_measured() { fail :not_measured }
-}
-
-fn Driver.change_goal(edit self, goal: Goal) {
-  if edit @playback is some(playback) { playback.interrupt() }
-  @goal = goal
 }
 
 fn Driver.transport(edit self, moved: Movement) -> Torques fails Fault {
@@ -807,8 +851,9 @@ fn Driver.release(edit self, state: State) {
 
   // The arm's spring is about to turn both reels, so a stop from before this no longer counts.
   if @is_loaded() { @odometer.restart_wait() }
-  @change_goal(:stop)
+  interrupt(edit @playback)
   @state = state
+  @goal = :stop
   @motion = Motion.at_rest(@motion.direction)
 }
 
@@ -826,9 +871,11 @@ fn Driver.brake(edit self) -> Torques {
   brake(@deck, @left.body, @left.rim_speed(@deck), @right.body, @right.rim_speed(@deck))
 }
 
-// A command leaves the rest to the next tick, so it can't get around that tick's rules.
+// A command leaves the rest to the next tick, so it can't get around that tick's rules. All else
+// that it does is to interrupt a passage.
 spec fn only_sets_goal(before: Driver, after: Driver) -> Bool {
   identical(after, Driver { ..before, goal: after.goal, playback: after.playback })
+    and is_dropped(before.playback, after.playback)
 }
 
 spec fn Driver.creeps_as_commanded(self) -> Bool {

@@ -4,9 +4,13 @@ import ../units { Acceleration, Speed }
 import ./motion { Course, Motion, planned_braking }
 import ./odometer { ticks_to_confirm }
 
+// More than any course takes, even at 1 µm/s.
+pub const most_ticks = 1_000_000_000_000_000
+
 // `wait` is the ticks until a stop is confirmed, if the tape is at rest now.
 pub fn ticks_to_finish(motion: Motion, course: Course, limit: Acceleration, wait: Int) -> Int {
   require limit >= 2, 0 <= wait <= ticks_to_confirm
+  claim result.abs() <= most_ticks
 
   speed = motion.speed
   if course.top_speed == 0 { return speed / limit }
@@ -52,6 +56,7 @@ data Plan { peak: Speed, ticks: Int }
 // The tape goes to its peak speed at the limit, holds it, and then brakes.
 fn plan(distance: Int, speed: Speed, top_speed: Speed, limit: Acceleration, braking: Int) -> Plan {
   require distance.abs() <= 450_000_000_000_000, 0 < braking < limit
+  claim 0 <= result.ticks <= most_ticks / 2
 
   // It meets the planned braking from below, or from above if it's too fast for that already.
   reach = 2 * limit * max(distance, 0)

@@ -36,6 +36,7 @@ pub fn Plan.new(pickup: Pickup, is_weighed: Bool) -> Plan {
 }
 
 pub data Passage { start: Position, finish: Position, speed: PassageSpeed, passes: Passes }
+  where (finish - start).abs() >= shortest_passage
 
 // Returns none for a bad passage.
 pub fn Passage.checked(start: Position, finish: Position, speed: Int, passes: Int) -> Passage? {
@@ -101,16 +102,27 @@ pub type Playback {
   pub readonly phase: Phase,
   pub readonly report: Report = Report { status: :under_way, whole_passes: 0, last_recorded: none },
 }
+  claim (@report.status is :under_way) == (@phase is not :stopping)
+  // It's complete exactly when all of its passes are whole.
+  claim 0 <= @report.whole_passes <= @passage.passes
+  claim (@report.status is :complete) == (@report.whole_passes == @passage.passes)
+  // The place to resume from is in the passage.
+  claim if @report.last_recorded is some(position) { @passage.spans(position) }
 
 pub fn Playback.new(passage: Passage, plan: Plan) -> Playback {
   Playback { passage, phase: :winding(plan) }
 }
 
-pub fn Playback.interrupt(edit self) {
-  if @report.status is :under_way { @end(:interrupted) }
+// A passage that has ended already is left as it was.
+pub fn interrupt(edit latest: Playback?) {
+  if edit latest is some(playback) and playback.report.status is :under_way {
+    playback.end_early(:interrupted)
+  }
 }
 
-fn Playback.end(edit self, status: Status) {
+fn Playback.end_early(edit self, status: Status) {
+  proved require @report.status is :under_way, status is :cut_short | :interrupted
+
   @report.status = status
   @phase = :stopping
 }
@@ -134,6 +146,8 @@ pub data Tick {
 }
 
 pub fn Playback.follow(edit self, now: Tick) {
+  claim @follows(old self, now.position, @is_recording(now.position, now.velocity))
+
   match @phase {
     :winding(plan) => if now.has_arrived { @leave_run_up(plan, now.plan) }
     :running(run) => @follow_run(run, now)
@@ -143,6 +157,8 @@ pub fn Playback.follow(edit self, now: Tick) {
 
 // A long wind can leave the reels much slower than the run-up was planned for.
 fn Playback.leave_run_up(edit self, plan: Plan, fresh: Plan) {
+  proved require @report.status is :under_way
+
   @phase = if fresh.pickup < plan.pickup * 2 / 3 {
     :winding(fresh)
   } else {
@@ -151,7 +167,9 @@ fn Playback.leave_run_up(edit self, plan: Plan, fresh: Plan) {
 }
 
 fn Playback.follow_run(edit self, run: Run, now: Tick) {
-  if now.has_arrived { return @end(:cut_short) }
+  proved require @report.status is :under_way
+
+  if now.has_arrived { return @end_early(:cut_short) }
 
   // Tape that began to slow before the finish goes on to where it's parked, as in any play.
   is_parking = now.is_slowing and run.held_ticks == 0
@@ -173,8 +191,55 @@ fn Playback.follow_run(edit self, run: Run, now: Tick) {
 }
 
 fn Playback.end_pass(edit self, run: Run, plan: Plan) {
-  if run.coverage is not :unbroken { return @end(:cut_short) }
+  proved require @report.status is :under_way
+
+  if run.coverage is not :unbroken { return @end_early(:cut_short) }
   @report.whole_passes += 1
-  if @report.whole_passes == @passage.passes { return @end(:complete) }
-  @phase = :winding(plan)
+  if @report.whole_passes < @passage.passes {
+    @phase = :winding(plan)
+  } else {
+    @report.status = :complete
+    @phase = :stopping
+  }
+}
+
+pub spec fn Passage.spans(self, position: Int) -> Bool {
+  @start <= position <= @finish or @finish <= position <= @start
+}
+
+// Whether this is what's left of `before` when its command is dropped.
+pub spec fn is_dropped(before: Playback?, after: Playback?) -> Bool {
+  if before is some(was) and was.report.status is :under_way {
+    after is some(now)
+      and now.passage == was.passage
+      and now.report == Report { ..was.report, status: :interrupted }
+  } else {
+    after == before
+  }
+}
+
+// Whether this is what became of `before` in a tick that left the counter and the signal so.
+pub spec fn Playback.follows(self, before: Playback, position: Int, is_on: Bool) -> Bool {
+  is_past = (position - @passage.finish) * (@passage.finish - @passage.start).sign() > 0
+  ends_whole = before.coverage() is :unbroken and is_past
+  coverage: Coverage = match before.coverage() {
+    _ if before.phase is not :running(_) or @phase is not :running(_) => :not_begun
+    so_far if not @passage.spans(position) => so_far
+    :not_begun | :unbroken if is_on => :unbroken
+    else => :broken
+  }
+
+  @passage == before.passage
+    and @coverage() == coverage
+    and @report.last_recorded == if is_on { position } else { before.report.last_recorded }
+    and (@report.whole_passes == before.report.whole_passes
+      or (ends_whole and @report.whole_passes == before.report.whole_passes + 1))
+    // A pass that isn't whole is the last.
+    and (before.phase is not :running(_) or @phase is not :winding(_) or ends_whole)
+    and (before.report.status is :under_way or self == before)
+    and (@report.status is :interrupted) == (before.report.status is :interrupted)
+}
+
+spec fn Playback.coverage(self) -> Coverage {
+  if @phase is :running(run) { run.coverage } else { :not_begun }
 }

@@ -1,17 +1,20 @@
 // How long a passage will take, worked out one leg at a time.
 
 import ../units { Direction, Speed, toward }
-import ./forecast { ticks_to_finish }
-import ./motion { Approach, Course, Motion, Share }
+import ./forecast { most_ticks, ticks_to_finish }
+import ./motion { Approach, Course, Motion, Share, endless }
 import ./odometer { Place, ticks_to_confirm }
+import ./pack { FarPlace }
 import ./passage { Passage, Pickup, Plan, Playback, Run }
 
 // The tape that's left may be out by one part in this many.
 const parking_doubt = 20
 
-// Where the tape is parked. Until `is_known`, that's estimated to be nearer than it is.
-pub data Parking { place: Int, sure_share: Share, is_known: Bool }
-  where -300_000_000_000_000 <= place <= 300_000_000_000_000
+// Where the tape is parked. Until `is_known`, that's estimated to be nearer than it is. `leeway`
+// moves the place, for a forecast that gives the estimate the benefit of the doubt.
+pub data Parking { place: FarPlace, sure_share: Share, is_known: Bool, leeway: Leeway = 0 }
+
+type Leeway = Int where -20_000_000_000_000 <= it <= 20_000_000_000_000
 
 // The commanded motion, now or between two legs. `wait` is the ticks until a stop is confirmed.
 pub data Outlook {
@@ -30,6 +33,8 @@ data Time { ticks: Int, is_whole: Bool }
 // that isn't known. `limit` is the acceleration limit here, and `there` is what a pass will allow
 // for at the passage.
 pub fn ticks_to_play(playback: Playback, outlook: Outlook, limit: Pickup, there: Plan) -> Int? {
+  claim if result is some(ticks) { ticks.abs() <= 4000 * most_ticks }
+
   time = try outlook.time_for(playback, limit, there)
   if time.is_whole { return time.ticks }
 
@@ -49,10 +54,12 @@ pub fn ticks_to_play(playback: Playback, outlook: Outlook, limit: Pickup, there:
 }
 
 fn Parking.at_farthest(self, from: Place) -> Parking {
-  Parking { ..self, place: @place + (@place - from) / parking_doubt }
+  Parking { ..self, leeway: (@place - from) / parking_doubt }
 }
 
 fn Outlook.time_for(self, playback: Playback, limit: Pickup, there: Plan) -> Time? {
+  claim if result is some(time) { time.ticks.abs() <= 4000 * most_ticks }
+
   passage = playback.passage
   var later = copy self
   first = try match playback.phase {
@@ -65,13 +72,14 @@ fn Outlook.time_for(self, playback: Playback, limit: Pickup, there: Plan) -> Tim
   if not first.is_whole or passes_after == 0 { return first }
 
   next = try later.pass(passage, there, there.pickup, there)
-  Time {
-    ticks: first.ticks + next.ticks * if next.is_whole { passes_after } else { 1 },
-    is_whole: next.is_whole,
-  }
+  repeats = if next.is_whole { passes_after } else { 1 }
+  prove (next.ticks * repeats).abs() <= 999 * 4 * most_ticks
+  Time { ..next, ticks: first.ticks + next.ticks * repeats }
 }
 
 fn Outlook.pass(edit self, passage: Passage, plan: Plan, limit: Pickup, there: Plan) -> Time? {
+  claim if result is some(time) { time.ticks.abs() <= 4 * most_ticks }
+
   winding = try @wind_to(passage.run_up(plan), limit)
   running = try @run(passage, Run.new(plan), there.pickup)
   Time { ..running, ticks: winding + running.ticks }
@@ -122,7 +130,9 @@ fn Outlook.run(edit self, passage: Passage, run: Run, limit: Pickup) -> Time? {
 }
 
 fn Outlook.rest_after(edit self, direction: Direction, distance: Int) {
-  @place += direction.sign() * distance
+  require distance.abs() <= endless
+
+  @place = Place.of(@place + direction.sign() * distance) else panic("no tape is 100 km long")
   @motion = Motion.at_rest(direction)
   @wait = ticks_to_confirm
 }
@@ -133,5 +143,8 @@ fn Outlook.parking(self, direction: Direction) -> Parking {
 
 fn Outlook.approach(self, direction: Direction) -> Approach {
   parking = @parking(direction)
-  Approach { distance: direction.sign() * (parking.place - @place), sure_share: parking.sure_share }
+  Approach {
+    distance: direction.sign() * (parking.place + parking.leeway - @place),
+    sure_share: parking.sure_share,
+  }
 }
