@@ -80,18 +80,20 @@ fn Outlook.time_for(self, playback: Playback, limit: Pickup, there: Plan) -> Tim
 fn Outlook.pass(edit self, passage: Passage, plan: Plan, limit: Pickup, there: Plan) -> Time? {
   claim if result is some(time) { time.ticks.abs() <= 4 * most_ticks }
 
-  winding = try @wind_to(passage.run_up(plan), limit)
+  run_up = passage.run_up(plan)
+  winding = @wind_to(run_up, limit)
+  is_sure = @place == run_up or @parking(toward(run_up - @place)).is_known
   running = try @run(passage, Run.new(plan), there.pickup)
+
+  // If the pass is whole even from a parking place that's too near, the real one changes little.
+  if not is_sure and not running.is_whole { return none }
   Time { ..running, ticks: winding + running.ticks }
 }
 
-fn Outlook.wind_to(edit self, place: Place, limit: Pickup) -> Int? {
+fn Outlook.wind_to(edit self, place: Place, limit: Pickup) -> Int {
   halting = @halt_to_turn(place, limit)
   way = place - @place
   course = @motion.course_to(way, @wind_speed, @approach(toward(way)))
-  is_parked = course.distance == course.approach.distance
-  if is_parked and not @parking(course.direction).is_known { return none }
-
   ticks = ticks_to_finish(@motion, course, limit, @wait)
   @rest_after(course.direction, max(course.distance, 0))
   halting + ticks

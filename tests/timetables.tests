@@ -69,6 +69,15 @@ test "a time to where the tape is parked is withheld until the tape left is know
   expect expect_true_times(edit bench, passes: 1) == 0
 }
 
+test "the time is given for a passage that fits, though its run-up is parked at an unknown end" {
+  var bench = Bench.new(Rig.new(Deck {}, :seven_inch, 360.0, :seven_inch, 1.0))
+  bench.load()
+  bench.measure()
+  bench.driver.play_passage(1_400_000, 1_800_000, ips_30, passes: 3)
+  expect expect_true_times(edit bench, passes: 3) == 0
+  expect report(bench).status == :complete and bench.driver.tape_left(:backward) is none
+}
+
 test "no time is counted for the passes after one that will be late" {
   var bench = interview()
   bench.driver.play_passage(-10_000_000, 1_000_000, ips_7_1_2, passes: 1000)
