@@ -183,3 +183,14 @@ pub fn press_a_button(edit driver: Driver, edit rng: random.Rng) {
     }
   } catch _ {}
 }
+
+// Any speed and a few passes, starting within 8 m of `near`. It's none if that's refused.
+pub fn ask_for_a_passage(edit driver: Driver, near: Int, edit rng: random.Rng) -> Asked? {
+  start = near + any_step(edit rng) * (1 + rng.below(60))
+  finish = start + Direction.all[rng.below(2)].sign() * rng.below(1 << (14 + rng.below(8)))
+  speed = [20_000, ips_1_7_8, ips_7_1_2, ips_30, 20_000 + rng.below(742_001)][rng.below(5)]
+  driver.play_passage(start, finish, speed, passes: 1 + rng.below(3)) catch _ { return none }
+  Asked { start, finish, speed }
+}
+
+pub data Asked { start: Int, finish: Int, speed: Int }

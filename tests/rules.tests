@@ -4,7 +4,7 @@ import random
 import reeltape { Deck, Driver, Sensors, ips_30 }
 import ../simulator { ReelSize, Rig }
 import ../units { Hub }
-import ./bench { Bench, press_a_button }
+import ./bench { Asked, Bench, any_measured, ask_for_a_passage, press_a_button }
 
 // Watches a driver from outside.
 data Watch { velocity: Int = 0, heading: Int = 0, ticks_at_rest: Int = 0 }
@@ -92,6 +92,36 @@ fn expect_sound_session(deck: Deck, edit rng: random.Rng) {
   }
 
   expect not bench.rig.is_parted and bench.rig.peak_tension < F64(deck.tension) * 0.002
+}
+
+// The tape is often near an end, and a passage is often replaced or interrupted.
+test "the rules hold throughout any passages, with any drag up to the most" {
+  set_time_limit(120s)
+  var rng = random.new(each(0..150))
+  var bench = any_measured(edit rng), watch = Watch {}, asked: Asked? = none
+  for _ in 0..8 {
+    if rng.below(4) == 0 {
+      press_a_button(edit bench.driver, edit rng)
+      asked = none
+    } else {
+      asked = ask_for_a_passage(edit bench.driver, bench.driver.position(), edit rng) else asked
+    }
+
+    for _ in 0..rng.below(1 << (10 + rng.below(6))) {
+      bench.tick()
+      watch.check(bench.driver)
+      expect bench.driver.state == :ready and bench.rig.slack() == 0.0
+      if bench.driver.is_recording() { expect_within(bench.driver, asked) }
+    }
+  }
+
+  expect not bench.rig.is_parted and bench.rig.peak_tension < 1.0
+}
+
+fn expect_within(driver: Driver, asked: Asked?) {
+  some(Asked { start, finish, speed }) = asked else panic("the signal is on with no passage")
+  expect min(start, finish) <= driver.position() <= max(start, finish)
+  expect driver.velocity() == (finish - start).sign() * speed
 }
 
 test "the rules hold on any deck, whatever its sensors say" (deck: Deck, hub: Hub, seed: u16) {
