@@ -42,6 +42,6 @@ None.
 - Locating past the end or a full reel parks the tape there, and isn't an error. A place that's too near to stop at is passed, and come back to.
 - A reel that measures less than 7/8 of its stated hub, or more than 200 mm, halts the driver. So does one that seems more than four times its hub's radius when the tape has settled.
 - A passage is refused as `bad_passage` if it's under 10 mm long, its speed is under 20,000 µm/s or isn't a playing speed, or its passes aren't from 1 to 1,000. It's never refused for where it lies.
-- Each pass starts from rest at a run-up, and its speed counts as steady once it has been commanded for 1.5 s, or for 3 s if a reel was unweighed when the pass was planned. The recording signal is on while it's steady and the counter is from start to finish, inclusive.
+- Each pass starts from rest at a run-up, and its speed counts as steady once it has been commanded for 1.5 s, or for 3 s if a reel was unweighed as the tape left the run-up. The recording signal is on while it's steady and the counter is from start to finish, inclusive.
 - A pass is whole if the signal was on for all of it. One that isn't, for want of room at an end or a full reel, is the last. The passage is then cut short, and that's no fault.
 - A passage is complete as soon as its last pass is whole. Until it's complete or cut short, a stop, an unload, another accepted command or a fault interrupts it. What's reported of it lasts until the next passage or load.

@@ -35,6 +35,9 @@ pub fn Plan.new(pickup: Pickup, is_weighed: Bool) -> Plan {
   }
 }
 
+// Whether the reels have been weighed since this was planned, so that far less run-up will do.
+pub fn Plan.is_outdated_by(self, fresh: Plan) -> Bool { fresh.steadying_ticks < @steadying_ticks }
+
 pub data Passage { start: Position, finish: Position, speed: PassageSpeed, passes: Passes }
   where (finish - start).abs() >= shortest_passage
 
@@ -149,6 +152,7 @@ pub fn Playback.follow(edit self, now: Tick) {
   claim @follows(old self, now.position, @is_recording(now.position, now.velocity))
 
   match @phase {
+    :winding(plan) if plan.is_outdated_by(now.plan) => @phase = :winding(now.plan)
     :winding(plan) => if now.has_arrived { @leave_run_up(plan, now.plan) }
     :running(run) => @follow_run(run, now)
     :stopping => {}

@@ -63,6 +63,7 @@ fn Outlook.time_for(self, playback: Playback, limit: Pickup, there: Plan) -> Tim
   passage = playback.passage
   var later = copy self
   first = try match playback.phase {
+    :winding(plan) if plan.is_outdated_by(there) => later.pass(passage, there, limit, there)
     :winding(plan) => later.pass(passage, plan, limit, there)
     :running(run) => later.run(passage, run, limit)
     :stopping => return Time { ticks: @motion.speed / limit, is_whole: true }

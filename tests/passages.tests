@@ -75,6 +75,20 @@ test "an unweighed reel with a wide hub is given longer to get steady" {
   expect_steady(edit bench, start, start + each(-50_000, 50_000), ips_1_7_8)
 }
 
+test "a run-up is shortened once the reels have been weighed on the way to it" {
+  var bench = seven_inch()
+  bench.load()
+  bench.measure_without_weighing()
+  bench.driver.play_passage(22_000_000, 20_000_000, ips_30)
+  var farthest = 0
+  while bench.driver.goal is not :stop {
+    bench.tick()
+    farthest = max(farthest, bench.driver.position())
+  }
+
+  expect report(bench).status == :complete and farthest < 24_000_000
+}
+
 test "any reels are steady at any usual speed, with any drag up to the most" {
   set_time_limit(120s)
   var rng = random.new(each(0..300))
