@@ -533,6 +533,7 @@ fn Driver.outlook(self) -> Outlook {
     motion: @motion,
     wait: @odometer.ticks_to_wait(),
     wind_speed: @deck.wind_speed,
+    radius: max(@left.body.radius, @right.body.radius),
     forward: @parking(:forward),
     backward: @parking(:backward),
   }

@@ -36,7 +36,7 @@ const assumed_thickness = 60_000
 pub const usual_thickness = 35_000
 
 // In milliradians, which times a radius in µm is a length in nm.
-const one_turn = 6283
+pub const one_turn = 6283
 
 // π, times the nm² in a µm².
 const pi_scaled = 3_141_593

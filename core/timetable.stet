@@ -1,13 +1,13 @@
 // How long a passage will take, worked out one leg at a time.
 
-import ../units { Direction, Speed, toward }
+import ../units { Direction, Radius, Speed, toward }
 import ./forecast { most_ticks, ticks_to_finish }
 import ./motion { Approach, Course, Motion, Share, endless }
 import ./odometer { Place, ticks_to_confirm }
-import ./pack { FarPlace }
+import ./pack { FarPlace, one_turn }
 import ./passage { Passage, Pickup, Plan, Playback, Run }
 
-// The tape that's left may be out by one part in this many.
+// The tape that's left may be out by one part in this many, and by about a turn of a reel as well.
 const parking_doubt = 20
 
 // Where the tape is parked. Until `is_known`, that's estimated to be nearer than it is. `leeway`
@@ -22,6 +22,8 @@ pub data Outlook {
   motion: Motion,
   wait: Int,
   wind_speed: Speed,
+  // The larger reel's.
+  radius: Radius,
   forward: Parking,
   backward: Parking,
 } where 0 <= wait <= ticks_to_confirm
@@ -38,12 +40,11 @@ pub fn ticks_to_play(playback: Playback, outlook: Outlook, limit: Pickup, there:
   time = try outlook.time_for(playback, limit, there)
   if time.is_whole { return time.ticks }
 
-  // From afar, a passage that fits near an end can seem not to, and its later passes would be
-  // missed.
+  // A passage that fits near an end can seem not to, and then its later passes would be missed.
   roomy = Outlook {
     ..outlook,
-    forward: outlook.forward.at_farthest(outlook.place),
-    backward: outlook.backward.at_farthest(outlook.place),
+    forward: outlook.farthest_parking(:forward),
+    backward: outlook.farthest_parking(:backward),
   }
 
   if roomy.time_for(playback, limit, there) is some(hoped) and hoped.is_whole {
@@ -53,8 +54,10 @@ pub fn ticks_to_play(playback: Playback, outlook: Outlook, limit: Pickup, there:
   }
 }
 
-fn Parking.at_farthest(self, from: Place) -> Parking {
-  Parking { ..self, leeway: (@place - from) / parking_doubt }
+fn Outlook.farthest_parking(self, direction: Direction) -> Parking {
+  parking = @parking(direction)
+  leeway = (parking.place - @place) / parking_doubt + direction.sign() * one_turn * @radius
+  Parking { ..parking, leeway }
 }
 
 fn Outlook.time_for(self, playback: Playback, limit: Pickup, there: Plan) -> Time? {

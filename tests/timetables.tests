@@ -97,6 +97,21 @@ test "every pass is counted for a passage that just fits, far away" {
   expect report(bench).status == :complete
 }
 
+// Where a reel is full moves a little with each of its turns.
+test "every pass is counted for a passage that just fits before a full reel" {
+  var bench = Bench.new(Rig.new(Deck {}, :three_inch, 80.0, :seven_inch_wide, 405.0))
+  bench.hold_arm_at(0.5)
+  bench.driver.load(15_000, 50_000, right_full: 85_000)
+  bench.measure()
+  bench.driver.locate(14_000_000)
+  _ = bench.finish()
+
+  finish = each(16_020_000, 16_040_000, 16_100_000)
+  bench.driver.play_passage(finish - 50_000, finish, ips_1_7_8, passes: 3)
+  _ = expect_true_times(edit bench, passes: 3)
+  expect report(bench).status == :complete
+}
+
 // Each turn waits for a confirmed stop, and a light reel is slow to give one on tape that drags.
 test "the time is right when the tape has to turn twice to a run-up that's close by" {
   var bench = Bench.new(Rig.new(Deck {}, :five_inch, 100.0, :three_inch, 40.0))
@@ -160,4 +175,12 @@ test "the time is right for any reels, with any drag up to the most" {
     _ = expect_true_times(edit bench, passes)
     expect report(bench).status == :complete
   }
+}
+
+test "the most passes are all played, in the time that was given" {
+  set_time_limit(120s)
+  var bench = interview()
+  bench.driver.play_passage(2_000_000, 2_010_000, ips_7_1_2, passes: 1000)
+  expect expect_true_times(edit bench, passes: 1000) == 0
+  expect report(bench).status == :complete and report(bench).whole_passes == 1000
 }
