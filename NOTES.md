@@ -1,7 +1,9 @@
 # Notes
 
 ## Open questions about the spec
-None.
+1. **Should a passage's time be withheld where it can't be known to 2% and a second a pass?** The ticket asks for that accuracy, and also that it's only withheld for the older reasons. It's given, and can be further out in two places:
+   - Within 3 m of where the tape is parked, it's only as good as that estimate. Of 12,700 random passages that fitted there, 44 were outside the bound at some moment, and all but one by under twice the bound.
+   - Before the tape's thickness is known, the weight of 14-inch reels at a far passage is forecast for 35 µm tape. One of 1,200 such passages, with 100 passes each, was just outside the bound for its first seconds.
 
 ## Rules that must always hold
 1. The tape is never wound fast until both reels have been measured.
@@ -45,3 +47,6 @@ None.
 - Each pass starts from rest at a run-up, and its speed counts as steady once it has been commanded for 1.5 s, or for 3 s if a reel was unweighed as the tape left the run-up. The recording signal is on while it's steady and the counter is from start to finish, inclusive.
 - A pass is whole if the signal was on for all of it. One that isn't, for want of room at an end or a full reel, is the last. The passage is then cut short, and that's no fault.
 - A passage is complete as soon as its last pass is whole. Until it's complete or cut short, a stop, an unload, another accepted command or a fault interrupts it. What's reported of it lasts until the next passage or load.
+- A run-up leaves room to reach the speed at half of the acceleration limit, and 20 mm more. It's planned again if the reels are weighed on the way to it, or if they've become a third slower by the time that the tape is there.
+- Tape that begins to slow for an end or a full reel before a passage's finish goes on to where it's parked, even if it crosses the finish on the way. The passage is under way until then.
+- A passage that misses fitting by less than a turn of the larger reel, and a twentieth of the way to the parking place, is timed as if it fitted.

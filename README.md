@@ -1,5 +1,5 @@
 # reeltape
-A driver for the two reel motors of a tape deck that handles old, brittle tape. From the reels' counters, a measuring roller and a tension arm, it learns each reel's radius and inertia and how much tape is left. It plays, winds and locates at a gentle tension, and stops when the tape sticks or a splice parts. It comes with a simulated deck.
+A driver for the two reel motors of a tape deck that handles old, brittle tape. From the reels' counters, a measuring roller and a tension arm, it learns each reel's radius and inertia and how much tape is left. It plays, winds and locates at a gentle tension, plays a passage on pitch for a recorder, and stops when the tape sticks or a splice parts. It comes with a simulated deck.
 
 The driver does no input or output, and uses only integers. You call `tick` every millisecond with the sensors' readings, and give the torques that it returns to the motors.
 
@@ -37,6 +37,31 @@ That prints `ready at 100.00 m`. For a longer session, with both kinds of troubl
 stet build demo/main.stet -o out/demo && out/demo
 ```
 
+## Record an interview
+Once the reels are measured, give the two counter readings to `play_passage`, and record while the signal is on. This carries on from the program above:
+```stet
+  // From 20 m to 22 m, once. The tape winds to a run-up, so it's on pitch from the first word.
+  driver.play_passage(20_000_000, 22_000_000, ips_7_1_2, passes: 1)
+  var recorded_ms = 0
+  while driver.goal is not :stop {
+    rig.step(driver.tick(rig.sensors()))
+    if driver.is_recording() { recorded_ms += 1 }  // Keep this millisecond of sound.
+  }
+
+  report = driver.passage_report() else return
+  Console.print("{report.status}, with {(F64(recorded_ms) / 1000.0).to_fixed(1)} s recorded")
+```
+That prints `complete, with 10.5 s recorded`. Always look at the report's `status`:
+
+| Status | What it means |
+|-|-|
+| `under_way` | It's winding to a run-up, or playing a pass. |
+| `complete` | Every pass was whole, which means that the signal was on for all of it. The tape may still be slowing. |
+| `cut_short` | An end or a full reel left too little room, so the signal came on late, went off early or never came on. That pass was the last. It's no fault. |
+| `interrupted` | `stop`, `unload`, another command or a fault ended it. A new passage can resume from the report's `last_recorded`. |
+
+A pass needs a run-up of 1.5 s of tape, as well as the tape that it takes to reach the speed. That's about 0.3 m at 7½ inches a second. Until both reels have been weighed it needs 3 s, and the tape speeds up and brakes far more gently.
+
 ## Use
 Describe your hardware in a `Deck` (deck.stet). Lengths are in µm and speeds in µm/s, and units.stet has the rest. Forward is from the left reel, over the arm, the roller and the heads, to the right reel.
 
@@ -45,10 +70,12 @@ Describe your hardware in a `Deck` (deck.stet). Lengths are in µm and speeds in
 | `load(left_hub, right_hub, position, left_full, right_full)` | Takes hold of a tape, at first or after a fault. The operator has **2 s** to let go of both reels, and any command waits for that. Reels that are held for longer can't be told from stuck tape, which is reported up to 2 s late for the same reason. The tape slides back a few millimeters, stops and returns, which shows the right reel's size. |
 | `play(direction, speed)` | Plays at up to 30 inches a second, and parks near the end, or when a reel is full. |
 | `wind(direction)`, `locate(position)` | Winds to the end, or to a reading of the tape counter, unless a reel is full first. |
+| `play_passage(start, finish, speed, passes)` | Plays from one counter reading to another at a steady speed, backward if `finish` is lower. It takes at least 10 mm, at 20 mm/s to 30 inches a second, from 1 to 1,000 times. |
+| `is_recording()`, `passage_report()` | The signal for a recorder, and the latest passage's `status`, `whole_passes` and `last_recorded`. The report lasts until the next passage or load. |
 | `stop()`, `unload()` | Stops under tension, and lets go of a stopped tape. |
 | `tick(sensors)` | Returns both motors' torques. |
 | `state`, `goal`, `position()`, `velocity()` | What it's doing. After a fault, `state` is `halted` with the cause (fault.stet). |
-| `time_remaining()`, `tape_left(direction)` | The time until the command ends, and the tape ahead. Both count to a full reel or the end, whichever comes first. They give none for that until the reel's radius has changed by 0.5 mm, which shows the tape's thickness. A time that's largely spent changing speed isn't given until both reels have been weighed. |
+| `time_remaining()`, `tape_left(direction)` | The time until the command ends, with all of a passage's passes and winding, and the tape ahead. Both count to a full reel or the end, whichever comes first. They give none for that until the reel's radius has changed by 0.5 mm, which shows the tape's thickness. A time that's largely spent changing speed isn't given until both reels have been weighed. |
 | `left_reel()`, `right_reel()` | The estimated radius and inertia. |
 
 A command that can't be taken fails with a `Refusal`, and changes nothing.
@@ -61,12 +88,14 @@ The end of the tape is worked out from the hub's radius and the roller, so both 
 
 ## What's proved
 For any deck, any commands and any sensor readings:
-- **Commands.** Each one is refused exactly when it should be, and then changes nothing. `load` needs no tape loaded, a lifted arm, a confirmed stop and full radii that are in range, `unload` a confirmed stop, and `play` a loaded tape. `stop` is never refused or ignored, and the commanded speed then falls by the whole acceleration limit in every tick. The speed never rises beyond what the command asks for.
+- **Commands.** Each one is refused exactly when it should be, and then changes nothing. `load` needs no tape loaded, a lifted arm, a confirmed stop and full radii that are in range, `unload` a confirmed stop, `play` a loaded tape, and `play_passage` a measured one and a passage within its limits. `stop` is never refused or ignored, and the commanded speed then falls by the whole acceleration limit in every tick. The speed never rises beyond what the command asks for.
 - **Winding.** Winding and locating are refused exactly when no tape is loaded or a reel hasn't been measured since the loading. A reel is measured when its own counter has gone a whole turn. Until both are, the commanded speed is at most 30 inches a second.
 - **A collapsed arm.** With a tape loaded, it halts the driver in the same tick. From then until the next load the commanded speed is zero, and each motor does nothing or opposes its reel's estimated spin.
 - **Reversing.** The commanded direction changes only at a speed of zero, with a stop confirmed. That takes 200 ticks in which the roller stays within 0.1 mm of one reading, and each reel within 1/2048 of a turn. Commanding any speed restarts the wait, and so does letting go of a tape. The slide as a tape is loaded counts as backward. The creep that draws it forward, or finishes a locate, is only ever aimed in the commanded direction, so it waits for a stop too. That the tape itself doesn't turn back is only tested.
 - **Acceleration.** Unless the driver halts, the commanded speed changes no faster than the deck allows, or than either motor has the torque for, going by its reel's estimated radius and inertia. Until both reels are weighed, that's at most 0.1 m/s². However strong the motors are, the estimated force for it is at most eight times the drag limit, or eight times 3/5 of the set tension if that's more.
 - **Locating.** Unless the driver halts or gets another command, a locate only ends with the roller within 0.5 mm of its place, or where the driver's estimates say to park on the way there. That it does end is only tested.
+- **The recording signal.** Whenever it's on, a passage is under way, the counter is within it, and the commanded speed and direction are exactly the passage's. That it does come on, and only once the real speed is steady, is only tested.
+- **A passage's report.** A pass only counts as whole once the counter is past the finish, and if the signal was on in every tick of that pass with the counter in the passage. Only a whole pass is followed by another, and the passage is complete exactly when all of its passes are whole. `last_recorded` is the last reading with the signal on. `stop`, `unload`, an accepted play, wind or locate, or a fault interrupts a passage that's under way, and nothing else does. Once it has ended, only a new passage or a load changes the report. That a passage does end, and is only cut short for want of room, is only tested.
 - While a tape settles, the right motor never pushes tape off its reel.
 - No torque exceeds the deck's maximum, and a tick never panics, allocates or hangs.
 
@@ -84,8 +113,10 @@ All that depends on physics is tested on the simulated deck, with reels from 3 t
 - The estimates: radius to a layer or two of tape, inertia to 5% after a few changes of speed, and tape left to 5% and two turns. The right reel's inertia includes the roller's.
 - That a locate of any length, either way, gets to its place and stays within 0.5 mm of it, with any drag up to 0.25 N. The worst of 300,000 random ones was 0.3 mm out. One that can't get there is halted as stuck.
 - Time remaining. To the tape's end or a full reel, or a place within 3 m of where it's parked, it's right to 5% and two seconds. To any other place, it's right to 2% and a quarter of a second, or 2% and a second if the tape has to turn back. It leaves out a locate's last creep to its place, and stays at zero while that goes on. So a locate can end **up to 2 s later** than it says. That's usually under 0.2 s, and is longest for a short move on tape that drags.
+- That a passage which fits is played whole, and that the tape's real speed over any 0.1 s is right to **1.5%** while the signal is on. That's at the five usual speeds, for any reels, weighed or not, with any drag up to 0.25 N. The worst of 120,000 random passages was 0.9% out. The parking place is an estimate that moves by up to about a turn, so a passage with less than that to spare can be cut short.
+- A passage's time remaining. If it fits, that's right to 2% and a second for each pass left. NOTES.md has two exceptions, where the driver can't yet know enough: within 3 m of where the tape is parked, and far away on 14-inch reels before the tape's thickness is known. A passage that only just fails to fit is timed as if it did.
 - That the counters' tolerances amount to a real stop, that braking really stops the reels, and that the tape is parked before its real end, even if it's spliced from tapes of 12 to 57 µm.
-- That the tape itself stands still for 0.2 s, to within 0.25 mm, before it turns back in a load or a locate. At the end of a play or a wind it can spring back by up to about 0.5 mm, which passed 0.25 mm in 1 of 600 random sessions.
+- That the tape itself stands still for 0.2 s, to within 0.25 mm, before it turns back in a load or a locate. At the end of a play or a wind it can spring back by up to about 0.5 mm, which passed 0.25 mm in 1 of 600 random sessions. Up to 1 mm isn't counted as turning back, and a passage's turns are tested to that.
 - That a tape settles about a second after the operator lets go, of both reels at once or one at a time.
 - That a reel is parked within **0.5 mm** of its full radius, with no fault. The figure is the same for tape that changes its thickness on the way, between 12 and 57 µm. In 30,000 random trials, a reel with room to spare was parked from 0.1 to 0.3 mm short of full, and one that was loaded overfull grew by under 0.2 mm.
 - That both reels come to rest within 3 s of a splice parting, and that it's reported as a collapsed arm. That held in all of 30,000 random trials. Letting go of a resting tape spills less than 5 cm of it, but a fault at winding speed can spill about a meter.
