@@ -120,7 +120,7 @@ All that depends on physics is tested on the simulated deck, with reels from 3 t
 - That a tape settles about a second after the operator lets go, of both reels at once or one at a time.
 - That a reel is parked within **0.5 mm** of its full radius, with no fault. The figure is the same for tape that changes its thickness on the way, between 12 and 57 µm. In 30,000 random trials, a reel with room to spare was parked from 0.1 to 0.3 mm short of full, and one that was loaded overfull grew by under 0.2 mm.
 - That both reels come to rest within 3 s of a splice parting, and that it's reported as a collapsed arm. That held in all of 30,000 random trials. Letting go of a resting tape spills less than 5 cm of it, but a fault at winding speed can spill about a meter.
-- That tape with a steady drag of up to **0.25 N** is never halted as stuck, and stays under 1 N. That's on the default deck, for any reels, any share of the tape on each, any arm position that `load` takes, and any commands. None of 300,000 random sessions was halted, and the highest tension was 0.86 N. Between that and the drag limit of 0.3 N, tape is sometimes halted.
+- That tape with a steady drag of up to **0.25 N** is never halted as stuck, and stays under 1 N. That's on the default deck, for any reels, any share of the tape on each, any arm position that `load` takes, and any commands. None of 300,000 random sessions was halted, and the highest tension was 0.86 N. There's one known exception, in NOTES.md: a nearly empty 14-inch reel on the right that's been weighed badly. Between that and the drag limit of 0.3 N, tape is sometimes halted.
 - That sound tape, which drags by 0.06 N, isn't halted on the decks below, and stays under twice their set tension. Nothing is promised for other decks, or for more drag on these.
 
 | How the deck differs from the default | Random sessions, with none halted |
