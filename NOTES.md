@@ -1,10 +1,7 @@
 # Notes
 
 ## Open questions about the spec
-1. **Should a passage's time be withheld where it can't be known to 2% and a second a pass?** The ticket asks for that accuracy, and also that it's only withheld for the older reasons. It's given, and can be further out in two places:
-   - Within 3 m of where the tape is parked, it's only as good as that estimate. Of 12,700 random passages that fitted there, 44 were outside the bound at some moment, and all but one by under twice the bound.
-   - Before the tape's thickness is known, the weight of 14-inch reels at a far passage is forecast for 35 µm tape. One of 1,200 such passages, with 100 passes each, was just outside the bound for its first seconds.
-2. **May the weighing be changed, to close a gap in rule 7?** A nearly empty 14-inch reel on the right can be weighed 10% to 30% out, and a wind then halts good tape as stuck, gently. That was 16 of 20,000 winds to an end or a full reel, and the driver from before passages does the same. One example has 30.351 m of 24.96 µm tape on a 5-inch reel and 16.374 m on a 14-inch one, with both full radii given, measured at 9 mm/s and then wound forward. None of 120,000 passages met it, but they wind in the same way. It's left alone, since today's commands were to behave as before.
+None.
 
 ## Rules that must always hold
 1. The tape is never wound fast until both reels have been measured.
@@ -14,6 +11,7 @@
 5. The tape is never asked to change speed faster than the heavier reel can follow, except to stop for a fault.
 6. Tension stays gentle, and tape that sticks is stopped and not torn free.
 7. On the default deck, tape that drags steadily by up to 0.25 N is never halted as stuck, and stays under 1 N.
+   - **A known fault breaks this.** A nearly empty 14-inch reel on the right can be weighed 10% to 30% out, and a wind then halts good tape as stuck, gently. A passage winds in the same way. One example has 30.351 m of 24.96 µm tape on a 5-inch reel and 16.374 m on a 14-inch one, with both full radii given, measured at 9 mm/s and then wound forward. The weighing may be changed to mend it.
 8. Whenever the recording signal is on, the counter is within the passage, and the commanded speed and direction are exactly the passage's.
 
 ## Other rules

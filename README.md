@@ -114,13 +114,16 @@ All that depends on physics is tested on the simulated deck, with reels from 3 t
 - That a locate of any length, either way, gets to its place and stays within 0.5 mm of it, with any drag up to 0.25 N. The worst of 300,000 random ones was 0.3 mm out. One that can't get there is halted as stuck.
 - Time remaining. To the tape's end or a full reel, or a place within 3 m of where it's parked, it's right to 5% and two seconds. To any other place, it's right to 2% and a quarter of a second, or 2% and a second if the tape has to turn back. It leaves out a locate's last creep to its place, and stays at zero while that goes on. So a locate can end **up to 2 s later** than it says. That's usually under 0.2 s, and is longest for a short move on tape that drags.
 - That a passage which fits is played whole, and that the tape's real speed over any 0.1 s is right to **1.5%** while the signal is on. That's at the five usual speeds, for any reels, weighed or not, with any drag up to 0.25 N. The worst of 120,000 random passages was 0.9% out. The parking place is an estimate that moves by up to about a turn, so a passage with less than that to spare can be cut short.
-- A passage's time remaining. If it fits, that's right to 2% and a second for each pass left. NOTES.md has two exceptions, where the driver can't yet know enough: within 3 m of where the tape is parked, and far away on 14-inch reels before the tape's thickness is known. A passage that only just fails to fit is timed as if it did.
+- A passage's time remaining. If it fits, that's right to 2% and a second for each pass left. A passage that only just fails to fit is timed as if it did. The time is still given in two places where the driver can't yet know enough, and there it can be further out:
+  - Within 3 m of where the tape is parked, it's only as good as that estimate. Of 12,700 random passages that fitted there, 44 were outside the bound at some moment, and all but one by under twice the bound.
+  - Before the tape's thickness is known, the weight of 14-inch reels at a far passage is forecast for 35 µm tape. One of 1,200 such passages, with 100 passes each, was just outside the bound for its first seconds.
 - That the counters' tolerances amount to a real stop, that braking really stops the reels, and that the tape is parked before its real end, even if it's spliced from tapes of 12 to 57 µm.
 - That the tape itself stands still for 0.2 s, to within 0.25 mm, before it turns back in a load or a locate. At the end of a play or a wind it can spring back by up to about 0.5 mm, which passed 0.25 mm in 1 of 600 random sessions. Up to 1 mm isn't counted as turning back, and a passage's turns are tested to that.
 - That a tape settles about a second after the operator lets go, of both reels at once or one at a time.
 - That a reel is parked within **0.5 mm** of its full radius, with no fault. The figure is the same for tape that changes its thickness on the way, between 12 and 57 µm. In 30,000 random trials, a reel with room to spare was parked from 0.1 to 0.3 mm short of full, and one that was loaded overfull grew by under 0.2 mm.
 - That both reels come to rest within 3 s of a splice parting, and that it's reported as a collapsed arm. That held in all of 30,000 random trials. Letting go of a resting tape spills less than 5 cm of it, but a fault at winding speed can spill about a meter.
-- That tape with a steady drag of up to **0.25 N** is never halted as stuck, and stays under 1 N. That's on the default deck, for any reels, any share of the tape on each, any arm position that `load` takes, and any commands. None of 300,000 random sessions was halted, and the highest tension was 0.86 N. There's one known exception, in NOTES.md: a nearly empty 14-inch reel on the right that's been weighed badly. Between that and the drag limit of 0.3 N, tape is sometimes halted.
+- That tape with a steady drag of up to **0.25 N** is never halted as stuck, and stays under 1 N. That's on the default deck, for any reels, any share of the tape on each, any arm position that `load` takes, and any commands. None of 300,000 random sessions was halted, and the highest tension was 0.86 N. Between 0.25 N and the drag limit of 0.3 N, tape is sometimes halted.
+  - **There's one known fault.** A nearly empty 14-inch reel on the right can be weighed badly, and a wind then halts good tape as stuck, gently. That was 16 of 20,000 winds to an end or a full reel, and none of 120,000 passages. NOTES.md has an example.
 - That sound tape, which drags by 0.06 N, isn't halted on the decks below, and stays under twice their set tension. Nothing is promised for other decks, or for more drag on these.
 
 | How the deck differs from the default | Random sessions, with none halted |
