@@ -13,6 +13,8 @@ None.
 7. On the default deck, tape that drags steadily by up to 0.25 N is never halted as stuck, and stays under 1 N.
    - **A known fault breaks this.** A nearly empty 14-inch reel on the right can be weighed 10% to 30% out, and a wind then halts good tape as stuck, gently. A passage winds in the same way. One example has 30.351 m of 24.96 µm tape on a 5-inch reel and 16.374 m on a 14-inch one, with both full radii given, measured at 9 mm/s and then wound forward. The weighing may be changed to mend it.
 8. Whenever the recording signal is on, the counter is within the passage, and the commanded speed and direction are exactly the passage's.
+9. Straight after it's set, the counter shows exactly the reading that was given.
+10. Setting the counter only renumbers the tape. It never itself moves the tape, changes its speed or causes a fault.
 
 ## Other rules
 - `load` is told each reel's hub radius, since no sensor can see a hub under its tape. The driver measures the rest, and works out the end of the tape from that.
@@ -45,7 +47,11 @@ None.
 - A passage is refused as `bad_passage` if it's under 10 mm long, its speed is under 20,000 µm/s or isn't a playing speed, or its passes aren't from 1 to 1,000. It's never refused for where it lies.
 - Each pass starts from rest at a run-up, and its speed counts as steady once it has been commanded for 1.5 s, or for 3 s if a reel was unweighed as the tape left the run-up. The recording signal is on while it's steady and the counter is from start to finish, inclusive.
 - A pass is whole if the signal was on for all of it. One that isn't, for want of room at an end or a full reel, is the last. The passage is then cut short, and that's no fault.
-- A passage is complete as soon as its last pass is whole. Until it's complete or cut short, a stop, an unload, another accepted command or a fault interrupts it. What's reported of it lasts until the next passage or load.
+- A passage is complete as soon as its last pass is whole. Until it's complete or cut short, a stop, an unload, another accepted command or a fault interrupts it. Setting the counter doesn't. What's reported of it lasts until the next passage or load.
 - A run-up leaves room to reach the speed at half of the acceleration limit, and 20 mm more. It's planned again if the reels are weighed on the way to it, or if they've become a third slower by the time that the tape is there.
 - Tape that begins to slow for an end or a full reel before a passage's finish goes on to where it's parked, even if it crosses the finish on the way. The passage is under way until then.
 - A passage that misses fitting by less than a turn of the larger reel, and a twentieth of the way to the parking place, is timed as if it fitted.
+- The counter can be set whenever a tape is loaded, even while it settles or moves, to any reading that `load` takes. Otherwise that's refused as `not_loaded`. The new numbering lasts through a fault or an unload, until the next load.
+- A locate or a passage that's under way when the counter is set keeps its place on the tape, and is renumbered with it. So `goal` shows the locate's new reading, and rule 8 goes by the passage's new readings.
+- `last_recorded` is renumbered too, even once its passage has ended, so that it's still the place to resume from.
+- A renumbered reading can be beyond the 50 km that a command takes, as the counter itself can. It's still given exactly, and what's under way still goes there.
