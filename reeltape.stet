@@ -11,7 +11,7 @@ import ./core/arm
 import ./core/brake { brake, only_brakes }
 import ./core/forecast { ticks_to_finish }
 import ./core/motion { Approach, Course, Distance, Motion, can_stop, endless, stopping_distance }
-import ./core/odometer { Movement, Odometer, Place, roller_tolerance, shorter_way, stays_by }
+import ./core/odometer { Movement, Odometer, Place, Spot, roller_tolerance, shorter_way, stays_by }
 import ./core/pack { Ends, FarPlace, Full, Pack, usual_thickness }
 import ./core/passage { Passage, Pickup, Plan, Playback, Tick, interrupt, is_dropped }
 import ./core/reel { Demand, Reel, SpeedChange }
@@ -20,8 +20,8 @@ import ./core/timetable { Outlook, Parking, ticks_to_play }
 import ./deck
 import ./fault
 import ./units {
-  Acceleration, Direction, Hub, Inertia, PlaySpeed, Position, Radius, Speed, Torque, Velocity,
-  max_radius, toward,
+  Acceleration, Direction, Hub, Inertia, PlaySpeed, Position, Radius, Reading, Speed, Torque,
+  Velocity, max_radius, toward,
 }
 
 pub type Deck = deck.Deck
@@ -70,6 +70,9 @@ type HoldTicks = Int where 0 <= it <= longest_hold
 // following the motors.
 type Lag = Int where -20_000_000 <= it <= 20_000_000
 
+// The most that a Position and a Place can differ by, in µm.
+type Offset = Int where -150_000_000_000 <= it <= 150_000_000_000
+
 // Why a command wasn't taken. A refused command changes nothing.
 pub table Refusal | message: Str {
   already_loaded  | "a tape is already loaded"
@@ -89,8 +92,8 @@ Refusal is Shown {
 // until it has stopped with the arm in its middle, and any command waits for that.
 pub type State = unloaded | settling | ready | halted(Fault)
 
-// The command that's being carried out.
-pub type Goal = stop | play(Direction, PlaySpeed) | wind(Direction) | locate(Position) | passage
+// The command that's being carried out. A locate's place is in the counter's present numbering.
+pub type Goal = stop | play(Direction, PlaySpeed) | wind(Direction) | locate(Reading) | passage
 
 // What the driver believes about a reel. The radius is only a guess until it's measured, and the
 // inertia until it's weighed.
@@ -107,6 +110,9 @@ pub type Driver {
   right: Reel,
   // Where the roller says that the tape is, in nm. It would take nine million km to wrap.
   counter: Int = 0,
+  // What setting the counter has added to its readings. Every Place and Spot stays as the tape was
+  // numbered at the loading, so the motion and the estimates never see it being set.
+  offset: Offset = 0,
   commanded: Place = 0,
   // Where the roller was when the tape was last asked to start.
   start: Place = 0,
@@ -127,6 +133,8 @@ pub type Driver {
   claim if @state is :ready { @left.is_settled and @right.is_settled }
   // Nor while the operator may still be holding a reel.
   claim if @state is :ready { @hold_ticks == 0 }
+  // However often a locate is renumbered, it's to a place that could have been asked for.
+  claim if @goal is :locate(reading) { Spot.of(reading - @offset) is not none }
   // A passage is only under way while it's the command.
   claim if @playback is some(playback) and playback.report.status is :under_way {
     @goal is :passage
@@ -195,6 +203,7 @@ pub fn Driver.load(
   @left = Reel.loaded(@deck, left, -(position + slack) * 1000, slack)
   @right = Reel.loaded(@deck, right, position * 1000, 0)
   @counter = position * 1000
+  @offset = 0
   @commanded = position * 1000
   @odometer.restart_wait()
   @motion = Motion.at_rest(:backward)  // The tape is about to slide that way.
@@ -218,6 +227,15 @@ pub fn Driver.unload(edit self) fails Refusal {
 
   if not @is_stopped() { fail :still_moving }
   @release(:unloaded)
+}
+
+// Renumbers the tape, so that the counter reads `position` here. The tape may be moving, and what
+// the deck was doing carries on to the same place on the tape.
+pub fn Driver.set_counter(edit self, position: Position) fails Refusal {
+  if not @is_loaded() { fail :not_loaded }
+  offset = Offset.of(position - @position_as_loaded()) else panic("a loaded tape is at a Place")
+  if @goal is :locate(reading) { @goal = :locate(reading - @offset + offset) }
+  @offset = offset
 }
 
 // Moves the tape at a steady speed, in µm/s, until it's parked near its end or a reel is full.
@@ -386,9 +404,10 @@ pub fn Driver.tick(edit self, sensors: Sensors) -> Torques {
   }
 
   // A locate only ends with the roller within 0.5 mm of its place, or parked on the way there.
-  claim if old @goal is :locate(position) and @goal is :stop and @is_loaded() {
-    (@counter - position * 1000).abs() < 500_000
-      or @ahead(toward(position * 1000 - @commanded)).parking.distance < arrival
+  claim if old @goal is :locate(reading) and @goal is :stop and @is_loaded() {
+    place = (reading - @offset) * 1000
+    (@counter - place).abs() < 500_000
+      or @ahead(toward(place - @commanded)).parking.distance < arrival
   }
 
   // A fault interrupts a passage. Otherwise its report goes by the signal and the counter.
@@ -449,7 +468,7 @@ pub fn Driver.acceleration_limit(self) -> Acceleration {
 pub fn Driver.velocity(self) -> Velocity { @motion.velocity() }
 
 // The tape counter, in µm. It keeps counting after a fault.
-pub fn Driver.position(self) -> Int { @counter / 1000 }
+pub fn Driver.position(self) -> Int { @position_as_loaded() + @offset }
 
 // The signal for a recorder. It's on while a passage is at its steady speed, and the counter is
 // from its start to its finish.
@@ -497,6 +516,9 @@ pub fn Driver.time_remaining(self) -> Duration? {
 
   Duration.from_ms(ticks)
 }
+
+// What the counter would read if it hadn't been set since the loading.
+fn Driver.position_as_loaded(self) -> Int { @counter / 1000 }
 
 fn Driver.is_weighed(self) -> Bool { @left.is_weighed() and @right.is_weighed() }
 
@@ -688,8 +710,8 @@ fn Driver.steer(edit self, place: Place) fails Fault {
 // Whether a locate has been commanded all the way to its place, where the tape may not be yet.
 fn Driver.is_landing(self) -> Bool {
   @motion.speed == 0
-    and @goal is :locate(position)
-    and (position * 1000 - @commanded).abs() < arrival
+    and @goal is :locate(reading)
+    and ((reading - @offset) * 1000 - @commanded).abs() < arrival
 }
 
 // Creeps the last way to a place. That's only ever in the commanded direction, so tape that has
@@ -724,7 +746,7 @@ fn Driver.course(self) -> Course {
       direction: Direction = if @counter > @commanded { :backward } else { :forward }
       Course { direction, top_speed: 0, distance: 0 }
     }
-    :locate(position) => @course_to(position * 1000)
+    :locate(reading) => @course_to((reading - @offset) * 1000)
     :passage if @playback is some(playback) => @course_through(playback)
     else => @course_to_rest()
   }
@@ -740,7 +762,7 @@ fn Driver.course_through(self, playback: Playback) -> Course {
 
 fn Driver.course_to_rest(self) -> Course { Course { direction: @motion.direction, top_speed: 0 } }
 
-fn Driver.course_to(self, place: Place) -> Course {
+fn Driver.course_to(self, place: FarPlace) -> Course {
   way = place - @commanded
   @motion.course_to(way, @deck.wind_speed, @ahead(toward(way)).parking)
 }
