@@ -296,7 +296,8 @@ pub fn Driver.play_passage(
   claim if succeeds {
     identical(self, Driver { ..old self, goal: :passage, playback: @playback })
       and @playback is some(playback)
-      and playback.passage == Passage { start, finish, speed, passes }
+      and playback.passage
+        == Passage { start: start - @offset, finish: finish - @offset, speed, passes }
       and playback.phase is :winding(_)
       and playback.report
         == PassageReport { status: :under_way, whole_passes: 0, last_recorded: none }
@@ -305,7 +306,7 @@ pub fn Driver.play_passage(
   }
 
   @allow_winding()
-  asked = Passage.checked(start, finish, speed, passes) else fail :bad_passage
+  asked = Passage.checked(start - @offset, finish - @offset, speed, passes) else fail :bad_passage
   plan = @plan() else panic("a reel that's too heavy halts the driver")
   @playback = Playback.new(asked, plan)
   @goal = :passage
@@ -412,7 +413,7 @@ pub fn Driver.tick(edit self, sensors: Sensors) -> Torques {
 
   // A fault interrupts a passage. Otherwise its report goes by the signal and the counter.
   claim if @is_loaded() and old @playback is some(was) {
-    @playback is some(playback) and playback.follows(was, @position(), @is_recording())
+    @playback is some(playback) and playback.follows(was, @position() - @offset, @is_recording())
   } else {
     is_dropped(old @playback, @playback)
   }
@@ -478,16 +479,21 @@ pub fn Driver.is_recording(self) -> Bool {
       and @goal is :passage
       and @playback is some(playback)
       and playback.report.status is :under_way
-      and playback.passage.spans(@position())
+      and playback.passage.spans(@position() - @offset)
       and @velocity()
         == (playback.passage.finish - playback.passage.start).sign() * playback.passage.speed
   }
 
-  @playback is some(playback) and playback.is_recording(@position(), @velocity())
+  @playback is some(playback) and playback.is_recording(@position_as_loaded(), @velocity())
 }
 
-// What has become of the latest passage, if there's been one since the tape was loaded.
-pub fn Driver.passage_report(self) -> PassageReport? { @playback?.report }
+// What has become of the latest passage, if there's been one since the tape was loaded. Its
+// `last_recorded` is in the counter's present numbering.
+pub fn Driver.passage_report(self) -> PassageReport? {
+  report = (try @playback).report
+  spot = report.last_recorded else return report
+  PassageReport { ..report, last_recorded: spot + @offset }
+}
 
 // The tape that can still be moved this way before it ends or a reel is full, in µm. It isn't known
 // until that reel's radius has changed by half a millimeter, which shows how thick the tape is.
@@ -604,7 +610,8 @@ fn Driver.follow_passage(edit self, before: Velocity) fails Fault {
   plan = @plan() else fail :too_heavy
   has_arrived = @motion.speed == 0 and @course().distance < arrival
   is_slowing = @motion.speed < before.abs()
-  now = Tick { position: @position(), velocity: @velocity(), plan, is_slowing, has_arrived }
+  position = @position_as_loaded()
+  now = Tick { position, velocity: @velocity(), plan, is_slowing, has_arrived }
   edit playback = @playback else return
   playback.follow(now)
   if playback.phase is :stopping and @motion.speed == 0 { @goal = :stop }

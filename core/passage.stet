@@ -1,7 +1,10 @@
 // A stretch of tape that's to be played at a steady speed, and how far that has got.
+//
+// Positions here are as the tape was numbered at the loading, whatever the counter is set to.
 
-import ../units { Acceleration, Direction, Position, Speed, Velocity, max_play_speed, toward }
-import ./odometer { Place }
+import ../units { Acceleration, Direction, Reading, Speed, Velocity, max_play_speed, toward }
+import ./odometer { Place, Spot }
+import ./pack { FarPlace }
 
 const shortest_passage = 10_000  // µm
 const slowest_passage = 20_000   // µm/s
@@ -38,11 +41,11 @@ pub fn Plan.new(pickup: Pickup, is_weighed: Bool) -> Plan {
 // Whether the reels have been weighed since this was planned, so that far less run-up will do.
 pub fn Plan.is_outdated_by(self, fresh: Plan) -> Bool { fresh.steadying_ticks < @steadying_ticks }
 
-pub data Passage { start: Position, finish: Position, speed: PassageSpeed, passes: Passes }
+pub data Passage { start: Spot, finish: Spot, speed: PassageSpeed, passes: Passes }
   where (finish - start).abs() >= shortest_passage
 
 // Returns none for a bad passage.
-pub fn Passage.checked(start: Position, finish: Position, speed: Int, passes: Int) -> Passage? {
+pub fn Passage.checked(start: Spot, finish: Spot, speed: Int, passes: Int) -> Passage? {
   if (finish - start).abs() < shortest_passage { return none }
   Passage { start, finish, speed: try PassageSpeed.of(speed), passes: try Passes.of(passes) }
 }
@@ -51,7 +54,7 @@ pub fn Passage.direction(self) -> Direction { toward(@finish - @start) }
 
 // Where a pass starts from. There's room to reach the speed at half of the acceleration, since a
 // reel may turn out to be heavier on the way.
-pub fn Passage.run_up(self, plan: Plan) -> Place {
+pub fn Passage.run_up(self, plan: Plan) -> FarPlace {
   length = @speed * @speed / plan.pickup + @speed * plan.steadying_ticks + spare_run_up
   @start * 1000 - @direction().sign() * length
 }
@@ -70,7 +73,7 @@ pub type Status = under_way | complete | cut_short | interrupted
 
 // A pass is whole if the signal was on for all of it. `last_recorded` is the last counter reading
 // with the signal on, which is where to resume from.
-pub data Report { status: Status, whole_passes: Int, last_recorded: Position? }
+pub data Report { status: Status, whole_passes: Int, last_recorded: Reading? }
 
 // For each pass the tape winds to the run-up, and runs from there through the finish.
 pub type Phase = winding(Plan) | running(Run) | stopping

@@ -94,7 +94,7 @@ fn Outlook.pass(edit self, passage: Passage, plan: Plan, limit: Pickup, there: P
   Time { ..running, ticks: winding + running.ticks }
 }
 
-fn Outlook.wind_to(edit self, place: Place, limit: Pickup) -> Int {
+fn Outlook.wind_to(edit self, place: FarPlace, limit: Pickup) -> Int {
   halting = @halt_to_turn(place, limit)
   way = place - @place
   course = @motion.course_to(way, @wind_speed, @approach(toward(way)))
@@ -104,7 +104,7 @@ fn Outlook.wind_to(edit self, place: Place, limit: Pickup) -> Int {
 }
 
 // Stops tape that's going away from a place, or is too fast to stop there.
-fn Outlook.halt_to_turn(edit self, place: Place, limit: Pickup) -> Int {
+fn Outlook.halt_to_turn(edit self, place: FarPlace, limit: Pickup) -> Int {
   speed = @motion.speed
 
   // This counts the tick that's under way, since a hair decides whether the way back is a slow

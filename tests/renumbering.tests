@@ -1,8 +1,8 @@
 // Setting the counter renumbers the tape, and does nothing else.
 
-import reeltape { ips_7_1_2 }
+import reeltape { PassageReport, ips_7_1_2 }
 import ./bench { Bench }
-import ./recorder { interview, seven_inch }
+import ./recorder { interview, listen, report, seven_inch }
 
 const km = 1_000_000_000
 
@@ -116,4 +116,89 @@ test "a locate that's under way keeps its place on the tape, and its time" {
   _ = bench.finish()
   expect bench.driver.state == :ready and (bench.driver.position() - reading - to_go).abs() < 500
   expect (bench.rig.position - 30.0).abs() < 0.001
+}
+
+test "a later passage goes by the new readings" {
+  var bench = zeroed_at_a_mark()
+  bench.driver.play_passage(8_000_000, 10_000_000, ips_7_1_2)
+  while not bench.driver.is_recording() { bench.tick() }
+  expect (bench.rig.position - 20.0).abs() < 0.001
+
+  var ticks_on = 0, last_on = 0
+  while bench.driver.is_recording() {
+    ticks_on += 1
+    last_on = bench.driver.position()
+    bench.tick()
+  }
+
+  expect (ticks_on - 10_500).abs() < 20 and 9_999_700 <= last_on <= 10_000_000
+  expect listen(edit bench, 8_000_000, 10_000_000, ips_7_1_2).takes.is_empty()
+  expect report(bench)
+    == PassageReport { status: :complete, whole_passes: 1, last_recorded: last_on }
+}
+
+// From 20 m to 22 m twice, just as the counter passes 21 m in the first pass.
+fn recording() -> Bench {
+  var bench = interview()
+  bench.driver.play_passage(20_000_000, 22_000_000, ips_7_1_2, passes: 2)
+  while bench.driver.position() < 21_000_000 { bench.tick() }
+  bench
+}
+
+test "a passage that's under way keeps its stretch of tape, and its signal" {
+  var bench = recording()
+  reading = each(0, 20_500_000, 50 * km, -50 * km)
+  shift = reading - bench.driver.position()
+  bench.driver.set_counter(reading)
+  expect bench.driver.is_recording() and report(bench).last_recorded == reading
+
+  while bench.driver.is_recording() { bench.tick() }
+  expect (bench.rig.position - 22.0).abs() < 0.001 and report(bench).whole_passes == 1
+
+  heard = listen(edit bench, 20_000_000 + shift, 22_000_000 + shift, ips_7_1_2)
+  expect heard.takes.size == 1 and (heard.takes[0].ticks - 10_500).abs() < 20
+  expect report(bench)
+    == PassageReport { status: :complete, whole_passes: 2, last_recorded: heard.takes[0].last }
+}
+
+test "an interrupted passage is resumed from the same place after the counter is set" {
+  var bench = recording()
+  broke_off = bench.rig.position
+  bench.driver.stop()
+  _ = bench.finish()
+  bench.driver.set_counter(-300_000_000)
+  expect report(bench).status == :interrupted
+
+  resume = report(bench).last_recorded else panic("some of it was recorded")
+  bench.driver.play_passage(resume, resume + 1_000_000, ips_7_1_2)
+  while not bench.driver.is_recording() { bench.tick() }
+  expect (bench.rig.position - broke_off).abs() < 0.001
+}
+
+// The command is for a place that's 150 km from where the readings began at the loading.
+test "a locate or a passage across the whole range of readings parks the tape at its end" {
+  way = each(1, -1)
+  var bench = seven_inch()
+  bench.hold_arm_at(0.5)
+  bench.driver.load(28_000, 28_000, position: way * 50 * km)
+  bench.run(3s)
+  bench.measure()
+  bench.driver.set_counter(-way * 50 * km)
+  is_passage = each(false, true)
+  if is_passage {
+    bench.driver.play_passage(way * 49 * km, way * 50 * km, ips_7_1_2, passes: 1000)
+  } else {
+    bench.driver.locate(way * 50 * km)
+  }
+
+  bench.driver.set_counter(way * 50 * km)
+  expect bench.driver.goal == if is_passage { :passage } else { :locate(way * 150 * km) }
+  while bench.driver.goal is not :stop {
+    bench.tick()
+    expect (bench.driver.time_remaining() else 0s) < 200s and not bench.driver.is_recording()
+  }
+
+  paying = if way > 0 { bench.rig.left } else { bench.rig.right }
+  expect bench.driver.state == :ready and 0.0 < paying.tape < 3.0
+  expect not is_passage or report(bench).status == :cut_short
 }
