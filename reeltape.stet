@@ -149,10 +149,14 @@ pub type Driver {
   claim every pub method {
     if (old self).creeps_as_commanded() { @creeps_as_commanded() }
   }
+  // A loaded tape is always somewhere that `set_counter` can renumber it from.
+  claim every pub method {
+    if (old self).is_in_range() { @is_in_range() }
+  }
 
 // `sensors` is a first reading, which the first tick is compared with.
 pub fn Driver.new(deck: Deck, sensors: Sensors) -> Driver {
-  claim result.creeps_as_commanded()
+  claim result.creeps_as_commanded() and result.is_in_range()
 
   Driver {
     deck,
@@ -217,6 +221,7 @@ pub fn Driver.unload(edit self) fails Refusal {
   claim succeeds == old @odometer.is_stopped
   claim if succeeds { @state is :unloaded } else { identical(self, old self) }
   claim if succeeds { is_dropped(old @playback, @playback) }
+  claim @counter == old @counter and @offset == old @offset
   claim @motion.direction == old @motion.direction and @deck == old @deck
   claim @odometer
     == if succeeds and (old self).is_loaded() {
@@ -232,7 +237,27 @@ pub fn Driver.unload(edit self) fails Refusal {
 // Renumbers the tape, so that the counter reads `position` here. The tape may be moving, and what
 // the deck was doing carries on to the same place on the tape.
 pub fn Driver.set_counter(edit self, position: Position) fails Refusal {
+  claim if (old self).is_loaded() { succeeds } else { fails :not_loaded }
+  claim if succeeds { @position() == position } else { identical(self, old self) }
+
+  // Only the numbers change, so there's no move, no fault and nothing to measure again.
+  claim identical(self, Driver { ..old self, offset: @offset, goal: @goal })
+
+  // A recording isn't broken, a locate has as far to go, and so has the way back to resume.
+  spec shift = if (old self).is_loaded() { position - (old self).position() } else { 0 }
+  claim @is_recording() == (old self).is_recording()
+  claim if old @goal is :locate(was) {
+    @goal is :locate(reading) and reading == was + shift
+  } else {
+    @goal == old @goal
+  }
+
+  claim is_renumbered((old self).passage_report(), @passage_report(), shift)
+
   if not @is_loaded() { fail :not_loaded }
+
+  // So the panic below is never reached.
+  prove if @is_in_range() { Offset.of(position - @position_as_loaded()) is not none }
   offset = Offset.of(position - @position_as_loaded()) else panic("a loaded tape is at a Place")
   if @goal is :locate(reading) { @goal = :locate(reading - @offset + offset) }
   @offset = offset
@@ -325,7 +350,7 @@ pub fn Driver.tick(edit self, sensors: Sensors) -> Torques {
   claim never panics
   claim never allocates
   claim terminates
-  claim @deck == old @deck
+  claim @deck == old @deck and @offset == old @offset
   claim max(result.left.abs(), result.right.abs()) <= @deck.max_torque
 
   // The rules below, and the commands', go by what the sensors really said.
@@ -418,6 +443,11 @@ pub fn Driver.tick(edit self, sensors: Sensors) -> Torques {
     is_dropped(old @playback, @playback)
   }
 
+  // The place to resume from is what the counter shows, however it's been set.
+  claim if @is_recording() {
+    @passage_report() is some(report) and report.last_recorded == @position()
+  }
+
   // Unless it has halted, the speed changes by no more than both reels can follow.
   claim if @is_loaded() {
     change = (@velocity() - (old self).velocity()).abs()
@@ -490,6 +520,8 @@ pub fn Driver.is_recording(self) -> Bool {
 // What has become of the latest passage, if there's been one since the tape was loaded. Its
 // `last_recorded` is in the counter's present numbering.
 pub fn Driver.passage_report(self) -> PassageReport? {
+  claim is_renumbered(@playback?.report, result, @offset)
+
   report = (try @playback).report
   spot = report.last_recorded else return report
   PassageReport { ..report, last_recorded: spot + @offset }
@@ -693,6 +725,11 @@ fn Driver.end_landing(edit self) {
 
 // Chooses the commanded speed for this tick.
 fn Driver.steer(edit self, place: Place) fails Fault {
+  // A landing only turns back if the tape has got to its place, so any creep is about to end.
+  claim if @motion.direction != old @motion.direction and @is_landing() {
+    (old @motion.direction).sign() * (@commanded - @counter) <= 0
+  }
+
   limit = @acceleration_limit()
   if limit < least_acceleration { fail :too_heavy }
 
@@ -907,6 +944,20 @@ spec fn only_sets_goal(before: Driver, after: Driver) -> Bool {
   identical(after, Driver { ..before, goal: after.goal, playback: after.playback })
     and is_dropped(before.playback, after.playback)
 }
+
+// Whether two reports differ only in that the second one's reading is higher by `shift`.
+spec fn is_renumbered(before: PassageReport?, after: PassageReport?, shift: Int) -> Bool {
+  if before is some(was) and was.last_recorded is some(reading) {
+    after is some(now)
+      and now.status == was.status
+      and now.whole_passes == was.whole_passes
+      and now.last_recorded == reading + shift
+  } else {
+    after == before
+  }
+}
+
+spec fn Driver.is_in_range(self) -> Bool { not @is_loaded() or Place.of(@counter) is not none }
 
 spec fn Driver.creeps_as_commanded(self) -> Bool {
   if @is_loaded() and @right.stage() is :creeping(creep) {
