@@ -62,6 +62,22 @@ That prints `complete, with 10.5 s recorded`. Always look at the report's `statu
 
 A pass needs a run-up of 1.5 s of tape, as well as the tape that it takes to reach the speed. That's about 0.3 m at 7½ inches a second. Until both reels have been weighed it needs 3 s, and the tape speeds up and brakes far more gently.
 
+## Zero the counter at a mark
+Find the mark, such as the splice that ends the leader, and call `set_counter`. This carries on from the program above, with a mark at 12 m:
+```stet
+  driver.locate(12_000_000)
+  while driver.goal is not :stop { rig.step(driver.tick(rig.sensors())) }
+  driver.set_counter(0)
+
+  // Readings now count from the mark.
+  driver.locate(5_000_000)
+  while driver.goal is not :stop { rig.step(driver.tick(rig.sensors())) }
+  Console.print("{(F64(driver.position()) / 1e6).to_fixed(2)} m past the mark")
+```
+That prints `5.00 m past the mark`, and the tape is 17 m from where it was loaded. To find a mark by ear, play the tape and call `set_counter(0)` as you hear it. There's no need to stop, or to measure the reels first.
+
+It only renumbers the tape. A locate or a passage that's under way carries on to the same place on the tape, and `goal` and the report's `last_recorded` show the new numbers. Any reading that your own program has kept is still in the old ones.
+
 ## Use
 Describe your hardware in a `Deck` (deck.stet). Lengths are in µm and speeds in µm/s, and units.stet has the rest. Forward is from the left reel, over the arm, the roller and the heads, to the right reel.
 
@@ -72,6 +88,7 @@ Describe your hardware in a `Deck` (deck.stet). Lengths are in µm and speeds in
 | `wind(direction)`, `locate(position)` | Winds to the end, or to a reading of the tape counter, unless a reel is full first. |
 | `play_passage(start, finish, speed, passes)` | Plays from one counter reading to another at a steady speed, backward if `finish` is lower. It takes at least 10 mm, at 20 mm/s to 30 inches a second, from 1 to 1,000 times. |
 | `is_recording()`, `passage_report()` | The signal for a recorder, and the latest passage's `status`, `whole_passes` and `last_recorded`. The report lasts until the next passage or load. |
+| `set_counter(position)` | Makes the counter read `position` here, and count on from it until the next load. It takes any reading that `load` does, up to 50 km either way, whenever a tape is loaded. |
 | `stop()`, `unload()` | Stops under tension, and lets go of a stopped tape. |
 | `tick(sensors)` | Returns both motors' torques. |
 | `state`, `goal`, `position()`, `velocity()` | What it's doing. After a fault, `state` is `halted` with the cause (fault.stet). |
@@ -88,14 +105,15 @@ The end of the tape is worked out from the hub's radius and the roller, so both 
 
 ## What's proved
 For any deck, any commands and any sensor readings:
-- **Commands.** Each one is refused exactly when it should be, and then changes nothing. `load` needs no tape loaded, a lifted arm, a confirmed stop and full radii that are in range, `unload` a confirmed stop, `play` a loaded tape, and `play_passage` a measured one and a passage within its limits. `stop` is never refused or ignored, and the commanded speed then falls by the whole acceleration limit in every tick. The speed never rises beyond what the command asks for.
+- **Commands.** Each one is refused exactly when it should be, and then changes nothing. `load` needs no tape loaded, a lifted arm, a confirmed stop and full radii that are in range, `unload` a confirmed stop, `play` and `set_counter` a loaded tape, and `play_passage` a measured one and a passage within its limits. `stop` is never refused or ignored, and the commanded speed then falls by the whole acceleration limit in every tick. The speed never rises beyond what the command asks for.
 - **Winding.** Winding and locating are refused exactly when no tape is loaded or a reel hasn't been measured since the loading. A reel is measured when its own counter has gone a whole turn. Until both are, the commanded speed is at most 30 inches a second.
 - **A collapsed arm.** With a tape loaded, it halts the driver in the same tick. From then until the next load the commanded speed is zero, and each motor does nothing or opposes its reel's estimated spin.
 - **Reversing.** The commanded direction changes only at a speed of zero, with a stop confirmed. That takes 200 ticks in which the roller stays within 0.1 mm of one reading, and each reel within 1/2048 of a turn. Commanding any speed restarts the wait, and so does letting go of a tape. The slide as a tape is loaded counts as backward. The creep that draws it forward, or finishes a locate, is only ever aimed in the commanded direction, so it waits for a stop too. That the tape itself doesn't turn back is only tested.
 - **Acceleration.** Unless the driver halts, the commanded speed changes no faster than the deck allows, or than either motor has the torque for, going by its reel's estimated radius and inertia. Until both reels are weighed, that's at most 0.1 m/s². However strong the motors are, the estimated force for it is at most eight times the drag limit, or eight times 3/5 of the set tension if that's more.
 - **Locating.** Unless the driver halts or gets another command, a locate only ends with the roller within 0.5 mm of its place, or where the driver's estimates say to park on the way there. That it does end is only tested.
+- **Setting the counter.** It then shows exactly the reading that was given. A locate's place and `last_recorded` change by as much as the counter did, and later locates and passages go by the new readings. The call changes nothing else, so it leaves the state, the commanded speed, the estimates and the recording signal as they were. That later ticks give the same torques as if it hadn't been set is only tested.
 - **The recording signal.** Whenever it's on, a passage is under way, the counter is within it, and the commanded speed and direction are exactly the passage's. That it does come on, and only once the real speed is steady, is only tested.
-- **A passage's report.** A pass only counts as whole once the counter is past the finish, and if the signal was on in every tick of that pass with the counter in the passage. Only a whole pass is followed by another, and the passage is complete exactly when all of its passes are whole. `last_recorded` is the last reading with the signal on. `stop`, `unload`, an accepted play, wind or locate, or a fault interrupts a passage that's under way, and nothing else does. Once it has ended, only a new passage or a load changes the report. That a passage does end, and is only cut short for want of room, is only tested.
+- **A passage's report.** A pass only counts as whole once the counter is past the finish, and if the signal was on in every tick of that pass with the counter in the passage. Only a whole pass is followed by another, and the passage is complete exactly when all of its passes are whole. `last_recorded` is the last reading with the signal on. `stop`, `unload`, an accepted play, wind or locate, or a fault interrupts a passage that's under way, and nothing else does. Once it has ended, only a new passage or a load changes the report, except that setting the counter renumbers `last_recorded`. That a passage does end, and is only cut short for want of room, is only tested.
 - While a tape settles, the right motor never pushes tape off its reel.
 - No torque exceeds the deck's maximum, and a tick never panics, allocates or hangs.
 
@@ -112,6 +130,7 @@ The driver halts in the tick in which one of these fails. It's proved that no ti
 All that depends on physics is tested on the simulated deck, with reels from 3 to 14 inches, and never on hardware. The figures are for the default deck, which is set to 0.5 N.
 - The estimates: radius to a layer or two of tape, inertia to 5% after a few changes of speed, and tape left to 5% and two turns. The right reel's inertia includes the roller's.
 - That a locate of any length, either way, gets to its place and stays within 0.5 mm of it, with any drag up to 0.25 N. The worst of 300,000 random ones was 0.3 mm out. One that can't get there is halted as stuck.
+- That setting the counter, at any moment from the loading on, changes no torque and no answer but the readings. That's compared at every tick with a driver whose counter is never set.
 - Time remaining. To the tape's end or a full reel, or a place within 3 m of where it's parked, it's right to 5% and two seconds. To any other place, it's right to 2% and a quarter of a second, or 2% and a second if the tape has to turn back. It leaves out a locate's last creep to its place, and stays at zero while that goes on. So a locate can end **up to 2 s later** than it says. That's usually under 0.2 s, and is longest for a short move on tape that drags.
 - That a passage which fits is played whole, and that the tape's real speed over any 0.1 s is right to **1.5%** while the signal is on. That's at the five usual speeds, for any reels, weighed or not, with any drag up to 0.25 N. The worst of 120,000 random passages was 0.9% out. The parking place is an estimate that moves by up to about a turn, so a passage with less than that to spare can be cut short.
 - A passage's time remaining. If it fits, that's right to 2% and a second for each pass left. A passage that only just fails to fit is timed as if it did. The time is still given in two places where the driver can't yet know enough, and there it can be further out:
