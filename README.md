@@ -104,27 +104,32 @@ The end of the tape is worked out from the hub's radius and the roller, so both 
 **Don't reload a parked tape and play toward its end.** `load` forgets where the tape ends, and a reel has to turn once before that's found again. So each reload and play uses up to two more turns, and a few of them run the tape off its reel. A full reel takes a few more turns each time too. After a reload, play the other way first.
 
 ## What's proved
-For any deck, any commands and any sensor readings:
-- **Commands.** Each one is refused exactly when it should be, and then changes nothing. `load` needs no tape loaded, a lifted arm, a confirmed stop and full radii that are in range, `unload` a confirmed stop, `play` and `set_counter` a loaded tape, and `play_passage` a measured one and a passage within its limits. `stop` is never refused or ignored, and the commanded speed then falls by the whole acceleration limit in every tick. The speed never rises beyond what the command asks for.
-- **Winding.** Winding and locating are refused exactly when no tape is loaded or a reel hasn't been measured since the loading. A reel is measured when its own counter has gone a whole turn. Until both are, the commanded speed is at most 30 inches a second.
-- **A collapsed arm.** With a tape loaded, it halts the driver in the same tick. From then until the next load the commanded speed is zero, and each motor does nothing or opposes its reel's estimated spin.
-- **Reversing.** The commanded direction changes only at a speed of zero, with a stop confirmed. That takes 200 ticks in which the roller stays within 0.1 mm of one reading, and each reel within 1/2048 of a turn. Commanding any speed restarts the wait, and so does letting go of a tape. The slide as a tape is loaded counts as backward. The creep that draws it forward, or finishes a locate, is only ever aimed in the commanded direction, so it waits for a stop too. That the tape itself doesn't turn back is only tested.
-- **Acceleration.** Unless the driver halts, the commanded speed changes no faster than the deck allows, or than either motor has the torque for, going by its reel's estimated radius and inertia. Until both reels are weighed, that's at most 0.1 m/s². However strong the motors are, the estimated force for it is at most eight times the drag limit, or eight times 3/5 of the set tension if that's more.
-- **Locating.** Unless the driver halts or gets another command, a locate only ends with the roller within 0.5 mm of its place, or where the driver's estimates say to park on the way there. That it does end is only tested.
-- **Setting the counter.** It then shows exactly the reading that was given. A locate's place and `last_recorded` change by as much as the counter did, and later locates and passages go by the new readings. The call changes nothing else, so it leaves the state, the commanded speed, the estimates and the recording signal as they were. That later ticks give the same torques as if it hadn't been set is only tested.
-- **The recording signal.** Whenever it's on, a passage is under way, the counter is within it, and the commanded speed and direction are exactly the passage's. That it does come on, and only once the real speed is steady, is only tested.
-- **A passage's report.** A pass only counts as whole once the counter is past the finish, and if the signal was on in every tick of that pass with the counter in the passage. Only a whole pass is followed by another, and the passage is complete exactly when all of its passes are whole. `last_recorded` is the last reading with the signal on. `stop`, `unload`, an accepted play, wind or locate, or a fault interrupts a passage that's under way, and nothing else does. Once it has ended, only a new passage or a load changes the report, except that setting the counter renumbers `last_recorded`. That a passage does end, and is only cut short for want of room, is only tested.
-- While a tape settles, the right motor never pushes tape off its reel.
-- No torque exceeds the deck's maximum, and a tick never panics, allocates or hangs.
+These hold for any deck, any commands and any sensor readings. But they're about what the driver commands and estimates, and not about the real tape. They don't say that the reels follow, that the estimates are right, or that sound tape is never halted. It's also left to the tests that the tape moves at all, that it goes the way that was asked, that a locate or a passage ever ends, and that a halted driver brakes. REVIEWS.md lists cases in which the real tape does the wrong thing.
 
-These proofs stop at the commanded speed and the driver's estimates. They don't say that the reels follow, that the estimates are right, or that sound tape is never halted. They only set limits, so it's left to the tests that the tape moves at all, that it goes the way that was asked, and that a halted driver brakes.
+- **Refusals.** A command is refused exactly when it lacks what it needs, and then changes nothing. A number that's outside its type's range, such as a `play` speed of 0 or a reading beyond 50 km, isn't refused: it **panics** in your program, so check it first.
+  - `load` needs no tape loaded, a lifted arm, a confirmed stop and full radii that are in range.
+  - `unload` needs a confirmed stop.
+  - `play` and `set_counter` need a loaded tape.
+  - `wind`, `locate` and `play_passage` need a loaded tape with both reels measured, and a passage has to be within its limits.
+- **Speed.** The commanded speed never rises beyond what the command asks for. It's at most 30 inches a second until both reels are measured, which takes a whole turn of each since the loading.
+- **Stopping.** `stop` is never refused or ignored. The commanded speed then falls as fast as the acceleration limit allows.
+- **A collapsed arm.** With a tape loaded, it halts the driver in the same tick. From then until the next load the commanded speed is zero, and each motor does nothing or opposes its reel's estimated spin.
+- **Reversing.** The commanded direction changes only at a commanded speed of zero, with a stop confirmed. That takes 0.2 s in which the roller stays within 0.1 mm of one place, and each reel within 1/2048 of a turn. Commanding any speed restarts the wait, and so does letting go of a tape. The right reel's last creep, as a load or a locate ends, is only ever aimed in the commanded direction. That the tape itself stops before it turns back is only tested, and it can fail after a few short taps.
+- **Acceleration.** Unless the driver halts, the commanded speed changes no faster than the deck allows, or than either motor has the torque for. Until both reels are weighed, that's at most 0.1 m/s². However strong the motors are, the force for it is at most eight times the drag limit, or eight times 3/5 of the set tension if that's more.
+- **Locating.** Unless the driver halts or gets another command, a locate ends in one of two places: with the roller within 0.5 mm of its target, or on the way there, where the driver estimates that the tape has to be parked. Both leave it `ready`, so look at `position()`.
+- **Setting the counter.** It then shows exactly the reading that was given. A locate's place and `last_recorded` change by as much as the counter did, and later locates and passages go by the new readings. The call changes nothing else, so it leaves the state, the commanded speed, the estimates and the recording signal as they were. That later ticks give the same torques as if it hadn't been set is only tested.
+- **The recording signal.** Whenever it's on, a passage is under way, the counter is within it, and the commanded speed and direction are exactly the passage's. That it comes on, and only once the real speed is steady, is only tested. It **stays on** if a change of drag puts the tape off pitch without halting it.
+- **Whole passes.** A pass only counts as whole if the counter has gone past the finish, and the signal was on in every tick that the pass spent in the passage. Only a whole pass is followed by another, and the passage is complete exactly when all of its passes are whole. It's only tested that a whole pass began at the passage's start, and that a passage is only cut short for want of room.
+- **A passage's report.** `last_recorded` is the last reading with the signal on. A passage that's under way is interrupted by `stop`, `unload`, a fault or an accepted play, wind or locate, and by nothing else. A new passage replaces the report, and a load clears it. Otherwise it stays as the passage left it, except that setting the counter renumbers `last_recorded`.
+- **Torque.** No torque exceeds the deck's maximum. While a tape settles, the right motor never pushes tape off its reel.
+- **A tick** never panics, allocates or hangs.
 
 ## What's checked as it runs
-The driver halts in the tick in which one of these fails. It's proved that no tick gets past them.
-- The commanded speed leaves room to brake before the estimated end of the tape, and before a reel that was given a full radius is estimated to be too full. If a new estimate takes that room away, the driver brakes hard. It's also proved that a planned stop keeps its room while the estimates stay the same. A reel has neither estimate until it has turned once.
+The driver halts in the tick in which one of these fails. It's proved that no tick gets past them, but again they go by the driver's own estimates.
+- The commanded speed leaves room to brake before the end of the tape, and before a reel that was given a full radius is too full. A reel has neither limit until it has turned once. If a new estimate takes the room away, the driver brakes hard. The step that plans a stop is proved to keep its room while the stopping place and the acceleration limit stay the same. That it's given the right place is only tested.
 - The arm isn't tight, and the roller is within 20 mm of where the tape was told to be.
-- When the tape has just settled, neither reel's estimate is over four times its hub's radius.
-- Once it has settled, neither servo keeps pulling by more than its motor's friction and twice the drag limit (or the limit and 3/5 of the set tension, if that's more), at the estimated radius. This leaves out the torque that's worked out in advance, so it's no proof about the tension.
+- When the tape has just settled, neither reel's radius is over four times its hub's.
+- Once it has settled, neither motor keeps pulling much harder than was worked out in advance. The extra pull, averaged over about 0.06 s, is at most the motor's friction plus twice the drag limit (or plus the limit and 3/5 of the set tension, if that's more). This is no proof about the tension, which a sudden jerk can take far higher.
 
 ## What's only tested
 All that depends on physics is tested on the simulated deck, with reels from 3 to 14 inches, and never on hardware. The figures are for the default deck, which is set to 0.5 N.
