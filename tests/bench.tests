@@ -124,6 +124,20 @@ pub fn measured(left: ReelSize, right: ReelSize, share: F64 = 0.5) -> Bench {
   bench
 }
 
+// A measured tape, with 360 m on a 7-inch left reel and this on the right.
+pub fn measured_with_right(size: ReelSize, tape: F64, drag: F64 = 0.06) -> Bench {
+  var rig = Rig.new(Deck {}, :seven_inch, 360.0, size, tape)
+  rig.head_drag = drag
+  measured_on(rig)
+}
+
+pub fn measured_on(take rig: Rig) -> Bench {
+  var bench = Bench.new(rig)
+  bench.load()
+  bench.measure()
+  bench
+}
+
 pub fn threaded(left: ReelSize, right: ReelSize, share: F64 = 0.5) -> Rig {
   length = min(left.capacity(35e-6), right.capacity(35e-6))
   Rig.new(Deck {}, left, length * (1.0 - share), right, length * share)

@@ -3,7 +3,7 @@
 import random
 import reeltape { Deck }
 import ../simulator { ReelSize, Rig }
-import ./bench { Bench, any_measured, any_step, most_drag }
+import ./bench { Bench, any_measured, any_step, measured_with_right, most_drag }
 
 fn measured_with(size: ReelSize, on_each: F64, drag: F64) -> Bench {
   var bench = Bench.new(Rig.new(Deck {}, size, on_each, size, on_each))
@@ -97,4 +97,30 @@ test "a locate ends less than two seconds after the time that was given for it" 
     taken = bench.finish()
     if given is some(time) { expect taken < time + 2s }
   }
+}
+
+// Gives the same locate before every tick, as a button that's held down does.
+fn hold_down(edit bench: Bench, target: Int, time: Duration) {
+  for _ in 0..time.ms() {
+    if not bench.driver.is_loaded() { return }
+    bench.driver.locate(target)
+    bench.tick()
+  }
+}
+
+test "a locate that's held down leaves the tape ready at its place" {
+  var bench = measured_with_right(:seven_inch, 5.0)
+  hold_down(edit bench, 12_000_000, 30s)
+  expect bench.driver.state == :ready and (bench.driver.position() - 12_000_000).abs() < 500
+}
+
+test "a locate that's held down still finds that the tape has stuck" {
+  var bench = measured_with_right(:seven_inch, 5.0)
+  bench.run(1s)
+  bench.rig.head_drag = 50.0
+  hold_down(edit bench, bench.driver.position() + each(5000, -5000), 4s)
+  expect bench.driver.state == :halted(:stuck)
+
+  bench.run(3s)
+  expect bench.rig.peak_tension < 1.5
 }
