@@ -4,7 +4,10 @@ import random
 import reeltape { Deck, ips_1_7_8, ips_7_1_2 }
 import ../simulator { ReelSize, Rig }
 import ../units { Direction }
-import ./bench { Bench, any_loading, most_drag, press_a_button, threaded }
+import ./bench {
+  Bench, any_loading, any_measured, any_step, ask_for_a_passage, most_drag, press_a_button,
+  threaded,
+}
 
 // Loads a tape whose drag was there from the start, and returns before it has settled.
 fn loading(take rig: Rig, drag: F64, arm: F64 = 0.5) -> Bench {
@@ -138,6 +141,34 @@ test "tape with any steady drag up to the most is carried, whatever is asked of 
   expect_carried(
     drag_at_random(each(mended_seeds + telling_seeds + List.filled_by(200, seed => seed)))
   )
+}
+
+test "tape is carried however often any command is repeated, and a locate stays at its place" {
+  set_time_limit(120s)
+  var rng = random.new(each(0..60))
+  var bench = any_measured(edit rng)
+  here = bench.driver.position()
+  target = here + any_step(edit rng)
+  kind = rng.below(4)
+  period = [1, 1, 2, 1 + rng.below(300)][rng.below(4)]
+  for tick in 0..12_000 {
+    if tick % period == 0 {
+      // The same draws give the same command each time.
+      var again = copy rng
+      match kind {
+        0 => press_a_button(edit bench.driver, edit again)
+        1 => { _ = ask_for_a_passage(edit bench.driver, here, edit again) }
+        else => bench.driver.locate(target)
+      }
+    }
+
+    bench.tick()
+    expect_carried(bench)
+  }
+
+  if kind >= 2 {
+    expect bench.driver.is_stopped() and (bench.driver.position() - target).abs() < 500
+  }
 }
 
 // The driver assumes a quarter of its inertia.
