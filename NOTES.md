@@ -38,7 +38,7 @@ None.
 - A stop at a known place is planned at half of the acceleration limit. `stop` and a change of direction use all of it.
 - Tape that's thinner than 30 µm approaches its end or a full reel more gently, in case it's spliced to tape of up to 60 µm. That adds up to 7 s on the default deck, and also slows a locate that ends near there.
 - The tape is parked with 0.3 mm of it left on the hub, and is taken to end at 0.1 mm. It can always go back to where it was loaded, even if less was on the hub there.
-- A locate ends once the tape itself is within 0.3 mm of its place. It creeps the last way, and tape that has gone too far comes back only after a confirmed stop. Tape that isn't there within 3 s of creeping is stuck.
+- A locate ends once the tape itself is within 0.3 mm of its place. It creeps the last way, and tape that has gone too far comes back only after a confirmed stop. Tape that isn't there within 3 s of creeping is stuck. Giving the same locate again doesn't restart that time, but getting there does.
 - A locate of under 4 mm goes at 5 mm/s, so that the tape isn't jerked.
 - The tape is parked when the reel that winds on is 0.2 mm short of its full radius, and that's no fault. The reel is too full beyond that radius, but never within six turns of where it was loaded. So one that's loaded overfull is stopped gently, may pay out, and takes tape back as far as where it was loaded.
 - The tape left and the time remaining count to the full reel or the end, whichever comes first.

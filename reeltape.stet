@@ -118,7 +118,7 @@ pub type Driver {
   start: Place = 0,
   // The time that the operator has left to let go in. It's 0 once both reels are seen to be free.
   hold_ticks: HoldTicks = 0,
-  // How long a locate has been waiting for the tape to get to its place.
+  // How long the tape has been waited for at a locate's place, and hasn't got there.
   landing_ticks: LandingTicks = 0,
   // The latest passage since the loading.
   playback: Playback? = none,
@@ -771,7 +771,10 @@ fn Driver.land(edit self, lag: Lag) fails Fault {
   way = @motion.direction.sign()
   match @right.stage() {
     :following => @right.creep(way, locate_aim)
-    :resting if lag.abs() <= locate_tolerance * 1000 => @goal = :stop
+    :resting if lag.abs() <= locate_tolerance * 1000 => {
+      @goal = :stop
+      @landing_ticks = 0
+    }
     :resting if way * lag > 0 => @right.creep(way, locate_aim)
     else => {}
   }
