@@ -1,9 +1,11 @@
 // The tape itself stops before it turns back, also where no speed is commanded.
 
 import random
-import reeltape { ips_7_1_2 }
+import reeltape { ips_1_7_8, ips_7_1_2 }
 import ../units { Direction }
-import ./bench { any_loading, any_measured, any_step, ask_for_a_passage }
+import ./bench {
+  Bench, any_loading, any_measured, any_step, ask_for_a_passage, measured_with_right,
+}
 
 // Less than this is only the tape's stretch, in meters.
 const least_move = 0.00025
@@ -63,4 +65,57 @@ test "any tape stops before each turn of a passage" {
   }
 
   expect_stops_before_turning(positions, tolerance: most_spring)
+}
+
+// Where the tape has really been since the last confirmed stop. `heading` is the way that it last
+// went more than `most_spring`, or 0 if it hasn't.
+data Trail { lowest: F64, highest: F64, heading: Int = 0 }
+
+fn trail_from(position: F64) -> Trail { Trail { lowest: position, highest: position } }
+
+// Runs the bench. Until a stop is confirmed, the tape neither goes nor is driven against its
+// heading.
+fn Trail.follow(edit self, edit bench: Bench, time: Duration) {
+  for _ in 0..time.ms() {
+    // A command that was waiting starts in the very tick that confirms the stop, so that stop is
+    // only seen in a twin that has no command.
+    sensors = bench.rig.sensors()
+    var idle = copy bench.driver
+    idle.stop()
+    _ = idle.tick(sensors)
+    if idle.is_stopped() { self = trail_from(bench.rig.position) }
+
+    bench.rig.step(bench.driver.tick(sensors))
+    position = bench.rig.position
+    @lowest = min(@lowest, position)
+    @highest = max(@highest, position)
+    if position - @lowest > most_spring {
+      expect @heading >= 0
+      self = Trail { lowest: position - most_spring, highest: position, heading: 1 }
+    } else if @highest - position > most_spring {
+      expect @heading <= 0
+      self = Trail { lowest: position, highest: position + most_spring, heading: -1 }
+    }
+
+    expect bench.driver.velocity() * @heading >= 0
+  }
+}
+
+test "two short taps don't leave the tape going backward as it's played forward" {
+  var bench = measured_with_right(:three_inch, 80.0, drag: 0.25)
+  bench.run(1s)
+  var trail = trail_from(bench.rig.position)
+  for (direction, tap, pause) in [
+    (Direction.backward, 160ms, 500ms),
+    (Direction.forward, 50ms, 700ms),
+  ] {
+    bench.driver.play(direction, ips_1_7_8)
+    trail.follow(edit bench, tap)
+    bench.driver.stop()
+    trail.follow(edit bench, pause)
+  }
+
+  bench.driver.play(:forward, ips_7_1_2)
+  trail.follow(edit bench, 3s)
+  expect bench.driver.state == :ready and bench.driver.velocity() == ips_7_1_2
 }
