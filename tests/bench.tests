@@ -198,6 +198,33 @@ pub fn press_a_button(edit driver: Driver, edit rng: random.Rng) {
   } catch _ {}
 }
 
+// Any tape at rest, with room for a jog either way. Its reels may not be measured or weighed yet.
+pub fn any_resting(edit rng: random.Rng) -> Bench {
+  var bench = any_loading(edit rng)
+  while bench.rig.left.tape < 8.0 { bench = any_loading(edit rng) }
+  if rng.below(2) == 0 { bench.rig.head_drag = 0.06 }
+  bench.run(3s)
+  knowledge = rng.below(4)
+  if knowledge > 0 { bench.measure() }
+  if knowledge == 2 { bench.weigh() }
+  bench
+}
+
+// Any command, with the stops, crawls and short locates that it takes to find a word by ear.
+pub fn jog(edit driver: Driver, edit rng: random.Rng) {
+  direction = Direction.all[rng.below(2)]
+  {
+    match rng.below(9) {
+      0 | 1 | 2 => driver.stop()
+      3 => driver.play(direction, [ips_1_7_8, ips_7_1_2, ips_30][rng.below(3)])
+      4 => driver.play(direction, 1 + rng.below(1 << (8 + rng.below(10))))
+      5 => driver.wind(direction)
+      6 => { _ = ask_for_a_passage(edit driver, driver.position(), edit rng) }
+      else => driver.locate(driver.position() + any_step(edit rng))
+    }
+  } catch _ {}
+}
+
 // Any speed and a few passes, starting within 8 m of `near`. It's none if that's refused.
 pub fn ask_for_a_passage(edit driver: Driver, near: Int, edit rng: random.Rng) -> Asked? {
   start = near + any_step(edit rng) * (1 + rng.below(60))

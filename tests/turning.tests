@@ -4,7 +4,8 @@ import random
 import reeltape { ips_1_7_8, ips_7_1_2 }
 import ../units { Direction }
 import ./bench {
-  Bench, any_loading, any_measured, any_step, ask_for_a_passage, measured_with_right,
+  Bench, any_loading, any_measured, any_resting, any_step, ask_for_a_passage, jog,
+  measured_with_right,
 }
 
 // Less than this is only the tape's stretch, in meters.
@@ -118,4 +119,20 @@ test "two short taps don't leave the tape going backward as it's played forward"
   bench.driver.play(:forward, ips_7_1_2)
   trail.follow(edit bench, 3s)
   expect bench.driver.state == :ready and bench.driver.velocity() == ips_7_1_2
+}
+
+// In these, a locate is cut off far from its place, and then the tape is asked to crawl back.
+const rare_seeds: List<Int> = [13_812, 16_101, 32_576]
+
+test "any tape stops before it turns back, however quickly its commands are cut off" {
+  set_time_limit(120s)
+  var rng = random.new(each(rare_seeds + List.filled_by(400, seed => seed)))
+  var bench = any_resting(edit rng)
+  var trail = trail_from(bench.rig.position)
+  for _ in 0..30 {
+    jog(edit bench.driver, edit rng)
+    trail.follow(edit bench, Duration.from_ms(1 + rng.below(1 << (6 + rng.below(5)))))
+  }
+
+  expect bench.driver.state == :ready
 }
