@@ -7,7 +7,7 @@ None.
 1. The tape is never wound fast until both reels have been measured.
 2. The commanded speed always leaves room to brake before the estimated end of the tape, and before a measured reel is estimated to be too full.
 3. When the tension arm collapses, both reels are stopped, and no motor drives until the tape is loaded again.
-4. The tape never changes direction until the counters have confirmed that it has stopped, even as it's loaded. Springing back by up to 1 mm as it comes to rest isn't a change of direction.
+4. The tape never changes direction until the counters have confirmed that it has stopped, even as it's loaded. Once it has gone more than 1 mm one way, it isn't driven the other way until then. Springing back by up to 1 mm as it comes to rest isn't a change of direction.
 5. The tape is never asked to change speed faster than the heavier reel can follow, except to stop for a fault.
 6. Tension stays gentle, and tape that sticks is stopped and not torn free.
 7. On the default deck, tape that drags steadily by up to 0.25 N is never halted as stuck, and stays under 1 N.
@@ -24,6 +24,7 @@ None.
 - Locating and playing a passage both wind fast, so they're refused until both reels are measured.
 - The time remaining is the time until the present play, wind, locate or passage comes to its end, which for a passage is the rest after its last pass. None is given while weighing the reels could still change it by more than 1%, which is seldom for more than a second but can be for the whole of a first, gentle acceleration.
 - A stop is confirmed after 0.2 s in which no speed was commanded, the roller stayed within 0.1 mm of one place, and each reel within 1/2048 of a turn.
+- Tape that's ahead of where it was told to be, as after a move that was cut off, waits for the command to catch up. If it goes more than 0.7 mm against the commanded direction anyway, the command slows to rest, and carries on after a confirmed stop.
 - The arm has collapsed in the lowest sixteenth of its travel. In the highest sixteenth, the tape counts as stuck.
 - Tape is also stuck if it falls 20 mm out of step, or drags by more than the deck's limit. More drag is allowed while the speed is changing or high, while the tape creeps, and before a reel has been measured and weighed. The extra is at most the limit again, or 3/5 of the set tension if that's more.
 - Every fault lets go of the tension, drops the command, and needs a new `load`. That forgets all that was measured, since the reels may have been changed.

@@ -11,7 +11,9 @@ import ./core/arm
 import ./core/brake { brake, only_brakes }
 import ./core/forecast { ticks_to_finish }
 import ./core/motion { Approach, Course, Distance, Motion, can_stop, endless, stopping_distance }
-import ./core/odometer { Movement, Odometer, Place, Spot, roller_tolerance, shorter_way, stays_by }
+import ./core/odometer {
+  Movement, Odometer, Place, Spot, Travel, roller_tolerance, shorter_way, stays_by,
+}
 import ./core/pack { Ends, FarPlace, Full, Pack, usual_thickness }
 import ./core/passage { Passage, Pickup, Plan, Playback, Tick, interrupt, is_dropped }
 import ./core/reel { Demand, Reel, SpeedChange }
@@ -61,6 +63,10 @@ const loading_tolerance = 1000
 // Tape that has slid back this far as it's loaded was free to, in nm.
 const free_slide = 1_000_000
 
+// Tape that has gone farther than this against the commanded direction has turned back, in nm. It's
+// more than tape springs back, and leaves time to slow the command before the tape has gone 1 mm.
+const most_setback = 700_000
+
 // The operator has this long after `load` to let go of the reels, in ticks.
 const longest_hold = 2000
 
@@ -69,6 +75,8 @@ type HoldTicks = Int where 0 <= it <= longest_hold
 // How far the roller is behind the commanded position, in nm. Any farther, and the tape isn't
 // following the motors.
 type Lag = Int where -20_000_000 <= it <= 20_000_000
+
+type Setback = Int where 0 <= it <= 5_000_000_000
 
 // The most that a Position and a Place can differ by, in µm.
 type Offset = Int where -150_000_000_000 <= it <= 150_000_000_000
@@ -116,6 +124,9 @@ pub type Driver {
   commanded: Place = 0,
   // Where the roller was when the tape was last asked to start.
   start: Place = 0,
+  // How far the roller has gone against the commanded direction since the last confirmed stop, in
+  // nm. It stays as it is once the tape has turned back.
+  setback: Setback = 0,
   // The time that the operator has left to let go in. It's 0 once both reels are seen to be free.
   hold_ticks: HoldTicks = 0,
   // How long the tape has been waited for at a locate's place, and hasn't got there.
@@ -397,6 +408,16 @@ pub fn Driver.tick(edit self, sensors: Sensors) -> Torques {
 
   claim if @motion.speed > 0 { @odometer.quiet_ticks == 0 and not @is_stopped() }
 
+  // If the roller turns back by itself, the speed falls to 0, and stays there until such a stop.
+  claim if @is_loaded() and not (old @odometer).confirms_stop(@deck, sensors) {
+    onward = @motion.direction.sign() * (@counter - old @counter)
+    @setback == if old @setback > 700_000 { old @setback } else { max(old @setback - onward, 0) }
+  }
+
+  claim if @is_loaded() and @setback > 700_000 {
+    @motion.speed == max(old @motion.speed - @acceleration_limit(), 0)
+  }
+
   // That wait grows by one in a tick, and only while the counters stay by one reading.
   claim if @is_stopped() { (old @odometer).confirms_stop(@deck, sensors) }
   claim if @odometer.quiet_ticks > 0 {
@@ -627,6 +648,7 @@ fn Driver.transport(edit self, moved: Movement) -> Torques fails Fault {
   lag = Lag.of(@commanded - place) else fail :stuck
   if arm.is_tight(@arm) { fail :stuck }
 
+  @track_setback(moved.tape)
   @measure(place, moved)
   before = @velocity()
   @steer(place)
@@ -637,6 +659,16 @@ fn Driver.transport(edit self, moved: Movement) -> Torques fails Fault {
   if @goal is :passage { @follow_passage(before) }
   torques
 }
+
+fn Driver.track_setback(edit self, travel: Travel) {
+  if @is_stopped() {
+    @setback = 0
+  } else if not @has_turned_back() {
+    @setback = max(@setback - @motion.direction.sign() * travel, 0)
+  }
+}
+
+fn Driver.has_turned_back(self) -> Bool { @setback > most_setback }
 
 fn Driver.follow_passage(edit self, before: Velocity) fails Fault {
   plan = @plan() else fail :too_heavy
@@ -741,6 +773,7 @@ fn Driver.steer(edit self, place: Place) fails Fault {
     course.top_speed = min(course.top_speed, @motion.speed + @right.nudge(@deck))
   }
 
+  if @has_turned_back() { course.top_speed = 0 }
   @motion.advance(course, limit, @is_stopped())
   if @motion.speed > 0 {
     @odometer.restart_wait()
@@ -768,6 +801,8 @@ fn Driver.land(edit self, lag: Lag) fails Fault {
   }
 
   @landing_ticks = LandingTicks.of(@landing_ticks + 1) else fail :stuck
+  if @has_turned_back() { return @right.end_creep() }
+
   way = @motion.direction.sign()
   match @right.stage() {
     :following => @right.creep(way, locate_aim)
@@ -886,7 +921,16 @@ fn Driver.drive(edit self, place: Place, lag: Lag, acceleration: SpeedChange) ->
     is_pausing,
   }
 
-  right = Demand { velocity, acceleration, shortfall: lag / 1000, is_stopped, is_held, is_pausing }
+  right = Demand {
+    velocity,
+    acceleration,
+    shortfall: lag / 1000,
+    is_stopped,
+    is_held,
+    is_pausing,
+    only_way: @motion.direction.sign(),
+  }
+
   Torques { left: @drive_left(left), right: @drive_right(right) }
 }
 

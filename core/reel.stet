@@ -44,6 +44,9 @@ const nudge_force = 60
 const sliding_speed = 4000
 const sliding_gain = 32  // per s
 
+// The servo may draw the tape back this fast, in µm/s, which takes up half a millimeter.
+const springing_speed = 4000
+
 // A counter that flickers gives half of this spin.
 const least_swing = spin_scale / 4
 
@@ -273,13 +276,19 @@ pub data Demand {
   is_held: Bool = false,
   // Whether it's only to rest until the next move, and needn't get to its place.
   is_pausing: Bool = false,
+  // The one way that it may draw the tape, or 0 if it may turn either way.
+  only_way: Sign = 0,
 }
 
-// The way that friction is to be overcome. It's neither way if the servo, which makes up a
-// shortfall in about an eighth of a second, has the reel going against the command.
+// How fast the servo would have the reel go, since it makes up a shortfall in about an eighth of a
+// second.
+fn Demand.urged(self) -> Int { @velocity + 8 * @shortfall }
+
+// The way that friction is to be overcome. It's neither way if the servo has the reel going against
+// the command.
 fn Demand.heading(self) -> Int {
   way = @velocity.sign()
-  if way * (@velocity + 8 * @shortfall) > 0 { way } else { 0 }
+  if way * @urged() > 0 { way } else { 0 }
 }
 
 pub fn Reel.stage(self) -> Stage { @servo.stage }
@@ -345,6 +354,9 @@ fn Reel.torque_for(self, deck: Deck, acceleration: SpeedChange) -> Int {
 fn Reel.pace(self, deck: Deck, demand: Demand) -> Pace {
   if not @is_settled { return full_pace }
   if demand.is_stopped or demand.is_pausing { return 0 }
+
+  // Tape that's well ahead of the command waits for it, and isn't drawn back.
+  if demand.only_way * demand.urged() < -springing_speed { return 0 }
   if @is_weighed() { full_pace } else { full_pace * @body.inertia / @heaviest(deck) }
 }
 

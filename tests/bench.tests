@@ -219,7 +219,9 @@ pub fn jog(edit driver: Driver, edit rng: random.Rng) {
       3 => driver.play(direction, [ips_1_7_8, ips_7_1_2, ips_30][rng.below(3)])
       4 => driver.play(direction, 1 + rng.below(1 << (8 + rng.below(10))))
       5 => driver.wind(direction)
-      6 => { _ = ask_for_a_passage(edit driver, driver.position(), edit rng) }
+      6 => {
+        _ = ask_for_a_passage(edit driver, driver.position(), edit rng)
+      }
       else => driver.locate(driver.position() + any_step(edit rng))
     }
   } catch _ {}

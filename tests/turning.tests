@@ -121,8 +121,8 @@ test "two short taps don't leave the tape going backward as it's played forward"
   expect bench.driver.state == :ready and bench.driver.velocity() == ips_7_1_2
 }
 
-// In these, a locate is cut off far from its place, and then the tape is asked to crawl back.
-const rare_seeds: List<Int> = [13_812, 16_101, 32_576]
+// In these the tape is asked to crawl, while it's several millimeters ahead of the command.
+const rare_seeds: List<Int> = [13_812, 16_101, 32_576, 45_730, 95_355]
 
 test "any tape stops before it turns back, however quickly its commands are cut off" {
   set_time_limit(120s)
@@ -135,4 +135,22 @@ test "any tape stops before it turns back, however quickly its commands are cut 
   }
 
   expect bench.driver.state == :ready
+}
+
+test "tape that's pulled back by hand isn't driven on until it has stopped" {
+  var bench = measured_with_right(:seven_inch, 5.0)
+  direction = each(Direction.all)
+  bench.driver.play(direction, 1000)
+  bench.run(1s)
+
+  // From here on, the roller reads as if the tape had been pulled back by 1 mm.
+  var ticks_at_rest = 0
+  for _ in 0..3000 {
+    var sensors = bench.rig.sensors()
+    sensors.roller -%= u16.wrap(direction.sign() * 40)
+    bench.rig.step(bench.driver.tick(sensors))
+    if bench.driver.velocity() == 0 { ticks_at_rest += 1 }
+  }
+
+  expect ticks_at_rest >= 200 and bench.driver.velocity() == direction.sign() * 1000
 }
