@@ -2,7 +2,7 @@ import random
 import reeltape { Deck, ips_1_7_8, ips_7_1_2 }
 import ../simulator { ReelSize, Rig }
 import ../units { Direction }
-import ./bench { Bench, loaded, measured, press_a_button, threaded }
+import ./bench { Bench, loaded, measured, measured_with_right, press_a_button, threaded }
 
 const sizes = [ReelSize.three_inch, ReelSize.seven_inch, ReelSize.fourteen_inch]
 
@@ -84,6 +84,32 @@ test "an empty 14-inch reel doesn't snatch stuck tape before it's been weighed e
   bench.driver.play(:forward, ips_7_1_2)
   bench.run(3s)
   expect bench.driver.state == :halted(:stuck) and bench.rig.peak_tension < 1.25
+}
+
+// Sticks fast after a rest, and is then asked to go this far back, in µm, for a moment.
+fn stick_and_tap(edit bench: Bench, step: Int, time: Duration) {
+  bench.run(1s)
+  bench.rig.head_drag = 50.0
+  bench.driver.locate(bench.driver.position() - step)
+  bench.run(time)
+}
+
+test "tape that stuck at rest isn't snatched when a short locate backward is stopped" {
+  (size, drag, step, time) =
+    each((ReelSize.three_inch, 0.25, 5000, 200ms), (ReelSize.five_inch, 0.06, 4000, 140ms))
+  var bench = measured_with_right(size, 5.0, drag)
+  stick_and_tap(edit bench, step, time)
+  bench.driver.stop()
+  bench.run(5s)
+  expect bench.rig.peak_tension < 1.5
+}
+
+test "nor when that locate gives way to a play forward" {
+  var bench = measured_with_right(:three_inch, 5.0, drag: 0.25)
+  stick_and_tap(edit bench, 5000, 200ms)
+  bench.driver.play(:forward, ips_7_1_2)
+  bench.run(5s)
+  expect bench.driver.state == :halted(:stuck) and bench.rig.peak_tension < 1.5
 }
 
 test "a roller that flickers by a count doesn't pass for tape that's free" {
