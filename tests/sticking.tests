@@ -2,7 +2,9 @@ import random
 import reeltape { Deck, ips_1_7_8, ips_7_1_2 }
 import ../simulator { ReelSize, Rig }
 import ../units { Direction }
-import ./bench { Bench, loaded, measured, measured_with_right, press_a_button, threaded }
+import ./bench {
+  Bench, any_resting, jog, loaded, measured, measured_with_right, press_a_button, threaded,
+}
 
 const sizes = [ReelSize.three_inch, ReelSize.seven_inch, ReelSize.fourteen_inch]
 
@@ -110,6 +112,61 @@ test "nor when that locate gives way to a play forward" {
   bench.driver.play(:forward, ips_7_1_2)
   bench.run(5s)
   expect bench.driver.state == :halted(:stuck) and bench.rig.peak_tension < 1.5
+}
+
+// Any tape, after a few commands, that sticks at the heads or between its layers. Its stop may not
+// be confirmed yet.
+fn any_stuck_at_rest(edit rng: random.Rng) -> Bench {
+  var bench = any_resting(edit rng)
+  for _ in 0..rng.below(3) {
+    jog(edit bench.driver, edit rng)
+    bench.run(Duration.from_ms(rng.below(1000)))
+  }
+
+  bench.driver.stop()
+  while bench.driver.velocity() != 0 or bench.rig.speed != 0.0 { bench.tick() }
+  if rng.below(2) == 0 { _ = bench.finish() }
+
+  force = if rng.below(3) == 0 { 0.7 + rng.float() } else { 50.0 }
+  match rng.below(6) {
+    0 => bench.rig.left.adhesion = force
+    1 => bench.rig.right.adhesion = force
+    else => bench.rig.head_drag = force
+  }
+
+  bench
+}
+
+test "any tape that stuck at rest stays under 1.5 N, however its commands are cut off" {
+  set_time_limit(120s)
+  var rng = random.new(each(0..600))
+  var bench = any_stuck_at_rest(edit rng)
+  longest = 1 << (4 + rng.below(6))
+  for _ in 0..=rng.below(40) {
+    jog(edit bench.driver, edit rng)
+    bench.run(Duration.from_ms(1 + rng.below(longest)))
+  }
+
+  bench.run(2s)
+  expect bench.rig.peak_tension < 1.5
+}
+
+// An even beat could set the reel swinging on the tape.
+test "nor do two buttons that are pressed in turn pull it any harder" {
+  set_time_limit(120s)
+  var rng = random.new(each(0..300))
+  var bench = any_stuck_at_rest(edit rng)
+  presses = List.filled_by(2, _ => (rng.below(1_000_000), 1 + rng.below(1 << (3 + rng.below(6)))))
+  for _ in 0..20 {
+    for (seed, ticks) in presses {
+      var same = random.new(seed)
+      jog(edit bench.driver, edit same)
+      bench.run(Duration.from_ms(ticks))
+    }
+  }
+
+  bench.run(2s)
+  expect bench.rig.peak_tension < 1.5
 }
 
 test "a roller that flickers by a count doesn't pass for tape that's free" {
