@@ -9,7 +9,7 @@ None.
 3. When the tension arm collapses, both reels are stopped, and no motor drives until the tape is loaded again.
 4. The tape never changes direction until the counters have confirmed that it has stopped, even as it's loaded. Once it has gone more than 1 mm one way, it isn't driven the other way until then. Springing back by up to 1 mm as it comes to rest isn't a change of direction.
 5. The tape is never asked to change speed faster than the heavier reel can follow, except to stop for a fault.
-6. Tension stays gentle, and tape that sticks is stopped and not torn free.
+6. Tension stays gentle, and tape that sticks is stopped and not torn free. On the default deck, tape that stuck at rest stays under 1.5 N, whatever commands follow and however they're cut off.
 7. On the default deck, tape that drags steadily by up to 0.25 N is never halted as stuck, and stays under 1 N.
    - **A known fault breaks this.** A nearly empty 14-inch reel on the right can be weighed 10% to 30% out, and a wind then halts good tape as stuck, gently. A passage winds in the same way. One example has 30.351 m of 24.96 µm tape on a 5-inch reel and 16.374 m on a 14-inch one, with both full radii given, measured at 9 mm/s and then wound forward. The weighing may be changed to mend it.
 8. Whenever the recording signal is on, the counter is within the passage, and the commanded speed and direction are exactly the passage's.
@@ -36,6 +36,7 @@ None.
 - Acceleration is at most 0.1 m/s² until both reels have been weighed, which takes a change or two of speed while moving. Nothing is weighed until the roller has followed the tape's start, and a weighing is ignored if the drag is changing by more than about 0.3 N a second, or if the reel showed under a quarter of the commanded change.
 - However strong the motors are, acceleration takes at most about seven times the extra drag that can be allowed. That's 2.1 N at the default drag limit and tension, which no reel takes on the default deck.
 - Going forward from rest, the tape is only nudged until the roller has followed it for more than 0.1 mm, in case it has stuck. That delays the start by about a tenth of a second.
+- A move that's cut off before the strain shows doesn't find that the tape has stuck, so the driver may stay ready until a longer one.
 - A stop at a known place is planned at half of the acceleration limit. `stop` and a change of direction use all of it.
 - Tape that's thinner than 30 µm approaches its end or a full reel more gently, in case it's spliced to tape of up to 60 µm. That adds up to 7 s on the default deck, and also slows a locate that ends near there.
 - The tape is parked with 0.3 mm of it left on the hub, and is taken to end at 0.1 mm. It can always go back to where it was loaded, even if less was on the hub there.

@@ -118,6 +118,8 @@ pub type Driver {
   right: Reel,
   // Where the roller says that the tape is, in nm. It would take nine million km to wrap.
   counter: Int = 0,
+  // How fast the roller is going, in µm/s, smoothed over about 8 ticks as a reel's spin is.
+  tape_speed: Travel = 0,
   // What setting the counter has added to its readings. Every Place and Spot stays as the tape was
   // numbered at the loading, so the motion and the estimates never see it being set.
   offset: Offset = 0,
@@ -481,6 +483,7 @@ pub fn Driver.tick(edit self, sensors: Sensors) -> Torques {
   moved = @odometer.read(@deck, sensors)
   @left.track_spin(moved.left)
   @right.track_spin(moved.right)
+  @tape_speed = (@tape_speed * 7 + moved.tape) / 8
   @arm = sensors.arm
   @counter +%= moved.tape
   if not @is_loaded() { return @brake() }
@@ -929,6 +932,7 @@ fn Driver.drive(edit self, place: Place, lag: Lag, acceleration: SpeedChange) ->
     is_held,
     is_pausing,
     only_way: @motion.direction.sign(),
+    tape_speed: if @state is :ready and not @has_followed(place) { @tape_speed } else { none },
   }
 
   Torques { left: @drive_left(left), right: @drive_right(right) }

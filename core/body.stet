@@ -11,11 +11,16 @@ const heft_scale = 1024
 // out by a seventh. The heaviest reel takes a little less on the default deck.
 const most_push = 7
 
+// About how stiff the tape is between a reel and the heads, in N/m.
+const span_stiffness = 1800
+
 pub type Body {
   pub readonly radius: Radius,
   pub readonly inertia: Inertia,
   // The torque that accelerates the tape by 1 mm/s², times `heft_scale`.
   heft: Heft,
+  // The torque for each mm/s of the rim that stops the reel bouncing on the tape's stretch.
+  damping: Damping,
   // The acceleration that the reel can follow, in mm/s². It takes at most half of the torque that's
   // left after friction and tension, so the servo has the other half.
   pub readonly acceleration_limit: Int,
@@ -25,6 +30,7 @@ pub type Body {
 } where 0 <= acceleration_limit <= 30_000_000, 0 <= hardest_braking <= 31_000_000
 
 type Heft = Int where 51 <= it <= 128_000_000
+type Damping = Int where 0 <= it <= 50_000
 
 pub fn Body.new(deck: Deck, radius: Radius, inertia: Inertia) -> Body {
   claim result.can_follow(deck, result.acceleration_limit)
@@ -46,6 +52,7 @@ pub fn Body.new(deck: Deck, radius: Radius, inertia: Inertia) -> Body {
     radius,
     inertia,
     heft,
+    damping: (span_stiffness * inertia / 1000).isqrt(),
     acceleration_limit: limit,
     hardest_braking: deck.max_torque * heft_scale * 3 / 4 / heft,
   }
@@ -69,4 +76,11 @@ pub fn Body.torque_for(self, acceleration: Int) -> Int {
   require acceleration.abs() <= 10_000_000_000
 
   acceleration * @heft / heft_scale
+}
+
+// The torque, in µN·m, that damps the reel as its rim stretches the tape at this speed, in µm/s.
+pub fn Body.damping_for(self, speed: Int) -> Int {
+  require speed.abs() <= 100_000_000_000
+
+  speed * @damping / 1000
 }

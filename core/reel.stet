@@ -8,7 +8,7 @@ import ./body { Body }
 import ./brake { RimSpeed }
 import ./gauge { Gauge }
 import ./motion { Distance }
-import ./odometer { Counts, Place, reel_tolerance }
+import ./odometer { Counts, Place, Travel, reel_tolerance }
 import ./pack { Pack, Thickness }
 import ./scale { Sample, Scale, Weighing }
 import ./servo { Aim, Creep, Pace, Servo, Shortfall, Sign, Stage, full_pace }
@@ -278,6 +278,8 @@ pub data Demand {
   is_pausing: Bool = false,
   // The one way that it may draw the tape, or 0 if it may turn either way.
   only_way: Sign = 0,
+  // The roller's speed, while the tape may have stuck and no arm would soften this reel's pull.
+  tape_speed: Travel? = none,
 }
 
 // How fast the servo would have the reel go, since it makes up a shortfall in about an eighth of a
@@ -336,8 +338,19 @@ pub inline fn Reel.drive(edit self, deck: Deck, demand: Demand) -> Torque fails 
   is_strained = @strain.smooth(correction).abs() > allowed
   if is_strained and (@is_settled or demand.is_stopped) { fail :stuck }
 
-  @torque = (in_advance + correction).clamp(-deck.max_torque, deck.max_torque)
+  var torque = in_advance + correction
+  if demand.tape_speed is some(speed) { torque = min(torque, @safe_pull(deck, speed)) }
+  @torque = torque.clamp(-deck.max_torque, deck.max_torque)
   @torque
+}
+
+// The servo only sees the roller. So on tape that has stuck, a change of command can throw the reel
+// back and forth, and it would snatch up its own slack. This is the most that it may pull with:
+// just enough for any tape that isn't stuck, and less the faster that it's gaining on the tape.
+fn Reel.safe_pull(self, deck: Deck, tape_speed: Travel) -> Int {
+  force = deck.tension + deck.drag_limit + most_excused(deck)
+  gaining = @rim_speed(deck) - tape_speed
+  force * @body.radius / 1000 + deck.friction - @body.damping_for(gaining)
 }
 
 // A reel that hasn't been weighed could be far heavier than was assumed, but only a little lighter.
