@@ -11,7 +11,6 @@ None.
 5. The tape is never asked to change speed faster than the heavier reel can follow, except to stop for a fault.
 6. Tension stays gentle, and tape that sticks is stopped and not torn free. On the default deck, tape that stuck at rest stays under 1.5 N, whatever commands follow and however they're cut off.
 7. On the default deck, tape that drags steadily by up to 0.25 N is never halted as stuck, and stays under 1 N.
-   - **A known fault breaks this.** A nearly empty 14-inch reel on the right can be weighed 10% to 30% out, and a wind then halts good tape as stuck, gently. A passage winds in the same way. One example has 30.351 m of 24.96 µm tape on a 5-inch reel and 16.374 m on a 14-inch one, with both full radii given, measured at 9 mm/s and then wound forward. The weighing may be changed to mend it.
 8. Whenever the recording signal is on, the counter is within the passage, and the commanded speed and direction are exactly the passage's.
 9. Straight after it's set, the counter shows exactly the reading that was given.
 10. Setting the counter only renumbers the tape. It never itself moves the tape, changes its speed or causes a fault.
@@ -22,7 +21,7 @@ None.
 - A reel has to turn once to be measured. Until then the tape moves only at playing speeds, and neither its end nor its filling is estimated. So a reel with less than a turn on it can run out, and one with only a few turns ends in a hard stop.
 - The driver never takes up slack. The operator lifts the arm by turning a reel, before the first `load` and after every fault.
 - Locating and playing a passage both wind fast, so they're refused until both reels are measured.
-- The time remaining is the time until the present play, wind, locate or passage comes to its end, which for a passage is the rest after its last pass. None is given while weighing the reels could still change it by more than 1%, which is seldom for more than a second but can be for the whole of a first, gentle acceleration.
+- The time remaining is the time until the present play, wind, locate or passage comes to its end, which for a passage is the rest after its last pass. None is given while the first weighing of the reels could still change it by more than 1%, which is seldom for more than a second but can be for the whole of a first, gentle acceleration.
 - A stop is confirmed after 0.2 s in which no speed was commanded, the roller stayed within 0.1 mm of one place, and each reel within 1/2048 of a turn.
 - Tape that's ahead of where it was told to be, as after a move that was cut off, waits for the command to catch up. If it goes more than 0.7 mm against the commanded direction anyway, the command slows to rest, and carries on after a confirmed stop.
 - The arm has collapsed in the lowest sixteenth of its travel. In the highest sixteenth, the tape counts as stuck.
@@ -34,6 +33,7 @@ None.
 - The operator has 2 s after `load` to let go, of both reels together or one at a time. Until both have moved or that time is up, the tape doesn't settle, and only a tight arm or 20 mm out of step counts as stuck.
 - As the tape is loaded, the right reel lets it slide back a few millimeters, which gives that reel's rough radius. It's held there until a stop is confirmed, and then drawn forward to about 0.6 mm short of where it was. The counter follows it. Tape that slides more than 1 mm and stops before 2 mm is stuck. Tape that won't slide at all is loaded after the 2 s, and the reel is taken to be empty.
 - Acceleration is at most 0.1 m/s² until both reels have been weighed, which takes a change or two of speed while moving. Nothing is weighed until the roller has followed the tape's start, and a weighing is ignored if the drag is changing by more than about 0.3 N a second, or if the reel showed under a quarter of the commanded change.
+- A weighing that may be far out holds the acceleration back, so that its error can't pass for drag, but never below 0.1 m/s². That's so when it rests on a slight change of speed, or when the reel has since lost much of its tape. The next good weighing replaces it, and the time remaining counts on that.
 - However strong the motors are, acceleration takes at most about seven times the extra drag that can be allowed. That's 2.1 N at the default drag limit and tension, which no reel takes on the default deck.
 - Going forward from rest, the tape is only nudged until the roller has followed it for more than 0.1 mm, in case it has stuck. That delays the start by about a tenth of a second.
 - A move that's cut off before the strain shows doesn't find that the tape has stuck, so the driver may stay ready until a longer one.

@@ -567,7 +567,8 @@ pub fn Driver.tape_left(self, direction: Direction) -> Int? {
 pub fn Driver.time_remaining(self) -> Duration? {
   if @state is not :ready { return none }
 
-  plan = try @plan()
+  limit = min(@deck.max_acceleration, min(@left.expected_limit(), @right.expected_limit()))
+  plan = Plan.new(try Pickup.of(limit), @is_weighed())
   ticks = try @ticks_remaining(plan.pickup, @plan_at_passage() else plan)
   if not @is_weighed() {
     // Weighing can raise the limit at any moment, as far as the deck's own.

@@ -2,7 +2,7 @@
 
 import ../deck { Deck }
 import ../fault { Fault }
-import ../units { Hub, Inertia, Radius, Torque, Velocity, max_radius }
+import ../units { Acceleration, Hub, Inertia, Radius, Torque, Velocity, max_radius }
 import ./arm { Tension }
 import ./body { Body }
 import ./brake { RimSpeed }
@@ -36,6 +36,9 @@ const most_drift = 40
 // At its worst, a reel's wobble upsets a weighing as the tension would on this lever, in mm.
 const wobble_lever = 2
 
+// The tape's own weight is known to one part in this many.
+const tape_weight_parts = 16
+
 // The force that sets a resting tape moving, in mN.
 const nudge_force = 60
 
@@ -57,6 +60,12 @@ type BareInertia = Inertia where it <= max_bare_inertia
 
 const max_bare_inertia = 800_000_000
 
+type InertiaError = Int where 0 <= it <= max_error
+
+const max_error = 2_000_000_000
+
+type Surge = Int where -65_535 <= it <= 65_535
+
 type Confidence = Int where 0 <= it <= 30_000_000
 
 pub type Reel {
@@ -72,6 +81,12 @@ pub type Reel {
   pub readonly is_free: Bool = false,
   // The size of the changes that the weighing rests on. It's 0 until the reel has been weighed.
   confidence: Confidence = 0,
+  // How far the weighed inertia could be out, and the acceleration that's safe even if it is.
+  error: InertiaError = 0,
+  sure_limit: Acceleration = gentle_acceleration,
+  // The counts in the last tick, and how many more that was than in the tick before.
+  counts: Counts = 0,
+  surge: Surge = 0,
   gauge: Gauge = Gauge.new(0),
   scale: Scale = Scale.new(),
   servo: Servo = Servo.new(0),
@@ -169,11 +184,29 @@ pub fn Reel.weigh(edit self, deck: Deck, tension: Tension, counts: Counts, veloc
   // double or halve the total. The reel counts as weighed once a reading falls in that range.
   inertia = @less_wobble(deck, reading)
   believed = inertia.clamp(@bare - @body.inertia / 2, @bare + @body.inertia)
-  weight = @confidence + reading.change
-  blended = (@bare * @confidence + believed * reading.change) / weight
+
+  // If this reading or the weighing so far is too doubtful for full acceleration, the surer is
+  // kept.
+  error = (@body.inertia + max(believed - @bare, 0)) * reading.error() / 1000
+  limit = @limit_within(deck, error)
+  if @is_weighed() and limit < @sure_limit { return }
+  earlier = if limit > @sure_limit { 0 } else { @confidence }
+
+  weight = earlier + reading.change
+  blended = (@bare * earlier + believed * reading.change) / weight
   @bare = BareInertia.of(max(blended, deck.rotor_inertia)) else fail :too_heavy
-  if believed == inertia { @confidence = weight * 3 / 4 }
+  if believed == inertia {
+    @confidence = weight * 3 / 4
+    @error = (@error * earlier + error * reading.change) / weight
+  }
+
   @resize(deck, @body.radius)
+}
+
+// The acceleration at which this error in the inertia would take all that doubt can excuse.
+fn Reel.limit_within(self, deck: Deck, error: InertiaError) -> Acceleration {
+  limit = most_excused(deck) * @body.radius * @body.radius / 1000 / max(error, 1)
+  min(max(limit, gentle_acceleration), min(@body.acceleration_limit, deck.max_acceleration))
 }
 
 // A reel that's off center takes a torque that rises and falls once a turn. At a gentle
@@ -211,7 +244,10 @@ pub spec fn Reel.has_counted(self, deck: Deck, before: Reel, counts: Int) -> Boo
 }
 
 // In mm/s².
-pub fn Reel.acceleration_limit(self) -> Int { @limit_as(@body) }
+pub fn Reel.acceleration_limit(self) -> Int { min(@limit_as(@body), @sure_limit) }
+
+// The same for a forecast. A doubtful weighing is done again as soon as the speed next changes.
+pub fn Reel.expected_limit(self) -> Int { @limit_as(@body) }
 
 // What that will be once it has wound on this much more tape, if it can.
 pub fn Reel.limit_after(self, deck: Deck, length: Distance, thickness: Thickness) -> Int? {
@@ -234,18 +270,33 @@ pub fn Reel.nudge(self, deck: Deck) -> Int {
 
 fn Reel.heaviest(self, deck: Deck) -> Int { @body.inertia + 3 * @unweighed_flanges(deck) }
 
-// The inertia that's only been assumed. The empty reel may have four times as much.
+// The inertia that's only been assumed. The empty reel may have four times as much. What a reading
+// has added to the usual isn't an assumption.
 fn Reel.unweighed_flanges(self, deck: Deck) -> Int {
-  if @is_weighed() { 0 } else { max(@bare - deck.rotor_inertia, 0) }
+  if @is_weighed() {
+    0
+  } else {
+    (@bare - deck.rotor_inertia).clamp(0, usual_flanges(@pack.hub))
+  }
 }
 
 // The servo has been making up for the old radius, so it gives that up as the new one takes over.
 fn Reel.resize(edit self, deck: Deck, radius: Radius) {
   @servo.hand_over(deck.tension * (radius - @body.radius) / 1000)
-  @body = Body.new(deck, radius, @bare + @pack.inertia(deck, radius))
+
+  // A reel that was weighed full can be far out once it's empty, since most of it was tape then.
+  of_tape = @pack.inertia(deck, radius)
+  change = (of_tape - @pack.inertia(deck, @body.radius)).abs()
+  @error = min(@error + change / tape_weight_parts, max_error)
+  @body = Body.new(deck, radius, @bare + of_tape)
+  if @is_weighed() { @sure_limit = @limit_within(deck, @error) }
 }
 
-pub fn Reel.track_spin(edit self, counts: Counts) { @spin = (@spin * 7 + counts * spin_scale) / 8 }
+pub fn Reel.track_spin(edit self, counts: Counts) {
+  @spin = (@spin * 7 + counts * spin_scale) / 8
+  @surge = counts - @counts
+  @counts = counts
+}
 
 // A fault can leave the estimate far too heavy, and braking for that would throw the reel back and
 // forth for ever. So the inertia is halved whenever the reel turns back under the brake.
@@ -293,6 +344,9 @@ fn Demand.heading(self) -> Int {
   if way * @urged() > 0 { way } else { 0 }
 }
 
+// In mm/s².
+fn Demand.wobble(self) -> Int { min(@velocity.abs() / 8192, most_wobble) }
+
 pub fn Reel.stage(self) -> Stage { @servo.stage }
 
 // Starts to land the reel. It creeps this way until it has no more than `aim` to go.
@@ -335,13 +389,22 @@ pub inline fn Reel.drive(edit self, deck: Deck, demand: Demand) -> Torque fails 
 
   // It can take a hard pull to catch a heavy reel as it's loaded, so then that only counts if
   // nothing moves.
-  is_strained = @strain.smooth(correction).abs() > allowed
+  is_strained = @strain.smooth(correction, @swinging(deck, demand)).abs() > allowed
   if is_strained and (@is_settled or demand.is_stopped) { fail :stuck }
 
   var torque = in_advance + correction
   if demand.tape_speed is some(speed) { torque = min(torque, @safe_pull(deck, speed)) }
   @torque = torque.clamp(-deck.max_torque, deck.max_torque)
   @torque
+}
+
+// At speed, much of the correction only swings an off-center reel to and fro, and never reaches the
+// tape. The reel's own counter shows how much, up to what a wobble could take.
+fn Reel.swinging(edit self, deck: Deck, demand: Demand) -> Int {
+  // 6283 is 2π, times the 1000 that's left over from the units.
+  real = @surge * @body.radius * 6283 / deck.counts_per_turn
+  swing = @strain.smooth_swing(real - demand.acceleration)
+  @body.torque_for(swing.clamp(-demand.wobble(), demand.wobble()))
 }
 
 // The servo only sees the roller. So on tape that has stuck, a change of command can throw the reel
@@ -411,8 +474,7 @@ fn Reel.doubt(self, deck: Deck, demand: Demand) -> Doubt {
   }
 
   acceleration = demand.acceleration.abs()
-  wobble = min(demand.velocity.abs() / 8192, most_wobble)
-  usual = @body.torque_for(acceleration / 4 + wobble)
+  usual = @body.torque_for(acceleration / 4 + demand.wobble())
 
   // Most ticks end here, which saves a division.
   if acceleration == 0 { return unmeasured + usual }

@@ -22,6 +22,9 @@ const enough_change = 60
 // Rounding in the counter is about a twentieth of this.
 const enough_counts = 24
 
+// Rounding and wobble can put a window's counts out by this many.
+const most_miscount = 4
+
 // Evidence that hasn't come to a reading after this many windows is dropped.
 const most_windows = 32
 
@@ -33,8 +36,14 @@ pub data Sample { torque: Int, counts: Counts, velocity: Velocity }
 // The larger the change of acceleration behind a reading, the less else can have disturbed it.
 // `drift` is how much the drag changed in a block just afterward, in µN·m, or 0 if the reel
 // stopped. `change` was commanded, and `counts` is what the reel's counter showed of it.
-pub data Weighing { inertia: Int, change: Int, counts: Int, drift: Int = 0 }
-  where enough_change <= change <= 10_000_000, enough_counts <= counts <= 600_000_000
+pub data Weighing { inertia: Int, change: Int, counts: Int, windows: Int, drift: Int = 0 }
+  where enough_change <= change <= 10_000_000,
+    enough_counts <= counts <= 600_000_000,
+    0 <= windows <= most_windows
+
+// How far the reading could be out, in thousandths. The windows' errors add up, even when a reel's
+// wobble makes their counts cancel.
+pub fn Weighing.error(self) -> Int { min(1000 * most_miscount * @windows / @counts, 1000) }
 
 // The change of acceleration that the reel really had, in mm/s².
 pub fn Weighing.real_change(self, deck: Deck, radius: Radius) -> Int {
@@ -133,5 +142,10 @@ fn Evidence.conclude(edit self) -> Weighing? {
   is_enough = found.change >= enough_change and found.counts >= enough_counts
   if is_enough or found.windows >= most_windows { self = Evidence {} }
   if not is_enough { return none }
-  Weighing { inertia: found.effort / found.counts, change: found.change, counts: found.counts }
+  Weighing {
+    inertia: found.effort / found.counts,
+    change: found.change,
+    counts: found.counts,
+    windows: found.windows,
+  }
 }

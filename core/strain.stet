@@ -6,8 +6,8 @@
 import ../deck { Deck }
 import ../units { Torque }
 
-// Long enough to smooth out the wobble of a reel that's off center.
-const smoothing_ticks = 64
+// A value is smoothed twice over, each time for this long, which takes out a counter's rounding.
+const smoothing_ticks = 30
 
 // Doubt fades over about as long as the servo takes to recover.
 const fading_ticks = 512
@@ -19,9 +19,26 @@ pub type Doubt = Int where 0 <= it <= 7_000_000_000
 // doubt in turn, so without a ceiling a heavy reel could explain away any pull.
 pub fn most_excused(deck: Deck) -> Int { max(deck.drag_limit, deck.tension * 3 / 5) }
 
+type Sample = Int where -most_sample <= it <= most_sample
+
+const most_sample = 30_000_000_000
+
+// Both are times `smoothing_ticks`, so that rounding loses less than 1.
+data Smoothed { once: Int = 0, twice: Int = 0 }
+  where once.abs() <= most_sample * smoothing_ticks, twice.abs() <= most_sample * smoothing_ticks
+
+fn Smoothed.add(edit self, sample: Sample) -> Sample {
+  @once = @once * (smoothing_ticks - 1) / smoothing_ticks + sample
+  @twice = (@twice * (smoothing_ticks - 1) + @once) / smoothing_ticks
+  @twice / smoothing_ticks
+}
+
 pub type Strain {
-  // The correction, smoothed.
-  pub readonly level: Torque = 0,
+  correction: Smoothed = Smoothed {},
+  // How much faster the reel is speeding up than was commanded, in mm/s².
+  swing: Smoothed = Smoothed {},
+  // The part of the smoothed correction that reaches the tape.
+  pub readonly level: Sample = 0,
   // How much correction could be due to error in the estimates.
   pub readonly doubt: Doubt = 0,
 }
@@ -33,8 +50,13 @@ pub fn Strain.allow_for(edit self, doubt: Doubt, is_stopped: Bool) {
   @doubt = if is_stopped { doubt } else { max(doubt, @doubt * (fading_ticks - 1) / fading_ticks) }
 }
 
-// Takes this tick's correction, and returns the smoothed one.
-pub fn Strain.smooth(edit self, correction: Torque) -> Torque {
-  @level = (@level * (smoothing_ticks - 1) + correction) / smoothing_ticks
+pub fn Strain.smooth_swing(edit self, acceleration: Sample) -> Sample { @swing.add(acceleration) }
+
+// Takes this tick's correction, and returns the smoothed one less the torque that swings the reel.
+pub fn Strain.smooth(edit self, correction: Torque, swinging: Sample) -> Sample {
+  smoothed = @correction.add(correction)
+
+  // The swing only ever explains a correction, so a coarse counter can't add to one.
+  @level = smoothed - swinging.clamp(min(smoothed, 0), max(smoothed, 0))
   @level
 }
