@@ -3,7 +3,8 @@ import reeltape { Deck, ips_1_7_8, ips_7_1_2 }
 import ../simulator { ReelSize, Rig }
 import ../units { Direction }
 import ./bench {
-  Bench, any_resting, jog, loaded, measured, measured_with_right, press_a_button, threaded,
+  Bench, any_resting, jog, loaded, measured, measured_on, measured_with_right, press_a_button,
+  threaded,
 }
 
 const sizes = [ReelSize.three_inch, ReelSize.seven_inch, ReelSize.fourteen_inch]
@@ -35,6 +36,20 @@ test "tape that sticks while it's winding is stopped too" {
   gum_up_heads(edit bench)
   expect bench.driver.state == :halted(:stuck) and bench.driver.is_stopped()
   expect bench.rig.peak_tension < 1.5
+}
+
+test "tape that goes on sticking after the halt isn't jerked as a rewind is stopped" {
+  var bench = measured_on(Rig.new(Deck {}, :ten_inch, 500.0, :ten_inch, 500.0))
+  bench.driver.wind(:backward)
+  bench.run(8s)
+  for _ in 0..740 {
+    bench.rig.head_drag += 0.001
+    bench.tick()
+  }
+
+  bench.run(5s)
+  expect bench.driver.state == :halted(:stuck) and bench.rig.peak_tension < 1.5
+  expect bench.rig.left.spin == 0.0 and bench.rig.right.spin == 0.0
 }
 
 test "a heavy reel that's speeding up doesn't explain away the drag, weighed or not" {
