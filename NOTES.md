@@ -6,10 +6,10 @@ None.
 ## Rules that must always hold
 1. The tape is never wound fast until both reels have been measured.
 2. The commanded speed always leaves room to brake before the estimated end of the tape, and before a measured reel is estimated to be too full.
-3. When the tension arm collapses, both reels are stopped, and no motor drives until the tape is loaded again.
+3. When the tension arm collapses, both reels are stopped, and no motor drives until the tape is loaded again. That's so even while stuck tape is being eased to a stop.
 4. The tape never changes direction until the counters have confirmed that it has stopped, even as it's loaded. Once it has gone more than 1 mm one way, it isn't driven the other way until then. Springing back by up to 1 mm as it comes to rest isn't a change of direction.
 5. The tape is never asked to change speed faster than the heavier reel can follow, except to stop for a fault.
-6. Tension stays gentle, and tape that sticks is stopped and not torn free. On the default deck, tape that stuck at rest stays under 1.5 N, whatever commands follow and however they're cut off.
+6. Tension stays gentle, and tape that sticks is stopped and not torn free. On the default deck, tape that stuck at rest stays under 1.5 N, whatever commands follow and however they're cut off. So does tape whose drag rises by up to 1 N a second to 0.8 N, until the reels are at rest. README.md gives the rare exceptions.
 7. On the default deck, tape that drags steadily by up to 0.25 N is never halted as stuck, and stays under 1 N.
 8. Whenever the recording signal is on, the counter is within the passage, and the commanded speed and direction are exactly the passage's.
 9. Straight after it's set, the counter shows exactly the reading that was given.
@@ -26,6 +26,8 @@ None.
 - Tape that's ahead of where it was told to be, as after a move that was cut off, waits for the command to catch up. If it goes more than 0.7 mm against the commanded direction anyway, the command slows to rest, and carries on after a confirmed stop.
 - The arm has collapsed in the lowest sixteenth of its travel. In the highest sixteenth, the tape counts as stuck.
 - Tape is also stuck if it falls 20 mm out of step, or drags by more than the deck's limit. More drag is allowed while the speed is changing or high, while the tape creeps, and before a reel has been measured and weighed. The extra is at most the limit again, or 3/5 of the set tension if that's more.
+- Going backward at over 0.2 m/s, much less extra drag is allowed: about what the estimates could be out by, or a third of the limit, and less if the tape was just seen to drag by less than that. An end that suddenly seems too near is reported as stuck if the right reel was being pushed by more than the limit.
+- If the reel that pays out has had to push, tape that's going at 20 mm/s or more is halted as stuck at once, but eased to a stop under tension, so the motors may still drive. That's for drag at the heads going backward, and for sticky layers either way. It slows by at most twice the deck's `max_acceleration`, or 1 m/s² until both reels are weighed. Going backward the arm is taken almost to its stop, and up to 0.3 m of slack is paid out. The arm is then let down, within a second. The reels are left to the brakes as soon as the sensors disagree.
 - Every fault lets go of the tension, drops the command, and needs a new `load`. That forgets all that was measured, since the reels may have been changed.
 - The driver can't know that a tape is the same one, so `load` forgets its end too. Each reload and play toward a parked end uses up more of its last turns.
 - Letting go of a tape, by `unload` or a fault, restarts the wait for a stop, since the arm's spring then turns both reels. They may be changed, or the tape loaded again, once that stop is confirmed.

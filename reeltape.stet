@@ -9,6 +9,7 @@ must only panic explicitly
 
 import ./core/arm
 import ./core/brake { brake, only_brakes }
+import ./core/easing { Easing }
 import ./core/forecast { ticks_to_finish }
 import ./core/motion { Approach, Course, Distance, Motion, can_stop, endless, stopping_distance }
 import ./core/odometer {
@@ -96,8 +97,9 @@ Refusal is Shown {
   fn text(self) -> Text { @message }
 }
 
-// While it's unloaded or halted, the motors only brake. A tape that's just been loaded settles
-// until it has stopped with the arm in its middle, and any command waits for that.
+// While it's unloaded or halted, the motors only brake, once any stuck tape has been eased to a
+// stop. A tape that's just been loaded settles until it has stopped with the arm in its middle, and
+// any command waits for that.
 pub type State = unloaded | settling | ready | halted(Fault)
 
 // The command that's being carried out. A locate's place is in the counter's present numbering.
@@ -135,6 +137,8 @@ pub type Driver {
   landing_ticks: LandingTicks = 0,
   // The latest passage since the loading.
   playback: Playback? = none,
+  // The stop that's being made under tension, for tape that stuck while it was moving.
+  easing: Easing? = none,
 }
   // Nothing is commanded without a tape, and nothing faster than play until it's measured.
   claim @state is :ready or @motion.speed == 0
@@ -152,6 +156,8 @@ pub type Driver {
   claim if @playback is some(playback) and playback.report.status is :under_way {
     @goal is :passage
   }
+  // Only stuck tape is eased, and never once the reels may be changed.
+  claim if @easing is not none { @state == :halted(:stuck) and not @odometer.is_stopped }
   // Each reel's limit is one that this deck's motor has the torque for.
   claim @left.body.can_follow(@deck, @left.body.acceleration_limit)
   claim @right.body.can_follow(@deck, @right.body.acceleration_limit)
@@ -381,8 +387,13 @@ pub fn Driver.tick(edit self, sensors: Sensors) -> Torques {
   // A collapsed arm halts the driver at once. The motors then only brake, until the next load.
   claim if (old self).is_loaded() and sensors.arm < 4096 { @state == :halted(:arm_collapsed) }
   claim if not (old self).is_loaded() { @state == old @state }
-  claim if not @is_loaded() {
+  claim if not @is_loaded() and @easing is none {
     only_brakes(result.left, @left.spin) and only_brakes(result.right, @right.spin)
+  }
+
+  // Stuck tape may be eased to a stop first, but a collapsed arm ends that too, and for good.
+  claim if @easing is not none {
+    sensors.arm >= 4096 and (old @state is :ready or old @easing is not none)
   }
 
   // So does a tight arm, or a roller that's over 20 mm from where the tape was told to be.
@@ -480,17 +491,19 @@ pub fn Driver.tick(edit self, sensors: Sensors) -> Torques {
       and change <= @right.body.acceleration_limit
   }
 
+  easing = @easing.take()
   moved = @odometer.read(@deck, sensors)
   @left.track_spin(moved.left)
   @right.track_spin(moved.right)
   @tape_speed = (@tape_speed * 7 + moved.tape) / 8
   @arm = sensors.arm
   @counter +%= moved.tape
-  if not @is_loaded() { return @brake() }
+  if not @is_loaded() { return @bring_to_rest(easing, moved) }
 
   @transport(moved) catch cause {
+    fresh = @easing_for(cause)
     @release(:halted(cause))
-    @brake()
+    @bring_to_rest(fresh, Movement { left: 0, right: 0, tape: 0 })
   }
 }
 
@@ -686,13 +699,12 @@ fn Driver.follow_passage(edit self, before: Velocity) fails Fault {
 }
 
 fn Driver.measure(edit self, place: Place, moved: Movement) fails Fault {
-  // The tape that each reel has wound on. What the arm holds never reached the roller.
+  // The tape that each reel has wound on.
   right_wound = place
-  left_wound = Place.of(-place - arm.slack(@deck, @arm) * 1000) else fail :wrong_size
+  left_wound = @left_wound(place)
 
   if @state is :ready {
-    @left.measure(@deck, left_wound, moved.left)
-    @right.measure(@deck, right_wound, moved.right)
+    @measure_radii(place, moved)
 
     // The drag isn't steady until the tape has broken away from the heads.
     velocity = if @has_followed(place) { @velocity() } else { 0 }
@@ -709,6 +721,18 @@ fn Driver.measure(edit self, place: Place, moved: Movement) fails Fault {
     @left.size_up(@deck, left_wound, moved.left)
     @right.size_up(@deck, right_wound, moved.right)
   }
+}
+
+// What the arm holds never reached the roller.
+fn Driver.left_wound(self, place: Place) -> Place fails Fault {
+  Place.of(-place - arm.slack(@deck, @arm) * 1000) else fail :wrong_size
+}
+
+fn Driver.measure_radii(edit self, place: Place, moved: Movement) fails Fault {
+  proved require @state is not :settling
+
+  @left.measure(@deck, @left_wound(place), moved.left)
+  @right.measure(@deck, place, moved.right)
 }
 
 // Reels that are held can't be told from tape that's stuck, until they move or the time is up. The
@@ -785,7 +809,11 @@ fn Driver.steer(edit self, place: Place) fails Fault {
     @goal = :stop
   }
 
-  if not can_stop(@motion.speed, limit, @ahead(@motion.direction).end) { fail :out_of_room }
+  if can_stop(@motion.speed, limit, @ahead(@motion.direction).end) { return }
+
+  // A reel that pays out slack seems emptier than it is.
+  if @right.is_pushing(@deck) { fail :stuck }
+  fail :out_of_room
 }
 
 // Whether a locate has been commanded all the way to its place, where the tape may not be yet.
@@ -967,6 +995,7 @@ inline fn Driver.drive_right(edit self, demand: Demand) -> Torque fails Fault {
 // Drops the command, and leaves the reels to the brakes.
 fn Driver.release(edit self, state: State) {
   proved require state is :unloaded | :halted(_)
+  proved require @easing is none
 
   // The arm's spring is about to turn both reels, so a stop from before this no longer counts.
   if @is_loaded() { @odometer.restart_wait() }
@@ -974,6 +1003,43 @@ fn Driver.release(edit self, state: State) {
   @state = state
   @goal = :stop
   @motion = Motion.at_rest(@motion.direction)
+}
+
+// There's none unless the tape stuck while it was moving.
+fn Driver.easing_for(self, cause: Fault) -> Easing? {
+  if cause is not :stuck or @state is not :ready { return none }
+  slack = arm.slack(@deck, @arm)
+  Easing.begin(@deck, @motion.direction, @tape_speed, slack, @left.side(@deck), @right.side(@deck))
+}
+
+// `moved` is what the reels have yet to be measured by.
+fn Driver.bring_to_rest(edit self, take easing: Easing?, moved: Movement) -> Torques {
+  proved require not @is_loaded() and @easing is none
+  proved require easing is none or @state == :halted(:stuck)
+  claim identical(self, Driver { ..old self, left: @left, right: @right, easing: @easing })
+  claim max(result.left.abs(), result.right.abs()) <= @deck.max_torque
+  claim if @easing is none {
+    only_brakes(result.left, @left.spin) and only_brakes(result.right, @right.spin)
+  } else {
+    @arm >= 4096 and old easing is not none
+  }
+
+  @ease(easing, moved) else @brake()
+}
+
+// Keeps the easing for the next tick. There are no torques once it's over.
+fn Driver.ease(edit self, take easing: Easing?, moved: Movement) -> Torques? {
+  proved require easing is none or @state == :halted(:stuck)
+
+  var stop = try easing
+  if @is_stopped() { return none }
+
+  // A small reel's radius changes a good deal in a long stop. If the counters no longer fit any
+  // reel, they can't be steered by.
+  @measure_radii(try Place.of(@counter), moved) catch _ { return none }
+  torques = try stop.step(@deck, @arm, @tape_speed, @left.side(@deck), @right.side(@deck))
+  @easing = stop
+  torques
 }
 
 fn Driver.brake(edit self) -> Torques {

@@ -2,7 +2,7 @@
 // a tick only multiplies.
 
 import ../deck { Deck }
-import ../units { Inertia, Radius }
+import ../units { Inertia, Radius, Torque }
 import ./strain { most_excused }
 
 const heft_scale = 1024
@@ -19,6 +19,8 @@ pub type Body {
   pub readonly inertia: Inertia,
   // The torque that accelerates the tape by 1 mm/s², times `heft_scale`.
   heft: Heft,
+  // The tape that it winds in one count, in nm.
+  pub readonly count_length: CountLength,
   // The torque for each mm/s of the rim that stops the reel bouncing on the tape's stretch.
   damping: Damping,
   // The acceleration that the reel can follow, in mm/s². It takes at most half of the torque that's
@@ -30,6 +32,7 @@ pub type Body {
 } where 0 <= acceleration_limit <= 30_000_000, 0 <= hardest_braking <= 31_000_000
 
 type Heft = Int where 51 <= it <= 128_000_000
+type CountLength = Int where 0 <= it <= 310_000
 type Damping = Int where 0 <= it <= 50_000
 
 pub fn Body.new(deck: Deck, radius: Radius, inertia: Inertia) -> Body {
@@ -52,6 +55,7 @@ pub fn Body.new(deck: Deck, radius: Radius, inertia: Inertia) -> Body {
     radius,
     inertia,
     heft,
+    count_length: radius * 6283 / deck.counts_per_turn,
     damping: (span_stiffness * inertia / 1000).isqrt(),
     acceleration_limit: limit,
     hardest_braking: deck.max_torque * heft_scale * 3 / 4 / heft,
@@ -73,7 +77,7 @@ pub spec fn Body.leaves_drag_plain(self, deck: Deck, acceleration: Int) -> Bool 
 
 // The torque, in µN·m, that gives the tape on this reel an acceleration in mm/s².
 pub fn Body.torque_for(self, acceleration: Int) -> Int {
-  require acceleration.abs() <= 10_000_000_000
+  require acceleration.abs() <= 30_000_000_000
 
   acceleration * @heft / heft_scale
 }
@@ -83,4 +87,14 @@ pub fn Body.damping_for(self, speed: Int) -> Int {
   require speed.abs() <= 100_000_000_000
 
   speed * @damping / 1000
+}
+
+// The acceleration, in mm/s², that this torque gives the tape on this reel.
+pub fn Body.acceleration_by(self, torque: Torque) -> Int { torque * heft_scale / @heft }
+
+// The reel as the tape feels it, in g.
+pub fn Body.mass(self) -> Int {
+  claim 1 <= result <= 16_000_000
+
+  max(@inertia * 1000 / @radius * 1000 / @radius, 1)
 }

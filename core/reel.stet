@@ -6,7 +6,9 @@ import ../units { Acceleration, Hub, Inertia, Radius, Torque, Velocity, max_radi
 import ./arm { Tension }
 import ./body { Body }
 import ./brake { RimSpeed }
+import ./easing { Side }
 import ./gauge { Gauge }
+import ./lookout { Lookout }
 import ./motion { Distance }
 import ./odometer { Counts, Place, Travel, reel_tolerance }
 import ./pack { Pack, Thickness }
@@ -50,6 +52,9 @@ const sliding_gain = 32  // per s
 // The servo may draw the tape back this fast, in µm/s, which takes up half a millimeter.
 const springing_speed = 4000
 
+// Slower tape stops before the arm can reach the end of its travel, in µm/s.
+const lookout_speed = 200_000
+
 // A counter that flickers gives half of this spin.
 const least_swing = spin_scale / 4
 
@@ -63,6 +68,8 @@ const max_bare_inertia = 800_000_000
 type InertiaError = Int where 0 <= it <= max_error
 
 const max_error = 2_000_000_000
+
+type InertiaDoubt = Int where 0 <= it <= 200_000_000
 
 type Surge = Int where -65_535 <= it <= 65_535
 
@@ -84,6 +91,8 @@ pub type Reel {
   // How far the weighed inertia could be out, and the acceleration that's safe even if it is.
   error: InertiaError = 0,
   sure_limit: Acceleration = gentle_acceleration,
+  // How far the torque for 1 m/s² is likely to be out.
+  inertia_doubt: InertiaDoubt = 0,
   // The counts in the last tick, and how many more that was than in the tick before.
   counts: Counts = 0,
   surge: Surge = 0,
@@ -91,6 +100,7 @@ pub type Reel {
   scale: Scale = Scale.new(),
   servo: Servo = Servo.new(0),
   strain: Strain = Strain.new(),
+  lookout: Lookout = Lookout.new(),
   // What the motor was last asked for.
   torque: Torque = 0,
   // The way that the reel last turned under the brake, or 0 if it hasn't yet.
@@ -201,6 +211,7 @@ pub fn Reel.weigh(edit self, deck: Deck, tension: Tension, counts: Counts, veloc
   }
 
   @resize(deck, @body.radius)
+  @lookout.restart()
 }
 
 // The acceleration at which this error in the inertia would take all that doubt can excuse.
@@ -290,6 +301,17 @@ fn Reel.resize(edit self, deck: Deck, radius: Radius) {
   @error = min(@error + change / tape_weight_parts, max_error)
   @body = Body.new(deck, radius, @bare + of_tape)
   if @is_weighed() { @sure_limit = @limit_within(deck, @error) }
+  @inertia_doubt = @likely_error(deck, 1000)
+}
+
+// How far the torque for this acceleration is likely to be out. `error` is for the very worst.
+fn Reel.likely_error(self, deck: Deck, acceleration: Acceleration) -> Int {
+  if @is_weighed() {
+    @error * 3 / 5 * acceleration / @body.radius + 2 * @wobble_doubt(deck, acceleration)
+  } else {
+    flanges = 2 * @unweighed_flanges(deck) * acceleration / @body.radius
+    max(flanges, deck.tension * acceleration / gentle_acceleration)
+  }
 }
 
 pub fn Reel.track_spin(edit self, counts: Counts) {
@@ -389,8 +411,9 @@ pub inline fn Reel.drive(edit self, deck: Deck, demand: Demand) -> Torque fails 
 
   // It can take a hard pull to catch a heavy reel as it's loaded, so then that only counts if
   // nothing moves.
-  is_strained = @strain.smooth(correction, @swinging(deck, demand)).abs() > allowed
+  is_strained = @strain.smooth(correction, @swinging(demand)).abs() > allowed
   if is_strained and (@is_settled or demand.is_stopped) { fail :stuck }
+  if demand.only_way < 0 { @look_out(deck, demand) }
 
   var torque = in_advance + correction
   if demand.tape_speed is some(speed) { torque = min(torque, @safe_pull(deck, speed)) }
@@ -400,11 +423,45 @@ pub inline fn Reel.drive(edit self, deck: Deck, demand: Demand) -> Torque fails 
 
 // At speed, much of the correction only swings an off-center reel to and fro, and never reaches the
 // tape. The reel's own counter shows how much, up to what a wobble could take.
-fn Reel.swinging(edit self, deck: Deck, demand: Demand) -> Int {
-  // 6283 is 2π, times the 1000 that's left over from the units.
-  real = @surge * @body.radius * 6283 / deck.counts_per_turn
-  swing = @strain.smooth_swing(real - demand.acceleration)
+fn Reel.swinging(edit self, demand: Demand) -> Int {
+  swing = @strain.smooth_swing(@surge * @body.count_length - demand.acceleration)
   @body.torque_for(swing.clamp(-demand.wobble(), demand.wobble()))
+}
+
+// All of the correction that isn't speeding up the reel itself.
+fn Reel.felt_strain(self) -> Int { @strain.correction() - @body.torque_for(@strain.swing()) }
+
+// For the right reel, as it pays out. This goes by the torque that really reaches the tape, so it
+// only has to allow for error in the estimates, and not for the servo.
+fn Reel.look_out(edit self, deck: Deck, demand: Demand) fails Fault {
+  drag = -@felt_strain()
+
+  // What's left of the counter's rounding, in mm/s², is most of a count's length in µm.
+  unsteady = @rough_doubt(deck)
+    + @body.torque_for(@body.count_length / 1200)
+    + @inertia_doubt * min(@strain.swing().abs(), most_wobble) / 1000
+
+  // A motor is a tick or two late with a change of acceleration.
+  jolt = (demand.acceleration - @lookout.acceleration).abs()
+  doubt = unsteady + @body.torque_for(jolt / 32) + @inertia_doubt * demand.acceleration.abs() / 1000
+  limit = deck.drag_limit * @body.radius / 1000
+  excuse = @lookout.excuse(demand.acceleration, drag, max(doubt, limit / 3), unsteady)
+  if demand.velocity >= -lookout_speed {
+    @lookout.restart()
+  } else if drag > limit + max(excuse, deck.friction / 2) {
+    fail :stuck
+  }
+}
+
+// Whether it takes more than the drag limit to make the reel pay out, before any doubt is excused.
+pub fn Reel.is_pushing(self, deck: Deck) -> Bool {
+  @is_weighed() and -@strain.level > deck.drag_limit * @body.radius / 1000 + deck.friction
+}
+
+// What it takes to ease the reel to a stop.
+pub fn Reel.side(self, deck: Deck) -> Side {
+  strain = @felt_strain().clamp(-deck.max_torque, deck.max_torque)
+  Side { body: @body, speed: @rim_speed(deck), strain, is_weighed: @is_weighed() }
 }
 
 // The servo only sees the roller. So on tape that has stuck, a change of command can throw the reel
@@ -465,14 +522,12 @@ fn Reel.excused(self, deck: Deck) -> Doubt {
 fn Reel.doubt(self, deck: Deck, demand: Demand) -> Doubt {
   if not @is_settled and not @is_sized { return (fullest - 1) * deck.tension * @pack.hub / 1000 }
 
-  // A rough radius can be a tenth out, and it takes both the tension and the drag with it.
-  unmeasured = if @is_measured() { 0 } else { deck.tension * @body.radius / 1000 / 6 }
-
   // A creep isn't commanded, so nothing is worked out in advance to set the reel moving.
   if @is_settled and @stage() is :creeping(_) {
     return most_excused(deck) * @body.radius / 1000 / 2
   }
 
+  unmeasured = @rough_doubt(deck)
   acceleration = demand.acceleration.abs()
   usual = @body.torque_for(acceleration / 4 + demand.wobble())
 
@@ -480,10 +535,21 @@ fn Reel.doubt(self, deck: Deck, demand: Demand) -> Doubt {
   if acceleration == 0 { return unmeasured + usual }
 
   if @is_weighed() {
-    // A weighing that rests on a gentle acceleration still has some of the reel's wobble in it.
-    unmeasured + max(usual, deck.tension * acceleration / (3 * @confidence))
+    unmeasured + max(usual, @wobble_doubt(deck, acceleration))
   } else {
     // If the reel is heavier than was assumed, the servo overshoots too.
     unmeasured + usual + 6 * @unweighed_flanges(deck) * acceleration / @body.radius
   }
+}
+
+// A rough radius can be a tenth out, and it takes both the tension and the drag with it.
+fn Reel.rough_doubt(self, deck: Deck) -> Int {
+  if @is_measured() { 0 } else { deck.tension * @body.radius / 1000 / 6 }
+}
+
+// A weighing that rests on a gentle acceleration still has some of the reel's wobble in it.
+fn Reel.wobble_doubt(self, deck: Deck, acceleration: Acceleration) -> Int {
+  require @confidence > 0
+
+  deck.tension * acceleration / (3 * @confidence)
 }

@@ -24,19 +24,22 @@ type Sample = Int where -most_sample <= it <= most_sample
 const most_sample = 30_000_000_000
 
 // Both are times `smoothing_ticks`, so that rounding loses less than 1.
-data Smoothed { once: Int = 0, twice: Int = 0 }
-  where once.abs() <= most_sample * smoothing_ticks, twice.abs() <= most_sample * smoothing_ticks
+data Smoothed { once: Sum = 0, twice: Sum = 0 }
+
+type Sum = Int where -most_sample * smoothing_ticks <= it <= most_sample * smoothing_ticks
 
 fn Smoothed.add(edit self, sample: Sample) -> Sample {
   @once = @once * (smoothing_ticks - 1) / smoothing_ticks + sample
   @twice = (@twice * (smoothing_ticks - 1) + @once) / smoothing_ticks
-  @twice / smoothing_ticks
+  @value()
 }
 
+fn Smoothed.value(self) -> Sample { @twice / smoothing_ticks }
+
 pub type Strain {
-  correction: Smoothed = Smoothed {},
+  smoothed_correction: Smoothed = Smoothed {},
   // How much faster the reel is speeding up than was commanded, in mm/s².
-  swing: Smoothed = Smoothed {},
+  smoothed_swing: Smoothed = Smoothed {},
   // The part of the smoothed correction that reaches the tape.
   pub readonly level: Sample = 0,
   // How much correction could be due to error in the estimates.
@@ -50,11 +53,17 @@ pub fn Strain.allow_for(edit self, doubt: Doubt, is_stopped: Bool) {
   @doubt = if is_stopped { doubt } else { max(doubt, @doubt * (fading_ticks - 1) / fading_ticks) }
 }
 
-pub fn Strain.smooth_swing(edit self, acceleration: Sample) -> Sample { @swing.add(acceleration) }
+// The smoothed values, as they stand.
+pub fn Strain.correction(self) -> Sample { @smoothed_correction.value() }
+pub fn Strain.swing(self) -> Sample { @smoothed_swing.value() }
+
+pub fn Strain.smooth_swing(edit self, acceleration: Sample) -> Sample {
+  @smoothed_swing.add(acceleration)
+}
 
 // Takes this tick's correction, and returns the smoothed one less the torque that swings the reel.
 pub fn Strain.smooth(edit self, correction: Torque, swinging: Sample) -> Sample {
-  smoothed = @correction.add(correction)
+  smoothed = @smoothed_correction.add(correction)
 
   // The swing only ever explains a correction, so a coarse counter can't add to one.
   @level = smoothed - swinging.clamp(min(smoothed, 0), max(smoothed, 0))
