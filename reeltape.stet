@@ -665,6 +665,9 @@ fn Driver.transport(edit self, moved: Movement) -> Torques fails Fault {
   lag = Lag.of(@commanded - place) else fail :stuck
   if arm.is_tight(@arm) { fail :stuck }
 
+  // Tape that has parted spills too, but then the arm is falling.
+  if @right.is_spilling(@velocity(), @tape_speed) and arm.slack(@deck, @arm) < 0 { fail :stuck }
+
   @track_setback(moved.tape)
   @measure(place, moved)
   before = @velocity()

@@ -55,6 +55,9 @@ const springing_speed = 4000
 // Slower tape stops before the arm can reach the end of its travel, in µm/s.
 const lookout_speed = 200_000
 
+// Wobble and rounding can put a reel's speed this far from the roller's, in µm/s.
+const most_flutter = 40_000
+
 // A counter that flickers gives half of this spin.
 const least_swing = spin_scale / 4
 
@@ -451,6 +454,14 @@ fn Reel.look_out(edit self, deck: Deck, demand: Demand) fails Fault {
   } else if drag > limit + max(excuse, deck.friction / 2) {
     fail :stuck
   }
+}
+
+// Whether the reel pays out faster than the roller goes, which needs no inertia to tell. A rough
+// radius can be a tenth out, and a roller can slip by a few percent.
+pub fn Reel.is_spilling(self, velocity: Velocity, tape_speed: Travel) -> Bool {
+  if velocity >= -lookout_speed { return false }
+  error = if @is_measured() { -velocity / 24 } else { -velocity / 6 }
+  tape_speed - @spin * @body.count_length / spin_scale > most_flutter + error
 }
 
 // Whether it takes more than the drag limit to make the reel pay out, before any doubt is excused.

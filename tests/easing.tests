@@ -75,9 +75,12 @@ fn any_moving(edit rng: random.Rng) -> Bench {
   bench
 }
 
+// In these a rewind nears its end, and the slack makes the right reel seem emptier than it is.
+const rare_seeds: List<Int> = [8488, 20_264, 132_398]
+
 test "any tape that sticks gradually stays under 1.5 N until the reels are at rest" {
   set_time_limit(120s)
-  var rng = random.new(each(0..600))
+  var rng = random.new(each(rare_seeds + List.filled_by(600, seed => seed)))
   var bench = any_moving(edit rng)
   place: Place = if rng.below(4) == 0 { :layers } else { :heads }
   stick(edit bench, place, rise: [0.001, 0.001, 0.0002 + 0.0008 * rng.float()][rng.below(3)])

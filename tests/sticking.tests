@@ -301,6 +301,12 @@ test "tape that sticks gradually is stopped under 1.5 N, whenever that begins" {
   expect bench.driver.velocity() == 0 and bench.rig.peak_tension < 1.5
 }
 
+// In these, the doubt about a light reel hides the drag until that reel has begun to pay out slack.
+test "a rewind that starts to spill is halted before there's enough slack to snatch" {
+  bench = stick_at_random(each(19_800, 91_999, 106_952, 131_841))
+  expect bench.driver.state == :halted(:stuck) and bench.rig.peak_tension < 1.5
+}
+
 // Which sessions pass 1.5 N changes with the very tick in which the tape settles.
 test "the worst cases that are known stay under 1.65 N" {
   bench = stick_at_random(each(21_067, 63_299, 83_028, 91_786, 211_534, 217_395, 292_637))
