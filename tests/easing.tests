@@ -75,16 +75,28 @@ fn any_moving(edit rng: random.Rng) -> Bench {
   bench
 }
 
+fn stick_at_random(seed: Int) -> Bench {
+  var rng = random.new(seed)
+  var bench = any_moving(edit rng)
+  place: Place = if rng.below(4) == 0 { :layers } else { :heads }
+  stick(edit bench, place, rise: [0.001, 0.001, 0.0002 + 0.0008 * rng.float()][rng.below(3)])
+  bench
+}
+
 // In these a rewind nears its end, and the slack makes the right reel seem emptier than it is.
 const rare_seeds: List<Int> = [8488, 20_264, 132_398]
 
 test "any tape that sticks gradually stays under 1.5 N until the reels are at rest" {
   set_time_limit(120s)
-  var rng = random.new(each(rare_seeds + List.filled_by(600, seed => seed)))
-  var bench = any_moving(edit rng)
-  place: Place = if rng.below(4) == 0 { :layers } else { :heads }
-  stick(edit bench, place, rise: [0.001, 0.001, 0.0002 + 0.0008 * rng.float()][rng.below(3)])
+  var bench = stick_at_random(each(rare_seeds + List.filled_by(600, seed => seed)))
   expect_gentle_stop(edit bench)
+}
+
+// The drag is noticed too late for so heavy a reel to bring the arm gently to its stop.
+test "the worst of the few that don't, in the first 200,000 seeds, stay under 2.25 N" {
+  var bench = stick_at_random(each(16_816, 77_933, 182_532))
+  bench.run(8s)
+  expect bench.driver.state == :halted(:stuck) and bench.rig.peak_tension < 2.25
 }
 
 // Winds until the reel that pays out has had to push too hard, with the tape still going fast.

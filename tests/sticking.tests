@@ -307,13 +307,8 @@ test "a rewind that starts to spill is halted before there's enough slack to sna
   expect bench.driver.state == :halted(:stuck) and bench.rig.peak_tension < 1.5
 }
 
-// Which sessions pass 1.5 N changes with the very tick in which the tape settles.
-test "the worst cases that are known stay under 1.65 N" {
-  bench = stick_at_random(each(21_067, 63_299, 83_028, 91_786, 211_534, 217_395, 292_637))
-  expect bench.driver.state is :halted(_) and bench.rig.peak_tension < 1.65
-}
-
-test "the one that doesn't, of the first 600,000 seeds, stays under 1.7 N" {
-  bench = stick_at_random(153_442)
-  expect bench.driver.state is :halted(_) and bench.rig.peak_tension < 1.7
+// These once reached up to 1.67 N, with a nearly empty reel on the right.
+test "tape that sticks gradually on a nearly empty reel is stopped under 1.5 N too" {
+  bench = stick_at_random(each(21_067, 63_299, 83_028, 91_786, 153_442, 211_534, 217_395, 292_637))
+  expect bench.driver.state is :halted(_) and bench.rig.peak_tension < 1.5
 }
