@@ -101,10 +101,10 @@ Give `load` the full radius of each reel, since a reel that's given none is fill
 
 The end of the tape is worked out from the hub's radius and the roller, so both have to be right. A hub that's given 0.3 mm too small, or a roller that reads 0.6% too long, can run the tape off its reel, and a roller that reads short overfills a reel by the same share of its radius. So round a hub up, but only a little: one that's too large leaves tape unplayed, and can halt the driver when a reel is nearly empty.
 
-**Don't reload a parked tape and play toward its end.** `load` forgets where the tape ends, and a reel has to turn once before that's found again. So each reload and play uses up to two more turns, and a few of them run the tape off its reel. A full reel takes a few more turns each time too. After a reload, play the other way first.
+**Don't reload a parked tape and play toward its end.** `load` forgets where the tape ends, and a reel has to turn once before that's found again. So each reload and play uses up to two more turns, and a few of them run the tape off its reel. A full reel takes a few more turns each time too. After a reload, play the other way first. Even then, each rewind to a reloaded end can take a little more: two turns lasted for 12 of them, and eight turns for 50. And until it's measured, a reel with up to **1.5 turns** can run out at 15 or 30 inches a second.
 
 ## What's proved
-These hold for any deck, any commands and any sensor readings. But they're about what the driver commands and estimates, and not about the real tape. They don't say that the reels follow, that the estimates are right, or that sound tape is never halted. It's also left to the tests that the tape moves at all, that it goes the way that was asked, that a locate or a passage ever ends, and that a halted driver brakes. REVIEWS.md lists cases in which the real tape does the wrong thing.
+These hold for any deck, any commands and any sensor readings. But they're about what the driver commands and estimates, and not about the real tape. They don't say that the reels follow, that the estimates are right, or that sound tape is never halted. It's also left to the tests that the tape moves at all, that it goes the way that was asked, that a locate or a passage ever ends, and that a halted driver brakes.
 
 - **Refusals.** A command is refused exactly when it lacks what it needs, and then changes nothing. A number that's outside its type's range, such as a `play` speed of 0 or a reading beyond 50 km, isn't refused: it **panics** in your program, so check it first.
   - `load` needs no tape loaded, a lifted arm, a confirmed stop and full radii that are in range.
@@ -114,7 +114,8 @@ These hold for any deck, any commands and any sensor readings. But they're about
 - **Speed.** The commanded speed never rises beyond what the command asks for. It's at most 30 inches a second until both reels are measured, which takes a whole turn of each since the loading.
 - **Stopping.** `stop` is never refused or ignored. The commanded speed then falls as fast as the acceleration limit allows.
 - **A collapsed arm.** With a tape loaded, it halts the driver in the same tick. From then until the next load the commanded speed is zero, and each motor does nothing or opposes its reel's estimated spin.
-- **Reversing.** The commanded direction changes only at a commanded speed of zero, with a stop confirmed. That takes 0.2 s in which the roller stays within 0.1 mm of one place, and each reel within 1/2048 of a turn. Commanding any speed restarts the wait, and so does letting go of a tape. The right reel's last creep, as a load or a locate ends, is only ever aimed in the commanded direction. That the tape itself stops before it turns back is only tested, and it can fail after a few short taps.
+- **Other halts.** The motors only brake after those too, except that stuck tape may first be eased to a stop under tension. A collapsed arm or a confirmed stop ends that for good. That the easing is gentle, and that it slows the tape, is only tested.
+- **Reversing.** The commanded direction changes only at a commanded speed of zero, with a stop confirmed. That takes 0.2 s in which the roller stays within 0.1 mm of one place, and each reel within 1/2048 of a turn. Commanding any speed restarts the wait, and so does letting go of a tape. The right reel's last creep, as a load or a locate ends, is only ever aimed in the commanded direction. If the roller goes more than 0.7 mm against the commanded direction, the commanded speed falls to zero, and stays there until a stop is confirmed. That the tape itself stops before it turns back is only tested.
 - **Acceleration.** Unless the driver halts, the commanded speed changes no faster than the deck allows, or than either motor has the torque for. Until both reels are weighed, that's at most 0.1 m/s². However strong the motors are, the force for it is at most eight times the drag limit, or eight times 3/5 of the set tension if that's more.
 - **Locating.** Unless the driver halts or gets another command, a locate ends in one of two places: with the roller within 0.5 mm of its target, or on the way there, where the driver estimates that the tape has to be parked. Both leave it `ready`, so look at `position()`.
 - **Setting the counter.** It then shows exactly the reading that was given. A locate's place and `last_recorded` change by as much as the counter did, and later locates and passages go by the new readings. The call changes nothing else, so it leaves the state, the commanded speed, the estimates and the recording signal as they were. That later ticks give the same torques as if it hadn't been set is only tested.
@@ -129,42 +130,48 @@ The driver halts in the tick in which one of these fails. It's proved that no ti
 - The commanded speed leaves room to brake before the end of the tape, and before a reel that was given a full radius is too full. A reel has neither limit until it has turned once. If a new estimate takes the room away, the driver brakes hard. The step that plans a stop is proved to keep its room while the stopping place and the acceleration limit stay the same. That it's given the right place is only tested.
 - The arm isn't tight, and the roller is within 20 mm of where the tape was told to be.
 - When the tape has just settled, neither reel's radius is over four times its hub's.
-- Once it has settled, neither motor keeps pulling much harder than was worked out in advance. The extra pull, averaged over about 0.06 s, is at most the motor's friction plus twice the drag limit (or plus the limit and 3/5 of the set tension, if that's more). This is no proof about the tension, which a sudden jerk can take far higher.
+- Once it has settled, neither motor keeps pulling much harder than was worked out in advance. The extra pull, averaged over about 0.06 s and less what only swings an off-center reel to and fro, is at most the motor's friction plus twice the drag limit (or plus the limit and 3/5 of the set tension, if that's more). This is no proof about the tension, which a sudden jerk can take far higher.
 
 ## What's only tested
 All that depends on physics is tested on the simulated deck, with reels from 3 to 14 inches, and never on hardware. The figures are for the default deck, which is set to 0.5 N.
 - The estimates: radius to a layer or two of tape, inertia to 5% after a few changes of speed, and tape left to 5% and two turns. The right reel's inertia includes the roller's.
-- That a locate of any length, either way, gets to its place and stays within 0.5 mm of it, with any drag up to 0.25 N. The worst of 300,000 random ones was 0.3 mm out. One that can't get there is halted as stuck.
+- That a locate of any length, either way, gets to its place and stays within 0.5 mm of it, with any drag up to 0.25 N. The worst of 300,000 random ones was 0.3 mm out. One that can't get there is halted as stuck. Both hold however often the locate is repeated.
 - That setting the counter, at any moment from the loading on, changes no torque and no answer but the readings. That's compared at every tick with a driver whose counter is never set.
-- Time remaining. To the tape's end or a full reel, or a place within 3 m of where it's parked, it's right to 5% and two seconds. To any other place, it's right to 2% and a quarter of a second, or 2% and a second if the tape has to turn back. It leaves out a locate's last creep to its place, and stays at zero while that goes on. So a locate can end **up to 2 s later** than it says. That's usually under 0.2 s, and is longest for a short move on tape that drags.
-- That a passage which fits is played whole, and that the tape's real speed over any 0.1 s is right to **1.5%** while the signal is on. That's at the five usual speeds, for any reels, weighed or not, with any drag up to 0.25 N. The worst of 120,000 random passages was 0.9% out. The parking place is an estimate that moves by up to about a turn, so a passage with less than that to spare can be cut short.
+- Time remaining. To the tape's end or a full reel, or a place within 3 m of where it's parked, it's right to 5% and two seconds. To any other place, it's right to 2% and a quarter of a second, or 2% and a second if the tape has to turn back. It leaves out a locate's last creep to its place, and stays at zero while that goes on. So a locate can end **up to 2 s later** than it says. That's usually under 0.2 s, and is longest for a short move on tape that drags. A locate's time can also be far out in two cases:
+  - On 12 or 18 µm tape with full radii given, it can be **up to a third too long**, for a few seconds. That was 25 of 2,191 locates, and the worst was 5.4 s over.
+  - Across a whole 14-inch reel, to a place within 60 m of its end, about one locate in four is outside the bound at some moment. The worst was 17 s out.
+- That a passage which fits is played whole, and that the tape's real speed over any 0.1 s is right to **1.5%** while the signal is on. That's at the five usual speeds, for any reels, weighed or not, with any **steady** drag up to 0.25 N. The worst of 120,000 random passages was 0.9% out.
+  - If the drag rises to 0.25 N during a pass at 1⅞ inches a second, the speed is 3% out when that takes a second, and 20% out when it's sudden. A roller that slips by 3% plays 3% sharp, and starts late by 3% of the way there. Such a passage is still `complete`.
+  - The parking place is an estimate that moves by up to about a turn, so a passage with less than that to spare can be cut short. Thin tape that was loaded near its end can be cut short with **over five turns** to spare, since it's taken to be 60 µm thick until that's been measured. Winding 30 m the other way first cures that.
 - A passage's time remaining. If it fits, that's right to 2% and a second for each pass left. A passage that only just fails to fit is timed as if it did. The time is still given in two places where the driver can't yet know enough, and there it can be further out:
   - Within 3 m of where the tape is parked, it's only as good as that estimate. Of 12,700 random passages that fitted there, 44 were outside the bound at some moment, and all but one by under twice the bound.
   - Before the tape's thickness is known, the weight of 14-inch reels at a far passage is forecast for 35 µm tape. One of 1,200 such passages, with 100 passes each, was just outside the bound for its first seconds.
 - That the counters' tolerances amount to a real stop, that braking really stops the reels, and that the tape is parked before its real end, even if it's spliced from tapes of 12 to 57 µm.
-- That the tape itself stands still for 0.2 s, to within 0.25 mm, before it turns back in a load or a locate. At the end of a play or a wind it can spring back by up to about 0.5 mm, which passed 0.25 mm in 1 of 600 random sessions. Up to 1 mm isn't counted as turning back, and a passage's turns are tested to that.
+- That the tape itself stands still for 0.2 s, to within 0.25 mm, before it turns back in a load or a locate. At the end of a play or a wind it can spring back by up to about 0.5 mm, which passed 0.25 mm in 1 of 600 random sessions. Up to 1 mm isn't counted as turning back. A passage's turns are tested to that, and so are commands that cut each other off, where none of 60,000 random sessions turned back without a confirmed stop.
 - That a tape settles about a second after the operator lets go, of both reels at once or one at a time.
 - That a reel is parked within **0.5 mm** of its full radius, with no fault. The figure is the same for tape that changes its thickness on the way, between 12 and 57 µm. In 30,000 random trials, a reel with room to spare was parked from 0.1 to 0.3 mm short of full, and one that was loaded overfull grew by under 0.2 mm.
-- That both reels come to rest within 3 s of a splice parting, and that it's reported as a collapsed arm. That held in all of 30,000 random trials. Letting go of a resting tape spills less than 5 cm of it, but a fault at winding speed can spill about a meter.
-- That tape with a steady drag of up to **0.25 N** is never halted as stuck, and stays under 1 N. That's on the default deck, for any reels, any share of the tape on each, any arm position that `load` takes, and any commands. None of 300,000 random sessions was halted, and the highest tension was 0.86 N. Between 0.25 N and the drag limit of 0.3 N, tape is sometimes halted.
-  - **There's one known fault.** A nearly empty 14-inch reel on the right can be weighed badly, and a wind then halts good tape as stuck, gently. That was 16 of 20,000 winds to an end or a full reel, and none of 120,000 passages. NOTES.md has an example.
+- That both reels come to rest within 3 s of a splice parting, and that it's reported as a collapsed arm. That held in all of 30,000 random trials. Letting go of a resting tape spills less than 5 cm of it, but a fault at winding speed can spill about a meter from 10-inch reels, and **3.4 m** from 14-inch ones.
+- That tape with a steady drag of up to **0.25 N** is never halted as stuck, and stays under 1 N. That's on the default deck, for any reels, any share of the tape on each, any arm position that `load` takes, and any commands. None of 60,000 random sessions was halted or passed 0.86 N, and nor was any of 12,000 winds to the end and back with a nearly empty 14-inch reel halted. Between 0.25 N and the drag limit of 0.3 N, tape is sometimes halted.
+  - Drag that changes can spoil a weighing. When it jumped between 0.06 and 0.25 N about once a second, 79 of 5,000 sessions were halted as stuck. With a roller that began to slip by 3%, it was 377 of 5,000, nearly all as `out_of_room`.
+  - All of these figures are for reels that are 0.2 mm off center. At 0.3 mm none of 5,000 sessions was halted, and at 0.5 mm 4 were. Nothing is promised beyond 0.2 mm.
 - That sound tape, which drags by 0.06 N, isn't halted on the decks below, and stays under twice their set tension. Nothing is promised for other decks, or for more drag on these.
 
 | How the deck differs from the default | Random sessions, with none halted |
 |-|-|
-| 2-inch tape and 2 N·m motors | 2,000 |
+| 2-inch tape and 2 N·m motors | 2,000, and 200 whole 10-inch and 14-inch reels that were wound to the end and back |
 | 1 N·m motors, set to 0.25 N | 2,000 |
-| Any mix of tape from 3 to 51 mm wide, motors from 0.25 to 2 N·m with up to four times the rotor inertia, a tension from 0.25 to 1 N, and `max_acceleration` up to 3 m/s² | 20,000. With up to 10 m/s², 2 of 20,000 were halted. |
+| Any mix of tape from 3 to 51 mm wide, motors from 0.25 to 2 N·m with up to four times the rotor inertia, a tension from 0.25 to 1 N, and `max_acceleration` up to 3 m/s² | 6,000, and 2,000 with up to 10 m/s², though about 1 in 10,000 may be halted there |
 | Counters of 4,096 to a turn and 0.1 mm, winding at 2 m/s | 2,000 |
 | Counters of 65,536 to a turn and 5 µm, winding at 6 m/s with up to 3 m/s² | 2,000. The wobble of a nearly empty 3-inch reel can just pass 1 N at that speed, so keep `wind_speed` near the default for small reels. |
 
-- That tape which sticks is stopped gently, on the default deck:
+- That tape which sticks is stopped gently, on the default deck. The figures count until the reels are at rest:
 
 | How it sticks | The highest tension |
 |-|-|
-| While it's at rest | Under 1.5 N, also if it's then asked for a short locate |
-| Gradually, by up to 1 N a second | Nearly always under 1.5 N. Of 600,000 random trials, 16 passed that and the worst reached 1.67 N, or 1.75 N if it's begun a moment later. All had a nearly empty reel on the right. For tape that already dragged by 0.25 N, it was 2 of 100,000. |
+| While it's at rest, at the heads or between layers | Under 1.5 N, whatever commands follow and however they're cut off. None of 100,000 random trials passed 1.35 N. |
+| Gradually, in either place, by up to 1 N a second to 0.8 N at most | Nearly always under 1.5 N. Of 200,000 random trials, most of them backward and on nearly empty reels, 10 passed that and the worst reached 2.2 N. All 10 had a 14-inch reel on the left. |
+| By 1 N a second, and going on rising | The tape has to be drawn through the drag for as long as the reels take to stop. That's up to 1.4 N at playing speeds, and **3.1 N** in a wind, on the heaviest reels. |
 | In the moment that it's loaded | Under 2.5 N. The worst of 100,000 random trials reached 2.2 N. |
-| All at once, while it's moving | There's no limit, since the reel's own momentum pulls on it. Going forward, that's up to about 4 N even at 1⅞ inches a second. It's 4.5 N from a crawl, if a wind begins just then. |
+| All at once, while it's moving | There's **no limit**, since the reel's own momentum pulls on it. Going forward at the heads, that's up to 4 N at 1⅞ inches a second, 13 N at 7½ and 47 N at 30. Going backward it's under 0.7 N up to 7½, but 18 N at 15 and 44 N at 30. In a wind it's about 60 N either way. |
 
-A tick takes about 60 ns on a 64-bit processor, and a little more if full radii are given. timing/main.stet measures that, by winding 9 km of tape to its end and back.
+A tick takes about 75 ns on a 64-bit processor, and a little more if full radii are given. timing/main.stet measures that, by winding 9 km of tape to its end and back.

@@ -1,4 +1,5 @@
 # Reviews
+Everything below has since been mended, or settled by the owner. README.md gives the limits that remain.
 
 ## 2027-01-09, of 010b050
 I called the package from a separate project, on the simulator, and changed no code. I tried README.md's examples and the demo, repeated commands, crawls from 1 µm/s, and about 60,000 random sessions. Those had quick jogs, speed ramps, 30-pass passages, commands on stuck tape, reels with a few turns or overfull, and returns to the loading place. I read `set_counter` and its tests, and found nothing wrong in it.
