@@ -27,7 +27,7 @@ None.
 - The arm has collapsed in the lowest sixteenth of its travel. In the highest sixteenth, the tape counts as stuck.
 - Tape is also stuck if it falls 20 mm out of step, or drags by more than the deck's limit. More drag is allowed while the speed is changing or high, while the tape creeps, and before a reel has been measured and weighed. The extra is at most the limit again, or 3/5 of the set tension if that's more.
 - Going backward at over 0.2 m/s, much less extra drag is allowed: about what the estimates could be out by, or a third of the limit, and less if the tape was just seen to drag by less than that. Tape is also stuck there once the right reel pays out faster than the roller goes, by 40 mm/s and about 4%. An end that suddenly seems too near is reported as stuck if the right reel was being pushed by more than the limit.
-- If the reel that pays out has had to push, tape that's going at 20 mm/s or more is halted as stuck at once, but eased to a stop under tension, so the motors may still drive. That's for drag at the heads going backward, and for sticky layers either way. It slows by at most twice the deck's `max_acceleration`, or 1 m/s² until both reels are weighed. Going backward the arm is taken almost to its stop, and up to 0.3 m of slack is paid out. The arm is then let down, within a second. The reels are left to the brakes as soon as the sensors disagree.
+- If the reel that pays out has had to push, tape that's going at 20 mm/s or more is halted as stuck at once, but eased to a stop under tension, so the motors may still drive. That's for drag at the heads going backward, and for sticky layers either way. It slows by at most twice the deck's `max_acceleration`, or 1 m/s² until both reels are weighed. Going backward the arm is taken almost to its stop, and up to about 0.4 m of slack is paid out. The arm is then let down, within a second. The reels are left to the brakes as soon as the sensors disagree.
 - Every fault lets go of the tension, drops the command, and needs a new `load`. That forgets all that was measured, since the reels may have been changed.
 - The driver can't know that a tape is the same one, so `load` forgets its end too. Each reload and play or wind toward a parked end uses up more of its last turns.
 - Letting go of a tape, by `unload` or a fault, restarts the wait for a stop, since the arm's spring then turns both reels. They may be changed, or the tape loaded again, once that stop is confirmed.
