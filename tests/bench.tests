@@ -4,18 +4,43 @@ import math { pi }
 import random
 import reeltape { Deck, Driver, Torques, ips_1_7_8, ips_30, ips_7_1_2 }
 import ../simulator { ReelSize, Rig }
-import ../units { Direction }
+import ../units { Direction, Position }
 
-// The most that README.md promises to carry, in newtons.
+// The drag of sound tape, and the most that README.md promises to carry, in newtons.
+pub const usual_drag = 0.06
 pub const most_drag = 0.25
+
+// The tape of README.md's example.
+pub const interview_tape = Rig.new(Deck {}, :seven_inch, 360.0, :seven_inch, 5.0)
+
+// A tape that fills the smaller of two reels, with this share of it on the right.
+pub fn threaded(left: ReelSize, right: ReelSize, share: F64 = 0.5) -> Rig {
+  length = min(left.capacity(35e-6), right.capacity(35e-6))
+  Rig.new(Deck {}, left, length * (1.0 - share), right, length * share)
+}
 
 pub data Bench { rig: Rig, driver: Driver, torques: Torques = Torques { left: 0, right: 0 } }
 
 // The tape is threaded and slack, and the driver has just been switched on.
-pub fn Bench.new(take rig: Rig) -> Bench {
+pub fn Bench.new(take rig: Rig, drag: F64 = usual_drag) -> Bench {
   var wired = rig
+  wired.head_drag = drag
   driver = Driver.new(wired.deck, wired.sensors())
   Bench { rig: wired, driver }
+}
+
+// The same, once the tape has been loaded and has settled.
+pub fn loaded(take rig: Rig, drag: F64 = usual_drag) -> Bench {
+  var bench = Bench.new(rig, drag)
+  bench.load()
+  bench
+}
+
+// The same, once it has been played forward for just long enough to measure the reels, and stopped.
+pub fn measured(take rig: Rig, drag: F64 = usual_drag) -> Bench {
+  var bench = loaded(rig, drag)
+  bench.measure()
+  bench
 }
 
 pub fn Bench.tick(edit self) {
@@ -49,9 +74,9 @@ pub fn Bench.finish(edit self) -> Duration {
 }
 
 // Lifts the arm and holds the reels still, as the operator does before loading.
-pub fn Bench.hold_arm_at(edit self, arm: F64) {
+pub fn Bench.hold_arm_at(edit self, arm: F64, time: Duration = 250ms) {
   @rig.lift_arm(arm)
-  @hold(250ms)
+  @hold(time)
 }
 
 // The driver runs, but the operator keeps both reels from turning.
@@ -60,9 +85,16 @@ pub fn Bench.hold(edit self, time: Duration) {
 }
 
 // Loads the tape, and returns before the operator has let go.
-pub fn Bench.begin_loading(edit self, arm: F64 = 0.5) {
+pub fn Bench.begin_loading(
+  edit self,
+  arm: F64 = 0.5,
+  position: Position = 0,
+  left_full: Int? = none,
+  right_full: Int? = none,
+) {
   @hold_arm_at(arm)
-  @driver.load(@rig.left.size.hub_radius(), @rig.right.size.hub_radius())
+  (left_hub, right_hub) = (@rig.left.size.hub_radius(), @rig.right.size.hub_radius())
+  @driver.load(left_hub, right_hub, position, left_full, right_full)
 }
 
 // Loads the tape, and lets it settle.
@@ -72,13 +104,13 @@ pub fn Bench.load(edit self, arm: F64 = 0.5) {
 }
 
 // Leaves the tape playing. There may have been too few changes of speed to weigh the reels.
-pub fn Bench.play_until_measured(edit self) {
-  @driver.play(:forward, ips_7_1_2)
+pub fn Bench.play_until_measured(edit self, speed: Int = ips_7_1_2) {
+  @driver.play(:forward, speed)
   while @driver.is_loaded() and not @driver.is_measured() { @tick() }
 }
 
-pub fn Bench.measure(edit self) {
-  @play_until_measured()
+pub fn Bench.measure(edit self, speed: Int = ips_7_1_2) {
+  @play_until_measured(speed)
   @driver.stop()
   _ = @finish()
   expect @driver.is_measured()
@@ -86,10 +118,7 @@ pub fn Bench.measure(edit self) {
 
 // Nothing is weighed at a crawl.
 pub fn Bench.measure_without_weighing(edit self) {
-  @driver.play(:forward, 9000)
-  while @driver.is_loaded() and not @driver.is_measured() { @tick() }
-  @driver.stop()
-  _ = @finish()
+  @measure(speed: 9000)
   expect not @driver.left_reel().is_weighed and not @driver.right_reel().is_weighed
 }
 
@@ -110,38 +139,7 @@ pub fn Bench.is_weighed(self) -> Bool {
   @driver.left_reel().is_weighed and @driver.right_reel().is_weighed
 }
 
-// A loaded tape that fills the smaller of two reels, with this share of it on the right.
-pub fn loaded(left: ReelSize, right: ReelSize, share: F64 = 0.5) -> Bench {
-  var bench = Bench.new(threaded(left, right, share))
-  bench.load()
-  bench
-}
-
-// The same, after it has been played forward for just long enough to measure the reels.
-pub fn measured(left: ReelSize, right: ReelSize, share: F64 = 0.5) -> Bench {
-  var bench = loaded(left, right, share)
-  bench.measure()
-  bench
-}
-
-// A measured tape, with 360 m on a 7-inch left reel and this on the right.
-pub fn measured_with_right(size: ReelSize, tape: F64, drag: F64 = 0.06) -> Bench {
-  var rig = Rig.new(Deck {}, :seven_inch, 360.0, size, tape)
-  rig.head_drag = drag
-  measured_on(rig)
-}
-
-pub fn measured_on(take rig: Rig) -> Bench {
-  var bench = Bench.new(rig)
-  bench.load()
-  bench.measure()
-  bench
-}
-
-pub fn threaded(left: ReelSize, right: ReelSize, share: F64 = 0.5) -> Rig {
-  length = min(left.capacity(35e-6), right.capacity(35e-6))
-  Rig.new(Deck {}, left, length * (1.0 - share), right, length * share)
-}
+pub fn any_size(edit rng: random.Rng) -> ReelSize { ReelSize.all[rng.below(ReelSize.all.size)] }
 
 // Thin and thick tapes are the commonest, since a change between those is the hardest to follow.
 pub fn any_thickness(edit rng: random.Rng) -> F64 {
@@ -158,8 +156,8 @@ fn any_length(size: ReelSize, thickness: F64, edit rng: random.Rng) -> F64 {
 
 // Any reels, tape and arm, with any drag up to the most, in the moment that the tape is loaded.
 pub fn any_loading(edit rng: random.Rng) -> Bench {
-  left = ReelSize.all[rng.below(ReelSize.all.size)]
-  right = ReelSize.all[rng.below(ReelSize.all.size)]
+  left = any_size(edit rng)
+  right = any_size(edit rng)
   thickness = 12e-6 + 45e-6 * rng.float()
   on_left = any_length(left, thickness, edit rng)
   on_right = any_length(right, thickness, edit rng)
@@ -178,7 +176,7 @@ pub fn any_step(edit rng: random.Rng) -> Int {
 pub fn any_measured(edit rng: random.Rng) -> Bench {
   var bench = any_loading(edit rng)
   while bench.rig.left.tape < 6.0 { bench = any_loading(edit rng) }
-  if rng.below(2) == 0 { bench.rig.head_drag = 0.06 }
+  if rng.below(2) == 0 { bench.rig.head_drag = usual_drag }
   bench.measure()
   bench
 }
@@ -202,7 +200,7 @@ pub fn press_a_button(edit driver: Driver, edit rng: random.Rng) {
 pub fn any_resting(edit rng: random.Rng) -> Bench {
   var bench = any_loading(edit rng)
   while bench.rig.left.tape < 8.0 { bench = any_loading(edit rng) }
-  if rng.below(2) == 0 { bench.rig.head_drag = 0.06 }
+  if rng.below(2) == 0 { bench.rig.head_drag = usual_drag }
   bench.run(3s)
   knowledge = rng.below(4)
   if knowledge > 0 { bench.measure() }

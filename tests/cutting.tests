@@ -2,8 +2,8 @@
 
 import reeltape { Deck, PassageReport, ips_15, ips_30, ips_7_1_2 }
 import ../simulator { Rig }
-import ./bench { Bench }
-import ./recorder { interview, listen, report }
+import ./bench { Bench, interview_tape, measured }
+import ./recorder { listen, report }
 
 fn expect_cut_short(bench: Bench) {
   expect bench.driver.state == :ready and not bench.rig.is_parted
@@ -15,7 +15,7 @@ fn is_near(bench: Bench, position: Int) -> Bool {
 }
 
 test "a passage that fits is played whole, though the end was first estimated to be before it" {
-  var bench = interview()
+  var bench = measured(interview_tape)
   expect bench.driver.tape_left(:forward) is none
   bench.driver.play_passage(340_000_000, 350_000_000, ips_15)
   _ = bench.finish()
@@ -23,7 +23,7 @@ test "a passage that fits is played whole, though the end was first estimated to
 }
 
 test "a passage that runs past the end is recorded until the tape slows to park" {
-  var bench = interview()
+  var bench = measured(interview_tape)
   bench.driver.play_passage(355_000_000, 365_000_000, ips_15, passes: 2)
   heard = listen(edit bench, 355_000_000, 365_000_000, ips_15)
   expect_cut_short(bench)
@@ -32,7 +32,7 @@ test "a passage that runs past the end is recorded until the tape slows to park"
 }
 
 test "a passage that's beyond the end parks the tape there, whichever way it goes" {
-  var bench = interview()
+  var bench = measured(interview_tape)
   (start, finish) = each((400_000_000, 410_000_000), (50_000_000_000, 400_000_000))
   bench.driver.play_passage(start, finish, ips_15)
   _ = bench.finish()
@@ -41,7 +41,7 @@ test "a passage that's beyond the end parks the tape there, whichever way it goe
 }
 
 test "a finish that's crossed on the way to parking doesn't stop the tape short of there" {
-  var bench = interview()
+  var bench = measured(interview_tape)
   bench.driver.wind(:forward)
   _ = bench.finish()
   parked = bench.driver.position()
@@ -52,7 +52,7 @@ test "a finish that's crossed on the way to parking doesn't stop the tape short 
 }
 
 test "a passage with too little run-up is recorded late, and only once" {
-  var bench = interview()
+  var bench = measured(interview_tape)
   bench.driver.play_passage(-10_000_000, 1_000_000, ips_7_1_2, passes: 2)
   heard = listen(edit bench, -10_000_000, 1_000_000, ips_7_1_2)
   expect_cut_short(bench)
@@ -63,7 +63,7 @@ test "a passage with too little run-up is recorded late, and only once" {
 }
 
 test "a passage with just enough room to get steady is played whole, each time" {
-  var bench = interview()
+  var bench = measured(interview_tape)
   bench.driver.wind(:backward)
   _ = bench.finish()
   start = bench.driver.position() + 1_500_000
@@ -74,8 +74,7 @@ test "a passage with just enough room to get steady is played whole, each time" 
 
 test "a passage is cut short by a full reel" {
   var bench = Bench.new(Rig.new(Deck {}, :seven_inch, 550.0, :five_inch, 2.0))
-  bench.hold_arm_at(0.5)
-  bench.driver.load(28_000, 22_000, right_full: 60_000)
+  bench.begin_loading(right_full: 60_000)
   bench.measure()
   bench.driver.play_passage(270_000_000, 280_000_000, ips_15)
   _ = bench.finish()
@@ -86,11 +85,10 @@ test "a passage is cut short by a full reel" {
 // These motors have little torque to spare for a reel that's nearly full. Even a plain play would
 // be too much for them there with the usual drag.
 test "a run-up is lengthened if the reels have become slower on the way to it" {
-  var bench =
-    Bench.new(Rig.new(Deck { max_torque: 52_000 }, :seven_inch, 280.0, :seven_inch, 280.0))
-  bench.rig.head_drag = 0.02
-  bench.load()
-  bench.measure()
+  var bench = measured(
+    Rig.new(Deck { max_torque: 52_000 }, :seven_inch, 280.0, :seven_inch, 280.0),
+    drag: 0.02,
+  )
   bench.weigh()
   limit = bench.driver.acceleration_limit()
   bench.driver.play_passage(250_000_000, 251_000_000, ips_30)

@@ -5,23 +5,8 @@ import reeltape { Deck, ips_1_7_8, ips_7_1_2 }
 import ../simulator { ReelSize, Rig }
 import ../units { Direction }
 import ./bench {
-  Bench, any_loading, any_measured, any_step, ask_for_a_passage, most_drag, press_a_button,
+  Bench, any_loading, any_measured, any_step, ask_for_a_passage, loaded, most_drag, press_a_button,
   threaded,
-}
-
-// Loads a tape whose drag was there from the start, and returns before it has settled.
-fn loading(take rig: Rig, drag: F64, arm: F64 = 0.5) -> Bench {
-  var bench = Bench.new(rig)
-  bench.rig.head_drag = drag
-  bench.begin_loading(arm)
-  bench
-}
-
-// The same on two reels of one size, 3 s later.
-fn dragging(size: ReelSize, on_left: F64, on_right: F64, drag: F64) -> Bench {
-  var bench = loading(Rig.new(Deck {}, size, on_left, size, on_right), drag)
-  bench.run(3s)
-  bench
 }
 
 fn expect_carried(bench: Bench) {
@@ -34,7 +19,7 @@ test "tape that drags plays from the start, either way, and its reels are measur
     (ReelSize.three_inch, 48.0, 48.0, 0.15, Direction.forward),
     (ReelSize.seven_inch, 2.0, 360.0, 0.2, Direction.backward),
   )
-  var bench = dragging(size, on_left, on_right, drag)
+  var bench = loaded(Rig.new(Deck {}, size, on_left, size, on_right), drag)
   bench.driver.play(direction, ips_7_1_2)
   bench.run(10s)
   expect_carried(bench)
@@ -44,13 +29,14 @@ test "tape that drags plays from the start, either way, and its reels are measur
 test "tape that drags stays loaded with no command, when most of it is on the right" {
   (size, on_left, on_right) =
     each((ReelSize.seven_inch, 58.0, 520.0), (ReelSize.fourteen_inch, 230.0, 2070.0))
-  var bench = dragging(size, on_left, on_right, 0.2)
+  var bench = loaded(Rig.new(Deck {}, size, on_left, size, on_right), drag: 0.2)
   bench.run(7s)
   expect_carried(bench)
 }
 
 test "tape that drags can be turned back after a short play" {
-  var bench = loading(Rig.new(Deck {}, :three_inch, 5.0, :seven_inch, 88.0), 0.11)
+  var bench = Bench.new(Rig.new(Deck {}, :three_inch, 5.0, :seven_inch, 88.0), drag: 0.11)
+  bench.begin_loading()
   while bench.driver.state is :settling { bench.tick() }
   bench.driver.play(:forward, ips_7_1_2)
   bench.run(217ms)
@@ -60,7 +46,7 @@ test "tape that drags can be turned back after a short play" {
 }
 
 test "tape that drags, and sticks fast before it's played, is still stopped gently" {
-  var bench = dragging(:seven_inch, 180.0, 180.0, 0.2)
+  var bench = loaded(Rig.new(Deck {}, :seven_inch, 180.0, :seven_inch, 180.0), drag: 0.2)
   bench.rig.head_drag = 50.0
   bench.driver.play(:forward, ips_7_1_2)
   bench.run(10s)
@@ -68,7 +54,7 @@ test "tape that drags, and sticks fast before it's played, is still stopped gent
 }
 
 test "tape that drags, and then drags beyond the limit, is still stopped gently" {
-  var bench = dragging(:seven_inch, 180.0, 180.0, 0.2)
+  var bench = loaded(Rig.new(Deck {}, :seven_inch, 180.0, :seven_inch, 180.0), drag: 0.2)
   bench.driver.play(:forward, ips_7_1_2)
   bench.run(10s)
   expect_carried(bench)
@@ -85,8 +71,8 @@ test "tape that drags, and then drags beyond the limit, is still stopped gently"
 test "every pair of reels loads and plays with the most drag, however the tape is shared" {
   set_time_limit(120s)
   rig = threaded(each(ReelSize.all), each(ReelSize.all), share: each(0.1, 0.5, 0.9))
-  var bench = loading(rig, most_drag, arm: each(0.26, 0.5, 0.74))
-  bench.run(3s)
+  var bench = Bench.new(rig, most_drag)
+  bench.load(arm: each(0.26, 0.5, 0.74))
   expect bench.driver.state == :ready
 
   bench.driver.play(:forward, ips_7_1_2)
@@ -173,7 +159,7 @@ test "tape is carried however often any command is repeated, and a locate stays 
 
 // The driver assumes a quarter of its inertia.
 test "an empty 14-inch reel that hasn't been weighed isn't taken for more drag" {
-  var bench = dragging(:fourteen_inch, 500.0, 4.0, most_drag)
+  var bench = loaded(Rig.new(Deck {}, :fourteen_inch, 500.0, :fourteen_inch, 4.0), most_drag)
   direction = each(Direction.all)
   pause = each(300ms, 450ms)
   for _ in 0..4 {
@@ -192,7 +178,10 @@ fn right_inertia_ratio(bench: Bench) -> F64 {
 
 test "drag that holds the tape back as it starts isn't weighed as inertia" {
   size = each(ReelSize.seven_inch, ReelSize.ten_inch, ReelSize.fourteen_inch)
-  var bench = dragging(size, 100.0, each(0.05, 0.5, 0.9) * size.capacity(35e-6), most_drag)
+  var bench = loaded(
+    Rig.new(Deck {}, size, 100.0, size, each(0.05, 0.5, 0.9) * size.capacity(35e-6)),
+    most_drag,
+  )
   bench.driver.play(:backward, each(30_000, 40_000, ips_1_7_8, 60_000))
   for _ in 0..2000 {
     bench.tick()
@@ -206,7 +195,7 @@ test "drag that holds the tape back as it starts isn't weighed as inertia" {
 
 test "a small reel that's still catching up isn't strained by a crawl the other way" {
   size = each(ReelSize.three_inch, ReelSize.five_inch)
-  var bench = dragging(size, 40.0, 5.0, most_drag)
+  var bench = loaded(Rig.new(Deck {}, size, 40.0, size, 5.0), most_drag)
   bench.weigh()
   (first, second) = each((Direction.forward, Direction.backward), (:backward, :forward))
   bench.driver.play(first, ips_7_1_2)
@@ -221,7 +210,7 @@ test "a small reel that's still catching up isn't strained by a crawl the other 
 test "a light reel's wobble doesn't put its first weighing far out" {
   set_time_limit(120s)
   size = each(ReelSize.three_inch, ReelSize.five_inch)
-  var bench = dragging(size, 60.0, each(3.0, 10.0, 20.0), most_drag)
+  var bench = loaded(Rig.new(Deck {}, size, 60.0, size, each(3.0, 10.0, 20.0)), most_drag)
   bench.driver.play(:forward, 10_000 * each(15..40))
   for _ in 0..5000 {
     if bench.driver.right_reel().is_weighed { break }
@@ -234,7 +223,7 @@ test "a light reel's wobble doesn't put its first weighing far out" {
 // The wobble adds up over the two changes if a turn takes about as long as the scale's window.
 test "nor does it when the weighing rests on two gentle changes of speed" {
   set_time_limit(120s)
-  var bench = dragging(:three_inch, 60.0, each(3.0, 13.0), most_drag)
+  var bench = loaded(Rig.new(Deck {}, :three_inch, 60.0, :three_inch, each(3.0, 13.0)), most_drag)
   bench.run(Duration.from_ms(16 * each(0..8)))
   bench.driver.play(:forward, 10_000 * each(24..34))
   bench.run(Duration.from_ms(5000 + 100 * each(0..4)))
@@ -260,7 +249,7 @@ test "tape that drags, and then sticks while it rests, is stopped under 1.5 N" {
 // small reel's friction counts for the most.
 test "tape that sticks after a play backward isn't pulled hard by a small reel" {
   on_right = each(0.5, 2.0, 6.0, 12.0)
-  var bench = dragging(:three_inch, 60.0, on_right, most_drag)
+  var bench = loaded(Rig.new(Deck {}, :three_inch, 60.0, :three_inch, on_right), most_drag)
   bench.driver.play(:forward, 40_000)
   bench.run(1s)
 

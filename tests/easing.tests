@@ -5,7 +5,7 @@ import random
 import reeltape { Deck, Sensors, ips_15, ips_1_7_8, ips_30 }
 import ../simulator { ReelSize, Rig }
 import ../units { Direction }
-import ./bench { Bench, measured, most_drag, press_a_button }
+import ./bench { Bench, any_size, measured, most_drag, press_a_button, threaded }
 
 type Place = heads | layers
 
@@ -38,7 +38,7 @@ fn expect_gentle_stop(edit bench: Bench) {
 
 test "every pair of reels is stopped gently from a wind, either way and wherever the tape sticks" {
   set_time_limit(120s)
-  var bench = measured(each(ReelSize.all), each(ReelSize.all))
+  var bench = measured(threaded(each(ReelSize.all), each(ReelSize.all)))
   bench.driver.wind(each(Direction.all))
   bench.run(6s)
   stick(edit bench, each(Place.all), rise: 0.001)
@@ -49,8 +49,8 @@ test "every pair of reels is stopped gently from a wind, either way and wherever
 // Any reels, which are often nearly empty, at any moment of any command. Most of these go backward,
 // where the drag can take the arm to the end of its travel.
 fn any_moving(edit rng: random.Rng) -> Bench {
-  left = ReelSize.all[rng.below(ReelSize.all.size)]
-  right = ReelSize.all[rng.below(ReelSize.all.size)]
+  left = any_size(edit rng)
+  right = any_size(edit rng)
   thickness = 12e-6 + 45e-6 * rng.float()
   on_left = 14.0 + (left.capacity(thickness) - 20.0) * rng.float().powi(3)
   on_right = 10.0 + (right.capacity(thickness) - 20.0) * rng.float().powi(3)
@@ -101,7 +101,7 @@ test "the worst of the few that don't, in the first 200,000 seeds, stay under 2.
 
 // Winds until the reel that pays out has had to push too hard, with the tape still going fast.
 fn halted_at_speed(direction: Direction) -> Bench {
-  var bench = measured(:fourteen_inch, :ten_inch)
+  var bench = measured(threaded(:fourteen_inch, :ten_inch))
   bench.driver.wind(direction)
   bench.run(6s)
   while bench.driver.is_loaded() {
@@ -166,7 +166,7 @@ test "the reels come to rest even if the arm's sensor freezes while stuck tape i
 
 test "an arm whose sensor froze in a rewind isn't steered on to its stop" {
   set_time_limit(120s)
-  var bench = measured(each(ReelSize.all[2..]), each(ReelSize.all[2..]))
+  var bench = measured(threaded(each(ReelSize.all[2..]), each(ReelSize.all[2..])))
   bench.driver.play(:backward, ips_15)
   bench.run(3s)
   arm = bench.rig.sensors().arm

@@ -5,13 +5,13 @@ import random
 import reeltape { Deck, ips_15, ips_1_7_8, ips_30, ips_7_1_2 }
 import ../simulator { ReelSize, Rig }
 import ../units { Direction }
-import ./bench { Bench, measured_on, most_drag }
+import ./bench { Bench, any_size, measured, most_drag }
 
 const two_inch = Deck { tape_width: 50_800, max_torque: 2_000_000 }
 
 test "a whole 14-inch reel of 2-inch tape is wound to its end and back" {
   set_time_limit(120s)
-  var bench = measured_on(Rig.new(two_inch, :fourteen_inch, 2070.0, :fourteen_inch, 5.0))
+  var bench = measured(Rig.new(two_inch, :fourteen_inch, 2070.0, :fourteen_inch, 5.0))
   bench.driver.wind(:forward)
   _ = bench.finish()
   expect bench.driver.state == :ready and 2.0 < bench.rig.left.tape < 4.0
@@ -24,13 +24,11 @@ test "a whole 14-inch reel of 2-inch tape is wound to its end and back" {
 test "a nearly empty 14-inch reel that's first weighed at speed takes all of a short tape" {
   (on_left, on_right, thickness, drag, speed) =
     each((59.0, 13.0, 25e-6, 0.17, ips_15), (44.0, 16.0, 35e-6, 0.24, ips_30))
-  var bench = Bench.new(Rig.new(Deck {}, :five_inch, on_left, :fourteen_inch, on_right, thickness))
-  bench.rig.head_drag = drag
-  bench.rig.lift_arm()
-  bench.hold(450ms)
-  bench.driver.load(22_000, 57_000, left_full: 60_000, right_full: 170_000)
-  bench.driver.play(:forward, speed)
-  while bench.driver.is_loaded() and not bench.driver.is_measured() { bench.tick() }
+  var bench =
+    Bench.new(Rig.new(Deck {}, :five_inch, on_left, :fourteen_inch, on_right, thickness), drag)
+  bench.hold_arm_at(0.5, time: 200ms)
+  bench.begin_loading(left_full: 60_000, right_full: 170_000)
+  bench.play_until_measured(speed)
   bench.driver.wind(:forward)
   _ = bench.finish()
   expect bench.driver.state == :ready and 1.0 < bench.rig.left.tape < 2.5
@@ -41,8 +39,7 @@ fn measure_anyhow(edit bench: Bench, edit rng: random.Rng) {
   speed = [ips_1_7_8, ips_7_1_2, ips_15, ips_30, 20_000 + rng.below(400_000)][rng.below(5)]
   bench.begin_loading()
   bench.run(Duration.from_ms(rng.below(3000)))
-  bench.driver.play(:forward, speed)
-  while bench.driver.is_loaded() and not bench.driver.is_measured() { bench.tick() }
+  bench.play_until_measured(speed)
   if rng.below(3) == 0 {
     bench.driver.stop()
     _ = bench.finish()
@@ -63,7 +60,7 @@ fn expect_wound_there_and_back(edit bench: Bench) {
 test "any short tape is wound on to a 14-inch reel and back, with any drag up to the most" {
   set_time_limit(120s)
   var rng = random.new(each(0..150))
-  size = ReelSize.all[rng.below(ReelSize.all.size)]
+  size = any_size(edit rng)
   (left, right) = if rng.below(4) == 0 {
     (ReelSize.fourteen_inch, size)
   } else {

@@ -3,15 +3,14 @@ import random
 import reeltape { Deck, ips_30, ips_7_1_2 }
 import ../simulator { Reel, ReelSize, Rig }
 import ../units { Direction }
-import ./bench { Bench, any_thickness }
+import ./bench { Bench, any_size, any_thickness, loaded }
 
 fn turns_on(reel: Reel) -> F64 { reel.tape / (tau * reel.size.hub) }
 
 test "playing parks the tape a few turns from its end, whatever its reel and thickness" {
   size = each(ReelSize.three_inch, ReelSize.seven_inch, ReelSize.ten_inch)
   thickness = each(12e-6, 35e-6, 70e-6)
-  var bench = Bench.new(Rig.new(Deck {}, size, 25.0, :seven_inch, 50.0, thickness))
-  bench.load()
+  var bench = loaded(Rig.new(Deck {}, size, 25.0, :seven_inch, 50.0, thickness))
   bench.driver.play(:forward, ips_30)
   _ = bench.finish()
   expect bench.driver.state == :ready and not bench.rig.is_parted
@@ -21,8 +20,7 @@ test "playing parks the tape a few turns from its end, whatever its reel and thi
 }
 
 test "a parked tape goes no farther, but it can go back" {
-  var bench = Bench.new(Rig.new(Deck {}, :five_inch, 50.0, :five_inch, 4.0))
-  bench.load()
+  var bench = loaded(Rig.new(Deck {}, :five_inch, 50.0, :five_inch, 4.0))
   bench.driver.play(:backward, ips_7_1_2)
   _ = bench.finish()
   parked = bench.driver.position()
@@ -36,8 +34,7 @@ test "a parked tape goes no farther, but it can go back" {
 }
 
 test "a tape that was threaded with two turns goes back to there, even if the roller slips" {
-  var bench = Bench.new(Rig.new(Deck {}, :seven_inch, 300.0, :seven_inch, 2.0 * tau * 0.028))
-  bench.load()
+  var bench = loaded(Rig.new(Deck {}, :seven_inch, 300.0, :seven_inch, 2.0 * tau * 0.028))
   bench.driver.play(:forward, ips_30)
   bench.run(30s)
   bench.rig.roller_slip = each(0.0, 0.03)
@@ -47,8 +44,7 @@ test "a tape that was threaded with two turns goes back to there, even if the ro
 }
 
 test "an end that turns out to be too near is braked for at once, and the tape stays on its reel" {
-  var bench = Bench.new(Rig.new(Deck {}, :ten_inch, 1.4, :ten_inch, 700.0))
-  bench.load()
+  var bench = loaded(Rig.new(Deck {}, :ten_inch, 1.4, :ten_inch, 700.0))
   bench.driver.play(:forward, ips_30)
   _ = bench.finish()
   expect bench.driver.state == :halted(:out_of_room)
@@ -67,8 +63,7 @@ fn wind_through(layers: [Layer], paying: ReelSize, other: Reel, direction: Direc
   rig.left = if direction is :forward { spliced } else { other }
   rig.right = if direction is :forward { other } else { spliced }
 
-  var bench = Bench.new(rig)
-  bench.load()
+  var bench = loaded(rig)
   bench.play_until_measured()
   bench.driver.wind(direction)
   var beneath = tape
@@ -109,8 +104,8 @@ test "a tape that's spliced from any others is parked before its end, without a 
   }
 
   layers.push(Layer { length: 40.0, thickness: any_thickness(edit rng) })
-  paying = ReelSize.all[rng.below(ReelSize.all.size)]
-  size = ReelSize.all[rng.below(ReelSize.all.size)]
+  paying = any_size(edit rng)
+  size = any_size(edit rng)
   other = reel_with(size, 5.0 + size.capacity(35e-6) * rng.float().powi(3) / 2.0)
   bench = wind_through(layers, paying, other, Direction.all[rng.below(2)])
   expect bench.driver.state == :ready and not bench.rig.is_parted and bench.rig.peak_tension < 1.0

@@ -1,7 +1,7 @@
 import random
 import reeltape { Deck, Sensors, State, Torques, ips_7_1_2 }
 import ../simulator { Reel, ReelSize, Rig }
-import ./bench { Bench, loaded, measured, press_a_button }
+import ./bench { Bench, any_size, loaded, measured, press_a_button, threaded }
 
 test "reels that are spinning when the driver starts are braked to a stop" {
   var bench = Bench.new(Rig.new(Deck { friction: 100 }, :five_inch, 100.0, :seven_inch, 100.0))
@@ -14,7 +14,7 @@ test "reels that are spinning when the driver starts are braked to a stop" {
 }
 
 test "a splice that parts at rest halts the driver, and the tape can be loaded again" {
-  var bench = loaded(:seven_inch, :ten_inch)
+  var bench = loaded(threaded(:seven_inch, :ten_inch))
   bench.rig.part_splice()
   bench.run(1s)
   expect bench.driver.state == :halted(:arm_collapsed) and bench.driver.is_stopped()
@@ -25,7 +25,7 @@ test "a splice that parts at rest halts the driver, and the tape can be loaded a
 }
 
 test "an arm in the last sixteenth of its travel halts the driver in that tick, and no sooner" {
-  var bench = loaded(:seven_inch, :seven_inch)
+  var bench = loaded(threaded(:seven_inch, :seven_inch))
   bench.driver.play(:forward, ips_7_1_2)
   bench.run(1s)
   (arm, state) = each(
@@ -39,7 +39,7 @@ test "an arm in the last sixteenth of its travel halts the driver in that tick, 
 }
 
 test "a roller that's over 20 mm out of step halts the driver in that tick, either way" {
-  var bench = loaded(:seven_inch, :seven_inch)
+  var bench = loaded(threaded(:seven_inch, :seven_inch))
   (millimeters, state) = each((19, State.ready), (21, State.halted(:stuck)))
   var sensors = bench.rig.sensors()
   sensors.roller +%= u16.wrap(each(1, -1) * millimeters * 40)
@@ -48,7 +48,7 @@ test "a roller that's over 20 mm out of step halts the driver in that tick, eith
 }
 
 test "a roller that stops counting at full speed halts the driver within 20 mm" {
-  var bench = measured(:seven_inch, :seven_inch)
+  var bench = measured(threaded(:seven_inch, :seven_inch))
   bench.driver.wind(each(:forward, :backward))
   bench.run(5s)
   roller = bench.rig.sensors().roller
@@ -60,7 +60,7 @@ test "a roller that stops counting at full speed halts the driver within 20 mm" 
 }
 
 test "the counter keeps counting while the reels brake after a fault" {
-  var bench = measured(:ten_inch, :ten_inch)
+  var bench = measured(threaded(:ten_inch, :ten_inch))
   bench.driver.wind(:forward)
   bench.run(5s)
   _ = bench.driver.tick(Sensors { ..bench.rig.sensors(), arm: 0 })
@@ -71,7 +71,7 @@ test "the counter keeps counting while the reels brake after a fault" {
 }
 
 test "heavy reels that are swapped for light ones aren't braked as if they were still heavy" {
-  var bench = measured(:fourteen_inch, :fourteen_inch)
+  var bench = measured(threaded(:fourteen_inch, :fourteen_inch))
   bench.driver.unload()
   _ = bench.finish()
 
@@ -95,8 +95,7 @@ fn expect_at_rest(bench: Bench) {
 
 // Until it has collapsed, the falling arm looks like tape that the left reel is paying out.
 test "a splice that parts at the start of the first play stops both reels" {
-  var bench = Bench.new(Rig.new(Deck {}, :three_inch, 90.0, :seven_inch, 160.0))
-  bench.load()
+  var bench = loaded(Rig.new(Deck {}, :three_inch, 90.0, :seven_inch, 160.0))
   bench.driver.play(:forward, ips_7_1_2)
   bench.run(each(200ms, 250ms, 300ms, 350ms))
   bench.rig.part_splice()
@@ -107,14 +106,13 @@ test "a splice that parts at the start of the first play stops both reels" {
 
 // Any reels, at any moment from the loading on. The estimates are at their worst early.
 fn interrupted_session(edit rng: random.Rng) -> Bench {
-  left = ReelSize.all[rng.below(ReelSize.all.size)]
-  right = ReelSize.all[rng.below(ReelSize.all.size)]
+  left = any_size(edit rng)
+  right = any_size(edit rng)
   on_left = 20.0 + (left.capacity(35e-6) - 20.0) * rng.float()
   on_right = 20.0 + (right.capacity(35e-6) - 20.0) * rng.float()
   var bench = Bench.new(Rig.new(Deck {}, left, on_left, right, on_right))
   bench.rig.head_drag = 0.06 + 0.19 * rng.float()
-  bench.hold_arm_at(0.26 + 0.48 * rng.float())
-  bench.driver.load(left.hub_radius(), right.hub_radius())
+  bench.begin_loading(arm: 0.26 + 0.48 * rng.float())
   bench.run(Duration.from_ms(rng.below(1 << (7 + rng.below(6)))))
 
   for _ in 0..rng.below(4) {
@@ -141,8 +139,7 @@ test "both reels come to rest, however much lighter they are than the driver bel
   deck = each(Deck {}, Deck { counts_per_turn: 4096 }, Deck { max_torque: 2_000_000 })
   believed = each(ReelSize.all)
   half = believed.capacity(35e-6) / 2.0
-  var bench = Bench.new(Rig.new(deck, believed, half, believed, half))
-  bench.load()
+  var bench = loaded(Rig.new(deck, believed, half, believed, half))
   bench.driver.play(each(:forward, :backward), ips_7_1_2)
   bench.run(2s)
   bench.rig.part_splice()
@@ -176,8 +173,7 @@ test "letting go of a resting tape spills little of it, for any reason and on an
 
 test "a splice that parts as the tape is loaded isn't reported as sticking" {
   var bench = Bench.new(Rig.new(Deck {}, :three_inch, 90.0, :seven_inch, 160.0))
-  bench.hold_arm_at(0.5)
-  bench.driver.load(15_000, 28_000)
+  bench.begin_loading()
   bench.run(each(20ms, 40ms, 60ms, 80ms, 100ms))
   bench.rig.part_splice()
   bench.run(3s)

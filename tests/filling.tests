@@ -4,7 +4,7 @@ import random
 import reeltape { Deck, ips_30, ips_7_1_2 }
 import ../simulator { Reel, ReelSize, Rig }
 import ../units { Direction }
-import ./bench { Bench, any_thickness, most_drag, press_a_button }
+import ./bench { Bench, any_size, any_thickness, most_drag, press_a_button, usual_drag }
 
 test "a full radius is only taken if it's more than its hub's, and at most 200 mm" {
   var bench = Bench.new(Rig.new(Deck {}, :five_inch, 100.0, :five_inch, 2.0))
@@ -33,10 +33,7 @@ fn on_to_small_reel(direction: Direction, on_large: F64, on_small: F64) -> Bench
 
 // The full radii are in meters.
 fn load_with(edit bench: Bench, left_full: F64, right_full: F64) {
-  bench.hold_arm_at(0.5)
-  bench.driver.load(
-    bench.rig.left.size.hub_radius(),
-    bench.rig.right.size.hub_radius(),
+  bench.begin_loading(
     left_full: (left_full * 1e6).round().to_int(),
     right_full: (right_full * 1e6).round().to_int(),
   )
@@ -67,8 +64,7 @@ test "winding or locating parks the tape when a small reel is full, and playing 
 
 test "a reel that's given no full radius has no limit" {
   var bench = Bench.new(Rig.new(Deck {}, :seven_inch, 550.0, :five_inch, 2.0))
-  bench.hold_arm_at(0.5)
-  bench.driver.load(28_000, 22_000, left_full: each(none, 85_000))
+  bench.begin_loading(left_full: each(none, 85_000))
   bench.measure()
   bench.driver.wind(:forward)
   _ = bench.finish()
@@ -91,7 +87,7 @@ test "a reel that's overfull already is stopped, may pay out, and takes back wha
 // A reel with any amount on it is filled from one that has plenty.
 fn any_reels(direction: Direction, edit rng: random.Rng) -> Bench {
   from = ReelSize.all[2 + rng.below(ReelSize.all.size - 2)]
-  to = ReelSize.all[rng.below(ReelSize.all.size)]
+  to = any_size(edit rng)
   on_from = from.capacity(12e-6) * (0.6 + 0.4 * rng.float())
   on_to = to.capacity(12e-6) * (0.2 + 0.8 * rng.float())
   var rig = if direction is :forward {
@@ -101,8 +97,7 @@ fn any_reels(direction: Direction, edit rng: random.Rng) -> Bench {
   }
 
   rig.thickness = any_thickness(edit rng)
-  rig.head_drag = [0.06, most_drag][rng.below(2)]
-  Bench.new(rig)
+  Bench.new(rig, drag: [usual_drag, most_drag][rng.below(2)])
 }
 
 // The reel is from 0.5 mm overfull to 2.5 mm short of full. After a few commands it's filled, with
@@ -190,12 +185,12 @@ test "an overfull reel has no tape left to take, and only the stop's time remain
 test "either reel goes back to where it was loaded, whatever the counter was set to" {
   direction = each(Direction.all)
   var bench = Bench.new(Rig.new(Deck {}, :five_inch, 100.0, :five_inch, 100.0))
-  bench.hold_arm_at(each(0.3, 0.7))
+  arm = each(0.3, 0.7)
   start = each(7_000_000, -7_000_000)
   if direction is :forward {
-    bench.driver.load(22_000, 22_000, start, right_full: 30_000)
+    bench.begin_loading(arm, start, right_full: 30_000)
   } else {
-    bench.driver.load(22_000, 22_000, start, left_full: 30_000)
+    bench.begin_loading(arm, start, left_full: 30_000)
   }
 
   bench.measure()

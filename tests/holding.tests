@@ -3,11 +3,10 @@
 import random
 import reeltape { Deck, Sensors, State, ips_7_1_2 }
 import ../simulator { Reel, Rig }
-import ./bench { Bench, any_loading }
+import ./bench { Bench, any_loading, usual_drag }
 
-fn held_for(time: Duration, drag: F64 = 0.06) -> Bench {
-  var bench = Bench.new(Rig.new(Deck {}, :seven_inch, 360.0, :seven_inch, 2.0))
-  bench.rig.head_drag = drag
+fn held_for(time: Duration, drag: F64 = usual_drag) -> Bench {
+  var bench = Bench.new(Rig.new(Deck {}, :seven_inch, 360.0, :seven_inch, 2.0), drag)
   bench.begin_loading()
   bench.hold(time)
   bench

@@ -1,12 +1,12 @@
 // What ends a passage early, and what's reported of it afterward.
 
 import reeltape { PassageReport, ips_7_1_2 }
-import ./bench { Bench }
-import ./recorder { interview, report }
+import ./bench { Bench, interview_tape, measured }
+import ./recorder { report }
 
 // From 20 m to 22 m three times, just as the counter passes 21 m in the second pass.
 fn in_second_pass() -> Bench {
-  var bench = interview()
+  var bench = measured(interview_tape)
   bench.driver.play_passage(20_000_000, 22_000_000, ips_7_1_2, passes: 3)
   while report(bench).whole_passes == 0 { bench.tick() }
   while not bench.driver.is_recording() or bench.driver.position() < 21_000_000 { bench.tick() }
@@ -88,7 +88,7 @@ test "a new passage replaces the old one, and runs up afresh" {
 }
 
 test "unloading interrupts a passage that has yet to move the tape" {
-  var bench = interview()
+  var bench = measured(interview_tape)
   bench.driver.play_passage(20_000_000, 22_000_000, ips_7_1_2)
   bench.driver.unload()
   bench.run(1s)
@@ -97,7 +97,7 @@ test "unloading interrupts a passage that has yet to move the tape" {
 }
 
 test "a passage is complete before the tape has stopped, and nothing can then interrupt it" {
-  var bench = interview()
+  var bench = measured(interview_tape)
   bench.driver.play_passage(2_000_000, 2_100_000, ips_7_1_2)
   while not bench.driver.is_recording() { bench.tick() }
   while bench.driver.is_recording() { bench.tick() }

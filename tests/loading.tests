@@ -21,7 +21,7 @@ test "a full reel of 2-inch tape is caught too, though it's forty times as heavy
 }
 
 test "a tape at rest stays at rest" {
-  var bench = loaded(:three_inch, :fourteen_inch)
+  var bench = loaded(threaded(:three_inch, :fourteen_inch))
   for _ in 0..10_000 {
     bench.tick()
     expect bench.driver.is_stopped()
@@ -55,7 +55,7 @@ test "a reel of over four times its hub's radius isn't taken on" {
 }
 
 test "unloading lets the tension go, and isn't a fault" {
-  var bench = loaded(:five_inch, :seven_inch)
+  var bench = loaded(threaded(:five_inch, :seven_inch))
   bench.driver.unload()
   bench.run(5s)
   expect bench.driver.state == :unloaded and bench.rig.arm_tension() == 0.0
@@ -63,7 +63,7 @@ test "unloading lets the tension go, and isn't a fault" {
 }
 
 test "unloading two 14-inch reels doesn't spill their tape" {
-  var bench = loaded(:fourteen_inch, :fourteen_inch)
+  var bench = loaded(threaded(:fourteen_inch, :fourteen_inch))
   bench.driver.unload()
   bench.run(10s)
   expect bench.rig.slack() < 0.05
@@ -81,8 +81,7 @@ test "tape that has slid back stands still for a fifth of a second before it's d
 // With no stop in the middle, the quickest of these would take 0.6 s.
 test "the stop adds less than half a second to a load, counted from when the operator lets go" {
   size = each(ReelSize.all)
-  var bench = Bench.new(threaded(size, size, share: each(0.1, 0.9)))
-  bench.rig.head_drag = each(0.06, 0.25)
+  var bench = Bench.new(threaded(size, size, share: each(0.1, 0.9)), drag: each(0.06, 0.25))
   bench.begin_loading(arm: each(0.3, 0.5, 0.7))
   bench.hold(each(0s, 1s, 2s))
   bench.run(1100ms)

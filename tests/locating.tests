@@ -2,16 +2,8 @@
 
 import random
 import reeltape { Deck }
-import ../simulator { ReelSize, Rig }
-import ./bench { Bench, any_measured, any_step, measured_with_right, most_drag }
-
-fn measured_with(size: ReelSize, on_each: F64, drag: F64) -> Bench {
-  var bench = Bench.new(Rig.new(Deck {}, size, on_each, size, on_each))
-  bench.rig.head_drag = drag
-  bench.load()
-  bench.measure()
-  bench
-}
+import ../simulator { Rig }
+import ./bench { Bench, any_measured, any_step, interview_tape, measured, most_drag }
 
 // Locates a place that's `step` µm away, and returns how far from it the tape stopped.
 fn miss(edit bench: Bench, step: Int) -> Int {
@@ -22,19 +14,19 @@ fn miss(edit bench: Bench, step: Int) -> Int {
 }
 
 test "a short locate on small reels gets there" {
-  var bench = measured_with(:three_inch, 48.0, drag: 0.06)
+  var bench = measured(Rig.new(Deck {}, :three_inch, 48.0, :three_inch, 48.0))
   expect miss(edit bench, -10_000) < 500
   expect bench.driver.state == :ready
 }
 
 test "a short locate gets there with the most drag" {
-  var bench = measured_with(:seven_inch, 180.0, most_drag)
+  var bench = measured(Rig.new(Deck {}, :seven_inch, 180.0, :seven_inch, 180.0), most_drag)
   expect miss(edit bench, -5000) < 1000
   expect bench.driver.state == :ready
 }
 
 test "a short locate on tape that has stuck is halted gently" {
-  var bench = measured_with(:seven_inch, 180.0, most_drag)
+  var bench = measured(Rig.new(Deck {}, :seven_inch, 180.0, :seven_inch, 180.0), most_drag)
   bench.rig.head_drag = 50.0
   bench.driver.locate(bench.driver.position() - 5000)
   bench.run(10s)
@@ -64,9 +56,7 @@ test "any locate that can't get there is halted as stuck, and gently" {
 // This deck's motors can't pull hard enough to reach its drag limit.
 test "a locate that can't get there gives up, even if it never strains" {
   deck = Deck { drag_limit: 2000, max_torque: 60_000 }
-  var bench = Bench.new(Rig.new(deck, :seven_inch, 180.0, :seven_inch, 180.0))
-  bench.load()
-  bench.measure()
+  var bench = measured(Rig.new(deck, :seven_inch, 180.0, :seven_inch, 180.0))
   bench.rig.head_drag = 50.0
   bench.driver.locate(bench.driver.position() + each(2000, -2000))
   bench.run(4s)
@@ -74,7 +64,7 @@ test "a locate that can't get there gives up, even if it never strains" {
 }
 
 test "a stop ends the creep to a place, and its pull" {
-  var bench = measured_with(:three_inch, 48.0, most_drag)
+  var bench = measured(Rig.new(Deck {}, :three_inch, 48.0, :three_inch, 48.0), most_drag)
   bench.driver.locate(bench.driver.position() - 10_000)
   bench.run(20ms)
   while bench.driver.velocity() != 0 { bench.tick() }
@@ -109,13 +99,13 @@ fn hold_down(edit bench: Bench, target: Int, time: Duration) {
 }
 
 test "a locate that's held down leaves the tape ready at its place" {
-  var bench = measured_with_right(:seven_inch, 5.0)
+  var bench = measured(interview_tape)
   hold_down(edit bench, 12_000_000, 30s)
   expect bench.driver.state == :ready and (bench.driver.position() - 12_000_000).abs() < 500
 }
 
 test "a locate that's held down still finds that the tape has stuck" {
-  var bench = measured_with_right(:seven_inch, 5.0)
+  var bench = measured(interview_tape)
   bench.run(1s)
   bench.rig.head_drag = 50.0
   hold_down(edit bench, bench.driver.position() + each(5000, -5000), 4s)

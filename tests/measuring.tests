@@ -6,7 +6,7 @@ import ./bench { Bench, loaded, measured, threaded }
 test "a turn of each reel measures its radius to a fiftieth of a millimeter" {
   left = each(ReelSize.all)
   right = each(ReelSize.three_inch, ReelSize.fourteen_inch)
-  var bench = loaded(left, right, share: each(0.1, 0.9))
+  var bench = loaded(threaded(left, right, share: each(0.1, 0.9)))
   bench.driver.play(each(Direction.all), ips_15)
   for _ in 0..8000 {
     bench.tick()
@@ -22,7 +22,7 @@ test "a turn of each reel measures its radius to a fiftieth of a millimeter" {
 }
 
 test "the smaller reel's turn isn't enough" {
-  var bench = loaded(:three_inch, :ten_inch)
+  var bench = loaded(threaded(:three_inch, :ten_inch))
   bench.driver.play(:forward, ips_7_1_2)
   bench.run(2200ms)
   expect bench.driver.left_reel().is_measured and not bench.driver.right_reel().is_measured
@@ -30,14 +30,16 @@ test "the smaller reel's turn isn't enough" {
 }
 
 test "loading a tape gives a first guess at its reels" {
-  bench = loaded(:fourteen_inch, :fourteen_inch, share: 0.1)
+  bench = loaded(threaded(:fourteen_inch, :fourteen_inch, share: 0.1))
   expect not bench.driver.left_reel().is_measured
   expect (F64(bench.driver.left_reel().radius) * 1e-6 / bench.rig.left.radius - 1.0).abs() < 0.1
 }
 
 test "loading gives the right reel's radius to an eighth, however much the heads drag" {
-  var bench = Bench.new(threaded(:five_inch, each(ReelSize.all), share: each(0.01, 0.2, 0.99)))
-  bench.rig.head_drag = each(0.0, 0.12, 0.25)
+  var bench = Bench.new(
+    threaded(:five_inch, each(ReelSize.all), share: each(0.01, 0.2, 0.99)),
+    drag: each(0.0, 0.12, 0.25),
+  )
   bench.load(arm: each(0.26, 0.74))
   expect bench.driver.state == :ready and not bench.driver.right_reel().is_measured
   expect (F64(bench.driver.right_reel().radius) * 1e-6 / bench.rig.right.radius - 1.0).abs() < 0.125
@@ -45,7 +47,7 @@ test "loading gives the right reel's radius to an eighth, however much the heads
 }
 
 test "the reels may have been changed, so loading forgets what was measured" {
-  var bench = measured(:five_inch, :five_inch)
+  var bench = measured(threaded(:five_inch, :five_inch))
   bench.driver.unload()
   expect not bench.driver.is_measured()
 
@@ -54,7 +56,7 @@ test "the reels may have been changed, so loading forgets what was measured" {
 }
 
 test "a reel that's smaller than the hub that it was said to have halts the driver" {
-  var bench = loaded(:five_inch, :five_inch, share: 0.1)
+  var bench = loaded(threaded(:five_inch, :five_inch, share: 0.1))
   bench.driver.unload()
   bench.hold_arm_at(0.5)
   bench.driver.load(22_000, 35_000)
@@ -64,7 +66,7 @@ test "a reel that's smaller than the hub that it was said to have halts the driv
 }
 
 test "a reel whose counter has died halts the driver" {
-  var bench = measured(:five_inch, :five_inch)
+  var bench = measured(threaded(:five_inch, :five_inch))
   dead = bench.rig.sensors().left
   bench.driver.play(:forward, ips_15)
   for _ in 0..8000 {

@@ -7,7 +7,7 @@ test "every size of reel plays at a steady speed and a steady tension, either wa
   size = each(ReelSize.all)
   direction = each(Direction.all)
   speed = each(ips_1_7_8, ips_30)
-  var bench = loaded(size, size, share: 0.2)
+  var bench = loaded(threaded(size, size, share: 0.2))
   bench.driver.play(direction, speed)
   bench.run(8s)
 
@@ -20,7 +20,7 @@ test "every size of reel plays at a steady speed and a steady tension, either wa
 }
 
 test "a stop keeps the tension, and the counter says how far the tape went" {
-  var bench = loaded(:five_inch, :ten_inch)
+  var bench = loaded(threaded(:five_inch, :ten_inch))
   bench.driver.play(:forward, ips_7_1_2)
   bench.run(5s)
   bench.driver.stop()
@@ -31,7 +31,7 @@ test "a stop keeps the tension, and the counter says how far the tape went" {
 }
 
 test "the tape stands still for a fifth of a second before it turns back" {
-  var bench = loaded(each(ReelSize.all), :seven_inch)
+  var bench = loaded(threaded(each(ReelSize.all), :seven_inch))
   bench.driver.play(:forward, ips_7_1_2)
   bench.run(3s)
   bench.driver.play(:backward, ips_7_1_2)
@@ -48,8 +48,7 @@ test "the tape stands still for a fifth of a second before it turns back" {
 
 test "a command waits until a tape that's just been loaded has settled" {
   var bench = Bench.new(threaded(:ten_inch, :ten_inch))
-  bench.hold_arm_at(0.3)
-  bench.driver.load(57_000, 57_000, position: 5_000_000)
+  bench.begin_loading(arm: 0.3, position: 5_000_000)
   bench.driver.play(:forward, ips_7_1_2)
   bench.run(200ms)
   expect bench.driver.state == :settling and bench.driver.velocity() == 0
@@ -60,8 +59,7 @@ test "a command waits until a tape that's just been loaded has settled" {
 
 test "a stop while the tape is settling drops the command that was waiting" {
   var bench = Bench.new(threaded(:ten_inch, :ten_inch))
-  bench.hold_arm_at(0.3)
-  bench.driver.load(57_000, 57_000)
+  bench.begin_loading(arm: 0.3)
   bench.driver.play(:forward, ips_7_1_2)
   bench.run(200ms)
   expect bench.driver.state == :settling
@@ -76,7 +74,7 @@ test "a stop while the tape is settling drops the command that was waiting" {
 }
 
 test "unloading is refused until the stop is confirmed, though no speed is commanded" {
-  var bench = loaded(:five_inch, :ten_inch)
+  var bench = loaded(threaded(:five_inch, :ten_inch))
   bench.driver.play(:forward, ips_7_1_2)
   bench.run(3s)
   bench.driver.stop()

@@ -1,7 +1,6 @@
 // A recorder that follows the driver's signal, for the tests of passages.
 
-import reeltape { Deck, PassageReport }
-import ../simulator { Rig }
+import reeltape { PassageReport }
 import ./bench { Bench }
 
 // One time that the signal was on: when it came on, for how long, and the counter at each end.
@@ -43,17 +42,4 @@ pub fn listen(edit bench: Bench, start: Int, finish: Int, speed: Int) -> Heard {
 
 pub fn report(bench: Bench) -> PassageReport {
   bench.driver.passage_report() else panic("there's no passage to report")
-}
-
-// 360 m on the left and 5 m on the right.
-pub fn seven_inch() -> Bench {
-  Bench.new(Rig.new(Deck {}, :seven_inch, 360.0, :seven_inch, 5.0))
-}
-
-// The same, played until both reels are measured, and stopped.
-pub fn interview() -> Bench {
-  var bench = seven_inch()
-  bench.load()
-  bench.measure()
-  bench
 }

@@ -2,7 +2,7 @@ import math { pi }
 import reeltape { Deck, ips_30, ips_7_1_2 }
 import ../simulator { ReelSize, Rig }
 import ../units { Direction }
-import ./bench { Bench, loaded, measured }
+import ./bench { Bench, loaded, measured, threaded }
 
 fn seconds_remaining(bench: Bench) -> F64 {
   (bench.driver.time_remaining() else panic("there's no estimate")).float_seconds()
@@ -12,7 +12,7 @@ fn seconds_remaining(bench: Bench) -> F64 {
 fn seconds_to_finish(edit bench: Bench) -> F64 { bench.finish().float_seconds() - 0.2 }
 
 test "there's no time remaining to the end until the tape's thickness has been found" {
-  var bench = loaded(:five_inch, :five_inch)
+  var bench = loaded(threaded(:five_inch, :five_inch))
   expect bench.driver.time_remaining() == 0s
 
   bench.driver.play(:forward, ips_7_1_2)
@@ -25,7 +25,7 @@ test "there's no time remaining to the end until the tape's thickness has been f
 }
 
 test "the tape left and the time remaining to its end are right to within two percent" {
-  var bench = measured(:five_inch, :seven_inch)
+  var bench = measured(threaded(:five_inch, :seven_inch))
   bench.driver.play(:forward, ips_30)
   bench.run(15s)
   if each(false, true) { bench.driver.wind(:forward) }
@@ -38,7 +38,7 @@ test "the tape left and the time remaining to its end are right to within two pe
 }
 
 test "the time remaining to a place is known at once, and counts the turn back" {
-  var bench = measured(:seven_inch, :seven_inch)
+  var bench = measured(threaded(:seven_inch, :seven_inch))
   bench.driver.play(:forward, ips_30)
   bench.run(3s)
   bench.driver.locate(each(20_000_000, -20_000_000))
@@ -48,8 +48,7 @@ test "the time remaining to a place is known at once, and counts the turn back" 
 
 // Nine tenths of a reel on the left, played until it's measured and not stopped.
 fn just_measured(size: ReelSize, on_right: F64) -> Bench {
-  var bench = Bench.new(Rig.new(Deck {}, size, 0.9 * size.capacity(35e-6), size, on_right))
-  bench.load()
+  var bench = loaded(Rig.new(Deck {}, size, 0.9 * size.capacity(35e-6), size, on_right))
   bench.play_until_measured()
   bench
 }
@@ -84,8 +83,7 @@ test "a time isn't given while either reel is still unweighed" {
     (ReelSize.fourteen_inch, ReelSize.three_inch),
     (ReelSize.three_inch, ReelSize.fourteen_inch),
   )
-  var bench = Bench.new(Rig.new(Deck {}, left, 80.0, right, 5.0))
-  bench.load()
+  var bench = loaded(Rig.new(Deck {}, left, 80.0, right, 5.0))
   bench.play_until_measured()
   bench.driver.locate(40_000_000)
   var ticks_with_one = 0
@@ -103,8 +101,7 @@ test "a time isn't given while either reel is still unweighed" {
 
 test "a time that weighing could shorten by only a few percent isn't given either" {
   var bench =
-    Bench.new(Rig.new(Deck { wind_speed: 800_000 }, :fourteen_inch, 2000.0, :fourteen_inch, 2.0))
-  bench.load()
+    loaded(Rig.new(Deck { wind_speed: 800_000 }, :fourteen_inch, 2000.0, :fourteen_inch, 2.0))
   bench.play_until_measured()
   bench.driver.locate(100_000_000)
   expect not bench.is_weighed() and bench.driver.time_remaining() is none
@@ -132,8 +129,7 @@ test "the tape left is right to 5% from its first reading on, for any reel and t
   thickness = each(12e-6, 52e-6)
   direction = each(Direction.all)
   half = size.capacity(thickness) / 2.0
-  var bench = Bench.new(Rig.new(Deck {}, size, half, size, half, thickness))
-  bench.load()
+  var bench = loaded(Rig.new(Deck {}, size, half, size, half, thickness))
   bench.play_until_measured()
   bench.driver.wind(direction)
   while bench.driver.tape_left(direction) is none and bench.driver.is_loaded() { bench.tick() }
@@ -148,7 +144,7 @@ test "the tape left is right to 5% from its first reading on, for any reel and t
 }
 
 test "there's no time remaining after a fault" {
-  var bench = measured(:seven_inch, :seven_inch)
+  var bench = measured(threaded(:seven_inch, :seven_inch))
   bench.rig.part_splice()
   bench.run(1s)
   expect bench.driver.time_remaining() is none and bench.driver.tape_left(:forward) is none
@@ -157,8 +153,7 @@ test "there's no time remaining after a fault" {
 // The radius is read to a few µm, and near the end that's a good part of what's left of thin tape.
 test "the time to the end of thin tape, or to a place near it, allows for the gentle approach" {
   size = each(ReelSize.three_inch, ReelSize.seven_inch, ReelSize.fourteen_inch)
-  var bench = Bench.new(Rig.new(Deck {}, size, 90.0, size, 5.0, thickness: 12e-6))
-  bench.load()
+  var bench = loaded(Rig.new(Deck {}, size, 90.0, size, 5.0, thickness: 12e-6))
   bench.play_until_measured()
   (target, slack) = each((75_000_000, 0.25), (90_000_000, 2.0))
   bench.driver.locate(target)

@@ -1,14 +1,14 @@
 // Setting the counter renumbers the tape, and does nothing else.
 
 import reeltape { PassageReport, ips_7_1_2 }
-import ./bench { Bench }
-import ./recorder { interview, listen, report, seven_inch }
+import ./bench { Bench, interview_tape, loaded, measured }
+import ./recorder { listen, report }
 
 const km = 1_000_000_000
 
 // The tape is stopped 12 m from where it was loaded, and the counter reads 0.
 fn zeroed_at_a_mark() -> Bench {
-  var bench = interview()
+  var bench = measured(interview_tape)
   bench.driver.locate(12_000_000)
   _ = bench.finish()
   bench.driver.set_counter(0)
@@ -30,7 +30,7 @@ test "the counter is zeroed at a mark without moving the tape, and a locate goes
 }
 
 test "the counter is set while the tape plays, and the speed doesn't change" {
-  var bench = interview()
+  var bench = measured(interview_tape)
   bench.driver.play(:forward, ips_7_1_2)
   while bench.driver.position() < 3_000_000 { bench.tick() }
   bench.driver.set_counter(100_000_000)
@@ -43,8 +43,7 @@ test "the counter is set while the tape plays, and the speed doesn't change" {
 }
 
 test "the counter is set before the reels are measured, which still has to be done" {
-  var bench = seven_inch()
-  bench.load()
+  var bench = loaded(interview_tape)
   bench.driver.set_counter(-2_000_000)
   expect bench.driver.position() == -2_000_000
   expect bench.driver.wind(:forward) fails :not_measured
@@ -57,7 +56,7 @@ test "the counter is set before the reels are measured, which still has to be do
 }
 
 test "the counter is set while the tape settles" {
-  var bench = seven_inch()
+  var bench = Bench.new(interview_tape)
   bench.begin_loading()
   bench.driver.set_counter(7_000_000)
   expect bench.driver.state == :settling and bench.driver.position() == 7_000_000
@@ -67,7 +66,7 @@ test "the counter is set while the tape settles" {
 }
 
 test "the counter can't be set before a load, after an unload or after a fault" {
-  var bench = seven_inch()
+  var bench = Bench.new(interview_tape)
   expect_not_loaded(edit bench)
 
   bench = zeroed_at_a_mark()
@@ -89,7 +88,7 @@ fn expect_not_loaded(edit bench: Bench) {
 }
 
 test "the counter is set again and again, and the next load sets it afresh" {
-  var bench = interview()
+  var bench = measured(interview_tape)
   for reading in [50 * km, -50 * km, 1_234_567] {
     bench.driver.set_counter(reading)
     expect bench.driver.position() == reading
@@ -102,7 +101,7 @@ test "the counter is set again and again, and the next load sets it afresh" {
 }
 
 test "a locate that's under way keeps its place on the tape, and its time" {
-  var bench = interview()
+  var bench = measured(interview_tape)
   bench.driver.locate(30_000_000)
   while bench.driver.position() < 10_000_000 { bench.tick() }
   to_go = 30_000_000 - bench.driver.position()
@@ -139,7 +138,7 @@ test "a later passage goes by the new readings" {
 
 // From 20 m to 22 m twice, just as the counter passes 21 m in the first pass.
 fn recording() -> Bench {
-  var bench = interview()
+  var bench = measured(interview_tape)
   bench.driver.play_passage(20_000_000, 22_000_000, ips_7_1_2, passes: 2)
   while bench.driver.position() < 21_000_000 { bench.tick() }
   bench
@@ -178,9 +177,8 @@ test "an interrupted passage is resumed from the same place after the counter is
 // The command is for a place that's 150 km from where the readings began at the loading.
 test "a locate or a passage across the whole range of readings parks the tape at its end" {
   way = each(1, -1)
-  var bench = seven_inch()
-  bench.hold_arm_at(0.5)
-  bench.driver.load(28_000, 28_000, position: way * 50 * km)
+  var bench = Bench.new(interview_tape)
+  bench.begin_loading(position: way * 50 * km)
   bench.run(3s)
   bench.measure()
   bench.driver.set_counter(-way * 50 * km)

@@ -2,9 +2,9 @@
 
 import random
 import reeltape { Deck, Driver, Sensors, ips_30 }
-import ../simulator { ReelSize, Rig }
+import ../simulator { Rig }
 import ../units { Hub }
-import ./bench { Asked, Bench, any_measured, ask_for_a_passage, press_a_button }
+import ./bench { Asked, Bench, any_measured, any_size, ask_for_a_passage, press_a_button }
 
 // Watches a driver from outside.
 data Watch { velocity: Int = 0, heading: Int = 0, ticks_at_rest: Int = 0 }
@@ -71,8 +71,8 @@ test "sound tape isn't halted on decks that are drawn at random" {
 }
 
 fn expect_sound_session(deck: Deck, edit rng: random.Rng) {
-  left = ReelSize.all[rng.below(ReelSize.all.size)]
-  right = ReelSize.all[rng.below(ReelSize.all.size)]
+  left = any_size(edit rng)
+  right = any_size(edit rng)
   thickness = 12e-6 + 45e-6 * rng.float()
 
   // Each reel has from 15 m to all that it can hold, with room left for the other's.

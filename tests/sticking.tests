@@ -2,10 +2,7 @@ import random
 import reeltape { Deck, ips_1_7_8, ips_7_1_2 }
 import ../simulator { ReelSize, Rig }
 import ../units { Direction }
-import ./bench {
-  Bench, any_resting, jog, loaded, measured, measured_on, measured_with_right, press_a_button,
-  threaded,
-}
+import ./bench { Bench, any_resting, any_size, jog, loaded, measured, press_a_button, threaded }
 
 const sizes = [ReelSize.three_inch, ReelSize.seven_inch, ReelSize.fourteen_inch]
 
@@ -21,7 +18,7 @@ fn gum_up_heads(edit bench: Bench) {
 
 test "tape that starts to stick at the heads is stopped before it's pulled hard" {
   size = each(sizes)
-  var bench = measured(size, size, share: each(0.2, 0.8))
+  var bench = measured(threaded(size, size, share: each(0.2, 0.8)))
   bench.driver.play(each(Direction.all), each(ips_1_7_8, ips_7_1_2))
   bench.run(3s)
   gum_up_heads(edit bench)
@@ -30,7 +27,7 @@ test "tape that starts to stick at the heads is stopped before it's pulled hard"
 }
 
 test "tape that sticks while it's winding is stopped too" {
-  var bench = measured(each(sizes[1..]), each(sizes[1..]), share: each(0.2, 0.8))
+  var bench = measured(threaded(each(sizes[1..]), each(sizes[1..]), share: each(0.2, 0.8)))
   bench.driver.wind(each(Direction.all))
   bench.run(8s)
   gum_up_heads(edit bench)
@@ -39,7 +36,7 @@ test "tape that sticks while it's winding is stopped too" {
 }
 
 test "tape that goes on sticking after the halt isn't jerked as a rewind is stopped" {
-  var bench = measured_on(Rig.new(Deck {}, :ten_inch, 500.0, :ten_inch, 500.0))
+  var bench = measured(Rig.new(Deck {}, :ten_inch, 500.0, :ten_inch, 500.0))
   bench.driver.wind(:backward)
   bench.run(8s)
   for _ in 0..740 {
@@ -54,8 +51,7 @@ test "tape that goes on sticking after the halt isn't jerked as a rewind is stop
 
 test "a heavy reel that's speeding up doesn't explain away the drag, weighed or not" {
   left = each(ReelSize.three_inch, ReelSize.seven_inch_wide)
-  var bench = Bench.new(Rig.new(Deck {}, left, 90.0, :fourteen_inch, 5.0))
-  bench.load()
+  var bench = loaded(Rig.new(Deck {}, left, 90.0, :fourteen_inch, 5.0))
   bench.play_until_measured()
   bench.driver.wind(:forward)
   bench.run(each(0s, 500ms, 1s, 2s))
@@ -65,7 +61,7 @@ test "a heavy reel that's speeding up doesn't explain away the drag, weighed or 
 
 test "tape that's stuck fast from the start isn't torn free" {
   size = each(sizes)
-  var bench = loaded(size, size, share: each(0.05, 0.95))
+  var bench = loaded(threaded(size, size, share: each(0.05, 0.95)))
   bench.rig.head_drag = 50.0
   bench.driver.play(each(Direction.all), ips_7_1_2)
   bench.run(3s)
@@ -73,7 +69,7 @@ test "tape that's stuck fast from the start isn't torn free" {
 }
 
 test "tape that sticks during a pause isn't snatched by a reel that's been weighed" {
-  var bench = measured(each(sizes), each(sizes), share: each(0.05, 0.95))
+  var bench = measured(threaded(each(sizes), each(sizes), share: each(0.05, 0.95)))
   bench.weigh()
   bench.rig.head_drag = each(0.9, 50.0)
   bench.driver.wind(each(Direction.all))
@@ -82,7 +78,7 @@ test "tape that sticks during a pause isn't snatched by a reel that's been weigh
 }
 
 test "doubt from a hard stop doesn't excuse a pull on tape that sticks just afterward" {
-  var bench = measured(:seven_inch, :fourteen_inch, share: 0.05)
+  var bench = measured(threaded(:seven_inch, :fourteen_inch, share: 0.05))
   bench.weigh()
   bench.driver.play(:backward, ips_7_1_2)
   bench.run(1s)
@@ -95,8 +91,7 @@ test "doubt from a hard stop doesn't excuse a pull on tape that sticks just afte
 }
 
 test "an empty 14-inch reel doesn't snatch stuck tape before it's been weighed either" {
-  var bench = Bench.new(Rig.new(Deck {}, :seven_inch, 90.0, :fourteen_inch, 2.0))
-  bench.load()
+  var bench = loaded(Rig.new(Deck {}, :seven_inch, 90.0, :fourteen_inch, 2.0))
   bench.rig.head_drag = 50.0
   bench.driver.play(:forward, ips_7_1_2)
   bench.run(3s)
@@ -114,7 +109,7 @@ fn stick_and_tap(edit bench: Bench, step: Int, time: Duration) {
 test "tape that stuck at rest isn't snatched when a short locate backward is stopped" {
   (size, drag, step, time) =
     each((ReelSize.three_inch, 0.25, 5000, 200ms), (ReelSize.five_inch, 0.06, 4000, 140ms))
-  var bench = measured_with_right(size, 5.0, drag)
+  var bench = measured(Rig.new(Deck {}, :seven_inch, 360.0, size, 5.0), drag)
   stick_and_tap(edit bench, step, time)
   bench.driver.stop()
   bench.run(5s)
@@ -122,7 +117,7 @@ test "tape that stuck at rest isn't snatched when a short locate backward is sto
 }
 
 test "nor when that locate gives way to a play forward" {
-  var bench = measured_with_right(:three_inch, 5.0, drag: 0.25)
+  var bench = measured(Rig.new(Deck {}, :seven_inch, 360.0, :three_inch, 5.0), drag: 0.25)
   stick_and_tap(edit bench, 5000, 200ms)
   bench.driver.play(:forward, ips_7_1_2)
   bench.run(5s)
@@ -185,7 +180,7 @@ test "nor do two buttons that are pressed in turn pull it any harder" {
 }
 
 test "a roller that flickers by a count doesn't pass for tape that's free" {
-  var bench = measured(:fourteen_inch, :fourteen_inch, share: 0.05)
+  var bench = measured(threaded(:fourteen_inch, :fourteen_inch, share: 0.05))
   bench.weigh()
   bench.rig.head_drag = 50.0
   bench.driver.wind(:forward)
@@ -201,7 +196,7 @@ test "a roller that flickers by a count doesn't pass for tape that's free" {
 test "layers that won't peel off the reel halt the driver" {
   size = each(sizes)
   direction = each(Direction.all)
-  var bench = measured(size, size)
+  var bench = measured(threaded(size, size))
   bench.driver.play(direction, ips_7_1_2)
   bench.run(3s)
   if direction is :forward { bench.rig.left.adhesion = 0.6 } else { bench.rig.right.adhesion = 0.6 }
@@ -211,7 +206,7 @@ test "layers that won't peel off the reel halt the driver" {
 
 test "drag that's under the deck's limit isn't a fault" {
   size = each(sizes)
-  var bench = loaded(size, size, share: each(0.3, 0.7))
+  var bench = loaded(threaded(size, size, share: each(0.3, 0.7)))
   bench.rig.head_drag = 0.2
   bench.measure()
   bench.driver.locate(each(10_000_000, -10_000_000))
@@ -221,8 +216,7 @@ test "drag that's under the deck's limit isn't a fault" {
 
 test "tape that sticks while it's being loaded isn't pulled harder and harder" {
   var bench = Bench.new(Rig.new(Deck {}, :three_inch, 90.0, :three_inch, 1.0))
-  bench.hold_arm_at(0.26)
-  bench.driver.load(15_000, 15_000)
+  bench.begin_loading(arm: 0.26)
   bench.rig.right.spin = -5.0
   bench.run(60ms)
   bench.rig.head_drag = 50.0
@@ -233,10 +227,8 @@ test "tape that sticks while it's being loaded isn't pulled harder and harder" {
 test "tape that sticks at any moment of its loading is neither snatched nor unwound" {
   set_time_limit(120s)
   size = each(sizes)
-  var bench = Bench.new(threaded(size, size, share: each(0.01, 0.3, 0.99)))
-  bench.rig.head_drag = each(0.0, 0.2)
-  bench.hold_arm_at(each(0.26, 0.74))
-  bench.driver.load(size.hub_radius(), size.hub_radius())
+  var bench = Bench.new(threaded(size, size, share: each(0.01, 0.3, 0.99)), drag: each(0.0, 0.2))
+  bench.begin_loading(arm: each(0.26, 0.74))
   bench.driver.play(:forward, ips_7_1_2)
   bench.run(Duration.from_ms(each(0, 40, 60, 80, 100, 120, 160, 200, 300, 400)))
   bench.rig.head_drag = 50.0
@@ -254,12 +246,11 @@ test "tape that sticks at any moment of its loading is neither snatched nor unwo
 // is when drag is hardest to tell from inertia.
 fn stick_at_random(seed: Int) -> Bench {
   var rng = random.new(seed)
-  left = ReelSize.all[rng.below(ReelSize.all.size)]
-  right = ReelSize.all[rng.below(ReelSize.all.size)]
+  left = any_size(edit rng)
+  right = any_size(edit rng)
   on_left = 20.0 + (left.capacity(35e-6) - 20.0) * rng.float().powi(2)
   on_right = 2.0 + (right.capacity(35e-6) - 20.0) * rng.float().powi(4)
-  var bench = Bench.new(Rig.new(Deck {}, left, on_left, right, on_right))
-  bench.load()
+  var bench = loaded(Rig.new(Deck {}, left, on_left, right, on_right))
   match rng.below(3) {
     0 => {}
     1 => bench.play_until_measured()

@@ -4,8 +4,8 @@ import random
 import reeltape { Deck, ips_15, ips_1_7_8, ips_30, ips_7_1_2 }
 import ../simulator { Rig }
 import ../units { Direction }
-import ./bench { Bench, any_loading, any_step, most_drag }
-import ./recorder { interview, report, seven_inch }
+import ./bench { Bench, any_loading, any_step, interview_tape, loaded, measured, most_drag }
+import ./recorder { report }
 
 // What was said at one tick.
 data Said { tick: Int, time: Duration, passes_left: Int }
@@ -34,7 +34,7 @@ fn expect_true_times(edit bench: Bench, passes: Int) -> Int {
 }
 
 test "the time is right from the command to the last rest, and is never withheld" {
-  var bench = interview()
+  var bench = measured(interview_tape)
   if each(false, true) {
     bench.driver.wind(:forward)
     bench.run(8s)
@@ -48,8 +48,7 @@ test "the time is right from the command to the last rest, and is never withheld
 }
 
 test "a time that weighing could change is withheld until then" {
-  var bench = seven_inch()
-  bench.load()
+  var bench = loaded(interview_tape)
   bench.measure_without_weighing()
   bench.driver.play_passage(5_000_000, 6_000_000, ips_15, passes: 2)
   expect bench.driver.time_remaining() is none
@@ -58,7 +57,7 @@ test "a time that weighing could change is withheld until then" {
 }
 
 test "a time to where the tape is parked is withheld until the tape left is known" {
-  var bench = interview()
+  var bench = measured(interview_tape)
   bench.driver.play_passage(each(355_000_000, 400_000_000), 410_000_000, ips_15, passes: 2)
   while bench.driver.tape_left(:forward) is none {
     expect bench.driver.time_remaining() is none
@@ -70,25 +69,21 @@ test "a time to where the tape is parked is withheld until the tape left is know
 }
 
 test "the time is given for a passage that fits, though its run-up is parked at an unknown end" {
-  var bench = Bench.new(Rig.new(Deck {}, :seven_inch, 360.0, :seven_inch, 1.0))
-  bench.load()
-  bench.measure()
+  var bench = measured(Rig.new(Deck {}, :seven_inch, 360.0, :seven_inch, 1.0))
   bench.driver.play_passage(1_400_000, 1_800_000, ips_30, passes: 3)
   expect expect_true_times(edit bench, passes: 3) == 0
   expect report(bench).status == :complete and bench.driver.tape_left(:backward) is none
 }
 
 test "no time is counted for the passes after one that will be late" {
-  var bench = interview()
+  var bench = measured(interview_tape)
   bench.driver.play_passage(-10_000_000, 1_000_000, ips_7_1_2, passes: 1000)
   while bench.driver.position() > -3_000_000 { bench.tick() }
   expect expect_true_times(edit bench, passes: 1) == 0
 }
 
 test "every pass is counted for a passage that just fits, far away" {
-  var bench = Bench.new(Rig.new(Deck {}, :seven_inch, 180.0, :seven_inch, 180.0))
-  bench.load()
-  bench.measure()
+  var bench = measured(Rig.new(Deck {}, :seven_inch, 180.0, :seven_inch, 180.0))
   (there, back) = each((178_000_000, Direction.backward), (-177_500_000, Direction.forward))
   bench.driver.wind(back)
   bench.run(20s)
@@ -100,8 +95,7 @@ test "every pass is counted for a passage that just fits, far away" {
 // Where a reel is full moves a little with each of its turns.
 test "every pass is counted for a passage that just fits before a full reel" {
   var bench = Bench.new(Rig.new(Deck {}, :three_inch, 80.0, :seven_inch_wide, 405.0))
-  bench.hold_arm_at(0.5)
-  bench.driver.load(15_000, 50_000, right_full: 85_000)
+  bench.begin_loading(right_full: 85_000)
   bench.measure()
   bench.driver.locate(14_000_000)
   _ = bench.finish()
@@ -114,10 +108,7 @@ test "every pass is counted for a passage that just fits before a full reel" {
 
 // Each turn waits for a confirmed stop, and a light reel is slow to give one on tape that drags.
 test "the time is right when the tape has to turn twice to a run-up that's close by" {
-  var bench = Bench.new(Rig.new(Deck {}, :five_inch, 100.0, :three_inch, 40.0))
-  bench.rig.head_drag = most_drag
-  bench.load()
-  bench.measure()
+  var bench = measured(Rig.new(Deck {}, :five_inch, 100.0, :three_inch, 40.0), most_drag)
   bench.weigh()
   bench.driver.play(:backward, ips_7_1_2)
   bench.run(300ms)
@@ -127,10 +118,7 @@ test "the time is right when the tape has to turn twice to a run-up that's close
 }
 
 test "the time is right when the tape stops just past its run-up, and steps back to it" {
-  var bench = Bench.new(Rig.new(Deck {}, :five_inch, 100.0, :five_inch, 100.0))
-  bench.rig.head_drag = most_drag
-  bench.load()
-  bench.measure()
+  var bench = measured(Rig.new(Deck {}, :five_inch, 100.0, :five_inch, 100.0), most_drag)
   bench.weigh()
   bench.driver.play(:forward, ips_7_1_2)
   bench.run(3s)
@@ -153,9 +141,7 @@ test "the time is right when the tape stops just past its run-up, and steps back
 test "the time allows for how heavy the reels will be at a passage that's far away" {
   set_time_limit(120s)
   (on_left, on_right, start) = each((2290.0, 10.0, 1_000_000_000), (1150.0, 1150.0, 1_100_000_000))
-  var bench = Bench.new(Rig.new(Deck {}, :fourteen_inch, on_left, :fourteen_inch, on_right))
-  bench.load()
-  bench.measure()
+  var bench = measured(Rig.new(Deck {}, :fourteen_inch, on_left, :fourteen_inch, on_right))
   bench.driver.play_passage(start, start + 4_000_000, ips_30, passes: 60)
   _ = expect_true_times(edit bench, passes: 60)
   expect report(bench).status == :complete
@@ -179,7 +165,7 @@ test "the time is right for any reels, with any drag up to the most" {
 
 test "the most passes are all played, in the time that was given" {
   set_time_limit(120s)
-  var bench = interview()
+  var bench = measured(interview_tape)
   bench.driver.play_passage(2_000_000, 2_010_000, ips_7_1_2, passes: 1000)
   expect expect_true_times(edit bench, passes: 1000) == 0
   expect report(bench).status == :complete and report(bench).whole_passes == 1000

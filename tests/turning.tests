@@ -1,12 +1,13 @@
 // The tape itself stops before it turns back, also where no speed is commanded.
 
 import random
-import reeltape { ips_1_7_8, ips_7_1_2 }
+import reeltape { Deck, ips_1_7_8, ips_7_1_2 }
 import ../units { Direction }
 import ./bench {
-  Bench, any_loading, any_measured, any_resting, any_step, ask_for_a_passage, jog,
-  measured_with_right,
+  Bench, any_loading, any_measured, any_resting, any_step, ask_for_a_passage, interview_tape, jog,
+  measured,
 }
+import ../simulator { Rig }
 
 // Less than this is only the tape's stretch, in meters.
 const least_move = 0.00025
@@ -103,7 +104,7 @@ fn Trail.follow(edit self, edit bench: Bench, time: Duration) {
 }
 
 test "two short taps don't leave the tape going backward as it's played forward" {
-  var bench = measured_with_right(:three_inch, 80.0, drag: 0.25)
+  var bench = measured(Rig.new(Deck {}, :seven_inch, 360.0, :three_inch, 80.0), drag: 0.25)
   bench.run(1s)
   var trail = trail_from(bench.rig.position)
   for (direction, tap, pause) in [
@@ -138,7 +139,7 @@ test "any tape stops before it turns back, however quickly its commands are cut 
 }
 
 test "tape that's pulled back by hand isn't driven on until it has stopped" {
-  var bench = measured_with_right(:seven_inch, 5.0)
+  var bench = measured(interview_tape)
   direction = each(Direction.all)
   bench.driver.play(direction, 1000)
   bench.run(1s)

@@ -1,6 +1,6 @@
 import reeltape { Deck, ips_15, ips_30 }
 import ../simulator { ReelSize, Rig, roller_mass }
-import ./bench { Bench, loaded }
+import ./bench { Bench, loaded, threaded }
 
 // Changes the speed a few times, and leaves time for the gentlest change to end.
 fn exercise(edit bench: Bench) {
@@ -12,7 +12,7 @@ fn exercise(edit bench: Bench) {
 
 test "changes of speed weigh both reels to within a twentieth" {
   size = each(ReelSize.all)
-  var bench = loaded(size, size, share: each(0.02, 0.6))
+  var bench = loaded(threaded(size, size, share: each(0.02, 0.6)))
   expect not bench.driver.left_reel().is_weighed
   exercise(edit bench)
 
@@ -27,7 +27,7 @@ test "changes of speed weigh both reels to within a twentieth" {
 }
 
 test "acceleration is gentle until the reels are weighed, and then light ones get the deck's most" {
-  var bench = loaded(:five_inch, :five_inch)
+  var bench = loaded(threaded(:five_inch, :five_inch))
   expect bench.driver.acceleration_limit() == 100
   exercise(edit bench)
   expect bench.driver.acceleration_limit() == 1500
@@ -36,8 +36,7 @@ test "acceleration is gentle until the reels are weighed, and then light ones ge
 test "the heavier reel sets the limit, on either side, and its motor has torque to spare" {
   rig = Rig.new(Deck {}, :fourteen_inch, 2200.0, :five_inch, 50.0)
   swapped = Rig.new(Deck {}, :five_inch, 50.0, :fourteen_inch, 2200.0)
-  var bench = Bench.new(each(rig, swapped))
-  bench.load()
+  var bench = loaded(each(rig, swapped))
   exercise(edit bench)
   expect 600 < bench.driver.acceleration_limit() < 800
 
@@ -52,7 +51,7 @@ test "the heavier reel sets the limit, on either side, and its motor has torque 
 }
 
 test "a jump in the drag at just the wrong moment can't more than double a reel's inertia" {
-  var bench = loaded(:three_inch, :three_inch, share: 0.9)
+  var bench = loaded(threaded(:three_inch, :three_inch, share: 0.9))
   bench.driver.play(:forward, ips_15)
   bench.run(2540ms)
   before = bench.driver.right_reel().inertia
@@ -63,9 +62,7 @@ test "a jump in the drag at just the wrong moment can't more than double a reel'
 }
 
 test "motors that can barely hold the tension halt the driver" {
-  var bench =
-    Bench.new(Rig.new(Deck { max_torque: 84_000 }, :fourteen_inch, 2050.0, :five_inch, 9.0))
-  bench.load()
+  var bench = loaded(Rig.new(Deck { max_torque: 84_000 }, :fourteen_inch, 2050.0, :five_inch, 9.0))
   bench.driver.play(:forward, ips_15) catch _ {}
   bench.run(5s)
   expect bench.driver.state == :halted(:too_heavy)

@@ -1,6 +1,6 @@
 import reeltape { Deck, ips_7_1_2 }
 import ../simulator { ReelSize, Rig }
-import ./bench { Bench, loaded, measured, threaded }
+import ./bench { Bench, measured, threaded }
 
 test "winding and locating are refused until both reels have been measured" {
   var bench = Bench.new(threaded(:three_inch, :ten_inch))
@@ -22,18 +22,14 @@ test "winding and locating are refused until both reels have been measured" {
 }
 
 test "winding and locating keep to the deck's own speed" {
-  var bench = Bench.new(Rig.new(Deck { wind_speed: 1_000_000 }, :five_inch, 99.0, :five_inch, 9.0))
-  bench.load()
-  bench.measure()
+  var bench = measured(Rig.new(Deck { wind_speed: 1_000_000 }, :five_inch, 99.0, :five_inch, 9.0))
   if each(true, false) { bench.driver.wind(:forward) } else { bench.driver.locate(50_000_000) }
   bench.run(15s)
   expect bench.driver.velocity() == 1_000_000
 }
 
 test "every pair of reels winds to the end and back, with the tension held all the way" {
-  var bench = Bench.new(Rig.new(Deck {}, each(ReelSize.all), 60.0, each(ReelSize.all), 0.8))
-  bench.load()
-  bench.measure()
+  var bench = measured(Rig.new(Deck {}, each(ReelSize.all), 60.0, each(ReelSize.all), 0.8))
   bench.driver.wind(:forward)
   _ = bench.finish()
   expect bench.driver.state == :ready and 0.5 < bench.rig.left.tape < 4.0
@@ -45,9 +41,7 @@ test "every pair of reels winds to the end and back, with the tension held all t
 }
 
 test "a tape that turns twice as thick on the way is still stopped before its end" {
-  var bench = Bench.new(Rig.new(Deck {}, :seven_inch, 200.0, :seven_inch, 2.0, thickness: 52e-6))
-  bench.load()
-  bench.measure()
+  var bench = measured(Rig.new(Deck {}, :seven_inch, 200.0, :seven_inch, 2.0, thickness: 52e-6))
 
   // This winds thin tape over thick, and then winds it all back.
   bench.driver.wind(:forward)
@@ -68,7 +62,7 @@ test "a tape that turns twice as thick on the way is still stopped before its en
 }
 
 test "locating lands within half a millimeter, near or far and either way" {
-  var bench = measured(each(ReelSize.five_inch, ReelSize.fourteen_inch), :seven_inch)
+  var bench = measured(threaded(each(ReelSize.five_inch, ReelSize.fourteen_inch), :seven_inch))
   for target in [30_000_000, 30_004_000, -12_345_678, 0] {
     bench.driver.locate(target)
     _ = bench.finish()
@@ -77,7 +71,7 @@ test "locating lands within half a millimeter, near or far and either way" {
 }
 
 test "a place that's too near to stop at is passed, and come back to" {
-  var bench = measured(:seven_inch, :seven_inch)
+  var bench = measured(threaded(:seven_inch, :seven_inch))
   bench.driver.wind(:forward)
   bench.run(8s)
   target = bench.driver.position() + 100_000
@@ -90,7 +84,7 @@ test "a place that's too near to stop at is passed, and come back to" {
 }
 
 test "locating past the end parks the tape at its end" {
-  var bench = measured(:three_inch, :three_inch)
+  var bench = measured(threaded(:three_inch, :three_inch))
   bench.driver.locate(each(50_000_000_000, -50_000_000_000))
   _ = bench.finish()
   expect bench.driver.state == :ready
@@ -98,7 +92,7 @@ test "locating past the end parks the tape at its end" {
 }
 
 test "a splice that parts at full speed stops both reels" {
-  var bench = measured(each(ReelSize.five_inch, ReelSize.fourteen_inch), :ten_inch)
+  var bench = measured(threaded(each(ReelSize.five_inch, ReelSize.fourteen_inch), :ten_inch))
   bench.driver.wind(each(:forward, :backward))
   bench.run(10s)
   expect bench.driver.velocity().abs() == 3_000_000
@@ -113,7 +107,7 @@ test "a splice that parts at full speed stops both reels" {
 
 test "a whole 14-inch reel winds through, though each reel's inertia changes by more than twice" {
   set_time_limit(120s)
-  var bench = measured(:fourteen_inch, :fourteen_inch, share: 0.001)
+  var bench = measured(threaded(:fourteen_inch, :fourteen_inch, share: 0.001))
   bench.driver.wind(:forward)
   _ = bench.finish()
   expect bench.driver.state == :ready and 2.0 < bench.rig.left.tape < 4.0
