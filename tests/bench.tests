@@ -10,6 +10,9 @@ import ../units { Direction, Position }
 pub const usual_drag = 0.06
 pub const most_drag = 0.25
 
+// The smallest reel, the commonest and the largest.
+pub const three_sizes = [ReelSize.three_inch, ReelSize.seven_inch, ReelSize.fourteen_inch]
+
 // The tape of README.md's example.
 pub const interview_tape = Rig.new(Deck {}, :seven_inch, 360.0, :seven_inch, 5.0)
 
@@ -137,6 +140,26 @@ pub fn Bench.weigh(edit self) {
 
 pub fn Bench.is_weighed(self) -> Bool {
   @driver.left_reel().is_weighed and @driver.right_reel().is_weighed
+}
+
+// Where tape sticks: to the heads, or to the layers beneath it on both reels or just the left one.
+pub type Site = heads | layers | left_layers
+
+// When the sticking stops growing: at a force in newtons, whatever the driver does meanwhile, or as
+// soon as the command is dropped, as it is by a halt.
+pub type Until = reaches(F64) | dropped
+
+// Runs the bench, and makes the tape stickier by `rise` newtons before each tick.
+pub fn Bench.stick(edit self, until: Until, site: Site = :heads, rise: F64 = 0.001) {
+  // No driver should put up with 5 N, so that's only to end the loop.
+  most = if until is :reaches(limit) { limit } else { 5.0 }
+  var force = if site is :heads { @rig.head_drag } else { 0.0 }
+  while force < most and not (until is :dropped and @driver.goal is :stop) {
+    force = min(force + rise, most)
+    if site is :heads { @rig.head_drag = force } else { @rig.left.adhesion = force }
+    if site is :layers { @rig.right.adhesion = force }
+    @tick()
+  }
 }
 
 pub fn any_size(edit rng: random.Rng) -> ReelSize { ReelSize.all[rng.below(ReelSize.all.size)] }

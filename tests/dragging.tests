@@ -59,11 +59,7 @@ test "tape that drags, and then drags beyond the limit, is still stopped gently"
   bench.run(10s)
   expect_carried(bench)
 
-  for _ in 0..1000 {
-    bench.rig.head_drag += 0.0004
-    bench.tick()
-  }
-
+  bench.stick(until: :reaches(0.6), rise: 0.0004)
   bench.run(2s)
   expect bench.driver.state == :halted(:stuck) and bench.rig.peak_tension < 1.5
 }
