@@ -3,6 +3,7 @@ import reeltape { Deck, ips_30, ips_7_1_2 }
 import ../simulator { ReelSize, Rig }
 import ../units { Direction }
 import ./bench { Bench, loaded, measured, threaded }
+import ./stopwatch { expect_true_times }
 
 fn seconds_remaining(bench: Bench) -> F64 {
   (bench.driver.time_remaining() else panic("there's no estimate")).float_seconds()
@@ -53,24 +54,6 @@ fn just_measured(size: ReelSize, on_right: F64) -> Bench {
   bench
 }
 
-// Runs the command to its end, and checks what was said at every tick on the way.
-fn expect_true_times(edit bench: Bench, slack: F64) {
-  var said = List<Duration?>()
-  while bench.driver.goal is not :stop {
-    said.push(bench.driver.time_remaining())
-    if bench.is_weighed() { expect said[said.size - 1] is not none }
-    bench.tick()
-  }
-
-  expect bench.driver.state == :ready
-  for tick, time in said {
-    taken = F64(said.size - tick) / 1000.0
-    if time is some(given) {
-      expect (given.float_seconds() - taken).abs() < 0.02 * taken + slack
-    }
-  }
-}
-
 test "a time that weighing the reels could change isn't given" {
   size = each(ReelSize.three_inch, ReelSize.seven_inch_wide, ReelSize.fourteen_inch)
   var bench = just_measured(size, 2.0)
@@ -114,14 +97,14 @@ test "a time that weighing could shorten by only a few percent isn't given eithe
 test "every time that's given on the way to a place is right, before weighing or after" {
   var bench = just_measured(each(ReelSize.all), 2.0)
   bench.driver.locate(each(3_000_000, 10_000_000, 50_000_000))
-  expect_true_times(edit bench, slack: 0.25)
+  expect_true_times(edit bench, slack: 250ms, given: :once_weighed)
 }
 
 // The reels may take a little while to come to rest, which the forecast can't know.
 test "a time that includes turning back is right to a second more" {
   var bench = just_measured(each(ReelSize.all), 30.0)
   bench.driver.locate(each(0, -10_000_000))
-  expect_true_times(edit bench, slack: 1.0)
+  expect_true_times(edit bench, slack: 1s, given: :once_weighed)
 }
 
 test "the tape left is right to 5% from its first reading on, for any reel and thickness" {
@@ -155,8 +138,8 @@ test "the time to the end of thin tape, or to a place near it, allows for the ge
   size = each(ReelSize.three_inch, ReelSize.seven_inch, ReelSize.fourteen_inch)
   var bench = loaded(Rig.new(Deck {}, size, 90.0, size, 5.0, thickness: 12e-6))
   bench.play_until_measured()
-  (target, slack) = each((75_000_000, 0.25), (90_000_000, 2.0))
+  (target, slack) = each((75_000_000, 250ms), (90_000_000, 2s))
   bench.driver.locate(target)
   while bench.driver.tape_left(:forward) is none { bench.tick() }
-  expect_true_times(edit bench, slack)
+  expect_true_times(edit bench, slack, given: :once_weighed)
 }

@@ -6,32 +6,7 @@ import ../simulator { Rig }
 import ../units { Direction }
 import ./bench { Bench, any_loading, any_step, interview_tape, loaded, measured, most_drag }
 import ./recorder { report }
-
-// What was said at one tick.
-data Said { tick: Int, time: Duration, passes_left: Int }
-
-// Runs a passage to its rest, and checks every tenth tick's time to 2% and a second for each pass
-// left. Returns how many of those were withheld.
-fn expect_true_times(edit bench: Bench, passes: Int) -> Int {
-  var all_said = List<Said>(), tick = 0, withheld = 0
-  while bench.driver.goal is not :stop {
-    if bench.driver.time_remaining() is some(time) {
-      all_said.push(Said { tick, time, passes_left: max(passes - report(bench).whole_passes, 1) })
-    } else {
-      withheld += 1
-    }
-
-    bench.run(10ms)
-    tick += 10
-  }
-
-  for said in all_said {
-    taken = tick - said.tick
-    expect (said.time.ms() - taken).abs() < taken / 50 + 1000 * said.passes_left
-  }
-
-  withheld
-}
+import ./stopwatch { expect_true_times }
 
 test "the time is right from the command to the last rest, and is never withheld" {
   var bench = measured(interview_tape)
@@ -43,7 +18,7 @@ test "the time is right from the command to the last rest, and is never withheld
   (start, finish) = each((20_000_000, 20_400_000), (22_000_000, 20_000_000))
   passes = each(1, 3)
   bench.driver.play_passage(start, finish, ips_7_1_2, passes)
-  expect expect_true_times(edit bench, passes) == 0
+  expect_true_times(edit bench, passes: passes)
   expect report(bench).status == :complete and bench.driver.time_remaining() == 0s
 }
 
@@ -53,7 +28,7 @@ test "a time that weighing could change is withheld until then" {
   bench.driver.play_passage(5_000_000, 6_000_000, ips_15, passes: 2)
   expect bench.driver.time_remaining() is none
   while not bench.is_weighed() { bench.tick() }
-  expect expect_true_times(edit bench, passes: 2) == 0
+  expect_true_times(edit bench, passes: 2)
 }
 
 test "a time to where the tape is parked is withheld until the tape left is known" {
@@ -65,13 +40,13 @@ test "a time to where the tape is parked is withheld until the tape left is know
   }
 
   while bench.driver.position() < 350_000_000 { bench.tick() }
-  expect expect_true_times(edit bench, passes: 1) == 0
+  expect_true_times(edit bench)
 }
 
 test "the time is given for a passage that fits, though its run-up is parked at an unknown end" {
   var bench = measured(Rig.new(Deck {}, :seven_inch, 360.0, :seven_inch, 1.0))
   bench.driver.play_passage(1_400_000, 1_800_000, ips_30, passes: 3)
-  expect expect_true_times(edit bench, passes: 3) == 0
+  expect_true_times(edit bench, passes: 3)
   expect report(bench).status == :complete and bench.driver.tape_left(:backward) is none
 }
 
@@ -79,7 +54,7 @@ test "no time is counted for the passes after one that will be late" {
   var bench = measured(interview_tape)
   bench.driver.play_passage(-10_000_000, 1_000_000, ips_7_1_2, passes: 1000)
   while bench.driver.position() > -3_000_000 { bench.tick() }
-  expect expect_true_times(edit bench, passes: 1) == 0
+  expect_true_times(edit bench)
 }
 
 test "every pass is counted for a passage that just fits, far away" {
@@ -88,7 +63,7 @@ test "every pass is counted for a passage that just fits, far away" {
   bench.driver.wind(back)
   bench.run(20s)
   bench.driver.play_passage(there - 200_000, there, ips_7_1_2, passes: 10)
-  expect expect_true_times(edit bench, passes: 10) == 0
+  expect_true_times(edit bench, passes: 10)
   expect report(bench).status == :complete
 }
 
@@ -102,7 +77,7 @@ test "every pass is counted for a passage that just fits before a full reel" {
 
   finish = each(16_020_000, 16_040_000, 16_100_000)
   bench.driver.play_passage(finish - 50_000, finish, ips_1_7_8, passes: 3)
-  _ = expect_true_times(edit bench, passes: 3)
+  expect_true_times(edit bench, passes: 3, given: :optionally)
   expect report(bench).status == :complete
 }
 
@@ -114,7 +89,7 @@ test "the time is right when the tape has to turn twice to a run-up that's close
   bench.run(300ms)
   start = bench.driver.position() - each(70_000, 80_000, 90_000, 100_000)
   bench.driver.play_passage(start, start - 20_000, ips_1_7_8)
-  expect expect_true_times(edit bench, passes: 1) == 0
+  expect_true_times(edit bench)
 }
 
 test "the time is right when the tape stops just past its run-up, and steps back to it" {
@@ -143,7 +118,7 @@ test "the time allows for how heavy the reels will be at a passage that's far aw
   (on_left, on_right, start) = each((2290.0, 10.0, 1_000_000_000), (1150.0, 1150.0, 1_100_000_000))
   var bench = measured(Rig.new(Deck {}, :fourteen_inch, on_left, :fourteen_inch, on_right))
   bench.driver.play_passage(start, start + 4_000_000, ips_30, passes: 60)
-  _ = expect_true_times(edit bench, passes: 60)
+  expect_true_times(edit bench, passes: 60, given: :optionally)
   expect report(bench).status == :complete
 }
 
@@ -158,7 +133,7 @@ test "the time is right for any reels, with any drag up to the most" {
     finish = start + Direction.all[rng.below(2)].sign() * (10_000 + rng.below(100_000))
     passes = 1 + rng.below(3)
     bench.driver.play_passage(start, finish, [ips_1_7_8, ips_7_1_2, ips_30][rng.below(3)], passes)
-    _ = expect_true_times(edit bench, passes)
+    expect_true_times(edit bench, passes: passes, given: :optionally)
     expect report(bench).status == :complete
   }
 }
@@ -167,6 +142,6 @@ test "the most passes are all played, in the time that was given" {
   set_time_limit(120s)
   var bench = measured(interview_tape)
   bench.driver.play_passage(2_000_000, 2_010_000, ips_7_1_2, passes: 1000)
-  expect expect_true_times(edit bench, passes: 1000) == 0
+  expect_true_times(edit bench, passes: 1000)
   expect report(bench).status == :complete and report(bench).whole_passes == 1000
 }
