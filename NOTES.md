@@ -41,7 +41,7 @@ None.
 - A passage is never refused for where it lies. One that misses fitting by less than a turn of the larger reel, and a twentieth of the way to the parking place, is timed as if it fitted.
 - Each pass starts from rest at a run-up. Its speed counts as steady once it has been commanded for 1.5 s, or for 3 s if a reel was unweighed as the tape left the run-up. The recording signal is on while it's steady and the counter is from start to finish, inclusive.
 - A run-up leaves room to reach the speed at half of the acceleration limit, and 20 mm more. It's planned again if the reels are weighed on the way to it, or if they've become a third slower by the time that the tape is there.
-- Tape that begins to slow for an end or a full reel before a passage's finish goes on to where it's parked, even if it crosses the finish on the way. The passage is under way until then.
+- Tape that begins to slow for an end or a full reel before a passage's finish goes on to where it's parked, even if it crosses the finish on the way. The passage is under way until then, or until the parking place is estimated to be farther off, so that the tape stops slowing past the finish.
 - The counter's numbering lasts through a fault or an unload. A renumbered reading can be beyond the 50 km that a command takes, as the counter itself can. It's still given exactly, and what's under way still goes there.
 
 ### Faults

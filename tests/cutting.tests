@@ -40,15 +40,47 @@ test "a passage that's beyond the end parks the tape there, whichever way it goe
   expect report(bench) == PassageReport { status: :cut_short, whole_passes: 0, last_recorded: none }
 }
 
-test "a finish that's crossed on the way to parking doesn't stop the tape short of there" {
-  var bench = measured(interview_tape)
+// Winds forward until the tape is parked, and then asks for a passage that finishes too near there
+// to brake. Returns where it was parked.
+fn ask_for_too_late_a_finish(edit bench: Bench) -> Int {
   bench.driver.wind(:forward)
   _ = bench.finish()
   parked = bench.driver.position()
   bench.driver.play_passage(parked - 2_000_000, parked - 300_000, ips_30)
+  parked
+}
+
+// A reel that's loaded overfull is parked just where it was loaded, so that place never moves.
+test "a finish that's crossed on the way to parking doesn't stop the tape short of there" {
+  var bench = Bench.new(Rig.new(Deck {}, :seven_inch, 100.0, :five_inch, 300.0))
+  bench.hold(Duration.from_ms(each(0..8)))
+  bench.begin_loading(right_full: 60_000)
+  bench.measure()
+  bench.driver.locate(-10_000_000)
+  _ = bench.finish()
+
+  parked = ask_for_too_late_a_finish(edit bench)
   _ = bench.finish()
   expect_cut_short(bench)
-  expect (bench.driver.position() - parked).abs() < 30_000
+  expect (bench.driver.position() - parked).abs() < 5000
+}
+
+// The end is estimated afresh at each turn of the reel, and can move by most of a turn.
+test "nor does it at the tape's end, unless that moves away and the tape stops slowing" {
+  set_time_limit(120s)
+  var bench = measured(interview_tape)
+  bench.run(Duration.from_ms(each(0..8)))
+  parked = ask_for_too_late_a_finish(edit bench)
+  var velocity = 0
+  while report(bench).status is :under_way {
+    velocity = bench.driver.velocity()
+    bench.tick()
+  }
+
+  expect bench.driver.position() > parked - 300_000
+  expect bench.driver.tape_left(:forward) == 0 or bench.driver.velocity() >= velocity > 0
+  _ = bench.finish()
+  expect_cut_short(bench)
 }
 
 test "a passage with too little run-up is recorded late, and only once" {
