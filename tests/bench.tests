@@ -16,6 +16,9 @@ pub const three_sizes = [ReelSize.three_inch, ReelSize.seven_inch, ReelSize.four
 // The tape of README.md's example.
 pub const interview_tape = Rig.new(Deck {}, :seven_inch, 360.0, :seven_inch, 5.0)
 
+// A tape that's heavy enough to take a second to stop from a wind.
+pub const ten_inch_tape = Rig.new(Deck {}, :ten_inch, 500.0, :ten_inch, 500.0)
+
 // A tape that fills the smaller of two reels, with this share of it on the right.
 pub fn threaded(left: ReelSize, right: ReelSize, share: F64 = 0.5) -> Rig {
   length = min(left.capacity(35e-6), right.capacity(35e-6))
@@ -149,17 +152,25 @@ pub type Site = heads | layers | left_layers
 // soon as the command is dropped, as it is by a halt.
 pub type Until = reaches(F64) | dropped
 
-// Runs the bench, and makes the tape stickier by `rise` newtons before each tick.
+// Makes the tape stickier by `rise` newtons, up to `most`, and then runs for a tick.
+pub fn Bench.tick_stickier(edit self, site: Site = :heads, rise: F64 = 0.001, most: F64 = 0.8) {
+  force = min(@stickiness(site) + rise, most)
+  if site is :heads { @rig.head_drag = force } else { @rig.left.adhesion = force }
+  if site is :layers { @rig.right.adhesion = force }
+  @tick()
+}
+
+// Does that in every tick.
 pub fn Bench.stick(edit self, until: Until, site: Site = :heads, rise: F64 = 0.001) {
   // No driver should put up with 5 N, so that's only to end the loop.
   most = if until is :reaches(limit) { limit } else { 5.0 }
-  var force = if site is :heads { @rig.head_drag } else { 0.0 }
-  while force < most and not (until is :dropped and @driver.goal is :stop) {
-    force = min(force + rise, most)
-    if site is :heads { @rig.head_drag = force } else { @rig.left.adhesion = force }
-    if site is :layers { @rig.right.adhesion = force }
-    @tick()
+  while @stickiness(site) < most and not (until is :dropped and @driver.goal is :stop) {
+    @tick_stickier(site, rise, most)
   }
+}
+
+fn Bench.stickiness(self, site: Site) -> F64 {
+  if site is :heads { @rig.head_drag } else { @rig.left.adhesion }
 }
 
 pub fn any_size(edit rng: random.Rng) -> ReelSize { ReelSize.all[rng.below(ReelSize.all.size)] }

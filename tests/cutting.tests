@@ -104,6 +104,22 @@ test "a passage with just enough room to get steady is played whole, each time" 
   expect report(bench).status == :complete
 }
 
+// It's taken to be 60 µm thick until that's been measured.
+test "thin tape that was loaded near its end is cut short, unless it's wound the other way first" {
+  var bench = measured(Rig.new(Deck {}, :ten_inch, 20.0, :ten_inch, 100.0, thickness: 12e-6))
+  var wound = copy bench
+  bench.driver.play_passage(5_000_000, 10_000_000, ips_7_1_2)
+  _ = bench.finish()
+  expect_cut_short(bench)
+  expect report(bench).last_recorded is some(last) and 8_500_000 < last < 9_500_000
+
+  wound.driver.locate(-30_000_000)
+  _ = wound.finish()
+  wound.driver.play_passage(5_000_000, 10_000_000, ips_7_1_2)
+  _ = wound.finish()
+  expect wound.driver.state == :ready and report(wound).status == :complete
+}
+
 test "a passage is cut short by a full reel" {
   var bench = Bench.new(Rig.new(Deck {}, :seven_inch, 550.0, :five_inch, 2.0))
   bench.begin_loading(right_full: 60_000)

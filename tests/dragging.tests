@@ -5,8 +5,8 @@ import reeltape { Deck, ips_1_7_8, ips_7_1_2 }
 import ../simulator { ReelSize, Rig }
 import ../units { Direction }
 import ./bench {
-  Bench, any_loading, any_measured, any_step, ask_for_a_passage, loaded, most_drag, press_a_button,
-  threaded,
+  Bench, any_loading, any_measured, any_step, ask_for_a_passage, loaded, measured, most_drag,
+  press_a_button, threaded, usual_drag,
 }
 
 fn expect_carried(bench: Bench) {
@@ -260,4 +260,26 @@ test "tape that sticks after a play backward isn't pulled hard by a small reel" 
   bench.driver.play(:forward, ips_7_1_2)
   bench.run(3s)
   expect bench.driver.state == :halted(:stuck) and bench.rig.peak_tension < 1.5
+}
+
+test "splices that pass, and drag that comes and goes slowly, don't halt a wind" {
+  var bench = measured(Rig.new(Deck {}, :seven_inch, 180.0, :seven_inch, 180.0))
+  direction = each(Direction.all)
+  bench.driver.wind(direction)
+  bench.run(8s)
+  for _ in 0..10 {
+    bench.rig.head_drag = most_drag
+    bench.run(5ms)
+    bench.rig.head_drag = usual_drag
+    bench.run(995ms)
+  }
+
+  step = (most_drag - usual_drag) / 1000.0
+  for rise in [step, -step] {
+    for _ in 0..1000 { bench.tick_stickier(rise: rise) }
+  }
+
+  bench.run(3s)
+  expect_carried(bench)
+  expect bench.driver.velocity() == direction.sign() * 3_000_000
 }

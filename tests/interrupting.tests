@@ -1,7 +1,7 @@
 // What ends a passage early, and what's reported of it afterward.
 
-import reeltape { PassageReport, ips_7_1_2 }
-import ./bench { Bench, interview_tape, measured }
+import reeltape { PassageReport, ips_30, ips_7_1_2 }
+import ./bench { Bench, interview_tape, measured, ten_inch_tape }
 import ./recorder { report }
 
 // From 20 m to 22 m three times, just as the counter passes 21 m in the second pass.
@@ -113,4 +113,48 @@ test "a passage is complete before the tape has stopped, and nothing can then in
   _ = bench.finish()
   bench.driver.unload()
   expect report(bench) == complete
+}
+
+test "a passage's report stays as the halt left it, while the stuck tape is eased on past there" {
+  var bench = measured(ten_inch_tape)
+  mark = bench.rig.position
+  bench.driver.set_counter(1_000_000_000)
+  bench.driver.play_passage(990_000_000, 980_000_000, ips_30)
+  while not bench.driver.is_recording() { bench.tick() }
+  bench.run(2s)
+
+  var last_on = 0
+  while bench.driver.is_loaded() {
+    expect bench.driver.is_recording()
+    last_on = bench.driver.position()
+    bench.tick_stickier()
+  }
+
+  expect bench.driver.state == :halted(:stuck) and (last_on - 988_200_000).abs() < 10_000
+  for _ in 0..=5000 {
+    expect not bench.driver.is_recording()
+    expect report(bench)
+      == PassageReport { status: :interrupted, whole_passes: 0, last_recorded: last_on }
+    bench.tick_stickier()
+  }
+
+  counted = F64(bench.driver.position()) * 1e-6
+  expect (counted - 988.13).abs() < 0.01
+  expect (counted - 1000.0 - (bench.rig.position - mark)).abs() < 0.0001
+}
+
+test "a passage that's interrupted in its last 10 mm has to be resumed from earlier" {
+  var bench = measured(interview_tape)
+  bench.driver.play_passage(20_000_000, 21_000_000, ips_7_1_2)
+  while not bench.driver.is_recording() or bench.driver.position() < 20_995_000 { bench.tick() }
+  bench.driver.stop()
+  _ = bench.finish()
+  interrupted = report(bench)
+  resume = interrupted.last_recorded else panic("some of it was recorded")
+  expect bench.driver.play_passage(resume, 21_000_000, ips_7_1_2) fails :bad_passage
+  expect interrupted.status == :interrupted and report(bench) == interrupted
+
+  bench.driver.play_passage(20_990_000, 21_000_000, ips_7_1_2)
+  _ = bench.finish()
+  expect report(bench).status == :complete
 }

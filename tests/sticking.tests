@@ -5,7 +5,8 @@ import reeltape { Deck, ips_15, ips_1_7_8, ips_30, ips_7_1_2 }
 import ../simulator { ReelSize, Rig }
 import ../units { Direction }
 import ./bench {
-  Bench, Site, any_size, loaded, measured, most_drag, press_a_button, threaded, three_sizes,
+  Bench, Site, any_size, loaded, measured, most_drag, press_a_button, ten_inch_tape, threaded,
+  three_sizes,
 }
 
 test "tape that starts to stick at the heads is stopped before it's pulled hard" {
@@ -31,7 +32,7 @@ test "tape that sticks while it's winding is stopped too" {
 }
 
 test "tape that goes on sticking after the halt isn't jerked as a rewind is stopped" {
-  var bench = measured(Rig.new(Deck {}, :ten_inch, 500.0, :ten_inch, 500.0))
+  var bench = measured(ten_inch_tape)
   bench.driver.wind(:backward)
   bench.run(8s)
   bench.stick(until: :reaches(0.8))

@@ -105,6 +105,17 @@ test "a splice that parts at full speed stops both reels" {
   expect bench.driver.wind(:forward) fails :not_loaded
 }
 
+test "a splice that parts in a wind spills about 3.4 m from a 14-inch reel" {
+  var bench = measured(Rig.new(Deck {}, :fourteen_inch, 360.0, :fourteen_inch, 5.0))
+  bench.driver.wind(:forward)
+  bench.run(8s)
+  on_left = bench.rig.left.tape
+  bench.rig.part_splice()
+  bench.run(4s)
+  expect bench.driver.state == :halted(:arm_collapsed)
+  expect 3.3 < on_left - bench.rig.left.tape < 3.5
+}
+
 test "a whole 14-inch reel winds through, though each reel's inertia changes by more than twice" {
   set_time_limit(120s)
   var bench = measured(threaded(:fourteen_inch, :fourteen_inch, share: 0.001))
