@@ -396,14 +396,14 @@ pub fn Driver.tick(edit self, sensors: Sensors) -> Torques {
     sensors.arm >= 4096 and (old @state is :ready or old @easing is not none)
   }
 
-  // So does a tight arm, or a roller that's over 20 mm from where the tape was told to be.
+  // A tight arm halts the driver too, as does a roller that's over 20 mm from its command.
   claim if sensors.arm >= 61_440 { not @is_loaded() }
   claim if @is_loaded() {
     @commanded == old @commanded + (old self).velocity()
       and (@commanded - @counter).abs() <= 20_000_000
   }
 
-  // So does a servo that keeps pulling hard, however doubtful the estimates are.
+  // A servo that keeps pulling hard halts it, however far out the estimates may be.
   claim if @state is :ready { @left.pulls_gently(@deck) and @right.pulls_gently(@deck) }
 
   // Settling never accepts a reel that seems to be over four times its hub's radius.
@@ -995,7 +995,7 @@ inline fn Driver.drive_right(edit self, demand: Demand) -> Torque fails Fault {
   if @right.stage() is :creeping(_) { max(torque, -@deck.friction) } else { torque }
 }
 
-// Drops the command, and leaves the reels to the brakes.
+// Drops the command and the tape. What the motors do then is up to `bring_to_rest`.
 fn Driver.release(edit self, state: State) {
   proved require state is :unloaded | :halted(_)
   proved require @easing is none
@@ -1054,8 +1054,8 @@ fn Driver.brake(edit self) -> Torques {
     @right.forget(@deck)
   }
 
-  @left.ease_brake(@deck)
-  @right.ease_brake(@deck)
+  @left.soften_brake(@deck)
+  @right.soften_brake(@deck)
   brake(@deck, @left.body, @left.rim_speed(@deck), @right.body, @right.rim_speed(@deck))
 }
 

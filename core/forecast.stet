@@ -31,7 +31,7 @@ pub fn ticks_to_finish(motion: Motion, course: Course, limit: Acceleration, wait
   }
 
   way_back = braking_distance - course.distance
-  turning + plan(way_back, 0, course.top_speed, limit, planned_braking(limit)).ticks
+  turning + profile(way_back, 0, course.top_speed, limit, planned_braking(limit)).ticks
 }
 
 // The tape starts at this speed, from `behind` the place that the course's distances are from.
@@ -40,7 +40,7 @@ fn ticks_along(course: Course, behind: Int, speed: Speed, limit: Acceleration) -
 
   usual = planned_braking(limit)
   gentle = course.approach.braking(limit)
-  to_end = plan(course.approach.distance + behind, speed, course.top_speed, limit, gentle)
+  to_end = profile(course.approach.distance + behind, speed, course.top_speed, limit, gentle)
 
   // A course that stops near the end begins to slow as if for the end, and then brakes as usual.
   // That saves this much on going all the way, if the tape gets fast enough to need both.
@@ -48,13 +48,20 @@ fn ticks_along(course: Course, behind: Int, speed: Speed, limit: Acceleration) -
   saved = (2 * short_by * (usual - gentle) / (usual * gentle)).isqrt()
   if to_end.peak / gentle - to_end.peak / usual > saved { return to_end.ticks - saved }
 
-  plan(course.distance + behind, speed, course.top_speed, limit, usual).ticks
+  profile(course.distance + behind, speed, course.top_speed, limit, usual).ticks
 }
 
-data Plan { peak: Speed, ticks: Int }
+// The highest speed on the way to a stop, and the time that it all takes.
+data Profile { peak: Speed, ticks: Int }
 
 // The tape goes to its peak speed at the limit, holds it, and then brakes.
-fn plan(distance: Int, speed: Speed, top_speed: Speed, limit: Acceleration, braking: Int) -> Plan {
+fn profile(
+  distance: Int,
+  speed: Speed,
+  top_speed: Speed,
+  limit: Acceleration,
+  braking: Int,
+) -> Profile {
   require distance.abs() <= 450_000_000_000_000, 0 < braking < limit
   claim 0 <= result.ticks <= most_ticks / 2
 
@@ -63,9 +70,9 @@ fn plan(distance: Int, speed: Speed, top_speed: Speed, limit: Acceleration, brak
   from_below = (reach + speed * speed) / (limit + braking)
   from_above = max(reach - speed * speed, 0) / (limit - braking)
   peak = min(top_speed, (min(from_below, from_above) * braking).isqrt())
-  if peak == 0 { return Plan { peak, ticks: speed / limit } }
+  if peak == 0 { return Profile { peak, ticks: speed / limit } }
 
   ramps = (peak * peak - speed * speed).abs() / (2 * limit) + peak * peak / (2 * braking)
   cruising = max(distance - ramps, 0) / peak
-  Plan { peak, ticks: (peak - speed).abs() / limit + cruising + peak / braking }
+  Profile { peak, ticks: (peak - speed).abs() / limit + cruising + peak / braking }
 }

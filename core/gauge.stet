@@ -25,7 +25,8 @@ type LapCounts = Int where -100_000 < it < 100_000
 // are negative if it paid out, and `wound` is where it ended.
 pub data Lap { radius: Radius, length: LapLength, counts: LapCounts, wound: Place }
 
-pub type Reading = rough(Radius) | measured(Lap)
+// What a tick may show of the radius.
+pub type Sizing = rough(Radius) | measured(Lap)
 
 pub type Gauge {
   // The tape that had been wound on when this lap began, and the counts since then.
@@ -43,7 +44,7 @@ pub fn Gauge.loading(wound: Place) -> Gauge { Gauge { start: wound, rough_length
 pub fn Gauge.has_moved(self) -> Bool { @rough_length > loading_length }
 
 // Takes the tape that the reel has wound on by now, and its counts in this tick.
-pub fn Gauge.read(edit self, deck: Deck, hub: Hub, wound: Place, counts: Counts) -> Reading?
+pub fn Gauge.read(edit self, deck: Deck, hub: Hub, wound: Place, counts: Counts) -> Sizing?
     fails Fault {
   claim if succeeds {
     (result is some(:measured(_))) == ((old @counts + counts).abs() >= deck.counts_per_turn)

@@ -1,8 +1,8 @@
 import math { tau }
 
 // Winds a reel of 50 mm on a hub of 28 mm by so many counts in each tick.
-fn readings(steps: [Counts], nm_per_count: Int = 19_175) -> List<Reading> {
-  var gauge = Gauge.new(0), wound = 0, found = List<Reading>()
+fn readings(steps: [Counts], nm_per_count: Int = 19_175) -> List<Sizing> {
+  var gauge = Gauge.new(0), wound = 0, found = List<Sizing>()
   for counts in steps {
     wound += counts * nm_per_count
     if gauge.read(Deck {}, 28_000, wound, counts) is some(reading) { found.push(reading) }
@@ -14,7 +14,7 @@ fn readings(steps: [Counts], nm_per_count: Int = 19_175) -> List<Reading> {
 test "there are rough readings until a whole turn has been measured, either way" {
   step: Counts = each(64, -64)
   found = readings(List.filled(512, step))
-  expect found.size == 8 and found[..6] == List.filled(6, Reading.rough(50_000))
+  expect found.size == 8 and found[..6] == List.filled(6, Sizing.rough(50_000))
 
   counts = 256 * step
   length = counts * 19_175

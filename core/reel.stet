@@ -59,7 +59,7 @@ const lookout_speed = 200_000
 const most_flutter = 40_000
 
 // A counter that flickers gives half of this spin.
-const least_swing = spin_scale / 4
+const least_spin = spin_scale / 4
 
 // Counts per tick, smoothed over about 8 ticks, times `spin_scale`.
 pub type Spin = Int where -32_768 * spin_scale <= it <= 32_768 * spin_scale
@@ -107,7 +107,7 @@ pub type Reel {
   // What the motor was last asked for.
   torque: Torque = 0,
   // The way that the reel last turned under the brake, or 0 if it hasn't yet.
-  swing: Sign = 0,
+  braked_way: Sign = 0,
 }
 
 // The turntable may be bare, so this has the least inertia that it could. Braking for a heavier one
@@ -143,10 +143,10 @@ fn usual_flanges(hub: Hub) -> Int {
 // Takes a first radius from the little that the reel turns as the tape settles. One that's too
 // large is left for `settle` to refuse, since it may come from an arm that's collapsing.
 pub fn Reel.size_up(edit self, deck: Deck, wound: Place, counts: Counts) fails Fault {
-  reading = @gauge.read(deck, @pack.hub, wound, counts)
+  sizing = @gauge.read(deck, @pack.hub, wound, counts)
   if @gauge.counts.abs() * reel_tolerance > deck.counts_per_turn { @is_free = true }
 
-  some(:rough(radius)) = reading else return
+  some(:rough(radius)) = sizing else return
   @resize(deck, max(radius, @pack.hub))
   @servo.drop_bias()
   @is_sized = true
@@ -170,8 +170,8 @@ pub fn Reel.settle(edit self, deck: Deck, wound: Place) fails Fault {
 
 // Takes the tape that the reel has wound on by now, and its counts in this tick.
 pub fn Reel.measure(edit self, deck: Deck, wound: Place, counts: Counts) fails Fault {
-  reading = @gauge.read(deck, @pack.hub, wound, counts) else return
-  match reading {
+  sizing = @gauge.read(deck, @pack.hub, wound, counts) else return
+  match sizing {
     :rough(radius) => @resize(deck, radius)
     :measured(lap) => {
       @resize(deck, lap.radius)
@@ -325,13 +325,13 @@ pub fn Reel.track_spin(edit self, counts: Counts) {
 
 // A fault can leave the estimate far too heavy, and braking for that would throw the reel back and
 // forth for ever. So the inertia is halved whenever the reel turns back under the brake.
-pub fn Reel.ease_brake(edit self, deck: Deck) {
-  if @spin.abs() < least_swing { return }
-  if @spin.sign() == -@swing {
+pub fn Reel.soften_brake(edit self, deck: Deck) {
+  if @spin.abs() < least_spin { return }
+  if @spin.sign() == -@braked_way {
     @body = Body.new(deck, @body.radius, max(@body.inertia / 2, deck.rotor_inertia))
   }
 
-  @swing = @spin.sign()
+  @braked_way = @spin.sign()
 }
 
 pub fn Reel.rim_speed(self, deck: Deck) -> RimSpeed {

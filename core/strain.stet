@@ -19,29 +19,30 @@ pub type Doubt = Int where 0 <= it <= 7_000_000_000
 // doubt in turn, so without a ceiling a heavy reel could explain away any pull.
 pub fn most_excused(deck: Deck) -> Int { max(deck.drag_limit, deck.tension * 3 / 5) }
 
-type Sample = Int where -most_sample <= it <= most_sample
+// A torque or an acceleration that's being smoothed.
+type Level = Int where -most_level <= it <= most_level
 
-const most_sample = 30_000_000_000
+const most_level = 30_000_000_000
 
 // Both are times `smoothing_ticks`, so that rounding loses less than 1.
 data Smoothed { once: Sum = 0, twice: Sum = 0 }
 
-type Sum = Int where -most_sample * smoothing_ticks <= it <= most_sample * smoothing_ticks
+type Sum = Int where -most_level * smoothing_ticks <= it <= most_level * smoothing_ticks
 
-fn Smoothed.add(edit self, sample: Sample) -> Sample {
-  @once = @once * (smoothing_ticks - 1) / smoothing_ticks + sample
+fn Smoothed.add(edit self, level: Level) -> Level {
+  @once = @once * (smoothing_ticks - 1) / smoothing_ticks + level
   @twice = (@twice * (smoothing_ticks - 1) + @once) / smoothing_ticks
   @value()
 }
 
-fn Smoothed.value(self) -> Sample { @twice / smoothing_ticks }
+fn Smoothed.value(self) -> Level { @twice / smoothing_ticks }
 
 pub type Strain {
   smoothed_correction: Smoothed = Smoothed {},
   // How much faster the reel is speeding up than was commanded, in mm/s².
   smoothed_swing: Smoothed = Smoothed {},
   // The part of the smoothed correction that reaches the tape.
-  pub readonly level: Sample = 0,
+  pub readonly level: Level = 0,
   // How much correction could be due to error in the estimates.
   pub readonly doubt: Doubt = 0,
 }
@@ -54,15 +55,15 @@ pub fn Strain.allow_for(edit self, doubt: Doubt, is_stopped: Bool) {
 }
 
 // The smoothed values, as they stand.
-pub fn Strain.correction(self) -> Sample { @smoothed_correction.value() }
-pub fn Strain.swing(self) -> Sample { @smoothed_swing.value() }
+pub fn Strain.correction(self) -> Level { @smoothed_correction.value() }
+pub fn Strain.swing(self) -> Level { @smoothed_swing.value() }
 
-pub fn Strain.smooth_swing(edit self, acceleration: Sample) -> Sample {
+pub fn Strain.smooth_swing(edit self, acceleration: Level) -> Level {
   @smoothed_swing.add(acceleration)
 }
 
 // Takes this tick's correction, and returns the smoothed one less the torque that swings the reel.
-pub fn Strain.smooth(edit self, correction: Torque, swinging: Sample) -> Sample {
+pub fn Strain.smooth(edit self, correction: Torque, swinging: Level) -> Level {
   smoothed = @smoothed_correction.add(correction)
 
   // The swing only ever explains a correction, so a coarse counter can't add to one.
