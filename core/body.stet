@@ -3,6 +3,7 @@
 
 import ../deck { Deck }
 import ../units { Inertia, Radius, Torque }
+import ./odometer { one_turn }
 import ./strain { most_excused }
 
 const heft_scale = 1024
@@ -55,7 +56,7 @@ pub fn Body.new(deck: Deck, radius: Radius, inertia: Inertia) -> Body {
     radius,
     inertia,
     heft,
-    count_length: radius * 6283 / deck.counts_per_turn,
+    count_length: radius * one_turn / deck.counts_per_turn,
     damping: (span_stiffness * inertia / 1000).isqrt(),
     acceleration_limit: limit,
     hardest_braking: deck.max_torque * heft_scale * 3 / 4 / heft,

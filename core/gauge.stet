@@ -6,7 +6,7 @@
 import ../deck { Deck }
 import ../fault { Fault }
 import ../units { Hub, Radius, max_radius }
-import ./odometer { Counts, Place }
+import ./odometer { Counts, Place, one_turn_finely }
 
 // The tape that gives the first rough reading, in nm. Each later one waits for twice as much.
 const first_rough_length = 8_000_000
@@ -69,7 +69,6 @@ pub fn Gauge.read(edit self, deck: Deck, hub: Hub, wound: Place, counts: Counts)
 fn radius_from(deck: Deck, hub: Hub, length: LapLength, counts: LapCounts) -> Radius? {
   if counts == 0 { return none }
 
-  // 6_283_185 is 2π, times the nm in a µm, times the 1000 above the line.
-  radius = length * deck.counts_per_turn * 1000 / (counts * 6_283_185)
+  radius = length * deck.counts_per_turn * 1000 / (counts * one_turn_finely)
   if hub * 7 / 8 <= radius <= max_radius { radius } else { none }
 }

@@ -9,6 +9,12 @@ pub const ticks_to_confirm = 200
 pub const roller_tolerance = 100_000  // nm
 pub const reel_tolerance = 2048       // The part of a turn, so about a sixth of a degree.
 
+// A whole turn, in milliradians. Times a radius in µm, that's a length in nm.
+pub const one_turn = 6283
+
+// The same in microradians, for measuring a radius to the µm.
+pub const one_turn_finely = 6_283_185
+
 pub type Counts = Int where -32_768 <= it <= 32_767
 
 // The tape that moved in a tick, in nm. It's wide enough for any reading of the roller and the arm.

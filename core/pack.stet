@@ -9,7 +9,7 @@ import ../fault { Fault }
 import ../units { Hub, Radius, max_radius }
 import ./gauge { Lap }
 import ./motion { Distance, Share, whole_share }
-import ./odometer { Place }
+import ./odometer { Place, one_turn }
 
 // The tape is taken to end this far above the hub, which allows for error in the radius. It's
 // parked a few layers earlier, so that a small change in the estimate is no emergency. In µm.
@@ -34,9 +34,6 @@ const assumed_thickness = 60_000
 
 // The middle of the usual range, for a forecast that has no safe side to err on.
 pub const usual_thickness = 35_000
-
-// In milliradians, which times a radius in µm is a length in nm.
-pub const one_turn = 6283
 
 // π, times the nm² in a µm².
 const pi_scaled = 3_141_593

@@ -10,7 +10,7 @@ import ./easing { Side }
 import ./gauge { Gauge }
 import ./lookout { Lookout }
 import ./motion { Distance }
-import ./odometer { Counts, Place, Travel, reel_tolerance }
+import ./odometer { Counts, Place, Travel, one_turn, reel_tolerance }
 import ./pack { Pack, Thickness }
 import ./scale { Sample, Scale, Weighing }
 import ./servo { Aim, Creep, Pace, Servo, Shortfall, Sign, Stage, full_pace }
@@ -335,8 +335,7 @@ pub fn Reel.soften_brake(edit self, deck: Deck) {
 }
 
 pub fn Reel.rim_speed(self, deck: Deck) -> RimSpeed {
-  // 6283 is 2π times the ticks in a second.
-  @spin * @body.radius * 6283 / (deck.counts_per_turn * spin_scale)
+  @spin * @body.radius * one_turn / (deck.counts_per_turn * spin_scale)
 }
 
 // In µm/s in a tick, which is mm/s².

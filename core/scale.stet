@@ -7,7 +7,7 @@
 
 import ../deck { Deck }
 import ../units { Radius, Velocity, max_speed }
-import ./odometer { Counts }
+import ./odometer { Counts, one_turn }
 
 const block_ticks = 128
 
@@ -47,8 +47,7 @@ pub fn Weighing.error(self) -> Int { min(1000 * most_miscount * @windows / @coun
 
 // The change of acceleration that the reel really had, in mm/s².
 pub fn Weighing.real_change(self, deck: Deck, radius: Radius) -> Int {
-  // 6283 is 2π, times the 1000 that's left over from the units.
-  max(@counts * radius * 6283 / (deck.counts_per_turn * block_ticks * block_ticks), 1)
+  max(@counts * radius * one_turn / (deck.counts_per_turn * block_ticks * block_ticks), 1)
 }
 
 // The sums of a block's samples. `moment` is the sum of `impulse` as it grew.
@@ -101,15 +100,14 @@ pub fn Scale.read(edit self, deck: Deck, sample: Sample, known: Int, heaviest: I
   moment =
     block_ticks * (second.impulse - first.impulse) + third.moment - 2 * second.moment + first.moment
 
-  // 6283 is 2π, times the 1000 that's left over from the units.
-  effort = moment * deck.counts_per_turn / 6283 - known * counts
+  effort = moment * deck.counts_per_turn / one_turn - known * counts
   if change.abs() < least_change or @evidence.windows >= most_windows {
     reading = try @evidence.conclude()
 
     // What the reading can't explain of the window that follows it is a change in the drag. A wild
     // reading could explain anything by the counter's rounding, so it gets no more than `heaviest`.
     unexplained = effort - reading.inertia.clamp(0, heaviest) * counts
-    drift = unexplained / (block_ticks * block_ticks) * 6283 / deck.counts_per_turn
+    drift = unexplained / (block_ticks * block_ticks) * one_turn / deck.counts_per_turn
     return Weighing { ..reading, drift }
   }
 

@@ -3,8 +3,8 @@
 import ../units { Direction, Radius, Speed, toward }
 import ./forecast { most_ticks, ticks_to_finish }
 import ./motion { Approach, Course, Motion, Share, endless }
-import ./odometer { Place, ticks_to_confirm }
-import ./pack { FarPlace, one_turn }
+import ./odometer { Place, one_turn, ticks_to_confirm }
+import ./pack { FarPlace }
 import ./passage { Passage, Pickup, Plan, Playback, Run }
 
 // The tape that's left may be out by one part in this many, and by about a turn of a reel as well.
