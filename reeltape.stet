@@ -12,11 +12,10 @@ import ./core/brake { brake, only_brakes }
 import ./core/easing { Easing }
 import ./core/forecast { ticks_to_finish }
 import ./core/motion { Approach, Course, Distance, Motion, can_stop, endless, stopping_distance }
-import ./core/odometer {
-  Movement, Odometer, Place, Spot, Travel, roller_tolerance, shorter_way, stays_by,
-}
-import ./core/pack { Ends, FarPlace, Full, Pack, usual_thickness }
-import ./core/passage { Passage, Pickup, Plan, Playback, Tick, interrupt, is_dropped }
+import ./core/odometer { Movement, Odometer, Travel, roller_tolerance, shorter_way, stays_by }
+import ./core/pack { Ends, Full, Pack, usual_thickness }
+import ./core/passage { Passage, Pickup, Plan, Playback, Progress, Tick, interrupt, is_dropped }
+import ./core/place { FarPlace, Numbering, Place, as_shown, farthest_asked }
 import ./core/reel { Demand, Reel, SpeedChange }
 import ./core/servo { Shortfall, Sign }
 import ./core/timetable { Outlook, Parking, ticks_to_play }
@@ -79,9 +78,6 @@ type Lag = Int where -20_000_000 <= it <= 20_000_000
 
 type Setback = Int where 0 <= it <= 5_000_000_000
 
-// The most that a Position and a Place can differ by, in µm.
-type Offset = Int where -150_000_000_000 <= it <= 150_000_000_000
-
 // Why a command wasn't taken. A refused command changes nothing.
 pub table Refusal | message: Str {
   already_loaded  | "a tape is already loaded"
@@ -122,10 +118,10 @@ pub type Driver {
   counter: Int = 0,
   // How fast the roller is going, in µm/s, smoothed over about 8 ticks as a reel's spin is.
   tape_speed: Travel = 0,
-  // What setting the counter has added to its readings. Every Place and Spot stays as the tape was
-  // numbered at the loading, so the motion and the estimates never see it being set.
-  offset: Offset = 0,
+  numbering: Numbering = Numbering.as_loaded(),
   commanded: Place = 0,
+  // The place that a locate is going to. `goal` only shows its reading.
+  target: FarPlace = 0,
   // Where the roller was when the tape was last asked to start.
   start: Place = 0,
   // How far the roller has gone against the commanded direction since the last confirmed stop, in
@@ -151,9 +147,11 @@ pub type Driver {
   // Nor while the operator may still be holding a reel.
   claim if @state is :ready { @hold_ticks == 0 }
   // However often a locate is renumbered, it's to a place that could have been asked for.
-  claim if @goal is :locate(reading) { Spot.of(reading - @offset) is not none }
+  claim if @goal is :locate(reading) {
+    @target == place_of(@numbering, reading) and @target.abs() <= farthest_asked
+  }
   // A passage is only under way while it's the command.
-  claim if @playback is some(playback) and playback.report.status is :under_way {
+  claim if @playback is some(playback) and playback.progress.status is :under_way {
     @goal is :passage
   }
   // Only stuck tape is eased, and never once the reels may be changed.
@@ -219,15 +217,16 @@ pub fn Driver.load(
   if @is_loaded() { fail :already_loaded }
   if not arm.is_lifted(@arm) { fail :arm_not_lifted }
   if not @is_stopped() { fail :still_moving }
-  left = Pack.new(left_hub, full_radius(left_hub, left_full), -position * 1000)
-  right = Pack.new(right_hub, full_radius(right_hub, right_full), position * 1000)
+  place = Numbering.as_loaded().place(position)
+  left = Pack.new(left_hub, full_radius(left_hub, left_full), -place)
+  right = Pack.new(right_hub, full_radius(right_hub, right_full), place)
 
   slack = arm.slack(@deck, @arm)
-  @left = Reel.loaded(@deck, left, -(position + slack) * 1000, slack)
-  @right = Reel.loaded(@deck, right, position * 1000, 0)
-  @counter = position * 1000
-  @offset = 0
-  @commanded = position * 1000
+  @left = Reel.loaded(@deck, left, -place - slack * 1000, slack)
+  @right = Reel.loaded(@deck, right, place, 0)
+  @counter = place
+  @numbering = Numbering.as_loaded()
+  @commanded = place
   @odometer.restart_wait()
   @motion = Motion.at_rest(:backward)  // The tape is about to slide that way.
   @hold_ticks = longest_hold
@@ -240,7 +239,7 @@ pub fn Driver.unload(edit self) fails Refusal {
   claim succeeds == old @odometer.is_stopped
   claim if succeeds { @state is :unloaded } else { identical(self, old self) }
   claim if succeeds { is_dropped(old @playback, @playback) }
-  claim @counter == old @counter and @offset == old @offset
+  claim @counter == old @counter and @numbering == old @numbering
   claim @motion.direction == old @motion.direction and @deck == old @deck
   claim @odometer
     == if succeeds and (old self).is_loaded() {
@@ -260,7 +259,7 @@ pub fn Driver.set_counter(edit self, position: Position) fails Refusal {
   claim if succeeds { @position() == position } else { identical(self, old self) }
 
   // Only the numbers change, so there's no move, no fault and nothing to measure again.
-  claim identical(self, Driver { ..old self, offset: @offset, goal: @goal })
+  claim identical(self, Driver { ..old self, numbering: @numbering, goal: @goal })
 
   // A recording isn't broken, a locate has as far to go, and so has the way back to resume.
   spec shift = if (old self).is_loaded() { position - (old self).position() } else { 0 }
@@ -276,10 +275,10 @@ pub fn Driver.set_counter(edit self, position: Position) fails Refusal {
   if not @is_loaded() { fail :not_loaded }
 
   // So the panic below is never reached.
-  prove if @is_in_range() { Offset.of(position - @position_as_loaded()) is not none }
-  offset = Offset.of(position - @position_as_loaded()) else panic("a loaded tape is at a Place")
-  if @goal is :locate(reading) { @goal = :locate(reading - @offset + offset) }
-  @offset = offset
+  prove if @is_in_range() { Place.of(@counter) is not none }
+  place = Place.of(@counter) else panic("a loaded tape is at a Place")
+  @numbering = Numbering.with_reading(position, place)
+  if @goal is :locate(_) { @goal = :locate(@numbering.reading(@target)) }
 }
 
 // Moves the tape at a steady speed, in µm/s, until it's parked near its end or a reel is full.
@@ -313,6 +312,7 @@ pub fn Driver.locate(edit self, position: Position) fails Refusal {
 
   @allow_winding()
   interrupt(edit @playback)
+  @target = @numbering.place(position)
   @goal = :locate(position)
 }
 
@@ -340,17 +340,19 @@ pub fn Driver.play_passage(
   claim if succeeds {
     identical(self, Driver { ..old self, goal: :passage, playback: @playback })
       and @playback is some(playback)
-      and playback.passage
-        == Passage { start: start - @offset, finish: finish - @offset, speed, passes }
+      and playback.passage.start == place_of(@numbering, start)
+      and playback.passage.finish == place_of(@numbering, finish)
+      and playback.passage.speed == speed
+      and playback.passage.passes == passes
       and playback.phase is :winding(_)
-      and playback.report
-        == PassageReport { status: :under_way, whole_passes: 0, last_recorded: none }
+      and playback.progress == Progress { status: :under_way, whole_passes: 0, last_recorded: none }
   } else {
     identical(self, old self)
   }
 
   @allow_winding()
-  asked = Passage.checked(start - @offset, finish - @offset, speed, passes) else fail :bad_passage
+  asked = Passage.checked(@numbering.place(start), @numbering.place(finish), speed, passes)
+    else fail :bad_passage
   plan = @plan() else panic("a reel that's too heavy halts the driver")
   @playback = Playback.new(asked, plan)
   @goal = :passage
@@ -369,7 +371,7 @@ pub fn Driver.tick(edit self, sensors: Sensors) -> Torques {
   claim never panics
   claim never allocates
   claim terminates
-  claim @deck == old @deck and @offset == old @offset
+  claim @deck == old @deck and @numbering == old @numbering
   claim max(result.left.abs(), result.right.abs()) <= @deck.max_torque
 
   // The rules below, and the commands', go by what the sensors really said.
@@ -465,14 +467,15 @@ pub fn Driver.tick(edit self, sensors: Sensors) -> Torques {
 
   // A locate only ends with the roller within 0.5 mm of its place, or parked on the way there.
   claim if old @goal is :locate(reading) and @goal is :stop and @is_loaded() {
-    place = (reading - @offset) * 1000
+    place = place_of(@numbering, reading)
     (@counter - place).abs() < 500_000
       or @ahead(toward(place - @commanded)).parking.distance < arrival
   }
 
   // A fault interrupts a passage. Otherwise its report goes by the signal and the counter.
   claim if @is_loaded() and old @playback is some(was) {
-    @playback is some(playback) and playback.follows(was, @position() - @offset, @is_recording())
+    @playback is some(playback)
+      and playback.follows(was, place_of(@numbering, @position()), @is_recording())
   } else {
     is_dropped(old @playback, @playback)
   }
@@ -536,7 +539,7 @@ pub fn Driver.acceleration_limit(self) -> Acceleration {
 pub fn Driver.velocity(self) -> Velocity { @motion.velocity() }
 
 // The tape counter, in µm. It keeps counting after a fault.
-pub fn Driver.position(self) -> Int { @position_as_loaded() + @offset }
+pub fn Driver.position(self) -> Int { @numbering.reading(@counter) }
 
 // The signal for a recorder. It's on while a passage is at its steady speed, and the counter is
 // from its start to its finish.
@@ -545,23 +548,25 @@ pub fn Driver.is_recording(self) -> Bool {
     @state is :ready
       and @goal is :passage
       and @playback is some(playback)
-      and playback.report.status is :under_way
-      and playback.passage.spans(@position() - @offset)
+      and playback.progress.status is :under_way
+      and playback.passage.spans(place_of(@numbering, @position()))
       and @velocity()
         == (playback.passage.finish - playback.passage.start).sign() * playback.passage.speed
   }
 
-  @playback is some(playback) and playback.is_recording(@position_as_loaded(), @velocity())
+  @playback is some(playback) and playback.is_recording(as_shown(@counter), @velocity())
 }
 
 // What has become of the latest passage, if there's been one since the tape was loaded. Its
 // `last_recorded` is in the counter's present numbering.
 pub fn Driver.passage_report(self) -> PassageReport? {
-  claim is_renumbered(@playback?.report, result, @offset)
+  claim if @playback is some(playback) {
+    result is some(report) and is_report_of(playback.progress, report, @numbering)
+  } else {
+    result is none
+  }
 
-  report = (try @playback).report
-  spot = report.last_recorded else return report
-  PassageReport { ..report, last_recorded: spot + @offset }
+  (try @playback).report(@numbering)
 }
 
 // The tape that can still be moved this way before it ends or a reel is full, in µm. It isn't known
@@ -593,9 +598,6 @@ pub fn Driver.time_remaining(self) -> Duration? {
   Duration.from_ms(ticks)
 }
 
-// What the counter would read if it hadn't been set since the loading.
-fn Driver.position_as_loaded(self) -> Int { @counter / 1000 }
-
 fn Driver.is_weighed(self) -> Bool { @left.is_weighed() and @right.is_weighed() }
 
 // There's none if a reel is too heavy for its motor.
@@ -607,7 +609,7 @@ fn Driver.plan(self) -> Plan? {
 // none without a passage, or for one that these reels could never get to.
 fn Driver.plan_at_passage(self) -> Plan? {
   if @goal is not :passage { return none }
-  way = (try @playback).passage.start * 1000 - @commanded
+  way = (try @playback).passage.start - @commanded
   thickness = @left.pack.thickness else @right.pack.thickness else usual_thickness
   left = try @left.limit_after(@deck, -way, thickness)
   right = try @right.limit_after(@deck, way, thickness)
@@ -694,8 +696,7 @@ fn Driver.follow_passage(edit self, before: Velocity) fails Fault {
   plan = @plan() else fail :too_heavy
   has_arrived = @motion.speed == 0 and @course().distance < arrival
   is_slowing = @motion.speed < before.abs()
-  position = @position_as_loaded()
-  now = Tick { position, velocity: @velocity(), plan, is_slowing, has_arrived }
+  now = Tick { place: as_shown(@counter), velocity: @velocity(), plan, is_slowing, has_arrived }
   edit playback = @playback else return
   playback.follow(now)
   if playback.phase is :stopping and @motion.speed == 0 { @goal = :stop }
@@ -821,9 +822,7 @@ fn Driver.steer(edit self, place: Place) fails Fault {
 
 // Whether a locate has been commanded all the way to its place, where the tape may not be yet.
 fn Driver.is_landing(self) -> Bool {
-  @motion.speed == 0
-    and @goal is :locate(reading)
-    and ((reading - @offset) * 1000 - @commanded).abs() < arrival
+  @motion.speed == 0 and @goal is :locate(_) and (@target - @commanded).abs() < arrival
 }
 
 // Creeps the last way to a place. That's only ever in the commanded direction, so tape that has
@@ -863,7 +862,7 @@ fn Driver.course(self) -> Course {
       direction: Direction = if @counter > @commanded { :backward } else { :forward }
       Course { direction, top_speed: 0, distance: 0 }
     }
-    :locate(reading) => @course_to((reading - @offset) * 1000)
+    :locate(_) => @course_to(@target)
     :passage if @playback is some(playback) => @course_through(playback)
     else => @course_to_rest()
   }
@@ -1062,8 +1061,29 @@ fn Driver.brake(edit self) -> Torques {
 // A command leaves the rest to the next tick, so it can't get around that tick's rules. All else
 // that it does is to interrupt a passage.
 spec fn only_sets_goal(before: Driver, after: Driver) -> Bool {
-  identical(after, Driver { ..before, goal: after.goal, playback: after.playback })
+  identical(after, Driver {
+    ..before,
+    goal: after.goal,
+    target: after.target,
+    playback: after.playback,
+  })
+    and (after.goal is :locate(_) or after.target == before.target)
     and is_dropped(before.playback, after.playback)
+}
+
+// The place that a reading stands for.
+spec fn place_of(numbering: Numbering, reading: Int) -> Int { (reading - numbering.offset) * 1000 }
+
+spec fn is_report_of(progress: Progress, report: PassageReport, numbering: Numbering) -> Bool {
+  is_same_place = if progress.last_recorded is some(place) {
+    report.last_recorded is some(reading) and reading == place / 1000 + numbering.offset
+  } else {
+    report.last_recorded is none
+  }
+
+  is_same_place
+    and report.status == progress.status
+    and report.whole_passes == progress.whole_passes
 }
 
 // Whether two reports differ only in that the second one's reading is higher by `shift`.

@@ -47,8 +47,9 @@ pub type PlaySpeed = Speed where 0 < it <= max_play_speed
 
 pub const max_play_speed = 762_000
 
-// A reading of the tape counter, in µm. The range is twice what the largest reel could hold.
+// A reading of the tape counter that a command takes, in µm. The range is twice what the largest
+// reel could hold.
 pub type Position = Int where -50_000_000_000 <= it <= 50_000_000_000
 
-// What a Position can become when the counter is set, since that renumbers the tape.
+// A reading that's reported, in µm. It's wider, since setting the counter renumbers the tape.
 pub type Reading = Int where -350_000_000_000 <= it <= 350_000_000_000

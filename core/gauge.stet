@@ -6,7 +6,8 @@
 import ../deck { Deck }
 import ../fault { Fault }
 import ../units { Hub, Radius, max_radius }
-import ./odometer { Counts, Place, one_turn_finely }
+import ./odometer { Counts, one_turn_finely }
+import ./place { Place }
 
 // The tape that gives the first rough reading, in nm. Each later one waits for twice as much.
 const first_rough_length = 8_000_000

@@ -20,13 +20,6 @@ pub type Counts = Int where -32_768 <= it <= 32_767
 // The tape that moved in a tick, in nm. It's wide enough for any reading of the roller and the arm.
 pub type Travel = Int where -4_000_000_000 <= it <= 4_000_000_000
 
-// A place along the tape, in nm.
-pub type Place = Int where -100_000_000_000_000 <= it <= 100_000_000_000_000
-
-// A place that was asked for, in µm, as the tape was numbered when it was loaded. It may be far
-// beyond the tape's end.
-pub type Spot = Int where -200_000_000_000 <= it <= 200_000_000_000
-
 // What moved in one tick.
 pub data Movement { left: Counts, right: Counts, tape: Travel }
 

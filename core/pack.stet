@@ -9,7 +9,8 @@ import ../fault { Fault }
 import ../units { Hub, Radius, max_radius }
 import ./gauge { Lap }
 import ./motion { Distance, Share, whole_share }
-import ./odometer { Place, one_turn }
+import ./odometer { one_turn }
+import ./place { FarPlace, Place }
 
 // The tape is taken to end this far above the hub, which allows for error in the radius. It's
 // parked a few layers earlier, so that a small change in the estimate is no emergency. In µm.
@@ -45,9 +46,6 @@ type Turned = Int where -200_000_000_000 <= it <= 200_000_000_000
 // wound on, as a Place is. Thin tape may be spliced to thick tape, and then only `sure_share` of
 // the way to them is there. Until `is_known`, they're estimated to be nearer than they are.
 pub data Ends { end: FarPlace, parking: FarPlace, sure_share: Share, is_known: Bool }
-
-// Wide enough for a Place, and any length of tape beyond it.
-pub type FarPlace = Int where -210_000_000_000_000 <= it <= 210_000_000_000_000
 
 // A radius, and the tape that was wound on when the reel had it.
 data Mark { radius: Radius, wound: Int } where -110_000_000_000_000 <= wound <= 110_000_000_000_000

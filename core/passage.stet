@@ -1,13 +1,10 @@
 // A stretch of tape that's to be played at a steady speed, and how far that has got.
-//
-// Positions here are as the tape was numbered at the loading, whatever the counter is set to.
 
 import ../units { Acceleration, Direction, Reading, Speed, Velocity, max_play_speed, toward }
-import ./odometer { Place, Spot }
-import ./pack { FarPlace }
+import ./place { FarPlace, Numbering, Place, farthest_asked }
 
-const shortest_passage = 10_000  // µm
-const slowest_passage = 20_000   // µm/s
+const shortest_passage = 10_000_000  // nm
+const slowest_passage = 20_000       // µm/s
 const most_passes = 1000
 
 // The tape's real speed is steady once the same speed has been commanded for this many ticks. A
@@ -41,11 +38,13 @@ pub fn Plan.new(pickup: Pickup, is_weighed: Bool) -> Plan {
 // Whether the reels have been weighed since this was planned, so that far less run-up will do.
 pub fn Plan.is_outdated_by(self, fresh: Plan) -> Bool { fresh.steadying_ticks < @steadying_ticks }
 
-pub data Passage { start: Spot, finish: Spot, speed: PassageSpeed, passes: Passes }
-  where (finish - start).abs() >= shortest_passage
+pub data Passage { start: FarPlace, finish: FarPlace, speed: PassageSpeed, passes: Passes }
+  where max(start.abs(), finish.abs()) <= farthest_asked, (finish - start).abs() >= shortest_passage
 
 // Returns none for a bad passage.
-pub fn Passage.checked(start: Spot, finish: Spot, speed: Int, passes: Int) -> Passage? {
+pub fn Passage.checked(start: FarPlace, finish: FarPlace, speed: Int, passes: Int) -> Passage? {
+  require max(start.abs(), finish.abs()) <= farthest_asked
+
   if (finish - start).abs() < shortest_passage { return none }
   Passage { start, finish, speed: try PassageSpeed.of(speed), passes: try Passes.of(passes) }
 }
@@ -56,17 +55,15 @@ pub fn Passage.direction(self) -> Direction { toward(@finish - @start) }
 // reel may turn out to be heavier on the way.
 pub fn Passage.run_up(self, plan: Plan) -> FarPlace {
   length = @speed * @speed / plan.pickup + @speed * plan.steadying_ticks + spare_run_up
-  @start * 1000 - @direction().sign() * length
+  @start - @direction().sign() * length
 }
 
 fn Passage.velocity(self) -> Velocity { @direction().sign() * @speed }
 
-fn Passage.holds(self, position: Int) -> Bool {
-  min(@start, @finish) <= position <= max(@start, @finish)
-}
+fn Passage.holds(self, place: Int) -> Bool { min(@start, @finish) <= place <= max(@start, @finish) }
 
-fn Passage.is_behind(self, position: Int) -> Bool {
-  if @direction() is :forward { position > @finish } else { position < @finish }
+fn Passage.is_behind(self, place: Int) -> Bool {
+  if @direction() is :forward { place > @finish } else { place < @finish }
 }
 
 pub type Status = under_way | complete | cut_short | interrupted
@@ -74,6 +71,13 @@ pub type Status = under_way | complete | cut_short | interrupted
 // A pass is whole if the signal was on for all of it. `last_recorded` is the last counter reading
 // with the signal on, which is where to resume from.
 pub data Report { status: Status, whole_passes: Int, last_recorded: Reading? }
+
+// The same as it's kept, with a place that stays put when the counter is set.
+pub data Progress {
+  status: Status = :under_way,
+  whole_passes: Int = 0,
+  last_recorded: FarPlace? = none,
+}
 
 // For each pass the tape winds to the run-up, and runs from there through the finish.
 pub type Phase = winding(Plan) | running(Run) | stopping
@@ -100,49 +104,56 @@ pub fn Run.will_be_whole(
   if @is_steady() or @coverage is :broken { return @coverage is not :broken }
   speeding_up = (passage.speed * passage.speed - speed * speed) / (2 * limit)
   steadying = passage.speed * (@steadying_ticks - @held_ticks)
-  speeding_up + steadying <= passage.direction().sign() * (passage.start * 1000 - place)
+  speeding_up + steadying <= passage.direction().sign() * (passage.start - place)
 }
 
 pub type Playback {
   pub readonly passage: Passage,
   pub readonly phase: Phase,
-  pub readonly report: Report = Report { status: :under_way, whole_passes: 0, last_recorded: none },
+  pub readonly progress: Progress = Progress {},
 }
-  claim (@report.status is :under_way) == (@phase is not :stopping)
+  claim (@progress.status is :under_way) == (@phase is not :stopping)
   // It's complete exactly when all of its passes are whole.
-  claim 0 <= @report.whole_passes <= @passage.passes
-  claim (@report.status is :complete) == (@report.whole_passes == @passage.passes)
+  claim 0 <= @progress.whole_passes <= @passage.passes
+  claim (@progress.status is :complete) == (@progress.whole_passes == @passage.passes)
   // The place to resume from is in the passage.
-  claim if @report.last_recorded is some(position) { @passage.spans(position) }
+  claim if @progress.last_recorded is some(place) { @passage.spans(place) }
 
 pub fn Playback.new(passage: Passage, plan: Plan) -> Playback {
   Playback { passage, phase: :winding(plan) }
 }
 
+pub fn Playback.report(self, numbering: Numbering) -> Report {
+  Progress { status, whole_passes, last_recorded } = @progress
+  place = last_recorded else return Report { status, whole_passes, last_recorded: none }
+  Report { status, whole_passes, last_recorded: numbering.reading(place) }
+}
+
 // A passage that has ended already is left as it was.
 pub fn interrupt(edit latest: Playback?) {
-  if edit latest is some(playback) and playback.report.status is :under_way {
+  if edit latest is some(playback) and playback.progress.status is :under_way {
     playback.end_early(:interrupted)
   }
 }
 
 fn Playback.end_early(edit self, status: Status) {
-  proved require @report.status is :under_way, status is :cut_short | :interrupted
+  proved require @progress.status is :under_way, status is :cut_short | :interrupted
 
-  @report.status = status
+  @progress.status = status
   @phase = :stopping
 }
 
-pub fn Playback.is_recording(self, position: Int, velocity: Velocity) -> Bool {
+pub fn Playback.is_recording(self, place: Int, velocity: Velocity) -> Bool {
   @phase is :running(run)
     and run.is_steady()
     and velocity == @passage.velocity()
-    and @passage.holds(position)
+    and @passage.holds(place)
 }
 
 // What became of the tape in a tick.
 pub data Tick {
-  position: Int,
+  // As the counter shows it, so that the signal agrees with what a caller sees.
+  place: Int,
   velocity: Velocity,
   // What a pass would allow for if it were planned now.
   plan: Plan,
@@ -152,7 +163,7 @@ pub data Tick {
 }
 
 pub fn Playback.follow(edit self, now: Tick) {
-  claim @follows(old self, now.position, @is_recording(now.position, now.velocity))
+  claim @follows(old self, now.place, @is_recording(now.place, now.velocity))
 
   match @phase {
     :winding(plan) if plan.is_outdated_by(now.plan) => @phase = :winding(now.plan)
@@ -164,7 +175,7 @@ pub fn Playback.follow(edit self, now: Tick) {
 
 // A long wind can leave the reels much slower than the run-up was planned for.
 fn Playback.leave_run_up(edit self, plan: Plan, fresh: Plan) {
-  proved require @report.status is :under_way
+  proved require @progress.status is :under_way
 
   @phase = if fresh.pickup < plan.pickup * 2 / 3 {
     :winding(fresh)
@@ -174,19 +185,19 @@ fn Playback.leave_run_up(edit self, plan: Plan, fresh: Plan) {
 }
 
 fn Playback.follow_run(edit self, run: Run, now: Tick) {
-  proved require @report.status is :under_way
+  proved require @progress.status is :under_way
 
   if now.has_arrived { return @end_early(:cut_short) }
 
   // Tape that began to slow before the finish goes on to where it's parked, as in any play.
   is_parking = now.is_slowing and run.held_ticks == 0
-  if @passage.is_behind(now.position) and not is_parking { return @end_pass(run, now.plan) }
+  if @passage.is_behind(now.place) and not is_parking { return @end_pass(run, now.plan) }
 
   is_at_speed = now.velocity == @passage.velocity()
   var next = run
   next.held_ticks = if is_at_speed { min(run.held_ticks + 1, run.steadying_ticks) } else { 0 }
-  if @passage.holds(now.position) {
-    if next.is_steady() { @report.last_recorded = now.position }
+  if @passage.holds(now.place) {
+    if next.is_steady() { @progress.last_recorded = now.place }
     next.coverage = if next.is_steady() and run.coverage is not :broken {
       :unbroken
     } else {
@@ -198,53 +209,53 @@ fn Playback.follow_run(edit self, run: Run, now: Tick) {
 }
 
 fn Playback.end_pass(edit self, run: Run, plan: Plan) {
-  proved require @report.status is :under_way
+  proved require @progress.status is :under_way
 
   if run.coverage is not :unbroken { return @end_early(:cut_short) }
-  @report.whole_passes += 1
-  if @report.whole_passes < @passage.passes {
+  @progress.whole_passes += 1
+  if @progress.whole_passes < @passage.passes {
     @phase = :winding(plan)
   } else {
-    @report.status = :complete
+    @progress.status = :complete
     @phase = :stopping
   }
 }
 
-pub spec fn Passage.spans(self, position: Int) -> Bool {
-  @start <= position <= @finish or @finish <= position <= @start
+pub spec fn Passage.spans(self, place: Int) -> Bool {
+  @start <= place <= @finish or @finish <= place <= @start
 }
 
 // Whether this is what's left of `before` when its command is dropped.
 pub spec fn is_dropped(before: Playback?, after: Playback?) -> Bool {
-  if before is some(was) and was.report.status is :under_way {
+  if before is some(was) and was.progress.status is :under_way {
     after is some(now)
       and now.passage == was.passage
-      and now.report == Report { ..was.report, status: :interrupted }
+      and now.progress == Progress { ..was.progress, status: :interrupted }
   } else {
     after == before
   }
 }
 
 // Whether this is what became of `before` in a tick that left the counter and the signal so.
-pub spec fn Playback.follows(self, before: Playback, position: Int, is_on: Bool) -> Bool {
-  is_past = (position - @passage.finish) * (@passage.finish - @passage.start).sign() > 0
+pub spec fn Playback.follows(self, before: Playback, place: Int, is_on: Bool) -> Bool {
+  is_past = (place - @passage.finish) * (@passage.finish - @passage.start).sign() > 0
   ends_whole = before.coverage() is :unbroken and is_past
   coverage: Coverage = match before.coverage() {
     _ if before.phase is not :running(_) or @phase is not :running(_) => :not_begun
-    so_far if not @passage.spans(position) => so_far
+    so_far if not @passage.spans(place) => so_far
     :not_begun | :unbroken if is_on => :unbroken
     else => :broken
   }
 
   @passage == before.passage
     and @coverage() == coverage
-    and @report.last_recorded == if is_on { position } else { before.report.last_recorded }
-    and (@report.whole_passes == before.report.whole_passes
-      or (ends_whole and @report.whole_passes == before.report.whole_passes + 1))
+    and @progress.last_recorded == if is_on { place } else { before.progress.last_recorded }
+    and (@progress.whole_passes == before.progress.whole_passes
+      or (ends_whole and @progress.whole_passes == before.progress.whole_passes + 1))
     // A pass that isn't whole is the last.
     and (before.phase is not :running(_) or @phase is not :winding(_) or ends_whole)
-    and (before.report.status is :under_way or self == before)
-    and (@report.status is :interrupted) == (before.report.status is :interrupted)
+    and (before.progress.status is :under_way or self == before)
+    and (@progress.status is :interrupted) == (before.progress.status is :interrupted)
 }
 
 spec fn Playback.coverage(self) -> Coverage {

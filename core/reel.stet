@@ -10,8 +10,9 @@ import ./easing { Side }
 import ./gauge { Gauge }
 import ./lookout { Lookout }
 import ./motion { Distance }
-import ./odometer { Counts, Place, Travel, one_turn, reel_tolerance }
+import ./odometer { Counts, Travel, one_turn, reel_tolerance }
 import ./pack { Pack, Thickness }
+import ./place { Place }
 import ./scale { Sample, Scale, Weighing }
 import ./servo { Aim, Creep, Pace, Servo, Shortfall, Sign, Stage, full_pace }
 import ./strain { Doubt, Strain, most_excused }

@@ -3,9 +3,9 @@
 import ../units { Direction, Radius, Speed, toward }
 import ./forecast { most_ticks, ticks_to_finish }
 import ./motion { Approach, Course, Motion, Share, endless }
-import ./odometer { Place, one_turn, ticks_to_confirm }
-import ./pack { FarPlace }
+import ./odometer { one_turn, ticks_to_confirm }
 import ./passage { Passage, Pickup, Plan, Playback, Run }
+import ./place { FarPlace, Place }
 
 // The tape that's left may be out by one part in this many, and by about a turn of a reel as well.
 const parking_doubt = 20
@@ -72,7 +72,7 @@ fn Outlook.time_for(self, playback: Playback, limit: Pickup, there: Plan) -> Tim
     :stopping => return Time { ticks: @motion.speed / limit, is_whole: true }
   }
 
-  passes_after = passage.passes - playback.report.whole_passes - 1
+  passes_after = passage.passes - playback.progress.whole_passes - 1
   if not first.is_whole or passes_after == 0 { return first }
 
   next = try later.pass(passage, there, there.pickup, there)
@@ -119,7 +119,7 @@ fn Outlook.halt_to_turn(edit self, place: FarPlace, limit: Pickup) -> Int {
 fn Outlook.run(edit self, passage: Passage, run: Run, limit: Pickup) -> Time? {
   direction = passage.direction()
   approach = @approach(direction)
-  to_finish = max(direction.sign() * (passage.finish * 1000 - @place), 0)
+  to_finish = max(direction.sign() * (passage.finish - @place), 0)
   if approach.distance < to_finish + passage.speed * passage.speed / (2 * approach.braking(limit)) {
     if not @parking(direction).is_known { return none }
     course = Course { direction, top_speed: passage.speed, distance: approach.distance, approach }

@@ -17,7 +17,7 @@ fn ticks_for(passes: Int, parked: FarPlace) -> Int {
     backward: Parking { place: -100_000_000_000, sure_share: whole_share, is_known: true },
   }
 
-  passage = Passage { start: 2_000_000, finish: 2_050_000, speed: 47_625, passes }
+  passage = Passage { start: 2_000_000_000, finish: 2_050_000_000, speed: 47_625, passes }
   ticks_to_play(Playback.new(passage, plan), outlook, plan.pickup, plan) else panic("it's known")
 }
 

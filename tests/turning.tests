@@ -2,12 +2,12 @@
 
 import random
 import reeltape { Deck, ips_1_7_8, ips_7_1_2 }
+import ../simulator { Rig }
 import ../units { Direction }
 import ./bench {
   Bench, any_loading, any_measured, any_resting, any_step, ask_for_a_passage, interview_tape, jog,
   measured,
 }
-import ../simulator { Rig }
 
 // Less than this is only the tape's stretch, in meters.
 const least_move = 0.00025
