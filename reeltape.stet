@@ -494,19 +494,18 @@ pub fn Driver.tick(edit self, sensors: Sensors) -> Torques {
       and change <= @right.body.acceleration_limit
   }
 
-  easing = @easing.take()
   moved = @odometer.read(@deck, sensors)
+  if @odometer.is_stopped { @easing = none }  // The operator may change the reels now.
   @left.track_spin(moved.left)
   @right.track_spin(moved.right)
   @tape_speed = (@tape_speed * 7 + moved.tape) / 8
   @arm = sensors.arm
   @counter +%= moved.tape
-  if not @is_loaded() { return @bring_to_rest(easing, moved) }
+  if not @is_loaded() { return @bring_to_rest(moved) }
 
   @transport(moved) catch cause {
-    fresh = @easing_for(cause)
-    @release(:halted(cause))
-    @bring_to_rest(fresh, Movement { left: 0, right: 0, tape: 0 })
+    @halt(cause)
+    @bring_to_rest(Movement { left: 0, right: 0, tape: 0 })
   }
 }
 
@@ -1007,41 +1006,45 @@ fn Driver.release(edit self, state: State) {
   @motion = Motion.at_rest(@motion.direction)
 }
 
-// There's none unless the tape stuck while it was moving.
-fn Driver.easing_for(self, cause: Fault) -> Easing? {
-  if cause is not :stuck or @state is not :ready { return none }
-  slack = arm.slack(@deck, @arm)
-  Easing.begin(@deck, @motion.direction, @tape_speed, slack, @left.side(@deck), @right.side(@deck))
+// Tape that stuck while it was moving may have to be eased to a stop.
+fn Driver.halt(edit self, cause: Fault) {
+  proved require @is_loaded()
+
+  was_ready = @state is :ready
+  @release(:halted(cause))
+  if cause is :stuck and was_ready {
+    slack = arm.slack(@deck, @arm)
+    (left, right) = (@left.side(@deck), @right.side(@deck))
+    @easing = Easing.begin(@deck, @motion.direction, @tape_speed, slack, left, right)
+  }
 }
 
-// `moved` is what the reels have yet to be measured by.
-fn Driver.bring_to_rest(edit self, take easing: Easing?, moved: Movement) -> Torques {
-  proved require not @is_loaded() and @easing is none
-  proved require easing is none or @state == :halted(:stuck)
+// Eases the tape for as long as that lasts, and then brakes. `moved` is what the reels have yet to
+// be measured by.
+fn Driver.bring_to_rest(edit self, moved: Movement) -> Torques {
+  proved require not @is_loaded()
   claim identical(self, Driver { ..old self, left: @left, right: @right, easing: @easing })
   claim max(result.left.abs(), result.right.abs()) <= @deck.max_torque
   claim if @easing is none {
     only_brakes(result.left, @left.spin) and only_brakes(result.right, @right.spin)
   } else {
-    @arm >= 4096 and old easing is not none
+    @arm >= 4096 and old @easing is not none
   }
 
-  @ease(easing, moved) else @brake()
+  if @ease(moved) is some(torques) { return torques }
+  @easing = none
+  @brake()
 }
 
-// Keeps the easing for the next tick. There are no torques once it's over.
-fn Driver.ease(edit self, take easing: Easing?, moved: Movement) -> Torques? {
-  proved require easing is none or @state == :halted(:stuck)
-
-  var stop = try easing
-  if @is_stopped() { return none }
+// There are no torques if there's no easing, or once it's over.
+fn Driver.ease(edit self, moved: Movement) -> Torques? {
+  if @easing is none { return none }
 
   // A small reel's radius changes a good deal in a long stop. If the counters no longer fit any
   // reel, they can't be steered by.
   @measure_radii(try Place.of(@counter), moved) catch _ { return none }
-  torques = try stop.step(@deck, @arm, @tape_speed, @left.side(@deck), @right.side(@deck))
-  @easing = stop
-  torques
+  edit easing = @easing else return none
+  easing.step(@deck, @arm, @tape_speed, @left.side(@deck), @right.side(@deck))
 }
 
 fn Driver.brake(edit self) -> Torques {
