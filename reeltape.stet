@@ -390,7 +390,8 @@ pub fn Driver.tick(edit self, sensors: Sensors) -> Torques {
   claim if (old self).is_loaded() and sensors.arm < 4096 { @state == :halted(:arm_collapsed) }
   claim if not (old self).is_loaded() { @state == old @state }
   claim if not @is_loaded() and @easing is none {
-    only_brakes(result.left, @left.spin) and only_brakes(result.right, @right.spin)
+    only_brakes(result.left, @left.tachometer.spin)
+      and only_brakes(result.right, @right.tachometer.spin)
   }
 
   // Stuck tape may be eased to a stop first, but a collapsed arm ends that too, and for good.
@@ -1026,7 +1027,8 @@ fn Driver.bring_to_rest(edit self, moved: Movement) -> Torques {
   claim identical(self, Driver { ..old self, left: @left, right: @right, easing: @easing })
   claim max(result.left.abs(), result.right.abs()) <= @deck.max_torque
   claim if @easing is none {
-    only_brakes(result.left, @left.spin) and only_brakes(result.right, @right.spin)
+    only_brakes(result.left, @left.tachometer.spin)
+      and only_brakes(result.right, @right.tachometer.spin)
   } else {
     @arm >= 4096 and old @easing is not none
   }

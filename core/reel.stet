@@ -10,14 +10,13 @@ import ./easing { Side }
 import ./gauge { Gauge }
 import ./lookout { Lookout }
 import ./motion { Distance }
-import ./odometer { Counts, Travel, one_turn, reel_tolerance }
+import ./odometer { Counts, Travel, reel_tolerance }
 import ./pack { Pack, Thickness }
 import ./place { Place }
 import ./scale { Sample, Scale, Weighing }
 import ./servo { Aim, Creep, Pace, Servo, Shortfall, Sign, Stage, full_pace }
 import ./strain { Doubt, Strain, most_excused }
-
-const spin_scale = 1024
+import ./tachometer { Tachometer }
 
 // What's assumed of a reel that nobody has described, in µm.
 const unknown_radius = 20_000
@@ -59,12 +58,6 @@ const lookout_speed = 200_000
 // Wobble and rounding can put a reel's speed this far from the roller's, in µm/s.
 const most_flutter = 40_000
 
-// A counter that flickers gives half of this spin.
-const least_spin = spin_scale / 4
-
-// Counts per tick, smoothed over about 8 ticks, times `spin_scale`.
-pub type Spin = Int where -32_768 * spin_scale <= it <= 32_768 * spin_scale
-
 type BareInertia = Inertia where it <= max_bare_inertia
 
 const max_bare_inertia = 800_000_000
@@ -75,8 +68,6 @@ const max_error = 2_000_000_000
 
 type InertiaDoubt = Int where 0 <= it <= 200_000_000
 
-type Surge = Int where -65_535 <= it <= 65_535
-
 type Confidence = Int where 0 <= it <= 30_000_000
 
 pub type Reel {
@@ -84,7 +75,7 @@ pub type Reel {
   // The inertia of the motor and the empty reel.
   bare: BareInertia,
   pub readonly body: Body,
-  pub readonly spin: Spin = 0,
+  pub readonly tachometer: Tachometer = Tachometer.new(),
   pub readonly is_settled: Bool = false,
   // Whether the gauge gave a radius as the tape was loaded.
   is_sized: Bool = false,
@@ -97,9 +88,6 @@ pub type Reel {
   sure_limit: Acceleration = gentle_acceleration,
   // How far the torque for 1 m/s² is likely to be out.
   inertia_doubt: InertiaDoubt = 0,
-  // The counts in the last tick, and how many more that was than in the tick before.
-  counts: Counts = 0,
-  surge: Surge = 0,
   gauge: Gauge = Gauge.new(0),
   scale: Scale = Scale.new(),
   servo: Servo = Servo.new(0),
@@ -118,7 +106,9 @@ pub fn Reel.unknown(deck: Deck) -> Reel {
   Reel { pack: Pack.new(unknown_radius), bare, body: Body.new(deck, unknown_radius, bare) }
 }
 
-pub fn Reel.forget(edit self, deck: Deck) { self = Reel { ..Reel.unknown(deck), spin: @spin } }
+pub fn Reel.forget(edit self, deck: Deck) {
+  self = Reel { ..Reel.unknown(deck), tachometer: @tachometer }
+}
 
 // A reel that's just been loaded. It's assumed to be empty, since that can only make the first
 // tension too low.
@@ -318,26 +308,21 @@ fn Reel.likely_error(self, deck: Deck, acceleration: Acceleration) -> Int {
   }
 }
 
-pub fn Reel.track_spin(edit self, counts: Counts) {
-  @spin = (@spin * 7 + counts * spin_scale) / 8
-  @surge = counts - @counts
-  @counts = counts
-}
+pub fn Reel.track_spin(edit self, counts: Counts) { @tachometer.read(counts) }
 
 // A fault can leave the estimate far too heavy, and braking for that would throw the reel back and
 // forth for ever. So the inertia is halved whenever the reel turns back under the brake.
 pub fn Reel.soften_brake(edit self, deck: Deck) {
-  if @spin.abs() < least_spin { return }
-  if @spin.sign() == -@braked_way {
+  way = @tachometer.way()
+  if way == 0 { return }
+  if way == -@braked_way {
     @body = Body.new(deck, @body.radius, max(@body.inertia / 2, deck.rotor_inertia))
   }
 
-  @braked_way = @spin.sign()
+  @braked_way = way
 }
 
-pub fn Reel.rim_speed(self, deck: Deck) -> RimSpeed {
-  @spin * @body.radius * one_turn / (deck.counts_per_turn * spin_scale)
-}
+pub fn Reel.rim_speed(self, deck: Deck) -> RimSpeed { @tachometer.rim_speed(deck, @body) }
 
 // In µm/s in a tick, which is mm/s².
 pub type SpeedChange = Int where -10_000 <= it <= 10_000
@@ -427,7 +412,7 @@ pub inline fn Reel.drive(edit self, deck: Deck, demand: Demand) -> Torque fails 
 // At speed, much of the correction only swings an off-center reel to and fro, and never reaches the
 // tape. The reel's own counter shows how much, up to what a wobble could take.
 fn Reel.swinging(edit self, demand: Demand) -> Int {
-  swing = @strain.smooth_swing(@surge * @body.count_length - demand.acceleration)
+  swing = @strain.smooth_swing(@tachometer.rim_acceleration(@body) - demand.acceleration)
   @body.torque_for(swing.clamp(-demand.wobble(), demand.wobble()))
 }
 
@@ -461,7 +446,7 @@ fn Reel.look_out(edit self, deck: Deck, demand: Demand) fails Fault {
 pub fn Reel.is_spilling(self, velocity: Velocity, tape_speed: Travel) -> Bool {
   if velocity >= -lookout_speed { return false }
   error = if @is_measured() { -velocity / 24 } else { -velocity / 6 }
-  tape_speed - @spin * @body.count_length / spin_scale > most_flutter + error
+  tape_speed - @tachometer.rough_rim_speed(@body) > most_flutter + error
 }
 
 // Whether it takes more than the drag limit to make the reel pay out, before any doubt is excused.
