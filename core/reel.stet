@@ -2,7 +2,7 @@
 
 import ../deck { Deck }
 import ../fault { Fault }
-import ../units { Acceleration, Hub, Inertia, Radius, Torque, Velocity, max_radius }
+import ../units { Radius, Torque, Velocity, max_radius }
 import ./arm { Tension }
 import ./body { Body }
 import ./brake { RimSpeed }
@@ -13,10 +13,11 @@ import ./motion { Distance }
 import ./odometer { Counts, Travel, reel_tolerance }
 import ./pack { Pack, Thickness }
 import ./place { Place }
-import ./scale { Sample, Scale, Weighing }
+import ./scale { Sample }
 import ./servo { Aim, Creep, Pace, Servo, Shortfall, Sign, Stage, full_pace }
 import ./strain { Doubt, Strain, most_excused }
 import ./tachometer { Tachometer }
+import ./weight { Weight }
 
 // What's assumed of a reel that nobody has described, in µm.
 const unknown_radius = 20_000
@@ -27,19 +28,6 @@ const fullest = 4
 // A reel that's off center keeps the servo working, more so the faster it goes. This is what's left
 // of that after smoothing, at winding speeds, in mm/s².
 const most_wobble = 128
-
-// An acceleration that any reel can follow before it has been weighed, in mm/s².
-const gentle_acceleration = 100
-
-// A weighing is thrown away if the drag changes by more than this in one of the scale's blocks, in
-// mN. Taking that for inertia would hide the drag in the torque that's worked out in advance.
-const most_drift = 40
-
-// At its worst, a reel's wobble upsets a weighing as the tension would on this lever, in mm.
-const wobble_lever = 2
-
-// The tape's own weight is known to one part in this many.
-const tape_weight_parts = 16
 
 // The force that sets a resting tape moving, in mN.
 const nudge_force = 60
@@ -58,22 +46,9 @@ const lookout_speed = 200_000
 // Wobble and rounding can put a reel's speed this far from the roller's, in µm/s.
 const most_flutter = 40_000
 
-type BareInertia = Inertia where it <= max_bare_inertia
-
-const max_bare_inertia = 800_000_000
-
-type InertiaError = Int where 0 <= it <= max_error
-
-const max_error = 2_000_000_000
-
-type InertiaDoubt = Int where 0 <= it <= 200_000_000
-
-type Confidence = Int where 0 <= it <= 30_000_000
-
 pub type Reel {
   pub readonly pack: Pack,
-  // The inertia of the motor and the empty reel.
-  bare: BareInertia,
+  weight: Weight,
   pub readonly body: Body,
   pub readonly tachometer: Tachometer = Tachometer.new(),
   pub readonly is_settled: Bool = false,
@@ -81,15 +56,7 @@ pub type Reel {
   is_sized: Bool = false,
   // Whether it has turned since the loading, which shows that nobody is holding it.
   pub readonly is_free: Bool = false,
-  // The size of the changes that the weighing rests on. It's 0 until the reel has been weighed.
-  confidence: Confidence = 0,
-  // How far the weighed inertia could be out, and the acceleration that's safe even if it is.
-  error: InertiaError = 0,
-  sure_limit: Acceleration = gentle_acceleration,
-  // How far the torque for 1 m/s² is likely to be out.
-  inertia_doubt: InertiaDoubt = 0,
   gauge: Gauge = Gauge.new(0),
-  scale: Scale = Scale.new(),
   servo: Servo = Servo.new(0),
   strain: Strain = Strain.new(),
   lookout: Lookout = Lookout.new(),
@@ -102,8 +69,8 @@ pub type Reel {
 // The turntable may be bare, so this has the least inertia that it could. Braking for a heavier one
 // would make a bare motor oscillate.
 pub fn Reel.unknown(deck: Deck) -> Reel {
-  bare = deck.rotor_inertia
-  Reel { pack: Pack.new(unknown_radius), bare, body: Body.new(deck, unknown_radius, bare) }
+  weight = Weight.least(deck)
+  Reel { pack: Pack.new(unknown_radius), weight, body: Body.new(deck, unknown_radius, weight.bare) }
 }
 
 pub fn Reel.forget(edit self, deck: Deck) {
@@ -113,22 +80,14 @@ pub fn Reel.forget(edit self, deck: Deck) {
 // A reel that's just been loaded. It's assumed to be empty, since that can only make the first
 // tension too low.
 pub fn Reel.loaded(deck: Deck, take pack: Pack, wound: Place, shortfall: Shortfall) -> Reel {
-  bare = deck.rotor_inertia + usual_flanges(pack.hub)
+  weight = Weight.usual(deck, pack.hub)
   Reel {
     pack,
-    bare,
-    body: Body.new(deck, pack.hub, bare),
+    weight,
+    body: Body.new(deck, pack.hub, weight.bare),
     gauge: Gauge.loading(wound),
     servo: Servo.new(shortfall),
   }
-}
-
-// The inertia of an empty reel. Real ones come within four times of this, whatever their size.
-fn usual_flanges(hub: Hub) -> Int {
-  claim 0 <= result <= 20_000_000
-
-  hub_mm = hub / 1000
-  hub_mm * hub_mm * hub_mm * hub_mm / 5
 }
 
 // Takes a first radius from the little that the reel turns as the tape settles. One that's too
@@ -175,65 +134,13 @@ pub fn Reel.measure(edit self, deck: Deck, wound: Place, counts: Counts) fails F
 pub fn Reel.weigh(edit self, deck: Deck, tension: Tension, counts: Counts, velocity: Velocity)
     fails Fault {
   torque = @torque - (tension - deck.tension) * @body.radius / 1000
-  of_tape = @body.inertia - @bare
-  heaviest = @bare + @heaviest(deck)
-  sample = Sample { torque, counts, velocity }
-  reading = @scale.read(deck, sample, of_tape, heaviest) else return
-  if reading.drift.abs() > most_drift * @body.radius / 1000 { return }
-
-  // A reel's wobble can cancel the commanded change, and then it's all that the reading shows.
-  if reading.real_change(deck, @body.radius) < reading.change / 4 { return }
-
-  // A change in the tape's drag can pass for inertia, so no one reading is trusted to do more than
-  // double or halve the total. The reel counts as weighed once a reading falls in that range.
-  inertia = @less_wobble(deck, reading)
-  believed = inertia.clamp(@bare - @body.inertia / 2, @bare + @body.inertia)
-
-  // If this reading or the weighing so far is too doubtful for full acceleration, the surer is
-  // kept.
-  error = (@body.inertia + max(believed - @bare, 0)) * reading.error() / 1000
-  limit = @limit_within(deck, error)
-  if @is_weighed() and limit < @sure_limit { return }
-  earlier = if limit > @sure_limit { 0 } else { @confidence }
-
-  weight = earlier + reading.change
-  blended = (@bare * earlier + believed * reading.change) / weight
-  @bare = BareInertia.of(max(blended, deck.rotor_inertia)) else fail :too_heavy
-  if believed == inertia {
-    @confidence = weight * 3 / 4
-    @error = (@error * earlier + error * reading.change) / weight
-  }
-
+  if not @weight.read(deck, @body, Sample { torque, counts, velocity }) { return }
   @resize(deck, @body.radius)
   @lookout.restart()
 }
 
-// The acceleration at which this error in the inertia would take all that doubt can excuse.
-fn Reel.limit_within(self, deck: Deck, error: InertiaError) -> Acceleration {
-  limit = most_excused(deck) * @body.radius * @body.radius / 1000 / max(error, 1)
-  min(max(limit, gentle_acceleration), min(@body.acceleration_limit, deck.max_acceleration))
-}
-
-// A reel that's off center takes a torque that rises and falls once a turn. At a gentle
-// acceleration, that can pass for more inertia than a light reel has. So there a reading that's
-// unusual for the hub is brought back, by as much as the wobble could explain.
-fn Reel.less_wobble(self, deck: Deck, reading: Weighing) -> Int {
-  flanges = usual_flanges(@pack.hub)
-  upset = deck.tension * wobble_lever * @body.radius
-  if upset / reading.change < flanges { return reading.inertia }
-
-  // The wobble also speeds and slows the reel, so it counts against the real change.
-  wobble = upset / min(reading.change, reading.real_change(deck, @body.radius))
-  usual = reading.inertia.clamp(deck.rotor_inertia + flanges / 4, deck.rotor_inertia + 3 * flanges)
-  if reading.inertia > usual {
-    max(reading.inertia - wobble, usual)
-  } else {
-    min(reading.inertia + wobble, usual)
-  }
-}
-
 pub fn Reel.is_measured(self) -> Bool { @pack.ends is not none }
-pub fn Reel.is_weighed(self) -> Bool { @confidence > 0 }
+pub fn Reel.is_weighed(self) -> Bool { @weight.is_weighed() }
 
 pub spec fn Reel.lap_counts(self) -> Int { @gauge.counts }
 
@@ -249,63 +156,30 @@ pub spec fn Reel.has_counted(self, deck: Deck, before: Reel, counts: Int) -> Boo
 }
 
 // In mm/s².
-pub fn Reel.acceleration_limit(self) -> Int { min(@limit_as(@body), @sure_limit) }
+pub fn Reel.acceleration_limit(self) -> Int { min(@expected_limit(), @weight.safe_acceleration) }
 
-// The same for a forecast. A doubtful weighing is done again as soon as the speed next changes.
-pub fn Reel.expected_limit(self) -> Int { @limit_as(@body) }
+// The same for a forecast. A poor weighing is done again as soon as the speed next changes.
+pub fn Reel.expected_limit(self) -> Int { @weight.limit_for(@body) }
 
 // What that will be once it has wound on this much more tape, if it can.
 pub fn Reel.limit_after(self, deck: Deck, length: Distance, thickness: Thickness) -> Int? {
   radius = try @pack.radius_after(@body.radius, length, thickness)
-  @limit_as(Body.new(deck, radius, @bare + @pack.inertia(deck, radius)))
-}
-
-fn Reel.limit_as(self, body: Body) -> Int {
-  if @is_weighed() {
-    body.acceleration_limit
-  } else {
-    min(body.acceleration_limit, gentle_acceleration)
-  }
+  @weight.limit_for(Body.new(deck, radius, @weight.bare + @pack.inertia(deck, radius)))
 }
 
 // The acceleration that `nudge_force` gives the heaviest that this reel could be, in mm/s².
 pub fn Reel.nudge(self, deck: Deck) -> Int {
-  max(nudge_force * @body.radius * @body.radius / 1000 / @heaviest(deck), 1)
-}
-
-fn Reel.heaviest(self, deck: Deck) -> Int { @body.inertia + 3 * @unweighed_flanges(deck) }
-
-// The inertia that's only been assumed. The empty reel may have four times as much. What a reading
-// has added to the usual isn't an assumption.
-fn Reel.unweighed_flanges(self, deck: Deck) -> Int {
-  if @is_weighed() {
-    0
-  } else {
-    (@bare - deck.rotor_inertia).clamp(0, usual_flanges(@pack.hub))
-  }
+  max(nudge_force * @body.radius * @body.radius / 1000 / @weight.heaviest(deck, @body), 1)
 }
 
 // The servo has been making up for the old radius, so it gives that up as the new one takes over.
 fn Reel.resize(edit self, deck: Deck, radius: Radius) {
   @servo.hand_over(deck.tension * (radius - @body.radius) / 1000)
 
-  // A reel that was weighed full can be far out once it's empty, since most of it was tape then.
   of_tape = @pack.inertia(deck, radius)
   change = (of_tape - @pack.inertia(deck, @body.radius)).abs()
-  @error = min(@error + change / tape_weight_parts, max_error)
-  @body = Body.new(deck, radius, @bare + of_tape)
-  if @is_weighed() { @sure_limit = @limit_within(deck, @error) }
-  @inertia_doubt = @likely_error(deck, 1000)
-}
-
-// How far the torque for this acceleration is likely to be out. `error` is for the very worst.
-fn Reel.likely_error(self, deck: Deck, acceleration: Acceleration) -> Int {
-  if @is_weighed() {
-    @error * 3 / 5 * acceleration / @body.radius + 2 * @wobble_doubt(deck, acceleration)
-  } else {
-    flanges = 2 * @unweighed_flanges(deck) * acceleration / @body.radius
-    max(flanges, deck.tension * acceleration / gentle_acceleration)
-  }
+  @body = Body.new(deck, radius, @weight.bare + of_tape)
+  @weight.refit(deck, @body, change)
 }
 
 pub fn Reel.track_spin(edit self, counts: Counts) { @tachometer.read(counts) }
@@ -427,11 +301,12 @@ fn Reel.look_out(edit self, deck: Deck, demand: Demand) fails Fault {
   // What's left of the counter's rounding, in mm/s², is most of a count's length in µm.
   unsteady = @rough_doubt(deck)
     + @body.torque_for(@body.count_length / 1200)
-    + @inertia_doubt * min(@strain.swing().abs(), most_wobble) / 1000
+    + @weight.likely_error * min(@strain.swing().abs(), most_wobble) / 1000
 
   // A motor is a tick or two late with a change of acceleration.
   jolt = (demand.acceleration - @lookout.acceleration).abs()
-  doubt = unsteady + @body.torque_for(jolt / 32) + @inertia_doubt * demand.acceleration.abs() / 1000
+  doubt =
+    unsteady + @body.torque_for(jolt / 32) + @weight.likely_error * demand.acceleration.abs() / 1000
   limit = deck.drag_limit * @body.radius / 1000
   excuse = @lookout.excuse(demand.acceleration, drag, max(doubt, limit / 3), unsteady)
   if demand.velocity >= -lookout_speed {
@@ -474,7 +349,7 @@ fn Reel.safe_pull(self, deck: Deck, tape_speed: Travel) -> Int {
 fn Reel.torque_for(self, deck: Deck, acceleration: SpeedChange) -> Int {
   torque = @body.torque_for(acceleration)
   if @is_weighed() { return torque }
-  torque + @unweighed_flanges(deck) * acceleration / @body.radius
+  torque + @weight.assumed_flanges(deck) * acceleration / @body.radius
 }
 
 // At rest the bias is left alone, or it would build up against dry friction until the reel slipped,
@@ -486,7 +361,7 @@ fn Reel.pace(self, deck: Deck, demand: Demand) -> Pace {
 
   // Tape that's well ahead of the command waits for it, and isn't drawn back.
   if demand.only_way * demand.urged() < -springing_speed { return 0 }
-  if @is_weighed() { full_pace } else { full_pace * @body.inertia / @heaviest(deck) }
+  if @is_weighed() { full_pace } else { full_pace * @body.inertia / @weight.heaviest(deck, @body) }
 }
 
 // Holds the tape so lightly that the arm can draw it off the reel, even an empty one, and back over
@@ -531,21 +406,14 @@ fn Reel.doubt(self, deck: Deck, demand: Demand) -> Doubt {
   if acceleration == 0 { return unmeasured + usual }
 
   if @is_weighed() {
-    unmeasured + max(usual, @wobble_doubt(deck, acceleration))
+    unmeasured + max(usual, @weight.wobble_error(deck, acceleration))
   } else {
     // If the reel is heavier than was assumed, the servo overshoots too.
-    unmeasured + usual + 6 * @unweighed_flanges(deck) * acceleration / @body.radius
+    unmeasured + usual + 6 * @weight.assumed_flanges(deck) * acceleration / @body.radius
   }
 }
 
 // A rough radius can be a tenth out, and it takes both the tension and the drag with it.
 fn Reel.rough_doubt(self, deck: Deck) -> Int {
   if @is_measured() { 0 } else { deck.tension * @body.radius / 1000 / 6 }
-}
-
-// A weighing that rests on a gentle acceleration still has some of the reel's wobble in it.
-fn Reel.wobble_doubt(self, deck: Deck, acceleration: Acceleration) -> Int {
-  require @confidence > 0
-
-  deck.tension * acceleration / (3 * @confidence)
 }
