@@ -11,12 +11,13 @@ import ./core/arm
 import ./core/brake { brake, only_brakes }
 import ./core/easing { Easing }
 import ./core/forecast { ticks_to_finish }
+import ./core/lookout { Lookout, is_pushed, is_spilling }
 import ./core/motion { Approach, Course, Distance, Motion, can_stop, endless, stopping_distance }
 import ./core/odometer { Movement, Odometer, Travel, roller_tolerance, shorter_way, stays_by }
 import ./core/pack { Ends, Full, Pack, usual_thickness }
 import ./core/passage { Passage, Pickup, Plan, Playback, Progress, Tick, interrupt, is_dropped }
 import ./core/place { FarPlace, Numbering, Place, as_shown, farthest_asked }
-import ./core/reel { Demand, Reel, SpeedChange }
+import ./core/reel { Demand, Reel, Roller, SpeedChange }
 import ./core/servo { Shortfall, Sign }
 import ./core/timetable { Outlook, Parking, ticks_to_play }
 import ./deck
@@ -114,6 +115,7 @@ pub type Driver {
   arm: u16,
   left: Reel,
   right: Reel,
+  lookout: Lookout = Lookout.new(),
   // Where the roller says that the tape is, in nm. It would take nine million km to wrap.
   counter: Int = 0,
   // How fast the roller is going, in µm/s, smoothed over about 8 ticks as a reel's spin is.
@@ -224,6 +226,7 @@ pub fn Driver.load(
   slack = arm.slack(@deck, @arm)
   @left = Reel.loaded(@deck, left, -place - slack * 1000, slack)
   @right = Reel.loaded(@deck, right, place, 0)
+  @lookout = Lookout.new()
   @counter = place
   @numbering = Numbering.as_loaded()
   @commanded = place
@@ -666,9 +669,7 @@ fn Driver.transport(edit self, moved: Movement) -> Torques fails Fault {
 
   lag = Lag.of(@commanded - place) else fail :stuck
   if arm.is_tight(@arm) { fail :stuck }
-
-  // Tape that has parted spills too, but then the arm is falling.
-  if @right.is_spilling(@velocity(), @tape_speed) and arm.slack(@deck, @arm) < 0 { fail :stuck }
+  if is_spilling(@right, @velocity(), @tape_speed, arm.slack(@deck, @arm)) { fail :stuck }
 
   @track_setback(moved.tape)
   @measure(place, moved)
@@ -713,8 +714,8 @@ fn Driver.measure(edit self, place: Place, moved: Movement) fails Fault {
     // The drag isn't steady until the tape has broken away from the heads.
     velocity = if @has_followed(place) { @velocity() } else { 0 }
     tension = arm.tension(@deck, @arm)
-    @left.weigh(@deck, tension, moved.left, -velocity)
-    @right.weigh(@deck, tension, moved.right, velocity)
+    _ = @left.weigh(@deck, tension, moved.left, -velocity)
+    if @right.weigh(@deck, tension, moved.right, velocity) { @lookout.restart() }
   } else if @is_at_rest() and @is_giving_way() and @commanded - place > free_slide {
     fail :stuck
   } else if @is_at_rest() and arm.is_centered(@arm) and not @has_slid_back() {
@@ -814,9 +815,7 @@ fn Driver.steer(edit self, place: Place) fails Fault {
   }
 
   if can_stop(@motion.speed, limit, @ahead(@motion.direction).end) { return }
-
-  // A reel that pays out slack seems emptier than it is.
-  if @right.is_pushing(@deck) { fail :stuck }
+  if is_pushed(@right, @deck) { fail :stuck }
   fail :out_of_room
 }
 
@@ -940,7 +939,6 @@ fn Driver.filling(self, direction: Direction) -> read Pack {
 fn Driver.drive(edit self, place: Place, lag: Lag, acceleration: SpeedChange) -> Torques
     fails Fault {
   is_stopped = @is_at_rest()
-  is_held = @motion.direction is :forward and not @has_followed(place)
   velocity = @velocity()
 
   // Drawing the tape the last way to its place would put off each of a passage's turns by a second.
@@ -955,18 +953,8 @@ fn Driver.drive(edit self, place: Place, lag: Lag, acceleration: SpeedChange) ->
     is_pausing,
   }
 
-  right = Demand {
-    velocity,
-    acceleration,
-    shortfall: lag / 1000,
-    is_stopped,
-    is_held,
-    is_pausing,
-    only_way: @motion.direction.sign(),
-    tape_speed: if @state is :ready and not @has_followed(place) { @tape_speed } else { none },
-  }
-
-  Torques { left: @drive_left(left), right: @drive_right(right) }
+  right = Demand { velocity, acceleration, shortfall: lag / 1000, is_stopped, is_pausing }
+  Torques { left: @drive_left(left), right: @drive_right(right, @has_followed(place)) }
 }
 
 // The arm takes up any lag for the moment, so a heavy reel isn't made to chase a light one.
@@ -978,9 +966,11 @@ inline fn Driver.drive_left(edit self, demand: Demand) -> Torque fails Fault {
   @left.drive(@deck, demand)
 }
 
-inline fn Driver.drive_right(edit self, demand: Demand) -> Torque fails Fault {
+inline fn Driver.drive_right(edit self, demand: Demand, has_followed: Bool) -> Torque fails Fault {
   if @is_giving_way() { return @right.give_way(@deck, demand.shortfall) }
-  torque = @right.drive(@deck, demand)
+  roller = Roller { direction: @motion.direction, has_followed, speed: @tape_speed }
+  torque = @right.draw(@deck, demand, roller)
+  if @motion.direction is :backward { @lookout.watch(@deck, @right, demand) }
 
   if @state is :settling {
     // This matches the arm's pull, which may still be far from the set tension.

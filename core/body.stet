@@ -8,7 +8,7 @@ import ./strain { most_excused }
 
 const heft_scale = 1024
 
-// Acceleration takes at most this many times the force that doubt can excuse, so the inertia may be
+// Acceleration takes at most this many times the force that can be excused, so the inertia may be
 // out by a seventh. The heaviest reel takes a little less on the default deck.
 const most_push = 7
 
@@ -69,7 +69,7 @@ pub spec fn Body.can_follow(self, deck: Deck, acceleration: Int) -> Bool {
   acceleration == 0 or needed <= deck.max_torque
 }
 
-// Whether this acceleration takes at most eight times the force that doubt can excuse. Beyond that,
+// Whether this acceleration takes at most eight times the force that can be excused. Beyond that,
 // an ordinary error in the inertia would be taken for tape that sticks.
 pub spec fn Body.leaves_drag_plain(self, deck: Deck, acceleration: Int) -> Bool {
   @inertia * acceleration / @radius

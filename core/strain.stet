@@ -9,14 +9,14 @@ import ../units { Torque }
 // A value is smoothed twice over, each time for this long, which takes out a counter's rounding.
 const smoothing_ticks = 30
 
-// Doubt fades over about as long as the servo takes to recover.
+// A margin fades over about as long as the servo takes to recover.
 const fading_ticks = 512
 
-// In µN·m.
-pub type Doubt = Int where 0 <= it <= 7_000_000_000
+// Torque that's put down to error in the estimates, in µN·m.
+pub type Margin = Int where 0 <= it <= 7_000_000_000
 
-// The most drag that doubt can excuse, in mN. Rising drag can pass for inertia, which raises the
-// doubt in turn, so without a ceiling a heavy reel could explain away any pull.
+// The most drag that a margin can excuse, in mN. Rising drag can pass for inertia, which raises the
+// margin in turn, so without a ceiling a heavy reel could explain away any pull.
 pub fn most_excused(deck: Deck) -> Int { max(deck.drag_limit, deck.tension * 3 / 5) }
 
 // A torque or an acceleration that's being smoothed.
@@ -43,15 +43,19 @@ pub type Strain {
   smoothed_swing: Smoothed = Smoothed {},
   // The part of the smoothed correction that reaches the tape.
   pub readonly level: Level = 0,
-  // How much correction could be due to error in the estimates.
-  pub readonly doubt: Doubt = 0,
+  // The largest margin of late, as it fades.
+  pub readonly margin: Margin = 0,
 }
 
 pub fn Strain.new() -> Strain { Strain {} }
 
 // Once the tape has stopped, the servo has nothing left to recover from.
-pub fn Strain.allow_for(edit self, doubt: Doubt, is_stopped: Bool) {
-  @doubt = if is_stopped { doubt } else { max(doubt, @doubt * (fading_ticks - 1) / fading_ticks) }
+pub fn Strain.allow_for(edit self, margin: Margin, is_stopped: Bool) {
+  @margin = if is_stopped {
+    margin
+  } else {
+    max(margin, @margin * (fading_ticks - 1) / fading_ticks)
+  }
 }
 
 // The smoothed values, as they stand.
