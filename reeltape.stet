@@ -12,13 +12,14 @@ import ./core/brake { brake, only_brakes }
 import ./core/easing { Easing }
 import ./core/forecast { ticks_to_finish }
 import ./core/lookout { Lookout, is_pushed, is_spilling }
-import ./core/motion { Approach, Course, Distance, Motion, can_stop, endless, stopping_distance }
+import ./core/motion { Course, Motion, can_stop, endless, stopping_distance }
 import ./core/odometer { Movement, Odometer, Travel, roller_tolerance, shorter_way, stays_by }
-import ./core/pack { Ends, Full, Pack, usual_thickness }
+import ./core/pack { Full, Pack, usual_thickness }
 import ./core/passage { Passage, Pickup, Plan, Playback, Progress, Tick, interrupt, is_dropped }
 import ./core/place { FarPlace, Numbering, Place, as_shown, farthest_asked }
 import ./core/reel { Demand, Reel, Roller, SpeedChange }
-import ./core/servo { Shortfall, Sign }
+import ./core/room { Room }
+import ./core/servo { Shortfall }
 import ./core/timetable { Outlook, Parking, ticks_to_play }
 import ./deck
 import ./fault
@@ -887,11 +888,8 @@ fn Driver.course_to_end(self, direction: Direction, top_speed: Speed) -> Course 
   Course { direction, top_speed, distance: approach.distance, approach }
 }
 
-// From the commanded position to where the tape is parked, and to the farthest that it could go.
-data Ahead { parking: Approach = Approach {}, end: Distance = endless, is_known: Bool = false }
-
-// That's the estimated end of the tape, or the brim of the reel that winds on if that's nearer.
-fn Driver.ahead(self, direction: Direction) -> Ahead {
+// The room from the commanded position on.
+fn Driver.ahead(self, direction: Direction) -> Room {
   // The left reel runs out and the right one fills as the position rises.
   claim if direction is :forward {
     result.end == min(
@@ -905,35 +903,7 @@ fn Driver.ahead(self, direction: Direction) -> Ahead {
     )
   }
 
-  onward = direction.sign() * @commanded
-  to_end = if @paying(direction).ends is some(ends) { way_to(ends, -onward, -1) } else { Ahead {} }
-  brim = @filling(direction).brim else return to_end
-  to_end.nearer(way_to(brim, onward, 1))
-}
-
-// For a reel that has this much wound on, and that winds on or pays out as `way` is 1 or -1.
-fn way_to(ends: Ends, wound: Place, way: Sign) -> Ahead {
-  parking = Approach { distance: way * (ends.parking - wound), sure_share: ends.sure_share }
-  Ahead { parking, end: way * (ends.end - wound), is_known: ends.is_known }
-}
-
-// Either could turn out nearer than it seems, so the approach is as gentle as both need.
-fn Ahead.nearer(self, other: Ahead) -> Ahead {
-  first = if @parking.distance <= other.parking.distance { self } else { other }
-  sure_share = min(@parking.sure_share, other.parking.sure_share)
-  Ahead {
-    parking: Approach { distance: first.parking.distance, sure_share },
-    end: min(@end, other.end),
-    is_known: first.is_known,
-  }
-}
-
-fn Driver.paying(self, direction: Direction) -> read Pack {
-  if direction is :forward { @left.pack } else { @right.pack }
-}
-
-fn Driver.filling(self, direction: Direction) -> read Pack {
-  if direction is :forward { @right.pack } else { @left.pack }
+  Room.ahead(@left.pack, @right.pack, @commanded, direction)
 }
 
 fn Driver.drive(edit self, place: Place, lag: Lag, acceleration: SpeedChange) -> Torques
