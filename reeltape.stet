@@ -7,6 +7,8 @@
 pub module
 must only panic explicitly
 
+part driver/loading
+
 import ./core/arm
 import ./core/brake { brake, only_brakes }
 import ./core/easing { Easing }
@@ -57,22 +59,9 @@ const longest_landing = 3000
 
 type LandingTicks = Int where 0 <= it <= longest_landing
 
-// As a tape is loaded, each reel creeps to within the first of these of its place, in µm. The left
-// one creeps a second time if the arm would end up farther from its middle than the other.
-const loading_aim = 600
-const loading_tolerance = 1000
-
-// Tape that has slid back this far as it's loaded was free to, in nm.
-const free_slide = 1_000_000
-
 // Tape that has gone farther than this against the commanded direction has turned back, in nm. It's
 // more than tape springs back, and leaves time to slow the command before the tape has gone 1 mm.
 const most_setback = 700_000
-
-// The operator has this long after `load` to let go of the reels, in ticks.
-const longest_hold = 2000
-
-type HoldTicks = Int where 0 <= it <= longest_hold
 
 // How far the roller is behind the commanded position, in nm. Any farther, and the tape isn't
 // following the motors.
@@ -673,10 +662,20 @@ fn Driver.transport(edit self, moved: Movement) -> Torques fails Fault {
   if is_spilling(@right, @velocity(), @tape_speed, arm.slack(@deck, @arm)) { fail :stuck }
 
   @track_setback(moved.tape)
-  @measure(place, moved)
+  if @state is :settling { @size_up(place, moved) } else { @measure(place, moved) }
+  if @acceleration_limit() < least_acceleration { fail :too_heavy }
+
+  // A tape that has just settled is carried in the same tick.
+  if @state is :settling { @go_on_settling(lag) } else { @carry(place, lag) }
+}
+
+// The rest of a tick in which the driver is ready.
+fn Driver.carry(edit self, place: Place, lag: Lag) -> Torques fails Fault {
+  proved require @state is :ready
+
   before = @velocity()
   @steer(place)
-  if @state is :settling { @land_as_loaded(lag) } else { @land(lag) }
+  @land(lag)
   torques = @drive(place, lag, @velocity() - before)
 
   // This comes last, so that nothing is reported of a tick that ends in a fault.
@@ -705,31 +704,18 @@ fn Driver.follow_passage(edit self, before: Velocity) fails Fault {
 }
 
 fn Driver.measure(edit self, place: Place, moved: Movement) fails Fault {
-  // The tape that each reel has wound on.
-  right_wound = place
-  left_wound = @left_wound(place)
+  proved require @state is :ready
 
-  if @state is :ready {
-    @measure_radii(place, moved)
+  @measure_radii(place, moved)
 
-    // The drag isn't steady until the tape has broken away from the heads.
-    velocity = if @has_followed(place) { @velocity() } else { 0 }
-    tension = arm.tension(@deck, @arm)
-    _ = @left.weigh(@deck, tension, moved.left, -velocity)
-    if @right.weigh(@deck, tension, moved.right, velocity) { @lookout.restart() }
-  } else if @is_at_rest() and @is_giving_way() and @commanded - place > free_slide {
-    fail :stuck
-  } else if @is_at_rest() and arm.is_centered(@arm) and not @has_slid_back() {
-    @left.settle(@deck, left_wound)
-    @right.settle(@deck, right_wound)
-    @state = :ready
-  } else {
-    @left.size_up(@deck, left_wound, moved.left)
-    @right.size_up(@deck, right_wound, moved.right)
-  }
+  // The drag isn't steady until the tape has broken away from the heads.
+  velocity = if @has_followed(place) { @velocity() } else { 0 }
+  tension = arm.tension(@deck, @arm)
+  _ = @left.weigh(@deck, tension, moved.left, -velocity)
+  if @right.weigh(@deck, tension, moved.right, velocity) { @lookout.restart() }
 }
 
-// What the arm holds never reached the roller.
+// The tape that the left reel has wound on. What the arm holds never reached the roller.
 fn Driver.left_wound(self, place: Place) -> Place fails Fault {
   Place.of(-place - arm.slack(@deck, @arm) * 1000) else fail :wrong_size
 }
@@ -741,49 +727,6 @@ fn Driver.measure_radii(edit self, place: Place, moved: Movement) fails Fault {
   @right.measure(@deck, place, moved.right)
 }
 
-// Reels that are held can't be told from tape that's stuck, until they move or the time is up. The
-// left one then starts to center the arm.
-fn Driver.wait_for_operator(edit self, lag: Lag) {
-  @hold_ticks = if @left.is_free and @right.has_moved() { 0 } else { @hold_ticks - 1 }
-  if @hold_ticks == 0 { @odometer.restart_wait() }
-
-  if @left.stage() is :following and (@left.is_free or @hold_ticks == 0) {
-    @left.creep(@left_shortfall(lag).sign(), loading_aim)
-  }
-}
-
-// Whether the tape has stopped of itself, and not because a reel may be held.
-fn Driver.is_at_rest(self) -> Bool { @is_stopped() and @hold_ticks == 0 }
-
-// The heads can hold a resting tape against the right reel, so that reel's torque can't tell its
-// radius from their drag. Only moving the tape can, and it's safe to let the arm do the pulling.
-fn Driver.is_giving_way(self) -> Bool { @state is :settling and not @right.has_moved() }
-
-// Whether the tape has slid far enough to size the right reel, and has yet to be drawn forward.
-fn Driver.has_slid_back(self) -> Bool { @right.has_moved() and @motion.direction is :backward }
-
-// The right reel holds the tape wherever its slide ends, and draws it forward after a stop.
-fn Driver.land_as_loaded(edit self, lag: Lag) {
-  if @hold_ticks > 0 { @wait_for_operator(lag) }
-
-  // The tape is past its place already, so this creep ends at once, and the reel slows it.
-  if @has_slid_back() and @right.stage() is :following { @right.creep(-1, loading_aim) }
-  if not @is_at_rest() { return }
-
-  if @has_slid_back() {
-    @motion = Motion.at_rest(:forward)
-    @right.creep(1, loading_aim)
-
-    // The tape will stop a little short, which leaves some slack on the arm.
-    slack = @left_shortfall(lag) + loading_aim / 2
-    if slack.abs() > loading_tolerance { @left.creep(slack.sign(), loading_aim) }
-    @odometer.restart_wait()
-  } else {
-    // It has stopped without settling, so the arm isn't centered. The servos are slower, but sure.
-    @end_landing()
-  }
-}
-
 fn Driver.end_landing(edit self) {
   @left.end_landing()
   @right.end_landing()
@@ -791,13 +734,12 @@ fn Driver.end_landing(edit self) {
 
 // Chooses the commanded speed for this tick.
 fn Driver.steer(edit self, place: Place) fails Fault {
+  proved require @state is :ready
+
   // A landing only turns back if the tape has got to its place, so any creep is about to end.
   claim if @motion.direction != old @motion.direction and @is_landing() {
     (old @motion.direction).sign() * (@commanded - @counter) <= 0
   }
-
-  limit = @acceleration_limit()
-  if limit < least_acceleration { fail :too_heavy }
 
   // Tape can stick to the heads while it rests, and the right reel has no arm to soften its pull.
   // So that reel only nudges the tape until the roller follows.
@@ -808,6 +750,7 @@ fn Driver.steer(edit self, place: Place) fails Fault {
   }
 
   if @has_turned_back() { course.top_speed = 0 }
+  limit = @acceleration_limit()
   @motion.advance(course, limit, @is_stopped())
   if @motion.speed > 0 {
     @odometer.restart_wait()
@@ -856,7 +799,7 @@ fn Driver.has_followed(self, place: Place) -> Bool {
 
 fn Driver.course(self) -> Course {
   match @goal {
-    :play(direction, speed) if @state is :ready => @course_to_end(direction, speed)
+    :play(direction, speed) => @course_to_end(direction, speed)
     :wind(direction) => @course_to_end(direction, @deck.wind_speed)
     :locate(_) if @is_landing() => {
       direction: Direction = if @counter > @commanded { :backward } else { :forward }
@@ -908,50 +851,42 @@ fn Driver.ahead(self, direction: Direction) -> Room {
 
 fn Driver.drive(edit self, place: Place, lag: Lag, acceleration: SpeedChange) -> Torques
     fails Fault {
-  is_stopped = @is_at_rest()
+  is_stopped = @is_stopped()
   velocity = @velocity()
 
   // Drawing the tape the last way to its place would put off each of a passage's turns by a second.
   is_pausing = @goal is :passage and velocity == 0
 
-  slack = @left_shortfall(lag)
+  right = Demand { velocity, acceleration, shortfall: right_shortfall(lag), is_stopped, is_pausing }
   left = Demand {
+    ..right,
     velocity: -velocity,
     acceleration: -acceleration,
-    shortfall: slack,
-    is_stopped,
-    is_pausing,
+    shortfall: @left_shortfall(lag),
   }
 
-  right = Demand { velocity, acceleration, shortfall: lag / 1000, is_stopped, is_pausing }
-  Torques { left: @drive_left(left), right: @drive_right(right, @has_followed(place)) }
-}
+  var torques = Torques {
+    left: @left.drive(@deck, left),
+    right: @drive_right(right, @has_followed(place)),
+  }
 
-// The arm takes up any lag for the moment, so a heavy reel isn't made to chase a light one.
-fn Driver.left_shortfall(self, lag: Lag) -> Shortfall { arm.slack(@deck, @arm) - lag / 1000 }
-
-// Giving way makes a free reel turn, and keeps the servo from straining at one that's held.
-inline fn Driver.drive_left(edit self, demand: Demand) -> Torque fails Fault {
-  if @hold_ticks > 0 and not @left.is_free { return @left.give_way(@deck, demand.shortfall) }
-  @left.drive(@deck, demand)
+  // A creep may not push tape off the right reel. It only cancels the motor's friction.
+  if @right.stage() is :creeping(_) { torques.right = max(torques.right, -@deck.friction) }
+  torques
 }
 
 inline fn Driver.drive_right(edit self, demand: Demand, has_followed: Bool) -> Torque fails Fault {
-  if @is_giving_way() { return @right.give_way(@deck, demand.shortfall) }
   roller = Roller { direction: @motion.direction, has_followed, speed: @tape_speed }
   torque = @right.draw(@deck, demand, roller)
   if @motion.direction is :backward { @lookout.watch(@deck, @right, demand) }
+  torque
+}
 
-  if @state is :settling {
-    // This matches the arm's pull, which may still be far from the set tension.
-    off_center = (arm.tension(@deck, @arm) - @deck.tension) * @right.body.radius / 1000
+fn right_shortfall(lag: Lag) -> Shortfall { lag / 1000 }
 
-    // Settling puts up with strain while a reel turns, so pushing at stuck tape would unwind it.
-    return (torque + off_center).clamp(0, @deck.max_torque)
-  }
-
-  // Nor may a creep push tape off the reel. It only cancels the motor's friction.
-  if @right.stage() is :creeping(_) { max(torque, -@deck.friction) } else { torque }
+// The arm takes up any lag for the moment, so a heavy reel isn't made to chase a light one.
+fn Driver.left_shortfall(self, lag: Lag) -> Shortfall {
+  arm.slack(@deck, @arm) - right_shortfall(lag)
 }
 
 // Drops the command and the tape. What the motors do then is up to `bring_to_rest`.
