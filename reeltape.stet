@@ -3,11 +3,15 @@
 // The right reel keeps the roller on the commanded position, and the left reel keeps the tension
 // arm in its middle. Most of each torque is worked out in advance, from what has been learned of
 // that reel, and a servo supplies the rest.
+//
+// This file has the public calls, and what they claim. The work of a tick is in driver/, and begins
+// with transport.stet.
 
 pub module
 must only panic explicitly
 
-part driver/loading
+part driver/transport, driver/loading, driver/steering, driver/landing
+part driver/stopping, driver/forecasting, driver/terms
 
 import ./core/arm
 import ./core/brake { brake, only_brakes }
@@ -43,31 +47,6 @@ pub const ips_3_3_4 = 95_250
 pub const ips_7_1_2 = 190_500
 pub const ips_15 = 381_000
 pub const ips_30 = 762_000
-
-// Reels that can't follow even this are too heavy for the motors, in mm/s².
-const least_acceleration = 10
-
-// A course that has less than this to go has ended, in nm.
-const arrival = 1000
-
-// A locate creeps to within the first of these of its place, and ends within the second, in µm.
-const locate_aim = 150
-const locate_tolerance = 300
-
-// Tape that hasn't been landed in this many ticks is stuck, however lightly it seems to drag.
-const longest_landing = 3000
-
-type LandingTicks = Int where 0 <= it <= longest_landing
-
-// Tape that has gone farther than this against the commanded direction has turned back, in nm. It's
-// more than tape springs back, and leaves time to slow the command before the tape has gone 1 mm.
-const most_setback = 700_000
-
-// How far the roller is behind the commanded position, in nm. Any farther, and the tape isn't
-// following the motors.
-type Lag = Int where -20_000_000 <= it <= 20_000_000
-
-type Setback = Int where 0 <= it <= 5_000_000_000
 
 // Why a command wasn't taken. A refused command changes nothing.
 pub table Refusal | message: Str {
@@ -577,66 +556,7 @@ pub fn Driver.tape_left(self, direction: Direction) -> Int? {
 // speed, it isn't known until both reels have been weighed.
 pub fn Driver.time_remaining(self) -> Duration? {
   if @state is not :ready { return none }
-
-  limit = min(@deck.max_acceleration, min(@left.expected_limit(), @right.expected_limit()))
-  plan = Plan.new(try Pickup.of(limit), @is_weighed())
-  ticks = try @ticks_remaining(plan.pickup, @plan_at_passage() else plan)
-  if not @is_weighed() {
-    // Weighing can raise the limit at any moment, as far as the deck's own.
-    best = Plan.new(@deck.max_acceleration, is_weighed: true)
-    soonest = try @ticks_remaining(best.pickup, best)
-    if (ticks - soonest).abs() > ticks / 100 { return none }
-  }
-
-  Duration.from_ms(ticks)
-}
-
-fn Driver.is_weighed(self) -> Bool { @left.is_weighed() and @right.is_weighed() }
-
-// There's none if a reel is too heavy for its motor.
-fn Driver.plan(self) -> Plan? {
-  Plan.new(try Pickup.of(@acceleration_limit()), @is_weighed())
-}
-
-// Large reels can be much heavier or lighter there, and that would add up over many passes. There's
-// none without a passage, or for one that these reels could never get to.
-fn Driver.plan_at_passage(self) -> Plan? {
-  if @goal is not :passage { return none }
-  way = (try @playback).passage.start - @commanded
-  thickness = @left.pack.thickness else @right.pack.thickness else usual_thickness
-  left = try @left.limit_after(@deck, -way, thickness)
-  right = try @right.limit_after(@deck, way, thickness)
-  Plan.new(try Pickup.of(min(@deck.max_acceleration, min(left, right))), @is_weighed())
-}
-
-fn Driver.ticks_remaining(self, limit: Pickup, there: Plan) -> Int? {
-  if @goal is :passage and @playback is some(playback) {
-    return ticks_to_play(playback, @outlook(), limit, there)
-  }
-
-  course = @course()
-  is_to_end = @goal is not :stop and course.distance == course.approach.distance
-  if is_to_end and @tape_left(course.direction) is none { return none }
-  ticks_to_finish(@motion, course, limit, @odometer.ticks_to_wait())
-}
-
-fn Driver.outlook(self) -> Outlook {
-  Outlook {
-    place: @commanded,
-    motion: @motion,
-    wait: @odometer.ticks_to_wait(),
-    wind_speed: @deck.wind_speed,
-    radius: max(@left.body.radius, @right.body.radius),
-    forward: @parking(:forward),
-    backward: @parking(:backward),
-  }
-}
-
-fn Driver.parking(self, direction: Direction) -> Parking {
-  ahead = @ahead(direction)
-  place = FarPlace.of(@commanded + direction.sign() * ahead.parking.distance)
-    else panic("a measured reel has an end")
-  Parking { place, sure_share: ahead.parking.sure_share, is_known: ahead.is_known }
+  Duration.from_ms(try @forecast())
 }
 
 fn full_radius(hub: Hub, given: Int?) -> Full? fails Refusal {
@@ -648,381 +568,6 @@ fn full_radius(hub: Hub, given: Int?) -> Full? fails Refusal {
 fn Driver.allow_winding(self) fails Refusal {
   if not @is_loaded() { fail :not_loaded }
   if not @is_measured() { fail :not_measured }
-}
-
-fn Driver.transport(edit self, moved: Movement) -> Torques fails Fault {
-  if arm.is_collapsed(@arm) { fail :arm_collapsed }
-
-  // No reel holds enough tape to go beyond these.
-  place = Place.of(@counter) else fail :wrong_size
-  @commanded = Place.of(@commanded + @velocity()) else fail :wrong_size
-
-  lag = Lag.of(@commanded - place) else fail :stuck
-  if arm.is_tight(@arm) { fail :stuck }
-  if is_spilling(@right, @velocity(), @tape_speed, arm.slack(@deck, @arm)) { fail :stuck }
-
-  @track_setback(moved.tape)
-  if @state is :settling { @size_up(place, moved) } else { @measure(place, moved) }
-  if @acceleration_limit() < least_acceleration { fail :too_heavy }
-
-  // A tape that has just settled is carried in the same tick.
-  if @state is :settling { @go_on_settling(lag) } else { @carry(place, lag) }
-}
-
-// The rest of a tick in which the driver is ready.
-fn Driver.carry(edit self, place: Place, lag: Lag) -> Torques fails Fault {
-  proved require @state is :ready
-
-  before = @velocity()
-  @steer(place)
-  @land(lag)
-  torques = @drive(place, lag, @velocity() - before)
-
-  // This comes last, so that nothing is reported of a tick that ends in a fault.
-  if @goal is :passage { @follow_passage(before) }
-  torques
-}
-
-fn Driver.track_setback(edit self, travel: Travel) {
-  if @is_stopped() {
-    @setback = 0
-  } else if not @has_turned_back() {
-    @setback = max(@setback - @motion.direction.sign() * travel, 0)
-  }
-}
-
-fn Driver.has_turned_back(self) -> Bool { @setback > most_setback }
-
-fn Driver.follow_passage(edit self, before: Velocity) fails Fault {
-  plan = @plan() else fail :too_heavy
-  has_arrived = @motion.speed == 0 and @course().distance < arrival
-  is_slowing = @motion.speed < before.abs()
-  now = Tick { place: as_shown(@counter), velocity: @velocity(), plan, is_slowing, has_arrived }
-  edit playback = @playback else return
-  playback.follow(now)
-  if playback.phase is :stopping and @motion.speed == 0 { @goal = :stop }
-}
-
-fn Driver.measure(edit self, place: Place, moved: Movement) fails Fault {
-  proved require @state is :ready
-
-  @measure_radii(place, moved)
-
-  // The drag isn't steady until the tape has broken away from the heads.
-  velocity = if @has_followed(place) { @velocity() } else { 0 }
-  tension = arm.tension(@deck, @arm)
-  _ = @left.weigh(@deck, tension, moved.left, -velocity)
-  if @right.weigh(@deck, tension, moved.right, velocity) { @lookout.restart() }
-}
-
-// The tape that the left reel has wound on. What the arm holds never reached the roller.
-fn Driver.left_wound(self, place: Place) -> Place fails Fault {
-  Place.of(-place - arm.slack(@deck, @arm) * 1000) else fail :wrong_size
-}
-
-fn Driver.measure_radii(edit self, place: Place, moved: Movement) fails Fault {
-  proved require @state is not :settling
-
-  @left.measure(@deck, @left_wound(place), moved.left)
-  @right.measure(@deck, place, moved.right)
-}
-
-fn Driver.end_landing(edit self) {
-  @left.end_landing()
-  @right.end_landing()
-}
-
-// Chooses the commanded speed for this tick.
-fn Driver.steer(edit self, place: Place) fails Fault {
-  proved require @state is :ready
-
-  // A landing only turns back if the tape has got to its place, so any creep is about to end.
-  claim if @motion.direction != old @motion.direction and @is_landing() {
-    (old @motion.direction).sign() * (@commanded - @counter) <= 0
-  }
-
-  // Tape can stick to the heads while it rests, and the right reel has no arm to soften its pull.
-  // So that reel only nudges the tape until the roller follows.
-  if @motion.speed == 0 { @start = place }
-  var course = @course()
-  if course.direction is :forward and not @has_followed(place) {
-    course.top_speed = min(course.top_speed, @motion.speed + @right.nudge(@deck))
-  }
-
-  if @has_turned_back() { course.top_speed = 0 }
-  limit = @acceleration_limit()
-  @motion.advance(course, limit, @is_stopped())
-  if @motion.speed > 0 {
-    @odometer.restart_wait()
-  } else if course.distance < arrival and not @is_landing() and @goal is not :passage {
-    @goal = :stop
-  }
-
-  if can_stop(@motion.speed, limit, @ahead(@motion.direction).end) { return }
-  if is_pushed(@right, @deck) { fail :stuck }
-  fail :out_of_room
-}
-
-// Whether a locate has been commanded all the way to its place, where the tape may not be yet.
-fn Driver.is_landing(self) -> Bool {
-  @motion.speed == 0 and @goal is :locate(_) and (@target - @commanded).abs() < arrival
-}
-
-// Creeps the last way to a place. That's only ever in the commanded direction, so tape that has
-// gone too far waits for a confirmed stop.
-fn Driver.land(edit self, lag: Lag) fails Fault {
-  if not @is_landing() {
-    if @motion.speed > 0 { @end_landing() } else { @right.end_creep() }
-    @landing_ticks = 0
-    return
-  }
-
-  @landing_ticks = LandingTicks.of(@landing_ticks + 1) else fail :stuck
-  if @has_turned_back() { return @right.end_creep() }
-
-  way = @motion.direction.sign()
-  match @right.stage() {
-    :following => @right.creep(way, locate_aim)
-    :resting if lag.abs() <= locate_tolerance * 1000 => {
-      @goal = :stop
-      @landing_ticks = 0
-    }
-    :resting if way * lag > 0 => @right.creep(way, locate_aim)
-    else => {}
-  }
-}
-
-// Whether the roller has gone the commanded way since the tape was asked to start.
-fn Driver.has_followed(self, place: Place) -> Bool {
-  @motion.direction.sign() * (place - @start) > roller_tolerance
-}
-
-fn Driver.course(self) -> Course {
-  match @goal {
-    :play(direction, speed) => @course_to_end(direction, speed)
-    :wind(direction) => @course_to_end(direction, @deck.wind_speed)
-    :locate(_) if @is_landing() => {
-      direction: Direction = if @counter > @commanded { :backward } else { :forward }
-      Course { direction, top_speed: 0, distance: 0 }
-    }
-    :locate(_) => @course_to(@target)
-    :passage if @playback is some(playback) => @course_through(playback)
-    else => @course_to_rest()
-  }
-}
-
-fn Driver.course_through(self, playback: Playback) -> Course {
-  match playback.phase {
-    :winding(plan) => @course_to(playback.passage.run_up(plan))
-    :running(_) => @course_to_end(playback.passage.direction(), playback.passage.speed)
-    :stopping => @course_to_rest()
-  }
-}
-
-fn Driver.course_to_rest(self) -> Course { Course { direction: @motion.direction, top_speed: 0 } }
-
-fn Driver.course_to(self, place: FarPlace) -> Course {
-  way = place - @commanded
-  @motion.course_to(way, @deck.wind_speed, @ahead(toward(way)).parking)
-}
-
-fn Driver.course_to_end(self, direction: Direction, top_speed: Speed) -> Course {
-  approach = @ahead(direction).parking
-  Course { direction, top_speed, distance: approach.distance, approach }
-}
-
-// The room from the commanded position on.
-fn Driver.ahead(self, direction: Direction) -> Room {
-  // The left reel runs out and the right one fills as the position rises.
-  claim if direction is :forward {
-    result.end == min(
-      if @left.pack.ends is some(ends) { -ends.end - @commanded } else { endless },
-      if @right.pack.brim is some(brim) { brim.end - @commanded } else { endless },
-    )
-  } else {
-    result.end == min(
-      if @right.pack.ends is some(ends) { @commanded - ends.end } else { endless },
-      if @left.pack.brim is some(brim) { @commanded + brim.end } else { endless },
-    )
-  }
-
-  Room.ahead(@left.pack, @right.pack, @commanded, direction)
-}
-
-fn Driver.drive(edit self, place: Place, lag: Lag, acceleration: SpeedChange) -> Torques
-    fails Fault {
-  is_stopped = @is_stopped()
-  velocity = @velocity()
-
-  // Drawing the tape the last way to its place would put off each of a passage's turns by a second.
-  is_pausing = @goal is :passage and velocity == 0
-
-  right = Demand { velocity, acceleration, shortfall: right_shortfall(lag), is_stopped, is_pausing }
-  left = Demand {
-    ..right,
-    velocity: -velocity,
-    acceleration: -acceleration,
-    shortfall: @left_shortfall(lag),
-  }
-
-  var torques = Torques {
-    left: @left.drive(@deck, left),
-    right: @drive_right(right, @has_followed(place)),
-  }
-
-  // A creep may not push tape off the right reel. It only cancels the motor's friction.
-  if @right.stage() is :creeping(_) { torques.right = max(torques.right, -@deck.friction) }
-  torques
-}
-
-inline fn Driver.drive_right(edit self, demand: Demand, has_followed: Bool) -> Torque fails Fault {
-  roller = Roller { direction: @motion.direction, has_followed, speed: @tape_speed }
-  torque = @right.draw(@deck, demand, roller)
-  if @motion.direction is :backward { @lookout.watch(@deck, @right, demand) }
-  torque
-}
-
-fn right_shortfall(lag: Lag) -> Shortfall { lag / 1000 }
-
-// The arm takes up any lag for the moment, so a heavy reel isn't made to chase a light one.
-fn Driver.left_shortfall(self, lag: Lag) -> Shortfall {
-  arm.slack(@deck, @arm) - right_shortfall(lag)
-}
-
-// Drops the command and the tape. What the motors do then is up to `bring_to_rest`.
-fn Driver.release(edit self, state: State) {
-  proved require state is :unloaded | :halted(_)
-  proved require @easing is none
-
-  // The arm's spring is about to turn both reels, so a stop from before this no longer counts.
-  if @is_loaded() { @odometer.restart_wait() }
-  interrupt(edit @playback)
-  @state = state
-  @goal = :stop
-  @motion = Motion.at_rest(@motion.direction)
-}
-
-// Tape that stuck while it was moving may have to be eased to a stop.
-fn Driver.halt(edit self, cause: Fault) {
-  proved require @is_loaded()
-
-  was_ready = @state is :ready
-  @release(:halted(cause))
-  if cause is :stuck and was_ready {
-    slack = arm.slack(@deck, @arm)
-    (left, right) = (@left.side(@deck), @right.side(@deck))
-    @easing = Easing.begin(@deck, @motion.direction, @tape_speed, slack, left, right)
-  }
-}
-
-// Eases the tape for as long as that lasts, and then brakes. `moved` is what the reels have yet to
-// be measured by.
-fn Driver.bring_to_rest(edit self, moved: Movement) -> Torques {
-  proved require not @is_loaded()
-  claim identical(self, Driver { ..old self, left: @left, right: @right, easing: @easing })
-  claim max(result.left.abs(), result.right.abs()) <= @deck.max_torque
-  claim if @easing is none {
-    only_brakes(result.left, @left.tachometer.spin)
-      and only_brakes(result.right, @right.tachometer.spin)
-  } else {
-    @arm >= 4096 and old @easing is not none
-  }
-
-  if @ease(moved) is some(torques) { return torques }
-  @easing = none
-  @brake()
-}
-
-// There are no torques if there's no easing, or once it's over.
-fn Driver.ease(edit self, moved: Movement) -> Torques? {
-  if @easing is none { return none }
-
-  // A small reel's radius changes a good deal in a long stop. If the counters no longer fit any
-  // reel, they can't be steered by.
-  @measure_radii(try Place.of(@counter), moved) catch _ { return none }
-  edit easing = @easing else return none
-  easing.step(@deck, @arm, @tape_speed, @left.side(@deck), @right.side(@deck))
-}
-
-fn Driver.brake(edit self) -> Torques {
-  proved require not @is_loaded()
-
-  // Once the reels have stopped, the operator may change them.
-  if @is_stopped() {
-    @left.forget(@deck)
-    @right.forget(@deck)
-  }
-
-  @left.soften_brake(@deck)
-  @right.soften_brake(@deck)
-  brake(@deck, @left.body, @left.rim_speed(@deck), @right.body, @right.rim_speed(@deck))
-}
-
-// A command leaves the rest to the next tick, so it can't get around that tick's rules. All else
-// that it does is to interrupt a passage.
-spec fn only_sets_goal(before: Driver, after: Driver) -> Bool {
-  identical(after, Driver {
-    ..before,
-    goal: after.goal,
-    target: after.target,
-    playback: after.playback,
-  })
-    and (after.goal is :locate(_) or after.target == before.target)
-    and is_dropped(before.playback, after.playback)
-}
-
-// The place that a reading stands for.
-spec fn place_of(numbering: Numbering, reading: Int) -> Int { (reading - numbering.offset) * 1000 }
-
-spec fn is_report_of(progress: Progress, report: PassageReport, numbering: Numbering) -> Bool {
-  is_same_place = if progress.last_recorded is some(place) {
-    report.last_recorded is some(reading) and reading == place / 1000 + numbering.offset
-  } else {
-    report.last_recorded is none
-  }
-
-  is_same_place
-    and report.status == progress.status
-    and report.whole_passes == progress.whole_passes
-}
-
-// Whether two reports differ only in that the second one's reading is higher by `shift`.
-spec fn is_renumbered(before: PassageReport?, after: PassageReport?, shift: Int) -> Bool {
-  if before is some(was) and was.last_recorded is some(reading) {
-    after is some(now)
-      and now.status == was.status
-      and now.whole_passes == was.whole_passes
-      and now.last_recorded == reading + shift
-  } else {
-    after == before
-  }
-}
-
-spec fn Driver.is_in_range(self) -> Bool { not @is_loaded() or Place.of(@counter) is not none }
-
-spec fn Driver.creeps_as_commanded(self) -> Bool {
-  if @is_loaded() and @right.stage() is :creeping(creep) {
-    creep.way == @motion.direction.sign()
-  } else {
-    true
-  }
-}
-
-spec fn fits(hub: Int, full: Int?) -> Bool {
-  if full is some(radius) { hub < radius and radius <= 200_000 } else { true }
-}
-
-spec fn Driver.speed_asked(self) -> Int {
-  match @goal {
-    :stop => 0
-    :play(_, speed) => speed
-    :wind(_) | :locate(_) => @deck.wind_speed
-    :passage => match @playback {
-      some(playback) if playback.phase is :winding(_) => @deck.wind_speed
-      some(playback) if playback.phase is :running(_) => playback.passage.speed
-      else => 0
-    }
-  }
 }
 
 fn estimate(reel: Reel) -> Estimate {
