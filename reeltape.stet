@@ -23,7 +23,7 @@ import ./core/odometer { Movement, Odometer, Travel, roller_tolerance, shorter_w
 import ./core/pack { Full, Pack, usual_thickness }
 import ./core/passage { Passage, Pickup, Plan, Playback, Progress, Tick, interrupt, is_dropped }
 import ./core/place { FarPlace, Numbering, Place, as_shown, farthest_asked }
-import ./core/reel { Demand, Reel, Roller, SpeedChange }
+import ./core/reel { Demand, Reel, Roller, SpeedChange, is_only_driven, keeps_estimates }
 import ./core/room { Room }
 import ./core/servo { Shortfall }
 import ./core/timetable { Outlook, Parking, ticks_to_play }
@@ -476,8 +476,9 @@ pub fn Driver.tick(edit self, sensors: Sensors) -> Torques {
   @counter +%= moved.tape
   if not @is_loaded() { return @bring_to_rest(moved) }
 
+  was_ready = @state is :ready
   @transport(moved) catch cause {
-    @halt(cause)
+    @halt(cause, was_ready)
     @bring_to_rest(Movement { left: 0, right: 0, tape: 0 })
   }
 }

@@ -69,14 +69,23 @@ pub fn Reel.end_creep(edit self) {
 pub fn Reel.end_landing(edit self) { @servo.begin(:following) }
 
 // For the left reel, which pulls through the arm.
-pub inline fn Reel.drive(edit self, deck: Deck, demand: Demand) -> Torque fails Fault {
+pub fn Reel.drive(edit self, deck: Deck, demand: Demand) -> Torque fails Fault {
+  claim is_only_driven(old self, self)
+  claim if succeeds {
+    result.abs() <= deck.max_torque and (not @is_settled or @pulls_gently(deck))
+  }
+
   @end_creep_at_aim(demand.shortfall)
   @apply(deck, @wanted_torque(deck, demand, @drag_limit(deck), @pace(deck, demand)))
 }
 
 // For the right reel, which pulls straight on the tape.
-pub inline fn Reel.draw(edit self, deck: Deck, demand: Demand, roller: Roller) -> Torque
-    fails Fault {
+pub fn Reel.draw(edit self, deck: Deck, demand: Demand, roller: Roller) -> Torque fails Fault {
+  claim is_only_driven(old self, self)
+  claim if succeeds {
+    result.abs() <= deck.max_torque and (not @is_settled or @pulls_gently(deck))
+  }
+
   @end_creep_at_aim(demand.shortfall)
   is_held = roller.direction is :forward and not roller.has_followed
   overpull = if is_held { @overpull_while_held(deck) } else { @drag_limit(deck) }
@@ -186,6 +195,22 @@ pub fn Reel.give_way(edit self, deck: Deck, shortfall: Shortfall) -> Torque {
   speed = @rim_speed(deck)
   excess = speed - speed.clamp(-sliding_speed, sliding_speed)
   (holding - @body.torque_for(excess * sliding_gain / 1000)).clamp(0, deck.max_torque)
+}
+
+// Whether nothing has changed but what drives the reel.
+pub spec fn keeps_estimates(before: Reel, after: Reel) -> Bool {
+  identical(after, Reel {
+    ..before,
+    servo: after.servo,
+    strain: after.strain,
+    torque: after.torque,
+  })
+}
+
+// Driving changes no estimate, and may end a creep but never begins one.
+pub spec fn is_only_driven(before: Reel, after: Reel) -> Bool {
+  keeps_estimates(before, after)
+    and (after.stage() is not :creeping(_) or after.stage() == before.stage())
 }
 
 // Whether the servo's smoothed torque is within friction, the drag limit and the most that's

@@ -22,6 +22,7 @@ const free_slide = 1_000_000
 // Learns what it can from this tick's movement, and makes the driver ready if the tape has settled.
 fn Driver.size_up(edit self, place: Place, moved: Movement) fails Fault {
   proved require @state is :settling
+  claim if succeeds and (old self).creeps_as_commanded() { @creeps_as_commanded() }
 
   left_wound = @left_wound(place)
   if @is_at_rest() and @is_giving_way() and @commanded - place > free_slide { fail :stuck }
@@ -39,6 +40,20 @@ fn Driver.size_up(edit self, place: Place, moved: Movement) fails Fault {
 // The rest of a tick in which the tape hasn't settled.
 fn Driver.go_on_settling(edit self, lag: Lag) -> Torques fails Fault {
   proved require @state is :settling
+  claim identical(self, Driver {
+    ..old self,
+    left: @left,
+    right: @right,
+    lookout: @lookout,
+    odometer: @odometer,
+    motion: @motion,
+    hold_ticks: @hold_ticks,
+  })
+
+  claim keeps_estimates(old @left, @left) and keeps_estimates(old @right, @right)
+  claim respects_stops(old self, self)
+  claim if succeeds and (old self).creeps_as_commanded() { @creeps_as_commanded() }
+  claim if succeeds { is_within(result, @deck) and result.right >= 0 }
 
   if @hold_ticks > 0 { @wait_for_operator(lag) }
   @slide_and_return(lag)

@@ -89,6 +89,8 @@ fn Driver.ahead(self, direction: Direction) -> Room {
 }
 
 fn Driver.follow_passage(edit self, before: Velocity) fails Fault {
+  claim if fails { identical(self, old self) }
+
   plan = @plan() else fail :too_heavy
   has_arrived = @motion.speed == 0 and @course().distance < arrival
   is_slowing = @motion.speed < before.abs()

@@ -15,11 +15,23 @@ fn Driver.release(edit self, state: State) {
   @motion = Motion.at_rest(@motion.direction)
 }
 
-// Tape that stuck while it was moving may have to be eased to a stop.
-fn Driver.halt(edit self, cause: Fault) {
-  proved require @is_loaded()
+// Tape that stuck while it was moving may have to be eased to a stop. It can only have been moving
+// if the driver was ready as the tick began.
+fn Driver.halt(edit self, cause: Fault, was_ready: Bool) {
+  proved require @is_loaded() and @easing is none
+  claim identical(self, Driver {
+    ..old self,
+    state: :halted(cause),
+    goal: :stop,
+    motion: Motion.at_rest(old @motion.direction),
+    odometer: Odometer.new(old @odometer.latest),
+    playback: @playback,
+    easing: @easing,
+  })
 
-  was_ready = @state is :ready
+  claim is_dropped(old @playback, @playback)
+  claim @easing is none or was_ready
+
   @release(:halted(cause))
   if cause is :stuck and was_ready {
     slack = arm.slack(@deck, @arm)

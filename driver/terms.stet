@@ -68,3 +68,45 @@ spec fn Driver.speed_asked(self) -> Int {
     }
   }
 }
+
+// The rest are for the steps of a tick. They compare the driver before a step and after it.
+
+// All that a step may do to the odometer is to restart its wait, and the direction only
+// turns at a confirmed stop.
+spec fn respects_stops(before: Driver, after: Driver) -> Bool {
+  (after.odometer == before.odometer or after.odometer == Odometer.new(before.odometer.latest))
+    and (after.motion.direction == before.motion.direction
+      or (before.motion.speed == 0 and before.odometer.is_stopped))
+}
+
+// The claims on `tick` that are about the command, for a step that doesn't halt.
+spec fn follows_command(before: Driver, after: Driver) -> Bool {
+  limit = after.acceleration_limit()
+  must_slow = before.goal is :stop or after.setback > 700_000
+  is_located = if before.goal is :locate(_) and after.goal is :stop {
+    (after.counter - before.target).abs() < 500_000
+      or after.ahead(toward(before.target - after.commanded)).parking.distance < arrival
+  } else {
+    true
+  }
+
+  is_reported = if before.playback is some(was) {
+    after.playback is some(playback)
+      and playback.follows(was, place_of(after.numbering, after.position()), after.is_recording())
+  } else {
+    after.playback is none
+  }
+
+  (after.goal == before.goal or after.goal is :stop)
+    and after.motion.speed <= max(before.motion.speed, before.speed_asked())
+    and (after.velocity() - before.velocity()).abs() <= limit
+    and (not must_slow or after.motion.speed == max(before.motion.speed - limit, 0))
+    and (after.motion.speed == 0 or after.odometer == Odometer.new(before.odometer.latest))
+    and (after.creeps_as_commanded() or not before.creeps_as_commanded())
+    and is_located
+    and is_reported
+}
+
+spec fn is_within(torques: Torques, deck: Deck) -> Bool {
+  max(torques.left.abs(), torques.right.abs()) <= deck.max_torque
+}

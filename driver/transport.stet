@@ -16,6 +16,27 @@ type Lag = Int where -20_000_000 <= it <= 20_000_000
 type Setback = Int where 0 <= it <= 5_000_000_000
 
 fn Driver.transport(edit self, moved: Movement) -> Torques fails Fault {
+  proved require @is_loaded()
+
+  // The claims in driver/ are steps toward those on `tick`, whose proof is too long for one piece.
+  claim @is_loaded() and respects_stops(old self, self)
+  claim if @arm < 4096 { fails :arm_collapsed }
+  claim if succeeds { follows_command(old self, self) } else { @playback == old @playback }
+  claim if succeeds { @acceleration_limit() >= 10 and is_within(result, @deck) }
+  claim if succeeds and not old @odometer.is_stopped {
+    onward = @motion.direction.sign() * moved.tape
+    @setback == if old @setback > 700_000 { old @setback } else { max(old @setback - onward, 0) }
+  }
+
+  claim if succeeds and old @state is :ready {
+    @left.has_counted(@deck, old @left, moved.left)
+      and @right.has_counted(@deck, old @right, moved.right)
+  }
+
+  claim if succeeds and old @state is :settling and @state is :ready {
+    @left.lap_counts() == 0 and @right.lap_counts() == 0 and not @is_measured()
+  }
+
   if arm.is_collapsed(@arm) { fail :arm_collapsed }
 
   // No reel holds enough tape to go beyond these.
@@ -36,7 +57,11 @@ fn Driver.transport(edit self, moved: Movement) -> Torques fails Fault {
 
 // The rest of a tick in which the driver is ready.
 fn Driver.carry(edit self, place: Place, lag: Lag) -> Torques fails Fault {
-  proved require @state is :ready
+  proved require @state is :ready and place == @counter and lag == @commanded - place
+  claim respects_stops(old self, self)
+  claim keeps_estimates(old @left, @left) and keeps_estimates(old @right, @right)
+  claim if succeeds { follows_command(old self, self) } else { @playback == old @playback }
+  claim if succeeds { is_within(result, @deck) }
 
   before = @velocity()
   @steer(place)
@@ -89,6 +114,12 @@ fn Driver.left_wound(self, place: Place) -> Place fails Fault {
 
 fn Driver.drive(edit self, place: Place, lag: Lag, acceleration: SpeedChange) -> Torques
     fails Fault {
+  proved require @state is :ready
+  claim identical(self, Driver { ..old self, left: @left, right: @right, lookout: @lookout })
+  claim is_only_driven(old @left, @left) and is_only_driven(old @right, @right)
+  claim if succeeds { @left.pulls_gently(@deck) and @right.pulls_gently(@deck) }
+  claim if succeeds { is_within(result, @deck) }
+
   is_stopped = @is_stopped()
   velocity = @velocity()
 
@@ -113,7 +144,7 @@ fn Driver.drive(edit self, place: Place, lag: Lag, acceleration: SpeedChange) ->
   torques
 }
 
-inline fn Driver.drive_right(edit self, demand: Demand, has_followed: Bool) -> Torque fails Fault {
+fn Driver.drive_right(edit self, demand: Demand, has_followed: Bool) -> Torque fails Fault {
   roller = Roller { direction: @motion.direction, has_followed, speed: @tape_speed }
   torque = @right.draw(@deck, demand, roller)
   if @motion.direction is :backward { @lookout.watch(@deck, @right, demand) }
