@@ -129,7 +129,7 @@ fn stuck_after_commands(seed: Int) -> Bench {
   bench
 }
 
-// These once reached from 1.55 to 2.8 N: a heavy reel's doubt excused the drag, or the drag was
+// These once reached from 1.55 to 2.8 N: a heavy reel's margin excused the drag, or the drag was
 // weighed as inertia, or it grew while the tape waited to start.
 const mended_seeds: List<Int> = [
   7317, 9361, 10_098, 13_971, 14_587, 15_092, 24_191, 24_922, 33_435, 36_645, 124_014, 211_980,
@@ -142,7 +142,7 @@ test "tape that sticks gradually is stopped under 1.5 N, whenever that begins" {
   expect bench.driver.velocity() == 0 and bench.rig.peak_tension < 1.5
 }
 
-// In these, the doubt about a light reel hides the drag until that reel has begun to pay out slack.
+// In these, the margin for a light reel hides the drag until that reel has begun to pay out slack.
 test "a rewind that starts to spill is halted before there's enough slack to snatch" {
   bench = stuck_after_commands(each(19_800, 91_999, 106_952, 131_841))
   expect bench.driver.state == :halted(:stuck) and bench.rig.peak_tension < 1.5
